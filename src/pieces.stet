@@ -1,0 +1,31 @@
+// Pieces of metal type, and counts of them.
+
+// A typeface in one size, by its position in the shop's list.
+pub type Face = Size
+
+// `sort` is the printer's word for which character a piece is. A joined piece goes by the one
+// Unicode character that stands for it.
+pub data Piece { face: Face, sort: Char }
+
+pub const ff: Char = '\u{fb00}'
+pub const fi: Char = '\u{fb01}'
+pub const fl: Char = '\u{fb02}'
+pub const ffi: Char = '\u{fb03}'
+pub const ffl: Char = '\u{fb04}'
+
+// How many there are of each piece.
+pub type Tally { pub readonly counts: Map<Piece, Size> = Map() }
+  claim every _, count in @counts { count > 0 }
+
+pub Tally is Equal
+
+pub fn Tally.new() -> Tally { Tally {} }
+
+pub fn Tally.get(self, piece: Piece) -> Size { @counts.get(piece) else 0 }
+
+pub fn Tally.set(edit self, piece: Piece, count: Size) {
+  claim @get(piece) == count
+  claim every other: Piece { other == piece or @get(other) == (old self).get(other) }
+
+  if count == 0 { _ = @counts.swap_remove(piece) } else { @counts[piece] = count }
+}

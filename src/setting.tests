@@ -1,0 +1,32 @@
+fn groups_of(text: Str, face: Face = 0) -> List<Piece> {
+  text.char_list().map(sort => Piece { face, sort })
+}
+
+fn case_of(text: Str) -> Tally {
+  var tally = Tally.new()
+  for piece in groups_of(text) { tally.set(piece, tally.get(piece) + 1) }
+  tally
+}
+
+test "the last piece can be used, and the shortage is at the one after it" {
+  expect first_shortage(groups_of("banana"), case_of("aaabnn")) is none
+  expect first_shortage(groups_of("banana"), case_of("aabnn")) == 5
+  expect first_shortage([], Tally.new()) is none
+}
+
+test "capitals and other typefaces don't stand in" {
+  expect first_shortage(groups_of("aA"), case_of("aa")) == 1
+  expect first_shortage(groups_of("a", face: 1), case_of("aa")) == 0
+}
+
+test "running out of a joined piece is a shortage only when its letters run out too" {
+  expect first_shortage(groups_of("{fi}{fi}"), case_of("{fi}fi")) is none
+  expect first_shortage(groups_of("{fi}{fi}i"), case_of("{fi}fi")) == 2
+}
+
+test "a later letter can change how an earlier group is split" {
+  free = case_of("{ff}{fi}fi")
+  expect first_shortage(groups_of("{ffi}i"), free) is none
+  expect first_shortage(groups_of("{ffi}f"), free) is none
+  expect first_shortage(groups_of("{ffi}fi"), free) == 2
+}
