@@ -146,7 +146,7 @@ pub fn choose(wanted: Family, stock: Family) -> Way {
 }
 
 // Returns the pieces that it takes to set the copy this way.
-pub fn Way.pieces(self, wanted: Family) -> Family {
+fn Way.pieces(self, wanted: Family) -> Family {
   proved require suits(self, wanted.counts())
 
   claim result.counts() == used(self, wanted.counts())
@@ -170,6 +170,26 @@ pub fn Way.pieces(self, wanted: Family) -> Family {
     ffi: @ffi,
     ffl: @ffl,
   }
+}
+
+// These pieces set the copy with none to spare, and join its letters while the stock lasts.
+pub spec fn sets(picked: Counts, wanted: Counts, stock: Counts) -> Bool {
+  any way: Way {
+    suits(way, wanted) and joins_while_they_last(way, wanted, stock) and picked == used(way, wanted)
+  }
+}
+
+pub fn pick(wanted: Family, stock: Family) -> Family {
+  claim sets(result.counts(), wanted.counts(), stock.counts())
+  claim if has_a_way(wanted.counts(), stock.counts()) { is_within(result.counts(), stock.counts()) }
+
+  choose(wanted, stock).pieces(wanted)
+}
+
+pub proof fn nothing_sets_nothing(stock: Family) {
+  claim sets(Family {}.counts(), Family {}.counts(), stock.counts())
+
+  prove suits(Way {}, Family {}.counts())
 }
 
 pub fn is_enough(wanted: Family, stock: Family) -> Bool {

@@ -1,13 +1,11 @@
-fn pieces_for(wanted: Family, stock: Family) -> Family { choose(wanted, stock).pieces(wanted) }
-
 test "a joined piece is used while it lasts, and then single letters are" {
-  expect pieces_for(Family { fi: 3 }, Family { f: 9, i: 9, fi: 2 }) == Family { f: 1, i: 1, fi: 2 }
+  expect pick(Family { fi: 3 }, Family { f: 9, i: 9, fi: 2 }) == Family { f: 1, i: 1, fi: 2 }
 }
 
 test "an ffi is split so as to spare whichever letter is scarce" {
   wanted = Family { ffi: 1 }
-  expect pieces_for(wanted, Family { i: 1, ff: 1, fi: 1 }) == Family { i: 1, ff: 1 }
-  expect pieces_for(wanted, Family { f: 1, ff: 1, fi: 1 }) == Family { f: 1, fi: 1 }
+  expect pick(wanted, Family { i: 1, ff: 1, fi: 1 }) == Family { i: 1, ff: 1 }
+  expect pick(wanted, Family { f: 1, ff: 1, fi: 1 }) == Family { f: 1, fi: 1 }
   expect not is_enough(wanted, Family { ff: 1, fi: 1 })
 }
 

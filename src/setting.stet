@@ -1,4 +1,5 @@
-// Whether some copy can be set from the type that's free, and where it first runs short.
+// Whether some copy can be set from the type that's free, where it first runs short, and which
+// pieces set it.
 //
 // Here the copy is a list of groups. A group is a letter, or letters that could be joined, and is
 // written as the piece that would set it whole.
@@ -92,6 +93,19 @@ pub fn Forme.add(edit self, group: Piece) {
   @groups = proof_only(@groups + [group])
 }
 
+pub fn Forme.of(groups: [Piece]) -> Forme {
+  claim result.groups == groups
+
+  var forme = Forme.new()
+  for at, group in groups {
+    invariant forme.groups == groups[..at]
+
+    forme.add(group)
+  }
+
+  forme
+}
+
 fn Forme.has_enough_of(self, free: Tally, piece: Piece) -> Bool {
   claim result == has_enough(@groups, free, piece)
 
@@ -144,4 +158,107 @@ pub fn first_shortage(groups: [Piece], free: Tally) -> Size? {
   proof nothing_can_be_set(free)
   var forme = Forme.new()
   forme.add_until_short(groups, free)
+}
+
+// `picked` has just the pieces that set these groups, and joins letters while the pieces last.
+pub spec fn is_picked_for(picked: Tally, groups: [Piece], free: Tally) -> Bool {
+  (every piece: Piece {
+    is_in_family(piece.sort) or picked.get(piece) == groups.count_of(piece)
+  })
+    and every face: Face {
+      joins.sets(
+        family(picked, face).counts(),
+        family_in(groups, face),
+        family(free, face).counts(),
+      )
+    }
+}
+
+// How this typeface's joined letters are to be set.
+pub fn Forme.way(self, free: Tally, face: Face) -> joins.Way {
+  joins.choose(family(@wanted, face), family(free, face))
+}
+
+// Returns the pieces to take from the cases. If the copy can't be set, some of them aren't there.
+pub fn Forme.pick(self, free: Tally) -> Tally {
+  claim is_picked_for(result, @groups, free)
+  claim if can_set(@groups, free) {
+    every piece: Piece { result.get(piece) <= free.get(piece) }
+  }
+
+  var picked = copy @wanted
+  faces = @faces()
+  for at, face in faces {
+    invariant every piece: Piece {
+      (is_in_family(piece.sort) and faces[..at].has(piece.face))
+        or picked.get(piece) == @wanted.get(piece)
+    }
+
+    invariant every done in faces[..at] {
+      is_well_picked(family(picked, done), @groups, free, done)
+    }
+
+    spec before = picked
+    chosen = joins.pick(family(@wanted, face), family(free, face))
+    prove family(@wanted, face).counts() == family_in(@groups, face)
+    prove is_well_picked(chosen, @groups, free, face)
+    set_family(edit picked, face, chosen)
+    prove every other: Face {
+      other == face or family(picked, other) == family(before, other)
+    }
+  }
+
+  prove every face: Face { is_well_picked(family(picked, face), @groups, free, face) } by {
+    if not faces.has(face) {
+      prove family(@wanted, face) == Family {}
+      prove family(picked, face) == Family {}
+      prove family_in(@groups, face) == Family {}.counts()
+      joins.nothing_sets_nothing(family(free, face))
+    }
+  }
+
+  prove every piece: Piece {
+    if can_set(@groups, free) { picked.get(piece) <= free.get(piece) }
+  } by {
+    prove has_enough(@groups, free, piece)
+    prove is_well_picked(family(picked, piece.face), @groups, free, piece.face)
+  }
+
+  picked
+}
+
+spec fn is_well_picked(picked: Family, groups: [Piece], free: Tally, face: Face) -> Bool {
+  (wanted, stock) = (family_in(groups, face), family(free, face).counts())
+  joins.sets(picked.counts(), wanted, stock)
+    and if joins.has_a_way(wanted, stock) { joins.is_within(picked.counts(), stock) } else { true }
+}
+
+// The typefaces that the copy uses.
+pub fn Forme.faces(self) -> List<Face> {
+  claim every piece: Piece { result.has(piece.face) or @wanted.get(piece) == 0 }
+
+  var faces = List<Face>()
+  for piece, _ in @wanted.counts {
+    invariant every each, _ in @wanted.counts { _rest.has(each) or faces.has(each.face) }
+
+    faces.push_unique(piece.face)
+  }
+
+  faces
+}
+
+fn set_family(edit tally: Tally, face: Face, counts: Family) {
+  claim family(tally, face) == counts
+  claim every piece: Piece {
+    (piece.face == face and is_in_family(piece.sort)) or tally.get(piece) == (old tally).get(piece)
+  }
+
+  tally.set(Piece { face, sort: 'f' }, counts.f)
+  tally.set(Piece { face, sort: 'i' }, counts.i)
+  tally.set(Piece { face, sort: 'l' }, counts.l)
+  tally.set(Piece { face, sort: ff }, counts.ff)
+  tally.set(Piece { face, sort: fi }, counts.fi)
+  tally.set(Piece { face, sort: fl }, counts.fl)
+  tally.set(Piece { face, sort: ffi }, counts.ffi)
+  tally.set(Piece { face, sort: ffl }, counts.ffl)
 }

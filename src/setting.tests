@@ -30,3 +30,9 @@ test "a later letter can change how an earlier group is split" {
   expect first_shortage(groups_of("{ffi}f"), free) is none
   expect first_shortage(groups_of("{ffi}fi"), free) == 2
 }
+
+test "the pieces that are picked use joined letters while they last" {
+  forme = Forme.of(groups_of("{fi}n{fi}n{ffl}"))
+  expect forme.pick(case_of("{fi}{ff}nnnfffiiilll")) == case_of("{fi}nfin{ff}l")
+  expect forme.pick(case_of("nnfffii")) == case_of("finfinffl")
+}
