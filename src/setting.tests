@@ -1,12 +1,4 @@
-fn groups_of(text: Str, face: Face = 0) -> List<Piece> {
-  text.char_list().map(sort => Piece { face, sort })
-}
-
-fn case_of(text: Str) -> Tally {
-  var tally = Tally.new()
-  for piece in groups_of(text) { tally.set(piece, tally.get(piece) + 1) }
-  tally
-}
+import ./samples { case_of, groups_of }
 
 test "the last piece can be used, and the shortage is at the one after it" {
   expect first_shortage(groups_of("banana"), case_of("aaabnn")) is none
