@@ -29,3 +29,15 @@ pub fn Tally.set(edit self, piece: Piece, count: Size) {
 
   if count == 0 { _ = @counts.swap_remove(piece) } else { @counts[piece] = count }
 }
+
+// The letters that a piece prints.
+pub fn spelling(sort: Char) -> Text {
+  match sort {
+    _ if sort == ff => "ff"
+    _ if sort == fi => "fi"
+    _ if sort == fl => "fl"
+    _ if sort == ffi => "ffi"
+    _ if sort == ffl => "ffl"
+    else => "{sort}"
+  }
+}

@@ -1,0 +1,29 @@
+fn sorts(line: [Letter]) -> Text {
+  groups(line).map(group => pieces.spelling(group.piece.sort)).join("|")
+}
+
+test "the longest group is taken each time" {
+  expect sorts(from_text("office waffle", 0)) == "o|ffi|c|e|w|a|ffl|e"
+  expect sorts(from_text("fish fly off", 0)) == "fi|s|h|fl|y|o|ff"
+  expect sorts(from_text("fff fffi ffffl", 0)) == "ff|f|ff|fi|ff|ffl"
+}
+
+test "letters don't join across a space, a capital or a change of typeface" {
+  expect sorts(from_text("of it Fi fI", 0)) == "o|f|i|t|F|i|f|I"
+  expect sorts(from_text("ff", 0) + from_text("i", 1)) == "ff|i"
+  expect sorts(from_text("f", 0) + from_text("fi", 1)) == "f|fi"
+}
+
+test "a group knows where its letters are" {
+  expect groups(from_text("a ffix", 0)).map(group => (group.start, group.size))
+    == [(0, 1), (2, 3), (5, 1)]
+}
+
+test "pasted text is tidied" {
+  expect to_text(from_text("a\r\nb\rc\td\x1b\u{ad}\u{200b}\u{202e}{ffi}é", 0)) == "a\nb\nc dffié"
+}
+
+test "tidying twice changes nothing" (text: Text) {
+  once = from_text(text, 0)
+  expect from_text(to_text(once), 0) == once
+}
