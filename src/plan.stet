@@ -1,0 +1,145 @@
+// All that follows from a job's copy and the free type: the flagged lines, the first shortage, and
+// the printings with their pieces.
+import ./division { Line, groups_in }
+import ./pieces { Piece, Tally }
+import ./setting { Forme, can_set }
+
+// A group of the copy. Both numbers count from 0.
+pub data Place { line: Size, group: Size }
+
+// The lines from `start` up to `end`, less any that are flagged.
+pub data Printing { start: Size, end: Size, forme: Forme, picked: Tally }
+
+pub type Plan {
+  pub readonly lines: List<Line>,
+  pub readonly free: Tally,
+  // For each line that can't be set even alone, the group at which it runs short.
+  pub readonly flags: List<Size?>,
+  // Where the type runs out if the job isn't divided.
+  pub readonly first_shortage: Place?,
+  pub readonly printings: List<Printing>,
+}
+
+// The lines as they'll be printed, with nothing in those that can't be set.
+pub spec fn settable(lines: [Line], free: Tally) -> [Line] {
+  lines.map(line => if can_set(line, free) { line } else { [] })
+}
+
+// The copy before the place can be set, but not with the group that's there.
+pub spec fn runs_short_at(lines: [Line], place: Place, free: Tally) -> Bool {
+  place.line < lines.size
+    and place.group < lines[place.line].size
+    and can_set(groups_in(lines[..place.line]) + lines[place.line][..place.group], free)
+    and not can_set(groups_in(lines[..place.line]) + lines[place.line][..place.group + 1], free)
+}
+
+// The printing has what it takes to set its lines, and no more of any piece than is free.
+pub spec fn is_sound(printing: Printing, lines: [Line], free: Tally) -> Bool {
+  printing.start <= printing.end <= lines.size
+    and setting.is_picked_for(printing.picked, groups_in(lines[printing.start..printing.end]), free)
+    and every piece: Piece { printing.picked.get(piece) <= free.get(piece) }
+}
+
+pub fn Plan.new(lines: [Line], free: Tally) -> Plan {
+  claim result.lines == lines and identical(result.free, free)
+
+  claim result.flags.size == lines.size
+  claim every at, line in lines { (result.flags[at] is none) == can_set(line, free) }
+  claim every at, line in lines {
+    if result.flags[at] is some(group) {
+      group < line.size and can_set(line[..group], free) and not can_set(line[..group + 1], free)
+    }
+  }
+
+  claim (result.first_shortage is none) == can_set(groups_in(lines), free)
+  claim if result.first_shortage is some(place) { runs_short_at(lines, place, free) }
+
+  claim every printing in result.printings { is_sound(printing, settable(lines, free), free) }
+
+  // The printings follow one another from the first line to the last.
+  claim result.printings.size > 0 and result.printings[0].start == 0
+  claim result.printings[result.printings.size - 1].end == lines.size
+  claim every at in 1..result.printings.size {
+    result.printings[at].start == result.printings[at - 1].end
+  }
+
+  claim every other: List<Size> {
+    if division.is_division(other, settable(lines, free), free) {
+      result.printings.size <= other.size
+    }
+  }
+
+  flags = lines.map(line => setting.first_shortage(line, free))
+  var kept = List<Line>()
+  for at, line in lines {
+    invariant kept == settable(lines[..at], free)
+
+    kept.push(if flags[at] is none { line } else { [] })
+  }
+
+  proof setting.nothing_can_be_set(free)
+  ends = division.divide(kept, free)
+  var printings = List<Printing>()
+  for at, end in ends {
+    invariant printings.size == at
+    invariant every each, printing in printings {
+      printing.start == division.start_of(ends, each)
+        and printing.end == ends[each]
+        and is_sound(printing, kept, free)
+    }
+
+    prove division.fits(kept, division.start_of(ends, at), end, free)
+    printings.push(printing_of(kept, if at == 0 { 0 } else { ends[at - 1] }, end, free))
+  }
+
+  Plan { lines, free, flags, first_shortage: first_shortage(lines, free), printings }
+}
+
+fn printing_of(lines: [Line], start: Size, end: Size, free: Tally) -> Printing {
+  proved require division.fits(lines, start, end, free)
+
+  claim result.start == start and result.end == end and is_sound(result, lines, free)
+
+  forme = Forme.of(lines[start..end].flat_map(line => line))
+  Printing { start, end, picked: forme.pick(free), forme }
+}
+
+fn first_shortage(lines: [Line], free: Tally) -> Place? {
+  claim (result is none) == can_set(groups_in(lines), free)
+  claim if result is some(place) { runs_short_at(lines, place, free) }
+
+  proof setting.nothing_can_be_set(free)
+  var forme = Forme.new()
+  for at, line in lines {
+    invariant forme.groups == groups_in(lines[..at]) and can_set(forme.groups, free)
+
+    proof division.joined(lines, 0, at, at + 1)
+    prove groups_in(lines[at..at + 1]) == line
+    if forme.add_until_short(line, free) is some(group) {
+      proof division.joined(lines, 0, at + 1, lines.size)
+      prove if can_set(groups_in(lines), free) { can_set(groups_in(lines[..at + 1]), free) } by {
+        setting.parts_can_be_set(groups_in(lines[..at + 1]), groups_in(lines[at + 1..]), free)
+      }
+
+      return Place { line: at, group }
+    }
+  }
+
+  none
+}
+
+// The position of the printing that has this line.
+pub fn Plan.printing_at(self, line: Size) -> Size {
+  require line < @lines.size
+
+  @printings.partition_point(printing => printing.end <= line)
+}
+
+pub fn Plan.flagged_lines(self) -> List<Size> {
+  var flagged = List<Size>()
+  for line, flag in @flags {
+    if flag is not none { flagged.push(line) }
+  }
+
+  flagged
+}

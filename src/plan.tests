@@ -1,0 +1,95 @@
+import ./letters
+import ./samples { case_of, lines_of }
+
+fn ranges(plan: Plan) -> List<(Size, Size)> {
+  plan.printings.map(printing => (printing.start, printing.end))
+}
+
+test "the first shortage is marked, and the division falls before its line" {
+  plan = Plan.new(lines_of("ab/bab/a"), case_of("aabb"))
+  expect plan.first_shortage == Place { line: 1, group: 2 }
+  expect ranges(plan) == [(0, 1), (1, 3)]
+  expect plan.printings.map(printing => printing.picked) == [case_of("ab"), case_of("baba")]
+  expect [0, 1, 2].map(line => plan.printing_at(line)) == [0, 1, 1]
+}
+
+test "a line that can't be set alone is flagged and left out, and forces no division" {
+  plan = Plan.new(lines_of("a/aza/a"), case_of("aa"))
+  expect plan.flags == [none, 1, none] and plan.flagged_lines() == [1]
+  expect plan.first_shortage == Place { line: 1, group: 1 }
+  expect ranges(plan) == [(0, 3)] and plan.printings[0].picked == case_of("aa")
+}
+
+test "with empty cases, every line but a blank one is flagged" {
+  plan = Plan.new(lines_of("a//b"), Tally.new())
+  expect plan.flagged_lines() == [0, 2] and plan.printings[0].picked == Tally.new()
+}
+
+// The model below tries every way to lay pieces over the text, and every way to divide the lines.
+// It knows nothing of groups.
+const model_pieces: List<Text> = ["f", "i", "l", "o", "ff", "fi", "fl", "ffi", "ffl"]
+const model_sorts = "filo\u{fb00}\u{fb01}\u{fb02}\u{fb03}\u{fb04}"
+
+fn model_can_set(text: Str, edit stock: [Int]) -> Bool {
+  if text.is_empty() { return true }
+  if text.starts_with(" ") { return model_can_set(text[1..], edit stock) }
+  for at, piece in model_pieces {
+    if stock[at] == 0 or not text.starts_with(piece) { continue }
+    stock[at] -= 1
+    is_set = model_can_set(text[piece.size..], edit stock)
+    stock[at] += 1
+    if is_set { return true }
+  }
+
+  false
+}
+
+fn model_fewest(lines: [Text], edit stock: [Int]) -> Int {
+  if model_can_set(lines.join(" "), edit stock) { return 1 }
+  var fewest = lines.size
+  for cut in 1..lines.size {
+    if model_can_set(lines[..cut].join(" "), edit stock) {
+      fewest = min(fewest, 1 + model_fewest(lines[cut..], edit stock))
+    }
+  }
+
+  fewest
+}
+
+type Word = f | i | l | o | ff | fi | fl | ffi | ffl | off | fill | iffi
+type Few = Int where 0 <= it <= 3
+type Words = List<Word> where it.size <= 2
+type Lines = List<Words> where it.size <= 5
+
+test "flags and printings agree with trying every way" (words: Lines, counts: [Few; 9]) {
+  texts = words.map(line => line.map(word => word.name).join(" "))
+  var stock = counts.map(count => Int(count)), free = Tally.new()
+  for at, sort in model_sorts.char_list() { free.set(Piece { face: 0, sort }, counts[at]) }
+  lines = texts.map(text => letters.groups(letters.from_text(text, 0)).map(group => group.piece))
+  plan = Plan.new(lines, free)
+
+  var kept = List<Text>()
+  for at, text in texts {
+    is_settable = model_can_set(text, edit stock)
+    expect (plan.flags[at] is none) == is_settable
+    kept.push(if is_settable { text } else { "" })
+  }
+
+  expect plan.printings.size == model_fewest(kept, edit stock)
+  expect (plan.first_shortage is none) == model_can_set(texts.join(" "), edit stock)
+
+  // The pieces that are picked set the lines, and every one of them is needed.
+  for printing in plan.printings {
+    text = kept[printing.start..printing.end].join(" ")
+    var picked =
+      model_sorts.char_list().map(sort => Int(printing.picked.get(Piece { face: 0, sort })))
+    expect model_can_set(text, edit picked)
+    var letter_count = 0
+    for at, piece in model_pieces {
+      expect picked[at] <= stock[at]
+      letter_count += picked[at] * piece.size
+    }
+
+    expect letter_count == text.size - text.count(" ")
+  }
+}
