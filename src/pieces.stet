@@ -1,6 +1,6 @@
 // Pieces of metal type, and counts of them.
 
-// A typeface in one size, by its position in the shop's list.
+// A typeface in one size, by the number that the shop gave it.
 pub type Face = Size
 
 // `sort` is the printer's word for which character a piece is. A joined piece goes by the one
@@ -28,6 +28,18 @@ pub fn Tally.set(edit self, piece: Piece, count: Size) {
   claim every other: Piece { other == piece or @get(other) == (old self).get(other) }
 
   if count == 0 { _ = @counts.swap_remove(piece) } else { @counts[piece] = count }
+}
+
+// Returns a piece of which there are more here than in `limit`.
+pub fn Tally.first_beyond(self, limit: Tally) -> Piece? {
+  claim (result is none) == every piece: Piece { @get(piece) <= limit.get(piece) }
+  claim if result is some(piece) { @get(piece) > limit.get(piece) }
+
+  for piece, count in @counts {
+    if count > limit.get(piece) { return piece }
+  }
+
+  none
 }
 
 // The letters that a piece prints.

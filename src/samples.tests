@@ -1,15 +1,27 @@
 // Short ways for tests to write copy and cases.
 import ./pieces { Face, Piece, Tally }
+import ./shop { Shop }
 
 // A piece for each character. A joined one is written as in "{fi}".
-pub fn groups_of(text: Str, face: Face = 0) -> List<Piece> {
+pub fn groups_of(text: Str, face: Face = 1) -> List<Piece> {
   text.char_list().map(sort => Piece { face, sort })
 }
 
-pub fn case_of(text: Str, face: Face = 0) -> Tally {
+pub fn case_of(text: Str, face: Face = 1) -> Tally {
   var tally = Tally.new()
   for piece in groups_of(text, face) { tally.set(piece, tally.get(piece) + 1) }
   tally
 }
 
 pub fn lines_of(text: Str) -> List<List<Piece>> { text.split('/').map(line => groups_of(line)) }
+
+// A shop with a typeface for each name, whose case has a piece for each character of the text.
+pub fn shop_of(cases: [(Str, Str)]) -> Shop {
+  var made = Shop.new()
+  for (name, text) in cases {
+    face = made.add_face(name)
+    for piece, count in case_of(text, face).counts { made.set_owned(piece, count) }
+  }
+
+  made
+}

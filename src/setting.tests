@@ -8,7 +8,7 @@ test "the last piece can be used, and the shortage is at the one after it" {
 
 test "capitals and other typefaces don't stand in" {
   expect first_shortage(groups_of("aA"), case_of("aa")) == 1
-  expect first_shortage(groups_of("a", face: 1), case_of("aa")) == 0
+  expect first_shortage(groups_of("a", face: 2), case_of("aa")) == 0
 }
 
 test "running out of a joined piece is a shortage only when its letters run out too" {
