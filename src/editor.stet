@@ -1,0 +1,226 @@
+// The copy that's being typed, with its cursor, its selection and its undo history.
+import unicode
+import ./letters { Letter }
+import ./pieces { Face }
+
+pub type Motion = left | right | up(Size) | down(Size) | line_start | line_end | to(Size)
+
+// Puts `letters` in place of those from `start` up to `end`, and then the cursor at `cursor`.
+data Change { start: Size, end: Size, letters: List<Letter>, cursor: Size }
+
+pub type Editor {
+  // Every line ends in a line break, so that even an empty one has a typeface.
+  pub readonly letters: List<Letter>,
+  pub readonly cursor: Size = 0,
+  // Goes up whenever the letters change.
+  pub readonly revision: Size = 0,
+  // The other end of the selection.
+  anchor: Size? = none,
+  // The typeface to type in until the cursor is moved.
+  pen: Face? = none,
+  // The column to return to after going up or down through a short line.
+  goal_column: Size? = none,
+  is_in_word: Bool = false,
+  clipboard: List<Letter> = [],
+  undo_steps: List<Frozen<Change>> = [],
+  redo_steps: List<Frozen<Change>> = [],
+}
+
+// `face` is for a job that has no letters yet.
+pub fn Editor.new(take typed: List<Letter>, face: Face) -> Editor {
+  if typed.last()?.char != '\n' {
+    typed.push(Letter { char: '\n', face: typed.last()?.face else face })
+  }
+
+  Editor { letters: typed }
+}
+
+// The start and end of each line, without its line break.
+pub fn Editor.lines(self) -> List<(Size, Size)> {
+  var lines = List<(Size, Size)>(), start: Size = 0
+  for at, letter in @letters {
+    if letter.char == '\n' {
+      lines.push((start, at))
+      start = at + 1
+    }
+  }
+
+  lines
+}
+
+fn Editor.line_start(self, at: Size) -> Size {
+  if @letters[..at].find_last_where(letter => letter.char == '\n') is some(end) {
+    end + 1
+  } else {
+    0
+  }
+}
+
+fn Editor.line_end(self, at: Size) -> Size {
+  at
+    + (@letters[at..].find_where(letter => letter.char == '\n')
+      else panic("every line has a break"))
+}
+
+pub fn Editor.selection(self) -> (Size, Size)? {
+  anchor = try @anchor
+  if anchor == @cursor { none } else { (min(anchor, @cursor), max(anchor, @cursor)) }
+}
+
+// The typeface of the next letter that's typed.
+pub fn Editor.face(self) -> Face {
+  if @pen is some(face) { return face }
+  if @selection() is some((start, _)) { return @letters[start].face }
+  is_line_start = @cursor == 0 or @letters[@cursor - 1].char == '\n'
+  @letters[if is_line_start { @cursor } else { @cursor - 1 }].face
+}
+
+pub fn Editor.move(edit self, motion: Motion, selects: Bool = false) {
+  column = @goal_column else (@cursor - @line_start(@cursor))
+  last = @letters.size - 1
+  @anchor = if selects { @anchor else @cursor } else { none }
+  @cursor = match motion {
+    :left => max(@cursor - 1, 0)
+    :right => min(@cursor + 1, last)
+    :up(rows) => @in_column(@line_above(rows), column)
+    :down(rows) => @in_column(@line_below(rows), column)
+    :line_start => @line_start(@cursor)
+    :line_end => @line_end(@cursor)
+    :to(at) => min(at, last)
+  }
+
+  @goal_column = if motion is :up(_) | :down(_) { column } else { none }
+  (@pen, @is_in_word) = (none, false)
+}
+
+fn Editor.line_above(self, rows: Size) -> Size {
+  var start = @line_start(@cursor)
+  for _ in 0..rows {
+    if start == 0 { break }
+    start = @line_start(start - 1)
+  }
+
+  start
+}
+
+fn Editor.line_below(self, rows: Size) -> Size {
+  var start = @line_start(@cursor)
+  for _ in 0..rows {
+    next = @line_end(start) + 1
+    if next == @letters.size { break }
+    start = next
+  }
+
+  start
+}
+
+fn Editor.in_column(self, start: Size, column: Size) -> Size {
+  min(start + column, @line_end(start))
+}
+
+// Types or pastes this text, in place of the selection if there is one.
+pub fn Editor.insert(edit self, text: Str) {
+  face = @face()
+  var typed = letters.from_text(unicode.nfc(text), face)
+  if typed.is_empty() { return }
+  var (start, end) = @selection() else (@cursor, @cursor)
+
+  // Some keyboards send an accent after its letter, and the two are one piece.
+  if start > 0 and unicode.compose_chars(@letters[start - 1].char, typed[0].char) is some(char) {
+    start -= 1
+    typed[0] = Letter { char, face: @letters[start].face }
+  }
+
+  // A word and the space after it are undone together.
+  continues_word = @is_in_word and start == end and typed.size == 1
+  is_in_word = typed.size == 1 and not typed[0].char.is_space()
+  @replace(start, end, typed)
+  if continues_word {
+    _ = @undo_steps.pop()
+    @undo_steps[@undo_steps.size - 1].edit_value(step => step.end += 1)
+  }
+
+  (@pen, @is_in_word) = (face, is_in_word)
+}
+
+pub fn Editor.erase_back(edit self) {
+  (start, end) = @selection() else (max(@cursor - 1, 0), @cursor)
+  @replace(start, end, [])
+}
+
+pub fn Editor.erase_forward(edit self) {
+  (start, end) = @selection() else (@cursor, min(@cursor + 1, @letters.size - 1))
+  @replace(start, end, [])
+}
+
+// Cuts the selection, or else the cursor's line.
+pub fn Editor.cut(edit self) {
+  (start, end) = @selection() else (@line_start(@cursor), @line_end(@cursor) + 1)
+  @clipboard = copy @letters[start..end]
+  @replace(start, min(end, @letters.size - 1), [])
+}
+
+// Puts back what was cut, in the typefaces that it had.
+pub fn Editor.paste(edit self) {
+  if @clipboard.is_empty() { return }
+  (start, end) = @selection() else (@cursor, @cursor)
+  @replace(start, end, @clipboard)
+}
+
+// The lines around the cursor, as far as a blank one on each side. A blank line is its own passage.
+fn Editor.passage(self) -> (Size, Size) {
+  var start = @line_start(@cursor), end = @line_end(@cursor) + 1
+  if @is_blank_line(start) { return (start, end) }
+  while start > 0 and not @is_blank_line(start - 1) { start = @line_start(start - 1) }
+  while end < @letters.size and not @is_blank_line(end) { end = @line_end(end) + 1 }
+  (start, end)
+}
+
+fn Editor.is_blank_line(self, at: Size) -> Bool {
+  @letters[@line_start(at)..@line_end(at)].all(letter => letter.char.is_space())
+}
+
+// Assigns a typeface to the selection, or else to the cursor's passage.
+pub fn Editor.assign(edit self, face: Face) {
+  (start, end) = @selection() else @passage()
+  assigned = @letters[start..end].map(letter => Letter { ..letter, face })
+  @record(Change { start, end, letters: assigned, cursor: @cursor })
+}
+
+// Chooses the typeface for what's typed next, and leaves the copy as it is.
+pub fn Editor.type_in(edit self, face: Face) { @pen = face }
+
+pub fn Editor.undo(edit self) {
+  step = @undo_steps.pop() else return
+  @redo_steps.push(Frozen.of(@apply(step.value)))
+}
+
+pub fn Editor.redo(edit self) {
+  step = @redo_steps.pop() else return
+  @undo_steps.push(Frozen.of(@apply(step.value)))
+}
+
+fn Editor.replace(edit self, start: Size, end: Size, typed: [Letter]) {
+  if start == end and typed.is_empty() { return }
+  @record(Change { start, end, letters: typed, cursor: start + typed.size })
+}
+
+fn Editor.record(edit self, change: Change) {
+  @undo_steps.push(Frozen.of(@apply(change)))
+  @redo_steps.clear()
+}
+
+// Returns the change that undoes this one.
+fn Editor.apply(edit self, change: Change) -> Change {
+  inverse = Change {
+    start: change.start,
+    end: change.start + change.letters.size,
+    letters: @letters[change.start..change.end],
+    cursor: @cursor,
+  }
+
+  @letters = @letters[..change.start] + change.letters + @letters[change.end..]
+  (@cursor, @anchor, @pen, @goal_column, @is_in_word) = (change.cursor, none, none, none, false)
+  @revision += 1
+  inverse
+}

@@ -1,0 +1,126 @@
+fn typed(text: Str) -> Editor {
+  var editor = Editor.new([], 1)
+  for char in text.chars { editor.insert("{char}") }
+  editor
+}
+
+// The copy, with | at the cursor.
+fn Editor.shown(self) -> Text {
+  "{letters.to_text(@letters[..@cursor])}|{letters.to_text(@letters[@cursor..@letters.size - 1])}"
+}
+
+// The copy, with each letter's typeface in its place.
+fn Editor.faces(self) -> Text {
+  @lines()
+    .map(((start, end)) => @letters[start..end].map(each => "{each.face}").join(""))
+    .join("\n")
+}
+
+test "letters are typed and erased at the cursor" {
+  var editor = typed("ab\ncd")
+  editor.move(:line_start)
+  editor.erase_back()
+  editor.erase_forward()
+  expect editor.shown() == "ab|d"
+  editor.move(:line_end)
+  editor.erase_forward()
+  editor.move(:right)
+  expect editor.shown() == "abd|"
+}
+
+test "the cursor keeps its column through a short line" {
+  var editor = typed("abcd\na\nabc")
+  editor.move(:up(1))
+  expect editor.shown() == "abcd\na|\nabc"
+  editor.move(:up(5))
+  expect editor.shown() == "abc|d\na\nabc"
+  editor.move(:down(5))
+  expect editor.shown() == "abcd\na\nabc|"
+}
+
+test "a typeface goes to the passage between blank lines" {
+  var editor = typed("a\n\nbb\nc\n \nd")
+  editor.move(:up(2))
+  editor.assign(2)
+  expect editor.faces() == "1\n\n22\n2\n1\n1"
+}
+
+test "a typeface goes to the selection if there is one" {
+  var editor = typed("abcd")
+  editor.move(:left)
+  editor.move(:to(1), selects: true)
+  editor.assign(2)
+  expect editor.faces() == "1221"
+}
+
+test "typing goes on in the typeface that was chosen, past the end of a line" {
+  var editor = typed("a\n")
+  editor.assign(2)
+  editor.insert("b")
+  editor.type_in(3)
+  for text in ["c", "\n", "d"] { editor.insert(text) }
+  expect editor.faces() == "1\n23\n3"
+}
+
+test "a line that's cut comes back in its own typeface" {
+  var editor = typed("a\n")
+  editor.type_in(2)
+  editor.insert("bb")
+  editor.cut()
+  editor.move(:to(0))
+  editor.paste()
+  expect editor.shown() == "bb\n|a\n" and editor.faces() == "22\n1\n"
+}
+
+test "an accent that follows its letter makes one piece" {
+  expect typed("cafe\u{301}").shown() == "café|"
+}
+
+test "undo takes back a word at a time" {
+  var editor = typed("one two three")
+  editor.undo()
+  expect editor.shown() == "one two |"
+  editor.undo()
+  expect editor.shown() == "one |"
+  editor.redo()
+  expect editor.shown() == "one two |"
+}
+
+type Key = a | space | enter | accent | two_lines
+
+type Step =
+  | insert(Key)
+  | move(Motion, Bool)
+  | erase_back
+  | erase_forward
+  | cut
+  | paste
+  | assign(Face)
+  | undo
+  | redo
+
+test "any edits can all be undone, and redone" (start: Text, steps: List<Step>) {
+  var editor = Editor.new(letters.from_text(start, 1), 1)
+  before = copy editor.letters
+  for step in steps {
+    match step {
+      :insert(key) => editor.insert(["a", " ", "\n", "\u{301}", "b\nc"][Int(key)])
+      :move(motion, selects) => editor.move(motion, selects)
+      :erase_back => editor.erase_back()
+      :erase_forward => editor.erase_forward()
+      :cut => editor.cut()
+      :paste => editor.paste()
+      :assign(face) => editor.assign(face)
+      :undo => editor.undo()
+      :redo => editor.redo()
+    }
+
+    expect editor.cursor < editor.letters.size and editor.letters.last()?.char == '\n'
+  }
+
+  (after, count) = (copy editor.letters, editor.undo_steps.size)
+  for _ in 0..count { editor.undo() }
+  expect editor.letters == before
+  for _ in 0..count { editor.redo() }
+  expect editor.letters == after
+}
