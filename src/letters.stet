@@ -1,5 +1,4 @@
 // The letters of the copy as they were typed, and the groups in which they're set.
-import unicode
 import ./pieces { Face, Piece, ff, ffi, ffl, fi, fl }
 
 // A character of the copy, which may be a space or a line break.
@@ -16,7 +15,7 @@ pub fn from_text(text: Str, face: Face) -> List<Letter> {
       letters.push(Letter { char: ' ', face })
     } else if ff <= char <= ffl {
       for part in pieces.spelling(char).chars { letters.push(Letter { char: part, face }) }
-    } else if not char.is_unsafe_to_print() and not unicode.is_default_ignorable(char) {
+    } else if not pieces.is_invisible(char) {
       letters.push(Letter { char, face })
     }
   }

@@ -1,4 +1,5 @@
 // Pieces of metal type, and counts of them.
+import unicode
 
 // A typeface in one size, by the number that the shop gave it.
 pub type Face = Size
@@ -53,3 +54,48 @@ pub fn spelling(sort: Char) -> Text {
     else => "{sort}"
   }
 }
+
+// The sort that prints these letters, if one piece can.
+pub fn sort_spelled(text: Str) -> Char? {
+  if [ff, fi, fl, ffi, ffl].first_where(sort => spelling(sort) == text) is some(sort) {
+    return sort
+  }
+
+  [char] = unicode.nfc(text).char_list() else return none
+  if char.is_space() or is_invisible(char) { none } else { char }
+}
+
+pub fn is_invisible(char: Char) -> Bool {
+  char.is_unsafe_to_print() or unicode.is_default_ignorable(char)
+}
+
+// Sorts are listed as small letters, joined letters, capitals, figures and then the rest.
+pub fn listing_key(sort: Char) -> (Int, Int) {
+  kind = match sort {
+    _ if ff <= sort <= ffl => 1
+    _ if unicode.is_lower(sort) => 0
+    _ if unicode.is_upper(sort) => 2
+    _ if sort.is_digit() => 3
+    else => 4
+  }
+
+  (kind, Int(sort))
+}
+
+// The sorts of one typeface that there are any of, with their counts.
+pub fn Tally.in_face(self, face: Face) -> List<(Char, Size)> {
+  found = @counts.filter_map((piece, count) => if piece.face == face {
+    (piece.sort, count)
+  } else {
+    none
+  })
+
+  found.sorted_by(((sort, _)) => listing_key(sort))
+}
+
+// The typefaces that there are any pieces of, in order.
+pub fn Tally.faces(self) -> List<Face> {
+  Set.of(@counts.map((piece, _) => piece.face)).keys().sorted()
+}
+
+pub fn Tally.total(self) -> Int { @counts.values().sum() }

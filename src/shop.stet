@@ -36,6 +36,10 @@ pub fn Shop.new() -> Shop { Shop {} }
 // A job may have been typed in a typeface that has since been taken out of the shop's file.
 pub fn Shop.face_name(self, face: Face) -> Text { @faces.get(face) else "Unknown typeface {face}" }
 
+pub fn Shop.piece_name(self, piece: Piece) -> Text {
+  "'{pieces.spelling(piece.sort)}' in {@face_name(piece.face)}"
+}
+
 pub fn Shop.add_face(edit self, name: Str) -> Face {
   face = if @faces.keys().max() is some(last) { last + 1 } else { first_face }
   @name_face(face, name)
@@ -47,7 +51,7 @@ pub fn Shop.name_face(edit self, face: Face, name: Str) {
   trimmed = unicode.trim(name)
   key = unicode.name_key(trimmed)
   is_taken = @faces.any((other, taken) => other != face and unicode.name_key(taken) == key)
-  if key.is_empty() or is_taken or trimmed.char_list().any(char => char.is_unsafe_to_print()) {
+  if key.is_empty() or is_taken or trimmed.char_list().any(char => pieces.is_invisible(char)) {
     fail BadName { name: trimmed }
   }
 

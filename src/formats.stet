@@ -1,0 +1,99 @@
+// The JSON in which a shop and its jobs are saved.
+//
+// A file may have been edited by hand, so a shop is entered again through its own methods.
+import json { Json }
+import ./letters { Letter }
+import ./pieces { Face, Piece, Tally }
+import ./shop { Shop, Standing }
+
+// Counts, by the letters that each piece prints.
+type Sorts = Map<Text, Size>
+
+data SavedFace { number: Face, name: Text, pieces: Sorts = Map() }
+data SavedPieces { typeface: Face, pieces: Sorts }
+data SavedStanding { job: Text, printing: Size, typefaces: List<SavedPieces> }
+data SavedShop { typefaces: List<SavedFace>, standing: List<SavedStanding> = [] }
+SavedShop is Json { is_saved = true }
+
+// A stretch of copy in one typeface.
+data Passage { typeface: Face, text: Text }
+data SavedJob { passages: List<Passage> }
+SavedJob is Json { is_saved = true }
+
+pub data Invalid { reason: Text }
+
+pub fn shop_to_json(current: Shop) -> Text {
+  typefaces = current.faces.map((number, name) => {
+    SavedFace { number, name, pieces: sorts_of(current.owned, number) }
+  })
+
+  standing = current.standing.map(each => SavedStanding {
+    job: each.job,
+    printing: each.printing,
+    typefaces: each.pieces.faces().map(face => {
+      SavedPieces { typeface: face, pieces: sorts_of(each.pieces, face) }
+    }),
+  })
+
+  json.pretty(json.encode(SavedShop { typefaces, standing })) + "\n"
+}
+
+fn sorts_of(tally: Tally, face: Face) -> Sorts {
+  Map.of(tally.in_face(face), ((sort, count)) => (pieces.spelling(sort), count))
+}
+
+pub fn shop_from_json(bytes: [u8]) -> Shop {
+  saved = json.decode_saved<SavedShop>(bytes) catch e { fail Invalid { reason: "{e}" } }
+  var loaded = Shop.new(), owned = Tally.new()
+  for face in saved.typefaces {
+    if loaded.faces.has(face.number) {
+      fail Invalid { reason: "two typefaces have the number {face.number}" }
+    }
+
+    loaded.name_face(face.number, face.name) catch _ {
+      fail Invalid { reason: "typeface {face.number} needs a name of its own" }
+    }
+
+    add_sorts(edit owned, face.number, face.pieces)
+  }
+
+  for piece, count in owned.counts {
+    loaded.set_owned(piece, count) catch _ { panic("nothing is standing yet") }
+  }
+
+  for each in saved.standing {
+    if loaded.standing.any(other => other.job == each.job) {
+      fail Invalid { reason: "the job {each.job} is standing twice" }
+    }
+
+    var tied = Tally.new()
+    for face in each.typefaces { add_sorts(edit tied, face.typeface, face.pieces) }
+    loaded.tie_up(Standing { job: each.job, printing: each.printing, pieces: tied }) catch e {
+      fail Invalid { reason: "more {loaded.piece_name(e.piece)} is standing than the shop owns" }
+    }
+  }
+
+  loaded
+}
+
+fn add_sorts(edit tally: Tally, face: Face, sorts: Sorts) {
+  for name, count in sorts {
+    sort = pieces.sort_spelled(name) else fail Invalid { reason: "no one piece prints '{name}'" }
+    if tally.get(Piece { face, sort }) > 0 { fail Invalid { reason: "'{name}' is counted twice" } }
+    tally.set(Piece { face, sort }, count)
+  }
+}
+
+pub fn job_to_json(typed: [Letter]) -> Text {
+  var passages = List<Passage>()
+  for run in typed.chunks_by(letter => letter.face) {
+    passages.push(Passage { typeface: run[0].face, text: letters.to_text(run) })
+  }
+
+  json.pretty(json.encode(SavedJob { passages })) + "\n"
+}
+
+pub fn job_from_json(bytes: [u8]) -> List<Letter> {
+  saved = json.decode_saved<SavedJob>(bytes) catch e { fail Invalid { reason: "{e}" } }
+  saved.passages.flat_map(passage => letters.from_text(passage.text, passage.typeface))
+}

@@ -1,0 +1,45 @@
+import ./pieces { ffi, fi }
+import ./samples { case_of, shop_of }
+
+fn busy_shop() -> Shop {
+  var made = shop_of([("Caslon", "aaé{fi}{ffi}\"1"), ("Gill", ""), ("Bodoni", "b")])
+  made.tie_up(Standing { job: "menu", printing: 2, pieces: case_of("a{fi}") })
+  made
+}
+
+fn refusal(text: Str) -> Text {
+  _ = shop_from_json(text) catch e { return e.reason }
+  "accepted"
+}
+
+test "a shop reads back as it was saved" {
+  expect shop_from_json(shop_to_json(busy_shop())) == busy_shop()
+  expect shop_to_json(busy_shop()).contains(`"ffi": 1`)
+}
+
+test "any piece that can be entered reads back" (name: Char, count: Size) {
+  sort = pieces.sort_spelled("{name}") else return
+  var made = shop_of([("Caslon", "")])
+  made.set_owned(Piece { face: 1, sort }, count)
+  expect shop_from_json(shop_to_json(made)) == made
+}
+
+test "a job reads back as it was saved" (passages: List<(Text, Face)>) {
+  typed = passages.flat_map(((text, face)) => letters.from_text(text, face))
+  expect job_from_json(job_to_json(typed)) == typed
+}
+
+test "a shop that doesn't make sense is refused" {
+  saved = shop_to_json(busy_shop())
+  expect refusal(saved.replace(`"a": 2`, `"a": 0`))
+    == "more 'a' in Caslon is standing than the shop owns"
+  expect refusal(saved.replace(`"b": 1`, `"st": 1`)) == "no one piece prints 'st'"
+  expect refusal(saved.replace(`"é": 1`, `"ﬁ": 1`)) == "'fi' is counted twice"
+  expect refusal(saved.replace(`"number": 2`, `"number": 1`)) == "two typefaces have the number 1"
+  expect refusal(saved.replace("Gill", "caslon")) == "typeface 2 needs a name of its own"
+  for wrong in [`"b": -1`, `"b": 1.5`, `"b": 1, "b": 2`] {
+    expect refusal(saved.replace(`"b": 1`, wrong)) != "accepted"
+  }
+
+  expect refusal(saved.replace("standing", "standin")) != "accepted"
+}
