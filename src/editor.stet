@@ -12,8 +12,6 @@ pub type Editor {
   // Every line ends in a line break, so that even an empty one has a typeface.
   pub readonly letters: List<Letter>,
   pub readonly cursor: Size = 0,
-  // Goes up whenever the letters change.
-  pub readonly revision: Size = 0,
   // The other end of the selection.
   anchor: Size? = none,
   // The typeface to type in until the cursor is moved.
@@ -33,19 +31,6 @@ pub fn Editor.new(take typed: List<Letter>, face: Face) -> Editor {
   }
 
   Editor { letters: typed }
-}
-
-// The start and end of each line, without its line break.
-pub fn Editor.lines(self) -> List<(Size, Size)> {
-  var lines = List<(Size, Size)>(), start: Size = 0
-  for at, letter in @letters {
-    if letter.char == '\n' {
-      lines.push((start, at))
-      start = at + 1
-    }
-  }
-
-  lines
 }
 
 fn Editor.line_start(self, at: Size) -> Size {
@@ -221,6 +206,5 @@ fn Editor.apply(edit self, change: Change) -> Change {
 
   @letters = @letters[..change.start] + change.letters + @letters[change.end..]
   (@cursor, @anchor, @pen, @goal_column, @is_in_word) = (change.cursor, none, none, none, false)
-  @revision += 1
   inverse
 }

@@ -11,7 +11,7 @@ fn Editor.shown(self) -> Text {
 
 // The copy, with each letter's typeface in its place.
 fn Editor.faces(self) -> Text {
-  @lines()
+  letters.lines(@letters)
     .map(((start, end)) => @letters[start..end].map(each => "{each.face}").join(""))
     .join("\n")
 }

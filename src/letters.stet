@@ -29,6 +29,19 @@ pub fn to_text(letters: [Letter]) -> Text {
   text
 }
 
+// The start and end of each line that has a line break, without that break.
+pub fn lines(letters: [Letter]) -> List<(Size, Size)> {
+  var found = List<(Size, Size)>(), start: Size = 0
+  for at, letter in letters {
+    if letter.char == '\n' {
+      found.push((start, at))
+      start = at + 1
+    }
+  }
+
+  found
+}
+
 // `size` letters from `start` on, which `piece` would set whole.
 pub data Group { piece: Piece, start: Size, size: Size }
 

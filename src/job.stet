@@ -1,0 +1,47 @@
+// A job that's open: its copy, the shop that it draws on, and the plan that follows from the two.
+import ./editor { Editor }
+import ./letters { Letter }
+import ./plan { Plan }
+import ./shop { Shop }
+
+pub type Job {
+  pub readonly name: Text,
+  pub readonly editor: Editor,
+  pub readonly shop: Frozen<Shop>,
+  pub readonly plan: Frozen<Plan>,
+}
+  // The plan is never out of date.
+  claim identical(@plan.value, plan_for(@editor.letters, @shop.value, @name))
+
+fn plan_for(typed: [Letter], current: Shop, name: Str) -> Plan {
+  lines = letters.lines(typed)
+    .map(((start, end)) => { letters.groups(typed[start..end]).map(group => group.piece) })
+
+  Plan.new(lines, current.free_for(name))
+}
+
+pub fn Job.new(name: Str, typed: [Letter], current: Shop) -> Job {
+  opened = Editor.new(typed, current.faces.keys().first() else shop.first_face)
+  made = plan_for(opened.letters, current, name)
+  Job { name, editor: opened, shop: Frozen.of(current), plan: Frozen.of(made) }
+}
+
+pub fn Job.change(edit self, action: fn(edit Editor)) {
+  var changed = copy @editor
+  action(edit changed)
+  if changed.letters != @editor.letters {
+    @plan = Frozen.of(plan_for(changed.letters, @shop.value, @name))
+  }
+
+  @editor = changed
+}
+
+pub fn Job.set_shop(edit self, current: Shop) {
+  @plan = Frozen.of(plan_for(@editor.letters, current, @name))
+  @shop = Frozen.of(current)
+}
+
+// The cursor's line, from 0.
+pub fn Job.cursor_line(self) -> Size {
+  @editor.letters[..@editor.cursor].count(letter => letter.char == '\n')
+}
