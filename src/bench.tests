@@ -1,0 +1,49 @@
+// Runs the whole interface with no terminal, for the tests of each screen.
+import io
+import extra/term_ui as ui
+import extra/tui { Frame }
+import ./app { App }
+import ./folder { Folder }
+import ./formats
+import ./shop { Shop }
+import ./view
+
+pub const up = "\x1b[A"
+pub const down = "\x1b[B"
+pub const left = "\x1b[D"
+pub const shift_left = "\x1b[1;2D"
+pub const escape = "\x1b"
+
+pub data Bench { state: App, session: ui.Session, frame: Frame }
+
+// Saves the shop, and opens its job "poster".
+pub fn Bench.new(current: Shop, size: (Int, Int) = (80, 24)) -> Bench {
+  io.make_folders("shop")
+  io.save("shop/shop.json", formats.shop_to_json(current))
+  Bench.open("poster", size)
+}
+
+pub fn Bench.open(job: Str, size: (Int, Int) = (80, 24)) -> Bench {
+  io.make_folders("shop/jobs/{job}")
+  state = App.open(Folder { path: "shop" }, job)
+  var bench = Bench { state, session: ui.Session.new(size), frame: Frame.new(size) }
+  bench.render()
+  bench
+}
+
+pub fn Bench.render(edit self) {
+  @frame =
+    @session.render((edit provider) => with ui.View = edit provider { view.show(edit @state) })
+}
+
+pub fn Bench.press(edit self, keys: Str) {
+  @session.send_keys(keys)
+  @render()
+}
+
+pub fn Bench.wait(edit self, time: Duration) {
+  @session.advance(time)
+  @render()
+}
+
+pub fn Bench.shows(self, text: Str) -> Bool { @frame.text().contains(text) }

@@ -1,0 +1,57 @@
+// The folder in which a shop keeps its files:
+//
+//     shop.json              the type that it owns, and what's standing
+//     jobs/NAME/copy.json    a job's copy
+import io
+import ./formats
+import ./letters { Letter }
+import ./shop { Shop }
+
+pub data Folder { path: Path }
+
+// What went wrong, in words for the compositor.
+pub data Problem { message: Text }
+
+// A shop that has no file yet owns nothing.
+pub fn Folder.read_shop(self) -> Shop {
+  bytes = io.read("{@path}/shop.json") catch e {
+    if e.reason is :missing { return Shop.new() }
+    fail Problem { message: "can't read the shop: {e.unquoted()}" }
+  }
+
+  formats.shop_from_json(bytes) catch e {
+    fail Problem { message: "shop.json is wrong: {e.reason}" }
+  }
+}
+
+// Returns none for a job that has never been saved.
+pub fn Folder.read_copy(self, job: Str) -> List<Letter>? {
+  bytes = io.read("{@path}/jobs/{job}/copy.json") catch e {
+    if e.reason is :missing { return none }
+    fail Problem { message: "can't read the job: {e.unquoted()}" }
+  }
+
+  formats.job_from_json(bytes) catch e {
+    fail Problem { message: "jobs/{job}/copy.json is wrong: {e.reason}" }
+  }
+}
+
+pub fn Folder.save_copy(self, job: Str, typed: [Letter]) {
+  io.save("{@path}/jobs/{job}/copy.json", formats.job_to_json(typed)) catch e {
+    fail Problem { message: "can't save the copy: {e.unquoted()}" }
+  }
+}
+
+// Keeps a second editor out of the job, since each would save over the other's copy.
+pub fn Folder.lock_job(self, job: Str) -> io.Lock {
+  {
+    io.make_folders("{@path}/jobs/{job}")
+    io.lock("{@path}/jobs/{job}/", 0s)
+  } catch e {
+    if e.reason is :busy {
+      fail Problem { message: "{job} is already open in another editor" }
+    }
+
+    fail Problem { message: "can't open the job: {e.unquoted()}" }
+  }
+}
