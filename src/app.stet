@@ -1,5 +1,6 @@
 // The state of the interface, and the actions that reach the shop's files.
 import ./folder { Folder }
+import ./galley { Scroll }
 import ./job { Job }
 import ./letters { Letter }
 
@@ -10,9 +11,7 @@ pub data App {
   saved: Frozen<List<Letter>>,
   // Why the last save failed, if it did.
   save_problem: Text? = none,
-  // The first line and column of the copy that are on the screen.
-  top_line: Size = 0,
-  left_column: Size = 0,
+  scroll: Scroll = Scroll {},
 }
 
 pub fn App.open(from: Folder, name: Str) -> App {

@@ -47,3 +47,8 @@ pub fn Bench.wait(edit self, time: Duration) {
 }
 
 pub fn Bench.shows(self, text: Str) -> Bool { @frame.text().contains(text) }
+
+// The runs of text on the screen that have such a style.
+pub fn Bench.styled(self, test_style: fn(tui.Style) -> Bool) -> List<Text> {
+  @frame.runs().flat_map(row => row.filter(run => test_style(run.style)).map(run => run.text))
+}

@@ -1,23 +1,23 @@
 // The screen on which the copy is typed.
-import unicode
 import extra/term_ui as ui
-import extra/tui { Event, Frame, Style }
+import extra/tui { Event }
 import ./app { App }
 import ./editor { Editor, Motion }
+import ./galley
+import ./job { Job }
 import ./letters
+import ./picking
 import ./styles
-
-// Room for a line's number.
-const gutter = 7
 
 pub fn show(edit state: App) {
   ui.with_size((columns, rows) => {
-    lines = letters.lines(state.job.editor.letters)
-    follow_cursor(edit state, lines, columns - gutter, rows)
-    ui.canvas((edit frame) => draw(edit frame, state, lines))
+    state.scroll = state.scroll.showing_cursor(state.job, columns, rows)
+    ui.canvas((edit frame) => galley.draw(edit frame, state.job, state.scroll))
     ui.on_event(event => handle(edit state, event, page: max(rows - 1, 1)))
   })
 
+  status(state.job)
+  if ui.is_pressed(:char('n'), mods: :ctrl, help: "shortage") { go_to_shortage(edit state) }
   if ui.is_pressed(:char('z'), mods: :ctrl, help: "undo") { state.job.change(text => text.undo()) }
 }
 
@@ -61,53 +61,34 @@ fn select_all(edit text: Editor) {
   text.move(:to(text.letters.size), selects: true)
 }
 
-// An accent that stands alone is a piece of its own, so it's given something to sit on.
-fn glyph(char: Char) -> Text {
-  if unicode.char_width(char) == 0 { "◌{char}" } else { "{char}" }
-}
-
-fn cursor_column(text: Editor, line_start: Size) -> Size {
-  text.letters[line_start..text.cursor].sum(letter => max(unicode.char_width(letter.char), 1))
-}
-
-// Scrolls as little as it takes to show the cursor.
-fn follow_cursor(edit state: App, lines: [(Size, Size)], columns: Int, rows: Size) {
-  line = state.job.cursor_line()
-  state.top_line = min(max(state.top_line, line - rows + 1), line)
-
-  column = cursor_column(state.job.editor, lines[line].0)
-  left = if column < columns { 0 } else { state.left_column }
-  state.left_column = min(max(left, column - columns + 1), column)
-}
-
-fn draw(edit frame: Frame, state: App, lines: [(Size, Size)]) {
-  cursor_line = state.job.cursor_line()
-  var row = 0
-  for line in state.top_line..lines.size {
-    if row >= frame.rows { break }
-    draw_line(edit frame, row, state, lines[line])
-    frame.put(0, row, "{line + 1}  ".pad_start(gutter), styles.muted)
-    if line == cursor_line {
-      column = cursor_column(state.job.editor, lines[line].0)
-      frame.cursor = (gutter + column - state.left_column, row)
+// Goes to the next place where the type runs out, or round to the first.
+fn go_to_shortage(edit state: App) {
+  (typed, made) = (state.job.editor.letters, state.job.plan.value)
+  lines = letters.lines(typed)
+  var offsets = List<Size>()
+  for line, (start, end) in lines {
+    for group in [made.first_shortage_in(line), made.flags[line]] {
+      if group is some(at) {
+        offsets.push(start + letters.groups(typed[start..end])[at].start)
+      }
     }
-
-    row += 1
   }
+
+  cursor = state.job.editor.cursor
+  next = offsets.first_where(offset => offset > cursor) else offsets.first() else return
+  state.job.change(text => text.move(:to(next)))
 }
 
-fn draw_line(edit frame: Frame, row: Int, state: App, line: (Size, Size)) {
-  (start, end) = line
-  text = state.job.editor
-  (selection_start, selection_end) = text.selection() else (0, 0)
-  var column = gutter - state.left_column
-  for at in start..end {
-    if column >= frame.columns { return frame.put(frame.columns - 1, row, "›", styles.muted) }
-    char = text.letters[at].char
-    style = Style { reverse: selection_start <= at < selection_end }
-    if column >= gutter { frame.put(column, row, glyph(char), style) }
-    column += max(unicode.char_width(char), 1)
+// Says what's wrong with the cursor's line if it's flagged, and otherwise how the job stands.
+fn status(current: Job) {
+  (made, line) = (current.plan.value, current.cursor_line())
+  if made.flags[line] is not none {
+    lack = picking.lack_text(made, line, current.shop.value)
+    ui.label(" Line {line + 1} can't be set even alone: {lack}.", style: styles.alarm)
+  } else if made.first_shortage is some(place) {
+    piece = current.shop.piece_name(made.group_at(place))
+    ui.label(" First shortage: {piece}, on line {place.line + 1}.", style: styles.warning)
+  } else {
+    ui.label(" Enough letters in the case.", style: styles.good)
   }
-
-  if selection_start <= end < selection_end { frame.put(column, row, " ", Style { reverse: true }) }
 }

@@ -1,5 +1,6 @@
 import system { FakeDisk }
 import ./bench { Bench, left, shift_left, up }
+import ./pieces
 import ./samples { shop_of }
 
 with Fs, Disk, FileInfo, FileControl = FakeDisk.new()
@@ -32,4 +33,50 @@ test "the copy scrolls to keep the cursor in view" {
   expect bench.shows("51 ") and bench.shows(" b") and not bench.shows("1  a")
   bench.press("\x1b[1;5H")
   expect bench.shows("1  a")
+}
+
+fn Bench.marked(self, color: tui.Color) -> List<Text> {
+  @styled(style => style.reverse and style.color == color)
+}
+
+test "the first shortage is marked as it's typed, and a division is proposed" {
+  var bench = Bench.new(shop_of([("Caslon", "aabbc")]))
+  bench.press("ab\rca")
+  expect bench.shows("Enough letters") and bench.shows("1 printing")
+  bench.press("abb")
+  expect bench.shows("First shortage: 'a' in Caslon, on line 2.") and bench.shows("2 printings")
+  expect bench.shows("Printing 2 starts here, for want of 'a' in Caslon")
+  expect bench.shows("▶    2  caabb") and bench.marked(:yellow) == ["a"]
+  bench.press("\x0e")
+  expect bench.state.job.editor.cursor == 5
+}
+
+test "a line that can't be set alone is flagged, with what it lacks" {
+  var bench = Bench.new(shop_of([("Caslon", "aab")]))
+  bench.press("ab\ra&aaa")
+  expect bench.shows("Line 2 can't be set even alone: short of 2 'a', 1 '&' in Caslon.")
+  expect bench.shows("✗    2  a&aaa") and bench.marked(:red) == ["&"]
+  expect bench.shows("1 flagged  1 printing")
+}
+
+test "Ctrl-N goes round the shortages" {
+  var bench = Bench.new(shop_of([("Caslon", "a")]))
+  bench.press("a\ra\r z\r")
+  for expected in [2, 5, 2] {
+    bench.press("\x0e")
+    expect bench.state.job.editor.cursor == expected
+  }
+}
+
+test "letters are underlined where a joined piece sets them" {
+  var bench = Bench.new(shop_of([("Caslon", "{pieces.fi}{pieces.ffl}fi")]))
+  bench.press("fi ffl\rfi\rfi")
+  expect bench.styled(style => style.underline) == ["fi", "ffl", "fi"]
+  expect bench.shows("2 printings")
+}
+
+test "divisions don't push the cursor off the screen" {
+  var bench = Bench.new(shop_of([("Caslon", "ab")]))
+  bench.press("{"a\r".repeat(40)}ab")
+  expect bench.shows("41  ab") and bench.shows("Printing 41")
 }

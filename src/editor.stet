@@ -33,7 +33,7 @@ pub fn Editor.new(take typed: List<Letter>, face: Face) -> Editor {
   Editor { letters: typed }
 }
 
-fn Editor.line_start(self, at: Size) -> Size {
+pub fn Editor.line_start(self, at: Size) -> Size {
   if @letters[..at].find_last_where(letter => letter.char == '\n') is some(end) {
     end + 1
   } else {

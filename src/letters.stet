@@ -13,7 +13,7 @@ pub fn from_text(text: Str, face: Face) -> List<Letter> {
       letters.push(Letter { char: '\n', face })
     } else if char == '\t' {
       letters.push(Letter { char: ' ', face })
-    } else if ff <= char <= ffl {
+    } else if pieces.is_joined(char) {
       for part in pieces.spelling(char).chars { letters.push(Letter { char: part, face }) }
     } else if not pieces.is_invisible(char) {
       letters.push(Letter { char, face })

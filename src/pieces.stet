@@ -14,6 +14,8 @@ pub const fl: Char = '\u{fb02}'
 pub const ffi: Char = '\u{fb03}'
 pub const ffl: Char = '\u{fb04}'
 
+pub fn is_joined(sort: Char) -> Bool { ff <= sort <= ffl }
+
 // How many there are of each piece.
 pub type Tally { pub readonly counts: Map<Piece, Size> = Map() }
   claim every _, count in @counts { count > 0 }
@@ -30,6 +32,8 @@ pub fn Tally.set(edit self, piece: Piece, count: Size) {
 
   if count == 0 { _ = @counts.swap_remove(piece) } else { @counts[piece] = count }
 }
+
+pub fn Tally.add_one(edit self, piece: Piece) { @set(piece, @get(piece) + 1) }
 
 // Returns a piece of which there are more here than in `limit`.
 pub fn Tally.first_beyond(self, limit: Tally) -> Piece? {
@@ -55,6 +59,11 @@ pub fn spelling(sort: Char) -> Text {
   }
 }
 
+// The spelling, fit to show. An accent that's a piece of its own is given something to sit on.
+pub fn label(sort: Char) -> Text {
+  if unicode.char_width(sort) == 0 { "◌{sort}" } else { spelling(sort) }
+}
+
 // The sort that prints these letters, if one piece can.
 pub fn sort_spelled(text: Str) -> Char? {
   if [ff, fi, fl, ffi, ffl].first_where(sort => spelling(sort) == text) is some(sort) {
@@ -72,7 +81,7 @@ pub fn is_invisible(char: Char) -> Bool {
 // Sorts are listed as small letters, joined letters, capitals, figures and then the rest.
 pub fn listing_key(sort: Char) -> (Int, Int) {
   kind = match sort {
-    _ if ff <= sort <= ffl => 1
+    _ if is_joined(sort) => 1
     _ if unicode.is_lower(sort) => 0
     _ if unicode.is_upper(sort) => 2
     _ if sort.is_digit() => 3

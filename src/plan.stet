@@ -135,6 +135,38 @@ pub fn Plan.printing_at(self, line: Size) -> Size {
   @printings.partition_point(printing => printing.end <= line)
 }
 
+pub fn Plan.first_shortage_in(self, line: Size) -> Size? {
+  place = try @first_shortage
+  if place.line == line { place.group } else { none }
+}
+
+pub fn Plan.group_at(self, place: Place) -> Piece { @lines[place.line][place.group] }
+
+// The pieces that it would take to set this line by itself.
+pub fn Plan.pick_alone(self, line: Size) -> Tally { Forme.of(@lines[line]).pick(@free) }
+
+// A piece that would run out if the printing before this one went on for another line.
+pub fn Plan.cause_of(self, printing: Size) -> Piece {
+  require 0 < printing < @printings.size
+
+  var forme = copy @printings[printing - 1].forme
+  for group in @lines[@printings[printing].start] { forme.add(group) }
+  forme.pick(@free).first_beyond(@free) else panic("a printing ends only when it's full")
+}
+
+// The joined groups that come before this line in its printing.
+pub fn Plan.joins_before(self, line: Size) -> Tally {
+  var groups = Tally.new()
+  for earlier in @printings[@printing_at(line)].start..line {
+    if @flags[earlier] is not none { continue }
+    for group in @lines[earlier] {
+      if pieces.is_joined(group.sort) { groups.add_one(group) }
+    }
+  }
+
+  groups
+}
+
 pub fn Plan.flagged_lines(self) -> List<Size> {
   var flagged = List<Size>()
   for line, flag in @flags {

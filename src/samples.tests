@@ -9,7 +9,7 @@ pub fn groups_of(text: Str, face: Face = 1) -> List<Piece> {
 
 pub fn case_of(text: Str, face: Face = 1) -> Tally {
   var tally = Tally.new()
-  for piece in groups_of(text, face) { tally.set(piece, tally.get(piece) + 1) }
+  for piece in groups_of(text, face) { tally.add_one(piece) }
   tally
 }
 

@@ -89,7 +89,7 @@ pub fn Forme.new() -> Forme {
 pub fn Forme.add(edit self, group: Piece) {
   claim @groups == old @groups + [group]
 
-  @wanted.set(group, @wanted.get(group) + 1)
+  @wanted.add_one(group)
   @groups = proof_only(@groups + [group])
 }
 

@@ -37,7 +37,7 @@ pub fn Shop.new() -> Shop { Shop {} }
 pub fn Shop.face_name(self, face: Face) -> Text { @faces.get(face) else "Unknown typeface {face}" }
 
 pub fn Shop.piece_name(self, piece: Piece) -> Text {
-  "'{pieces.spelling(piece.sort)}' in {@face_name(piece.face)}"
+  "'{pieces.label(piece.sort)}' in {@face_name(piece.face)}"
 }
 
 pub fn Shop.add_face(edit self, name: Str) -> Face {

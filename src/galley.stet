@@ -1,0 +1,119 @@
+// Draws the copy, marked with its typefaces, joined letters, shortages and divisions.
+import unicode
+import extra/tui { Frame, Style }
+import ./job { Job }
+import ./letters { Letter }
+import ./pieces { Tally }
+import ./plan { Plan }
+import ./styles
+
+// Room for a line's mark and number.
+const gutter = 8
+
+// The first line and column of the copy that are on the screen.
+pub data Scroll { line: Size = 0, column: Size = 0 }
+
+// Moves as little as it takes to show the cursor on a screen of this size.
+pub fn Scroll.showing_cursor(self, current: Job, columns: Size, rows: Size) -> Scroll {
+  cursor_line = current.cursor_line()
+  var line = min(max(@line, cursor_line - rows + 1), cursor_line)
+  while line < cursor_line and rows_for(current.plan.value, line, cursor_line) > rows { line += 1 }
+
+  // The last column is for the sign that a line goes on.
+  (cursor, room) = (cursor_column(current), columns - gutter - 1)
+  column = if cursor < room { 0 } else { min(max(@column, cursor - room + 1), cursor) }
+  Scroll { line, column }
+}
+
+fn rows_for(made: Plan, first: Size, last: Size) -> Int {
+  divisions = made.printing_at(last) - made.printing_at(first)
+  last - first + 1 + divisions + if has_division_above(made, first) { 1 } else { 0 }
+}
+
+fn has_division_above(made: Plan, line: Size) -> Bool {
+  line > 0 and made.printings[made.printing_at(line)].start == line
+}
+
+fn width(letter: Letter) -> Int { max(unicode.char_width(letter.char), 1) }
+
+fn cursor_column(current: Job) -> Size {
+  text = current.editor
+  text.letters[text.line_start(text.cursor)..text.cursor].sum(width)
+}
+
+pub fn draw(edit frame: Frame, current: Job, scroll: Scroll) {
+  (made, cursor_line) = (current.plan.value, current.cursor_line())
+  lines = letters.lines(current.editor.letters)
+  var row = 0, joins = made.joins_before(scroll.line)
+  for line in scroll.line..lines.size {
+    if row >= frame.rows { break }
+    if has_division_above(made, line) {
+      draw_division(edit frame, row, current, made.printing_at(line))
+      (row, joins) = (row + 1, Tally.new())
+    }
+
+    (start, end) = lines[line]
+    marks = styles_of(current, line, start, end, edit joins)
+    draw_letters(edit frame, row, current.editor.letters[start..=end], marks, scroll)
+    draw_gutter(edit frame, row, made, line)
+    if line == cursor_line {
+      frame.cursor = (gutter + cursor_column(current) - scroll.column, row)
+    }
+
+    row += 1
+  }
+}
+
+fn draw_division(edit frame: Frame, row: Int, current: Job, printing: Size) {
+  frame.put(0, row, "╌".repeat(frame.columns), styles.muted)
+  frame.put(gutter - 1, row, " Printing {printing + 1} ", styles.strong)
+  cause = current.shop.piece_name(current.plan.cause_of(printing))
+  frame.append("starts here, for want of {cause} ", styles.muted)
+}
+
+fn draw_gutter(edit frame: Frame, row: Int, made: Plan, line: Size) {
+  frame.put(0, row, "{line + 1}  ".pad_start(gutter), styles.muted)
+  if made.flags[line] is not none {
+    frame.put(0, row, "✗", styles.alarm)
+  } else if made.first_shortage_in(line) is not none {
+    frame.put(0, row, "▶", styles.warning)
+  }
+}
+
+// Returns a style for each letter of the line, and for its line break. `joins` counts the joined
+// groups so far in the printing, since the first ones get the joined pieces.
+fn styles_of(current: Job, line: Size, start: Size, end: Size, edit joins: Tally) -> List<Style> {
+  (made, typed) = (current.plan.value, current.editor.letters[start..=end])
+  is_flagged = made.flags[line] is not none
+  var marks = typed.map(letter => Style { ..styles.of_face(letter.face), dim: is_flagged })
+  for at, group in letters.groups(typed) {
+    var mark = marks[group.start]
+    if made.first_shortage_in(line) == at { mark = Style { ..styles.warning, reverse: true } }
+    if made.flags[line] == at { mark = Style { ..styles.alarm, reverse: true } }
+    if pieces.is_joined(group.piece.sort) and not is_flagged {
+      joins.add_one(group.piece)
+      mark.underline = joins.get(group.piece) <= made.free.get(group.piece)
+    }
+
+    for edit each in marks[group.start..group.start + group.size] { each = mark }
+  }
+
+  if current.editor.selection() is some((from, to)) {
+    for at in max(from, start)..min(to, end + 1) { marks[at - start].reverse = true }
+  }
+
+  marks
+}
+
+fn draw_letters(edit frame: Frame, row: Int, typed: [Letter], marks: [Style], scroll: Scroll) {
+  var column = gutter - scroll.column
+  for at, letter in typed {
+    if column >= frame.columns and letter.char != '\n' {
+      return frame.put(frame.columns - 1, row, "›", styles.muted)
+    }
+
+    shown = if letter.char.is_space() { " " } else { pieces.label(letter.char) }
+    if column >= gutter { frame.put(column, row, shown, marks[at]) }
+    column += width(letter)
+  }
+}
