@@ -2,6 +2,7 @@
 import extra/term_ui as ui
 import extra/tui { Event }
 import ./app { App }
+import ./case_view
 import ./editor { Editor, Motion }
 import ./galley
 import ./job { Job }
@@ -11,14 +12,23 @@ import ./styles
 
 pub fn show(edit state: App) {
   ui.with_size((columns, rows) => {
-    state.scroll = state.scroll.showing_cursor(state.job, columns, rows)
-    ui.canvas((edit frame) => galley.draw(edit frame, state.job, state.scroll))
-    ui.on_event(event => handle(edit state, event, page: max(rows - 1, 1)))
+    copy_area(edit state)
+
+    // With its border, the case takes no more than half of the rows.
+    case_view.show(state.job, columns, max_rows: max(rows / 2 - 2, 1))
   })
 
   status(state.job)
   if ui.is_pressed(:char('n'), mods: :ctrl, help: "shortage") { go_to_shortage(edit state) }
   if ui.is_pressed(:char('z'), mods: :ctrl, help: "undo") { state.job.change(text => text.undo()) }
+}
+
+fn copy_area(edit state: App) {
+  ui.with_size((columns, rows) => {
+    state.scroll = state.scroll.showing_cursor(state.job, columns, rows)
+    ui.canvas((edit frame) => galley.draw(edit frame, state.job, state.scroll))
+    ui.on_event(event => handle(edit state, event, page: max(rows - 1, 1)))
+  })
 }
 
 fn handle(edit state: App, event: Event, page: Size) -> Bool {

@@ -55,7 +55,9 @@ test "a line that can't be set alone is flagged, with what it lacks" {
   var bench = Bench.new(shop_of([("Caslon", "aab")]))
   bench.press("ab\ra&aaa")
   expect bench.shows("Line 2 can't be set even alone: short of 2 'a', 1 '&' in Caslon.")
-  expect bench.shows("✗    2  a&aaa") and bench.marked(:red) == ["&"]
+
+  // The second mark is in the case, on the letter that was typed last.
+  expect bench.shows("✗    2  a&aaa") and bench.marked(:red) == ["&", "a -2"]
   expect bench.shows("1 flagged  1 printing")
 }
 
