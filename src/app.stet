@@ -12,6 +12,8 @@ pub data App {
   // Why the last save failed, if it did.
   save_problem: Text? = none,
   scroll: Scroll = Scroll {},
+  // The row that's selected in the list of typefaces, while that's open.
+  face_choice: Size? = none,
 }
 
 pub fn App.open(from: Folder, name: Str) -> App {

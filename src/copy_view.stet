@@ -19,6 +19,11 @@ pub fn show(edit state: App) {
   })
 
   status(state.job)
+  if ui.is_pressed(:char('t'), mods: :ctrl, help: "typeface") {
+    state.face_choice = state.job.shop.faces.keys().find(state.job.editor.face()) else 0
+  }
+
+  if state.face_choice is some(row) { face_dialog(edit state, row) }
   if ui.is_pressed(:char('n'), mods: :ctrl, help: "shortage") { go_to_shortage(edit state) }
   if ui.is_pressed(:char('z'), mods: :ctrl, help: "undo") { state.job.change(text => text.undo()) }
 }
@@ -69,6 +74,33 @@ fn motion_for(key: tui.Key, mods: tui.Mods, page: Size) -> Motion? {
 fn select_all(edit text: Editor) {
   text.move(:to(0))
   text.move(:to(text.letters.size), selects: true)
+}
+
+fn face_dialog(edit state: App, row: Size) {
+  faces = state.job.shop.faces.entry_list()
+  target = if state.job.editor.selection() is none { "this passage" } else { "the selection" }
+  ui.dialog("typeface", "Typeface for {target}", width: :fixed(60), gap: 1, () => {
+    if faces.is_empty() { ui.label("The shop has no typefaces yet.") }
+    chosen = ui.list("faces", faces.size, row, height: :at_most(10), at => {
+      ui.label(faces[at].value, style: styles.of_face(faces[at].key))
+    })
+
+    state.face_choice = chosen
+    if faces.get(chosen) is some(face) {
+      if ui.is_pressed(:enter, help: "assign") {
+        state.job.change(text => text.assign(face.key))
+        state.face_choice = none
+      }
+
+      if ui.is_pressed(:char('n'), help: "only for what I type next") {
+        state.job.change(text => text.type_in(face.key))
+        state.face_choice = none
+      }
+    }
+
+    if ui.is_pressed(:escape, help: "cancel") { state.face_choice = none }
+    ui.key_help()
+  })
 }
 
 // Goes to the next place where the type runs out, or round to the first.

@@ -1,5 +1,5 @@
 import system { FakeDisk }
-import ./bench { Bench, left, shift_left, up }
+import ./bench { Bench, down, escape, left, shift_left, up }
 import ./pieces
 import ./samples { shop_of }
 
@@ -81,4 +81,22 @@ test "divisions don't push the cursor off the screen" {
   var bench = Bench.new(shop_of([("Caslon", "ab")]))
   bench.press("{"a\r".repeat(40)}ab")
   expect bench.shows("41  ab") and bench.shows("Printing 41")
+}
+
+test "a passage that's given another typeface draws on that case" {
+  var bench = Bench.new(shop_of([("Caslon", "ab"), ("Gill", "aab")]))
+  bench.press("ab\r\rab\x14")
+  expect bench.shows("Typeface for this passage") and bench.shows("2 printings")
+  bench.press("{down}\r")
+  expect bench.shows("Gill: left after printing 1") and bench.shows("a 1  b 0")
+  expect bench.shows("Enough letters") and bench.copy_text() == "ab\n\nab\n"
+}
+
+test "a typeface can go to a selection, or to what's typed next, or nowhere" {
+  var bench = Bench.new(shop_of([("Caslon", "ab"), ("Gill", "ab")]))
+  bench.press("ab{shift_left}\x14")
+  expect bench.shows("Typeface for the selection")
+  bench.press("{down}\r\x1b[F\x14{up}na\x14x{down}{escape}")
+  expect bench.state.job.editor.letters.map(letter => letter.face) == [1, 2, 1, 1]
+  expect bench.copy_text() == "aba\n" and not bench.shows("Typeface for")
 }
