@@ -1,4 +1,4 @@
-// letters SHOP JOB
+// letters SHOP JOB [--print]
 //
 // Edits a job's copy, and counts it against the shop's metal type.
 import cli
@@ -10,13 +10,19 @@ import unicode
 import extra/term_ui as ui
 import ./app { App }
 import ./folder { Folder, Problem }
+import ./job { Job }
 import ./letters
+import ./picking
 import ./pieces
 import ./view
 
 // Edits the copy of JOB, and counts it against the metal type of the shop in the folder SHOP. Each
 // is made if it's new.
-data Options { shop: cli.File, job: JobName }
+data Options {
+  shop: cli.File,
+  job: JobName,
+  print: Bool,  // print the job's picking lists in place of editing it
+}
 
 Options is cli.Cli { shop as "SHOP", job as "JOB" }
 
@@ -64,9 +70,30 @@ fn save_or_print(edit state: App) {
   fail Problem { message: "{problem}, so it's printed above" }
 }
 
+fn print_job(shop: Folder, job: Str) -> u8 {
+  typed = shop.read_copy(job) else fail Problem { message: "the shop has no job called {job}" }
+  opened = Job.new(job, typed, shop.read_shop())
+  io.write_stdout(picking.pages(opened)) catch e {
+    fail Problem { message: "the picking lists were lost: {e}" }
+  }
+
+  flagged = opened.plan.flagged_lines().size
+  if flagged == 0 { return 0 }
+  report(3, "left out {flagged.with_noun("line", "lines")} that can't be set")
+}
+
+fn report(code: u8, message: Str) -> u8 {
+  io.report(code, "letters: {system.unquoted_line(message)}")
+}
+
 fn main() -> u8 {
   options = cli.read<Options>("letters") catch e { return cli.report(e) }
-  edit_job(Folder { path: options.shop.path() }, options.job) catch problem {
-    io.report(1, "letters: {system.unquoted_line(problem.message)}")
+  shop = Folder { path: options.shop.path() }
+  (if options.print {
+    print_job(shop, options.job)
+  } else {
+    edit_job(shop, options.job)
+  }) catch problem {
+    report(1, problem.message)
   }
 }

@@ -2,6 +2,8 @@
 import sockets { FakeSignals }
 import system { FakeDisk, FakeEnv, FakeLog, FakeStdin, FakeStdout }
 import unix { FakeTerminal }
+import ./formats
+import ./samples { shop_of }
 
 with Env = FakeEnv { vars: Map(), arguments: ["shop", "poster"] },
   Fs, Disk, FileInfo, FileControl = FakeDisk.new(),
@@ -63,4 +65,21 @@ test "a job's name can't lead out of its folder" {
 test "it says so if there's no terminal" {
   Terminal.attached = false
   expect main() == 1 and has_logged("can't use the terminal")
+}
+
+fn write_shop(case: Str, text: Str) {
+  io.make_folders("shop/jobs/poster")
+  io.save("shop/shop.json", formats.shop_to_json(shop_of([("Caslon", case)])))
+  io.save("shop/jobs/poster/copy.json", formats.job_to_json(letters.from_text(text, 1)))
+}
+
+test "--print needs no terminal, and its exit code says whether a line was left out" {
+  run_as_written()
+  Terminal.attached = false
+  Env.arguments = ["shop", "poster", "--print"]
+  expect main() == 1 and has_logged("no job called poster") and Fs.files.is_empty()
+  write_shop("ab", "ab\nb")
+  expect main() == 0 and Stdout.out.contains("poster: picking list for printing 2 of 2")
+  write_shop("b", "ab\nb")
+  expect main() == 3 and has_logged("left out 1 line that can't be set")
 }

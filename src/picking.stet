@@ -1,7 +1,119 @@
-// Puts a plan into words.
-import ./pieces
-import ./plan { Plan }
+// Puts a plan into words, as a picking list for each printing.
+import unicode
+import ./job { Job }
+import ./letters { Letter }
+import ./pieces { Face, Piece, Tally, ff, ffi, ffl, fi, fl }
+import ./plan { Plan, Printing }
 import ./shop { Shop }
+
+const paper_columns = 72
+
+// Every picking list of the job, each on a page of its own.
+pub fn pages(current: Job) -> Text {
+  lines = letters.lines(current.editor.letters)
+  var found = List<Text>()
+  for at in 0..current.plan.printings.size {
+    found.push(sheet(current, lines, at, paper_columns).join("\n") + "\n")
+  }
+
+  found.join("\x0c")
+}
+
+// The rows of one printing's picking list. `lines` says where the copy's lines are.
+pub fn sheet(current: Job, lines: [(Size, Size)], at: Size, columns: Int) -> List<Text> {
+  made = current.plan.value
+  printing = made.printings[at]
+  var rows: List<Text> = [
+    "{current.name}: picking list for printing {at + 1} of {made.printings.size}",
+    "{range_text(printing)}, {printing.picked.total().with_noun("piece", "pieces")}",
+  ]
+
+  if at > 0 { rows.push("First put back the type of printing {at}.") }
+  for face in printing.picked.faces() {
+    rows += ["", current.shop.face_name(face)]
+    rows += count_rows(printing.picked, face, columns) + join_rows(printing, made.free, face)
+  }
+
+  for line in printing.start..printing.end {
+    if made.flags[line] is none { continue }
+    rows += ["", "LEFT OUT: line {line + 1} can't be set even alone."]
+    rows.push("  It's {lack_text(made, line, current.shop.value)}.")
+  }
+
+  rows + [""] + copy_rows(current, lines, printing)
+}
+
+pub fn range_text(printing: Printing) -> Text {
+  if printing.end == printing.start + 1 { return "Line {printing.end}" }
+  "Lines {printing.start + 1} to {printing.end}"
+}
+
+// One typeface's counts, in columns.
+pub fn count_rows(tally: Tally, face: Face, columns: Int) -> List<Text> {
+  counts = tally.in_face(face)
+  digits = counts.map(((_, count)) => "{count}".size).max() else 0
+  cells = counts.map(((sort, count)) => {
+    "{unicode.pad_end(pieces.label(sort), 3)} {"{count}".pad_start(digits)}"
+  })
+
+  cells.chunks(max((columns + 1) / (digits + 7), 1)).map(row => "  " + row.join(" | "))
+}
+
+// Says how to set the groups for which there aren't enough joined pieces.
+fn join_rows(printing: Printing, free: Tally, face: Face) -> List<Text> {
+  way = printing.forme.way(free, face)
+  manners: List<(Char, List<(Size, Text)>)> = [
+    (ff, [(way.ff, "joined")]),
+    (fi, [(way.fi, "joined")]),
+    (fl, [(way.fl, "joined")]),
+    (ffi, [(way.ffi, "joined"), (way.ffi_as_ff_i, "as ff + i"), (way.ffi_as_f_fi, "as f + fi")]),
+    (ffl, [(way.ffl, "joined"), (way.ffl_as_ff_l, "as ff + l"), (way.ffl_as_f_fl, "as f + fl")]),
+  ]
+
+  var rows = List<Text>()
+  for (sort, counts) in manners {
+    wanted = printing.forme.count_of(Piece { face, sort })
+    if counts[0].0 == wanted { continue }
+    all = counts + [(wanted - counts.sum(((count, _)) => count), "in single letters")]
+    parts = all.filter(((count, _)) => count > 0).map(((count, manner)) => "{count} {manner}")
+    rows.push("  Set '{pieces.label(sort)}': {parts.join(", then ")}.")
+  }
+
+  rows
+}
+
+// The printing's lines, with a typeface's name in brackets wherever it takes over.
+fn copy_rows(current: Job, lines: [(Size, Size)], printing: Printing) -> List<Text> {
+  var rows = List<Text>(), face: Face? = none
+  for line in printing.start..printing.end {
+    (start, end) = lines[line]
+    text = if current.plan.flags[line] is none {
+      marked_up(current.editor.letters[start..end], edit face, current.shop.value, edit rows)
+    } else {
+      "(left out)"
+    }
+
+    rows.push("{"{line + 1}".pad_start(5)}  {text}".trim_end())
+  }
+
+  rows
+}
+
+// A typeface that begins the line is named in a row above it.
+fn marked_up(line: [Letter], edit face: Face?, current: Shop, edit rows: List<Text>) -> Text {
+  var text = ""
+  for letter in line {
+    if face != letter.face and not letter.char.is_space() {
+      name = "[{current.face_name(letter.face)}]"
+      if text.is_blank() { rows.push(name) } else { text.add(name) }
+      face = letter.face
+    }
+
+    text.push_char(letter.char)
+  }
+
+  text
+}
 
 // Says what a flagged line lacks, as in "short of 2 'e', 1 '&' in Caslon".
 pub fn lack_text(made: Plan, line: Size, current: Shop) -> Text {
@@ -9,7 +121,7 @@ pub fn lack_text(made: Plan, line: Size, current: Shop) -> Text {
   var parts = List<Text>()
   for face in wanted.faces() {
     lacking = wanted.in_face(face).filter_map(((sort, count)) => {
-      lack = count - made.free.get(pieces.Piece { face, sort })
+      lack = count - made.free.get(Piece { face, sort })
       if lack > 0 { "{lack} '{pieces.label(sort)}'" } else { none }
     })
 

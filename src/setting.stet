@@ -106,6 +106,8 @@ pub fn Forme.of(groups: [Piece]) -> Forme {
   forme
 }
 
+pub fn Forme.count_of(self, group: Piece) -> Size { @wanted.get(group) }
+
 fn Forme.has_enough_of(self, free: Tally, piece: Piece) -> Bool {
   claim result == has_enough(@groups, free, piece)
 

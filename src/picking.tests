@@ -1,0 +1,70 @@
+import ./samples { shop_of }
+
+test "each printing has a page, with its pieces and its copy" {
+  current = shop_of([("Caslon", "aaffiinn{fi}"), ("Gill", "AN")])
+  typed = letters.from_text("AN\n", 2) + letters.from_text("fin a fin\n\nzaaa\nan ", 1)
+  expect pages(Job.new("card", typed + letters.from_text("A", 2), current)) == """
+    card: picking list for printing 1 of 2
+    Lines 1 to 4, 8 pieces
+
+    Caslon
+      a   1 | f   1 | i   1 | n   2 | fi  1
+      Set 'fi': 1 joined, then 1 in single letters.
+
+    Gill
+      A   1 | N   1
+
+    LEFT OUT: line 4 can't be set even alone.
+      It's short of 1 'a', 1 'z' in Caslon.
+
+    [Gill]
+        1  AN
+    [Caslon]
+        2  fin a fin
+        3
+        4  (left out)
+    \x0ccard: picking list for printing 2 of 2
+    Line 5, 3 pieces
+    First put back the type of printing 1.
+
+    Caslon
+      a   1 | n   1
+
+    Gill
+      A   1
+
+    [Caslon]
+        5  an [Gill]A
+
+    """
+}
+
+test "the list says how each long group is split" {
+  current = shop_of([("Caslon", "fffii{ff}{fi}{ffi}")])
+  listed = pages(Job.new("card", letters.from_text("ffi ffi ffi ffi", 1), current))
+  expect listed.contains("f   3 | i   2 | ff  1 | fi  1 | ffi 1")
+  expect listed.contains(
+    "Set 'ffi': 1 joined, then 1 as ff + i, then 1 as f + fi, then 1 in single letters."
+  )
+}
+
+test "the rows of counts fit the paper, and have every count" (counts: List<(u8, u32)>) {
+  var tally = Tally.new()
+  for (letter, count) in counts {
+    tally.set(Piece { face: 1, sort: Char(letter % 26 + 'a') }, count)
+  }
+
+  rows = count_rows(tally, 1, paper_columns)
+  expect rows.all(row => row.size <= paper_columns)
+
+  var listed = Tally.new()
+  for cell in rows.flat_map(row => row.split('|').list()) {
+    [sort, count] = cell.words().list() else panic("a cell is a sort and a count")
+    listed.set(
+      Piece { face: 1, sort: sort.char_list()[0] },
+      count.to_int() else panic("not a count"),
+    )
+  }
+
+  expect listed == tally
+}
