@@ -3,6 +3,15 @@ import ./folder { Folder }
 import ./galley { Scroll }
 import ./job { Job }
 import ./letters { Letter }
+import ./picking
+
+pub table Screen | title: Str {
+  typing         | "Copy"
+  printings      | "Printings"
+}
+
+// How the last action went.
+pub type Notice = done(Text) | refused(Text)
 
 pub data App {
   folder: Folder,
@@ -11,9 +20,12 @@ pub data App {
   saved: Frozen<List<Letter>>,
   // Why the last save failed, if it did.
   save_problem: Text? = none,
+  notice: Notice? = none,
+  screen: Screen = :typing,
   scroll: Scroll = Scroll {},
   // The row that's selected in the list of typefaces, while that's open.
   face_choice: Size? = none,
+  printing_row: Size = 0,
 }
 
 pub fn App.open(from: Folder, name: Str) -> App {
@@ -31,4 +43,20 @@ pub fn App.save(edit self) {
   }
 
   @saved = Frozen.of(@job.editor.letters)
+}
+
+// Goes forward or back through the screens.
+pub fn App.turn_screen(edit self, steps: Int) {
+  if @screen is :typing { @printing_row = @job.plan.printing_at(@job.cursor_line()) }
+  @screen = Screen.all[(Int(@screen) + steps).floor_mod(Screen.all.size)]
+}
+
+pub fn App.print_picking_lists(edit self) {
+  file = @folder.save_picking_lists(@job.name, picking.pages(@job)) catch e {
+    @notice = :refused(e.message)
+    return
+  }
+
+  lists = @job.plan.printings.size.with_noun("picking list", "picking lists")
+  @notice = :done("Printed {lists} to {file}")
 }

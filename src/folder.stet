@@ -1,7 +1,8 @@
 // The folder in which a shop keeps its files:
 //
-//     shop.json              the type that it owns, and what's standing
-//     jobs/NAME/copy.json    a job's copy
+//     shop.json                the type that it owns, and what's standing
+//     jobs/NAME/copy.json      a job's copy
+//     jobs/NAME/picking.txt    its picking lists, as they were last printed
 import io
 import ./formats
 import ./letters { Letter }
@@ -40,6 +41,16 @@ pub fn Folder.save_copy(self, job: Str, typed: [Letter]) {
   io.save("{@path}/jobs/{job}/copy.json", formats.job_to_json(typed)) catch e {
     fail Problem { message: "can't save the copy: {e.unquoted()}" }
   }
+}
+
+// Returns the name of the file.
+pub fn Folder.save_picking_lists(self, job: Str, pages: Str) -> Text {
+  path: Path = "{@path}/jobs/{job}/picking.txt"
+  io.save(path, pages) catch e {
+    fail Problem { message: "can't write the picking lists: {e.unquoted()}" }
+  }
+
+  "{path.display()}"
 }
 
 // Keeps a second editor out of the job, since each would save over the other's copy.

@@ -5,6 +5,7 @@ import ./pieces { Face }
 pub const plain = Style {}
 pub const muted = Style { dim: true }
 pub const strong = Style { bold: true }
+pub const tab = Style { color: :black, background: :cyan, bold: true }
 pub const alarm = Style { color: :red, bold: true }
 pub const warning = Style { color: :yellow, bold: true }
 pub const good = Style { color: :green }

@@ -1,28 +1,63 @@
-// What's on every screen: the title, the help, and the timer that saves.
+// What's on every screen: the tabs, the notices, the help, and the timer that saves.
 import extra/term_ui as ui
-import ./app { App }
+import ./app { App, Screen }
 import ./copy_view
 import ./plan { Plan }
+import ./printings_view
 import ./styles
 
 const save_interval = 500ms
 
 pub fn show(edit state: App) {
-  ui.row(gap: 2, () => {
-    ui.label(" {state.job.name}", style: styles.strong, width: :fill)
-    summary(state.job.plan.value)
+  // A notice stays until the next key.
+  ui.intercept_keys(event => {
+    state.notice = none
+    if state.face_choice is not none { return false }
+    :key(:tab, mods) = event else return false
+    state.turn_screen(if mods.has_shift { -1 } else { 1 })
+    true
   })
 
-  copy_view.show(edit state)
+  header(state)
+  ui.column(height: :fill, () => match state.screen {
+    :typing => copy_view.show(edit state)
+    :printings => printings_view.show(edit state)
+  })
+
+  match state.notice {
+    some(:done(message)) => ui.text(" {message}", style: styles.good)
+    some(:refused(message)) => ui.text(" Not done: {message}", style: styles.alarm)
+    none => {}
+  }
+
   if state.save_problem is some(problem) { ui.label(" Not saved: {problem}", style: styles.alarm) }
+  if state.screen is not :typing and ui.is_pressed(:escape) { state.screen = :typing }
+  if ui.is_pressed(:char('p'), mods: :ctrl, help: "print") { state.print_picking_lists() }
   if ui.is_pressed(:char('q'), mods: :ctrl, help: "quit") { ui.quit() }
-  ui.key_help()
+  ui.row(padding: (1, 0), () => ui.key_help())
 
   if ui.every("save", save_interval) { state.save() }
+}
+
+fn header(state: App) {
+  ui.row(gap: 2, padding: (1, 0), () => {
+    ui.row(() => {
+      ui.label("Tab: ", style: styles.muted)
+      for screen in Screen.all {
+        ui.label(
+          " {screen.title} ",
+          style: if screen == state.screen { styles.tab } else { styles.plain },
+        )
+      }
+    })
+
+    ui.label(state.job.name, style: styles.strong, width: :fill)
+    summary(state.job.plan.value)
+  })
 }
 
 fn summary(made: Plan) {
   flagged = made.flagged_lines().size
   if flagged > 0 { ui.label("{flagged} flagged", style: styles.alarm) }
-  ui.label("{made.printings.size.with_noun("printing", "printings")} ", style: styles.strong)
+  ui.label(made.printings.size.with_noun("printing", "printings"), style: styles.strong)
 }
