@@ -1,13 +1,15 @@
 // The state of the interface, and the actions that reach the shop's files.
-import ./folder { Folder }
+import ./folder { Folder, Problem }
 import ./galley { Scroll }
 import ./job { Job }
 import ./letters { Letter }
 import ./picking
+import ./shop { Shop, Standing }
 
 pub table Screen | title: Str {
   typing         | "Copy"
   printings      | "Printings"
+  standing       | "Standing"
 }
 
 // How the last action went.
@@ -20,12 +22,17 @@ pub data App {
   saved: Frozen<List<Letter>>,
   // Why the last save failed, if it did.
   save_problem: Text? = none,
+  // Why the shop's file couldn't be read the last time, if it couldn't.
+  shop_problem: Text? = none,
   notice: Notice? = none,
   screen: Screen = :typing,
   scroll: Scroll = Scroll {},
   // The row that's selected in the list of typefaces, while that's open.
   face_choice: Size? = none,
   printing_row: Size = 0,
+  standing_row: Size = 0,
+  // The standing type that the compositor is being asked about putting back.
+  releasing: Standing? = none,
 }
 
 pub fn App.open(from: Folder, name: Str) -> App {
@@ -45,13 +52,69 @@ pub fn App.save(edit self) {
   @saved = Frozen.of(@job.editor.letters)
 }
 
+pub fn App.has_dialog(self) -> Bool { @face_choice is not none or @releasing is not none }
+
 // Goes forward or back through the screens.
 pub fn App.turn_screen(edit self, steps: Int) {
   if @screen is :typing { @printing_row = @job.plan.printing_at(@job.cursor_line()) }
   @screen = Screen.all[(Int(@screen) + steps).floor_mod(Screen.all.size)]
 }
 
+// Takes in what other editors have done to the shop.
+pub fn App.refresh_shop(edit self) {
+  @shop_problem = none
+  current = @folder.read_shop() catch e {
+    @shop_problem = e.message
+    return
+  }
+
+  if current != @job.shop.value { @job.set_shop(current) }
+}
+
+// Returns whether the change was saved, and leaves a notice either way.
+fn App.change_shop(edit self, done: Str, change: readonly fn(edit Shop) fails Problem) -> Bool {
+  @notice = :done(done)
+  @folder.change_shop(change) catch e { @notice = :refused(e.message) }
+  @refresh_shop()
+  @notice is some(:done(_))
+}
+
+// Another job may have taken some of the type since the plan was made, and then this is refused.
+pub fn App.tie_up(edit self, printing: Size) {
+  picked = copy @job.plan.printings[printing].picked
+  if picked.total() == 0 {
+    @notice = :refused("this printing has no type to tie up")
+    return
+  }
+
+  standing = Standing { job: @job.name, printing: printing + 1, pieces: picked }
+  before = if @job.standing() is some(own) { ", in place of printing {own.printing}" } else { "" }
+  _ = @change_shop("Printing {printing + 1} is standing{before}.", (edit current) => {
+    current.tie_up(standing) catch e {
+      fail Problem { message: "there's no longer enough {current.piece_name(e.piece)}" }
+    }
+  })
+}
+
+// Puts back just what the compositor was shown, in case that job has moved on to another printing.
+pub fn App.release(edit self, shown: Standing) {
+  _ = @change_shop("The type of {shown.job} is back in the cases.", (edit current) => {
+    if not current.standing.has(shown) {
+      fail Problem { message: "what {shown.job} has standing has just changed" }
+    }
+
+    current.release(shown.job)
+  })
+}
+
+// The shop is read again first, so that the lists never go by old counts.
 pub fn App.print_picking_lists(edit self) {
+  @refresh_shop()
+  if @shop_problem is not none {
+    @notice = :refused("nothing is printed until the shop can be read")
+    return
+  }
+
   file = @folder.save_picking_lists(@job.name, picking.pages(@job)) catch e {
     @notice = :refused(e.message)
     return

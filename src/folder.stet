@@ -20,8 +20,24 @@ pub fn Folder.read_shop(self) -> Shop {
     fail Problem { message: "can't read the shop: {e.unquoted()}" }
   }
 
+  decode_shop(bytes)
+}
+
+fn decode_shop(bytes: [u8]) -> Shop {
   formats.shop_from_json(bytes) catch e {
     fail Problem { message: "shop.json is wrong: {e.reason}" }
+  }
+}
+
+// Changes the shop as it now is on the disk, while other editors wait their turn. The screen is
+// frozen meanwhile, so it doesn't wait for long itself.
+pub fn Folder.change_shop(self, change: readonly fn(edit Shop) fails Problem) {
+  io.update("{@path}/shop.json", wait: 3s, contents => {
+    var current = if contents is some(bytes) { decode_shop(bytes) } else { Shop.new() }
+    change(edit current)
+    formats.shop_to_json(current).into_bytes()
+  }) catch io.Error(e) {
+    fail Problem { message: "can't save the shop: {e.unquoted()}" }
   }
 }
 

@@ -2,7 +2,7 @@
 import ./editor { Editor }
 import ./letters { Letter }
 import ./plan { Plan }
-import ./shop { Shop }
+import ./shop { Shop, Standing }
 
 pub type Job {
   pub readonly name: Text,
@@ -40,6 +40,9 @@ pub fn Job.set_shop(edit self, current: Shop) {
   @plan = Frozen.of(plan_for(@editor.letters, current, @name))
   @shop = Frozen.of(current)
 }
+
+// What this job has tied up.
+pub fn Job.standing(self) -> Standing? { @shop.standing.first_where(each => each.job == @name) }
 
 // The cursor's line, from 0.
 pub fn Job.cursor_line(self) -> Size {

@@ -1,43 +1,48 @@
 // The screen that lists the printings, beside the picking list of the one that's selected.
 import extra/term_ui as ui
 import ./app { App }
+import ./job { Job }
 import ./letters
+import ./pager
 import ./picking
 import ./styles
 
 pub fn show(edit state: App) {
   ui.row(height: :fill, () => {
-    ui.panel("Printings", width: :fixed(24), () => {
+    ui.panel("Printings", width: :fixed(26), () => {
       printings = state.job.plan.printings
       state.printing_row = ui.list("printings", printings.size, state.printing_row, at => {
-        ui.label("{at + 1}. {picking.range_text(printings[at])}")
+        sign = if is_standing(state.job, at) { "■" } else { " " }
+        ui.label("{sign} {at + 1}. {picking.range_text(printings[at])}")
       })
     })
 
     ui.panel("Picking list (PgUp, PgDn)", width: :fill, padding: (1, 0), () => sheet(state))
   })
+
+  if state.job.standing() is some(own) {
+    if is_standing(state.job, own.printing - 1) {
+      ui.label(" ■ Printing {own.printing} is standing.")
+    } else {
+      ui.label(
+        " Printing {own.printing} is standing, but the plan has changed since it was picked.",
+        style: styles.warning,
+      )
+    }
+  }
+
+  if ui.is_pressed(:char('t'), help: "tie up this printing's type") {
+    state.tie_up(state.printing_row)
+  }
+}
+
+fn is_standing(current: Job, printing: Int) -> Bool {
+  own = current.standing() else return false
+  own.printing == printing + 1 and current.plan.printings.get(printing)?.picked == own.pieces
 }
 
 fn sheet(state: App) {
-  ui.with_size((columns, height) => {
-    lines = letters.lines(state.job.editor.letters)
-
-    // The last column is for the scrollbar.
-    rows = picking.sheet(state.job, lines, state.printing_row, columns - 1)
-    name = "sheet {state.printing_row}"
-    ui.scroll_list(name, rows.size, takes_focus: false, at => {
-      ui.text(rows[at], style: if at == 0 { styles.strong } else { styles.plain })
-    })
-
-    // The list of printings has the focus, and would take these.
-    ui.intercept_keys(event => {
-      match event {
-        :key(:page_up, _) => ui.scroll_by(name, 1 - height)
-        :key(:page_down, _) => ui.scroll_by(name, height - 1)
-        else => return false
-      }
-
-      true
-    })
+  pager.show("sheet {state.printing_row}", columns => {
+    picking.sheet(state.job, letters.lines(state.job.editor.letters), state.printing_row, columns)
   })
 }

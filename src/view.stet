@@ -1,18 +1,20 @@
-// What's on every screen: the tabs, the notices, the help, and the timer that saves.
+// What's on every screen: the tabs, the notices, the help, and the timers that save and read.
 import extra/term_ui as ui
 import ./app { App, Screen }
 import ./copy_view
 import ./plan { Plan }
 import ./printings_view
+import ./standing_view
 import ./styles
 
 const save_interval = 500ms
+const refresh_interval = 1s
 
 pub fn show(edit state: App) {
   // A notice stays until the next key.
   ui.intercept_keys(event => {
     state.notice = none
-    if state.face_choice is not none { return false }
+    if state.has_dialog() { return false }
     :key(:tab, mods) = event else return false
     state.turn_screen(if mods.has_shift { -1 } else { 1 })
     true
@@ -22,6 +24,7 @@ pub fn show(edit state: App) {
   ui.column(height: :fill, () => match state.screen {
     :typing => copy_view.show(edit state)
     :printings => printings_view.show(edit state)
+    :standing => standing_view.show(edit state)
   })
 
   match state.notice {
@@ -31,12 +34,17 @@ pub fn show(edit state: App) {
   }
 
   if state.save_problem is some(problem) { ui.label(" Not saved: {problem}", style: styles.alarm) }
+  if state.shop_problem is some(problem) {
+    ui.text(" The counts may be old: {problem}", style: styles.alarm)
+  }
+
   if state.screen is not :typing and ui.is_pressed(:escape) { state.screen = :typing }
   if ui.is_pressed(:char('p'), mods: :ctrl, help: "print") { state.print_picking_lists() }
   if ui.is_pressed(:char('q'), mods: :ctrl, help: "quit") { ui.quit() }
   ui.row(padding: (1, 0), () => ui.key_help())
 
   if ui.every("save", save_interval) { state.save() }
+  if ui.every("refresh", refresh_interval) { state.refresh_shop() }
 }
 
 fn header(state: App) {

@@ -1,0 +1,97 @@
+// These tests run several copies of the real main on one simulated disk.
+import tasks
+import extra/tui
+import server/scenarios {
+  HostProcess, becomes_true, read_file, run_command, start_command, write_file,
+}
+import ./formats
+import ./letters
+import ./main
+import ./samples { shop_of }
+
+fn shows(editor: HostProcess, text: Str) -> Bool {
+  var pane = tui.Pane.new(80, 24, 0)
+  _ = pane.push(editor.terminal_output().bytes)
+  pane.frame(0).text().contains(text)
+}
+
+fn open_job(name: Str) -> HostProcess {
+  editor = start_command("shop {name}", has_terminal: true)
+  expect becomes_true(1m, () => shows(editor, "Enough letters"))
+  editor
+}
+
+const jobs: List<Text> = ["card", "menu", "poster"]
+
+// There are a's for two of the three jobs.
+fn open_three() -> List<HostProcess> {
+  write_file("shop/shop.json", formats.shop_to_json(shop_of([("Caslon", "aaaaa")])))
+  jobs.map(name => open_job(name))
+}
+
+fn standing_jobs() -> List<Text> {
+  saved = formats.shop_from_json(read_file("shop/shop.json") else panic("the shop is gone"))
+  saved.standing.map(each => each.job)
+}
+
+test "of three who tie up type at once, the two for whom there's enough get it" with scenarios {
+  scenarios.run(main.main, autostart: false, () => {
+    editors = open_three()
+    simulate(only: [], () => {
+      for editor in editors { editor.type_text("aa\tt\x11") }
+      for editor in editors { expect editor.wait_for_exit(1m) == 0 }
+    })
+
+    expect standing_jobs().size == 2
+  })
+}
+
+test "whatever fails, type is tied up once, and stays so if that was reported" with scenarios {
+  scenarios.run(main.main, autostart: false, () => {
+    editors = open_three()
+    simulate(() => {
+      for editor in editors { editor.type_text("aa\tt") }
+      _ = tasks.sleep(2s)
+    })
+
+    standing = standing_jobs()
+    expect standing.size <= 2
+    for at, editor in editors {
+      is_reported = shows(editor, "Printing 1 is standing") and not shows(editor, "Not done")
+      expect standing.has(jobs[at]) or not is_reported
+    }
+  })
+}
+
+fn saved_copy() -> Text {
+  saved = read_file("shop/jobs/poster/copy.json") else return ""
+  letters.to_text(formats.job_from_json(saved))
+}
+
+test "a second editor is kept out of a job, and a kill loses no copy that's a second old"
+    with scenarios {
+  scenarios.run(main.main, autostart: false, () => {
+    first = open_job("poster")
+    first.type_text("ink")
+    second = run_command("shop poster", has_terminal: true)
+    expect second.exit_code == 1 and second.stderr.contains("already open")
+
+    _ = tasks.sleep(1s)
+    first.signal(:kill)
+    expect first.wait_for_exit(1s) is not none and saved_copy() == "ink\n"
+  })
+}
+
+test "whatever fails during a save, the job has its old copy or its new" with scenarios {
+  scenarios.run(main.main, autostart: false, () => {
+    editor = open_job("poster")
+    editor.type_text("ink")
+    _ = tasks.sleep(1s)
+    simulate(() => {
+      editor.type_text("s")
+      _ = tasks.sleep(1s)
+    })
+
+    expect saved_copy() == "ink\n" or saved_copy() == "inks\n"
+  })
+}

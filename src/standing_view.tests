@@ -1,0 +1,68 @@
+import io
+import system { FakeDisk }
+import ./bench { Bench, down }
+import ./folder { Folder }
+import ./samples { case_of, shop_of }
+
+with Fs, Disk, FileInfo, FileControl = FakeDisk.new()
+
+fn saved_standing() -> List<Standing> { Folder { path: "shop" }.read_shop().standing }
+
+test "type that one job ties up divides another, until it's returned" {
+  var poster = Bench.new(shop_of([("Caslon", "aaa")])), menu = Bench.open("menu")
+  poster.press("a\ra")
+  menu.press("aa\tt")
+  expect menu.shows("■ Printing 1 is standing.") and poster.shows("1 printing")
+  poster.wait(1s)
+  expect poster.shows("2 printings")
+
+  poster.press("\t\t")
+  expect poster.shows("menu, printing 1") and poster.shows("a   2")
+  poster.press("r\tn")
+  expect saved_standing().size == 1
+  poster.press("ry")
+  expect saved_standing() == [] and poster.shows("1 printing") and poster.shows("All of the type")
+}
+
+test "the next printing takes the place of the last, and a change to the copy is pointed out" {
+  var poster = Bench.new(shop_of([("Caslon", "aab")]))
+  poster.press("aa\rab\x1b[1;5H\tt{down}t")
+  expect poster.shows("Printing 2 is standing, in place of printing 1.") and poster.shows("■ 2.")
+  expect saved_standing() == [Standing { job: "poster", printing: 2, pieces: case_of("ab") }]
+  poster.press("\x1b[Z\x1b[1;5F\x7f\t")
+  expect poster.shows("the plan has changed") and not poster.shows("■")
+}
+
+test "a plan that's out of date ties up nothing, and isn't printed" {
+  var poster = Bench.new(shop_of([("Caslon", "aaa")]))
+  var menu = Bench.open("menu"), card = Bench.open("card")
+  poster.press("a\ra\t")
+  card.press("a\ra")
+  menu.press("aa\tt")
+  poster.press("t")
+  expect poster.shows("Not done: there's no longer enough 'a' in Caslon")
+    and poster.shows("2 printings")
+  card.press("\x10")
+  expect card.shows("Printed 2 picking lists")
+  expect saved_standing().map(each => each.job) == ["menu"]
+}
+
+test "type that was tied up after the question was asked isn't returned" {
+  var poster = Bench.new(shop_of([("Caslon", "aab")])), menu = Bench.open("menu")
+  menu.press("aa\rab\x1b[1;5H\tt")
+  poster.wait(1s)
+  poster.press("\t\tr")
+  menu.press("{down}t")
+  poster.press("y")
+  expect poster.shows("has just changed") and saved_standing().size == 1
+}
+
+test "while the shop can't be read, it isn't changed and nothing is printed" {
+  var poster = Bench.new(shop_of([("Caslon", "a")]))
+  io.save("shop/shop.json", "half of an edit")
+  poster.press("a\tt")
+  expect poster.shows("The counts may be old")
+    and io.read_text("shop/shop.json") == "half of an edit"
+  poster.press("\x10")
+  expect poster.shows("nothing is printed") and not io.exists("shop/jobs/poster/picking.txt")
+}
