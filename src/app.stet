@@ -1,19 +1,25 @@
 // The state of the interface, and the actions that reach the shop's files.
+import ./counting
 import ./folder { Folder, Problem }
 import ./galley { Scroll }
 import ./job { Job }
 import ./letters { Letter }
 import ./picking
+import ./pieces { Face, Piece }
 import ./shop { Shop, Standing }
 
 pub table Screen | title: Str {
   typing         | "Copy"
   printings      | "Printings"
+  cases          | "Cases"
   standing       | "Standing"
 }
 
 // How the last action went.
 pub type Notice = done(Text) | refused(Text)
+
+// A name that's being typed for a typeface, or for a new one if `face` is none.
+pub data Naming { face: Face? = none, name: Text = "" }
 
 pub data App {
   folder: Folder,
@@ -30,6 +36,9 @@ pub data App {
   // The row that's selected in the list of typefaces, while that's open.
   face_choice: Size? = none,
   printing_row: Size = 0,
+  face_row: Size = 0,
+  count_entry: Text = "",
+  naming: Naming? = none,
   standing_row: Size = 0,
   // The standing type that the compositor is being asked about putting back.
   releasing: Standing? = none,
@@ -52,7 +61,9 @@ pub fn App.save(edit self) {
   @saved = Frozen.of(@job.editor.letters)
 }
 
-pub fn App.has_dialog(self) -> Bool { @face_choice is not none or @releasing is not none }
+pub fn App.has_dialog(self) -> Bool {
+  @face_choice is not none or @naming is not none or @releasing is not none
+}
 
 // Goes forward or back through the screens.
 pub fn App.turn_screen(edit self, steps: Int) {
@@ -77,6 +88,45 @@ fn App.change_shop(edit self, done: Str, change: readonly fn(edit Shop) fails Pr
   @folder.change_shop(change) catch e { @notice = :refused(e.message) }
   @refresh_shop()
   @notice is some(:done(_))
+}
+
+pub fn App.enter_name(edit self) {
+  naming = copy @naming else return
+  is_saved = @change_shop("The typeface is saved.", (edit current) => {
+    {
+      if naming.face is some(face) {
+        current.name_face(face, naming.name)
+      } else {
+        _ = current.add_face(naming.name)
+      }
+    } catch _ {
+      fail Problem { message: "each typeface needs a name of its own" }
+    }
+  })
+
+  if not is_saved { return }
+  if naming.face is none { @face_row = max(@job.shop.faces.size - 1, 0) }
+  @naming = none
+}
+
+// Sets all of the counts that were typed, or none of them. A refused entry stays, to be corrected.
+pub fn App.enter_counts(edit self, face: Face) {
+  counts = counting.parse(@count_entry) catch e {
+    @notice = :refused(e.message)
+    return
+  }
+
+  if counts.is_empty() { return }
+  is_saved = @change_shop("{counts.size.with_noun("count", "counts")} saved.", (edit current) => {
+    if not current.faces.has(face) { fail Problem { message: "that typeface is gone" } }
+    for sort, count in counts {
+      current.set_owned(Piece { face, sort }, count) catch e {
+        fail Problem { message: "more {current.piece_name(e.piece)} than that is standing" }
+      }
+    }
+  })
+
+  if is_saved { @count_entry.clear() }
 }
 
 // Another job may have taken some of the type since the plan was made, and then this is refused.

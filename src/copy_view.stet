@@ -2,7 +2,7 @@
 import extra/term_ui as ui
 import extra/tui { Event }
 import ./app { App }
-import ./case_view
+import ./stock_view
 import ./editor { Editor, Motion }
 import ./galley
 import ./job { Job }
@@ -15,7 +15,7 @@ pub fn show(edit state: App) {
     copy_area(edit state)
 
     // With its border, the case takes no more than half of the rows.
-    case_view.show(state.job, columns, max_rows: max(rows / 2 - 2, 1))
+    stock_view.show(state.job, columns, max_rows: max(rows / 2 - 2, 1))
   })
 
   status(state.job)

@@ -34,7 +34,7 @@ pub const first_face: Face = 1
 pub fn Shop.new() -> Shop { Shop {} }
 
 // A job may have been typed in a typeface that has since been taken out of the shop's file.
-pub fn Shop.face_name(self, face: Face) -> Text { @faces.get(face) else "Unknown typeface {face}" }
+pub fn Shop.face_name(self, face: Face) -> Text { @faces.get(face) else "unnamed typeface {face}" }
 
 pub fn Shop.piece_name(self, piece: Piece) -> Text {
   "'{pieces.label(piece.sort)}' in {@face_name(piece.face)}"

@@ -42,5 +42,5 @@ test "each typeface has a name of its own" {
   expect shop.add_face(" ") fails BadName { .. }
   expect shop.add_face("Gill") == 2
   shop.name_face(1, "CASLON")
-  expect shop.face_name(1) == "CASLON" and shop.face_name(7) == "Unknown typeface 7"
+  expect shop.face_name(1) == "CASLON" and shop.face_name(7) == "unnamed typeface 7"
 }

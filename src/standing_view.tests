@@ -16,7 +16,7 @@ test "type that one job ties up divides another, until it's returned" {
   poster.wait(1s)
   expect poster.shows("2 printings")
 
-  poster.press("\t\t")
+  poster.press("\t\t\t")
   expect poster.shows("menu, printing 1") and poster.shows("a   2")
   poster.press("r\tn")
   expect saved_standing().size == 1
@@ -51,7 +51,7 @@ test "type that was tied up after the question was asked isn't returned" {
   var poster = Bench.new(shop_of([("Caslon", "aab")])), menu = Bench.open("menu")
   menu.press("aa\rab\x1b[1;5H\tt")
   poster.wait(1s)
-  poster.press("\t\tr")
+  poster.press("\t\t\tr")
   menu.press("{down}t")
   poster.press("y")
   expect poster.shows("has just changed") and saved_standing().size == 1

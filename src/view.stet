@@ -1,6 +1,7 @@
 // What's on every screen: the tabs, the notices, the help, and the timers that save and read.
 import extra/term_ui as ui
 import ./app { App, Screen }
+import ./cases_view
 import ./copy_view
 import ./plan { Plan }
 import ./printings_view
@@ -24,6 +25,7 @@ pub fn show(edit state: App) {
   ui.column(height: :fill, () => match state.screen {
     :typing => copy_view.show(edit state)
     :printings => printings_view.show(edit state)
+    :cases => cases_view.show(edit state)
     :standing => standing_view.show(edit state)
   })
 

@@ -31,7 +31,10 @@ pub fn show(current: Job, columns: Size, max_rows: Size) {
 
   title = "{current.shop.face_name(face)}: left after {after}{hidden}"
   ui.panel(title, padding: (1, 0), border_style: styles.of_face(face), () => {
-    if cells.is_empty() { return ui.label("This case is empty.", style: styles.muted) }
+    if current.shop.owned.in_face(face).is_empty() {
+      return ui.label("This case is empty. Press Tab twice to count its type.", style: styles.muted)
+    }
+
     latest = piece_before_cursor(current)
     ui.canvas(
       height: :fixed(rows),

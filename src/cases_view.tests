@@ -1,0 +1,42 @@
+import system { FakeDisk }
+import ./bench { Bench, down, escape, up }
+import ./folder { Folder }
+import ./samples { case_of, shop_of }
+import ./shop { Standing }
+
+with Fs, Disk, FileInfo, FileControl = FakeDisk.new()
+
+fn saved_shop() -> Shop { Folder { path: "shop" }.read_shop() }
+
+test "a new shop gets its first typeface, in which the copy was typed" {
+  var bench = Bench.open("poster")
+  bench.press("ab")
+  expect bench.shows("This case is empty") and bench.shows("1 flagged")
+  bench.press("\t\t\x0eCaslon\ra 2 b 1\r")
+  expect bench.shows("a   2 | b   1") and not bench.shows("flagged")
+  expect saved_shop() == shop_of([("Caslon", "aab")])
+}
+
+test "counts go to the typeface that's selected, and 0 takes a sort out" {
+  var bench = Bench.new(shop_of([("Caslon", "a"), ("Gill", "ab")]))
+  bench.press("\t\t{down}a 0 c 1\r{up}\x12 Italic\r")
+  expect saved_shop() == shop_of([("Caslon Italic", "a"), ("Gill", "bc")])
+}
+
+test "a name that's taken is refused" {
+  var bench = Bench.new(shop_of([("Caslon", "a")]))
+  bench.press("\t\t\x0ecaslon\r")
+  expect bench.shows("needs a name of its own") and bench.shows("name and size")
+  bench.press(escape)
+  expect saved_shop().faces.size == 1 and bench.shows("Set counts") and not bench.shows("and size")
+}
+
+test "an entry is taken whole or not at all" {
+  var current = shop_of([("Caslon", "aaa")])
+  current.tie_up(Standing { job: "menu", printing: 1, pieces: case_of("aa") })
+  var bench = Bench.new(current)
+  bench.press("\t\tb 5 a 1\r")
+  expect bench.shows("more 'a' in Caslon than that is standing") and saved_shop() == current
+  bench.press("\x7f2\r")
+  expect saved_shop().owned == case_of("aabbbbb") and bench.shows("Of those, tied up")
+}
