@@ -139,7 +139,7 @@ pub fn App.tie_up(edit self, printing: Size) {
 
   standing = Standing { job: @job.name, printing: printing + 1, pieces: picked }
   before = if @job.standing() is some(own) { ", in place of printing {own.printing}" } else { "" }
-  _ = @change_shop("Printing {printing + 1} is standing{before}.", (edit current) => {
+  _ = @change_shop("Tied up the type of printing {printing + 1}{before}.", (edit current) => {
     current.tie_up(standing) catch e {
       fail Problem { message: "there's no longer enough {current.piece_name(e.piece)}" }
     }

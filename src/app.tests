@@ -57,7 +57,7 @@ test "whatever fails, type is tied up once, and stays so if that was reported" w
     standing = standing_jobs()
     expect standing.size <= 2
     for at, editor in editors {
-      is_reported = shows(editor, "Printing 1 is standing") and not shows(editor, "Not done")
+      is_reported = shows(editor, "Tied up the type")
       expect standing.has(jobs[at]) or not is_reported
     }
   })

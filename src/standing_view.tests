@@ -27,7 +27,8 @@ test "type that one job ties up divides another, until it's returned" {
 test "the next printing takes the place of the last, and a change to the copy is pointed out" {
   var poster = Bench.new(shop_of([("Caslon", "aab")]))
   poster.press("aa\rab\x1b[1;5H\tt{down}t")
-  expect poster.shows("Printing 2 is standing, in place of printing 1.") and poster.shows("■ 2.")
+  expect poster.shows("Tied up the type of printing 2, in place of printing 1.")
+    and poster.shows("■ 2.")
   expect saved_standing() == [Standing { job: "poster", printing: 2, pieces: case_of("ab") }]
   poster.press("\x1b[Z\x1b[1;5F\x7f\t")
   expect poster.shows("the plan has changed") and not poster.shows("■")
