@@ -1,0 +1,37 @@
+import system { FakeDisk }
+import ./bench { Bench }
+import ./pieces { fi }
+import ./samples { case_of, shop_of }
+import ./shop { Standing }
+
+with Fs, Disk, FileInfo, FileControl = FakeDisk.new()
+
+const typing = "a|f|i|n|r|t|y| |1|語|\u{301}|a 1|aa\rfi\r|\r|\x7f|\x1b[3~"
+const moving = "\t|\x1b[Z|\x1b|\x1b[A|\x1b[B|\x1b[C|\x1b[D|\x1b[1;2A|\x1b[1;2C|\x1b[5~|\x1b[6~"
+const shortcuts = "\x01|\x0e|\x10|\x12|\x14|\x16|\x18|\x19|\x1a"
+const keys: List<Text> = "{typing}|{moving}|{shortcuts}".split('|').map(key => Text(key))
+
+type Presses = List<u8> where it.size <= 40
+type Side = Int where 0 <= it <= 90
+
+// A Session doesn't catch a panic, as the real loop does.
+test "no keys on a screen of any size break it, or plan for type that's tied up" (
+  presses: Presses,
+  columns: Side,
+  rows: Side,
+) {
+  var current = shop_of([("Caslon", "aaafint{fi}"), ("Gill", "a語")])
+  current.tie_up(Standing { job: "menu", printing: 1, pieces: case_of("an") })
+  var bench = Bench.new(current, (columns, rows))
+  for press in presses {
+    bench.press(keys[press % keys.size])
+    saved = bench.state.folder.read_shop()
+    for printing in bench.state.job.plan.printings {
+      for piece, count in printing.picked.counts {
+        tied =
+          saved.standing.sum(each => if each.job == "poster" { 0 } else { each.pieces.get(piece) })
+        expect count + tied <= saved.owned.get(piece)
+      }
+    }
+  }
+}

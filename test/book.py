@@ -1,0 +1,71 @@
+#!/usr/bin/env python3
+"""Runs a book of 10,000 lines through the built program, and checks its picking lists by a count of
+its own. Then it types into that book, and times the keys."""
+import collections, fcntl, json, os, pty, random, re, select, struct, subprocess, termios, time
+
+PROGRAM = os.environ["PROGRAM"]
+WORDS = "the quick brown fox jumps over a lazy dog office waffle fine fly off stone press ink".split()
+JOINED = ["ff", "fi", "fl", "ffi", "ffl"]
+
+rng = random.Random(1)
+lines = [" ".join(rng.choices(WORDS, k=12)) for _ in range(10_000)]
+owned = {letter: 400 for letter in "abcdefghijklmnopqrstuvwxyz"} | {sort: 20 for sort in JOINED}
+tied = {"e": 150, "ffi": 20}
+
+os.makedirs("shop/jobs/book")
+with open("shop/shop.json", "w") as file:
+    menu = {"job": "menu", "printing": 1, "typefaces": [{"typeface": 1, "pieces": tied}]}
+    json.dump({"typefaces": [{"number": 1, "name": "Caslon", "pieces": owned}], "standing": [menu]}, file)
+with open("shop/jobs/book/copy.json", "w") as file:
+    json.dump({"passages": [{"typeface": 1, "text": "\n".join(lines) + "\n"}]}, file)
+
+started = time.monotonic()
+printed = subprocess.run([PROGRAM, "shop", "book", "--print"], capture_output=True, check=True)
+pages = printed.stdout.decode().split("\f")
+print(f"{len(pages)} picking lists in {time.monotonic() - started:.2f} s")
+
+next_line = 1
+for page in pages:
+    first, last = re.search(r"^Lines? (\d+)(?: to (\d+))?,", page, re.M).groups()
+    first, last = int(first), int(last or first)
+    assert first == next_line, page
+    next_line = last + 1
+
+    counts = page.split("\nCaslon\n")[1].split("  Set ")[0].split("\n\n")[0]
+    letters = collections.Counter()
+    for sort, count in re.findall(r"([a-z]+) +(\d+)", counts):
+        assert int(count) <= owned[sort] - tied.get(sort, 0), page
+        letters.update(sort * int(count))
+    assert letters == collections.Counter("".join(lines[first - 1 : last]).replace(" ", "")), page
+assert next_line == len(lines) + 1
+
+terminal, child_side = pty.openpty()
+fcntl.ioctl(terminal, termios.TIOCSWINSZ, struct.pack("HHHH", 24, 80, 0, 0))
+editor = subprocess.Popen(
+    [PROGRAM, "shop", "book"], stdin=child_side, stdout=child_side, stderr=child_side,
+    env=os.environ | {"TERM": "xterm"},
+)
+os.close(child_side)
+
+
+def wait_for(text):
+    seen = b""
+    while text not in seen:
+        assert select.select([terminal], [], [], 30)[0], f"it didn't show {text}"
+        seen += os.read(terminal, 65536)
+
+
+try:
+    wait_for(b"First shortage")
+    started = time.monotonic()
+    os.write(terminal, b"\x1b[1;5F\r" + b"a" * 19 + b"Z")
+    wait_for(b"flagged")
+    print(f"{(time.monotonic() - started) / 22 * 1000:.0f} ms a key")
+    os.write(terminal, b"\x11")
+    wait_for(b"\x1b[?1049l")
+    assert editor.wait(30) == 0
+finally:
+    editor.kill()
+
+with open("shop/jobs/book/copy.json") as file:
+    assert json.load(file)["passages"][0]["text"] == "\n".join(lines + ["a" * 19 + "Z\n"])
