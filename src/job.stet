@@ -1,6 +1,7 @@
 // A job that's open: its copy, the shop that it draws on, and the plan that follows from the two.
 import ./editor { Editor }
 import ./letters { Letter }
+import ./pieces { Piece }
 import ./plan { Plan }
 import ./shop { Shop, Standing }
 
@@ -14,6 +15,20 @@ pub type Job {
   claim identical(@plan.value, plan_for(@editor.letters, @shop.value, @name))
 
 fn plan_for(typed: [Letter], current: Shop, name: Str) -> Plan {
+  // No printing sends the compositor for a piece that the shop lacks, or that another job is using.
+  claim every printing in result.printings {
+    every piece: Piece {
+      printing.picked.get(piece) + shop.tied_up(shop.other_than(current.standing, name), piece)
+        <= current.owned.get(piece)
+    }
+  }
+
+  // Nor is any type held back, which would flag a line or divide the job for nothing.
+  claim every piece: Piece {
+    result.free.get(piece)
+      == current.owned.get(piece) - shop.tied_up(shop.other_than(current.standing, name), piece)
+  }
+
   lines = letters.lines(typed)
     .map(((start, end)) => { letters.groups(typed[start..end]).map(group => group.piece) })
 
