@@ -13,9 +13,34 @@
 ## Rules that must always hold
 1. No printing calls for more of any piece than the shop owns, less what other jobs have tied up.
 2. Every line is in exactly one printing, whole and in order, unless it's flagged.
-3. The job can't be divided into fewer printings, however its letters are joined.
+3. The job can't be divided into fewer printings, however the joined pieces are shared out.
 4. A line is flagged exactly when it can't be set even alone, and the first shortage is marked at
    the first letter for which the type runs out.
 5. A picking list has just the pieces that set its lines, with joined letters used while they last.
 6. The same piece of type is never tied up in two jobs, even by two compositors at once.
-7. Copy that has been typed isn't lost, and a file that can't be read is never overwritten.
+7. Copy that has been typed isn't lost, and a file that is found unreadable is never overwritten.
+
+## Other rules
+- A typeface is one design in one size, so an italic or another size is another typeface.
+- Any character but a space is a piece of its own. Capitals, accented letters, and straight and
+  curly quotes never stand in for one another. An accent typed after its letter makes one piece
+  with it, if Unicode has one.
+- Letters join only within one typeface. A run of f's is paired from the left, so "fffi" is ff and
+  fi, and is never set as f + ffi.
+- In each printing, the joined pieces go to the first groups that want them. An ffi or ffl that has
+  no piece of its own is set with an ff, fi or fl if one is left over.
+- Each printing takes as many lines as it can, so blank lines stay with the printing before them.
+  An empty job is one printing with nothing to pick.
+- A passage is a run of lines between blank ones. Lines never wrap, and their width isn't checked.
+- A paste loses its control and invisible characters, and its tabs become spaces.
+- A job has one printing standing at most, and tying up another takes its place. A job's own
+  standing type counts as free to it.
+- What's tied up stays as it was picked. If the copy or the free type then changes that printing's
+  pieces, the Printings screen says so.
+- A count can't be set below what's standing, and a shop's file that has it so is refused.
+- A typeface can be renamed but not removed. Jobs name it by its number in shop.json.
+- The copy is saved within half a second of a change, and on the way out. If that last save fails,
+  the copy is printed on the terminal, without its typefaces.
+- A job is open in one editor at a time, which saves over any change made to its file meanwhile.
+- The shop is read again every second, and before picking lists are printed. While it can't be read,
+  typing goes on against the old counts, with a warning, and nothing is printed or tied up.
