@@ -38,7 +38,6 @@ pub fn divide(lines: [Line], free: Tally) -> List<Size> {
   proof setting.nothing_can_be_set(free)
   var ends = List<Size>(), forme = Forme.new()
   for at, line in lines {
-    invariant start_of(ends, ends.size) <= at
     invariant forme.groups == groups_in(lines[start_of(ends, ends.size)..at])
     invariant can_set(forme.groups, free)
     invariant every printing, end in ends {
@@ -47,7 +46,6 @@ pub fn divide(lines: [Line], free: Tally) -> List<Size> {
 
     spec start = start_of(ends, ends.size)
     proof joined(lines, start, at, at + 1)
-    prove groups_in(lines[at..at + 1]) == line
     if forme.add_until_short(line, free) is not none {
       ends.push(at)
       forme = Forme.of(line)
@@ -55,13 +53,14 @@ pub fn divide(lines: [Line], free: Tally) -> List<Size> {
   }
 
   ends.push(lines.size)
+
+  // A division with fewer printings would have to get further than one of these full ones does.
   prove every printing in 0..ends.size - 1 { is_full(ends, printing, lines, free) }
   prove every other: List<Size> {
     if is_division(other, lines, free) { ends.size <= other.size }
   } by {
     if is_division(other, lines, free) and other.size < ends.size {
       stays_ahead(ends, other, other.size - 1, lines, free)
-      prove is_full(ends, other.size - 1, lines, free)
     }
   }
 
@@ -80,8 +79,6 @@ pub proof fn joined(lines: [Line], start: Int, middle: Int, end: Int) {
 
   claim groups_in(lines[start..end])
     == groups_in(lines[start..middle]) + groups_in(lines[middle..end])
-
-  prove lines[start..end] == lines[start..middle] + lines[middle..end]
 }
 
 proof fn fewer_lines_fit(lines: [Line], start: Int, from: Int, to: Int, end: Int, free: Tally) {
@@ -89,9 +86,7 @@ proof fn fewer_lines_fit(lines: [Line], start: Int, from: Int, to: Int, end: Int
 
   claim fits(lines, from, to, free)
 
-  joined(lines, start, from, end)
   setting.parts_can_be_set(groups_in(lines[start..from]), groups_in(lines[from..end]), free)
-  joined(lines, from, to, end)
   setting.parts_can_be_set(groups_in(lines[from..to]), groups_in(lines[to..end]), free)
 }
 
@@ -103,8 +98,6 @@ proof fn stays_ahead(ends: [Size], other: [Size], printing: Int, lines: [Line], 
   claim other[printing] <= ends[printing]
 
   if printing > 0 { stays_ahead(ends, other, printing - 1, lines, free) }
-  prove is_full(ends, printing, lines, free)
-  prove fits(lines, start_of(other, printing), other[printing], free)
   if other[printing] > ends[printing] {
     (start, from) = (start_of(other, printing), start_of(ends, printing))
     fewer_lines_fit(lines, start, from, ends[printing] + 1, other[printing], free)

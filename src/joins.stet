@@ -197,8 +197,6 @@ pub fn is_enough(wanted: Family, stock: Family) -> Bool {
 
   way = choose(wanted, stock)
   taken = way.pieces(wanted)
-  prove works(way, wanted.counts(), stock.counts())
-    == (taken.f <= stock.f and taken.i <= stock.i and taken.l <= stock.l)
   taken.f <= stock.f and taken.i <= stock.i and taken.l <= stock.l
 }
 

@@ -76,11 +76,7 @@ pub fn groups(line: [Letter]) -> List<Group> {
 
   var found = List<Group>(), at = 0
   while at < line.size {
-    invariant 0 <= at <= line.size
-    invariant found.flat_map(group => letters_of(group.piece)) == line[..at].flat_map(ink_of)
-
     group = group_at(line, at)
-    prove line[..at + group.size] == line[..at] + line[at..at + group.size]
     if not line[at].char.is_space() { found.push(group) }
     at += group.size
   }
@@ -98,11 +94,6 @@ fn group_at(line: [Letter], start: Size) -> Group {
   face = line[start].face
   (sort, size) =
     longest_join(line[start].char, char_in(line, start + 1, face), char_in(line, start + 2, face))
-  prove line[start..start + size] == match size {
-    1 => [line[start]]
-    2 => [line[start], line[start + 1]]
-    else => [line[start], line[start + 1], line[start + 2]]
-  }
 
   Group { piece: Piece { face, sort }, start, size }
 }

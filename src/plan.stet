@@ -82,13 +82,7 @@ pub fn Plan.new(lines: [Line], free: Tally) -> Plan {
   var printings = List<Printing>()
   for at, end in ends {
     invariant printings.size == at
-    invariant every each, printing in printings {
-      printing.start == division.start_of(ends, each)
-        and printing.end == ends[each]
-        and is_sound(printing, kept, free)
-    }
 
-    prove division.fits(kept, division.start_of(ends, at), end, free)
     printings.push(printing_of(kept, if at == 0 { 0 } else { ends[at - 1] }, end, free))
   }
 
@@ -113,8 +107,6 @@ fn first_shortage(lines: [Line], free: Tally) -> Place? {
   for at, line in lines {
     invariant forme.groups == groups_in(lines[..at]) and can_set(forme.groups, free)
 
-    proof division.joined(lines, 0, at, at + 1)
-    prove groups_in(lines[at..at + 1]) == line
     if forme.add_until_short(line, free) is some(group) {
       proof division.joined(lines, 0, at + 1, lines.size)
       prove if can_set(groups_in(lines), free) { can_set(groups_in(lines[..at + 1]), free) } by {

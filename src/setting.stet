@@ -59,7 +59,6 @@ pub proof fn parts_can_be_set(front: [Piece], back: [Piece], free: Tally) {
   prove every piece: Piece {
     has_enough(front, free, piece) and has_enough(back, free, piece)
   } by {
-    prove has_enough(front + back, free, piece)
     if is_in_family(piece.sort) {
       (whole, stock) = (family_in(front + back, piece.face), family(free, piece.face).counts())
       joins.less_has_a_way(family_in(front, piece.face), whole, stock)
@@ -97,11 +96,7 @@ pub fn Forme.of(groups: [Piece]) -> Forme {
   claim result.groups == groups
 
   var forme = Forme.new()
-  for at, group in groups {
-    invariant forme.groups == groups[..at]
-
-    forme.add(group)
-  }
+  for group in groups { forme.add(group) }
 
   forme
 }
@@ -200,14 +195,9 @@ pub fn Forme.pick(self, free: Tally) -> Tally {
       is_well_picked(family(picked, done), @groups, free, done)
     }
 
-    spec before = picked
     chosen = joins.pick(family(@wanted, face), family(free, face))
     prove family(@wanted, face).counts() == family_in(@groups, face)
-    prove is_well_picked(chosen, @groups, free, face)
     set_family(edit picked, face, chosen)
-    prove every other: Face {
-      other == face or family(picked, other) == family(before, other)
-    }
   }
 
   prove every face: Face { is_well_picked(family(picked, face), @groups, free, face) } by {

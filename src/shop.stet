@@ -77,7 +77,6 @@ pub fn Shop.free_for(self, job: Str) -> Tally {
   }
 
   others = @standing.filter(each => each.job != job)
-  prove every piece: Piece { 0 <= tied_up(others, piece) <= tied_up(@standing, piece) }
   var free = Tally.new()
   for piece, count in @owned.counts {
     invariant every each: Piece {
