@@ -204,7 +204,10 @@ fn Editor.apply(edit self, change: Change) -> Change {
     cursor: @cursor,
   }
 
-  @letters = @letters[..change.start] + change.letters + @letters[change.end..]
+  rest = @letters.split_off(change.end)
+  @letters.truncate(change.start)
+  @letters.extend(change.letters)
+  @letters.append(rest)
   (@cursor, @anchor, @pen, @goal_column, @is_in_word) = (change.cursor, none, none, none, false)
   inverse
 }
