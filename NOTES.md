@@ -44,3 +44,5 @@
 - A job is open in one editor at a time, which saves over any change made to its file meanwhile.
 - The shop is read again every second, and before picking lists are printed. While it can't be read,
   typing goes on against the old counts, with a warning, and nothing is printed or tied up.
+- A change to the shop waits up to 3 seconds for other editors' changes. Then it's refused as busy,
+  and can be tried again.

@@ -34,14 +34,28 @@ fn standing_jobs() -> List<Text> {
   saved.standing.map(each => each.job)
 }
 
+fn wait_for_answer(editor: HostProcess) {
+  expect becomes_true(1m, () => shows(editor, "Tied up the type") or shows(editor, "Not done"))
+}
+
 test "of three who tie up type at once, the two for whom there's enough get it" with scenarios {
   scenarios.run(main.main, autostart: false, () => {
     editors = open_three()
     simulate(only: [], () => {
-      for editor in editors { editor.type_text("aa\tt\x11") }
-      for editor in editors { expect editor.wait_for_exit(1m) == 0 }
+      for editor in editors { editor.type_text("aa\tt") }
+      for editor in editors { wait_for_answer(editor) }
     })
 
+    // An editor gives up if another stalls during its turn, and the compositor then tries again.
+    for editor in editors.filter(each => shows(each, "it's busy")) {
+      editor.type_text("t")
+      expect becomes_true(1m, () => not shows(editor, "it's busy"))
+      wait_for_answer(editor)
+    }
+
+    expect editors.count(editor => shows(editor, "Tied up the type")) == 2
+    for editor in editors { editor.type_text("\x11") }
+    for editor in editors { expect editor.wait_for_exit(1m) == 0 }
     expect standing_jobs().size == 2
   })
 }
