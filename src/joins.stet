@@ -180,6 +180,7 @@ pub spec fn sets(picked: Counts, wanted: Counts, stock: Counts) -> Bool {
 }
 
 pub fn pick(wanted: Family, stock: Family) -> Family {
+  claim result.counts() == used(choose(wanted, stock), wanted.counts())
   claim sets(result.counts(), wanted.counts(), stock.counts())
   claim if has_a_way(wanted.counts(), stock.counts()) { is_within(result.counts(), stock.counts()) }
 

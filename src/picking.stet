@@ -2,7 +2,8 @@
 import unicode
 import ./job { Job }
 import ./letters { Letter }
-import ./pieces { Face, Piece, Tally, ff, ffi, ffl, fi, fl }
+import ./manners { Manner }
+import ./pieces { Face, Piece, Tally }
 import ./plan { Plan, Printing }
 import ./shop { Shop }
 
@@ -61,25 +62,23 @@ pub fn count_rows(tally: Tally, face: Face, columns: Int) -> List<Text> {
 
 // Says how to set the groups for which there aren't enough joined pieces.
 fn join_rows(printing: Printing, free: Tally, face: Face) -> List<Text> {
-  way = printing.forme.way(free, face)
-  manners: List<(Char, List<(Size, Text)>)> = [
-    (ff, [(way.ff, "joined")]),
-    (fi, [(way.fi, "joined")]),
-    (fl, [(way.fl, "joined")]),
-    (ffi, [(way.ffi, "joined"), (way.ffi_as_ff_i, "as ff + i"), (way.ffi_as_f_fi, "as f + fi")]),
-    (ffl, [(way.ffl, "joined"), (way.ffl_as_ff_l, "as ff + l"), (way.ffl_as_f_fl, "as f + fl")]),
-  ]
-
+  (way, wanted) = (printing.forme.way(free, face), printing.forme.family(face))
   var rows = List<Text>()
-  for (sort, counts) in manners {
-    wanted = printing.forme.count_of(Piece { face, sort })
-    if counts[0].0 == wanted { continue }
-    all = counts + [(wanted - counts.sum(((count, _)) => count), "in single letters")]
-    parts = all.filter(((count, _)) => count > 0).map(((count, manner)) => "{count} {manner}")
-    rows.push("  Set '{pieces.label(sort)}': {parts.join(", then ")}.")
+  for kind in Manner.all.chunks_by(manner => manner.group) {
+    counts =
+      kind.map(manner => (manner, manner.count(way, wanted))).filter(((_, count)) => count > 0)
+    if counts.all(((manner, _)) => manner.sorts.size == 1) { continue }
+    parts = counts.map(((manner, count)) => "{count} {manner_text(manner)}")
+    rows.push("  Set '{pieces.label(kind[0].group)}': {parts.join(", then ")}.")
   }
 
   rows
+}
+
+fn manner_text(manner: Manner) -> Text {
+  if manner.sorts.size == 1 { return "joined" }
+  if not manner.sorts.any(pieces.is_joined) { return "in single letters" }
+  "as {manner.sorts.map(pieces.spelling).join(" + ")}"
 }
 
 // The printing's lines, with a typeface's name in brackets wherever it takes over.

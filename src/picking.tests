@@ -1,3 +1,6 @@
+import ./compositor
+import ./drawn { DrawnJob }
+import ./pieces { ff, ffi, ffl, fi, fl }
 import ./samples { shop_of }
 
 test "each printing has a page, with its pieces and its copy" {
@@ -46,6 +49,35 @@ test "the list says how each long group is split" {
   expect listed.contains(
     "Set 'ffi': 1 joined, then 1 as ff + i, then 1 as f + fi, then 1 in single letters."
   )
+}
+
+test "an ffl is split into the pieces that are listed" {
+  current = shop_of([("Caslon", "ffl{ff}{fl}{fl}{ffl}")])
+  listed = pages(Job.new("card", letters.from_text("ffl ffl ffl ffl", 1), current))
+  expect listed.contains("f   2 | l   1 | ff  1 | fl  2 | ffl 1")
+  expect listed.contains("Set 'ffl': 1 joined, then 1 as ff + l, then 2 as f + fl.")
+}
+
+test "following a page sets its lines with just the pieces that it lists" (seed: Int) {
+  sample = DrawnJob.new(seed)
+  printed = pages(sample.job).split('\x0c').list()
+  expect printed.size == sample.job.plan.printings.size
+  for at, printing in sample.job.plan.printings {
+    work = compositor.follow(printed[at])
+    expect work.listed == printing.picked and work.listed.first_beyond(sample.free) is none
+    expect work.lines.keys()
+      == List.filled_by(printing.end - printing.start, n => printing.start + n)
+
+    var used = Tally.new()
+    for line, laid in work.lines {
+      for piece in laid { used.add_one(piece) }
+      ink = laid.flat_map(piece => letters.from_text("{piece.sort}", piece.face))
+      is_flagged = sample.job.plan.flags[line] is not none
+      expect ink == sample.lines[line].filter(letter => letter.char != ' ' and not is_flagged)
+    }
+
+    expect used == work.listed
+  }
 }
 
 test "the rows of counts fit the paper, and have every count" (counts: List<(u8, u32)>) {

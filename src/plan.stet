@@ -36,7 +36,8 @@ pub spec fn runs_short_at(lines: [Line], place: Place, free: Tally) -> Bool {
 // The printing has what it takes to set its lines, and no more of any piece than is free.
 pub spec fn is_sound(printing: Printing, lines: [Line], free: Tally) -> Bool {
   printing.start <= printing.end <= lines.size
-    and setting.is_picked_for(printing.picked, groups_in(lines[printing.start..printing.end]), free)
+    and printing.forme.groups == groups_in(lines[printing.start..printing.end])
+    and setting.is_picked_for(printing.picked, printing.forme.groups, free)
     and every piece: Piece { printing.picked.get(piece) <= free.get(piece) }
 }
 
@@ -55,6 +56,7 @@ pub fn Plan.new(lines: [Line], free: Tally) -> Plan {
   claim if result.first_shortage is some(place) { runs_short_at(lines, place, free) }
 
   claim every printing in result.printings { is_sound(printing, settable(lines, free), free) }
+  claim every printing in result.printings { identical(printing.picked, printing.forme.pick(free)) }
 
   // The printings follow one another from the first line to the last.
   claim result.printings.size > 0 and result.printings[0].start == 0
@@ -93,6 +95,7 @@ fn printing_of(lines: [Line], start: Size, end: Size, free: Tally) -> Printing {
   proved require division.fits(lines, start, end, free)
 
   claim result.start == start and result.end == end and is_sound(result, lines, free)
+  claim identical(result.picked, result.forme.pick(free))
 
   forme = Forme.of(lines[start..end].flat_map(line => line))
   Printing { start, end, picked: forme.pick(free), forme }

@@ -103,6 +103,8 @@ pub fn Forme.of(groups: [Piece]) -> Forme {
 
 pub fn Forme.count_of(self, group: Piece) -> Size { @wanted.get(group) }
 
+pub fn Forme.family(self, face: Face) -> Family { family(@wanted, face) }
+
 fn Forme.has_enough_of(self, free: Tally, piece: Piece) -> Bool {
   claim result == has_enough(@groups, free, piece)
 
@@ -179,6 +181,10 @@ pub fn Forme.way(self, free: Tally, face: Face) -> joins.Way {
 // Returns the pieces to take from the cases. If the copy can't be set, some of them aren't there.
 pub fn Forme.pick(self, free: Tally) -> Tally {
   claim is_picked_for(result, @groups, free)
+  claim every face: Face {
+    family(result, face).counts() == joins.used(@way(free, face), @family(face).counts())
+  }
+
   claim if can_set(@groups, free) {
     every piece: Piece { result.get(piece) <= free.get(piece) }
   }
@@ -193,6 +199,7 @@ pub fn Forme.pick(self, free: Tally) -> Tally {
 
     invariant every done in faces[..at] {
       is_well_picked(family(picked, done), @groups, free, done)
+        and family(picked, done).counts() == joins.used(@way(free, done), @family(done).counts())
     }
 
     chosen = joins.pick(family(@wanted, face), family(free, face))
