@@ -2,8 +2,13 @@
 import ./drawn { face_names }
 import ./pieces { Face, Piece, Tally }
 
-// The pieces that the page lists, and those that were laid in each line, which counts from 0.
-pub data Work { listed: Tally, lines: Map<Int, List<Piece>> }
+// The pieces that the page lists, those that were laid in each line, and what each line that's left
+// out is short of. Lines count from 0.
+pub data Work {
+  listed: Tally,
+  lines: Map<Int, List<Piece>> = Map(),
+  lacks: Map<Int, Tally> = Map(),
+}
 
 // For a typeface and a group's letters, the pieces of each such group that's still to come.
 type Orders = Map<(Face, Text), List<List<Text>>>
@@ -11,11 +16,15 @@ type Orders = Map<(Face, Text), List<List<Text>>>
 const longest_first: List<Text> = ["ffi", "ffl", "ff", "fi", "fl"]
 
 pub fn follow(page: Str) -> Work {
-  var work = Work { listed: Tally.new(), lines: Map() }, orders: Orders = Map(), face: Face = 0
+  var work = Work { listed: Tally.new() }, orders: Orders = Map(), face: Face = 0
   paragraphs = page.split_text("\n\n").list()
   for paragraph in paragraphs[1..paragraphs.size - 1] {
-    if paragraph.starts_with("LEFT OUT") { continue }
     rows = paragraph.lines()
+    if rows[0].strip_prefix("LEFT OUT: line ") is some(rest) {
+      work.lacks[number_in(rest.cut(' ').0) - 1] = read_lack(rows[1])
+      continue
+    }
+
     for row in rows[1..] {
       if row.strip_prefix("  Set '") is some(order) {
         read_order(order, face_named(rows[0]), edit orders)
@@ -42,6 +51,20 @@ fn read_counts(row: Str, face: Face, edit listed: Tally) {
     [name, count] = cell.words().list() else panic("a cell is a sort and a count")
     listed.set(piece_named(name, face), number_in(count))
   }
+}
+
+// Reads a row such as "It's short of 2 'f', 1 'o' in Caslon; 1 'i' in Gill."
+fn read_lack(row: Str) -> Tally {
+  var lack = Tally.new()
+  for part in row.trim_prefix("  It's short of ").trim_suffix(".").split_text("; ") {
+    (counts, some(face)) = part.cut_text(" in ") else panic("no typeface in {part}")
+    for cell in counts.split(',') {
+      [count, name] = cell.words().list() else panic("a lack is a count and a sort")
+      lack.set(piece_named(name[1..name.size - 1], face_named(face)), number_in(count))
+    }
+  }
+
+  lack
 }
 
 // Reads the rest of a row such as "Set 'ffi': 1 joined, then 2 as ff + i."

@@ -1,7 +1,9 @@
 import ./compositor
 import ./drawn { DrawnJob }
 import ./pieces { ff, ffi, ffl, fi, fl }
-import ./samples { shop_of }
+import ./samples { case_of, shop_of }
+import ./setting
+import ./shop { Standing }
 
 test "each printing has a page, with its pieces and its copy" {
   current = shop_of([("Caslon", "aaffiinn{fi}"), ("Gill", "AN")])
@@ -78,6 +80,35 @@ test "following a page sets its lines with just the pieces that it lists" (seed:
 
     expect used == work.listed
   }
+}
+
+test "a line is short of the type that another job has standing" {
+  var current = shop_of([("Caslon", "aaab")])
+  current.tie_up(Standing { job: "menu", printing: 1, pieces: case_of("aab") })
+  listed = pages(Job.new("card", letters.from_text("aaab", 1), current))
+  expect listed.contains("It's short of 2 'a', 1 'b' in Caslon.")
+}
+
+test "what a line is short of would let it be set, and no less would" (seed: Int) {
+  sample = DrawnJob.new(seed)
+  made = sample.job.plan.value
+  var left_out = List<Int>()
+  for page in pages(sample.job).split('\x0c') {
+    for line, lack in compositor.follow(page).lacks {
+      left_out.push(line)
+      var enough = copy sample.free
+      for piece, count in lack.counts { enough.set(piece, enough.get(piece) + count) }
+      expect setting.first_shortage(made.lines[line], enough) is none
+
+      for piece, _ in lack.counts {
+        var less = copy enough
+        less.set(piece, enough.get(piece) - 1)
+        expect setting.first_shortage(made.lines[line], less) is not none
+      }
+    }
+  }
+
+  expect left_out == made.flagged_lines()
 }
 
 test "the rows of counts fit the paper, and have every count" (counts: List<(u8, u32)>) {

@@ -138,7 +138,13 @@ pub fn Plan.first_shortage_in(self, line: Size) -> Size? {
 pub fn Plan.group_at(self, place: Place) -> Piece { @lines[place.line][place.group] }
 
 // The pieces that it would take to set this line by itself.
-pub fn Plan.pick_alone(self, line: Size) -> Tally { Forme.of(@lines[line]).pick(@free) }
+pub fn Plan.pick_alone(self, line: Size) -> Tally {
+  require line < @lines.size
+
+  claim setting.is_picked_for(result, @lines[line], @free)
+
+  Forme.of(@lines[line]).pick(@free)
+}
 
 // A piece that would run out if the printing before this one went on for another line.
 pub fn Plan.cause_of(self, printing: Size) -> Piece {
