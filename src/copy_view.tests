@@ -77,6 +77,18 @@ test "letters are underlined where a joined piece sets them" {
   expect bench.shows("2 printings")
 }
 
+test "the joined part of a group that's split is underlined" {
+  var bench = Bench.new(shop_of([("Caslon", "{pieces.ff}{pieces.fl}fi")]))
+  bench.press("ffi ffl")
+  expect bench.styled(style => style.underline) == ["ff", "fl"]
+}
+
+test "a flagged line that has scrolled away takes no joined piece" {
+  var bench = Bench.new(shop_of([("Caslon", "{pieces.fi}fi")]))
+  bench.press("fiz{"\r".repeat(40)}fi fi")
+  expect not bench.shows("fiz") and bench.styled(style => style.underline) == ["fi"]
+}
+
 test "divisions don't push the cursor off the screen" {
   var bench = Bench.new(shop_of([("Caslon", "ab")]))
   bench.press("{"a\r".repeat(40)}ab")

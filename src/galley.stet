@@ -3,6 +3,7 @@ import unicode
 import extra/tui { Frame, Style }
 import ./job { Job }
 import ./letters { Letter }
+import ./manners { Manner }
 import ./pieces { Tally }
 import ./plan { Plan }
 import ./styles
@@ -90,12 +91,14 @@ fn styles_of(current: Job, line: Size, start: Size, end: Size, edit joins: Tally
     var mark = marks[group.start]
     if made.first_shortage_in(line) == at { mark = Style { ..styles.warning, reverse: true } }
     if made.flags[line] == at { mark = Style { ..styles.alarm, reverse: true } }
-    if pieces.is_joined(group.piece.sort) and not is_flagged {
-      joins.add_one(group.piece)
-      mark.underline = joins.get(group.piece) <= made.free.get(group.piece)
-    }
-
     for edit each in marks[group.start..group.start + group.size] { each = mark }
+
+    if pieces.is_joined(group.piece.sort) and not is_flagged {
+      forme = made.printings[made.printing_at(line)].forme
+      manner = manners.of_group(forme, made.free, group.piece, earlier: joins.get(group.piece))
+      underline_joins(edit marks[group.start..], manner)
+      joins.add_one(group.piece)
+    }
   }
 
   if current.editor.selection() is some((from, to)) {
@@ -103,6 +106,15 @@ fn styles_of(current: Job, line: Size, start: Size, end: Size, edit joins: Tally
   }
 
   marks
+}
+
+fn underline_joins(edit marks: [Style], manner: Manner) {
+  var start = 0
+  for sort in manner.sorts {
+    end = start + pieces.spelling(sort).size
+    for edit mark in marks[start..end] { mark.underline = pieces.is_joined(sort) }
+    start = end
+  }
 }
 
 fn draw_letters(edit frame: Frame, row: Int, typed: [Letter], marks: [Style], scroll: Scroll) {

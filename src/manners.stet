@@ -43,6 +43,18 @@ pub fn Manner.count(self, way: Way, wanted: Family) -> Int {
   }
 }
 
+// The manner of a joined group that has `earlier` of its kind before it in the forme.
+pub fn of_group(forme: Forme, free: Tally, group: Piece, earlier: Size) -> Manner {
+  (way, wanted) = (forme.way(free, group.face), forme.family(group.face))
+  var given = 0
+  for manner in Manner.all.filter(each => each.group == group.sort) {
+    given += manner.count(way, wanted)
+    if given > earlier { return manner }
+  }
+
+  panic("the counts cover the forme's groups")
+}
+
 // A manner's pieces print the letters of its group.
 claim every manner: Manner {
   every face: Face {

@@ -65,10 +65,9 @@ fn join_rows(printing: Printing, free: Tally, face: Face) -> List<Text> {
   (way, wanted) = (printing.forme.way(free, face), printing.forme.family(face))
   var rows = List<Text>()
   for kind in Manner.all.chunks_by(manner => manner.group) {
-    counts =
-      kind.map(manner => (manner, manner.count(way, wanted))).filter(((_, count)) => count > 0)
-    if counts.all(((manner, _)) => manner.sorts.size == 1) { continue }
-    parts = counts.map(((manner, count)) => "{count} {manner_text(manner)}")
+    used = kind.filter(manner => manner.count(way, wanted) > 0)
+    if used.all(manner => manner.sorts.size == 1) { continue }
+    parts = used.map(manner => "{manner.count(way, wanted)} {manner_text(manner)}")
     rows.push("  Set '{pieces.label(kind[0].group)}': {parts.join(", then ")}.")
   }
 

@@ -1,0 +1,47 @@
+import ./compositor
+import ./drawn { DrawnJob }
+import ./picking
+import ./pieces { Piece }
+
+// Each row's sign and number, and then its letters, with the underlined ones in capitals.
+fn rows_from(current: Job, line: Size) -> List<Text> {
+  var frame = Frame.new((60, 30)), rows = List<Text>()
+  draw(edit frame, current, Scroll { line })
+  for runs in frame.runs() {
+    row = runs.map(run => if run.style.underline { run.text.upper_ascii() } else { run.text })
+    rows.push(row.join("").cut(',').0.replace(" ", "").replace("╌", ""))
+  }
+
+  rows.filter(row => not row.is_empty())
+}
+
+fn with_joins_in_capitals(laid: [Piece]) -> Text {
+  names = laid.map(piece => pieces.spelling(piece.sort))
+  names.map(name => if name.size > 1 { name.upper_ascii() } else { name }).join("")
+}
+
+test "wherever it's scrolled to, the copy is marked as the picking lists set it" (seed: Int) {
+  sample = DrawnJob.new(seed)
+  current = sample.job
+  var expected = List<(Int, Text)>()
+  for at, page in picking.pages(current).split('\x0c').list() {
+    work = compositor.follow(page)
+    if at > 0 {
+      expected.push((work.lines.keys()[0], "Printing{at + 1}startshere"))
+    }
+
+    for line, laid in work.lines {
+      if work.lacks.has(line) {
+        expected.push((line, "✗{line + 1}{letters.to_text(sample.lines[line]).replace(" ", "")}"))
+      } else {
+        sign = if current.plan.first_shortage?.line == line { "▶" } else { "" }
+        expected.push((line, "{sign}{line + 1}{with_joins_in_capitals(laid)}"))
+      }
+    }
+  }
+
+  for top in 0..current.plan.lines.size {
+    below = expected.filter(((line, _)) => line >= top)
+    expect rows_from(current, top) == below.map(((_, row)) => row)
+  }
+}
