@@ -25,10 +25,11 @@
 - Any character but a space is a piece of its own. Capitals, accented letters, and straight and
   curly quotes never stand in for one another. An accent typed after its letter makes one piece
   with it, if Unicode has one.
-- Letters join only within one typeface. A run of f's is paired from the left, so "fffi" is ff and
-  fi, and is never set as f + ffi.
-- In each printing, the joined pieces go to the first groups that want them. An ffi or ffl that has
-  no piece of its own is set with an ff, fi or fl if one is left over.
+- Letters join only within one typeface.
+- In each printing, the joined pieces go to the first groups that they set whole. An ffi or ffl that
+  has no piece of its own is set with an ff, fi or fl if one is left over.
+- "fffi" is set as ff + fi while those last, and then as f + ffi if an ffi is left over. So is
+  "fffl". The picking list always says how, and a shortage there marks all four letters.
 - Each printing takes as many lines as it can, so blank lines stay with the printing before them.
   An empty job is one printing with nothing to pick.
 - A passage is a run of lines between blank ones. Lines never wrap, and their width isn't checked.

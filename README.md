@@ -59,8 +59,7 @@ left out a flagged line, as it does for the sample.
 
 The proofs take the copy as lines of groups, such as o, ffi, c, e. That the groups spell their line
 is proved, but splitting the copy into lines and finding every group that could join is only tested,
-against a search of every way to lay the pieces. Groups are taken from the left, so "fffi" is never
-tried as f + ffi.
+against a search of every way to lay the pieces.
 
 Editing, drawing the screens, the wording of picking lists, and saving and loading are only tested.
 So is taking turns at the shop's file, with three editors at once and with failing disks and power

@@ -13,7 +13,7 @@ pub data Work {
 // For a typeface and a group's letters, the pieces of each such group that's still to come.
 type Orders = Map<(Face, Text), List<List<Text>>>
 
-const longest_first: List<Text> = ["ffi", "ffl", "ff", "fi", "fl"]
+const longest_first: List<Text> = ["fffi", "fffl", "ffi", "ffl", "ff", "fi", "fl"]
 
 pub fn follow(page: Str) -> Work {
   var work = Work { listed: Tally.new() }, orders: Orders = Map(), face: Face = 0

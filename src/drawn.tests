@@ -7,7 +7,9 @@ import ./shop { Shop, Standing }
 
 pub const face_names: List<Text> = ["Caslon", "Gill"]
 
-const syllables: List<Text> = ["f", "i", "l", "o", " ", "ff", "fi", "fl", "ffi", "ffl"]
+const syllables: List<Text> = [
+  "f", "i", "l", "o", " ", "ff", "fi", "fl", "ffi", "ffl", "fffi", "fffl",
+]
 
 // `lines` and `free` are what the job was made from, and aren't worked out by the program.
 pub data DrawnJob { job: Job, lines: List<List<Letter>>, free: Tally }

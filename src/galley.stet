@@ -93,7 +93,7 @@ fn styles_of(current: Job, line: Size, start: Size, end: Size, edit joins: Tally
     if made.flags[line] == at { mark = Style { ..styles.alarm, reverse: true } }
     for edit each in marks[group.start..group.start + group.size] { each = mark }
 
-    if pieces.is_joined(group.piece.sort) and not is_flagged {
+    if pieces.can_join(group.piece.sort) and not is_flagged {
       forme = made.printings[made.printing_at(line)].forme
       manner = manners.of_group(forme, made.free, group.piece, earlier: joins.get(group.piece))
       underline_joins(edit marks[group.start..], manner)

@@ -1,5 +1,5 @@
 // The letters of the copy as they were typed, and the groups in which they're set.
-import ./pieces { Face, Piece, ff, ffi, ffl, fi, fl }
+import ./pieces { Face, Piece, ff, fffi, fffl, ffi, ffl, fi, fl }
 
 // A character of the copy, which may be a space or a line break.
 pub data Letter { char: Char, face: Face }
@@ -55,6 +55,8 @@ pub spec fn letters_of(piece: Piece) -> [Letter] {
     '\u{fb02}' => [f, l]
     '\u{fb03}' => [f, f, i]
     '\u{fb04}' => [f, f, l]
+    '\u{fff0}' => [f, f, f, i]
+    '\u{fff1}' => [f, f, f, l]
     else => [Letter { char: piece.sort, face: piece.face }]
   }
 }
@@ -92,8 +94,12 @@ fn group_at(line: [Letter], start: Size) -> Group {
     == if line[start].char.is_space() { [] } else { letters_of(result.piece) }
 
   face = line[start].face
-  (sort, size) =
-    longest_join(line[start].char, char_in(line, start + 1, face), char_in(line, start + 2, face))
+  (sort, size) = longest_join(
+    line[start].char,
+    char_in(line, start + 1, face),
+    char_in(line, start + 2, face),
+    char_in(line, start + 3, face),
+  )
 
   Group { piece: Piece { face, sort }, start, size }
 }
@@ -103,11 +109,13 @@ fn char_in(line: [Letter], at: Int, face: Face) -> Char? {
   if letter.face == face { letter.char } else { none }
 }
 
-table longest_join(first: Char, second: Char?, third: Char?) -> (Char, Size) {
-  'f' | some('f') | some('i') => (ffi, 3)
-  'f' | some('f') | some('l') => (ffl, 3)
-  'f' | some('f') | _         => (ff, 2)
-  'f' | some('i') | _         => (fi, 2)
-  'f' | some('l') | _         => (fl, 2)
-  _   | _         | _         => (first, 1)
+table longest_join(first: Char, second: Char?, third: Char?, fourth: Char?) -> (Char, Size) {
+  'f' | some('f') | some('f') | some('i') => (fffi, 4)
+  'f' | some('f') | some('f') | some('l') => (fffl, 4)
+  'f' | some('f') | some('i') | _         => (ffi, 3)
+  'f' | some('f') | some('l') | _         => (ffl, 3)
+  'f' | some('f') | _         | _         => (ff, 2)
+  'f' | some('i') | _         | _         => (fi, 2)
+  'f' | some('l') | _         | _         => (fl, 2)
+  _   | _         | _         | _         => (first, 1)
 }

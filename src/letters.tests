@@ -5,7 +5,14 @@ fn sorts(line: [Letter]) -> Text {
 test "the longest group is taken each time" {
   expect sorts(from_text("office waffle", 0)) == "o|ffi|c|e|w|a|ffl|e"
   expect sorts(from_text("fish fly off", 0)) == "fi|s|h|fl|y|o|ff"
-  expect sorts(from_text("fff fffi ffffl", 0)) == "ff|f|ff|fi|ff|ffl"
+  expect sorts(from_text("fff fffi ffffl fffffl", 0)) == "ff|f|fffi|ff|ffl|ff|fffl"
+}
+
+test "the characters that stand for fffi and fffl can't be typed or counted" {
+  sort = each(fffi, fffl)
+  expect from_text("{sort}", 0) == []
+  expect pieces.sort_spelled("{sort}") is none
+    and pieces.sort_spelled(pieces.spelling(sort)) is none
 }
 
 test "letters don't join across a space, a capital or a change of typeface" {

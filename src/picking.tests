@@ -60,6 +60,19 @@ test "an ffl is split into the pieces that are listed" {
   expect listed.contains("Set 'ffl': 1 joined, then 1 as ff + l, then 2 as f + fl.")
 }
 
+fn oxygen_bottle(joined: Str) -> Text {
+  current = shop_of([("Caslon", "Sauerstoasche{joined}")])
+  pages(Job.new("label", letters.from_text("Sauerstoffflasche", 1), current))
+}
+
+test "three f's are set with whichever pieces there are" {
+  expect oxygen_bottle("f{ffl}").contains("Set 'fffl': 1 as f + ffl.")
+  expect oxygen_bottle("fffl{ffl}").contains("Set 'fffl': 1 as f + ffl.")
+  expect oxygen_bottle("fffl{ff}{fl}{ffl}").contains("Set 'fffl': 1 as ff + fl.")
+  expect oxygen_bottle("fl{ff}").contains("Set 'fffl': 1 as ff + f + l.")
+  expect oxygen_bottle("{ffl}").contains("It's short of 1 'f' in Caslon.")
+}
+
 test "following a page sets its lines with just the pieces that it lists" (seed: Int) {
   sample = DrawnJob.new(seed)
   printed = pages(sample.job).split('\x0c').list()

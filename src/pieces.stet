@@ -16,6 +16,14 @@ pub const ffl: Char = '\u{fb04}'
 
 pub fn is_joined(sort: Char) -> Bool { ff <= sort <= ffl }
 
+// Three f's before an i or an l are one group, since either ff + fi or f + ffi may set them. No
+// piece sets such a group whole, so each goes by a character that can't be typed or counted.
+pub const fffi: Char = '\u{fff0}'
+pub const fffl: Char = '\u{fff1}'
+
+// Whether a group of this sort has several letters.
+pub fn can_join(sort: Char) -> Bool { is_joined(sort) or sort == fffi or sort == fffl }
+
 // How many there are of each piece.
 pub type Tally { pub readonly counts: Map<Piece, Size> = Map() }
   claim every _, count in @counts { count > 0 }
@@ -55,6 +63,8 @@ pub fn spelling(sort: Char) -> Text {
     _ if sort == fl => "fl"
     _ if sort == ffi => "ffi"
     _ if sort == ffl => "ffl"
+    _ if sort == fffi => "fffi"
+    _ if sort == fffl => "fffl"
     else => "{sort}"
   }
 }

@@ -161,7 +161,7 @@ pub fn Plan.joins_before(self, line: Size) -> Tally {
   for earlier in @printings[@printing_at(line)].start..line {
     if @flags[earlier] is not none { continue }
     for group in @lines[earlier] {
-      if pieces.is_joined(group.sort) { groups.add_one(group) }
+      if pieces.can_join(group.sort) { groups.add_one(group) }
     }
   }
 

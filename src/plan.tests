@@ -56,7 +56,25 @@ fn model_fewest(lines: [Text], edit stock: [Int]) -> Int {
   fewest
 }
 
-type Word = f | i | l | o | ff | fi | fl | ffi | ffl | off | fill | iffi
+type Word =
+  | f
+  | i
+  | l
+  | o
+  | ff
+  | fi
+  | fl
+  | ffi
+  | ffl
+  | off
+  | fill
+  | iffi
+  | fff
+  | fffi
+  | fffl
+  | ffffi
+  | fffffl
+
 type Few = Int where 0 <= it <= 3
 type Words = List<Word> where it.size <= 2
 type Lines = List<Words> where it.size <= 5

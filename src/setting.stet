@@ -4,12 +4,10 @@
 // Here the copy is a list of groups. A group is a letter, or letters that could be joined, and is
 // written as the piece that would set it whole.
 import ./joins { Counts, Family }
-import ./pieces { Face, Piece, Tally, ff, ffi, ffl, fi, fl }
+import ./pieces { Face, Piece, Tally, ff, fffi, fffl, ffi, ffl, fi, fl }
 
 // Whether pieces of this sort can stand in for others, or have others stand in for them.
-pub fn is_in_family(sort: Char) -> Bool {
-  sort is 'f' | 'i' | 'l' or sort == ff or sort == fi or sort == fl or sort == ffi or sort == ffl
-}
+pub fn is_in_family(sort: Char) -> Bool { sort is 'f' | 'i' | 'l' or pieces.can_join(sort) }
 
 pub spec fn family_in(groups: [Piece], face: Face) -> Counts {
   Counts {
@@ -21,6 +19,8 @@ pub spec fn family_in(groups: [Piece], face: Face) -> Counts {
     fl: groups.count_of(Piece { face, sort: fl }),
     ffi: groups.count_of(Piece { face, sort: ffi }),
     ffl: groups.count_of(Piece { face, sort: ffl }),
+    fffi: groups.count_of(Piece { face, sort: fffi }),
+    fffl: groups.count_of(Piece { face, sort: fffl }),
   }
 }
 
@@ -34,6 +34,8 @@ pub fn family(tally: Tally, face: Face) -> Family {
     fl: tally.get(Piece { face, sort: fl }),
     ffi: tally.get(Piece { face, sort: ffi }),
     ffl: tally.get(Piece { face, sort: ffl }),
+    fffi: tally.get(Piece { face, sort: fffi }),
+    fffl: tally.get(Piece { face, sort: fffl }),
   }
 }
 
@@ -260,4 +262,6 @@ fn set_family(edit tally: Tally, face: Face, counts: Family) {
   tally.set(Piece { face, sort: fl }, counts.fl)
   tally.set(Piece { face, sort: ffi }, counts.ffi)
   tally.set(Piece { face, sort: ffl }, counts.ffl)
+  tally.set(Piece { face, sort: fffi }, counts.fffi)
+  tally.set(Piece { face, sort: fffl }, counts.fffl)
 }
