@@ -1,6 +1,6 @@
 // A job that's open: its copy, the shop that it draws on, and the plan that follows from the two.
 import ./editor { Editor }
-import ./letters { Letter }
+import ./letters { Letter, groups_of, lines_of }
 import ./pieces { Piece }
 import ./plan { Plan }
 import ./shop { Shop, Standing }
@@ -15,6 +15,9 @@ pub type Job {
   claim identical(@plan.value, plan_for(@editor.letters, @shop.value, @name))
 
 fn plan_for(typed: [Letter], current: Shop, name: Str) -> Plan {
+  // The plan has every line that was typed, with every letter of it.
+  claim result.lines == lines_of(typed).map(line => groups_of(line))
+
   // No printing sends the compositor for a piece that the shop lacks, or that another job is using.
   claim every printing in result.printings {
     every piece: Piece {
@@ -36,6 +39,9 @@ fn plan_for(typed: [Letter], current: Shop, name: Str) -> Plan {
 }
 
 pub fn Job.new(name: Str, typed: [Letter], current: Shop) -> Job {
+  claim result.name == name and identical(result.shop.value, current)
+  claim typed.is_prefix_of(result.editor.letters) and result.editor.letters.size <= typed.size + 1
+
   opened = Editor.new(typed, current.faces.keys().first() else shop.first_face)
   made = plan_for(opened.letters, current, name)
   Job { name, editor: opened, shop: Frozen.of(current), plan: Frozen.of(made) }
@@ -52,6 +58,8 @@ pub fn Job.change(edit self, action: fn(edit Editor)) {
 }
 
 pub fn Job.set_shop(edit self, current: Shop) {
+  claim identical(@shop.value, current) and identical(@editor, old @editor)
+
   @plan = Frozen.of(plan_for(@editor.letters, current, @name))
   @shop = Frozen.of(current)
 }

@@ -1,8 +1,8 @@
 // The letters of the copy as they were typed, and the groups in which they're set.
 import ./pieces { Face, Piece, ff, fffi, fffl, ffi, ffl, fi, fl }
 
-// A character of the copy, which may be a space or a line break.
-pub data Letter { char: Char, face: Face }
+// A character of the copy, which may be a space or a line break. It's never a joined one.
+pub data Letter { char: Char, face: Face } where not pieces.can_join(char)
 
 // Reads typed or pasted text. Tabs become spaces, joined letters are taken apart, and whatever
 // wouldn't show on the screen is dropped.
@@ -29,14 +29,34 @@ pub fn to_text(letters: [Letter]) -> Text {
   text
 }
 
-// The start and end of each line that has a line break, without that break.
+// The lines of the copy, without their breaks. The last break doesn't begin another line.
+pub spec fn lines_of(letters: [Letter]) -> [List<Letter>] {
+  claim result.flat_map(line => line) == letters.filter(letter => letter.char != '\n')
+
+  if letters.size == 0 { return [] }
+  end = letters.find_where(letter => letter.char == '\n') else return [letters]
+  [letters[..end]] + lines_of(letters[end + 1..])
+}
+
+// The start and end of each line, without its break.
 pub fn lines(letters: [Letter]) -> List<(Size, Size)> {
+  claim result.size == lines_of(letters).size
+  claim every at, (start, end) in result {
+    start <= end <= letters.size and letters[start..end] == lines_of(letters)[at]
+  }
+
   var found = List<(Size, Size)>(), start: Size = 0
-  for at, letter in letters {
-    if letter.char == '\n' {
-      found.push((start, at))
-      start = at + 1
+  while start < letters.size {
+    invariant start <= letters.size and found.size <= lines_of(letters).size
+    invariant lines_of(letters)[found.size..] == lines_of(letters[start..])
+    invariant every at, (from, to) in found {
+      from <= to <= letters.size and letters[from..to] == lines_of(letters)[at]
     }
+
+    rest = letters[start..]
+    end = start + (rest.find_where(letter => letter.char == '\n') else rest.size)
+    found.push((start, end))
+    start = min(end + 1, letters.size)
   }
 
   found
@@ -70,14 +90,50 @@ spec fn ink_of(letter: Letter) -> [Letter] {
   }
 }
 
+spec fn has_at(text: [Letter], at: Int, char: Char) -> Bool {
+  0 <= at < text.size and text[at].char == char and text[at].face == text[0].face
+}
+
+// The longest group that the text begins with, or else its first letter or space.
+pub spec fn first_group(text: [Letter]) -> Piece {
+  require text.size > 0
+
+  claim 0 < letters_of(result).size <= text.size
+  claim text[..letters_of(result).size] == letters_of(result)
+
+  sort = if not has_at(text, 0, 'f') {
+    text[0].char
+  } else if not has_at(text, 1, 'f') {
+    if has_at(text, 1, 'i') { fi } else if has_at(text, 1, 'l') { fl } else { 'f' }
+  } else if not has_at(text, 2, 'f') {
+    if has_at(text, 2, 'i') { ffi } else if has_at(text, 2, 'l') { ffl } else { ff }
+  } else {
+    if has_at(text, 3, 'i') { fffi } else if has_at(text, 3, 'l') { fffl } else { ff }
+  }
+
+  Piece { face: text[0].face, sort }
+}
+
+pub spec fn groups_of(text: [Letter]) -> [Piece] {
+  if text.size == 0 { return [] }
+  group = first_group(text)
+  rest = groups_of(text[letters_of(group).size..])
+  if group.sort.is_space() { rest } else { [group] + rest }
+}
+
 // Reads a line from the left, taking the longest group each time. Letters join only within one
 // typeface, and spaces are in no group.
 pub fn groups(line: [Letter]) -> List<Group> {
+  claim result.map(group => group.piece) == groups_of(line)
+
   // The groups spell the line, each letter in its own typeface.
   claim result.flat_map(group => letters_of(group.piece)) == line.flat_map(ink_of)
 
   var found = List<Group>(), at = 0
   while at < line.size {
+    invariant 0 <= at <= line.size
+    invariant found.map(group => group.piece) + groups_of(line[at..]) == groups_of(line)
+
     group = group_at(line, at)
     if not line[at].char.is_space() { found.push(group) }
     at += group.size
@@ -90,6 +146,7 @@ fn group_at(line: [Letter], start: Size) -> Group {
   require start < line.size
 
   claim 0 < result.size <= line.size - start
+  claim result.piece == first_group(line[start..]) and result.size == letters_of(result.piece).size
   claim line[start..start + result.size].flat_map(ink_of)
     == if line[start].char.is_space() { [] } else { letters_of(result.piece) }
 

@@ -26,6 +26,11 @@ test "a group knows where its letters are" {
     == [(0, 1), (2, 3), (5, 1)]
 }
 
+test "a last line counts whether or not it has a break" {
+  expect lines(from_text(each("ab\n\nc", "ab\n\nc\n"), 0)) == [(0, 2), (3, 3), (4, 5)]
+  expect lines([]) == []
+}
+
 test "pasted text is tidied" {
   expect to_text(from_text("a\r\nb\rc\td\x1b\u{ad}\u{200b}\u{202e}{ffi}é", 0)) == "a\nb\nc dffié"
 }
