@@ -3,6 +3,7 @@ import ./editor { Editor }
 import ./letters { Letter, groups_of, lines_of }
 import ./pieces { Piece }
 import ./plan { Plan }
+import ./rows { can_lay }
 import ./shop { Shop, Standing }
 
 pub type Job {
@@ -17,6 +18,13 @@ pub type Job {
 fn plan_for(typed: [Letter], current: Shop, name: Str) -> Plan {
   // The plan has every line that was typed, with every letter of it.
   claim result.lines == lines_of(typed).map(line => groups_of(line))
+
+  // A line is flagged only if no row of the free pieces prints it.
+  claim every at, line in lines_of(typed) {
+    if can_lay(line, result.free) { result.flags[at] is none }
+  } by {
+    rows.what_is_laid_can_be_set(line, result.free)
+  }
 
   // No printing sends the compositor for a piece that the shop lacks, or that another job is using.
   claim every printing in result.printings {
