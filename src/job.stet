@@ -19,11 +19,11 @@ fn plan_for(typed: [Letter], current: Shop, name: Str) -> Plan {
   // The plan has every line that was typed, with every letter of it.
   claim result.lines == lines_of(typed).map(line => groups_of(line))
 
-  // A line is flagged only if no row of the free pieces prints it.
+  // A line is flagged exactly when no row of the free pieces prints it.
   claim every at, line in lines_of(typed) {
-    if can_lay(line, result.free) { result.flags[at] is none }
+    (result.flags[at] is none) == can_lay(line, result.free)
   } by {
-    rows.what_is_laid_can_be_set(line, result.free)
+    rows.laying_is_setting(line, result.free)
   }
 
   // No printing sends the compositor for a piece that the shop lacks, or that another job is using.
