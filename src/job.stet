@@ -1,9 +1,9 @@
 // A job that's open: its copy, the shop that it draws on, and the plan that follows from the two.
 import ./editor { Editor }
-import ./letters { Letter, groups_of, lines_of }
+import ./letters { Letter, lines_of }
 import ./pieces { Piece }
 import ./plan { Plan }
-import ./rows { can_lay }
+import ./rows { can_lay, together }
 import ./shop { Shop, Standing }
 
 pub type Job {
@@ -17,13 +17,37 @@ pub type Job {
 
 fn plan_for(typed: [Letter], current: Shop, name: Str) -> Plan {
   // The plan has every line that was typed, with every letter of it.
-  claim result.lines == lines_of(typed).map(line => groups_of(line))
+  claim result.lines == rows.grouped(lines_of(typed))
 
   // A line is flagged exactly when no row of the free pieces prints it.
   claim every at, line in lines_of(typed) {
     (result.flags[at] is none) == can_lay(line, result.free)
   } by {
     rows.laying_is_setting(line, result.free)
+  }
+
+  // A shortage is marked exactly when no such row prints all of the lines.
+  claim (result.first_shortage is none) == can_lay(together(lines_of(typed)), result.free) by {
+    rows.lines_keep_their_groups(lines_of(typed))
+    rows.laying_is_setting(together(lines_of(typed)), result.free)
+  }
+
+  // A printing's pieces can be laid to print its unflagged lines, with none left over.
+  claim every printing in result.printings {
+    kept = rows.printable(lines_of(typed), result.free)
+    printing.start <= printing.end <= kept.size
+      and rows.uses_up(together(kept[printing.start..printing.end]), printing.picked)
+  } by {
+    rows.a_sound_printing_is_used_up(printing, lines_of(typed), result.free)
+  }
+
+  // However the pieces are laid, the unflagged lines take no fewer printings.
+  claim every ends: List<Size> {
+    if rows.can_divide_at(ends, rows.printable(lines_of(typed), result.free), result.free) {
+      result.printings.size <= ends.size
+    }
+  } by {
+    rows.a_laid_division_is_one(ends, lines_of(typed), result.free)
   }
 
   // No printing sends the compositor for a piece that the shop lacks, or that another job is using.

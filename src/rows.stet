@@ -2,9 +2,11 @@
 //
 // Nothing here runs. `can_lay` knows nothing of groups or of ways to split them, so the rules that
 // are claimed by it would catch a way that those had missed.
+import ./division { groups_in, start_of }
 import ./joins { Counts, Way, has_a_way, is_within }
 import ./letters { Letter, first_group, groups_of, letters_of }
 import ./pieces { Face, Piece, Tally, ff, fffi, fffl, ffi, ffl, fi, fl }
+import ./plan { settable }
 import ./setting { can_set, family, family_in, is_in_family }
 
 // Pieces in the order that they're laid, with the spaces among them.
@@ -26,6 +28,35 @@ pub spec fn lays(row: [Piece], text: [Letter], stock: Tally) -> Bool {
 pub spec fn can_lay(text: [Letter], stock: Tally) -> Bool {
   any row: Row { lays(row.pieces, text, stock) }
 }
+
+// Some row prints the text with these pieces, and leaves none of them over.
+pub spec fn uses_up(text: [Letter], picked: Tally) -> Bool {
+  any row: Row {
+    lays(row.pieces, text, picked) and every piece: Piece {
+      picked.get(piece) == if piece.sort.is_space() { 0 } else { row.pieces.count_of(piece) }
+    }
+  }
+}
+
+const space = Letter { char: ' ', face: 0 }
+
+// The lines as one text, with a space after each so that no letters join across them.
+pub spec fn together(lines: [List<Letter>]) -> [Letter] { lines.flat_map(line => line + [space]) }
+
+// The lines with nothing in those that can't be laid.
+pub spec fn printable(lines: [List<Letter>], stock: Tally) -> [List<Letter>] {
+  lines.map(line => if can_lay(line, stock) { line } else { [] })
+}
+
+// Printings that end here take every line in order, and each can be laid.
+pub spec fn can_divide_at(ends: [Size], lines: [List<Letter>], stock: Tally) -> Bool {
+  ends.size > 0 and ends[ends.size - 1] == lines.size and every printing, end in ends {
+    start_of(ends, printing) <= end <= lines.size
+      and can_lay(together(lines[start_of(ends, printing)..end]), stock)
+  }
+}
+
+pub spec fn grouped(lines: [List<Letter>]) -> [List<Piece>] { lines.map(line => groups_of(line)) }
 
 // Some way sets the wanted groups with just these pieces. Unlike a way, this is easy to add up.
 spec fn makes(picked: Counts, wanted: Counts) -> Bool {
@@ -403,4 +434,112 @@ pub proof fn laying_is_setting(text: [Letter], stock: Tally) {
 
     can_finish([], text, stock)
   }
+}
+
+proof fn a_space_parts_groups(front: [Letter], back: [Letter]) {
+  decreases front.size
+
+  claim groups_of(front + [space] + back) == groups_of(front) + groups_of(back)
+
+  text = front + [space] + back
+  if front.size > 0 {
+    size = letters_of(first_group(front)).size
+    prove first_group(text) == first_group(front)
+    prove text[size..] == front[size..] + [space] + back
+    a_space_parts_groups(front[size..], back)
+  } else {
+    prove text[1..] == back
+  }
+}
+
+pub proof fn lines_keep_their_groups(lines: [List<Letter>]) {
+  claim groups_of(together(lines)) == groups_in(grouped(lines))
+
+  if lines.size > 0 {
+    prove together(lines) == lines[0] + [space] + together(lines[1..])
+    a_space_parts_groups(lines[0], together(lines[1..]))
+    lines_keep_their_groups(lines[1..])
+    prove grouped(lines) == [groups_of(lines[0])] + grouped(lines[1..])
+  }
+}
+
+proof fn printable_is_settable(lines: [List<Letter>], start: Int, end: Int, stock: Tally) {
+  require 0 <= start <= end <= lines.size
+
+  claim groups_of(together(printable(lines, stock)[start..end]))
+    == groups_in(settable(grouped(lines), stock)[start..end])
+
+  prove every line in lines { can_lay(line, stock) == can_set(groups_of(line), stock) } by {
+    laying_is_setting(line, stock)
+  }
+
+  prove grouped(printable(lines, stock)[start..end]) == settable(grouped(lines), stock)[start..end]
+
+  lines_keep_their_groups(printable(lines, stock)[start..end])
+}
+
+pub proof fn a_laid_division_is_one(ends: [Size], lines: [List<Letter>], stock: Tally) {
+  require can_divide_at(ends, printable(lines, stock), stock)
+
+  claim division.is_division(ends, settable(grouped(lines), stock), stock)
+
+  prove every printing, end in ends {
+    division.fits(settable(grouped(lines), stock), start_of(ends, printing), end, stock)
+  } by {
+    printable_is_settable(lines, start_of(ends, printing), end, stock)
+    laying_is_setting(together(printable(lines, stock)[start_of(ends, printing)..end]), stock)
+  }
+}
+
+proof fn what_is_picked_is_used_up(text: [Letter], picked: Tally, free: Tally) {
+  require setting.is_picked_for(picked, groups_of(text), free)
+
+  claim uses_up(text, picked)
+
+  groups = groups_of(text)
+  prove every face: Face {
+    makes(family(picked, face).counts(), family_in(groups, face))
+  } by {
+    wanted = family_in(groups, face)
+    prove every way: Way {
+      if joins.suits(way, wanted) { makes(joins.used(way, wanted), wanted) }
+    } by {
+      a_way_makes(way, wanted)
+    }
+  }
+
+  prove every piece: Piece { setting.has_enough(groups, picked, piece) } by {
+    all = family(picked, piece.face)
+    what_makes_has_a_way(all.counts(), family_in(groups, piece.face), all)
+  }
+
+  laying_is_setting(text, picked)
+
+  // The row has as many letters as were picked, so it can't have left a piece over.
+  prove every row: Row {
+    if lays(row.pieces, text, picked) { uses_up(text, picked) }
+  } by {
+    prove every piece: Piece {
+      picked.get(piece) == if piece.sort.is_space() { 0 } else { row.pieces.count_of(piece) }
+    } by {
+      every_row_matches(row.pieces, piece)
+      no_space_is_a_group(text, piece)
+      prove is_within(family_in(row.pieces, piece.face), family(picked, piece.face).counts())
+      prove family_in(row.pieces, piece.face) == family(picked, piece.face).counts()
+    }
+  }
+}
+
+pub proof fn a_sound_printing_is_used_up(
+  printing: plan.Printing,
+  lines: [List<Letter>],
+  free: Tally,
+) {
+  require plan.is_sound(printing, settable(grouped(lines), free), free)
+
+  spec text = together(printable(lines, free)[printing.start..printing.end])
+  claim uses_up(text, printing.picked)
+
+  printable_is_settable(lines, printing.start, printing.end, free)
+  what_is_picked_is_used_up(text, printing.picked, free)
 }
