@@ -2,7 +2,7 @@
 import tasks
 import extra/tui
 import server/scenarios {
-  HostProcess, becomes_true, read_file, run_command, start_command, write_file,
+  HostProcess, becomes_true, read_file, run_command, set_disk_fault, start_command, write_file,
 }
 import ./formats
 import ./letters
@@ -38,6 +38,20 @@ fn wait_for_answer(editor: HostProcess) {
   expect becomes_true(1m, () => shows(editor, "Tied up the type") or shows(editor, "Not done"))
 }
 
+fn expect_two_get_it(editors: [HostProcess]) {
+  // An editor gives up if another stalls during its turn, and the compositor then tries again.
+  for editor in editors.filter(each => shows(each, "it's busy")) {
+    editor.type_text("t")
+    expect becomes_true(1m, () => not shows(editor, "it's busy"))
+    wait_for_answer(editor)
+  }
+
+  expect editors.count(editor => shows(editor, "Tied up the type")) == 2
+  for editor in editors { editor.type_text("\x11") }
+  for editor in editors { expect editor.wait_for_exit(1m) == 0 }
+  expect standing_jobs().size == 2
+}
+
 test "of three who tie up type at once, the two for whom there's enough get it" with scenarios {
   scenarios.run(main.main, autostart: false, () => {
     editors = open_three()
@@ -46,17 +60,25 @@ test "of three who tie up type at once, the two for whom there's enough get it" 
       for editor in editors { wait_for_answer(editor) }
     })
 
-    // An editor gives up if another stalls during its turn, and the compositor then tries again.
-    for editor in editors.filter(each => shows(each, "it's busy")) {
-      editor.type_text("t")
-      expect becomes_true(1m, () => not shows(editor, "it's busy"))
-      wait_for_answer(editor)
-    }
+    expect_two_get_it(editors)
+  })
+}
 
-    expect editors.count(editor => shows(editor, "Tied up the type")) == 2
-    for editor in editors { editor.type_text("\x11") }
-    for editor in editors { expect editor.wait_for_exit(1m) == 0 }
-    expect standing_jobs().size == 2
+test "while an editor stalls in its turn, the others are refused and can try again" with scenarios {
+  scenarios.run(main.main, autostart: false, () => {
+    editors = open_three()
+    for editor in editors { editor.type_text("aa\t") }
+    _ = tasks.sleep(1s)  // The copy is saved in this time.
+
+    set_disk_fault(:slow(5s))
+    for editor in editors { editor.type_text("t") }
+    _ = tasks.sleep(2500ms)
+    expect not editors.any(editor => shows(editor, "Not done"))
+    for editor in editors { wait_for_answer(editor) }
+    expect editors.count(editor => shows(editor, "it's busy")) == 2 and standing_jobs().size == 1
+
+    set_disk_fault(:ok)
+    expect_two_get_it(editors)
   })
 }
 

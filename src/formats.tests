@@ -1,3 +1,4 @@
+import ./drawn { DrawnJob }
 import ./pieces { ffi, fi }
 import ./samples { case_of, shop_of }
 
@@ -15,6 +16,13 @@ fn refusal(text: Str) -> Text {
 test "a shop reads back as it was saved" {
   expect shop_from_json(shop_to_json(busy_shop())) == busy_shop()
   expect shop_to_json(busy_shop()).contains(`"ffi": 1`)
+}
+
+test "the type that several jobs have standing reads back, in every typeface" (seed: Int) {
+  made = DrawnJob.new(seed).job.shop
+  expect shop_from_json(shop_to_json(made.value)) == made.value
+  expect refusal(shop_to_json(made.value).replace("menu", "card"))
+    == "the job card is standing twice"
 }
 
 test "any piece that can be entered reads back" (name: Char, count: Size) {
