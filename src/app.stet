@@ -24,7 +24,7 @@ pub data Naming { face: Face? = none, name: Text = "" }
 pub data App {
   folder: Folder,
   job: Job,
-  // The copy that the job's file holds.
+  // The copy that the job's file holds, unless the last save failed.
   saved: Frozen<List<Letter>>,
   // Why the last save failed, if it did.
   save_problem: Text? = none,
@@ -51,8 +51,20 @@ pub fn App.open(from: Folder, name: Str) -> App {
 
 // Saves the copy if it has changed. Typing goes on after a failure, so call this again.
 pub fn App.save(edit self) {
+  // The copy counts as saved only if it was just written, or was the last to be tried and written.
+  spec typed = (old @job).editor.letters
+  claim identical(@job, old @job)
+  claim if @save_problem is none {
+    @saved.value == typed
+      and (((old @save_problem) is none and (old @saved).value == typed)
+        or any Folder.save_copy(_, name, written) returned _ {
+          name == @job.name and written == typed
+        })
+  }
+
+  // A save that failed may still have replaced the file.
+  if @save_problem is none and @job.editor.letters == @saved.value { return }
   @save_problem = none
-  if @job.editor.letters == @saved.value { return }
   @folder.save_copy(@job.name, @job.editor.letters) catch e {
     @save_problem = e.message
     return

@@ -131,3 +131,24 @@ test "whatever fails during a save, the job has its old copy or its new" with sc
     expect saved_copy() == "ink\n" or saved_copy() == "inks\n"
   })
 }
+
+// A save can fail after its file has taken the old one's place.
+test "copy that's erased during a failed save, and then brought back, is saved again"
+    with scenarios {
+  good_syncs = each(0, 1)
+  scenarios.run(main.main, autostart: false, () => {
+    editor = open_job("poster")
+    editor.type_text("ink")
+    _ = tasks.sleep(1s)
+
+    set_disk_fault(:error_after(good_syncs))
+    editor.type_text("\x01\x7f")
+    expect becomes_true(1m, () => shows(editor, "Not saved"))
+    editor.type_text("\x1a")
+    expect becomes_true(1m, () => shows(editor, "1  ink"))
+
+    set_disk_fault(:ok)
+    editor.type_text("\x11")
+    expect editor.wait_for_exit(1m) == 0 and saved_copy() == "ink\n"
+  })
+}
