@@ -96,6 +96,8 @@ pub fn App.refresh_shop(edit self) {
 
 // Returns whether the change was saved, and leaves a notice either way.
 fn App.change_shop(edit self, done: Str, change: readonly fn(edit Shop) fails Problem) -> Bool {
+  claim if @notice is some(:done(_)) { Folder.change_shop returned _ }
+
   @notice = :done(done)
   @folder.change_shop(change) catch e { @notice = :refused(e.message) }
   @refresh_shop()

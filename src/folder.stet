@@ -32,6 +32,11 @@ fn decode_shop(bytes: [u8]) -> Shop {
 // Changes the shop as it now is on the disk, while other editors wait their turn. The screen is
 // frozen meanwhile, so it doesn't wait for long itself.
 pub fn Folder.change_shop(self, change: readonly fn(edit Shop) fails Problem) {
+  // The shop is read and written in a single turn, and no failure is hidden.
+  claim never uses files except [io.update]
+  claim io.update.calls.size == 1
+  claim if succeeds { io.update returned _ }
+
   io.update("{@path}/shop.json", wait: 3s, contents => {
     var current = if contents is some(bytes) { decode_shop(bytes) } else { Shop.new() }
     change(edit current)
@@ -54,6 +59,8 @@ pub fn Folder.read_copy(self, job: Str) -> List<Letter>? {
 }
 
 pub fn Folder.save_copy(self, job: Str, typed: [Letter]) {
+  claim if succeeds { io.save(durable: true) returned _ }
+
   io.save("{@path}/jobs/{job}/copy.json", formats.job_to_json(typed)) catch e {
     fail Problem { message: "can't save the copy: {e.unquoted()}" }
   }

@@ -36,10 +36,28 @@ fn is_job_name(name: Str) -> Bool {
     and name.char_list().all(char => char != '/' and not pieces.is_invisible(char))
 }
 
+// Nothing changes the shop out of turn, or writes a file in some other way.
+claim never uses files except [
+  files.read,
+  Folder.change_shop,
+  Folder.lock_job,
+  Folder.save_copy,
+  Folder.save_picking_lists,
+]
+
+// No copy is saved until its job has been locked, and its file read or found missing.
+claim before Folder.save_copy(_, _, _) {
+  Folder.lock_job returned _ and Folder.read_copy returned _
+}
+
 // How long the program has to finish after a signal such as SIGTERM.
 const time_to_stop = 5s
 
 fn edit_job(shop: Folder, job: Str) -> u8 {
+  // However the screen ends, the copy is then saved or printed.
+  claim after terminal.full_screen(_, _) returned _ { save_or_print called }
+  claim after terminal.full_screen(_, _) failed _ { save_or_print called }
+
   _lock = shop.lock_job(job)
   var state = App.open(shop, job)
   options = ui.Options { uses_mouse: false }
@@ -64,6 +82,9 @@ fn edit_job(shop: Folder, job: Str) -> u8 {
 }
 
 fn save_or_print(edit state: App) {
+  claim App.save called
+  claim if succeeds { state.save_problem is none } else { Console.print called }
+
   state.save()
   problem = state.save_problem else return
   Console.print(letters.to_text(state.job.editor.letters))
