@@ -72,6 +72,16 @@ test "a line that's cut comes back in its own typeface" {
   expect editor.shown() == "bb\n|a\n" and editor.faces() == "22\n1\n"
 }
 
+test "typing replaces the selection, but putting back nothing leaves it" {
+  var editor = typed("abcd")
+  editor.move(:to(1), selects: true)
+  editor.paste()
+  editor.insert("\u{200b}")
+  expect editor.shown() == "a|bcd"
+  editor.insert("x")
+  expect editor.shown() == "ax|"
+}
+
 test "an accent that follows its letter makes one piece" {
   expect typed("cafe\u{301}").shown() == "café|"
 }

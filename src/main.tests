@@ -57,6 +57,14 @@ test "a file that can't be read is left alone" {
   expect main() == 1 and has_logged("is wrong") and Fs.files[path] == "shopping list"
 }
 
+test "a file that can't be opened isn't taken for a new one" {
+  run_as_written()
+  write_shop("ink", "ink")
+  Fs.denied = [each("shop/shop.json", "shop/jobs/poster/copy.json")]
+  Stdin.after(1s, "\x11")
+  expect main() == 1 and has_logged("can't read the")
+}
+
 test "a job's name can't lead out of its folder" {
   Env.arguments = ["shop", each("..", "a/b", "", " a", "a\nb")]
   expect main() == 2 and Fs.files.is_empty()

@@ -20,6 +20,10 @@ test "a line that can't be set alone is flagged and left out, and forces no divi
   expect ranges(plan) == [(0, 3)] and plan.printings[0].picked == case_of("aa")
 }
 
+test "a division is put down to a piece that its very next line lacks" {
+  expect Plan.new(lines_of("ab/b/a"), case_of("ab")).cause_of(1).sort == 'b'
+}
+
 test "with empty cases, every line but a blank one is flagged" {
   plan = Plan.new(lines_of("a//b"), Tally.new())
   expect plan.flagged_lines() == [0, 2] and plan.printings[0].picked == Tally.new()

@@ -2,6 +2,7 @@ import io
 import system { FakeDisk }
 import ./bench { Bench, down }
 import ./folder { Folder }
+import ./formats
 import ./samples { case_of, shop_of }
 
 with Fs, Disk, FileInfo, FileControl = FakeDisk.new()
@@ -32,6 +33,23 @@ test "the next printing takes the place of the last, and a change to the copy is
   expect saved_standing() == [Standing { job: "poster", printing: 2, pieces: case_of("ab") }]
   poster.press("\x1b[Z\x1b[1;5F\x7f\t")
   expect poster.shows("the plan has changed") and not poster.shows("■")
+}
+
+test "of two printings with the same pieces, just the one that was tied up is marked" {
+  var poster = Bench.new(shop_of([("Caslon", "a")]))
+  poster.press("a\ra\tt")
+  expect poster.shows("■ 2.") and not poster.shows("■ 1.")
+}
+
+test "every screen follows a job that ties up more type for the same printing" {
+  var poster = Bench.new(shop_of([("Caslon", "aaa")])), menu = Bench.open("menu")
+  poster.press("a\ra{"\t".repeat(each(0..4))}")
+  menu.press("a\tt")
+  poster.wait(1s)
+  expect poster.shows("1 printing")
+  menu.press("\x1b[Za\tt")
+  poster.wait(1s)
+  expect poster.shows("2 printings")
 }
 
 test "a plan that's out of date ties up nothing, and isn't printed" {
@@ -66,4 +84,8 @@ test "while the shop can't be read, it isn't changed and nothing is printed" {
     and io.read_text("shop/shop.json") == "half of an edit"
   poster.press("\x10")
   expect poster.shows("nothing is printed") and not io.exists("shop/jobs/poster/picking.txt")
+
+  io.save("shop/shop.json", formats.shop_to_json(shop_of([("Caslon", "a")])))
+  poster.press("\x10")
+  expect poster.shows("Printed 1 picking list") and not poster.shows("The counts may be old")
 }

@@ -1,10 +1,18 @@
 import system { FakeDisk }
 import ./bench { Bench }
+import ./letters
 import ./pieces { fi }
 import ./samples { case_of, shop_of }
 import ./shop { Standing }
 
 with Fs, Disk, FileInfo, FileControl = FakeDisk.new()
+
+test "on every screen, the copy is saved within half a second" {
+  var bench = Bench.new(shop_of([("Caslon", "ink")]))
+  bench.press("ink{"\t".repeat(each(0..4))}")
+  bench.wait(500ms)
+  expect bench.state.folder.read_copy("poster") == letters.from_text("ink\n", 1)
+}
 
 const typing = "a|f|i|n|r|t|y| |1|語|\u{301}|a 1|aa\rfi\r|\r|\x7f|\x1b[3~"
 const moving = "\t|\x1b[Z|\x1b|\x1b[A|\x1b[B|\x1b[C|\x1b[D|\x1b[1;2A|\x1b[1;2C|\x1b[5~|\x1b[6~"
