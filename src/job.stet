@@ -29,6 +29,8 @@ fn plan_for(typed: [Letter], current: Shop, name: Str) -> Plan {
   // A shortage is marked exactly when no such row prints all of the lines.
   claim (result.first_shortage is none) == can_lay(together(lines_of(typed)), result.free) by {
     rows.lines_keep_their_groups(lines_of(typed))
+
+    // So the lines can be laid together exactly when their groups can be set.
     rows.laying_is_setting(together(lines_of(typed)), result.free)
   }
 

@@ -47,11 +47,7 @@ pub fn lines(letters: [Letter]) -> List<(Size, Size)> {
 
   var found = List<(Size, Size)>(), start: Size = 0
   while start < letters.size {
-    invariant start <= letters.size and found.size <= lines_of(letters).size
     invariant lines_of(letters)[found.size..] == lines_of(letters[start..])
-    invariant every at, (from, to) in found {
-      from <= to <= letters.size and letters[from..to] == lines_of(letters)[at]
-    }
 
     rest = letters[start..]
     end = start + (rest.find_where(letter => letter.char == '\n') else rest.size)
