@@ -69,8 +69,6 @@ pub proof fn laying_is_setting(text: [Letter], stock: Tally) {
       (wanted, all) = (family_in(groups_of(text), piece.face), family(stock, piece.face).counts())
       prove every way: Way {
         if joins.works(way, wanted, all) { can_make(wanted, all) }
-      } by {
-        a_way_makes(way, wanted)
       }
     }
 

@@ -32,12 +32,6 @@ spec fn letters_in(counts: Counts) -> LetterCounts {
   }
 }
 
-proof fn a_way_makes(way: Way, wanted: Counts) {
-  require joins.suits(way, wanted), is_within(wanted, wanted)
-
-  claim makes(joins.used(way, wanted), wanted)
-}
-
 proof fn what_makes_has_a_way(picked: Counts, wanted: Counts, stock: joins.Family) {
   require makes(picked, wanted), is_within(picked, stock.counts())
 
