@@ -85,6 +85,10 @@ pub fn App.turn_screen(edit self, steps: Int) {
 
 // Takes in what other editors have done to the shop.
 pub fn App.refresh_shop(edit self) {
+  claim if @shop_problem is none {
+    any Folder.read_shop(_) returned found { @job.shop.value == found }
+  }
+
   @shop_problem = none
   current = @folder.read_shop() catch e {
     @shop_problem = e.message
