@@ -146,9 +146,12 @@ fn group_at(line: [Letter], start: Size) -> Group {
   claim line[start..start + result.size].flat_map(ink_of)
     == if line[start].char.is_space() { [] } else { letters_of(result.piece) }
 
-  face = line[start].face
+  (first, face) = (line[start].char, line[start].face)
+  if first != 'f' {
+    return Group { piece: Piece { face, sort: first }, start, size: 1 }
+  }
+
   (sort, size) = longest_join(
-    line[start].char,
     char_in(line, start + 1, face),
     char_in(line, start + 2, face),
     char_in(line, start + 3, face),
@@ -162,13 +165,14 @@ fn char_in(line: [Letter], at: Int, face: Face) -> Char? {
   if letter.face == face { letter.char } else { none }
 }
 
-table longest_join(first: Char, second: Char?, third: Char?, fourth: Char?) -> (Char, Size) {
-  'f' | some('f') | some('f') | some('i') => (fffi, 4)
-  'f' | some('f') | some('f') | some('l') => (fffl, 4)
-  'f' | some('f') | some('i') | _         => (ffi, 3)
-  'f' | some('f') | some('l') | _         => (ffl, 3)
-  'f' | some('f') | _         | _         => (ff, 2)
-  'f' | some('i') | _         | _         => (fi, 2)
-  'f' | some('l') | _         | _         => (fl, 2)
-  _   | _         | _         | _         => (first, 1)
+// The group that begins with an f, by the letters after it.
+table longest_join(second: Char?, third: Char?, fourth: Char?) -> (Char, Size) {
+  some('f') | some('f') | some('i') => (fffi, 4)
+  some('f') | some('f') | some('l') => (fffl, 4)
+  some('f') | some('i') | _         => (ffi, 3)
+  some('f') | some('l') | _         => (ffl, 3)
+  some('f') | _         | _         => (ff, 2)
+  some('i') | _         | _         => (fi, 2)
+  some('l') | _         | _         => (fl, 2)
+  _         | _         | _         => ('f', 1)
 }
