@@ -29,7 +29,8 @@
 - In each printing, the joined pieces go to the first groups that they set whole. An ffi or ffl that
   has no piece of its own is set with an ff, fi or fl if one is left over.
 - "fffi" is set as ff + fi while those last, and then as f + ffi if an ffi is left over. So is
-  "fffl". The picking list always says how, and a shortage there marks all four letters.
+  "fffl". The picking list always says how.
+- A shortage among letters that could join, such as ffi or fffl, is marked on all of them.
 - Each printing takes as many lines as it can, so blank lines stay with the printing before them.
   An empty job is one printing with nothing to pick.
 - A passage is a run of lines between blank ones. Lines never wrap, and their width isn't checked.
@@ -47,3 +48,5 @@
   typing goes on against the old counts, with a warning, and nothing is printed or tied up.
 - A change to the shop waits up to 3 seconds for other editors' changes. Then it's refused as busy,
   and can be tried again.
+- If the disk fails as a change to the shop is being saved, it's reported as not done, but may have
+  been made. The screens then show the shop as its file has it.

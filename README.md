@@ -47,20 +47,42 @@ Several people can work in one shop at once, each on a different job. `--print` 
 left out a flagged line, as it does for the sample.
 
 ## What's proved
+Here "can be set" means that some row of the free pieces prints the text, joined in any way at all.
+
+Of the plan:
+- It has every line and letter of the present copy, and goes by the shop as it was last read.
 - No printing calls for more of any piece than the shop owns, less what other jobs have tied up.
-- The printings take the lines whole and in order, and no division that can be set has fewer,
-  however its joined pieces are shared out.
-- A line is flagged exactly when there's no way to set it alone. The first shortage is at the first
-  letter, or group of joined letters, that can't be set along with all those before it.
-- A printing's pieces are just those that spell its unflagged lines, and joined pieces are used
-  while they last.
-- The plan is always that of the present copy, and of the shop as it was last read.
+- The printings take the lines whole and in order, and no division of the unflagged lines that can
+  be set has fewer.
+- A line is flagged exactly when it can't be set alone. The first shortage is at the first letter,
+  or group such as ffi or fffl, that can't be set along with all those before it.
+- A printing's pieces set its unflagged lines with none left over, and joined pieces are used while
+  they last.
+- The counts behind a list's "Set 'ffi': …" rows cover every group, and use up just those pieces.
+
+These proofs stop at the plan. Putting it on paper and on the screen is only tested. On generated
+jobs, a test follows each printed page as a compositor would, and checks that this uses up the
+listed pieces, that what a flagged line is "short of" is exact, and that the screen's underlines,
+signs and divisions agree wherever it's scrolled to.
+
+Of the shop and the files:
 - A shop never has more of a piece standing than it owns, even if its file was edited by hand.
+- Files are written only to change the shop, to lock a job, or to save its copy or its lists.
+- A change to the shop reads and writes its file in one locked turn, and is reported as done only
+  if that succeeded.
+- No copy is saved until a job has been locked, and its file has been read or found missing.
+- Changed copy counts as saved only once a save of it has succeeded, and any failed save is made
+  again at the next try. When the screen closes, the editor saves or else prints.
 
-The proofs take the copy as lines of groups, such as o, ffi, c, e. That the groups spell their line
-is proved, but splitting the copy into lines and finding every group that could join is only tested,
-against a search of every way to lay the pieces.
+Those last four say which calls are made. They trust the standard library's locks and saves, and
+leave these to tests:
+- That editors who act at once never get the same type, or undo each other's changes. A tie-up is
+  raced against another, a count and a return, with each paused at every file operation. Three
+  tie-ups are run in many orders, and with every single simulated fault, such as a kill, a power
+  cut or a failing disk. Those editors draw nothing. With their screens, the gate tries a few orders,
+  some of the faults, and a stall that makes the others give up and try again.
+- That the right text goes to the right file or to the terminal and reads back the same, that a job
+  stays locked, and that the timers save the copy and read the shop.
 
-Editing, drawing the screens, the wording of picking lists, and saving and loading are only tested.
-So is taking turns at the shop's file, with three editors at once and with failing disks and power
-cuts. The whole job is planned again at each edit, which takes about 50 ms for 10,000 lines.
+Editing and the keys are only tested, and nothing is proved never to panic. The whole job is planned
+again at each edit, which takes about 50 ms for 10,000 lines.
