@@ -134,3 +134,21 @@ test "any edits can all be undone, and redone" (start: Text, steps: List<Step>) 
   for _ in 0..count { editor.redo() }
   expect editor.letters == after
 }
+
+// A Vietnamese keyboard has a key for ê, and sends the dot below after it.
+test "a second accent makes one piece too" {
+  expect typed("Vi\u{ea}\u{323}t").shown() == "Vi\u{1ec7}t|"
+}
+
+test "an accent that comes from a job's file makes one piece with its letter" {
+  expect Editor.new(letters.from_text("cafe\u{301}", 1), 1).shown() == "|caf\u{e9}"
+}
+
+test "an accent joins its letter once what's between them is erased" {
+  var editor = typed("eq\u{301}s")
+  editor.move(:to(2))
+  editor.erase_back()
+  expect editor.shown() == "\u{e9}|s"
+  editor.undo()
+  expect editor.shown() == "eq|\u{301}s"
+}
