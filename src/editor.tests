@@ -109,22 +109,25 @@ type Step =
   | undo
   | redo
 
+fn Editor.perform(edit self, step: Step) {
+  match step {
+    :insert(key) => @insert(["a", " ", "\n", "\u{301}", "b\nc"][Int(key)])
+    :move(motion, selects) => @move(motion, selects)
+    :erase_back => @erase_back()
+    :erase_forward => @erase_forward()
+    :cut => @cut()
+    :paste => @paste()
+    :assign(face) => @assign(face)
+    :undo => @undo()
+    :redo => @redo()
+  }
+}
+
 test "any edits can all be undone, and redone" (start: Text, steps: List<Step>) {
   var editor = Editor.new(letters.from_text(start, 1), 1)
   before = copy editor.letters
   for step in steps {
-    match step {
-      :insert(key) => editor.insert(["a", " ", "\n", "\u{301}", "b\nc"][Int(key)])
-      :move(motion, selects) => editor.move(motion, selects)
-      :erase_back => editor.erase_back()
-      :erase_forward => editor.erase_forward()
-      :cut => editor.cut()
-      :paste => editor.paste()
-      :assign(face) => editor.assign(face)
-      :undo => editor.undo()
-      :redo => editor.redo()
-    }
-
+    editor.perform(step)
     expect editor.cursor < editor.letters.size and editor.letters.last()?.char == '\n'
   }
 
@@ -151,4 +154,44 @@ test "an accent joins its letter once what's between them is erased" {
   expect editor.shown() == "\u{e9}|s"
   editor.undo()
   expect editor.shown() == "eq|\u{301}s"
+}
+
+// Letters, accents, the parts of a Korean syllable, and characters that Unicode spells another way.
+const parts: List<Char> =
+  "aeq \n\u{ea}\u{301}\u{302}\u{323}\u{200b}\u{1112}\u{1161}\u{11ab}\u{212b}\u{958}".char_list()
+
+fn text_of(choices: [u8]) -> Text { choices.map(at => "{parts[at % parts.size]}").join("") }
+
+fn Editor.text(self) -> Text { letters.to_text(@letters) }
+
+// The shop's pieces are named in NFC, so copy in any other spelling would never find them.
+test "after any edits, the copy is spelled as the shop spells its pieces" (
+  start: List<u8>,
+  steps: List<Step>,
+) {
+  var editor = Editor.new(letters.from_text(text_of(start), 1), 1)
+  expect editor.text() == unicode.nfc(editor.text())
+  for step in steps {
+    editor.perform(step)
+    expect editor.text() == unicode.nfc(editor.text()) and editor.cursor < editor.letters.size
+  }
+}
+
+test "keys give the same copy as a paste, and can be undone" (choices: List<u8>) {
+  var editor = typed(text_of(choices))
+  expect editor.text() == unicode.nfc("{text_of(choices)}\n".replace("\u{200b}", ""))
+  for _ in choices { editor.undo() }
+  expect editor.text() == "\n"
+}
+
+test "wherever text is pasted, no letter or accent is lost" (
+  start: List<u8>,
+  at: u8,
+  pasted: List<u8>,
+) {
+  var editor = typed(text_of(start))
+  editor.move(:to(at % editor.letters.size))
+  expected = editor.shown().replace("|", text_of(pasted).replace("\u{200b}", ""))
+  editor.insert(text_of(pasted))
+  expect editor.text() == unicode.nfc("{expected}\n")
 }
