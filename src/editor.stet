@@ -1,5 +1,4 @@
 // The copy that's being typed, with its cursor, its selection and its undo history.
-import unicode
 import ./letters { Letter }
 import ./pieces { Face }
 
@@ -9,7 +8,8 @@ pub type Motion = left | right | up(Size) | down(Size) | line_start | line_end |
 data Change { start: Size, end: Size, letters: List<Letter>, cursor: Size }
 
 pub type Editor {
-  // Every line ends in a line break, so that even an empty one has a typeface.
+  // Every line ends in a line break, so that even an empty one has a typeface. The letters are
+  // always composed.
   pub readonly letters: List<Letter>,
   pub readonly cursor: Size = 0,
   // The other end of the selection.
@@ -25,7 +25,8 @@ pub type Editor {
 }
 
 // `face` is for a job that has no letters yet.
-pub fn Editor.new(take typed: List<Letter>, face: Face) -> Editor {
+pub fn Editor.new(saved: [Letter], face: Face) -> Editor {
+  var typed = letters.composed(saved)
   if typed.last()?.char != '\n' {
     typed.push(Letter { char: '\n', face: typed.last()?.face else face })
   }
@@ -106,20 +107,15 @@ fn Editor.in_column(self, start: Size, column: Size) -> Size {
 // Types or pastes this text, in place of the selection if there is one.
 pub fn Editor.insert(edit self, text: Str) {
   face = @face()
-  var typed = letters.from_text(unicode.nfc(text), face)
+  typed = letters.from_text(text, face)
   if typed.is_empty() { return }
-  var (start, end) = @selection() else (@cursor, @cursor)
-
-  // Some keyboards send an accent after its letter, and the two are one piece.
-  if start > 0 and unicode.compose_chars(@letters[start - 1].char, typed[0].char) is some(char) {
-    start -= 1
-    typed[0] = Letter { char, face: @letters[start].face }
-  }
+  (start, end) = @selection() else (@cursor, @cursor)
+  change = @replacement(start, end, typed)
 
   // A word and the space after it are undone together.
-  continues_word = @is_in_word and start == end and typed.size == 1
+  continues_word = @is_in_word and change.start == change.end and change.letters.size == 1
   is_in_word = typed.size == 1 and not typed[0].char.is_space()
-  @replace(start, end, typed)
+  @record(change)
   if continues_word {
     _ = @undo_steps.pop()
     @undo_steps[@undo_steps.size - 1].edit_value(step => step.end += 1)
@@ -187,7 +183,21 @@ pub fn Editor.redo(edit self) {
 
 fn Editor.replace(edit self, start: Size, end: Size, typed: [Letter]) {
   if start == end and typed.is_empty() { return }
-  @record(Change { start, end, letters: typed, cursor: start + typed.size })
+  @record(@replacement(start, end, typed))
+}
+
+// If this brings a letter and its accent together, the change takes in the rest of their line.
+fn Editor.replacement(self, start: Size, end: Size, typed: [Letter]) -> Change {
+  (first, last) = (@line_start(start), @line_end(end))
+  front = @letters[first..start] + typed
+  spliced = front + @letters[end..last]
+  whole = letters.composed(spliced)
+  if whole == spliced {
+    return Change { start, end, letters: typed, cursor: start + typed.size }
+  }
+
+  cursor = first + min(letters.composed(front).size, whole.size)
+  Change { start: first, end: last, letters: whole, cursor }
 }
 
 fn Editor.record(edit self, change: Change) {

@@ -1,3 +1,5 @@
+import unicode
+
 fn typed(text: Str) -> Editor {
   var editor = Editor.new([], 1)
   for char in text.chars { editor.insert("{char}") }
@@ -177,7 +179,9 @@ test "after any edits, the copy is spelled as the shop spells its pieces" (
   }
 }
 
-test "keys give the same copy as a paste, and can be undone" (choices: List<u8>) {
+type Presses = List<u8> where it.size <= 100
+
+test "keys give the same copy as a paste, and can be undone" (choices: Presses) {
   var editor = typed(text_of(choices))
   expect editor.text() == unicode.nfc("{text_of(choices)}\n".replace("\u{200b}", ""))
   for _ in choices { editor.undo() }

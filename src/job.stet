@@ -74,7 +74,8 @@ fn plan_for(typed: [Letter], current: Shop, name: Str) -> Plan {
 
 pub fn Job.new(name: Str, typed: [Letter], current: Shop) -> Job {
   claim result.name == name and identical(result.shop.value, current)
-  claim typed.is_prefix_of(result.editor.letters) and result.editor.letters.size <= typed.size + 1
+  claim letters.composed(typed).is_prefix_of(result.editor.letters)
+  claim result.editor.letters.size <= letters.composed(typed).size + 1
 
   opened = Editor.new(typed, current.faces.keys().first() else shop.first_face)
   made = plan_for(opened.letters, current, name)

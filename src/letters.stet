@@ -1,4 +1,5 @@
 // The letters of the copy as they were typed, and the groups in which they're set.
+import unicode
 import ./pieces { Face, Piece, ff, fffi, fffl, ffi, ffl, fi, fl }
 
 // A character of the copy, which may be a space or a line break. It's never a joined one.
@@ -27,6 +28,22 @@ pub fn to_text(letters: [Letter]) -> Text {
   var text = ""
   for letter in letters { text.push_char(letter.char) }
   text
+}
+
+// Spells the letters in NFC, as the shop's pieces are. An accent takes its letter's typeface if the
+// two are respelled.
+pub fn composed(letters: [Letter]) -> List<Letter> {
+  text = to_text(letters)
+  if unicode.nfc(text) == text { return letters }
+
+  var respelled = List<Letter>(), rest = letters
+  for grapheme in unicode.graphemes(text) {
+    (parts, whole) = (rest[..grapheme.char_count()], unicode.nfc(grapheme))
+    respelled += if whole == grapheme { parts } else { from_text(whole, parts[0].face) }
+    rest = rest[parts.size..]
+  }
+
+  respelled
 }
 
 // The lines of the copy, without their breaks. The last break doesn't begin another line.

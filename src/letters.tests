@@ -39,3 +39,8 @@ test "tidying twice changes nothing" (text: Text) {
   once = from_text(text, 0)
   expect from_text(to_text(once), 0) == once
 }
+
+test "composing leaves each letter in its own typeface" {
+  mixed = from_text("e", 1) + from_text("\u{301}q", 2) + from_text("\u{301}a", 3)
+  expect composed(mixed) == from_text("\u{e9}", 1) + from_text("q", 2) + from_text("\u{301}a", 3)
+}
