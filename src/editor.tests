@@ -199,3 +199,21 @@ test "wherever text is pasted, no letter or accent is lost" (
   editor.insert(text_of(pasted))
   expect editor.text() == unicode.nfc("{expected}\n")
 }
+
+test "correcting the first letter of a line keeps the typeface" {
+  var editor = typed("")
+  editor.type_in(2)
+  editor.insert("ab\nx")
+  editor.erase_back()
+  editor.insert("cd")
+  expect editor.faces() == "22\n22"
+}
+
+test "a typeface that's given to the whole copy goes to its empty last line too" {
+  var editor = typed("ab\n")
+  editor.move(:to(0))
+  editor.move(:to(3), selects: true)
+  editor.assign(2)
+  editor.insert("cd")
+  expect editor.faces() == "22\n22"
+}
