@@ -217,3 +217,34 @@ test "a typeface that's given to the whole copy goes to its empty last line too"
   editor.insert("cd")
   expect editor.faces() == "22\n22"
 }
+
+fn edited(steps: [Step]) -> Editor {
+  var editor = typed("")
+  for step in steps { editor.perform(step) }
+  editor
+}
+
+test "a slip that's erased doesn't change the typeface of what's typed next" (
+  steps: List<Step>,
+  face: Face,
+) {
+  var editor = edited(steps)
+  editor.type_in(face)
+  (kept, slip) = each(("", "x"), ("", " x"), ("q", "\n"), ("q\n", "x"), ("q\n", "\nx"))
+  editor.insert(kept + slip)
+  for _ in slip.chars { editor.erase_back() }
+  expect editor.face() == face
+}
+
+test "once the whole copy is given a typeface, typing anywhere is in it" (
+  steps: List<Step>,
+  face: Face,
+  motion: Motion,
+) {
+  var editor = edited(steps)
+  editor.move(:to(0))
+  editor.move(:to(editor.letters.size), selects: true)
+  editor.assign(face)
+  editor.move(motion)
+  expect editor.face() == face
+}
