@@ -126,12 +126,21 @@ pub fn Editor.insert(edit self, text: Str) {
 
 pub fn Editor.erase_back(edit self) {
   (start, end) = @selection() else (max(@cursor - 1, 0), @cursor)
-  @replace(start, end, [])
+  @erase(start, end)
 }
 
 pub fn Editor.erase_forward(edit self) {
   (start, end) = @selection() else (@cursor, min(@cursor + 1, @letters.size - 1))
+  @erase(start, end)
+}
+
+// What's typed next takes the typeface of what was erased. A line break's can't be seen, so erasing
+// one keeps the pen, unless there's a letter to follow.
+fn Editor.erase(edit self, start: Size, end: Size) {
+  if start == end { return }
+  (erased, pen) = (@letters[start], @pen)
   @replace(start, end, [])
+  if erased.char != '\n' { @pen = erased.face } else if start == @line_start(start) { @pen = pen }
 }
 
 // Cuts the selection, or else the cursor's line.
@@ -163,7 +172,10 @@ fn Editor.is_blank_line(self, at: Size) -> Bool {
 
 // Assigns a typeface to the selection, or else to the cursor's passage.
 pub fn Editor.assign(edit self, face: Face) {
-  (start, end) = @selection() else @passage()
+  var (start, end) = @selection() else @passage()
+
+  // The last break can't be selected, so it goes with its line.
+  if end == @letters.size - 1 and start <= @line_start(end) { end += 1 }
   assigned = @letters[start..end].map(letter => Letter { ..letter, face })
   @record(Change { start, end, letters: assigned, cursor: @cursor })
 }

@@ -209,6 +209,15 @@ test "correcting the first letter of a line keeps the typeface" {
   expect editor.faces() == "22\n22"
 }
 
+test "erasing a blank line doesn't bring its typeface to the passage below" {
+  var editor = typed("\nb")
+  editor.assign(2)
+  editor.move(:line_start)
+  editor.erase_back()
+  editor.insert("a")
+  expect editor.faces() == "22"
+}
+
 test "a typeface that's given to the whole copy goes to its empty last line too" {
   var editor = typed("ab\n")
   editor.move(:to(0))
