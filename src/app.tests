@@ -152,3 +152,16 @@ test "copy that's erased during a failed save, and then brought back, is saved a
     expect editor.wait_for_exit(1m) == 0 and saved_copy() == "ink\n"
   })
 }
+
+// Timers wait until the keys that have arrived are handled. Here a slow disk holds those up, as
+// planning does in a long job.
+test "copy is saved while later keys are still being handled" with scenarios {
+  scenarios.run(main.main, autostart: false, () => {
+    editor = open_job("poster")
+    set_disk_fault(:slow(50ms))
+    editor.type_text("ink{"\x10".repeat(100)}")
+    _ = tasks.sleep(2s)
+    editor.signal(:kill)
+    expect editor.wait_for_exit(1s) is not none and saved_copy() == "ink\n"
+  })
+}
