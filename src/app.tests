@@ -165,3 +165,22 @@ test "copy is saved while later keys are still being handled" with scenarios {
     expect editor.wait_for_exit(1s) is not none and saved_copy() == "ink\n"
   })
 }
+
+// Each @ is printed as soon as it's typed, so the picking list shows how far the editor has got.
+test "however it's stopped in a backlog of keys, what it took in a second ago is saved"
+    with scenarios {
+  (time, screens) = (each(300ms, 1100ms, 2700ms), each(0..4))
+  is_killed = each(true, false)
+  scenarios.run(main.main, autostart: false, () => {
+    write_file("shop/shop.json", formats.shop_to_json(shop_of([("Caslon", "@".repeat(60))])))
+    editor = open_job("poster")
+    set_disk_fault(:slow(50ms))
+    editor.type_text("@{"\t".repeat(screens)}\x10{"\t".repeat(4 - screens)}".repeat(60))
+    _ = tasks.sleep(time)
+    taken_in = (read_file("shop/jobs/poster/picking.txt") else "").count("@")
+
+    _ = tasks.sleep(1s)
+    editor.signal(if is_killed { :kill } else { :hup })
+    expect editor.wait_for_exit(1m) is not none and saved_copy().count("@") >= taken_in > 0
+  })
+}
