@@ -28,6 +28,7 @@ pub data App {
   saved: Frozen<List<Letter>>,
   // Why the last save failed, if it did.
   save_problem: Text? = none,
+  last_save_check: MonotonicTime,
   // Why the shop's file couldn't be read the last time, if it couldn't.
   shop_problem: Text? = none,
   notice: Notice? = none,
@@ -46,7 +47,8 @@ pub data App {
 
 pub fn App.open(from: Folder, name: Str) -> App {
   opened = Job.new(name, from.read_copy(name) else [], from.read_shop())
-  App { folder: from, saved: Frozen.of(opened.editor.letters), job: opened }
+  saved = Frozen.of(opened.editor.letters)
+  App { folder: from, job: opened, saved, last_save_check: Clock.monotonic() }
 }
 
 // Saves the copy if it has changed. Typing goes on after a failure, so call this again.

@@ -12,8 +12,11 @@ const save_interval = 500ms
 const refresh_interval = 1s
 
 pub fn show(edit state: App) {
-  // A notice stays until the next key.
   ui.intercept_keys(event => {
+    // Timers wait behind the keys that have arrived, which in a long job can take many seconds.
+    if Clock.monotonic() - state.last_save_check > save_interval { autosave(edit state) }
+
+    // A notice stays until the next key.
     state.notice = none
     if state.has_dialog() { return false }
     :key(:tab, mods) = event else return false
@@ -45,8 +48,15 @@ pub fn show(edit state: App) {
   if ui.is_pressed(:char('q'), mods: :ctrl, help: "quit") { ui.quit() }
   ui.row(padding: (1, 0), () => ui.key_help())
 
-  if ui.every("save", save_interval) { state.save() }
+  if ui.every("save", save_interval) { autosave(edit state) }
   if ui.every("refresh", refresh_interval) { state.refresh_shop() }
+}
+
+// After a signal, the program may be ended before it gets through its keys to the last save. So
+// this one goes ahead even then.
+fn autosave(edit state: App) {
+  as_cleanup(() => state.save())
+  state.last_save_check = Clock.monotonic()
 }
 
 fn header(state: App) {

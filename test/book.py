@@ -1,6 +1,6 @@
 #!/usr/bin/env python3
 """Runs a book of 10,000 lines through the built program, and checks its picking lists by a count of
-its own. Then it types into that book, and times the keys."""
+its own. Then it types into that book, times the keys, and stops it in the middle of some."""
 import collections, fcntl, json, os, pty, random, re, select, struct, subprocess, termios, time
 
 PROGRAM = os.environ["PROGRAM"]
@@ -39,13 +39,16 @@ for page in pages:
     assert letters == collections.Counter("".join(lines[first - 1 : last]).replace(" ", "")), page
 assert next_line == len(lines) + 1
 
-terminal, child_side = pty.openpty()
-fcntl.ioctl(terminal, termios.TIOCSWINSZ, struct.pack("HHHH", 24, 80, 0, 0))
-editor = subprocess.Popen(
-    [PROGRAM, "shop", "book"], stdin=child_side, stdout=child_side, stderr=child_side,
-    env=os.environ | {"TERM": "xterm"},
-)
-os.close(child_side)
+
+def open_book():
+    terminal, child_side = pty.openpty()
+    fcntl.ioctl(terminal, termios.TIOCSWINSZ, struct.pack("HHHH", 24, 80, 0, 0))
+    editor = subprocess.Popen(
+        [PROGRAM, "shop", "book"], stdin=child_side, stdout=child_side, stderr=child_side,
+        env=os.environ | {"TERM": "xterm"},
+    )
+    os.close(child_side)
+    return terminal, editor
 
 
 def wait_for(text):
@@ -55,6 +58,12 @@ def wait_for(text):
         seen += os.read(terminal, 65536)
 
 
+def saved_copy():
+    with open("shop/jobs/book/copy.json") as file:
+        return json.load(file)["passages"][0]["text"]
+
+
+terminal, editor = open_book()
 try:
     wait_for(b"First shortage")
     started = time.monotonic()
@@ -67,5 +76,21 @@ try:
 finally:
     editor.kill()
 
-with open("shop/jobs/book/copy.json") as file:
-    assert json.load(file)["passages"][0]["text"] == "\n".join(lines + ["a" * 19 + "Z\n"])
+assert saved_copy() == "\n".join(lines + ["a" * 19 + "Z\n"])
+
+# A signal gives the editor too little time for this many keys, so it has to save as it goes.
+terminal, editor = open_book()
+try:
+    wait_for(b"First shortage")
+    os.write(terminal, b"Q" * 1000)
+    deadline = time.monotonic() + 30
+    while "Q" not in saved_copy():
+        assert time.monotonic() < deadline, "nothing was saved"
+        time.sleep(0.05)
+    editor.terminate()
+    at_signal = saved_copy().count("Q")
+    editor.wait(30)
+finally:
+    editor.kill()
+
+assert saved_copy().count("Q") >= min(at_signal + 1, 1000)
