@@ -33,4 +33,5 @@ def check(faces, jobs, faces_in_job):
     return taken < 0.5
 
 
-assert check(400, 100, 1)
+shapes = [(400, 100, 1), (800, 0, 0), (800, 30, 3), (40, 250, 1), (200, 100, 4), (100, 10, 100)]
+assert all([check(*shape) for shape in shapes])
