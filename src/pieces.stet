@@ -43,6 +43,19 @@ pub fn Tally.set(edit self, piece: Piece, count: Size) {
 
 pub fn Tally.add_one(edit self, piece: Piece) { @set(piece, @get(piece) + 1) }
 
+// There must be enough of each piece.
+pub fn Tally.subtract(edit self, taken: Tally) {
+  claim every piece: Piece { @get(piece) == (old self).get(piece) - taken.get(piece) }
+
+  for piece, count in taken.counts {
+    invariant every each: Piece {
+      @get(each) == (old self).get(each) - if _rest.has(each) { 0 } else { taken.get(each) }
+    }
+
+    @set(piece, @get(piece) - count)
+  }
+}
+
 // Returns a piece of which there are more here than in `limit`.
 pub fn Tally.first_beyond(self, limit: Tally) -> Piece? {
   claim (result is none) == every piece: Piece { @get(piece) <= limit.get(piece) }

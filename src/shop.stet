@@ -76,14 +76,13 @@ pub fn Shop.free_for(self, job: Str) -> Tally {
     result.get(piece) == @owned.get(piece) - tied_up(other_than(@standing, job), piece)
   }
 
-  others = @standing.filter(each => each.job != job)
-  var free = Tally.new()
-  for piece, count in @owned.counts {
-    invariant every each: Piece {
-      free.get(each) == if _rest.has(each) { 0 } else { @owned.get(each) - tied_up(others, each) }
+  var free = copy @owned
+  for at, printing in @standing {
+    invariant every piece: Piece {
+      free.get(piece) == @owned.get(piece) - tied_up(other_than(@standing[..at], job), piece)
     }
 
-    free.set(piece, count - others.sum(each => each.pieces.get(piece)))
+    if printing.job != job { free.subtract(printing.pieces) }
   }
 
   free
