@@ -89,3 +89,13 @@ test "while the shop can't be read, it isn't changed and nothing is printed" {
   poster.press("\x10")
   expect poster.shows("Printed 1 picking list") and not poster.shows("The counts may be old")
 }
+
+test "a shop whose file has gone isn't taken for a new one" {
+  var poster = Bench.new(shop_of([("Caslon", "a")]))
+  poster.press("a\x10")
+  printed = io.read_text("shop/jobs/poster/picking.txt")
+  io.remove("shop/shop.json")
+  poster.press("\x10")
+  expect io.read_text("shop/jobs/poster/picking.txt") == printed
+  expect poster.shows("The counts may be old")
+}
