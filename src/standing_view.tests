@@ -99,3 +99,22 @@ test "a shop whose file has gone isn't taken for a new one" {
   expect io.read_text("shop/jobs/poster/picking.txt") == printed
   expect poster.shows("The counts may be old")
 }
+
+test "however the shop becomes unreadable, the plan stays and no key writes a file" {
+  var current = shop_of([("Caslon", "aa")])
+  current.tie_up(Standing { job: "menu", printing: 1, pieces: case_of("a") })
+  var poster = Bench.new(current)
+  poster.press("a")
+  poster.wait(1s)
+  match each("denied", "emptied", "moved") {
+    "denied" => Fs.denied = ["shop/shop.json"]
+    "emptied" => io.save("shop/shop.json", "")
+    else => io.rename("shop/shop.json", "shop/shop.old")
+  }
+
+  files = copy Fs.files
+  poster.wait(each(0s, 1s))
+  poster.press(each("\x10", "\tt", "\t\ta 5\r", "\t\t\x0eGill\r", "\t\t\x12s\r", "\t\t\try"))
+  expect poster.state.job.shop.value == current and Fs.files == files
+  expect poster.shows("Not done") and poster.shows("The counts may be old")
+}
