@@ -85,14 +85,16 @@ pub fn App.turn_screen(edit self, steps: Int) {
   @screen = Screen.all[(Int(@screen) + steps).floor_mod(Screen.all.size)]
 }
 
+fn App.is_shop_new(self) -> Bool { @job.shop.faces.is_empty() }
+
 // Takes in what other editors have done to the shop.
 pub fn App.refresh_shop(edit self) {
   claim if @shop_problem is none {
-    any Folder.read_shop(_) returned found { @job.shop.value == found }
+    any Folder.read_shop(_, _) returned found { @job.shop.value == found }
   }
 
   @shop_problem = none
-  current = @folder.read_shop() catch e {
+  current = @folder.read_shop(@is_shop_new()) catch e {
     @shop_problem = e.message
     return
   }
@@ -105,7 +107,7 @@ fn App.change_shop(edit self, done: Str, change: readonly fn(edit Shop) fails Pr
   claim if @notice is some(:done(_)) { Folder.change_shop returned _ }
 
   @notice = :done(done)
-  @folder.change_shop(change) catch e { @notice = :refused(e.message) }
+  @folder.change_shop(@is_shop_new(), change) catch e { @notice = :refused(e.message) }
   @refresh_shop()
   @notice is some(:done(_))
 }

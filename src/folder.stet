@@ -13,14 +13,19 @@ pub data Folder { path: Path }
 // What went wrong, in words for the compositor.
 pub data Problem { message: Text }
 
-// A shop that has no file yet owns nothing.
-pub fn Folder.read_shop(self) -> Shop {
+pub fn Folder.read_shop(self, may_be_new: Bool = true) -> Shop {
   bytes = io.read("{@path}/shop.json") catch e {
-    if e.reason is :missing { return Shop.new() }
+    if e.reason is :missing { return missing_shop(may_be_new) }
     fail Problem { message: "can't read the shop: {e.unquoted()}" }
   }
 
   decode_shop(bytes)
+}
+
+// A shop that has no file yet owns nothing. One that had a file has only mislaid it.
+fn missing_shop(may_be_new: Bool) -> Shop {
+  if not may_be_new { fail Problem { message: "shop.json is missing" } }
+  Shop.new()
 }
 
 fn decode_shop(bytes: [u8]) -> Shop {
@@ -31,14 +36,19 @@ fn decode_shop(bytes: [u8]) -> Shop {
 
 // Changes the shop as it now is on the disk, while other editors wait their turn. The screen is
 // frozen meanwhile, so it doesn't wait for long itself.
-pub fn Folder.change_shop(self, change: readonly fn(edit Shop) fails Problem) {
+pub fn Folder.change_shop(self, may_be_new: Bool, change: readonly fn(edit Shop) fails Problem) {
   // The shop is read and written in a single turn, and no failure is hidden.
   claim never uses files except [io.update]
   claim io.update.calls.size == 1
   claim if succeeds { io.update returned _ }
 
   io.update("{@path}/shop.json", wait: 3s, contents => {
-    var current = if contents is some(bytes) { decode_shop(bytes) } else { Shop.new() }
+    var current = if contents is some(bytes) {
+      decode_shop(bytes)
+    } else {
+      missing_shop(may_be_new)
+    }
+
     change(edit current)
     formats.shop_to_json(current).into_bytes()
   }) catch io.Error(e) {
