@@ -184,3 +184,18 @@ test "however it's stopped in a backlog of keys, what it took in a second ago is
     expect editor.wait_for_exit(1m) is not none and saved_copy().count("@") >= taken_in > 0
   })
 }
+
+test "a tie-up that reached the shop's file isn't reported as not done" with scenarios {
+  scenarios.run(main.main, autostart: false, () => {
+    write_file("shop/shop.json", formats.shop_to_json(shop_of([("Caslon", "a")])))
+    editor = open_job("poster")
+    editor.type_text("a\t")
+    _ = tasks.sleep(1s)
+
+    set_disk_fault(:error_after(1))
+    editor.type_text("t")
+    _ = tasks.sleep(1s)
+    expect standing_jobs() == ["poster"]
+    expect not shows(editor, "Not done") and shows(editor, "May not be saved")
+  })
+}
