@@ -101,10 +101,13 @@ test "whatever fails among three editors, no type is promised twice or forgotten
   scenarios.run(act, autostart: false, () => {
     write_shop()
     codes = simulate(tie_up_at_once)
+    before_loss = saved_shop()
     power_loss()
     expect codes.count(code => code == 0) <= 2 and saved_shop().standing.has(standing("bill", "aa"))
     for at, job in jobs {
       expect codes[at] != 0 or saved_shop().standing.has(standing(job, "aa"))
+      expect codes[at] != refused or not before_loss.standing.has(standing(job, "aa"))
+      expect codes[at] != busy or not before_loss.standing.has(standing(job, "aa"))
     }
 
     // An editor that died during its turn doesn't keep the others out.
