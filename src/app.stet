@@ -1,6 +1,6 @@
 // The state of the interface, and the actions that reach the shop's files.
 import ./counting
-import ./folder { Folder, Problem }
+import ./folder { Doubt, Folder, Problem }
 import ./galley { Scroll }
 import ./job { Job }
 import ./letters { Letter }
@@ -16,7 +16,7 @@ pub table Screen | title: Str {
 }
 
 // How the last action went.
-pub type Notice = done(Text) | refused(Text)
+pub type Notice = done(Text) | refused(Text) | in_doubt(Text)
 
 // A name that's being typed for a typeface, or for a new one if `face` is none.
 pub data Naming { face: Face? = none, name: Text = "" }
@@ -107,7 +107,13 @@ fn App.change_shop(edit self, done: Str, change: readonly fn(edit Shop) fails Pr
   claim if @notice is some(:done(_)) { Folder.change_shop returned _ }
 
   @notice = :done(done)
-  @folder.change_shop(@is_shop_new(), change) catch e { @notice = :refused(e.message) }
+  @folder.change_shop(@is_shop_new(), change) catch e {
+    @notice = match e {
+      Problem(problem) => :refused(problem.message)
+      Doubt(doubt) => :in_doubt(doubt.message)
+    }
+  }
+
   @refresh_shop()
   @notice is some(:done(_))
 }

@@ -13,6 +13,9 @@ pub data Folder { path: Path }
 // What went wrong, in words for the compositor.
 pub data Problem { message: Text }
 
+// The disk failed as a change was being written, so the file may have it or not.
+pub data Doubt { message: Text }
+
 pub fn Folder.read_shop(self, may_be_new: Bool = true) -> Shop {
   bytes = io.read("{@path}/shop.json") catch e {
     if e.reason is :missing { return missing_shop(may_be_new) }
@@ -42,6 +45,7 @@ pub fn Folder.change_shop(self, may_be_new: Bool, change: readonly fn(edit Shop)
   claim io.update.calls.size == 1
   claim if succeeds { io.update returned _ }
 
+  var is_writing = false
   io.update("{@path}/shop.json", wait: 3s, contents => {
     var current = if contents is some(bytes) {
       decode_shop(bytes)
@@ -50,8 +54,10 @@ pub fn Folder.change_shop(self, may_be_new: Bool, change: readonly fn(edit Shop)
     }
 
     change(edit current)
+    is_writing = true
     formats.shop_to_json(current).into_bytes()
   }) catch io.Error(e) {
+    if is_writing { fail Doubt { message: e.unquoted() } }
     fail Problem { message: "can't save the shop: {e.unquoted()}" }
   }
 }

@@ -11,6 +11,7 @@ import ./shop { Standing }
 
 const refused = 1
 const busy = 2
+const in_doubt = 3
 
 // The operands are a job, an action, and some pieces, or a count of a's.
 fn act() -> u8 {
@@ -29,6 +30,7 @@ fn act() -> u8 {
   match state.notice {
     some(:done(_)) => 0
     some(:refused(why)) if why.contains("it's busy") => io.report(busy, "busy")
+    some(:in_doubt(_)) => io.report(in_doubt, "in doubt")
     else => io.report(refused, "refused")
   }
 }

@@ -35,6 +35,7 @@ pub fn show(edit state: App) {
   match state.notice {
     some(:done(message)) => ui.text(" {message}", style: styles.good)
     some(:refused(message)) => ui.text(" Not done: {message}", style: styles.alarm)
+    some(:in_doubt(message)) => ui.text(" May not be saved: {message}", style: styles.alarm)
     none => {}
   }
 
