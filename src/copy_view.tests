@@ -112,3 +112,9 @@ test "a typeface can go to a selection, or to what's typed next, or nowhere" {
   expect bench.state.job.editor.letters.map(letter => letter.face) == [1, 2, 1, 1]
   expect bench.copy_text() == "aba\n" and not bench.shows("Typeface for")
 }
+
+test "a shortage in letters that could join names the letter that runs out" {
+  var bench = Bench.new(shop_of([("Caslon", "itoffce")]))
+  bench.press("it\roffice")
+  expect bench.shows("First shortage: 'i' in Caslon, on line 2.")
+}
