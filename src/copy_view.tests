@@ -1,5 +1,6 @@
 import system { FakeDisk }
 import ./bench { Bench, down, escape, left, shift_left, up }
+import ./drawn { DrawnJob }
 import ./pieces
 import ./samples { shop_of }
 
@@ -117,4 +118,22 @@ test "a shortage in letters that could join names the letter that runs out" {
   var bench = Bench.new(shop_of([("Caslon", "itoffce")]))
   bench.press("it\roffice")
   expect bench.shows("First shortage: 'i' in Caslon, on line 2.")
+}
+
+test "the first shortage names a piece of which the copy up to there needs more" (seed: Int) {
+  sample = DrawnJob.new(seed)
+  place = sample.job.plan.first_shortage else return
+  group = letters.groups(sample.lines[place.line])[place.group]
+  so_far = sample.lines[..place.line].flat_map(line => line + letters.from_text(" ", 1))
+    + sample.lines[place.line][..group.start + group.size]
+  needed = Job.new("card", so_far, sample.job.shop.value).plan.pick_alone(0)
+
+  // The cursor goes to a new line, since a flagged one has a message of its own.
+  var bench = Bench.open("card")
+  bench.state.job = sample.job
+  bench.press("\x1b[1;5F\r")
+  expect needed.counts.any((piece, count) => {
+    count > sample.free.get(piece)
+      and bench.shows("First shortage: {sample.job.shop.piece_name(piece)}, on")
+  })
 }
