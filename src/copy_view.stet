@@ -128,7 +128,7 @@ fn status(current: Job) {
     lack = picking.lack_text(made, line, current.shop.value)
     ui.label(" Line {line + 1} can't be set even alone: {lack}.", style: styles.alarm)
   } else if made.first_shortage is some(place) {
-    piece = current.shop.piece_name(made.group_at(place))
+    piece = current.shop.piece_name(made.lack_at(place))
     ui.label(" First shortage: {piece}, on line {place.line + 1}.", style: styles.warning)
   } else {
     ui.label(" Enough letters in the case.", style: styles.good)

@@ -135,7 +135,14 @@ pub fn Plan.first_shortage_in(self, line: Size) -> Size? {
   if place.line == line { place.group } else { none }
 }
 
-pub fn Plan.group_at(self, place: Place) -> Piece { @lines[place.line][place.group] }
+// The piece that runs out at the first shortage. In a group such as ffi, that's one of its letters.
+pub fn Plan.lack_at(self, place: Place) -> Piece {
+  group = @lines[place.line][place.group]
+  if not pieces.can_join(group.sort) { return group }
+
+  so_far = @lines[..place.line].flat_map(line => line) + @lines[place.line][..=place.group]
+  Forme.of(so_far).pick(@free).first_beyond(@free) else panic("the type runs out at this place")
+}
 
 // The pieces that it would take to set this line by itself.
 pub fn Plan.pick_alone(self, line: Size) -> Tally {
