@@ -137,3 +137,9 @@ test "the first shortage names a piece of which the copy up to there needs more"
       and bench.shows("First shortage: {sample.job.shop.piece_name(piece)}, on")
   })
 }
+
+test "a wide letter that doesn't fit the last column leaves a sign" {
+  var bench = Bench.new(shop_of([("Caslon", "語")]))
+  bench.press("{" ".repeat(71)}語\r")
+  expect bench.shows("›")
+}
