@@ -45,3 +45,17 @@ test "wherever it's scrolled to, the copy is marked as the picking lists set it"
     expect rows_from(current, top) == below.map(((_, row)) => row)
   }
 }
+
+test "a line is shown whole, or else ends in a sign that it goes on" (choices: List<u8>) {
+  labels = choices.first_items(8).map(at => ["a", "語", "◌\u{301}"][at % 3]).join("")
+  typed = letters.from_text("{labels.replace("◌", "")}\n", 1)
+  for room in 1..=17 {
+    var frame = Frame.new((gutter + room, 1))
+    draw_letters(edit frame, 0, typed, typed.map(_ => styles.plain), Scroll {})
+    if tui.display_width(labels) <= room {
+      expect frame.text().trim() == labels
+    } else {
+      expect frame.text().trim().ends_with("›")
+    }
+  }
+}
