@@ -120,7 +120,7 @@ fn underline_joins(edit marks: [Style], manner: Manner) {
 fn draw_letters(edit frame: Frame, row: Int, typed: [Letter], marks: [Style], scroll: Scroll) {
   var column = gutter - scroll.column
   for at, letter in typed {
-    if column >= frame.columns and letter.char != '\n' {
+    if column + width(letter) > frame.columns and letter.char != '\n' {
       return frame.put(frame.columns - 1, row, "›", styles.muted)
     }
 
