@@ -40,3 +40,11 @@ test "an entry is taken whole or not at all" {
   bench.press("\x7f2\r")
   expect saved_shop().owned == case_of("aabbbbb") and bench.shows("Of those, tied up")
 }
+
+test "a new typeface is refused if the shop's file has used the last number" {
+  var current = Shop.new()
+  current.name_face(Size.largest(), "Caslon")
+  var bench = Bench.new(current)
+  bench.press("\t\t\x0eGill\r")
+  expect bench.shows("Not done: shop.json has used the last number") and saved_shop() == current
+}
