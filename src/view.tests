@@ -3,7 +3,7 @@ import ./bench { Bench }
 import ./letters
 import ./pieces { fi }
 import ./samples { case_of, shop_of }
-import ./shop { Standing }
+import ./shop { Shop, Standing }
 
 with Fs, Disk, FileInfo, FileControl = FakeDisk.new()
 
@@ -41,5 +41,28 @@ test "no keys on a screen of any size break it, or plan for type that's tied up"
         expect count + tied <= saved.owned.get(piece)
       }
     }
+  }
+}
+
+test "no number that a shop's file can hold breaks a screen or an action" {
+  limits = [0, Size.largest() - 1, Size.largest()]
+  (face, count, printing) = (each(limits), each(limits), each(limits))
+  var current = Shop.new()
+  current.name_face(face, "Caslon")
+  for piece in samples.groups_of("afi{fi}", face) { current.set_owned(piece, count) }
+  current.tie_up(Standing { job: each("menu", "poster"), printing, pieces: current.owned })
+
+  var bench = Bench.new(current)
+  for step in [
+    "a fffi\rfi\x0e\x10\x14",
+    "\r\t",
+    "t\t",
+    "a 1\r\x0eGill\r",
+    "\x0eBodoni\r",
+    "\tr",
+    "y",
+  ] {
+    bench.press(step)
+    expect bench.state.folder.read_shop() == bench.state.job.shop.value
   }
 }
