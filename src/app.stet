@@ -6,7 +6,7 @@ import ./job { Job }
 import ./letters { Letter }
 import ./picking
 import ./pieces { Face, Piece }
-import ./shop { Shop, Standing }
+import ./shop { BadName, NoNumberLeft, Shop, Standing }
 
 pub table Screen | title: Str {
   typing         | "Copy"
@@ -127,8 +127,11 @@ pub fn App.enter_name(edit self) {
       } else {
         _ = current.add_face(naming.name)
       }
-    } catch _ {
-      fail Problem { message: "each typeface needs a name of its own" }
+    } catch e {
+      match e {
+        BadName(_) => fail Problem { message: "each typeface needs a name of its own" }
+        NoNumberLeft(_) => fail Problem { message: "shop.json has used the last number" }
+      }
     }
   })
 

@@ -28,6 +28,8 @@ pub data Overdrawn { piece: Piece }
 
 pub data BadName { name: Text }
 
+pub data NoNumberLeft {}
+
 // The number of the first typeface that's added, in which a new shop's first job starts.
 pub const first_face: Face = 1
 
@@ -41,7 +43,8 @@ pub fn Shop.piece_name(self, piece: Piece) -> Text {
 }
 
 pub fn Shop.add_face(edit self, name: Str) -> Face {
-  face = if @faces.keys().max() is some(last) { last + 1 } else { first_face }
+  next = if @faces.keys().max() is some(last) { last + 1 } else { first_face }
+  face = Size.of(next) else fail NoNumberLeft {}
   @name_face(face, name)
   face
 }
