@@ -46,6 +46,16 @@ pub data App {
 }
 
 pub fn App.open(from: Folder, name: Str) -> App {
+  claim if succeeds {
+    any Folder.read_shop(_, _) returned found { result.job.shop.value == found }
+  }
+
+  claim if succeeds {
+    any Folder.read_copy(_, _) returned found {
+      letters.composed(found else []).is_prefix_of(result.job.editor.letters)
+    }
+  }
+
   opened = Job.new(name, from.read_copy(name) else [], from.read_shop())
   saved = Frozen.of(opened.editor.letters)
   App { folder: from, job: opened, saved, last_save_check: Clock.monotonic() }
@@ -62,6 +72,10 @@ pub fn App.save(edit self) {
         or any Folder.save_copy(_, name, written) returned _ {
           name == @job.name and written == typed
         })
+  }
+
+  claim if (old @save_problem) is not none or (old @saved).value != typed {
+    Folder.save_copy called
   }
 
   // A save that failed may still have replaced the file.
@@ -89,6 +103,7 @@ fn App.is_shop_new(self) -> Bool { @job.shop.faces.is_empty() }
 
 // Takes in what other editors have done to the shop.
 pub fn App.refresh_shop(edit self) {
+  claim Folder.read_shop called
   claim if @shop_problem is none {
     any Folder.read_shop(_, _) returned found { @job.shop.value == found }
   }
@@ -190,6 +205,8 @@ pub fn App.release(edit self, shown: Standing) {
 
 // The shop is read again first, so that the lists never go by old counts.
 pub fn App.print_picking_lists(edit self) {
+  claim before Folder.save_picking_lists(_, _, _) { Folder.read_shop returned _ }
+
   @refresh_shop()
   if @shop_problem is not none {
     @notice = :refused("nothing is printed until the shop can be read")

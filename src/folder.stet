@@ -17,6 +17,11 @@ pub data Problem { message: Text }
 pub data Doubt { message: Text }
 
 pub fn Folder.read_shop(self, may_be_new: Bool = true) -> Shop {
+  claim if succeeds {
+    formats.shop_from_json returned _
+      or (may_be_new and any io.read(_, _) failed e { e.reason is :missing })
+  }
+
   bytes = io.read("{@path}/shop.json") catch e {
     if e.reason is :missing { return missing_shop(may_be_new) }
     fail Problem { message: "can't read the shop: {e.unquoted()}" }
@@ -64,6 +69,10 @@ pub fn Folder.change_shop(self, may_be_new: Bool, change: readonly fn(edit Shop)
 
 // Returns none for a job that has never been saved.
 pub fn Folder.read_copy(self, job: Str) -> List<Letter>? {
+  claim if succeeds and result is none {
+    any io.read(_, _) failed e { e.reason is :missing }
+  }
+
   bytes = io.read("{@path}/jobs/{job}/copy.json") catch e {
     if e.reason is :missing { return none }
     fail Problem { message: "can't read the job: {e.unquoted()}" }
