@@ -30,7 +30,7 @@ is red where it runs out. Letters that one joined piece sets (ff, fi, fl, ffi or
 ## Keys
 | Where | Key | What it does |
 |-|-|-|
-| Anywhere | Tab, Shift-Tab, Esc | Go to the next screen, the one before, or back to the copy |
+| Any screen | Tab, Shift-Tab, Esc | Go to the next screen, the one before, or back to the copy |
 | | Ctrl-P | Print the picking lists to `jobs/JOB/picking.txt` in the shop's folder |
 | | Ctrl-Q | Quit. The copy is saved as you type |
 | Copy | Arrows, Home, End, PgUp, PgDn | Move, and with Shift select. Ctrl-Home and Ctrl-End go to the ends |
@@ -42,6 +42,8 @@ is red where it runs out. Letters that one joined piece sets (ff, fi, fl, ffi or
 | Cases | Ctrl-N, Ctrl-R | Add a typeface, or rename the selected one |
 | | `a-z 20 A-Z 6 e 45 fi 6`, Enter | Set how many of these pieces the shop owns |
 | Standing | r | Return the selected job's type to the cases |
+
+While a dialog is open, only its own keys work, and Esc closes it.
 
 Several people can work in one shop at once, each on a different job. `--print` exits with 3 if it
 left out a flagged line, as it does for the sample.
@@ -70,11 +72,13 @@ Of the shop and the files:
 - Files are written only to change the shop, to lock a job, or to save its copy or its lists.
 - A change to the shop reads and writes its file in one locked turn, and is reported as done only
   if that succeeded.
-- No copy is saved until a job has been locked, and its file has been read or found missing.
+- No copy is saved until a job has been locked, and its file has been read or found missing. A job
+  opens with the copy that was read, and a shop counts as new only if its file is missing.
+- Ctrl-P writes the picking lists only after reading the shop again.
 - Changed copy counts as saved only once a save of it has succeeded, and any failed save is made
   again at the next try. When the screen closes, the editor saves or else prints.
 
-Those last four say which calls are made. They trust the standard library's locks and saves, and
+Those last five say which calls are made. They trust the standard library's locks and saves, and
 leave these to tests:
 - That editors who act at once never get the same type, or undo each other's changes. A tie-up is
   raced against another, a count and a return, with each paused at every file operation. Three
@@ -84,5 +88,6 @@ leave these to tests:
 - That the right text goes to the right file or to the terminal and reads back the same, that a job
   stays locked, and that the timers save the copy and read the shop.
 
-Editing and the keys are only tested, and nothing is proved never to panic. The whole job is planned
-again at each edit, which takes about 50 ms for 10,000 lines.
+Editing, the keys and making one piece of a letter and its accents are only tested, and nothing is
+proved never to panic. The whole job is planned again at each edit, which takes 50 to 85 ms for
+10,000 lines.
