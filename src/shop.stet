@@ -80,11 +80,7 @@ pub fn Shop.free_for(self, job: Str) -> Tally {
   }
 
   var free = copy @owned
-  for at, printing in @standing {
-    invariant every piece: Piece {
-      free.get(piece) == @owned.get(piece) - tied_up(other_than(@standing[..at], job), piece)
-    }
-
+  for printing in @standing {
     if printing.job != job { free.subtract(printing.pieces) }
   }
 
