@@ -63,5 +63,5 @@
 - A change to the shop waits up to 3 seconds for other editors' changes. Then it's refused as busy,
   and can be tried again.
 - If the disk fails as a change to the shop is being saved, it's reported as "May not be saved".
-  The screens then show the shop as its file has it. "Not done" means that nothing changed.
+  The screens then show the shop as its file has it. "Not done" means that the shop is as it was.
 - A picking list names typefaces in brackets, and doesn't tell those from brackets in the copy.
