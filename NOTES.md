@@ -1,25 +1,7 @@
 # Notes
 
 ## Open questions
-- **Should a printing keep its lines once it's tied up or printed?** We took it that it needn't, so
-  the whole job is always divided afresh. If printing 1 was line 1, and another job then returns its
-  type, printing 2 may start at line 3, and line 2 is missed. Only the Printings screen warns, and
-  only while printing 1 stands. The other way is to record what's printed, and divide the rest.
-- **Does "used where available" mean while the joined pieces last?** We took it so. When the last
-  'fi' is gone, an f and an i take its place, and only running out of those is a shortage.
-- **Are spaces pieces?** We took it that they aren't, since spacing is shared among typefaces and
-  chosen while a line is justified. They're never counted and never short.
-- **Does a flagged line force a division?** We took it that it doesn't, since there are to be as few
-  as possible. The line is left out of its printing, whose picking list says so.
-- **Which letters join?** We took ff, fi, fl, ffi and ffl. Others, such as æ, are typed as one
-  character and counted like any letter. A shop can't list ct or st. Nor can a compositor keep a
-  pair apart, as in "shelfful".
-- **Should copy that can't be saved be kept somewhere else?** We print it on the terminal, which
-  loses its typefaces, and all of it if the terminal was closed. A second file would need leave to
-  write outside the shop's folder.
-- **Is a whole book one job?** We took it that jobs are shorter. At 10,000 lines a held key outruns
-  the editor, and keys that it hasn't reached 5 seconds after a signal are lost. The other way is to
-  plan again only what an edit changes.
+None.
 
 ## Rules that must always hold
 1. No printing calls for more of any piece than the shop owns, less what other jobs have tied up.
@@ -37,13 +19,18 @@
   curly quotes never stand in for one another. An accent that follows its letter makes one piece
   with it, if Unicode has one, however the two came together.
 - What's typed after erasing a letter is in that letter's typeface.
-- Letters join only within one typeface.
+- Spaces are never counted and never short.
+- Only ff, fi, fl, ffi and ffl join, and only within one typeface. Others, such as æ, are typed as
+  one character and counted like any letter. A pair can't be kept apart, as in "shelfful".
+- Joined pieces are used while they last, and then single letters. Only running out of those is a
+  shortage.
 - In each printing, the joined pieces go to the first groups that they set whole. An ffi or ffl that
   has no piece of its own is set with an ff, fi or fl if one is left over.
 - "fffi" is set as ff + fi while those last, and then as f + ffi if an ffi is left over. So is
   "fffl". The picking list always says how.
 - A shortage among letters that could join, such as ffi or fffl, is marked on all of them. The
   message names the letter that ran out.
+- A flagged line forces no division. It's left out of its printing, whose picking list says so.
 - Each printing takes as many lines as it can, so blank lines stay with the printing before them.
   An empty job is one printing with nothing to pick.
 - A passage is a run of lines between blank ones. Lines never wrap, and their width isn't checked.
@@ -55,7 +42,10 @@
 - A count can't be set below what's standing, and a shop's file that has it so is refused.
 - A typeface can be renamed but not removed. Jobs name it by its number in shop.json.
 - The copy is saved within half a second of a change, or as soon as the key then being handled is
-  done, and on the way out. If that last save fails, the copy is printed on the terminal.
+  done, and on the way out. If that last save fails, the copy is printed on the terminal, without
+  its typefaces, and goes to no second file.
+- A whole book needn't be one job. At 10,000 lines a held key outruns the editor, and keys that it
+  hasn't reached 5 seconds after a signal are lost.
 - A job is open in one editor at a time, which saves over any change made to its file meanwhile.
 - The shop is read again every second, and before picking lists are printed. While it can't be read,
   typing goes on against the old counts, with a warning, and nothing is printed or tied up. That
