@@ -6,12 +6,14 @@ None.
 ## Rules that must always hold
 1. No printing calls for more of any piece than the shop owns, less what other jobs have tied up.
 2. Every line is in exactly one printing, whole and in order, unless it's flagged.
-3. The job can't be divided into fewer printings, however the joined pieces are shared out.
+3. No division that respects the kept printings has fewer, however the joined pieces are shared out.
 4. A line is flagged exactly when it can't be set even alone, and the first shortage is marked at
    the first letter for which the type runs out.
 5. A picking list has just the pieces that set its lines, with joined letters used while they last.
 6. The same piece of type is never tied up in two jobs, even by two compositors at once.
 7. Copy that has been typed isn't lost, and a file that is found unreadable is never overwritten.
+8. A printing that's tied up is kept, and no change to the shop's type moves a line into or out of
+   it. While it doesn't fit the free type, it's divided within its own lines.
 
 ## Other rules
 - A typeface is one design in one size, so an italic or another size is another typeface.
@@ -32,7 +34,8 @@ None.
   message names the letter that ran out.
 - A flagged line forces no division. It's left out of its printing, whose picking list says so.
 - Each printing takes as many lines as it can, so blank lines stay with the printing before them.
-  An empty job is one printing with nothing to pick.
+  An empty job is one printing with nothing to pick. So is a stretch beside a kept printing that has
+  only blank or flagged lines.
 - A passage is a run of lines between blank ones. Lines never wrap, and their width isn't checked.
 - A paste loses its control and invisible characters, and its tabs become spaces.
 - A job has one printing standing at most, and tying up another takes its place. A job's own

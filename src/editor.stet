@@ -1,4 +1,5 @@
-// The copy that's being typed, with its cursor, its selection and its undo history.
+// The copy that's being typed, with its kept printings, cursor, selection and undo history.
+import ./keeping { Keeping }
 import ./letters { Letter }
 import ./pieces { Face }
 
@@ -11,6 +12,7 @@ pub type Editor {
   // Every line ends in a line break, so that even an empty one has a typeface. The letters are
   // always composed.
   pub readonly letters: List<Letter>,
+  pub readonly keeping: Keeping = Keeping.new(),
   pub readonly cursor: Size = 0,
   // The other end of the selection.
   anchor: Size? = none,
@@ -182,6 +184,8 @@ pub fn Editor.assign(edit self, face: Face) {
 
 // Chooses the typeface for what's typed next, and leaves the copy as it is.
 pub fn Editor.type_in(edit self, face: Face) { @pen = face }
+
+pub fn Editor.keep(edit self, start: Size, end: Size) { @keeping.keep(start, end) }
 
 pub fn Editor.undo(edit self) {
   step = @undo_steps.pop() else return

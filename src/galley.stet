@@ -68,8 +68,17 @@ pub fn draw(edit frame: Frame, current: Job, scroll: Scroll) {
 fn draw_division(edit frame: Frame, row: Int, current: Job, printing: Size) {
   frame.put(0, row, "╌".repeat(frame.columns), styles.muted)
   frame.put(gutter - 1, row, " Printing {printing + 1} ", styles.strong)
-  cause = current.shop.piece_name(current.plan.cause_of(printing))
-  frame.append("starts here, for want of {cause} ", styles.muted)
+  frame.append("starts here, {reason_for(current, printing)} ", styles.muted)
+}
+
+// Why the printing above doesn't take this one's first line.
+fn reason_for(current: Job, printing: Size) -> Text {
+  (above, own) = (current.plan.keeper_of(printing - 1), current.plan.keeper_of(printing))
+  if above == own {
+    return "for want of {current.shop.piece_name(current.plan.cause_of(printing))}"
+  }
+
+  if own is none { "because printing {printing} is kept" } else { "because it's kept" }
 }
 
 fn draw_gutter(edit frame: Frame, row: Int, made: Plan, line: Size) {

@@ -1,5 +1,7 @@
 // A job that's open: its copy, the shop that it draws on, and the plan that follows from the two.
+import ./division
 import ./editor { Editor }
+import ./keeping { KeptId }
 import ./letters { Letter, lines_of }
 import ./pieces { Piece }
 import ./plan { Plan }
@@ -13,9 +15,12 @@ pub type Job {
   pub readonly plan: Frozen<Plan>,
 }
   // The plan is never out of date.
-  claim identical(@plan.value, plan_for(@editor.letters, @shop.value, @name))
+  claim identical(
+    @plan.value,
+    plan_for(@editor.letters, @editor.keeping.keepers, @shop.value, @name),
+  )
 
-fn plan_for(typed: [Letter], current: Shop, name: Str) -> Plan {
+fn plan_for(typed: [Letter], keepers: [KeptId?], current: Shop, name: Str) -> Plan {
   // The plan has every line that was typed, with every letter of it.
   claim result.lines == rows.grouped(lines_of(typed))
 
@@ -36,16 +41,23 @@ fn plan_for(typed: [Letter], current: Shop, name: Str) -> Plan {
 
   // A printing's pieces can be laid to print its unflagged lines, with none left over.
   claim every printing in result.printings {
-    kept = rows.printable(lines_of(typed), result.free)
-    printing.start <= printing.end <= kept.size
-      and rows.uses_up(together(kept[printing.start..printing.end]), printing.picked)
+    to_set = rows.printable(lines_of(typed), result.free)
+    printing.start <= printing.end <= to_set.size
+      and rows.uses_up(together(to_set[printing.start..printing.end]), printing.picked)
   } by {
     rows.a_sound_printing_is_used_up(printing, lines_of(typed), result.free)
   }
 
-  // However the pieces are laid, the unflagged lines take no fewer printings.
+  // Whatever type the shop has, a kept printing shares its lines with no other.
+  claim result.keepers == keepers
+  claim every printing in result.printings {
+    division.is_unmixed(keepers, printing.start, printing.end)
+  }
+
+  // However the pieces are laid, no division that respects the kept printings has fewer.
   claim every ends: List<Size> {
-    if rows.can_divide_at(ends, rows.printable(lines_of(typed), result.free), result.free) {
+    if rows.can_divide_at(ends, rows.printable(lines_of(typed), result.free), result.free)
+        and division.respects(ends, keepers) {
       result.printings.size <= ends.size
     }
   } by {
@@ -69,7 +81,7 @@ fn plan_for(typed: [Letter], current: Shop, name: Str) -> Plan {
   lines = letters.lines(typed)
     .map(((start, end)) => { letters.groups(typed[start..end]).map(group => group.piece) })
 
-  Plan.new(lines, current.free_for(name))
+  Plan.new(lines, current.free_for(name), keepers)
 }
 
 pub fn Job.new(name: Str, typed: [Letter], current: Shop) -> Job {
@@ -78,15 +90,15 @@ pub fn Job.new(name: Str, typed: [Letter], current: Shop) -> Job {
   claim result.editor.letters.size <= letters.composed(typed).size + 1
 
   opened = Editor.new(typed, current.faces.keys().first() else shop.first_face)
-  made = plan_for(opened.letters, current, name)
+  made = plan_for(opened.letters, opened.keeping.keepers, current, name)
   Job { name, editor: opened, shop: Frozen.of(current), plan: Frozen.of(made) }
 }
 
 pub fn Job.change(edit self, action: fn(edit Editor)) {
   var changed = copy @editor
   action(edit changed)
-  if changed.letters != @editor.letters {
-    @plan = Frozen.of(plan_for(changed.letters, @shop.value, @name))
+  if changed.letters != @editor.letters or changed.keeping.keepers != @editor.keeping.keepers {
+    @plan = Frozen.of(plan_for(changed.letters, changed.keeping.keepers, @shop.value, @name))
   }
 
   @editor = changed
@@ -95,7 +107,7 @@ pub fn Job.change(edit self, action: fn(edit Editor)) {
 pub fn Job.set_shop(edit self, current: Shop) {
   claim identical(@shop.value, current) and identical(@editor, old @editor)
 
-  @plan = Frozen.of(plan_for(@editor.letters, current, @name))
+  @plan = Frozen.of(plan_for(@editor.letters, @editor.keeping.keepers, current, @name))
   @shop = Frozen.of(current)
 }
 

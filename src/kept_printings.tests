@@ -53,6 +53,16 @@ test "no line is missed when another job's type is returned after a tie-up" {
   expect bench.lists() == ["Line 1", "Lines 2 to 3"]
 }
 
+test "the copy says which divisions are there because of a kept printing" {
+  var bench = typed("aa\raa\raa\raa\raa", card: "aa")
+  bench.press_on_printing(2, "t")
+  bench.return_type("card")
+  bench.turn_to("Copy")
+  expect bench.shows("Printing 2 starts here, because it's kept")
+  expect bench.shows("Printing 3 starts here, because printing 2 is kept")
+  expect bench.shows("Printing 4 starts here, for want of 'a'")
+}
+
 // A slow model of a job whose lines are all a's. `tie_up` tells apart the printings that are kept.
 data ModelLine { wanted: Size, tie_up: Int? = none }
 

@@ -1,6 +1,7 @@
-// All that follows from a job's copy and the free type: the flagged lines, the first shortage, and
-// the printings with their pieces.
+// All that follows from a job's copy, its kept printings and the free type: the flagged lines, the
+// first shortage, and the printings with their pieces.
 import ./division { Line, groups_in }
+import ./keeping { KeptId }
 import ./pieces { Piece, Tally }
 import ./setting { Forme, can_set }
 
@@ -13,6 +14,7 @@ pub data Printing { start: Size, end: Size, forme: Forme, picked: Tally }
 pub type Plan {
   pub readonly lines: List<Line>,
   pub readonly free: Tally,
+  pub readonly keepers: List<KeptId?>,
   // For each line that can't be set even alone, the group at which it runs short.
   pub readonly flags: List<Size?>,
   // Where the type runs out if the job isn't divided.
@@ -41,8 +43,8 @@ pub spec fn is_sound(printing: Printing, lines: [Line], free: Tally) -> Bool {
     and every piece: Piece { printing.picked.get(piece) <= free.get(piece) }
 }
 
-pub fn Plan.new(lines: [Line], free: Tally) -> Plan {
-  claim result.lines == lines and identical(result.free, free)
+pub fn Plan.new(lines: [Line], free: Tally, keepers: [KeptId?] = []) -> Plan {
+  claim result.lines == lines and identical(result.free, free) and result.keepers == keepers
 
   claim result.flags.size == lines.size
   claim every at, line in lines { (result.flags[at] is none) == can_set(line, free) }
@@ -65,30 +67,35 @@ pub fn Plan.new(lines: [Line], free: Tally) -> Plan {
     result.printings[at].start == result.printings[at - 1].end
   }
 
+  claim every printing in result.printings {
+    division.is_unmixed(keepers, printing.start, printing.end)
+  }
+
   claim every other: List<Size> {
-    if division.is_division(other, settable(lines, free), free) {
+    if division.is_division(other, settable(lines, free), free)
+        and division.respects(other, keepers) {
       result.printings.size <= other.size
     }
   }
 
   flags = lines.map(line => setting.first_shortage(line, free))
-  var kept = List<Line>()
+  var to_set = List<Line>()
   for at, line in lines {
-    invariant kept == settable(lines[..at], free)
+    invariant to_set == settable(lines[..at], free)
 
-    kept.push(if flags[at] is none { line } else { [] })
+    to_set.push(if flags[at] is none { line } else { [] })
   }
 
   proof setting.nothing_can_be_set(free)
-  ends = division.divide(kept, free)
+  ends = division.divide(to_set, free, keepers)
   var printings = List<Printing>()
   for at, end in ends {
     invariant printings.size == at
 
-    printings.push(printing_of(kept, if at == 0 { 0 } else { ends[at - 1] }, end, free))
+    printings.push(printing_of(to_set, if at == 0 { 0 } else { ends[at - 1] }, end, free))
   }
 
-  Plan { lines, free, flags, first_shortage: first_shortage(lines, free), printings }
+  Plan { lines, free, keepers, flags, first_shortage: first_shortage(lines, free), printings }
 }
 
 fn printing_of(lines: [Line], start: Size, end: Size, free: Tally) -> Printing {
@@ -153,9 +160,14 @@ pub fn Plan.pick_alone(self, line: Size) -> Tally {
   Forme.of(@lines[line]).pick(@free)
 }
 
+// The kept printing that the printing at this position is, or is a part of.
+pub fn Plan.keeper_of(self, printing: Size) -> KeptId? {
+  try @keepers.get(@printings[printing].start)
+}
+
 // A piece that would run out if the printing before this one went on for another line.
 pub fn Plan.cause_of(self, printing: Size) -> Piece {
-  require 0 < printing < @printings.size
+  require 0 < printing < @printings.size, not division.is_edge(@keepers, @printings[printing].start)
 
   var forme = copy @printings[printing - 1].forme
   for group in @lines[@printings[printing].start] { forme.add(group) }
