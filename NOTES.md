@@ -1,7 +1,9 @@
 # Notes
 
 ## Open questions
-None.
+- **Is erasing a blank line a join?** We took it that Backspace and Delete always join, and Enter
+  always splits. So erasing the blank line just above a kept printing takes that printing's first
+  line out of it. Ctrl-X removes the blank line and leaves the printing alone.
 
 ## Rules that must always hold
 1. No printing calls for more of any piece than the shop owns, less what other jobs have tied up.
@@ -42,6 +44,11 @@ None.
   standing type counts as free to it.
 - What's tied up stays as it was picked. If the copy or the free type then changes that printing's
   pieces, the Printings screen says so.
+- Both halves of a split line stay in its kept printing, and two joined lines go where the upper one
+  was. A kept printing with no lines left is gone.
+- Whole lines that are cut, pasted, or selected and erased leave the line below where it was. Pasted
+  ones go where the first that they replace was. If they replace none, they're kept only if they land
+  between two lines of one kept printing. Cutting the job's last line only empties it.
 - A count can't be set below what's standing, and a shop's file that has it so is refused.
 - A typeface can be renamed but not removed. Jobs name it by its number in shop.json.
 - The copy is saved within half a second of a change, or as soon as the key then being handled is

@@ -1,18 +1,19 @@
 // The copy that's being typed, with its kept printings, cursor, selection and undo history.
-import ./keeping { Keeping }
+import ./keeping { Keeping, LineChange }
 import ./letters { Letter }
 import ./pieces { Face }
 
 pub type Motion = left | right | up(Size) | down(Size) | line_start | line_end | to(Size)
 
 // Puts `letters` in place of those from `start` up to `end`, and then the cursor at `cursor`.
-data Change { start: Size, end: Size, letters: List<Letter>, cursor: Size }
+// `lines` is what that does to the kept printings.
+data Change { start: Size, end: Size, letters: List<Letter>, cursor: Size, lines: LineChange }
 
 pub type Editor {
   // Every line ends in a line break, so that even an empty one has a typeface. The letters are
   // always composed.
   pub readonly letters: List<Letter>,
-  pub readonly keeping: Keeping = Keeping.new(),
+  pub readonly keeping: Keeping,
   pub readonly cursor: Size = 0,
   // The other end of the selection.
   anchor: Size? = none,
@@ -33,7 +34,7 @@ pub fn Editor.new(saved: [Letter], face: Face) -> Editor {
     typed.push(Letter { char: '\n', face: typed.last()?.face else face })
   }
 
-  Editor { letters: typed }
+  Editor { keeping: Keeping.new(letters.count_breaks(typed)), letters: typed }
 }
 
 pub fn Editor.line_start(self, at: Size) -> Size {
@@ -112,7 +113,7 @@ pub fn Editor.insert(edit self, text: Str) {
   typed = letters.from_text(text, face)
   if typed.is_empty() { return }
   (start, end) = @selection() else (@cursor, @cursor)
-  change = @replacement(start, end, typed)
+  change = @replacement(start, end, typed, is_one_key: start == end and typed.size == 1)
 
   // A word and the space after it are undone together.
   continues_word = @is_in_word and change.start == change.end and change.letters.size == 1
@@ -120,7 +121,10 @@ pub fn Editor.insert(edit self, text: Str) {
   @record(change)
   if continues_word {
     _ = @undo_steps.pop()
-    @undo_steps[@undo_steps.size - 1].edit_value(step => step.end += 1)
+    @undo_steps[@undo_steps.size - 1].edit_value(step => {
+      step.end += 1
+      step.lines.end += letters.count_breaks(typed)
+    })
   }
 
   (@pen, @is_in_word) = (face, is_in_word)
@@ -141,7 +145,7 @@ pub fn Editor.erase_forward(edit self) {
 fn Editor.erase(edit self, start: Size, end: Size) {
   if start == end { return }
   (erased, pen) = (@letters[start], @pen)
-  @replace(start, end, [])
+  @replace(start, end, [], is_one_key: @selection() is none)
   if erased.char != '\n' { @pen = erased.face } else if start == @line_start(start) { @pen = pen }
 }
 
@@ -179,7 +183,7 @@ pub fn Editor.assign(edit self, face: Face) {
   // The last break can't be selected, so it goes with its line.
   if end == @letters.size - 1 and start <= @line_start(end) { end += 1 }
   assigned = @letters[start..end].map(letter => Letter { ..letter, face })
-  @record(Change { start, end, letters: assigned, cursor: @cursor })
+  @record(Change { start, end, letters: assigned, cursor: @cursor, lines: LineChange {} })
 }
 
 // Chooses the typeface for what's typed next, and leaves the copy as it is.
@@ -197,23 +201,41 @@ pub fn Editor.redo(edit self) {
   @undo_steps.push(Frozen.of(@apply(step.value)))
 }
 
-fn Editor.replace(edit self, start: Size, end: Size, typed: [Letter]) {
+fn Editor.replace(edit self, start: Size, end: Size, typed: [Letter], is_one_key: Bool = false) {
   if start == end and typed.is_empty() { return }
-  @record(@replacement(start, end, typed))
+  @record(@replacement(start, end, typed, is_one_key))
 }
 
 // If this brings a letter and its accent together, the change takes in the rest of their line.
-fn Editor.replacement(self, start: Size, end: Size, typed: [Letter]) -> Change {
+fn Editor.replacement(self, start: Size, end: Size, typed: [Letter], is_one_key: Bool) -> Change {
+  lines = @line_change(start, end, typed, is_one_key)
   (first, last) = (@line_start(start), @line_end(end))
   front = @letters[first..start] + typed
   spliced = front + @letters[end..last]
   whole = letters.composed(spliced)
   if whole == spliced {
-    return Change { start, end, letters: typed, cursor: start + typed.size }
+    return Change { start, end, letters: typed, cursor: start + typed.size, lines }
   }
 
   cursor = first + min(letters.composed(front).size, whole.size)
-  Change { start: first, end: last, letters: whole, cursor }
+  Change { start: first, end: last, letters: whole, cursor, lines }
+}
+
+// One key splits or joins lines, even if one of the two is blank. Otherwise whole lines come and
+// go, and leave the line below them as it was.
+fn Editor.line_change(
+  self,
+  start: Size,
+  end: Size,
+  typed: [Letter],
+  is_one_key: Bool,
+) -> LineChange {
+  first = letters.count_breaks(@letters[..start])
+  last = first + letters.count_breaks(@letters[start..end])
+  breaks = letters.count_breaks(typed)
+  is_whole = end == @line_start(end) and (start == @line_start(start) or typed.last()?.char == '\n')
+  if is_whole and not is_one_key { return @keeping.replacement(first, last, breaks) }
+  @keeping.replacement(first, last + 1, breaks + 1)
 }
 
 fn Editor.record(edit self, change: Change) {
@@ -228,6 +250,7 @@ fn Editor.apply(edit self, change: Change) -> Change {
     end: change.start + change.letters.size,
     letters: @letters[change.start..change.end],
     cursor: @cursor,
+    lines: @keeping.apply(change.lines),
   }
 
   rest = @letters.split_off(change.end)

@@ -257,3 +257,103 @@ test "once the whole copy is given a typeface, typing anywhere is in it" (
   editor.move(motion)
   expect editor.face() == face
 }
+
+// A digit for each line's kept printing, or a dot if it's in none.
+fn Editor.keepers(self) -> Text {
+  ids = Set.of(@keeping.keepers.filter_map(keeper => keeper)).keys()
+  @keeping.keepers
+    .map(keeper => match keeper {
+      some(id) => "{1 + (ids.find(id) else panic("it was listed"))}"
+      none => "."
+    })
+    .join("")
+}
+
+fn Editor.go_to_line(edit self, number: Size, selects: Bool = false) {
+  @move(:to(letters.lines(@letters)[number - 1].0), selects)
+}
+
+// Lines 2 to 3 are kept, and so is line 4. The cursor is at the start of this line.
+fn kept_at(line: Size) -> Editor {
+  var editor = Editor.new(letters.from_text("aa\nbb\ncc\ndd\nee", 1), 1)
+  editor.keep(1, 3)
+  editor.keep(3, 4)
+  editor.go_to_line(line)
+  editor
+}
+
+test "both halves of a split line stay where it was" {
+  (line, expected) = each((1, "..112."), (2, ".1112."), (3, ".1112."), (4, ".1122."), (5, ".112.."))
+  var editor = kept_at(line)
+  for _ in 0..each(0..3) { editor.move(:right) }
+  editor.insert("\n")
+  expect editor.keepers() == expected
+}
+
+test "two joined lines go where the upper one was, even if that's blank" {
+  (line, expected) = each((1, ".12."), (2, ".12."), (3, ".11."), (4, ".112"))
+  var editor = kept_at(line)
+  for _ in 0..each(0, 2) { editor.erase_forward() }
+  editor.move(:line_end)
+  if each(true, false) {
+    editor.erase_forward()
+  } else {
+    editor.move(:right)
+    editor.erase_back()
+  }
+
+  expect editor.keepers() == expected
+}
+
+test "a whole line that's cut or erased leaves the next one where it was" {
+  (line, expected) = each((1, "112."), (2, ".12."), (3, ".12."), (4, ".11."))
+  var editor = kept_at(line)
+  if each(true, false) {
+    editor.cut()
+  } else {
+    editor.go_to_line(line + 1, selects: true)
+    editor.erase_back()
+  }
+
+  expect editor.keepers() == expected
+}
+
+test "a whole line that's pasted is kept if it's inside a kept printing, or replaces a kept line" {
+  (line, added, replaced) =
+    each((2, "..112.", ".1112."), (3, ".1112.", ".1112."), (4, ".11.2.", ".1122."))
+
+  var editor = kept_at(line)
+  editor.insert("x\n")
+  expect editor.keepers() == added
+  editor.undo()
+  editor.go_to_line(line + 1, selects: true)
+  editor.insert("x\ny\n")
+  expect editor.keepers() == replaced
+}
+
+test "a typeface that's given to several printings moves no line" {
+  var editor = kept_at(1)
+  editor.assign(2)
+  expect editor.keepers() == ".112."
+}
+
+// Every line has its place, and no kept printing is in two pieces.
+fn Editor.expect_sound_keeping(self) {
+  expect @keeping.keepers.size == letters.lines(@letters).size
+  runs = @keeping.keepers.chunks_by(keeper => keeper).filter_map(run => run[0])
+  expect Set.of(runs).size == runs.size
+}
+
+test "undoing any edits undoes what they did to kept printings" (steps: List<Step>, line: u8) {
+  var editor = kept_at(line % 5 + 1)
+  for step in steps {
+    editor.perform(step)
+    editor.expect_sound_keeping()
+  }
+
+  (after, count) = (copy editor.keeping.keepers, editor.undo_steps.size)
+  for _ in 0..count { editor.undo() }
+  expect editor.keeping.keepers == kept_at(1).keeping.keepers
+  for _ in 0..count { editor.redo() }
+  expect editor.keeping.keepers == after
+}

@@ -115,6 +115,4 @@ pub fn Job.set_shop(edit self, current: Shop) {
 pub fn Job.standing(self) -> Standing? { @shop.standing.first_where(each => each.job == @name) }
 
 // The cursor's line, from 0.
-pub fn Job.cursor_line(self) -> Size {
-  @editor.letters[..@editor.cursor].count(letter => letter.char == '\n')
-}
+pub fn Job.cursor_line(self) -> Size { letters.count_breaks(@editor.letters[..@editor.cursor]) }

@@ -55,6 +55,8 @@ pub spec fn lines_of(letters: [Letter]) -> [List<Letter>] {
   [letters[..end]] + lines_of(letters[end + 1..])
 }
 
+pub fn count_breaks(letters: [Letter]) -> Size { letters.count(letter => letter.char == '\n') }
+
 // The start and end of each line, without its break.
 pub fn lines(letters: [Letter]) -> List<(Size, Size)> {
   claim result.size == lines_of(letters).size
