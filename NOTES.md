@@ -44,6 +44,11 @@
   standing type counts as free to it.
 - What's tied up stays as it was picked. If the copy or the free type then changes that printing's
   pieces, the Printings screen says so.
+- A kept printing has changed if its text or typefaces differ from when it was last tied up, even in
+  a space or a blank line, or if a line left out then can now be set.
+- Each part of a kept printing has the whole's mark. Tying up a part keeps it by itself, and leaves
+  the lines before it and those after it as two kept printings, with that mark. If it came from a
+  change outside their own lines, it stays until they're tied up again.
 - Both halves of a split line stay in its kept printing, and two joined lines go where the upper one
   was. A kept printing with no lines left is gone.
 - Whole lines that are cut, pasted, or selected and erased leave the line below where it was. Pasted

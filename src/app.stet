@@ -185,14 +185,19 @@ pub fn App.tie_up(edit self, printing: Size) {
 
   standing = Standing { job: @job.name, printing: printing + 1, pieces: picked }
   before = if @job.standing() is some(own) { ", in place of printing {own.printing}" } else { "" }
-  (start, end) = (@job.plan.printings[printing].start, @job.plan.printings[printing].end)
+
+  // Changing the shop reads it again, which may divide the job in another way than was shown.
+  var tied = copy @job
+  tied.keep(printing)
   is_done = @change_shop("Tied up the type of printing {printing + 1}{before}.", (edit current) => {
     current.tie_up(standing) catch e {
       fail Problem { message: "there's no longer enough {current.piece_name(e.piece)}" }
     }
   })
 
-  if is_done { @job.change(text => text.keep(start, end)) }
+  if not is_done { return }
+  tied.set_shop(@job.shop.value)
+  @job = tied
 }
 
 // Puts back just what the compositor was shown, in case that job has moved on to another printing.

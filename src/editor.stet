@@ -1,5 +1,5 @@
 // The copy that's being typed, with its kept printings, cursor, selection and undo history.
-import ./keeping { Keeping, LineChange }
+import ./keeping { Keeping, LineChange, TiedLine }
 import ./letters { Letter }
 import ./pieces { Face }
 
@@ -189,7 +189,9 @@ pub fn Editor.assign(edit self, face: Face) {
 // Chooses the typeface for what's typed next, and leaves the copy as it is.
 pub fn Editor.type_in(edit self, face: Face) { @pen = face }
 
-pub fn Editor.keep(edit self, start: Size, end: Size) { @keeping.keep(start, end) }
+pub fn Editor.keep(edit self, start: Size, end: Size, now: [TiedLine]) {
+  @keeping.keep(start, end, now)
+}
 
 pub fn Editor.undo(edit self) {
   step = @undo_steps.pop() else return

@@ -273,11 +273,17 @@ fn Editor.go_to_line(edit self, number: Size, selects: Bool = false) {
   @move(:to(letters.lines(@letters)[number - 1].0), selects)
 }
 
+fn Editor.tie_up(edit self, start: Size, end: Size) {
+  now = letters.lines(@letters)
+    .map(((from, to)) => TiedLine { letters: @letters[from..to], is_left_out: false })
+  @keep(start, end, now)
+}
+
 // Lines 2 to 3 are kept, and so is line 4. The cursor is at the start of this line.
 fn kept_at(line: Size) -> Editor {
   var editor = Editor.new(letters.from_text("aa\nbb\ncc\ndd\nee", 1), 1)
-  editor.keep(1, 3)
-  editor.keep(3, 4)
+  editor.tie_up(1, 3)
+  editor.tie_up(3, 4)
   editor.go_to_line(line)
   editor
 }

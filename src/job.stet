@@ -1,7 +1,7 @@
 // A job that's open: its copy, the shop that it draws on, and the plan that follows from the two.
 import ./division
 import ./editor { Editor }
-import ./keeping { KeptId }
+import ./keeping { KeptId, TiedLine }
 import ./letters { Letter, lines_of }
 import ./pieces { Piece }
 import ./plan { Plan }
@@ -109,6 +109,38 @@ pub fn Job.set_shop(edit self, current: Shop) {
 
   @plan = Frozen.of(plan_for(@editor.letters, @editor.keeping.keepers, current, @name))
   @shop = Frozen.of(current)
+}
+
+// Keeps the printing at this position, as the plan now has it.
+pub fn Job.keep(edit self, printing: Size) {
+  (start, end, now) = (@plan.printings[printing].start, @plan.printings[printing].end, @lines_now())
+  @change(text => text.keep(start, end, now))
+}
+
+fn Job.lines_now(self) -> List<TiedLine> {
+  var now = List<TiedLine>()
+  for line, (start, end) in letters.lines(@editor.letters) {
+    now.push(TiedLine {
+      letters: @editor.letters[start..end],
+      is_left_out: @plan.flags[line] is not none,
+    })
+  }
+
+  now
+}
+
+// How a kept printing is marked, in the list of printings and on its picking list.
+pub table Mark | sign: Str | row: Str {
+  kept         | "●"       | "Tied up already."
+  changed      | "≠"       | "Tied up already, but changed since."
+}
+
+// The mark of each printing, or none if it isn't kept. A part has the mark of the whole.
+pub fn Job.marks(self) -> List<Mark?> {
+  changed = @editor.keeping.changed(@lines_now())
+  List.filled_by(@plan.printings.size, printing => {
+    @plan.keeper_of(printing).map(id => if changed.has(id) { Mark.changed } else { Mark.kept })
+  })
 }
 
 // What this job has tied up.

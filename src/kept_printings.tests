@@ -2,11 +2,15 @@
 import random
 import system { FakeDisk }
 import ./bench { Bench, down, up }
+import ./folder { Folder }
 import ./picking
 import ./samples { case_of, shop_of }
 import ./shop { Standing }
 
 with Fs, Disk, FileInfo, FileControl = FakeDisk.new()
+
+const line_end = "\x1b[F"
+const backspace = "\x7f"
 
 // The shop owns four a's, and the job "card" has these standing.
 fn typed(text: Str, card: Str = "") -> Bench {
@@ -41,16 +45,30 @@ fn Bench.count(edit self, entry: Str) {
   @press("{entry}\r")
 }
 
-// The lines of each picking list.
+fn Bench.press_on_line(edit self, number: Int, keys: Str) {
+  @turn_to("Copy")
+  @press("\x1b[1;5H{down.repeat(number - 1)}{keys}")
+}
+
+// The lines of each picking list, and a word for the row under its count of pieces.
 fn Bench.lists(self) -> List<Text> {
-  picking.pages(@state.job).split('\x0c').map(page => Text(page.lines()[1].cut(',').0))
+  picking.pages(@state.job).split('\x0c').map(page => {
+    rows = page.lines()
+    "{rows[1].cut(',').0}{word_for(rows[2])}"
+  })
+}
+
+table word_for(row: Str) -> Str {
+  "Tied up already."                    => " kept"
+  "Tied up already, but changed since." => " changed"
+  else                                  => ""
 }
 
 test "no line is missed when another job's type is returned after a tie-up" {
   var bench = typed("aa\raa\raa", card: "aa")
   bench.press_on_printing(1, "t")
   bench.return_type("card")
-  expect bench.lists() == ["Line 1", "Lines 2 to 3"]
+  expect bench.lists() == ["Line 1 kept", "Lines 2 to 3"]
 }
 
 test "the copy says which divisions are there because of a kept printing" {
@@ -63,8 +81,135 @@ test "the copy says which divisions are there because of a kept printing" {
   expect bench.shows("Printing 4 starts here, for want of 'a'")
 }
 
+// Whether the list of printings has a row with this text and this sign.
+fn Bench.has_sign(self, text: Str, sign: Str) -> Bool {
+  @frame.text().lines().any(row => row.contains(text) and row.contains("{sign} ││"))
+}
+
+test "a kept printing is marked as changed for as long as its text differs" {
+  var bench = typed("aa\raa\raa", card: "aa")
+  bench.press_on_printing(1, "t")
+  for job in ["card", "poster"] { bench.return_type(job) }
+  bench.press_on_line(1, "{line_end}a\t")
+  expect bench.lists() == ["Line 1 changed", "Lines 2 to 3"] and bench.has_sign("1. Line 1", "≠")
+  expect bench.shows("a   3") and bench.shows("Tied up already, but changed since.")
+  bench.press_on_line(1, "{line_end}{backspace}\t")
+  expect bench.shows("Tied up already.") and bench.has_sign("1. Line 1", "●")
+  expect bench.has_sign("2. Lines 2 to 3", " ") and bench.shows("● kept  ≠ changed")
+}
+
+test "another typeface is a change, but a line that can no longer be set isn't" {
+  var bench = Bench.new(shop_of([("Caslon", "a"), ("Gill", "a")]))
+  bench.press("a\tt")
+  bench.return_type("poster")
+  bench.count("a 0")
+  expect bench.shows("1 flagged") and bench.lists() == ["Line 1 kept"]
+  bench.press_on_line(1, "\x14{down}\r")
+  expect bench.lists() == ["Line 1 changed"]
+}
+
+test "a line that was left out and can now be set is a change, until the next tie-up" {
+  var bench = typed("aa\rb\raa\raa")
+  bench.press_on_printing(1, "t")
+  expect bench.lists() == ["Lines 1 to 3 kept", "Line 4"]
+  bench.count("b 1")
+  expect bench.lists() == ["Lines 1 to 3 changed", "Line 4"]
+  bench.press_on_printing(1, "t")
+  expect bench.lists() == ["Lines 1 to 3 kept", "Line 4"] and bench.shows("a   4 | b   1")
+}
+
+test "what's kept is the printing that was shown, even if the shop has just changed" {
+  var bench = typed("aa\rb\raa", card: "aa"), card = Bench.open("card")
+  card.return_type("card")
+  card.count("b 1")
+  bench.press_on_printing(1, "t")
+  expect bench.lists() == ["Lines 1 to 2 changed", "Line 3"]
+}
+
+test "a kept printing is divided only while it doesn't fit" {
+  var bench = typed("aa\raa\raa")
+  bench.press_on_printing(1, "t")
+  bench.return_type("poster")
+  bench.count("a 2")
+  expect bench.lists() == ["Line 1 kept", "Line 2 kept", "Line 3"]
+  bench.turn_to("Copy")
+  expect bench.shows("Printing 2 starts here, for want of 'a'")
+  bench.count("a 6")
+  expect bench.lists() == ["Lines 1 to 2 kept", "Line 3"]
+}
+
+// One kept printing of four lines, in four parts.
+fn in_parts() -> Bench {
+  var bench = typed("a\r a\r  a\r   a\tt")
+  bench.return_type("poster")
+  bench.count("a 1")
+  bench
+}
+
+test "a part that's tied up is kept by itself, and the others stay kept" {
+  var bench = in_parts()
+  bench.press_on_printing(2, "t")
+  bench.count("a 4")
+  expect bench.lists() == ["Line 1 kept", "Line 2 kept", "Lines 3 to 4 kept"]
+}
+
+test "wherever the change is, the parts that aren't tied up again keep their mark" {
+  var bench = in_parts()
+  bench.press_on_line(each(1..5), each(" ", "a\r"))
+  expect bench.lists().all(list => list.ends_with("changed"))
+  number = each(1..5)
+  bench.press_on_printing(number, "t")
+  for at, list in bench.lists() {
+    expect list.ends_with(if at + 1 == number { "kept" } else { "changed" })
+  }
+}
+
+test "the parts that hold a change lose its mark if it's taken back" {
+  var bench = in_parts()
+  bench.press_on_line(3, " ")
+  bench.press_on_printing(1, "t")
+  bench.press_on_line(3, "\x1b[3~")
+  expect bench.lists() == ["Line 1 kept", "Line 2 kept", "Line 3 kept", "Line 4 kept"]
+}
+
 // A slow model of a job whose lines are all a's. `tie_up` tells apart the printings that are kept.
-data ModelLine { wanted: Size, tie_up: Int? = none }
+data ModelLine {
+  wanted: Size,
+  tie_up: Int? = none,
+  was_left_out: Bool = false,
+  stays_changed: Bool = false,
+}
+
+fn ModelLine.has_changed(self, free: Int) -> Bool {
+  @stays_changed or (@was_left_out and @wanted <= free)
+}
+
+fn model_word(lines: [ModelLine], at: Size, free: Int) -> Str {
+  tie_up = lines[at].tie_up else return ""
+  if lines.any(line => line.tie_up == tie_up and line.has_changed(free)) {
+    " changed"
+  } else {
+    " kept"
+  }
+}
+
+fn model_tie_up(edit lines: [ModelLine], start: Size, end: Size, free: Int, step: Int) {
+  before = copy lines
+  whole = before[start].tie_up
+  for at in 0..lines.size {
+    edit line = lines[at]
+    if start <= at < end {
+      line = ModelLine { wanted: line.wanted, tie_up: 2 * step, was_left_out: line.wanted > free }
+    } else if whole is not none and line.tie_up == whole {
+      others = if at < start { before[start..] } else { before[..end] }
+      if others.any(other => other.tie_up == whole and other.has_changed(free)) {
+        line.stays_changed = true
+      }
+
+      if at >= end { line.tie_up = 2 * step + 1 }
+    }
+  }
+}
 
 fn can_print(lines: [ModelLine], free: Int) -> Bool {
   lines.all(line => line.tie_up == lines[0].tie_up)
@@ -78,6 +223,10 @@ fn fewest(lines: [ModelLine], free: Int) -> Int {
   }
 
   best
+}
+
+fn free_now() -> Int {
+  Folder { path: "shop" }.read_shop().free_for("poster").total()
 }
 
 test "whatever happens to the type, lines that were tied up together share with no others" (
@@ -96,14 +245,17 @@ test "whatever happens to the type, lines that were tied up together share with 
         bench.press_on_printing(at + 1, "t")
         expect bench.shows("Tied up the type") == (chosen.picked.total() > 0)
         if bench.shows("Tied up the type") {
-          for edit line in lines[chosen.start..chosen.end] { line.tie_up = step }
+          model_tie_up(edit lines, chosen.start, chosen.end, free_now(), step)
         }
       }
     }
 
     made = bench.state.job.plan.value
-    free = bench.state.folder.read_shop().free_for("poster").total()
+    free = free_now()
     expect made.printings.all(printing => can_print(lines[printing.start..printing.end], free))
     expect bench.lists().size == fewest(lines, free)
+    expect bench.lists() == made.printings.map(printing => {
+      picking.range_text(printing) + model_word(lines, printing.start, free)
+    })
   }
 }

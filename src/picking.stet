@@ -1,6 +1,6 @@
 // Puts a plan into words, as a picking list for each printing.
 import unicode
-import ./job { Job }
+import ./job { Job, Mark }
 import ./letters { Letter }
 import ./manners { Manner }
 import ./pieces { Face, Piece, Tally }
@@ -13,15 +13,21 @@ const paper_columns = 72
 pub fn pages(current: Job) -> Text {
   lines = letters.lines(current.editor.letters)
   var found = List<Text>()
-  for at in 0..current.plan.printings.size {
-    found.push(sheet(current, lines, at, paper_columns).join("\n") + "\n")
+  for at, mark in current.marks() {
+    found.push(sheet(current, lines, at, mark, paper_columns).join("\n") + "\n")
   }
 
   found.join("\x0c")
 }
 
 // The rows of one printing's picking list. `lines` says where the copy's lines are.
-pub fn sheet(current: Job, lines: [(Size, Size)], at: Size, columns: Int) -> List<Text> {
+pub fn sheet(
+  current: Job,
+  lines: [(Size, Size)],
+  at: Size,
+  mark: Mark?,
+  columns: Int,
+) -> List<Text> {
   made = current.plan.value
   printing = made.printings[at]
   var rows: List<Text> = [
@@ -29,6 +35,7 @@ pub fn sheet(current: Job, lines: [(Size, Size)], at: Size, columns: Int) -> Lis
     "{range_text(printing)}, {printing.picked.total().with_noun("piece", "pieces")}",
   ]
 
+  if mark is some(shown) { rows.push(shown.row) }
   if at > 0 { rows.push("First put back the type of printing {at}.") }
   for face in printing.picked.faces() {
     rows += ["", current.shop.face_name(face)]
