@@ -54,6 +54,8 @@
 - Whole lines that are cut, pasted, or selected and erased leave the line below where it was. Pasted
   ones go where the first that they replace was. If they replace none, they're kept only if they land
   between two lines of one kept printing. Cutting the job's last line only empties it.
+- Undoing an edit undoes what it did to kept printings, unless its lines have been tied up since.
+  Then they stay in that printing, as both halves of an undone join do.
 - A count can't be set below what's standing, and a shop's file that has it so is refused.
 - A typeface can be renamed but not removed. Jobs name it by its number in shop.json.
 - The copy is saved within half a second of a change, or as soon as the key then being handled is

@@ -1,5 +1,5 @@
 // The copy that's being typed, with its kept printings, cursor, selection and undo history.
-import ./keeping { Keeping, LineChange, TiedLine }
+import ./keeping { Keeping, LineChange, TieUp, TiedLine }
 import ./letters { Letter }
 import ./pieces { Face }
 
@@ -189,8 +189,18 @@ pub fn Editor.assign(edit self, face: Face) {
 // Chooses the typeface for what's typed next, and leaves the copy as it is.
 pub fn Editor.type_in(edit self, face: Face) { @pen = face }
 
+// A tie-up is never undone, so it's written into each step that can be undone or redone.
 pub fn Editor.keep(edit self, start: Size, end: Size, now: [TiedLine]) {
-  @keeping.keep(start, end, now)
+  tied = @keeping.keep(start, end, now)
+  write_into(edit @undo_steps, tied, is_undo: true)
+  write_into(edit @redo_steps, tied, is_undo: false)
+}
+
+fn write_into(edit steps: [Frozen<Change>], tied: TieUp, is_undo: Bool) {
+  var carried = tied
+  for at in reverse 0..steps.size {
+    steps[at].edit_value(step => carried.carry_through(edit step.lines, is_undo))
+  }
 }
 
 pub fn Editor.undo(edit self) {
@@ -235,9 +245,10 @@ fn Editor.line_change(
   first = letters.count_breaks(@letters[..start])
   last = first + letters.count_breaks(@letters[start..end])
   breaks = letters.count_breaks(typed)
-  is_whole = end == @line_start(end) and (start == @line_start(start) or typed.last()?.char == '\n')
+  (leaves_head, leaves_tail) = (start > @line_start(start), end < @line_end(end))
+  is_whole = end == @line_start(end) and (not leaves_head or typed.last()?.char == '\n')
   if is_whole and not is_one_key { return @keeping.replacement(first, last, breaks) }
-  @keeping.replacement(first, last + 1, breaks + 1)
+  LineChange { ..@keeping.replacement(first, last + 1, breaks + 1), leaves_head, leaves_tail }
 }
 
 fn Editor.record(edit self, change: Change) {

@@ -1,3 +1,4 @@
+import random
 import unicode
 
 fn typed(text: Str) -> Editor {
@@ -360,6 +361,120 @@ test "undoing any edits undoes what they did to kept printings" (steps: List<Ste
   (after, count) = (copy editor.keeping.keepers, editor.undo_steps.size)
   for _ in 0..count { editor.undo() }
   expect editor.keeping.keepers == kept_at(1).keeping.keepers
+  for _ in 0..count { editor.redo() }
+  expect editor.keeping.keepers == after
+}
+
+test "undoing a join that was then tied up leaves both halves in that printing" {
+  var editor = kept_at(4)
+  editor.erase_back()
+  editor.tie_up(1, 3)
+  editor.undo()
+  expect editor.keepers() == ".111."
+}
+
+test "an undo brings back a kept printing, and leaves a later tie-up of other lines" {
+  var editor = kept_at(4)
+  if each(true, false) { editor.erase_back() } else { editor.cut() }
+  editor.tie_up(3, 4)
+  editor.undo()
+  expect editor.keepers() == ".1123"
+}
+
+test "a line that was cut from a kept printing comes back behind a part that was tied up" {
+  var editor = typed("a\nb\nc\nd\ne")
+  editor.tie_up(0, 4)
+  editor.go_to_line(4)
+  editor.cut()
+  editor.tie_up(1, 2)
+  editor.undo()
+  expect editor.keepers() == "1233."
+}
+
+test "a tie-up stays with its line as the lines typed above it are undone" {
+  var editor = Editor.new(letters.from_text("aa", 1), 1)
+  for char in each("\n", "b\n", "b c\nd\n\n").chars { editor.insert("{char}") }
+  lines = editor.keeping.keepers.size
+  editor.tie_up(lines - 1, lines)
+  for _ in 0..9 { editor.undo() }
+  expect editor.text() == "aa\n" and editor.keepers() == "1"
+}
+
+test "undoing a line that was tied up doesn't pass the tie-up to its neighbor" {
+  var editor = Editor.new(letters.from_text("aa", 1), 1)
+  (at, keys, line) = each((0, "aa\n", 0), (2, "\naa", 1))
+  editor.move(:to(at))
+  for char in keys.chars { editor.insert("{char}") }
+  editor.tie_up(line, line + 1)
+  for _ in 0..9 { editor.undo() }
+  expect editor.text() == "aa\n" and editor.keepers() == "."
+}
+
+test "a join that's redone goes by its upper line" {
+  var editor = kept_at(2)
+  editor.erase_back()
+  editor.undo()
+  editor.tie_up(1, 3)
+  editor.redo()
+  expect editor.keepers() == ".12."
+}
+
+test "an undo may bring a kept printing back between the lines of another" {
+  var editor = kept_at(1)
+  editor.tie_up(0, 1)
+  editor.move(:to(8), selects: true)
+  editor.insert("\n")
+  editor.erase_forward()
+  editor.move(:to(0))
+  editor.cut()
+  editor.tie_up(0, 1)
+  for _ in 0..3 { editor.undo() }
+  expect editor.keepers() == "1221."
+}
+
+fn Editor.take_any_step(edit self, edit rng: random.Rng) {
+  line = rng.below(@keeping.keepers.size)
+  match rng.below(8) {
+    0 => {
+      room = @keeping.keepers[line..].chunks_by(keeper => keeper).list()[0].size
+      @tie_up(line, line + 1 + rng.below(room))
+    }
+    1 | 2 => @move(:to(rng.below(@letters.size)), selects: rng.below(3) == 0)
+    3 | 4 => @perform(:insert(Key.all[rng.below(Key.all.size)]))
+    else => {
+      steps: [Step; 7] = [:erase_back, :erase_forward, :cut, :paste, :undo, :undo, :redo]
+      @perform(steps[rng.below(steps.size)])
+    }
+  }
+}
+
+test "after any edits, letters that are tied up stay so for as long as undoing leaves them" (
+  seed: Int,
+) {
+  var editor = kept_at(1), rng = random.new(seed)
+  for _ in 0..60 { editor.take_any_step(edit rng) }
+  line = rng.below(editor.keeping.keepers.size)
+  editor.tie_up(line, line + 1)
+  (start, end) = letters.lines(editor.letters)[line]
+  var tied = List.filled_by(end - start, at => start + at)
+
+  (after, count) = (copy editor.keeping.keepers, editor.undo_steps.size)
+  for _ in 0..count {
+    step = copy editor.undo_steps[editor.undo_steps.size - 1].value
+    tied.retain(at => at < step.start or at >= step.end)
+    tied = tied.map(at => if at < step.start {
+      at
+    } else {
+      at - step.end + step.start + step.letters.size
+    })
+
+    editor.undo()
+    expect editor.keeping.keepers.size == letters.lines(editor.letters).size
+    for at in tied {
+      expect editor.keeping.keepers[letters.count_breaks(editor.letters[..at])] == after[line]
+    }
+  }
+
   for _ in 0..count { editor.redo() }
   expect editor.keeping.keepers == after
 }

@@ -9,7 +9,8 @@ pub type KeptId = Size
 pub data TiedLine { letters: List<Letter>, is_left_out: Bool }
 
 pub type Keeping {
-  // For each line, the kept printing that has it. The lines of each are all together.
+  // For each line, the kept printing that has it. The lines of each are together, unless an undo
+  // has put some back on the far side of another printing.
   pub readonly keepers: List<KeptId?> = [],
   // For each id, its lines as they were last tied up. A kept printing that's gone leaves its record
   // here, since an undo may bring it back.
@@ -17,7 +18,14 @@ pub type Keeping {
 }
 
 // Puts lines that have these keepers in place of those from `start` up to `end`.
-pub data LineChange { start: Size = 0, end: Size = 0, keepers: List<KeptId?> = [] }
+pub data LineChange {
+  start: Size = 0,
+  end: Size = 0,
+  keepers: List<KeptId?> = [],
+  // Whether the new lines begin with letters of the first old one, and end with those of the last.
+  leaves_head: Bool = false,
+  leaves_tail: Bool = false,
+}
 
 pub fn Keeping.new(lines: Size) -> Keeping { Keeping { keepers: List.filled(lines, none) } }
 
@@ -36,32 +44,31 @@ pub fn Keeping.apply(edit self, change: LineChange) -> LineChange {
   LineChange { ..change, end: change.start + change.keepers.size, keepers: replaced }
 }
 
-// The lines of this kept printing, or none if it has none left.
+// Where this kept printing starts and ends, or none if it has no lines left.
 pub fn Keeping.lines_of(self, id: KeptId) -> (Size, Size)? {
   start = try @keepers.find_where(keeper => keeper == id)
   (start, 1 + try @keepers.find_last_where(keeper => keeper == id))
 }
 
 // Keeps the printing that has the lines from `start` up to `end`. `now` has all of the job's lines.
-pub fn Keeping.keep(edit self, start: Size, end: Size, now: [TiedLine]) {
-  record = Frozen.of(copy now[start..end])
-  whole = @keepers[start] else return @add(start, end, record)
-  (first, last) = @lines_of(whole) else panic("it has the line at start")
-  if (first, last) == (start, end) {
-    @records[whole] = record
-    return
+pub fn Keeping.keep(edit self, start: Size, end: Size, now: [TiedLine]) -> TieUp {
+  whole = @keepers[start]
+  var tied = TieUp { start, end, id: whole else @add_record([]), whole, back: whole }
+  if whole is some(id) and @lines_of(id) is some((first, last)) and (first, last) != (start, end) {
+    (front, back) = shares(@records[id].value, now[first..end], now[start..last])
+    @records[id] = Frozen.of(front)
+    tied.id = @add_record([])
+    tied.back = @add_record(back)
   }
 
-  // This is a part. The rest of the whole is left in front of it and behind it.
-  (front, back) = shares(@records[whole].value, now[first..end], now[start..last])
-  @records[whole] = Frozen.of(front)
-  @add(start, end, record)
-  @add(end, last, Frozen.of(back))
+  @records[tied.id] = Frozen.of(copy now[start..end])
+  tied.give_keepers(edit @keepers, first_line: 0)
+  tied
 }
 
-fn Keeping.add(edit self, start: Size, end: Size, record: Frozen<List<TiedLine>>) {
-  for edit keeper in @keepers[start..end] { keeper = @records.size }
-  @records.push(record)
+fn Keeping.add_record(edit self, take record: List<TiedLine>) -> KeptId {
+  @records.push(Frozen.of(record))
+  @records.size - 1
 }
 
 // Shares a record between the front and the back of a kept printing, so that both keep its mark.
@@ -101,4 +108,42 @@ pub fn Keeping.changed(self, now: [TiedLine]) -> Set<KeptId> {
   }
 
   found
+}
+
+// What a tie-up does: the lines from `start` up to `end` go to `id`. If they were a part of the
+// kept printing `whole`, that keeps the lines in front of them, and those behind them go to `back`.
+pub type TieUp { start: Size, end: Size, id: KeptId, whole: KeptId?, back: KeptId? }
+
+fn TieUp.give_keepers(self, edit keepers: [KeptId?], first_line: Size) {
+  for at in 0..keepers.size {
+    if @start <= first_line + at < @end {
+      keepers[at] = @id
+    } else if first_line + at >= @end and keepers[at] == @whole {
+      keepers[at] = @back
+    }
+  }
+}
+
+// Makes this tie-up hold after an undo or a redo too, and moves it to where its lines will then be.
+// A split that's undone stays tied up if either half was, though a join goes by its upper line.
+pub fn TieUp.carry_through(edit self, edit change: LineChange, is_undo: Bool) {
+  (has_first, has_last) = (@start <= change.start < @end, @start < change.end <= @end)
+  is_tied = if change.start == change.end {
+    has_first and has_last
+  } else if is_undo and change.leaves_tail {
+    has_last or (has_first and change.leaves_head)
+  } else {
+    has_first
+  }
+
+  shift = change.start + change.keepers.size - change.end
+  (@start, @end) = if is_tied {
+    (min(@start, change.start), max(@end, change.end) + shift)
+  } else if @start < change.start {
+    (@start, min(@end, change.start))
+  } else {
+    (max(@start, change.end) + shift, max(@end, change.end) + shift)
+  }
+
+  @give_keepers(edit change.keepers, first_line: change.start)
 }
