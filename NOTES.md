@@ -16,6 +16,7 @@
 7. Copy that has been typed isn't lost, and a file that is found unreadable is never overwritten.
 8. A printing that's tied up is kept, and no change to the shop's type moves a line into or out of
    it. While it doesn't fit the free type, it's divided within its own lines.
+9. A refused tie-up keeps nothing, and one that's reported as done is never forgotten.
 
 ## Other rules
 - A typeface is one design in one size, so an italic or another size is another typeface.
@@ -71,4 +72,9 @@
   and can be tried again.
 - If the disk fails as a change to the shop is being saved, it's reported as "May not be saved".
   The screens then show the shop as its file has it. "Not done" means that the shop is as it was.
+- A tie-up writes the shop and then the job. If the job can't be saved, the tie-up is reported as
+  "May not be saved", and that save is tried again. A crash between the two leaves the type standing
+  and its lines not kept. If it's the shop's save that's in doubt, the lines are kept, unless the
+  shop is then seen not to have the tie-up.
+- A job's file is refused if its kept lines overlap, are out of order or go past the copy's end.
 - A picking list names typefaces in brackets, and doesn't tell those from brackets in the copy.

@@ -1,9 +1,10 @@
 // The state of the interface, and the actions that reach the shop's files.
 import ./counting
 import ./folder { Doubt, Folder, Problem }
+import ./formats { Manuscript }
 import ./galley { Scroll }
 import ./job { Job }
-import ./letters { Letter }
+import ./letters
 import ./picking
 import ./pieces { Face, Piece }
 import ./shop { BadName, NoNumberLeft, Shop, Standing }
@@ -25,7 +26,7 @@ pub data App {
   folder: Folder,
   job: Job,
   // The copy that the job's file holds, unless the last save failed.
-  saved: Frozen<List<Letter>>,
+  saved: Frozen<Manuscript>,
   // Why the last save failed, if it did.
   save_problem: Text? = none,
   last_save_check: MonotonicTime,
@@ -52,19 +53,26 @@ pub fn App.open(from: Folder, name: Str) -> App {
 
   claim if succeeds {
     any Folder.read_copy(_, _) returned found {
-      letters.composed(found else []).is_prefix_of(result.job.editor.letters)
+      held = found else Manuscript {}
+      letters.composed(held.letters).is_prefix_of(result.job.editor.letters)
+        and held.keeping.keepers.is_prefix_of(result.job.editor.keeping.keepers)
     }
   }
 
-  opened = Job.new(name, from.read_copy(name) else [], from.read_shop())
-  saved = Frozen.of(opened.editor.letters)
+  typed = from.read_copy(name) else Manuscript {}
+  opened = Job.new(name, typed.letters, from.read_shop(), typed.keeping)
+  saved = Frozen.of(manuscript(opened))
   App { folder: from, job: opened, saved, last_save_check: Clock.monotonic() }
+}
+
+fn manuscript(current: Job) -> Manuscript {
+  Manuscript { letters: current.editor.letters, keeping: current.editor.keeping }
 }
 
 // Saves the copy if it has changed. Typing goes on after a failure, so call this again.
 pub fn App.save(edit self) {
   // The copy counts as saved only if it was just written, or was the last to be tried and written.
-  spec typed = (old @job).editor.letters
+  spec typed = manuscript(old @job)
   claim identical(@job, old @job)
   claim if @save_problem is none {
     @saved.value == typed
@@ -79,14 +87,19 @@ pub fn App.save(edit self) {
   }
 
   // A save that failed may still have replaced the file.
-  if @save_problem is none and @job.editor.letters == @saved.value { return }
+  if @save_problem is none and manuscript(@job) == @saved.value { return }
+  @write_copy()
+}
+
+fn App.write_copy(edit self) {
+  typed = manuscript(@job)
   @save_problem = none
-  @folder.save_copy(@job.name, @job.editor.letters) catch e {
+  @folder.save_copy(@job.name, typed) catch e {
     @save_problem = e.message
     return
   }
 
-  @saved = Frozen.of(@job.editor.letters)
+  @saved = Frozen.of(typed)
 }
 
 pub fn App.has_dialog(self) -> Bool {
@@ -195,9 +208,17 @@ pub fn App.tie_up(edit self, printing: Size) {
     }
   })
 
-  if not is_done { return }
+  // A tie-up that's in doubt keeps its lines too, unless the shop is seen not to have it.
+  may_stand = @shop_problem is not none or @job.shop.standing.has(standing)
+  if not is_done and not (@notice is some(:in_doubt(_)) and may_stand) { return }
   tied.set_shop(@job.shop.value)
   @job = tied
+
+  // Even a file that already has this is written again, since it may never have been synced.
+  @write_copy()
+  if is_done and @save_problem is not none {
+    @notice = :in_doubt("the type is standing, but the job may forget that its lines are kept")
+  }
 }
 
 // Puts back just what the compositor was shown, in case that job has moved on to another printing.

@@ -101,7 +101,7 @@ test "whatever fails, type is tied up once, and stays so if that was reported" w
 
 fn saved_copy() -> Text {
   saved = read_file("shop/jobs/poster/copy.json") else return ""
-  letters.to_text(formats.job_from_json(saved))
+  letters.to_text(formats.job_from_json(saved).letters)
 }
 
 test "a second editor is kept out of a job, and a kill loses no copy that's a second old"
@@ -197,5 +197,6 @@ test "a tie-up that reached the shop's file isn't reported as not done" with sce
     _ = tasks.sleep(1s)
     expect standing_jobs() == ["poster"]
     expect not shows(editor, "Not done") and shows(editor, "May not be saved")
+    expect shows(editor, "Tied up already.")
   })
 }

@@ -28,13 +28,15 @@ pub type Editor {
 }
 
 // `face` is for a job that has no letters yet.
-pub fn Editor.new(saved: [Letter], face: Face) -> Editor {
+pub fn Editor.new(saved: [Letter], face: Face, kept: Keeping = Keeping.new()) -> Editor {
   var typed = letters.composed(saved)
   if typed.last()?.char != '\n' {
     typed.push(Letter { char: '\n', face: typed.last()?.face else face })
   }
 
-  Editor { keeping: Keeping.new(letters.count_breaks(typed)), letters: typed }
+  var opened = Editor { letters: typed, keeping: kept }
+  opened.keeping.grow_to(letters.count_breaks(opened.letters))
+  opened
 }
 
 pub fn Editor.line_start(self, at: Size) -> Size {

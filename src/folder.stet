@@ -1,11 +1,10 @@
 // The folder in which a shop keeps its files:
 //
 //     shop.json                the type that it owns, and what's standing
-//     jobs/NAME/copy.json      a job's copy
+//     jobs/NAME/copy.json      a job's copy, and its kept printings
 //     jobs/NAME/picking.txt    its picking lists, as they were last printed
 import io
-import ./formats
-import ./letters { Letter }
+import ./formats { Manuscript }
 import ./shop { Shop }
 
 pub data Folder { path: Path }
@@ -68,7 +67,7 @@ pub fn Folder.change_shop(self, may_be_new: Bool, change: readonly fn(edit Shop)
 }
 
 // Returns none for a job that has never been saved.
-pub fn Folder.read_copy(self, job: Str) -> List<Letter>? {
+pub fn Folder.read_copy(self, job: Str) -> Manuscript? {
   claim if succeeds and result is none {
     any io.read(_, _) failed e { e.reason is :missing }
   }
@@ -83,7 +82,7 @@ pub fn Folder.read_copy(self, job: Str) -> List<Letter>? {
   }
 }
 
-pub fn Folder.save_copy(self, job: Str, typed: [Letter]) {
+pub fn Folder.save_copy(self, job: Str, typed: Manuscript) {
   claim if succeeds { io.save(durable: true) returned _ }
 
   io.save("{@path}/jobs/{job}/copy.json", formats.job_to_json(typed)) catch e {

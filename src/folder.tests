@@ -18,8 +18,16 @@ fn act() -> u8 {
   [job, action, operand] = Env.args() else panic("an action has three operands")
   var state = App.open(Folder { path: "shop" }, job) catch _ { return refused }
   if action == "tie" {
-    state.job.change(text => text.insert(operand))
+    io.make_folders("shop/jobs/{job}") catch _ { return refused }
+    state.job.change(text => {
+      text.cut()
+      text.insert(operand)
+    })
+
     state.tie_up(0)
+  } else if action == "show" {
+    Console.print(formats.shop_to_json(state.job.shop.value))
+    return 0
   } else if action == "return" {
     state.release(standing(job, operand))
   } else {
@@ -74,7 +82,23 @@ test "a return doesn't put back the type that its job is tying up meanwhile" wit
 test "a tie-up takes the place of the last one whole or not at all" with scenarios {
   scenarios.run(act, autostart: false, () => {
     write_shop()
-    check_all_or_nothing("bill tie aaa")
+    check_all_or_nothing("bill tie aaa", reads: ["bill show all"])
+  })
+}
+
+fn is_kept(job: Str) -> Bool {
+  saved = read_file("shop/jobs/{job}/copy.json") else return false
+  not formats.job_from_json(saved).keeping.stretches().is_empty()
+}
+
+test "whatever fails, a tie-up that's done stays kept, and one that's refused keeps nothing"
+    with scenarios {
+  scenarios.run(act, autostart: false, () => {
+    write_shop()
+    code = simulate(() => start_command("card tie aa").wait_for_exit(1h))
+    expect not is_kept("card") or (code != refused and code != busy)
+    power_loss()
+    expect is_kept("card") or code != 0
   })
 }
 

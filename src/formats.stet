@@ -2,6 +2,7 @@
 //
 // A file may have been edited by hand, so a shop is entered again through its own methods.
 import json { Json }
+import ./keeping { Keeping, TiedLine }
 import ./letters { Letter }
 import ./pieces { Face, Piece, Tally }
 import ./shop { Shop, Standing }
@@ -17,8 +18,15 @@ SavedShop is Json { is_saved = true }
 
 // A stretch of copy in one typeface.
 data Passage { typeface: Face, text: Text }
-data SavedJob { passages: List<Passage> }
+data SavedLine { passages: List<Passage>, is_left_out: Bool }
+
+// A kept printing. Lines count from 1, and `tied_up` has them as they were last tied up.
+data SavedKept { first_line: Size, last_line: Size, tied_up: List<SavedLine> }
+data SavedJob { passages: List<Passage>, kept: List<SavedKept> = [] }
 SavedJob is Json { is_saved = true }
+
+// What a job's file holds. Kept printings go by line, so they're saved with the copy.
+pub data Manuscript { letters: List<Letter> = [], keeping: Keeping = Keeping.new() }
 
 pub data Invalid { reason: Text }
 
@@ -84,16 +92,46 @@ fn add_sorts(edit tally: Tally, face: Face, sorts: Sorts) {
   }
 }
 
-pub fn job_to_json(typed: [Letter]) -> Text {
-  var passages = List<Passage>()
-  for run in typed.chunks_by(letter => letter.face) {
-    passages.push(Passage { typeface: run[0].face, text: letters.to_text(run) })
-  }
+pub fn job_to_json(job: Manuscript) -> Text {
+  kept = job.keeping.stretches().map(each => SavedKept {
+    first_line: each.start + 1,
+    last_line: each.end,
+    tied_up: job.keeping.records[each.id].value.map(line => {
+      SavedLine { passages: passages_of(line.letters), is_left_out: line.is_left_out }
+    }),
+  })
 
-  json.pretty(json.encode(SavedJob { passages })) + "\n"
+  json.pretty(json.encode(SavedJob { passages: passages_of(job.letters), kept })) + "\n"
 }
 
-pub fn job_from_json(bytes: [u8]) -> List<Letter> {
+fn passages_of(typed: [Letter]) -> List<Passage> {
+  typed
+    .chunks_by(letter => letter.face)
+    .map(run => Passage { typeface: run[0].face, text: letters.to_text(run) })
+}
+
+pub fn job_from_json(bytes: [u8]) -> Manuscript {
   saved = json.decode_saved<SavedJob>(bytes) catch e { fail Invalid { reason: "{e}" } }
-  saved.passages.flat_map(passage => letters.from_text(passage.text, passage.typeface))
+  var loaded = Manuscript { letters: letters_in(saved.passages) }
+  lines = letters.lines(loaded.letters).size
+  for each in saved.kept {
+    if not (loaded.keeping.keepers.size < each.first_line <= each.last_line <= lines) {
+      fail Invalid {
+        reason: "kept lines {each.first_line} to {each.last_line} are out of order, or not in the copy",
+      }
+    }
+
+    record = each.tied_up.map(line => TiedLine {
+      letters: letters_in(line.passages),
+      is_left_out: line.is_left_out,
+    })
+
+    loaded.keeping.restore(each.first_line - 1, each.last_line, record)
+  }
+
+  loaded
+}
+
+fn letters_in(passages: [Passage]) -> List<Letter> {
+  passages.flat_map(passage => letters.from_text(passage.text, passage.typeface))
 }

@@ -33,8 +33,35 @@ test "any piece that can be entered reads back" (name: Char, count: Size) {
 }
 
 test "a job reads back as it was saved" (passages: List<(Text, Face)>) {
-  typed = passages.flat_map(((text, face)) => letters.from_text(text, face))
+  typed = Manuscript { letters: passages.flat_map(((text, face)) => letters.from_text(text, face)) }
   expect job_from_json(job_to_json(typed)) == typed
+}
+
+// Of its five lines, 2 to 3 are kept, and so is 4.
+fn kept_job(record: [TiedLine]) -> Manuscript {
+  var made = Manuscript { letters: letters.from_text("a\nb\nc\nd\ne\n", 1) }
+  made.keeping.restore(1, 3, record)
+  made.keeping.restore(3, 4, [])
+  made
+}
+
+test "kept printings read back as they were saved" (lines: List<(Text, Face, Bool)>) {
+  made = kept_job(lines.map(((text, face, is_left_out)) => {
+    TiedLine { letters: letters.from_text(text, face), is_left_out }
+  }))
+
+  expect job_from_json(job_to_json(made)) == made
+}
+
+test "a job from before printings were kept opens with none" {
+  expect job_from_json(`{"passages": [{"typeface": 1, "text": "aa\n"}]}`)
+    == Manuscript { letters: letters.from_text("aa\n", 1) }
+}
+
+test "kept lines that overlap, or that the copy doesn't have, are refused" {
+  (name, right, wrong) = each(("first", 2, 0), ("first", 4, 3), ("first", 4, 5), ("last", 4, 6))
+  saved = job_to_json(kept_job([])).replace("{name}_line\": {right}", "{name}_line\": {wrong}")
+  expect job_from_json(saved) fails Invalid { .. }
 }
 
 test "a shop that doesn't make sense is refused" {

@@ -1,7 +1,7 @@
 // A job that's open: its copy, the shop that it draws on, and the plan that follows from the two.
 import ./division
 import ./editor { Editor }
-import ./keeping { KeptId, TiedLine }
+import ./keeping { Keeping, KeptId, TiedLine }
 import ./letters { Letter, lines_of }
 import ./pieces { Piece }
 import ./plan { Plan }
@@ -84,12 +84,13 @@ fn plan_for(typed: [Letter], keepers: [KeptId?], current: Shop, name: Str) -> Pl
   Plan.new(lines, current.free_for(name), keepers)
 }
 
-pub fn Job.new(name: Str, typed: [Letter], current: Shop) -> Job {
+pub fn Job.new(name: Str, typed: [Letter], current: Shop, kept: Keeping = Keeping.new()) -> Job {
   claim result.name == name and identical(result.shop.value, current)
   claim letters.composed(typed).is_prefix_of(result.editor.letters)
   claim result.editor.letters.size <= letters.composed(typed).size + 1
+  claim kept.keepers.is_prefix_of(result.editor.keeping.keepers)
 
-  opened = Editor.new(typed, current.faces.keys().first() else shop.first_face)
+  opened = Editor.new(typed, current.faces.keys().first() else shop.first_face, kept)
   made = plan_for(opened.letters, opened.keeping.keepers, current, name)
   Job { name, editor: opened, shop: Frozen.of(current), plan: Frozen.of(made) }
 }

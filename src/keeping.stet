@@ -17,6 +17,8 @@ pub type Keeping {
   pub readonly records: List<Frozen<List<TiedLine>>> = [],
 }
 
+pub Keeping is Equal
+
 // Puts lines that have these keepers in place of those from `start` up to `end`.
 pub data LineChange {
   start: Size = 0,
@@ -27,7 +29,31 @@ pub data LineChange {
   leaves_tail: Bool = false,
 }
 
-pub fn Keeping.new(lines: Size) -> Keeping { Keeping { keepers: List.filled(lines, none) } }
+pub fn Keeping.new() -> Keeping { Keeping {} }
+
+// Adds lines that aren't kept, until there are this many.
+pub fn Keeping.grow_to(edit self, lines: Size) { @keepers.grow_to(lines, none) }
+
+// Adds a kept printing that was saved, below all the lines so far.
+pub fn Keeping.restore(edit self, start: Size, end: Size, record: [TiedLine]) {
+  require @keepers.size <= start < end
+
+  @grow_to(start)
+  @keepers.grow_to(end, @add_record(record))
+}
+
+// The lines from `start` up to `end`, which one kept printing has.
+pub data Stretch { id: KeptId, start: Size, end: Size }
+
+pub fn Keeping.stretches(self) -> List<Stretch> {
+  var found = List<Stretch>(), start = 0
+  for run in @keepers.chunks_by(keeper => keeper) {
+    if run[0] is some(id) { found.push(Stretch { id, start, end: start + run.size }) }
+    start += run.size
+  }
+
+  found
+}
 
 // Lines go where the first that they replace was. If they replace none, they're kept only if they
 // come between two lines of one kept printing.
@@ -98,16 +124,9 @@ fn is_unchanged(record: [TiedLine], now: [TiedLine]) -> Bool {
 
 // The kept printings that have changed since they were last tied up.
 pub fn Keeping.changed(self, now: [TiedLine]) -> Set<KeptId> {
-  var found = Set<KeptId>(), start = 0
-  for run in @keepers.chunks_by(keeper => keeper) {
-    if run[0] is some(id) and not is_unchanged(@records[id].value, now[start..start + run.size]) {
-      found.add(id)
-    }
-
-    start += run.size
-  }
-
-  found
+  differing = @stretches()
+    .filter(each => not is_unchanged(@records[each.id].value, now[each.start..each.end]))
+  Set.of(differing.map(each => each.id))
 }
 
 // What a tie-up does: the lines from `start` up to `end` go to `id`. If they were a part of the

@@ -172,6 +172,23 @@ test "the parts that hold a change lose its mark if it's taken back" {
   expect bench.lists() == ["Line 1 kept", "Line 2 kept", "Line 3 kept", "Line 4 kept"]
 }
 
+test "a tie-up that's refused, or that didn't reach the shop, keeps nothing" {
+  var bench = typed("aa\raa\raa"), card = Bench.open("card")
+  if each(true, false) { card.press("a\tt") } else { Fs.free_bytes = 0 }
+  bench.press_on_printing(1, "t")
+  expect not bench.shows("Tied up") and bench.state.job.marks().all(mark => mark is none)
+}
+
+test "a tie-up isn't done until the job is saved, and that's tried again" {
+  var bench = typed("aa")
+  Fs.denied = ["shop/jobs/poster/copy.json"]
+  bench.press("\tt")
+  expect bench.shows("May not be saved") and not bench.shows("Tied up the type")
+  Fs.denied = []
+  bench.wait(1s)
+  expect Bench.open("poster").lists() == ["Line 1 kept"]
+}
+
 // A slow model of a job whose lines are all a's. `tie_up` tells apart the printings that are kept.
 data ModelLine {
   wanted: Size,
@@ -235,6 +252,7 @@ test "whatever happens to the type, lines that were tied up together share with 
   var rng = random.new(seed), lines = List<ModelLine>()
   for _ in 0..=rng.below(7) { lines.push(ModelLine { wanted: rng.below(4) }) }
   var bench = typed(lines.map(line => "a".repeat(line.wanted)).join("\r"), card: "aa")
+  bench.wait(1s)
   for step in 0..8 {
     at = rng.below(bench.state.job.plan.printings.size)
     chosen = copy bench.state.job.plan.printings[at]
@@ -254,6 +272,7 @@ test "whatever happens to the type, lines that were tied up together share with 
     free = free_now()
     expect made.printings.all(printing => can_print(lines[printing.start..printing.end], free))
     expect bench.lists().size == fewest(lines, free)
+    expect Bench.open("poster").lists() == bench.lists()
     expect bench.lists() == made.printings.map(printing => {
       picking.range_text(printing) + model_word(lines, printing.start, free)
     })

@@ -2,7 +2,7 @@
 import sockets { FakeSignals }
 import system { FakeDisk, FakeEnv, FakeLog, FakeStdin, FakeStdout }
 import unix { FakeTerminal }
-import ./formats
+import ./formats { Manuscript }
 import ./samples { shop_of }
 
 with Env = FakeEnv { vars: Map(), arguments: ["shop", "poster"] },
@@ -14,7 +14,7 @@ with Env = FakeEnv { vars: Map(), arguments: ["shop", "poster"] },
   Terminal = FakeTerminal.new()
 
 fn saved_copy() -> Text {
-  letters.to_text(Folder { path: "shop" }.read_copy("poster") else [])
+  letters.to_text(Folder { path: "shop" }.read_copy("poster")?.letters else [])
 }
 
 fn has_logged(text: Str) -> Bool { Log.lines.any(line => line.contains(text)) }
@@ -78,7 +78,9 @@ test "it says so if there's no terminal" {
 fn write_shop(case: Str, text: Str) {
   io.make_folders("shop/jobs/poster")
   io.save("shop/shop.json", formats.shop_to_json(shop_of([("Caslon", case)])))
-  io.save("shop/jobs/poster/copy.json", formats.job_to_json(letters.from_text(text, 1)))
+  io.save("shop/jobs/poster/copy.json", formats.job_to_json(Manuscript {
+    letters: letters.from_text(text, 1),
+  }))
 }
 
 test "--print needs no terminal, and its exit code says whether a line was left out" {
@@ -90,4 +92,16 @@ test "--print needs no terminal, and its exit code says whether a line was left 
   expect main() == 0 and Stdout.out.contains("poster: picking list for printing 2 of 2")
   write_shop("b", "ab\nb")
   expect main() == 3 and has_logged("left out 1 line that can't be set")
+}
+
+test "a printing stays kept after a quit, in the editor and in --print" {
+  run_as_written()
+  write_shop("aa", "aa\naa\naa")
+  Stdin.after(1s, "\tt\ta 4\r\try\x11")
+  expect main() == 0
+  Stdin.after(1s, "\x1b[B \x11")
+  expect main() == 0
+  Env.arguments = ["shop", "poster", "--print"]
+  expect main() == 0 and Stdout.out.contains("Line 1, 2 pieces\nTied up already.\n")
+  expect Stdout.out.contains("Lines 2 to 3, 4 pieces\nFirst put back")
 }

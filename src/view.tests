@@ -11,7 +11,7 @@ test "on every screen, the copy is saved within half a second" {
   var bench = Bench.new(shop_of([("Caslon", "ink")]))
   bench.press("ink{"\t".repeat(each(0..4))}")
   bench.wait(500ms)
-  expect bench.state.folder.read_copy("poster") == letters.from_text("ink\n", 1)
+  expect bench.state.folder.read_copy("poster")?.letters == letters.from_text("ink\n", 1)
 }
 
 const typing = "a|f|i|n|r|t|y| |1|語|\u{301}|a 1|aa\rfi\r|\r|\x7f|\x1b[3~"
