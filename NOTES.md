@@ -45,6 +45,9 @@
   standing type counts as free to it.
 - What's tied up stays as it was picked. If the copy or the free type then changes that printing's
   pieces, the Printings screen says so.
+- ■ stays with the standing lines, for as long as they're one printing with the pieces that were
+  picked. The open job's screens give their present number. Other jobs see the one that they had.
+- A job from before printings were kept opens with none kept, even if it has type standing.
 - A kept printing has changed if its text or typefaces differ from when it was last tied up, even in
   a space or a blank line, or if a line left out then can now be set.
 - Each part of a kept printing has the whole's mark. Tying up a part keeps it by itself, and leaves

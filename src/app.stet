@@ -197,7 +197,11 @@ pub fn App.tie_up(edit self, printing: Size) {
   }
 
   standing = Standing { job: @job.name, printing: printing + 1, pieces: picked }
-  before = if @job.standing() is some(own) { ", in place of printing {own.printing}" } else { "" }
+  before = if @job.standing() is some(own) {
+    ", in place of printing {@job.number_of(own)}"
+  } else {
+    ""
+  }
 
   // Changing the shop reads it again, which may divide the job in another way than was shown.
   var tied = copy @job

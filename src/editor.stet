@@ -192,8 +192,8 @@ pub fn Editor.assign(edit self, face: Face) {
 pub fn Editor.type_in(edit self, face: Face) { @pen = face }
 
 // A tie-up is never undone, so it's written into each step that can be undone or redone.
-pub fn Editor.keep(edit self, start: Size, end: Size, now: [TiedLine]) {
-  tied = @keeping.keep(start, end, now)
+pub fn Editor.keep(edit self, number: Size, start: Size, end: Size, now: [TiedLine]) {
+  tied = @keeping.keep(number, start, end, now)
   write_into(edit @undo_steps, tied, is_undo: true)
   write_into(edit @redo_steps, tied, is_undo: false)
 }

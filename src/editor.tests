@@ -277,7 +277,7 @@ fn Editor.go_to_line(edit self, number: Size, selects: Bool = false) {
 fn Editor.tie_up(edit self, start: Size, end: Size) {
   now = letters.lines(@letters)
     .map(((from, to)) => TiedLine { letters: @letters[from..to], is_left_out: false })
-  @keep(start, end, now)
+  @keep(1, start, end, now)
 }
 
 // Lines 2 to 3 are kept, and so is line 4. The cursor is at the start of this line.

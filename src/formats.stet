@@ -2,7 +2,7 @@
 //
 // A file may have been edited by hand, so a shop is entered again through its own methods.
 import json { Json }
-import ./keeping { Keeping, TiedLine }
+import ./keeping { Keeping, Latest, TiedLine }
 import ./letters { Letter }
 import ./pieces { Face, Piece, Tally }
 import ./shop { Shop, Standing }
@@ -22,7 +22,16 @@ data SavedLine { passages: List<Passage>, is_left_out: Bool }
 
 // A kept printing. Lines count from 1, and `tied_up` has them as they were last tied up.
 data SavedKept { first_line: Size, last_line: Size, tied_up: List<SavedLine> }
-data SavedJob { passages: List<Passage>, kept: List<SavedKept> = [] }
+
+// `printing` is the number that the shop was given. It has no first line if its lines are gone.
+data SavedTieUp { printing: Size, first_line: Size? = none }
+
+data SavedJob {
+  passages: List<Passage>,
+  kept: List<SavedKept> = [],
+  last_tie_up: SavedTieUp? = none,
+}
+
 SavedJob is Json { is_saved = true }
 
 // What a job's file holds. Kept printings go by line, so they're saved with the copy.
@@ -101,7 +110,13 @@ pub fn job_to_json(job: Manuscript) -> Text {
     }),
   })
 
-  json.pretty(json.encode(SavedJob { passages: passages_of(job.letters), kept })) + "\n"
+  last_tie_up = job.keeping.latest.map(latest => {
+    own = job.keeping.stretches().first_where(each => each.id == latest.id)
+    SavedTieUp { printing: latest.number, first_line: own.map(each => each.start + 1) }
+  })
+
+  json.pretty(json.encode(SavedJob { passages: passages_of(job.letters), kept, last_tie_up }))
+    + "\n"
 }
 
 fn passages_of(typed: [Letter]) -> List<Passage> {
@@ -127,6 +142,11 @@ pub fn job_from_json(bytes: [u8]) -> Manuscript {
     })
 
     loaded.keeping.restore(each.first_line - 1, each.last_line, record)
+  }
+
+  if saved.last_tie_up is some(last) {
+    own = loaded.keeping.stretches().first_where(each => each.start + 1 == last.first_line)
+    loaded.keeping.latest = Latest { number: last.printing, id: own?.id }
   }
 
   loaded

@@ -46,10 +46,11 @@ fn kept_job(record: [TiedLine]) -> Manuscript {
 }
 
 test "kept printings read back as they were saved" (lines: List<(Text, Face, Bool)>) {
-  made = kept_job(lines.map(((text, face, is_left_out)) => {
+  var made = kept_job(lines.map(((text, face, is_left_out)) => {
     TiedLine { letters: letters.from_text(text, face), is_left_out }
   }))
 
+  made.keeping.latest = Latest { number: 7, id: made.keeping.keepers[each(0..4)] }
   expect job_from_json(job_to_json(made)) == made
 }
 

@@ -115,7 +115,7 @@ pub fn Job.set_shop(edit self, current: Shop) {
 // Keeps the printing at this position, as the plan now has it.
 pub fn Job.keep(edit self, printing: Size) {
   (start, end, now) = (@plan.printings[printing].start, @plan.printings[printing].end, @lines_now())
-  @change(text => text.keep(start, end, now))
+  @change(text => text.keep(printing + 1, start, end, now))
 }
 
 fn Job.lines_now(self) -> List<TiedLine> {
@@ -146,6 +146,27 @@ pub fn Job.marks(self) -> List<Mark?> {
 
 // What this job has tied up.
 pub fn Job.standing(self) -> Standing? { @shop.standing.first_where(each => each.job == @name) }
+
+// The position of the first printing that has the standing lines. If the job has no record of that
+// tie-up, as in one from before printings were kept, this goes by its number and its pieces.
+pub fn Job.standing_printing(self) -> Size? {
+  own = try @standing()
+  if @editor.keeping.latest is some(latest) and latest.number == own.printing {
+    (start, _) = try @editor.keeping.lines_of(try latest.id)
+    return @plan.printing_at(start)
+  }
+
+  if @plan.printings.get(own.printing - 1)?.picked == own.pieces { own.printing - 1 } else { none }
+}
+
+// The number that a standing printing now has, if it's this job's, or else the one that it had.
+pub fn Job.number_of(self, standing: Standing) -> Size {
+  if standing.job == @name and @standing_printing() is some(at) {
+    at + 1
+  } else {
+    standing.printing
+  }
+}
 
 // The cursor's line, from 0.
 pub fn Job.cursor_line(self) -> Size { letters.count_breaks(@editor.letters[..@editor.cursor]) }

@@ -8,6 +8,10 @@ pub type KeptId = Size
 // A line as a picking list has it.
 pub data TiedLine { letters: List<Letter>, is_left_out: Bool }
 
+// The job's last tie-up: the number by which the shop knows it, and the kept printing that it made.
+// That's none if it was gone when the job was last closed.
+pub data Latest { number: Size, id: KeptId? }
+
 pub type Keeping {
   // For each line, the kept printing that has it. The lines of each are together, unless an undo
   // has put some back on the far side of another printing.
@@ -15,6 +19,7 @@ pub type Keeping {
   // For each id, its lines as they were last tied up. A kept printing that's gone leaves its record
   // here, since an undo may bring it back.
   pub readonly records: List<Frozen<List<TiedLine>>> = [],
+  pub latest: Latest? = none,
 }
 
 pub Keeping is Equal
@@ -76,8 +81,9 @@ pub fn Keeping.lines_of(self, id: KeptId) -> (Size, Size)? {
   (start, 1 + try @keepers.find_last_where(keeper => keeper == id))
 }
 
-// Keeps the printing that has the lines from `start` up to `end`. `now` has all of the job's lines.
-pub fn Keeping.keep(edit self, start: Size, end: Size, now: [TiedLine]) -> TieUp {
+// Keeps printing `number`, with the lines from `start` up to `end`. `now` has all of the job's
+// lines.
+pub fn Keeping.keep(edit self, number: Size, start: Size, end: Size, now: [TiedLine]) -> TieUp {
   whole = @keepers[start]
   var tied = TieUp { start, end, id: whole else @add_record([]), whole, back: whole }
   if whole is some(id) and @lines_of(id) is some((first, last)) and (first, last) != (start, end) {
@@ -89,6 +95,7 @@ pub fn Keeping.keep(edit self, start: Size, end: Size, now: [TiedLine]) -> TieUp
 
   @records[tied.id] = Frozen.of(copy now[start..end])
   tied.give_keepers(edit @keepers, first_line: 0)
+  @latest = Latest { number, id: tied.id }
   tied
 }
 

@@ -64,11 +64,24 @@ table word_for(row: Str) -> Str {
   else                                  => ""
 }
 
+// Just this printing has the sign for standing, and will when the job is opened again.
+fn Bench.expect_standing(edit self, number: Int) {
+  @wait(1s)
+  var reopened = Bench.open("poster")
+  @turn_to("Printings")
+  reopened.turn_to("Printings")
+  for text in [@frame.text(), reopened.frame.text()] {
+    expect text.contains("■ {number}. ") and text.contains("■ Printing {number} is standing.")
+    expect text.count("■") == 2
+  }
+}
+
 test "no line is missed when another job's type is returned after a tie-up" {
   var bench = typed("aa\raa\raa", card: "aa")
   bench.press_on_printing(1, "t")
   bench.return_type("card")
   expect bench.lists() == ["Line 1 kept", "Lines 2 to 3"]
+  bench.expect_standing(1)
 }
 
 test "the copy says which divisions are there because of a kept printing" {
@@ -187,6 +200,64 @@ test "a tie-up isn't done until the job is saved, and that's tried again" {
   Fs.denied = []
   bench.wait(1s)
   expect Bench.open("poster").lists() == ["Line 1 kept"]
+}
+
+// Of five lines, the third is kept and standing. It was tied up as printing 3.
+fn third_line_standing() -> Bench {
+  var bench = typed("aa\raa\raa\raa\raa", card: "aa")
+  bench.press_on_printing(3, "t")
+  bench.return_type("card")
+  bench
+}
+
+test "the standing lines keep their sign as their number changes" {
+  var bench = third_line_standing()
+  expect bench.lists() == ["Lines 1 to 2", "Line 3 kept", "Lines 4 to 5"]
+  bench.expect_standing(2)
+  bench.press_on_line(1, "aa\r")
+  expect bench.lists() == ["Lines 1 to 2", "Line 3", "Line 4 kept", "Lines 5 to 6"]
+  bench.expect_standing(3)
+}
+
+test "every message gives the standing printing its present number" {
+  var bench = third_line_standing()
+  expect bench.shows("poster, printing 2")
+  bench.press_on_printing(3, "t")
+  expect bench.shows("Tied up the type of printing 3, in place of printing 2.")
+  expect bench.lists() == ["Lines 1 to 2", "Line 3 kept", "Lines 4 to 5 kept"]
+  bench.expect_standing(3)
+}
+
+test "a standing line that's joined to the one above is warned of, and an undo brings it back" {
+  var bench = third_line_standing()
+  bench.press_on_line(3, "{backspace}\t")
+  expect bench.lists() == ["Line 1", "Line 2", "Lines 3 to 4"]
+  expect bench.shows("the plan has changed") and not bench.shows("■")
+  bench.press_on_line(1, "\x1a")
+  expect bench.lists() == ["Lines 1 to 2", "Line 3 kept", "Lines 4 to 5"]
+  bench.expect_standing(2)
+}
+
+test "a printing isn't taken for the standing one just by its number and pieces" {
+  var bench = typed("aa\raa\raa", card: "aa")
+  bench.press_on_printing(1, "t")
+  bench.press_on_line(1, each("\x18\t", "aa\r\t"))
+  expect bench.shows("the plan has changed") and not bench.shows("■")
+  bench.wait(1s)
+  var reopened = Bench.open("poster")
+  reopened.press("\t")
+  expect reopened.shows("the plan has changed") and not reopened.shows("■")
+}
+
+test "type that's standing with no record in the job is marked by its number, and can be kept" {
+  var current = shop_of([("Caslon", "aa")])
+  current.tie_up(Standing { job: "poster", printing: 2, pieces: case_of("aa") })
+  var bench = Bench.new(current)
+  bench.press("aa\raa")
+  bench.expect_standing(2)
+  expect bench.lists() == ["Line 1", "Line 2"] and bench.shows("Press t to keep its lines.")
+  bench.press("t")
+  expect bench.lists() == ["Line 1", "Line 2 kept"] and not bench.shows("Press t")
 }
 
 // A slow model of a job whose lines are all a's. `tie_up` tells apart the printings that are kept.

@@ -8,12 +8,12 @@ import ./picking
 import ./styles
 
 pub fn show(edit state: App) {
-  marks = state.job.marks()
+  (marks, standing) = (state.job.marks(), as_picked(state.job))
   ui.row(height: :fill, () => {
     ui.panel("Printings", width: :fixed(26), () => {
       printings = state.job.plan.printings
       state.printing_row = ui.list("printings", printings.size, state.printing_row, at => {
-        sign = if is_standing(state.job, at) { "■" } else { " " }
+        sign = if standing == at { "■" } else { " " }
         ui.row(() => {
           ui.label("{sign} {at + 1}. {picking.range_text(printings[at])}", width: :fill)
           if marks[at] is some(mark) { ui.label(mark.sign) }
@@ -33,25 +33,35 @@ pub fn show(edit state: App) {
     )
   })
 
-  if state.job.standing() is some(own) {
-    if is_standing(state.job, own.printing - 1) {
-      ui.label(" ■ Printing {own.printing} is standing.")
-    } else {
-      ui.label(
-        " Printing {own.printing} is standing, but the plan has changed since it was picked.",
-        style: styles.warning,
-      )
-    }
-  }
-
+  standing_status(state.job)
   if ui.is_pressed(:char('t'), help: "tie up this printing's type") {
     state.tie_up(state.printing_row)
   }
 }
 
-fn is_standing(current: Job, printing: Int) -> Bool {
-  own = current.standing() else return false
-  own.printing == printing + 1 and current.plan.printings.get(printing)?.picked == own.pieces
+// The printing that has all of the standing lines, if it still calls for just what's standing.
+fn as_picked(current: Job) -> Size? {
+  (made, at) = (current.plan.value, try current.standing_printing())
+  printing = made.printings[at]
+  if made.keeper_of(at) is some(id)
+      and current.editor.keeping.lines_of(id) != (printing.start, printing.end) {
+    return none
+  }
+
+  if current.standing()?.pieces == printing.picked { at } else { none }
+}
+
+fn standing_status(current: Job) {
+  number = current.number_of(current.standing() else return)
+  if as_picked(current) is some(at) {
+    hint = if current.plan.keeper_of(at) is none { " Press t to keep its lines." } else { "" }
+    ui.label(" ■ Printing {number} is standing.{hint}")
+  } else {
+    ui.label(
+      " Printing {number} is standing, but the plan has changed since it was picked.",
+      style: styles.warning,
+    )
+  }
 }
 
 fn sheet(state: App, mark: Mark?) {
