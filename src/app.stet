@@ -225,6 +225,29 @@ pub fn App.tie_up(edit self, printing: Size) {
   }
 }
 
+// Lets go the kept printing that this one is, or is a part of.
+pub fn App.let_go(edit self, printing: Size) {
+  id = @job.plan.keeper_of(printing) else {
+    @notice = :refused("this printing isn't kept")
+    return
+  }
+
+  if @job.standing_printing() is some(at) and @job.plan.keeper_of(at) == id {
+    @notice = :refused("its type is standing, so return that first")
+    return
+  }
+
+  line = @job.plan.printings[printing].start
+  @job.change(text => text.let_go(id))
+  @printing_row = @job.plan.printing_at(line)
+  @save()
+  @notice = if @save_problem is none {
+    :done("Let it go. Its lines are divided afresh.")
+  } else {
+    :in_doubt("the job may forget that it was let go")
+  }
+}
+
 // Puts back just what the compositor was shown, in case that job has moved on to another printing.
 pub fn App.release(edit self, shown: Standing) {
   _ = @change_shop("The type of {shown.job} is back in the cases.", (edit current) => {

@@ -1,5 +1,5 @@
 // The copy that's being typed, with its kept printings, cursor, selection and undo history.
-import ./keeping { Keeping, LineChange, TieUp, TiedLine }
+import ./keeping { Keeping, KeptId, LineChange, TieUp, TiedLine }
 import ./letters { Letter }
 import ./pieces { Face }
 
@@ -202,6 +202,19 @@ fn write_into(edit steps: [Frozen<Change>], tied: TieUp, is_undo: Bool) {
   var carried = tied
   for at in reverse 0..steps.size {
     steps[at].edit_value(step => carried.carry_through(edit step.lines, is_undo))
+  }
+}
+
+// No undo or redo brings back a printing that's let go.
+pub fn Editor.let_go(edit self, id: KeptId) {
+  @keeping.let_go(id)
+  take_out_of(edit @undo_steps, id)
+  take_out_of(edit @redo_steps, id)
+}
+
+fn take_out_of(edit steps: [Frozen<Change>], id: KeptId) {
+  for edit each in steps {
+    each.edit_value(step => keeping.let_go_in(edit step.lines.keepers, id))
   }
 }
 

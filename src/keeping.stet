@@ -99,6 +99,14 @@ pub fn Keeping.keep(edit self, number: Size, start: Size, end: Size, now: [TiedL
   tied
 }
 
+pub fn Keeping.let_go(edit self, id: KeptId) { let_go_in(edit @keepers, id) }
+
+pub fn let_go_in(edit keepers: [KeptId?], id: KeptId) {
+  for edit keeper in keepers {
+    if keeper == id { keeper = none }
+  }
+}
+
 fn Keeping.add_record(edit self, take record: List<TiedLine>) -> KeptId {
   @records.push(Frozen.of(record))
   @records.size - 1

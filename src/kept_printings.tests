@@ -260,6 +260,35 @@ test "type that's standing with no record in the job is marked by its number, an
   expect bench.lists() == ["Line 1", "Line 2 kept"] and not bench.shows("Press t")
 }
 
+test "a kept printing can be let go once its type is returned" {
+  var bench = typed("aa\raa\raa", card: "aa")
+  bench.press_on_printing(1, "t")
+  bench.return_type("card")
+  bench.press_on_printing(each(1, 2), "u")
+  expect bench.shows("Not done") and bench.lists() == ["Line 1 kept", "Lines 2 to 3"]
+  bench.return_type("poster")
+  bench.press_on_printing(1, "u")
+  expect bench.shows("Let it go") and bench.lists() == ["Lines 1 to 2", "Line 3"]
+}
+
+test "no part of a standing printing can be let go, though it has changed" {
+  var bench = typed("aa\tt")
+  bench.press_on_line(1, "aaa\r")
+  bench.press_on_printing(each(1, 2), "u")
+  expect bench.shows("Not done: its type is standing")
+  expect bench.lists() == ["Line 1 changed", "Line 2 changed"]
+}
+
+test "letting a part go lets all its parts go, and no undo or redo brings them back" {
+  var bench = in_parts()
+  bench.press_on_line(2, "\x18\r\x1a")
+  bench.press_on_printing(each(1..4), "u")
+  for keys in ["", "\x19", "\x1a\x1a"] {
+    bench.press_on_line(1, keys)
+    expect bench.state.job.marks().all(mark => mark is none)
+  }
+}
+
 // A slow model of a job whose lines are all a's. `tie_up` tells apart the printings that are kept.
 data ModelLine {
   wanted: Size,
@@ -324,17 +353,28 @@ test "whatever happens to the type, lines that were tied up together share with 
   for _ in 0..=rng.below(7) { lines.push(ModelLine { wanted: rng.below(4) }) }
   var bench = typed(lines.map(line => "a".repeat(line.wanted)).join("\r"), card: "aa")
   bench.wait(1s)
-  for step in 0..8 {
+  var latest: Int? = none
+  for step in 0..10 {
     at = rng.below(bench.state.job.plan.printings.size)
     chosen = copy bench.state.job.plan.printings[at]
-    match rng.below(4) {
+    match rng.below(5) {
       0 => bench.return_type(["card", "poster"][rng.below(2)])
       1 => bench.count("a {rng.below(10)}")
+      2 => {
+        tie_up = copy lines[chosen.start].tie_up
+        is_standing = tie_up == latest and bench.state.job.standing() is not none
+        bench.press_on_printing(at + 1, "u")
+        expect bench.shows("Not done") == (tie_up is none or is_standing)
+        for edit line in lines {
+          if line.tie_up == tie_up and not is_standing { line = ModelLine { wanted: line.wanted } }
+        }
+      }
       else => {
         bench.press_on_printing(at + 1, "t")
         expect bench.shows("Tied up the type") == (chosen.picked.total() > 0)
         if bench.shows("Tied up the type") {
           model_tie_up(edit lines, chosen.start, chosen.end, free_now(), step)
+          latest = 2 * step
         }
       }
     }

@@ -37,6 +37,8 @@ pub fn show(edit state: App) {
   if ui.is_pressed(:char('t'), help: "tie up this printing's type") {
     state.tie_up(state.printing_row)
   }
+
+  if ui.is_pressed(:char('u'), help: "let it go") { state.let_go(state.printing_row) }
 }
 
 // The printing that has all of the standing lines, if it still calls for just what's standing.

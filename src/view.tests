@@ -14,7 +14,7 @@ test "on every screen, the copy is saved within half a second" {
   expect bench.state.folder.read_copy("poster")?.letters == letters.from_text("ink\n", 1)
 }
 
-const typing = "a|f|i|n|r|t|y| |1|語|\u{301}|a 1|aa\rfi\r|\r|\x7f|\x1b[3~"
+const typing = "a|f|i|n|r|t|u|y| |1|語|\u{301}|a 1|aa\rfi\r|\r|\x7f|\x1b[3~"
 const moving = "\t|\x1b[Z|\x1b|\x1b[A|\x1b[B|\x1b[C|\x1b[D|\x1b[1;2A|\x1b[1;2C|\x1b[5~|\x1b[6~"
 const shortcuts = "\x01|\x0e|\x10|\x12|\x14|\x16|\x18|\x19|\x1a"
 const keys: List<Text> = "{typing}|{moving}|{shortcuts}".split('|').map(key => Text(key))
