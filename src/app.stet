@@ -190,6 +190,24 @@ pub fn App.enter_counts(edit self, face: Face) {
 
 // Another job may have taken some of the type since the plan was made, and then this is refused.
 pub fn App.tie_up(edit self, printing: Size) {
+  require printing < @job.plan.printings.size
+
+  claim if @notice is some(:refused(_)) {
+    identical(@job.editor, (old @job).editor) and Folder.save_copy never called
+  }
+
+  // It's done only once the shop is changed, and the job is saved with the lines that were shown
+  // kept.
+  spec shown = (old @job).plan.printings[printing]
+  claim if @notice is some(:done(_)) {
+    Folder.change_shop returned _
+      and any Folder.save_copy(_, name, written) returned _ {
+        name == @job.name and written == manuscript(@job)
+      }
+  }
+
+  claim if @notice is some(:done(_)) { @job.editor.keeping.has_all(shown.start, shown.end) }
+
   picked = copy @job.plan.printings[printing].picked
   if picked.total() == 0 {
     @notice = :refused("this printing has no type to tie up")

@@ -47,6 +47,7 @@ pub fn divide(lines: [Line], free: Tally, keepers: [KeptId?] = []) -> List<Size>
   proved require every line in lines { can_set(line, free) }
 
   claim is_division(result, lines, free) and respects(result, keepers)
+  claim every printing in 0..result.size - 1 { is_full(result, printing, lines, free, keepers) }
   claim every other: List<Size> {
     if is_division(other, lines, free) and respects(other, keepers) { result.size <= other.size }
   }
@@ -87,7 +88,7 @@ pub fn divide(lines: [Line], free: Tally, keepers: [KeptId?] = []) -> List<Size>
 }
 
 // The printing can't take the line after it.
-spec fn is_full(
+pub spec fn is_full(
   ends: [Size],
   printing: Int,
   lines: [Line],

@@ -81,9 +81,20 @@ pub fn Keeping.lines_of(self, id: KeptId) -> (Size, Size)? {
   (start, 1 + try @keepers.find_last_where(keeper => keeper == id))
 }
 
+// One kept printing has all of these lines.
+pub spec fn Keeping.has_all(self, start: Int, end: Int) -> Bool {
+  end <= @keepers.size and every line, keeper in @keepers {
+    if start <= line < end { keeper is not none and some(keeper) == @keepers.get(start) }
+  }
+}
+
 // Keeps printing `number`, with the lines from `start` up to `end`. `now` has all of the job's
 // lines.
 pub fn Keeping.keep(edit self, number: Size, start: Size, end: Size, now: [TiedLine]) -> TieUp {
+  require start < end <= @keepers.size
+
+  claim @has_all(start, end)
+
   whole = @keepers[start]
   var tied = TieUp { start, end, id: whole else @add_record([]), whole, back: whole }
   if whole is some(id) and @lines_of(id) is some((first, last)) and (first, last) != (start, end) {

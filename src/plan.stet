@@ -71,6 +71,13 @@ pub fn Plan.new(lines: [Line], free: Tally, keepers: [KeptId?] = []) -> Plan {
     division.is_unmixed(keepers, printing.start, printing.end)
   }
 
+  // Anywhere but at a kept printing's edge, a division is only made because the next line won't
+  // fit.
+  claim every printing in result.printings[..result.printings.size - 1] {
+    keepers.get(printing.end) != keepers.get(printing.start)
+      or not division.fits(settable(lines, free), printing.start, printing.end + 1, free)
+  }
+
   claim every other: List<Size> {
     if division.is_division(other, settable(lines, free), free)
         and division.respects(other, keepers) {
