@@ -138,6 +138,7 @@ pub table Mark | sign: Str | row: Str {
 
 // The mark of each printing, or none if it isn't kept. A part has the mark of the whole.
 pub fn Job.marks(self) -> List<Mark?> {
+  if @plan.keepers.all(keeper => keeper is none) { return List.filled(@plan.printings.size, none) }
   changed = @editor.keeping.changed(@lines_now())
   List.filled_by(@plan.printings.size, printing => {
     @plan.keeper_of(printing).map(id => if changed.has(id) { Mark.changed } else { Mark.kept })

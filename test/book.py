@@ -1,6 +1,7 @@
 #!/usr/bin/env python3
 """Runs a book of 10,000 lines through the built program, and checks its picking lists by a count of
-its own. Then it types into that book, times the keys, and stops it in the middle of some."""
+its own. Then it types into that book, times the keys, and stops it in the middle of some. Last, it
+keeps the whole book as one printing."""
 import collections, fcntl, json, os, pty, random, re, select, struct, subprocess, termios, time
 
 PROGRAM = os.environ["PROGRAM"]
@@ -94,3 +95,25 @@ finally:
     editor.kill()
 
 assert saved_copy().count("Q") >= min(at_signal + 1, 1000)
+
+
+def count_each(count):
+    with open("shop/shop.json", "w") as file:
+        json.dump({"typefaces": [{"number": 1, "name": "Caslon", "pieces": dict.fromkeys(owned, count)}]}, file)
+
+
+# The whole book is tied up as one printing, which has to outlast a kill and then fall into parts.
+count_each(1_000_000)
+terminal, editor = open_book()
+try:
+    wait_for(b"1 printing")
+    os.write(terminal, b"\tt")
+    wait_for(b"Tied up")
+finally:
+    editor.kill()
+
+count_each(40)
+started = time.monotonic()
+pages = subprocess.run([PROGRAM, "shop", "book", "--print"], capture_output=True).stdout.decode().split("\f")
+print(f"{len(pages)} parts of a kept printing in {time.monotonic() - started:.2f} s")
+assert len(pages) > 1000 and all(page.split("\n")[2] == "Tied up already." for page in pages)
