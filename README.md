@@ -27,6 +27,17 @@ a new shop, go to the Cases screen first, add a typeface and count its pieces.
 The first shortage is yellow, with ▶ beside its line. A line that can't be set even alone has ✗, and
 is red where it runs out. Letters that one joined piece sets (ff, fi, fl, ffi or ffl) are underlined.
 
+## Kept printings
+A printing that you tie up is *kept*: whatever happens to the free type, it takes no other
+printing's lines and gives up none of its own, until you let it go. If it no longer fits, it's
+divided within its own lines. You can still edit them.
+
+| In the list of printings | On the picking list | Meaning |
+|-|-|-|
+| ● | Tied up already. | It's kept |
+| ≠ | Tied up already, but changed since. | Its text or typefaces differ, or a line that was left out can now be set |
+| ■ | | Its type is standing |
+
 ## Keys
 | Where | Key | What it does |
 |-|-|-|
@@ -38,7 +49,8 @@ is red where it runs out. Letters that one joined piece sets (ff, fi, fl, ffi or
 | | Ctrl-N | Go to the next marked shortage |
 | | Ctrl-A, Ctrl-X, Ctrl-V | Select all, cut the selection or the line, and put back what was cut |
 | | Ctrl-Z, Ctrl-Y | Undo and redo |
-| Printings | t | Tie up the selected printing's type, so that other jobs can't count on it |
+| Printings | t | Tie up the selected printing's type, so that other jobs can't count on it, and keep its lines |
+| | u | Let the selected kept printing go, once its type is returned, to be divided afresh |
 | Cases | Ctrl-N, Ctrl-R | Add a typeface, or rename the selected one |
 | | `a-z 20 A-Z 6 e 45 fi 6`, Enter | Set how many of these pieces the shop owns |
 | Standing | r | Return the selected job's type to the cases |
@@ -54,8 +66,10 @@ Here "can be set" means that some row of the free pieces prints the text, joined
 Of the plan:
 - It has every line and letter of the present copy, and goes by the shop as it was last read.
 - No printing calls for more of any piece than the shop owns, less what other jobs have tied up.
-- The printings take the lines whole and in order, and no division of the unflagged lines that can
-  be set has fewer.
+- The printings take the lines whole and in order, and none mixes a kept printing's lines with
+  others. No division of the unflagged lines that does the same, and can be set, has fewer.
+- Taking in a change to the shop leaves every kept printing with the lines that it had. One is
+  divided only where its next line won't fit.
 - A line is flagged exactly when it can't be set alone. The first shortage is at the first letter,
   or group such as ffi or fffl, that can't be set along with all those before it.
 - A printing's pieces set its unflagged lines with none left over, and joined pieces are used while
@@ -74,11 +88,13 @@ Of the shop and the files:
   if that succeeded.
 - No copy is saved until a job has been locked, and its file has been read or found missing. A job
   opens with the copy that was read, and a shop counts as new only if its file is missing.
+- A tie-up that's refused keeps nothing. One is reported as done only after the job has been saved
+  with that printing's lines kept.
 - Ctrl-P writes the picking lists only after reading the shop again.
 - Changed copy counts as saved only once a save of it has succeeded, and any failed save is made
   again at the next try. When the screen closes, the editor saves or else prints.
 
-Those last five say which calls are made. They trust the standard library's locks and saves, and
+Those last six say which calls are made. They trust the standard library's locks and saves, and
 leave these to tests:
 - That editors who act at once never get the same type, or undo each other's changes. A tie-up is
   raced against another, a count and a return, with each paused at every file operation. Three
@@ -88,6 +104,10 @@ leave these to tests:
 - That the right text goes to the right file or to the terminal and reads back the same, that a job
   stays locked, and that the timers save the copy and read the shop.
 
+How kept printings follow edits and undos is only tested. So are their marks, which one is standing,
+letting one go, and that a tie-up keeps no lines but its own. Generated runs of tie-ups, counts and
+returns are compared with a slow model.
+
 Editing, the keys and making one piece of a letter and its accents are only tested, and nothing is
-proved never to panic. The whole job is planned again at each edit, which takes 50 to 85 ms for
+proved never to panic. The whole job is planned again at each edit, which takes 50 to 100 ms for
 10,000 lines.

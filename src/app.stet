@@ -117,6 +117,7 @@ fn App.is_shop_new(self) -> Bool { @job.shop.faces.is_empty() }
 // Takes in what other editors have done to the shop.
 pub fn App.refresh_shop(edit self) {
   claim Folder.read_shop called
+  claim identical(@job.editor, (old @job).editor)
   claim if @shop_problem is none {
     any Folder.read_shop(_, _) returned found { @job.shop.value == found }
   }
