@@ -56,13 +56,13 @@
 - Both halves of a split line stay in its kept printing, and two joined lines go where the upper one
   was. A kept printing with no lines left is gone.
 - Whole lines that are cut, pasted, or selected and erased leave the line below where it was. Pasted
-  ones go where the first that they replace was. If they replace none, they're kept only if they land
-  between two lines of one kept printing. Cutting the job's last line only empties it.
+  ones go where the first that they replace was. If they replace none, they're kept only if they
+  land between two lines of one kept printing. Cutting the job's last line only empties it.
 - Undoing an edit undoes what it did to kept printings, unless its lines have been tied up since.
   Then they stay in that printing, as both halves of an undone join do. A split that's undone goes
   to the later tie-up, if that has any of the letters that remain.
-- Letting a kept printing go takes all its parts, and can't be undone. It's refused while its type is
-  standing, even if its lines have changed since.
+- Letting a kept printing go takes all its parts, and can't be undone. It's refused while its type
+  is standing, even if its lines have changed since.
 - A count can't be set below what's standing, and a shop's file that has it so is refused.
 - A typeface can be renamed but not removed. Jobs name it by its number in shop.json.
 - The copy is saved within half a second of a change, or as soon as the key then being handled is
