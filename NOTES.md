@@ -1,14 +1,16 @@
 # Notes
 
 ## Open questions
-- **Is erasing a blank line a join?** We took it that Backspace and Delete always join, and Enter
-  always splits. So erasing the blank line just above a kept printing takes that printing's first
-  line out of it. Ctrl-X removes the blank line and leaves the printing alone.
+- **May an overfull page share a printing inside a kept printing that no longer fits?** We took it
+  that it may, since it's only held apart "outside kept printings". That can save a printing.
+- **Does cutting the job's last line remove its break?** We took it that it doesn't, since that cut
+  only empties the line. So an empty last page is left, until Backspace or Ctrl-L removes it.
 
 ## Rules that must always hold
 1. No printing calls for more of any piece than the shop owns, less what other jobs have tied up.
 2. Every line is in exactly one printing, whole and in order, unless it's flagged.
-3. No division that respects the kept printings has fewer, however the joined pieces are shared out.
+3. No division that respects the kept printings and the pages has fewer printings, however the
+   joined pieces are shared out.
 4. A line is flagged exactly when it can't be set even alone, and the first shortage is marked at
    the first letter for which the type runs out.
 5. A picking list has just the pieces that set its lines, with joined letters used while they last.
@@ -17,6 +19,10 @@
 8. A printing that's tied up is kept, and no change to the shop's type moves a line into or out of
    it. While it doesn't fit the free type, it's divided within its own lines.
 9. A refused tie-up keeps nothing, and one that's reported as done is never forgotten.
+10. A page that can be set whole is never divided, except at a kept printing's edge. Outside kept
+    printings, an overfull page shares no printing with another page.
+11. No change to the depth or the breaks moves a line into or out of a kept printing, or divides one
+    that fits.
 
 ## Other rules
 - A typeface is one design in one size, so an italic or another size is another typeface.
@@ -36,9 +42,19 @@
 - A shortage among letters that could join, such as ffi or fffl, is marked on all of them. The
   message names the letter that ran out.
 - A flagged line forces no division. It's left out of its printing, whose picking list says so.
-- Each printing takes as many lines as it can, so blank lines stay with the printing before them.
-  An empty job is one printing with nothing to pick. So is a stretch beside a kept printing that has
-  only blank or flagged lines.
+- Each printing takes as many lines as it can, so blank lines stay with the printing before them,
+  if the pages allow. An empty job is one printing with nothing to pick. So is a stretch beside a
+  kept printing or an overfull page that has only blank or flagged lines.
+- Blank and flagged lines count towards the depth, which starts again at each break. A break on line
+  1 gives a job pages, even with no depth.
+- A page is overfull by all of its unflagged lines, whichever printings have them. A printing has
+  only part of a page if another has any of its lines, even a blank one.
+- A picking list's rows about pages come between its title and its count of pieces.
+- A depth is written in digits, and spaces around it are ignored. Setting the one that the job
+  already has leaves nothing to undo.
+- A break stays on the upper half of a split line. If its line is cut, erased or joined to the one
+  above, it passes to the next line, if any, and two on one line become one. Breaks aren't pasted,
+  but the first of the lines that replace others takes the first one's break.
 - A passage is a run of lines between blank ones. Lines never wrap, and their width isn't checked.
 - A paste loses its control and invisible characters, and its tabs become spaces.
 - A job has one printing standing at most, and tying up another takes its place. A job's own
@@ -49,12 +65,14 @@
   picked. The open job's screens give their present number. Other jobs see the one that they had.
 - A job from before printings were kept opens with none kept, even if it has type standing.
 - A kept printing has changed if its text or typefaces differ from when it was last tied up, even in
-  a space or a blank line, or if a line left out then can now be set.
+  a space or a blank line, or if a line left out then can now be set. It has also changed if a line
+  is on another page or at another place on it, or if the job has gained or lost its pages.
 - Each part of a kept printing has the whole's mark. Tying up a part keeps it by itself, and leaves
   the lines before it and those after it as two kept printings, with that mark. If it came from a
   change outside their own lines, it stays until they're tied up again.
 - Both halves of a split line stay in its kept printing, and two joined lines go where the upper one
-  was. A kept printing with no lines left is gone.
+  was. But if the upper one is empty, without even a space, it goes, and the lower one keeps its
+  kept printing and its break. A kept printing with no lines left is gone.
 - Whole lines that are cut, pasted, or selected and erased leave the line below where it was. Pasted
   ones go where the first that they replace was. If they replace none, they're kept only if they
   land between two lines of one kept printing. Cutting the job's last line only empties it.
@@ -82,5 +100,6 @@
   "May not be saved", and that save is tried again. A crash between the two leaves the type standing
   and its lines not kept. If it's the shop's save that's in doubt, the lines are kept, unless the
   shop is then seen not to have the tie-up.
-- A job's file is refused if its kept lines overlap, are out of order or go past the copy's end.
+- A job's file is refused if its kept lines or its breaks overlap, are out of order or go past the
+  copy's end, or if its depth isn't from 1 to 999.
 - A picking list names typefaces in brackets, and doesn't tell those from brackets in the copy.
