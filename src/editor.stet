@@ -147,7 +147,7 @@ pub fn Editor.erase_forward(edit self) {
 fn Editor.erase(edit self, start: Size, end: Size) {
   if start == end { return }
   (erased, pen) = (@letters[start], @pen)
-  @replace(start, end, [], is_one_key: @selection() is none)
+  @replace(start, end, [])
   if erased.char != '\n' { @pen = erased.face } else if start == @line_start(start) { @pen = pen }
 }
 
@@ -228,9 +228,9 @@ pub fn Editor.redo(edit self) {
   @undo_steps.push(Frozen.of(@apply(step.value)))
 }
 
-fn Editor.replace(edit self, start: Size, end: Size, typed: [Letter], is_one_key: Bool = false) {
+fn Editor.replace(edit self, start: Size, end: Size, typed: [Letter]) {
   if start == end and typed.is_empty() { return }
-  @record(@replacement(start, end, typed, is_one_key))
+  @record(@replacement(start, end, typed, is_one_key: false))
 }
 
 // If this brings a letter and its accent together, the change takes in the rest of their line.
@@ -248,8 +248,8 @@ fn Editor.replacement(self, start: Size, end: Size, typed: [Letter], is_one_key:
   Change { start: first, end: last, letters: whole, cursor, lines }
 }
 
-// One key splits or joins lines, even if one of the two is blank. Otherwise whole lines come and
-// go, and leave the line below them as it was.
+// Enter splits a line, even at its start. Otherwise whole lines come and go, and leave the line
+// below them as it was. That includes an empty line that's joined to the one below.
 fn Editor.line_change(
   self,
   start: Size,

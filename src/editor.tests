@@ -297,18 +297,31 @@ test "both halves of a split line stay where it was" {
   expect editor.keepers() == expected
 }
 
-test "two joined lines go where the upper one was, even if that's blank" {
+// Joins the cursor's line to the one below, with Delete or with Backspace.
+fn Editor.join_below(edit self) {
+  @move(:line_end)
+  if each(true, false) {
+    @erase_forward()
+  } else {
+    @move(:right)
+    @erase_back()
+  }
+}
+
+test "two joined lines go where the upper one was, even if that has only a space" {
   (line, expected) = each((1, ".12."), (2, ".12."), (3, ".11."), (4, ".112"))
   var editor = kept_at(line)
-  for _ in 0..each(0, 2) { editor.erase_forward() }
-  editor.move(:line_end)
-  if each(true, false) {
-    editor.erase_forward()
-  } else {
-    editor.move(:right)
-    editor.erase_back()
-  }
+  editor.move(:line_end, selects: true)
+  editor.insert(each("xx", " "))
+  editor.join_below()
+  expect editor.keepers() == expected
+}
 
+test "an empty line that's joined to the one below goes, and leaves that one where it was" {
+  (line, expected) = each((1, "112."), (2, ".12."), (3, ".12."), (4, ".11."))
+  var editor = kept_at(line)
+  for _ in 0..2 { editor.erase_forward() }
+  editor.join_below()
   expect editor.keepers() == expected
 }
 
@@ -423,7 +436,7 @@ test "an undo may bring a kept printing back between the lines of another" {
   var editor = kept_at(1)
   editor.tie_up(0, 1)
   editor.move(:to(8), selects: true)
-  editor.insert("\n")
+  editor.insert("\nx")
   editor.erase_forward()
   editor.move(:to(0))
   editor.cut()

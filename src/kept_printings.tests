@@ -238,6 +238,15 @@ test "a standing line that's joined to the one above is warned of, and an undo b
   bench.expect_standing(2)
 }
 
+test "erasing the empty line above a kept printing leaves it standing" {
+  var bench = typed("aa\raa\r\raa\raa")
+  for number in [1, 2] { bench.press_on_printing(number, "t") }
+  expect bench.lists() == ["Lines 1 to 3 kept", "Lines 4 to 5 kept"]
+  bench.press_on_line(4, backspace)
+  expect bench.lists() == ["Lines 1 to 2 changed", "Lines 3 to 4 kept"]
+  bench.expect_standing(2)
+}
+
 test "a printing isn't taken for the standing one just by its number and pieces" {
   var bench = typed("aa\raa\raa", card: "aa")
   bench.press_on_printing(1, "t")
