@@ -1,7 +1,8 @@
-// All that follows from a job's copy, its kept printings and the free type: the flagged lines, the
-// first shortage, and the printings with their pieces.
+// All that follows from a job's copy, its paging, its kept printings and the free type: the flagged
+// lines, the first shortage, the pages, and the printings with their pieces.
 import ./division { Line, groups_in }
 import ./keeping { KeptId }
+import ./paging { Page, Paging }
 import ./pieces { Piece, Tally }
 import ./setting { Forme, can_set }
 
@@ -19,6 +20,8 @@ pub type Plan {
   pub readonly flags: List<Size?>,
   // Where the type runs out if the job isn't divided.
   pub readonly first_shortage: Place?,
+  // The page of each line. It's empty if the job has no pages.
+  pub readonly pages: List<Page>,
   pub readonly printings: List<Printing>,
 }
 
@@ -43,7 +46,19 @@ pub spec fn is_sound(printing: Printing, lines: [Line], free: Tally) -> Bool {
     and every piece: Piece { printing.picked.get(piece) <= free.get(piece) }
 }
 
-pub fn Plan.new(lines: [Line], free: Tally, keepers: [KeptId?] = []) -> Plan {
+// The lines are on the pages that the depth and the breaks give, if there are any.
+pub spec fn is_paged(pages: [Page], lines: Int, layout: Paging) -> Bool {
+  pages.size == (if layout.depth is none and layout.breaks.size == 0 { 0 } else { lines })
+    and paging.is_by_line(pages)
+    and every page in pages { layout.spans(page.start, page.end, lines) }
+}
+
+pub fn Plan.new(
+  lines: [Line],
+  free: Tally,
+  keepers: [KeptId?] = [],
+  layout: Paging = Paging {},
+) -> Plan {
   claim result.lines == lines and identical(result.free, free) and result.keepers == keepers
 
   claim result.flags.size == lines.size
@@ -56,6 +71,11 @@ pub fn Plan.new(lines: [Line], free: Tally, keepers: [KeptId?] = []) -> Plan {
 
   claim (result.first_shortage is none) == can_set(groups_in(lines), free)
   claim if result.first_shortage is some(place) { runs_short_at(lines, place, free) }
+
+  claim is_paged(result.pages, lines.size, layout)
+  claim every page in result.pages {
+    page.is_overfull == not division.fits(settable(lines, free), page.start, page.end, free)
+  }
 
   claim every printing in result.printings { is_sound(printing, settable(lines, free), free) }
   claim every printing in result.printings { identical(printing.picked, printing.forme.pick(free)) }
@@ -94,6 +114,7 @@ pub fn Plan.new(lines: [Line], free: Tally, keepers: [KeptId?] = []) -> Plan {
   }
 
   proof setting.nothing_can_be_set(free)
+  pages = pages_of(to_set, free, layout)
   ends = division.divide(to_set, free, keepers)
   var printings = List<Printing>()
   for at, end in ends {
@@ -102,7 +123,32 @@ pub fn Plan.new(lines: [Line], free: Tally, keepers: [KeptId?] = []) -> Plan {
     printings.push(printing_of(to_set, if at == 0 { 0 } else { ends[at - 1] }, end, free))
   }
 
-  Plan { lines, free, keepers, flags, first_shortage: first_shortage(lines, free), printings }
+  Plan {
+    lines,
+    free,
+    keepers,
+    flags,
+    first_shortage: first_shortage(lines, free),
+    pages,
+    printings,
+  }
+}
+
+fn pages_of(lines: [Line], free: Tally, layout: Paging) -> List<Page> {
+  claim is_paged(result, lines.size, layout)
+  claim every page in result {
+    page.is_overfull == not division.fits(lines, page.start, page.end, free)
+  }
+
+  if not layout.has_pages() { return [] }
+  var pages = List<Page>()
+  while pages.size < lines.size {
+    (start, end) = (pages.size, layout.page_end(pages.size, lines.size))
+    is_overfull = first_shortage(lines[start..end], free) is not none
+    pages.grow_to(end, Page { number: (pages.last()?.number else 0) + 1, start, end, is_overfull })
+  }
+
+  pages
 }
 
 fn printing_of(lines: [Line], start: Size, end: Size, free: Tally) -> Printing {

@@ -29,6 +29,27 @@ test "with empty cases, every line but a blank one is flagged" {
   expect plan.flagged_lines() == [0, 2] and plan.printings[0].picked == Tally.new()
 }
 
+// Each page's number and first line, with a ! if it's overfull.
+fn page_tops(text: Str, layout: Paging) -> List<Text> {
+  var pages = copy Plan.new(lines_of(text), case_of("aaaa"), layout: layout).pages
+  pages.dedup()
+  pages.map(page => "{page.number}:{page.start + 1}{if page.is_overfull { "!" } else { "" }}")
+}
+
+test "a page starts at line 1, at a break, and after one has reached the depth" {
+  text = "a//z/a/a/a/a"
+  expect page_tops(text, Paging {}) == []
+  expect page_tops(text, Paging { depth: 3 }) == ["1:1", "2:4", "3:7"]
+  expect page_tops(text, Paging { depth: 3, breaks: [1] }) == ["1:1", "2:2", "3:5"]
+  expect page_tops(text, Paging { depth: 3, breaks: [0, 3] }) == ["1:1", "2:4", "3:7"]
+  expect page_tops(text, Paging { breaks: [5, 6] }) == ["1:1", "2:6", "3:7"]
+}
+
+test "a page is overfull if its unflagged lines can't be set at once" {
+  expect page_tops("a///aa/aa/a/a", Paging { depth: 3 }) == ["1:1", "2:4!", "3:7"]
+  expect page_tops("aa/b/aaaaa/aa", Paging { breaks: [0] }) == ["1:1"]
+}
+
 // The model below tries every way to lay pieces over the text, and every way to divide the lines.
 // It knows nothing of groups.
 const model_pieces: List<Text> = ["f", "i", "l", "o", "ff", "fi", "fl", "ffi", "ffl"]

@@ -1,0 +1,43 @@
+// How a job's lines fall into pages, by its depth and its breaks.
+
+// The lines to a page.
+pub type Depth = Int where 1 <= it <= 999
+
+// `breaks` has the lines that have one, in order. They count from 0.
+pub data Paging { depth: Depth? = none, breaks: List<Size> = [] }
+
+// The lines from `start` up to `end`. Pages are numbered from 1. An overfull one has more unflagged
+// lines than the free type can set at once.
+pub data Page { number: Size, start: Size, end: Size, is_overfull: Bool }
+
+pub fn Paging.has_pages(self) -> Bool { @depth is not none or not @breaks.is_empty() }
+
+// A page that starts here goes on to the next break, its depth or the job's end, and no further.
+pub spec fn Paging.spans(self, start: Int, end: Int, lines: Int) -> Bool {
+  start < end <= lines
+    and (every line in @breaks { line <= start or line >= end })
+    and (if @depth is some(depth) { end - start <= depth } else { true })
+    and (end == lines
+      or (any line in @breaks { line == end })
+      or (@depth is some(depth) and end - start == depth))
+}
+
+// Where the page that starts here ends, in a job of this many lines.
+pub fn Paging.page_end(self, start: Size, lines: Size) -> Size {
+  require start < lines
+
+  claim @spans(start, result, lines)
+
+  var end = start + 1
+  while end < lines and @depth != end - start and not @breaks.has(end) { end += 1 }
+  end
+}
+
+// Each line has the page that it's on, and the pages are numbered in order.
+pub spec fn is_by_line(pages: [Page]) -> Bool {
+  every line, page in pages {
+    page.start <= line < page.end <= pages.size
+      and (every other in page.start..page.end { pages[other] == page })
+      and page.number == if page.start == 0 { 1 } else { pages[page.start - 1].number + 1 }
+  }
+}
