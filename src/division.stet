@@ -2,6 +2,7 @@
 //
 // A division is the list of where its printings end, each as the number of lines up to there.
 import ./keeping { KeptId }
+import ./paging { Page }
 import ./pieces { Piece, Tally }
 import ./setting { Forme, can_set }
 
@@ -31,9 +32,43 @@ pub spec fn is_unmixed(keepers: [KeptId?], start: Int, end: Int) -> Bool {
   every line in start..end { keepers.get(line) == keepers.get(start) }
 }
 
-// No printing has both lines of a kept printing and others.
-pub spec fn respects(ends: [Size], keepers: [KeptId?]) -> Bool {
-  every printing, end in ends { is_unmixed(keepers, start_of(ends, printing), end) }
+// A division above this line is at a kept printing's edge, or inside no page but an overfull one.
+pub spec fn may_fall_at(keepers: [KeptId?], pages: [Page], line: Int) -> Bool {
+  keepers.get(line) != keepers.get(line - 1)
+    or every page in pages { page.is_overfull or not (page.start < line < page.end) }
+}
+
+// Unless these lines are kept, they're all on one page if any is on an overfull one.
+pub spec fn parts_overfull(keepers: [KeptId?], pages: [Page], start: Int, end: Int) -> Bool {
+  keepers.get(start) is some(some(_)) or every line, page in pages {
+    if start <= line < end and page.is_overfull { page.start <= start and end <= page.end }
+  }
+}
+
+// Given enough type, the lines in this range could be a printing.
+pub spec fn is_allowed(keepers: [KeptId?], pages: [Page], start: Int, end: Int) -> Bool {
+  is_unmixed(keepers, start, end)
+    and parts_overfull(keepers, pages, start, end)
+    and may_fall_at(keepers, pages, end)
+}
+
+// Every printing follows the rules for kept printings and for pages.
+pub spec fn respects(ends: [Size], keepers: [KeptId?], pages: [Page]) -> Bool {
+  every printing, end in ends { is_allowed(keepers, pages, start_of(ends, printing), end) }
+}
+
+// No printing that starts here, follows the rules and can be set goes on past this end.
+pub spec fn is_full(
+  lines: [Line],
+  start: Int,
+  end: Int,
+  free: Tally,
+  keepers: [KeptId?],
+  pages: [Page],
+) -> Bool {
+  start < end < lines.size and every further in end + 1..=lines.size {
+    not (is_allowed(keepers, pages, start, further) and fits(lines, start, further, free))
+  }
 }
 
 // Whether a kept printing starts or ends between this line and the one above.
@@ -41,64 +76,81 @@ pub fn is_edge(keepers: [KeptId?], line: Size) -> Bool {
   line > 0 and keepers.get(line) != keepers.get(line - 1)
 }
 
-// Fills each printing as far as it will go. That's the best that can be done, because fewer lines
-// are never harder to set.
-pub fn divide(lines: [Line], free: Tally, keepers: [KeptId?] = []) -> List<Size> {
-  proved require every line in lines { can_set(line, free) }
+// An overfull page that starts or ends between this line and the one above, unless the line is
+// kept.
+pub fn overfull_beside(keepers: [KeptId?], pages: [Page], line: Size) -> Page? {
+  page = try pages.get(line)
+  if line == 0 or page.start != line or keepers.get(line) is some(some(_)) { return none }
+  if page.is_overfull { page } else if pages[line - 1].is_overfull { pages[line - 1] } else { none }
+}
 
-  claim is_division(result, lines, free) and respects(result, keepers)
-  claim every printing in 0..result.size - 1 { is_full(result, printing, lines, free, keepers) }
+pub fn can_divide_above(keepers: [KeptId?], pages: [Page], line: Size) -> Bool {
+  page = pages.get(line) else return true
+  page.start == line or page.is_overfull or is_edge(keepers, line)
+}
+
+// Fills each printing as far as it will go, and then goes back to the last place where it may end.
+// That's the best that can be done, because fewer lines are never harder to set. `pages` has the
+// page of each line, if there are any.
+pub fn divide(
+  lines: [Line],
+  free: Tally,
+  keepers: [KeptId?] = [],
+  pages: [Page] = [],
+) -> List<Size> {
+  proved require every line in lines { can_set(line, free) }
+  proved require (pages.size == 0 or pages.size == lines.size) and paging.is_by_line(pages)
+  proved require every page in pages { page.is_overfull or fits(lines, page.start, page.end, free) }
+
+  claim is_division(result, lines, free) and respects(result, keepers, pages)
+  claim every printing in 0..result.size - 1 {
+    is_full(lines, start_of(result, printing), result[printing], free, keepers, pages)
+  }
+
   claim every other: List<Size> {
-    if is_division(other, lines, free) and respects(other, keepers) { result.size <= other.size }
+    if is_division(other, lines, free) and respects(other, keepers, pages) {
+      result.size <= other.size
+    }
   }
 
   proof setting.nothing_can_be_set(free)
-  var ends = List<Size>(), forme = Forme.new()
+  var ends = List<Size>(), forme = Forme.new(), last_chance: Size = 0
   for at, line in lines {
     invariant forme.groups == groups_in(lines[start_of(ends, ends.size)..at])
     invariant can_set(forme.groups, free)
     invariant at == 0 or start_of(ends, ends.size) < at
-    invariant respects(ends, keepers) and is_unmixed(keepers, start_of(ends, ends.size), at)
+    invariant respects(ends, keepers, pages) and is_unmixed(keepers, start_of(ends, ends.size), at)
     invariant every printing, end in ends {
       fits(lines, start_of(ends, printing), end, free)
-        and is_full(ends, printing, lines, free, keepers)
+        and is_full(lines, start_of(ends, printing), end, free, keepers, pages)
     }
 
     spec start = start_of(ends, ends.size)
     proof joined(lines, start, at, at + 1)
-    if is_edge(keepers, at) or forme.add_until_short(line, free) is not none {
-      ends.push(at)
-      forme = Forme.of(line)
+    if can_divide_above(keepers, pages, at) { last_chance = at }
+    must_divide = is_edge(keepers, at) or overfull_beside(keepers, pages, at) is not none
+    if must_divide or forme.add_until_short(line, free) is not none {
+      ends.push(last_chance)
+      forme = Forme.of(lines[last_chance..at + 1].flat_map(each => each))
     }
   }
 
   ends.push(lines.size)
 
   // A division with fewer printings would have to get further than one of these full ones does.
-  prove every printing in 0..ends.size - 1 { is_full(ends, printing, lines, free, keepers) }
   prove every other: List<Size> {
-    if is_division(other, lines, free) and respects(other, keepers) { ends.size <= other.size }
+    if is_division(other, lines, free) and respects(other, keepers, pages) {
+      ends.size <= other.size
+    }
   } by {
-    if is_division(other, lines, free) and respects(other, keepers) and other.size < ends.size {
-      stays_ahead(ends, other, other.size - 1, lines, free, keepers)
+    if is_division(other, lines, free)
+        and respects(other, keepers, pages)
+        and other.size < ends.size {
+      stays_ahead(ends, other, other.size - 1, lines, free, keepers, pages)
     }
   }
 
   ends
-}
-
-// The printing can't take the line after it.
-pub spec fn is_full(
-  ends: [Size],
-  printing: Int,
-  lines: [Line],
-  free: Tally,
-  keepers: [KeptId?],
-) -> Bool {
-  0 <= printing < ends.size
-    and start_of(ends, printing) < ends[printing] < lines.size
-    and (is_edge(keepers, ends[printing])
-      or not fits(lines, start_of(ends, printing), ends[printing] + 1, free))
 }
 
 pub proof fn joined(lines: [Line], start: Int, middle: Int, end: Int) {
@@ -125,16 +177,22 @@ proof fn stays_ahead(
   lines: [Line],
   free: Tally,
   keepers: [KeptId?],
+  pages: [Page],
 ) {
   require is_division(other, lines, free), 0 <= printing < other.size, printing < ends.size
-  require respects(other, keepers)
-  require every each in 0..=printing { is_full(ends, each, lines, free, keepers) }
+  require respects(other, keepers, pages)
+  require every each in 0..=printing {
+    is_full(lines, start_of(ends, each), ends[each], free, keepers, pages)
+  }
 
   claim other[printing] <= ends[printing]
 
-  if printing > 0 { stays_ahead(ends, other, printing - 1, lines, free, keepers) }
+  if printing > 0 {
+    stays_ahead(ends, other, printing - 1, lines, free, keepers, pages)
+  }
+
   if other[printing] > ends[printing] {
     (start, from) = (start_of(other, printing), start_of(ends, printing))
-    fewer_lines_fit(lines, start, from, ends[printing] + 1, other[printing], free)
+    fewer_lines_fit(lines, start, from, other[printing], other[printing], free)
   }
 }

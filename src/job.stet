@@ -57,7 +57,7 @@ fn plan_for(typed: [Letter], keepers: [KeptId?], current: Shop, name: Str) -> Pl
   // However the pieces are laid, no division that respects the kept printings has fewer.
   claim every ends: List<Size> {
     if rows.can_divide_at(ends, rows.printable(lines_of(typed), result.free), result.free)
-        and division.respects(ends, keepers) {
+        and division.respects(ends, keepers, result.pages) {
       result.printings.size <= ends.size
     }
   } by {

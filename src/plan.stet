@@ -88,19 +88,32 @@ pub fn Plan.new(
   }
 
   claim every printing in result.printings {
-    division.is_unmixed(keepers, printing.start, printing.end)
+    division.is_allowed(keepers, result.pages, printing.start, printing.end)
   }
 
-  // Anywhere but at a kept printing's edge, a division is only made because the next line won't
-  // fit.
+  // Each printing takes as many lines as it can.
   claim every printing in result.printings[..result.printings.size - 1] {
-    keepers.get(printing.end) != keepers.get(printing.start)
+    division.is_full(
+      settable(lines, free),
+      printing.start,
+      printing.end,
+      free,
+      keepers,
+      result.pages,
+    )
+  }
+
+  // Without pages, a division is only made at a kept printing's edge, or because the next line
+  // won't fit.
+  claim every printing in result.printings[..result.printings.size - 1] {
+    result.pages.size > 0
+      or keepers.get(printing.end) != keepers.get(printing.start)
       or not division.fits(settable(lines, free), printing.start, printing.end + 1, free)
   }
 
   claim every other: List<Size> {
     if division.is_division(other, settable(lines, free), free)
-        and division.respects(other, keepers) {
+        and division.respects(other, keepers, result.pages) {
       result.printings.size <= other.size
     }
   }
@@ -115,7 +128,7 @@ pub fn Plan.new(
 
   proof setting.nothing_can_be_set(free)
   pages = pages_of(to_set, free, layout)
-  ends = division.divide(to_set, free, keepers)
+  ends = division.divide(to_set, free, keepers, pages)
   var printings = List<Printing>()
   for at, end in ends {
     invariant printings.size == at

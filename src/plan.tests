@@ -1,3 +1,4 @@
+import random
 import ./letters
 import ./samples { case_of, lines_of }
 
@@ -48,6 +49,83 @@ test "a page starts at line 1, at a break, and after one has reached the depth" 
 test "a page is overfull if its unflagged lines can't be set at once" {
   expect page_tops("a///aa/aa/a/a", Paging { depth: 3 }) == ["1:1", "2:4!", "3:7"]
   expect page_tops("aa/b/aaaaa/aa", Paging { breaks: [0] }) == ["1:1"]
+}
+
+fn ends_of(text: Str, layout: Paging, keepers: [KeptId?] = []) -> List<Size> {
+  Plan.new(lines_of(text), case_of("aaaa"), keepers, layout).printings.map(each => each.end)
+}
+
+test "a page that can be set whole isn't divided, except at a kept printing's edge" {
+  expect ends_of("a/a/a/a/a/a/a", Paging { depth: 3 }) == [3, 7]
+  expect ends_of("a/a/a", Paging { depth: 3 }, [none, 0, none]) == [1, 2, 3]
+}
+
+test "an overfull page shares a printing with another only inside a kept one" {
+  text = "a///aa/aa/a/a"
+  expect ends_of(text, Paging { depth: 3 }) == [3, 5, 6, 7]
+  expect ends_of(text, Paging { depth: 3 }, [0, 0, 0, 0, none, none, none]) == [4, 6, 7]
+  expect ends_of(text, Paging { depth: 3 }, [0, 0, 0, 0, 0, 0, 0]) == [4, 7]
+}
+
+// A line of a's, in a slow model that tries every division against the rules for pages. `wanted` is
+// 0 for a flagged line.
+data PagedLine { wanted: Int, page: Int, keeper: KeptId? }
+
+fn is_overfull(lines: [PagedLine], page: Int) -> Bool {
+  lines.sum(line => if line.page == page { line.wanted } else { 0 }) > 4
+}
+
+fn can_print(lines: [PagedLine], start: Size, end: Size) -> Bool {
+  (own, last) = (lines[start..end], lines[end - 1])
+  if lines.get(end) is some(next) and next.page == last.page and next.keeper == last.keeper {
+    if not is_overfull(lines, last.page) { return false }
+  }
+
+  if last.keeper is none and own[0].page != last.page {
+    if own.any(line => is_overfull(lines, line.page)) { return false }
+  }
+
+  own.all(line => line.keeper == last.keeper) and own.sum(line => line.wanted) <= 4
+}
+
+fn all_divisions(lines: [PagedLine], start: Size) -> List<List<Size>> {
+  if start == lines.size { return [[]] }
+  var found = List<List<Size>>()
+  for end in reverse start + 1..lines.size + 1 {
+    if not can_print(lines, start, end) { continue }
+    for rest in all_divisions(lines, end) { found.push([end] + rest) }
+  }
+
+  found
+}
+
+test "of the divisions that follow the rules for pages, it's the shortest that fills up first" (
+  seed: Int,
+) {
+  var rng = random.new(seed)
+  for _ in 0..20 {
+    var layout = Paging { depth: paging.Depth.of(rng.below(6)) }, texts = List<Text>()
+    var lines = List<PagedLine>(), page = 0, on_page = 0, keeper: KeptId? = none
+    for line in 0..=rng.below(10) {
+      if rng.below(6) == 0 { layout.breaks.push(line) }
+      if line == 0 or layout.breaks.has(line) or layout.depth == on_page {
+        (page, on_page) = (page + 1, 0)
+      }
+
+      if rng.below(4) == 0 {
+        keeper = if rng.below(2) == 0 { line } else { none }
+      }
+
+      wanted = [0, 1, 1, 1, 2, 2, 3, 5][rng.below(8)]
+      texts.push("a".repeat(wanted))
+      lines.push(PagedLine { wanted: if wanted > 4 { 0 } else { wanted }, page, keeper })
+      on_page += 1
+    }
+
+    if layout == Paging {} { continue }
+    best = all_divisions(lines, 0).min_by(ends => ends.size)
+    expect ends_of(texts.join("/"), layout, lines.map(line => line.keeper)) == best
+  }
 }
 
 // The model below tries every way to lay pieces over the text, and every way to divide the lines.
