@@ -1,19 +1,28 @@
-// The copy that's being typed, with its kept printings, cursor, selection and undo history.
+// The copy that's being typed, with its kept printings, paging, cursor, selection and undo history.
 import ./keeping { Keeping, KeptId, LineChange, TieUp, TiedLine }
 import ./letters { Letter }
+import ./paging { Depth, Paging }
 import ./pieces { Face }
 
 pub type Motion = left | right | up(Size) | down(Size) | line_start | line_end | to(Size)
 
 // Puts `letters` in place of those from `start` up to `end`, and then the cursor at `cursor`.
-// `lines` is what that does to the kept printings.
-data Change { start: Size, end: Size, letters: List<Letter>, cursor: Size, lines: LineChange }
+// `lines` is what that does to the kept printings, and `paging` is the job's afterwards.
+data Change {
+  start: Size = 0,
+  end: Size = 0,
+  letters: List<Letter> = [],
+  cursor: Size,
+  lines: LineChange = LineChange {},
+  paging: Paging,
+}
 
 pub type Editor {
   // Every line ends in a line break, so that even an empty one has a typeface. The letters are
   // always composed.
   pub readonly letters: List<Letter>,
   pub readonly keeping: Keeping,
+  pub readonly paging: Paging,
   pub readonly cursor: Size = 0,
   // The other end of the selection.
   anchor: Size? = none,
@@ -28,13 +37,18 @@ pub type Editor {
 }
 
 // `face` is for a job that has no letters yet.
-pub fn Editor.new(saved: [Letter], face: Face, kept: Keeping = Keeping.new()) -> Editor {
+pub fn Editor.new(
+  saved: [Letter],
+  face: Face,
+  kept: Keeping = Keeping.new(),
+  layout: Paging = Paging {},
+) -> Editor {
   var typed = letters.composed(saved)
   if typed.last()?.char != '\n' {
     typed.push(Letter { char: '\n', face: typed.last()?.face else face })
   }
 
-  var opened = Editor { letters: typed, keeping: kept }
+  var opened = Editor { letters: typed, keeping: kept, paging: layout }
   opened.keeping.grow_to(letters.count_breaks(opened.letters))
   opened
 }
@@ -185,11 +199,33 @@ pub fn Editor.assign(edit self, face: Face) {
   // The last break can't be selected, so it goes with its line.
   if end == @letters.size - 1 and start <= @line_start(end) { end += 1 }
   assigned = @letters[start..end].map(letter => Letter { ..letter, face })
-  @record(Change { start, end, letters: assigned, cursor: @cursor, lines: LineChange {} })
+  @record(Change { start, end, letters: assigned, cursor: @cursor, paging: @paging })
 }
 
 // Chooses the typeface for what's typed next, and leaves the copy as it is.
 pub fn Editor.type_in(edit self, face: Face) { @pen = face }
+
+pub fn Editor.set_depth(edit self, depth: Depth?) {
+  claim @letters == old @letters and @keeping.keepers == (old @keeping).keepers
+
+  if depth != @paging.depth { @set_paging(Paging { ..@paging, depth }) }
+}
+
+// Puts a break on the cursor's line, or takes it off.
+pub fn Editor.toggle_break(edit self) {
+  claim @letters == old @letters and @keeping.keepers == (old @keeping).keepers
+
+  var layout = copy @paging
+  layout.toggle_break(letters.count_breaks(@letters[..@cursor]))
+  @set_paging(layout)
+}
+
+// No letter changes, so the selection and the pen stay.
+fn Editor.set_paging(edit self, layout: Paging) {
+  (anchor, pen) = (@anchor, @pen)
+  @record(Change { cursor: @cursor, paging: layout })
+  (@anchor, @pen) = (anchor, pen)
+}
 
 // A tie-up is never undone, so it's written into each step that can be undone or redone.
 pub fn Editor.keep(edit self, number: Size, start: Size, end: Size, now: [TiedLine]) {
@@ -236,16 +272,17 @@ fn Editor.replace(edit self, start: Size, end: Size, typed: [Letter]) {
 // If this brings a letter and its accent together, the change takes in the rest of their line.
 fn Editor.replacement(self, start: Size, end: Size, typed: [Letter], is_one_key: Bool) -> Change {
   lines = @line_change(start, end, typed, is_one_key)
+  layout = @paging.after_edit(lines.start, lines.end, lines.keepers.size, @keeping.keepers.size)
   (first, last) = (@line_start(start), @line_end(end))
   front = @letters[first..start] + typed
   spliced = front + @letters[end..last]
   whole = letters.composed(spliced)
   if whole == spliced {
-    return Change { start, end, letters: typed, cursor: start + typed.size, lines }
+    return Change { start, end, letters: typed, cursor: start + typed.size, lines, paging: layout }
   }
 
   cursor = first + min(letters.composed(front).size, whole.size)
-  Change { start: first, end: last, letters: whole, cursor, lines }
+  Change { start: first, end: last, letters: whole, cursor, lines, paging: layout }
 }
 
 // Enter splits a line, even at its start. Otherwise whole lines come and go, and leave the line
@@ -279,6 +316,7 @@ fn Editor.apply(edit self, change: Change) -> Change {
     letters: @letters[change.start..change.end],
     cursor: @cursor,
     lines: @keeping.apply(change.lines),
+    paging: replace(edit @paging, change.paging),
   }
 
   rest = @letters.split_off(change.end)

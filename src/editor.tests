@@ -109,6 +109,8 @@ type Step =
   | cut
   | paste
   | assign(Face)
+  | set_depth(Depth?)
+  | toggle_break
   | undo
   | redo
 
@@ -121,6 +123,8 @@ fn Editor.perform(edit self, step: Step) {
     :cut => @cut()
     :paste => @paste()
     :assign(face) => @assign(face)
+    :set_depth(depth) => @set_depth(depth)
+    :toggle_break => @toggle_break()
     :undo => @undo()
     :redo => @redo()
   }
@@ -455,7 +459,16 @@ fn Editor.take_any_step(edit self, edit rng: random.Rng) {
     1 | 2 => @move(:to(rng.below(@letters.size)), selects: rng.below(3) == 0)
     3 | 4 => @perform(:insert(Key.all[rng.below(Key.all.size)]))
     else => {
-      steps: [Step; 7] = [:erase_back, :erase_forward, :cut, :paste, :undo, :undo, :redo]
+      steps: [Step; 8] = [
+        :erase_back,
+        :erase_forward,
+        :cut,
+        :paste,
+        :toggle_break,
+        :undo,
+        :undo,
+        :redo,
+      ]
       @perform(steps[rng.below(steps.size)])
     }
   }
@@ -490,4 +503,112 @@ test "after any edits, letters that are tied up stay so for as long as undoing l
 
   for _ in 0..count { editor.redo() }
   expect editor.keeping.keepers == after
+}
+
+// The lines of the text, of which those that begin with ^ have a break.
+fn with_breaks(text: Str) -> Editor {
+  var editor = Editor.new(letters.from_text("{text.replace("^", "").replace("/", "\n")}\n", 1), 1)
+  for at, line in reverse text.split('/').list() {
+    editor.go_to_line(at + 1)
+    if line.starts_with("^") { editor.toggle_break() }
+  }
+
+  editor
+}
+
+// The copy, written as `with_breaks` takes it.
+fn Editor.broken(self) -> Text {
+  var lines = @text().lines().map(line => Text(line))
+  for line in @paging.breaks { lines[line].insert(0, "^") }
+  lines.join("/")
+}
+
+test "a break moves with its line, and stays on the upper half of a split one" {
+  (at, expected) = each((1, "a//^bb/c"), (2, "a/^/bb/c"), (3, "a/^b/b/c"), (4, "a/^bb//c"))
+  var editor = with_breaks("a/^bb/c")
+  editor.move(:to(at))
+  editor.insert("\n")
+  expect editor.broken() == expected
+  editor.erase_back()
+  expect editor.broken() == "a/^bb/c"
+}
+
+test "a break passes to the next line when its own is joined to one that isn't empty" {
+  (before, after) = each(
+    ("a/^b/c", "ab/^c"),
+    ("^a/^b/^c", "^ab/^c"),
+    ("^a/b/c", "^ab/c"),
+    ("a/^b", "ab"),
+    ("a/^/c", "a/^c"),
+    ("/^b/c", "^b/c"),
+    ("^/^b/c", "^b/c"),
+    ("/^/c", "^/c"),
+  )
+
+  var editor = with_breaks(before)
+  editor.join_below()
+  expect editor.broken() == after
+}
+
+test "a break passes to the next line when its own is cut or erased" {
+  (from, to, expected) =
+    each((2, 4, "a/^c/^d"), (0, 4, "^c/^d"), (1, 3, "a/^c/^d"), (2, 6, "a/^d"), (1, 7, "a"))
+
+  var editor = with_breaks("a/^b/c/^d")
+  editor.move(:to(from))
+  editor.move(:to(to), selects: true)
+  if each(true, false) { editor.cut() } else { editor.erase_back() }
+  expect editor.broken() == expected
+}
+
+test "the last line is only emptied by a cut, and keeps its break" {
+  var editor = with_breaks("a/^b")
+  editor.go_to_line(2)
+  editor.cut()
+  expect editor.broken() == "a/^"
+}
+
+test "a break isn't pasted, and stays at the top of lines that are pasted over its own" {
+  var editor = with_breaks("^a/b/^c/^d/e")
+  editor.cut()
+  editor.paste()
+  expect editor.broken() == "a/^b/^c/^d/e"
+  editor.go_to_line(3)
+  editor.go_to_line(5, selects: true)
+  editor.insert("x\ny\nz\n")
+  expect editor.broken() == "a/^b/^x/y/z/^e"
+}
+
+test "the depth and a break are each undone by themselves, and leave the pen and the selection" {
+  var editor = typed("a")
+  editor.type_in(2)
+  for _ in 0..2 { editor.set_depth(3) }
+  editor.insert("b")
+  editor.move(:left, selects: true)
+  editor.toggle_break()
+  expect editor.faces() == "12" and editor.selection() == (1, 2)
+  for (text, depth) in [("ab", Depth.of(3)), ("a", Depth.of(3)), ("a", Depth.of(0))] {
+    editor.undo()
+    expect editor.broken() == text and editor.paging.depth == depth
+  }
+}
+
+test "breaks stay in order on real lines, and are undone and redone with any edits" (
+  steps: List<Step>,
+) {
+  var editor = with_breaks("a/^b//^/c/^d")
+  before = copy editor.paging
+  editor.undo_steps.clear()
+  for step in steps {
+    editor.perform(step)
+    breaks = editor.paging.breaks
+    expect breaks == Set.of(breaks).keys().sorted()
+    expect breaks.all(line => line < letters.lines(editor.letters).size)
+  }
+
+  (after, count) = (copy editor.paging, editor.undo_steps.size)
+  for _ in 0..count { editor.undo() }
+  expect editor.paging == before
+  for _ in 0..count { editor.redo() }
+  expect editor.paging == after
 }

@@ -3,6 +3,7 @@ import ./division
 import ./editor { Editor }
 import ./keeping { Keeping, KeptId, TiedLine }
 import ./letters { Letter, lines_of }
+import ./paging { Paging }
 import ./pieces { Piece }
 import ./plan { Plan }
 import ./rows { can_lay, together }
@@ -17,10 +18,10 @@ pub type Job {
   // The plan is never out of date.
   claim identical(
     @plan.value,
-    plan_for(@editor.letters, @editor.keeping.keepers, @shop.value, @name),
+    plan_for(@editor.letters, @editor.keeping.keepers, @editor.paging, @shop.value, @name),
   )
 
-fn plan_for(typed: [Letter], keepers: [KeptId?], current: Shop, name: Str) -> Plan {
+fn plan_for(typed: [Letter], keepers: [KeptId?], layout: Paging, current: Shop, name: Str) -> Plan {
   // The plan has every line that was typed, with every letter of it.
   claim result.lines == rows.grouped(lines_of(typed))
 
@@ -48,13 +49,22 @@ fn plan_for(typed: [Letter], keepers: [KeptId?], current: Shop, name: Str) -> Pl
     rows.a_sound_printing_is_used_up(printing, lines_of(typed), result.free)
   }
 
-  // Whatever type the shop has, a kept printing shares its lines with no other.
-  claim result.keepers == keepers
-  claim every printing in result.printings {
-    division.is_unmixed(keepers, printing.start, printing.end)
+  // The pages are those of the depth and the breaks, and one is overfull exactly when no row of the
+  // free pieces prints its unflagged lines.
+  claim plan.is_paged(result.pages, lines_of(typed).size, layout)
+  claim every page in result.pages {
+    to_set = rows.printable(lines_of(typed), result.free)
+    page.is_overfull == not can_lay(together(to_set[page.start..page.end]), result.free)
   }
 
-  // However the pieces are laid, no division that respects the kept printings has fewer.
+  // Whatever type the shop has, and whatever the pages, a kept printing shares its lines with no
+  // other. No page is divided but as the rules allow.
+  claim result.keepers == keepers
+  claim every printing in result.printings {
+    division.is_allowed(keepers, result.pages, printing.start, printing.end)
+  }
+
+  // However the pieces are laid, no division that follows those rules has fewer.
   claim every ends: List<Size> {
     if rows.can_divide_at(ends, rows.printable(lines_of(typed), result.free), result.free)
         and division.respects(ends, keepers, result.pages) {
@@ -81,25 +91,35 @@ fn plan_for(typed: [Letter], keepers: [KeptId?], current: Shop, name: Str) -> Pl
   lines = letters.lines(typed)
     .map(((start, end)) => { letters.groups(typed[start..end]).map(group => group.piece) })
 
-  Plan.new(lines, current.free_for(name), keepers)
+  Plan.new(lines, current.free_for(name), keepers, layout)
 }
 
-pub fn Job.new(name: Str, typed: [Letter], current: Shop, kept: Keeping = Keeping.new()) -> Job {
+pub fn Job.new(
+  name: Str,
+  typed: [Letter],
+  current: Shop,
+  kept: Keeping = Keeping.new(),
+  layout: Paging = Paging {},
+) -> Job {
   claim result.name == name and identical(result.shop.value, current)
   claim letters.composed(typed).is_prefix_of(result.editor.letters)
   claim result.editor.letters.size <= letters.composed(typed).size + 1
-  claim kept.keepers.is_prefix_of(result.editor.keeping.keepers)
+  claim kept.keepers.is_prefix_of(result.editor.keeping.keepers) and result.editor.paging == layout
 
-  opened = Editor.new(typed, current.faces.keys().first() else shop.first_face, kept)
-  made = plan_for(opened.letters, opened.keeping.keepers, current, name)
+  opened = Editor.new(typed, current.faces.keys().first() else shop.first_face, kept, layout)
+  made = plan_for(opened.letters, opened.keeping.keepers, opened.paging, current, name)
   Job { name, editor: opened, shop: Frozen.of(current), plan: Frozen.of(made) }
 }
 
 pub fn Job.change(edit self, action: fn(edit Editor)) {
   var changed = copy @editor
   action(edit changed)
-  if changed.letters != @editor.letters or changed.keeping.keepers != @editor.keeping.keepers {
-    @plan = Frozen.of(plan_for(changed.letters, changed.keeping.keepers, @shop.value, @name))
+  if changed.letters != @editor.letters
+      or changed.keeping.keepers != @editor.keeping.keepers
+      or changed.paging != @editor.paging {
+    @plan = Frozen.of(
+      plan_for(changed.letters, changed.keeping.keepers, changed.paging, @shop.value, @name)
+    )
   }
 
   @editor = changed
@@ -108,7 +128,8 @@ pub fn Job.change(edit self, action: fn(edit Editor)) {
 pub fn Job.set_shop(edit self, current: Shop) {
   claim identical(@shop.value, current) and identical(@editor, old @editor)
 
-  @plan = Frozen.of(plan_for(@editor.letters, @editor.keeping.keepers, current, @name))
+  @plan =
+    Frozen.of(plan_for(@editor.letters, @editor.keeping.keepers, @editor.paging, current, @name))
   @shop = Frozen.of(current)
 }
 

@@ -12,6 +12,28 @@ pub data Page { number: Size, start: Size, end: Size, is_overfull: Bool }
 
 pub fn Paging.has_pages(self) -> Bool { @depth is not none or not @breaks.is_empty() }
 
+pub fn Paging.toggle_break(edit self, line: Size) {
+  at = @breaks.partition_point(each => each < line)
+  if @breaks.get(at) == line { _ = @breaks.remove(at) } else { @breaks.insert(at, line) }
+}
+
+// The paging once `added` lines are put in place of those from `start` up to `end`, in a job that
+// had this many. The first one's break stays where it is, and the others pass to the line below. No
+// edit removes the last line without putting one in its place.
+pub fn Paging.after_edit(self, start: Size, end: Size, added: Size, lines: Size) -> Paging {
+  var breaks = List<Size>()
+  for line in @breaks {
+    if line <= start and line < end {
+      breaks.push(line)
+    } else if end < lines {
+      breaks.push(max(line, end) - end + start + added)
+    }
+  }
+
+  breaks.dedup()
+  Paging { ..self, breaks }
+}
+
 // A page that starts here goes on to the next break, its depth or the job's end, and no further.
 pub spec fn Paging.spans(self, start: Int, end: Int, lines: Int) -> Bool {
   start < end <= lines
