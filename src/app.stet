@@ -56,17 +56,19 @@ pub fn App.open(from: Folder, name: Str) -> App {
       held = found else Manuscript {}
       letters.composed(held.letters).is_prefix_of(result.job.editor.letters)
         and held.keeping.keepers.is_prefix_of(result.job.editor.keeping.keepers)
+        and held.paging == result.job.editor.paging
     }
   }
 
   typed = from.read_copy(name) else Manuscript {}
-  opened = Job.new(name, typed.letters, from.read_shop(), typed.keeping)
+  opened = Job.new(name, typed.letters, from.read_shop(), typed.keeping, typed.paging)
   saved = Frozen.of(manuscript(opened))
   App { folder: from, job: opened, saved, last_save_check: Clock.monotonic() }
 }
 
 fn manuscript(current: Job) -> Manuscript {
-  Manuscript { letters: current.editor.letters, keeping: current.editor.keeping }
+  text = current.editor
+  Manuscript { letters: text.letters, keeping: text.keeping, paging: text.paging }
 }
 
 // Saves the copy if it has changed. Typing goes on after a failure, so call this again.

@@ -4,6 +4,7 @@
 import json { Json }
 import ./keeping { Keeping, Latest, TiedLine }
 import ./letters { Letter }
+import ./paging { Depth, Paging }
 import ./pieces { Face, Piece, Tally }
 import ./shop { Shop, Standing }
 
@@ -30,12 +31,19 @@ data SavedJob {
   passages: List<Passage>,
   kept: List<SavedKept> = [],
   last_tie_up: SavedTieUp? = none,
+  depth: Depth? = none,
+  // The lines that have a break, counting from 1.
+  breaks: List<Size> = [],
 }
 
 SavedJob is Json { is_saved = true }
 
-// What a job's file holds. Kept printings go by line, so they're saved with the copy.
-pub data Manuscript { letters: List<Letter> = [], keeping: Keeping = Keeping.new() }
+// What a job's file holds. Kept printings and breaks go by line, so they're saved with the copy.
+pub data Manuscript {
+  letters: List<Letter> = [],
+  keeping: Keeping = Keeping.new(),
+  paging: Paging = Paging {},
+}
 
 pub data Invalid { reason: Text }
 
@@ -115,8 +123,16 @@ pub fn job_to_json(job: Manuscript) -> Text {
     SavedTieUp { printing: latest.number, first_line: own.map(each => each.start + 1) }
   })
 
-  json.pretty(json.encode(SavedJob { passages: passages_of(job.letters), kept, last_tie_up }))
-    + "\n"
+  breaks: List<Size> = job.paging.breaks.map(line => line + 1)
+  saved = SavedJob {
+    passages: passages_of(job.letters),
+    kept,
+    last_tie_up,
+    depth: job.paging.depth,
+    breaks,
+  }
+
+  json.pretty(json.encode(saved)) + "\n"
 }
 
 fn passages_of(typed: [Letter]) -> List<Passage> {
@@ -127,8 +143,22 @@ fn passages_of(typed: [Letter]) -> List<Passage> {
 
 pub fn job_from_json(bytes: [u8]) -> Manuscript {
   saved = json.decode_saved<SavedJob>(bytes) catch e { fail Invalid { reason: "{e}" } }
-  var loaded = Manuscript { letters: letters_in(saved.passages) }
+  var loaded = Manuscript {
+    letters: letters_in(saved.passages),
+    paging: Paging { depth: saved.depth },
+  }
+
   lines = letters.lines(loaded.letters).size
+  var above: Size = 0
+  for line in saved.breaks {
+    if not (above < line <= lines) {
+      fail Invalid { reason: "the break on line {line} is out of order, or not in the copy" }
+    }
+
+    loaded.paging.breaks.push(line - 1)
+    above = line
+  }
+
   for each in saved.kept {
     if not (loaded.keeping.keepers.size < each.first_line <= each.last_line <= lines) {
       fail Invalid {

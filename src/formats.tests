@@ -54,7 +54,28 @@ test "kept printings read back as they were saved" (lines: List<(Text, Face, Boo
   expect job_from_json(job_to_json(made)) == made
 }
 
-test "a job from before printings were kept opens with none" {
+test "the depth and the breaks read back as they were saved" (depth: Depth?) {
+  breaks: List<Size> = [0, 2, 4]
+  made = Manuscript { ..kept_job([]), paging: Paging { depth, breaks: breaks[..each(0..4)] } }
+  expect job_from_json(job_to_json(made)) == made
+}
+
+test "a depth or a break that no key could have given is refused" {
+  field = each(
+    `"depth": 0`,
+    `"depth": 1000`,
+    `"breaks": [0]`,
+    `"breaks": [3]`,
+    `"breaks": [1, 1]`,
+    `"breaks": [2, 1]`,
+  )
+
+  passages = `"passages": [{"typeface": 1, "text": "a\na\n"}]`
+  expect job_from_json("\{{passages}, \"breaks\": [1, 2]}").paging == Paging { breaks: [0, 1] }
+  expect job_from_json("\{{passages}, {field}}") fails Invalid { .. }
+}
+
+test "a job from before printings were kept opens with none, and with no pages" {
   expect job_from_json(`{"passages": [{"typeface": 1, "text": "aa\n"}]}`)
     == Manuscript { letters: letters.from_text("aa\n", 1) }
 }

@@ -93,7 +93,7 @@ fn save_or_print(edit state: App) {
 
 fn print_job(shop: Folder, job: Str) -> u8 {
   typed = shop.read_copy(job) else fail Problem { message: "the shop has no job called {job}" }
-  opened = Job.new(job, typed.letters, shop.read_shop(), typed.keeping)
+  opened = Job.new(job, typed.letters, shop.read_shop(), typed.keeping, typed.paging)
   io.write_stdout(picking.pages(opened)) catch e {
     fail Problem { message: "the picking lists were lost: {e}" }
   }
