@@ -52,6 +52,7 @@
 - A picking list's rows about pages come between its title and its count of pieces.
 - A depth is written in digits, and spaces around it are ignored. Setting the one that the job
   already has leaves nothing to undo.
+- On a screen of fewer than 40 columns, the help leaves out Ctrl-D and Ctrl-L.
 - A break stays on the upper half of a split line. If its line is cut, erased or joined to the one
   above, it passes to the next line, if any, and two on one line become one. Breaks aren't pasted,
   but the first of the lines that replace others takes the first one's break.

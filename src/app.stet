@@ -5,6 +5,7 @@ import ./formats { Manuscript }
 import ./galley { Scroll }
 import ./job { Job }
 import ./letters
+import ./paging { Depth }
 import ./picking
 import ./pieces { Face, Piece }
 import ./shop { BadName, NoNumberLeft, Shop, Standing }
@@ -37,6 +38,8 @@ pub data App {
   scroll: Scroll = Scroll {},
   // The row that's selected in the list of typefaces, while that's open.
   face_choice: Size? = none,
+  // What has been typed for the job's depth, while that's being asked for.
+  depth_entry: Text? = none,
   printing_row: Size = 0,
   face_row: Size = 0,
   count_entry: Text = "",
@@ -105,7 +108,10 @@ fn App.write_copy(edit self) {
 }
 
 pub fn App.has_dialog(self) -> Bool {
-  @face_choice is not none or @naming is not none or @releasing is not none
+  @face_choice is not none
+    or @depth_entry is not none
+    or @naming is not none
+    or @releasing is not none
 }
 
 // Goes forward or back through the screens.
@@ -113,6 +119,21 @@ pub fn App.turn_screen(edit self, steps: Int) {
   if @screen is :typing { @printing_row = @job.plan.printing_at(@job.cursor_line()) }
   @screen = Screen.all[(Int(@screen) + steps).floor_mod(Screen.all.size)]
 }
+
+// An empty entry clears the depth. A refused one stays, to be corrected.
+pub fn App.enter_depth(edit self) {
+  entry = copy @depth_entry else return
+  depth = depth_in(entry)
+  if depth is none and not entry.is_blank() {
+    @notice = :refused("the depth is a number from 1 to 999, or nothing")
+    return
+  }
+
+  @job.change(text => text.set_depth(depth))
+  @depth_entry = none
+}
+
+fn depth_in(entry: Str) -> Depth? { Depth.of(try entry.trim().parse_digits(10)) }
 
 fn App.is_shop_new(self) -> Bool { @job.shop.faces.is_empty() }
 

@@ -52,3 +52,29 @@ pub fn Bench.shows(self, text: Str) -> Bool { @frame.text().contains(text) }
 pub fn Bench.styled(self, test_style: fn(tui.Style) -> Bool) -> List<Text> {
   @frame.runs().flat_map(row => row.filter(run => test_style(run.style)).map(run => run.text))
 }
+
+pub fn Bench.turn_to(edit self, title: Str) {
+  while @state.screen.title != title { @press("\t") }
+}
+
+pub fn Bench.press_on_printing(edit self, number: Int, key: Str) {
+  @turn_to("Printings")
+  @press("{up.repeat(@state.printing_row)}{down.repeat(number - 1)}{key}")
+}
+
+pub fn Bench.return_type(edit self, job: Str) {
+  row = @state.job.shop.standing.find_where(each => each.job == job) else return
+  @turn_to("Standing")
+  @press("{up.repeat(@state.standing_row)}{down.repeat(row)}ry")
+}
+
+pub fn Bench.count(edit self, entry: Str) {
+  @turn_to("Cases")
+  @state.count_entry.clear()
+  @press("{entry}\r")
+}
+
+pub fn Bench.press_on_line(edit self, number: Int, keys: Str) {
+  @turn_to("Copy")
+  @press("\x1b[1;5H{down.repeat(number - 1)}{keys}")
+}

@@ -10,8 +10,13 @@ import ./letters
 import ./picking
 import ./styles
 
+// On a narrower screen, the help for the keys about pages would crowd out the copy.
+const columns_for_all_help = 40
+
 pub fn show(edit state: App) {
+  var is_wide = true
   ui.with_size((columns, rows) => {
+    is_wide = columns >= columns_for_all_help
     copy_area(edit state)
 
     // With its border, the case takes no more than half of the rows.
@@ -26,6 +31,13 @@ pub fn show(edit state: App) {
   if state.face_choice is some(row) { face_dialog(edit state, row) }
   if ui.is_pressed(:char('n'), mods: :ctrl, help: "shortage") { go_to_shortage(edit state) }
   if ui.is_pressed(:char('z'), mods: :ctrl, help: "undo") { state.job.change(text => text.undo()) }
+
+  (depth_help, break_help) = if is_wide { ("depth", "break") } else { ("", "") }
+  if ui.is_pressed(:char('d'), mods: :ctrl, help: depth_help) { state.depth_entry = "" }
+  if state.depth_entry is not none { depth_dialog(edit state) }
+  if ui.is_pressed(:char('l'), mods: :ctrl, help: break_help) {
+    state.job.change(text => text.toggle_break())
+  }
 }
 
 fn copy_area(edit state: App) {
@@ -99,6 +111,17 @@ fn face_dialog(edit state: App, row: Size) {
     }
 
     if ui.is_pressed(:escape, help: "cancel") { state.face_choice = none }
+    ui.key_help()
+  })
+}
+
+fn depth_dialog(edit state: App) {
+  now = state.job.editor.paging.depth.map(depth => "{depth}") else "none"
+  ui.dialog("depth", "Depth: the lines to a page (now {now})", gap: 1, () => {
+    edit entry = state.depth_entry else return
+    hint = "1 to 999, or nothing for none"
+    if ui.text_input("depth", edit entry, placeholder: hint) { state.enter_depth() }
+    if ui.is_pressed(:escape, help: "cancel") { state.depth_entry = none }
     ui.key_help()
   })
 }

@@ -1,9 +1,11 @@
-// Draws the copy, marked with its typefaces, joined letters, shortages and divisions.
+// Draws the copy, marked with its typefaces, joined letters, shortages, pages and divisions.
 import unicode
 import extra/tui { Frame, Style }
+import ./division
 import ./job { Job }
 import ./letters { Letter }
 import ./manners { Manner }
+import ./paging { Page }
 import ./pieces { Tally }
 import ./plan { Plan }
 import ./styles
@@ -28,7 +30,18 @@ pub fn Scroll.showing_cursor(self, current: Job, columns: Size, rows: Size) -> S
 
 fn rows_for(made: Plan, first: Size, last: Size) -> Int {
   divisions = made.printing_at(last) - made.printing_at(first)
-  last - first + 1 + divisions + if has_division_above(made, first) { 1 } else { 0 }
+  last
+    - first
+    + 1
+    + divisions
+    + page_tops(made, first, last)
+    + if has_division_above(made, first) { 1 } else { 0 }
+}
+
+// How many pages start on these lines.
+fn page_tops(made: Plan, first: Size, last: Size) -> Int {
+  top = made.pages.get(first) else return 0
+  made.pages[last].number - top.number + if top.start == first { 1 } else { 0 }
 }
 
 fn has_division_above(made: Plan, line: Size) -> Bool {
@@ -53,6 +66,11 @@ pub fn draw(edit frame: Frame, current: Job, scroll: Scroll) {
       (row, joins) = (row + 1, Tally.new())
     }
 
+    if made.page_starting_at(line) is some(page) {
+      draw_page_top(edit frame, row, current, page)
+      row += 1
+    }
+
     (start, end) = lines[line]
     marks = styles_of(current, line, start, end, edit joins)
     draw_letters(edit frame, row, current.editor.letters[start..=end], marks, scroll)
@@ -73,12 +91,29 @@ fn draw_division(edit frame: Frame, row: Int, current: Job, printing: Size) {
 
 // Why the printing above doesn't take this one's first line.
 fn reason_for(current: Job, printing: Size) -> Text {
-  (above, own) = (current.plan.keeper_of(printing - 1), current.plan.keeper_of(printing))
-  if above == own {
-    return "for want of {current.shop.piece_name(current.plan.cause_of(printing))}"
+  made = current.plan.value
+  (above, own) = (made.keeper_of(printing - 1), made.keeper_of(printing))
+  if above != own {
+    return if own is none { "because printing {printing} is kept" } else { "because it's kept" }
   }
 
-  if own is none { "because printing {printing} is kept" } else { "because it's kept" }
+  line = made.printings[printing].start
+  if division.overfull_beside(made.keepers, made.pages, line) is some(page) {
+    return "because page {page.number} is overfull"
+  }
+
+  place = made.pages.get(line).map(page => " on page {page.number}") else ""
+  "for want of {current.shop.piece_name(made.cause_of(printing))}{place}"
+}
+
+fn draw_page_top(edit frame: Frame, row: Int, current: Job, page: Page) {
+  frame.put(0, row, "─".repeat(frame.columns), styles.muted)
+  frame.put(gutter - 1, row, " Page {page.number} ", styles.strong)
+  if current.editor.paging.breaks.has(page.start) { frame.append("(break) ", styles.strong) }
+  if page.is_overfull {
+    piece = current.shop.piece_name(current.plan.lack_on(page))
+    frame.append("is overfull, for want of {piece} ", styles.warning)
+  }
 }
 
 fn draw_gutter(edit frame: Frame, row: Int, made: Plan, line: Size) {

@@ -24,32 +24,6 @@ fn typed(text: Str, card: Str = "") -> Bench {
   bench
 }
 
-fn Bench.turn_to(edit self, title: Str) {
-  while @state.screen.title != title { @press("\t") }
-}
-
-fn Bench.press_on_printing(edit self, number: Int, key: Str) {
-  @turn_to("Printings")
-  @press("{up.repeat(@state.printing_row)}{down.repeat(number - 1)}{key}")
-}
-
-fn Bench.return_type(edit self, job: Str) {
-  row = @state.job.shop.standing.find_where(each => each.job == job) else return
-  @turn_to("Standing")
-  @press("{up.repeat(@state.standing_row)}{down.repeat(row)}ry")
-}
-
-fn Bench.count(edit self, entry: Str) {
-  @turn_to("Cases")
-  @state.count_entry.clear()
-  @press("{entry}\r")
-}
-
-fn Bench.press_on_line(edit self, number: Int, keys: Str) {
-  @turn_to("Copy")
-  @press("\x1b[1;5H{down.repeat(number - 1)}{keys}")
-}
-
 // The lines of each picking list, and a word for the row under its count of pieces.
 fn Bench.lists(self) -> List<Text> {
   picking.pages(@state.job).split('\x0c').map(page => {

@@ -231,13 +231,41 @@ pub fn Plan.keeper_of(self, printing: Size) -> KeptId? {
   try @keepers.get(@printings[printing].start)
 }
 
-// A piece that would run out if the printing before this one went on for another line.
+// A piece that would run out if the printing before this one went on to the next place where it
+// could end.
 pub fn Plan.cause_of(self, printing: Size) -> Piece {
   require 0 < printing < @printings.size, not division.is_edge(@keepers, @printings[printing].start)
+  require division.overfull_beside(@keepers, @pages, @printings[printing].start) is none
 
-  var forme = copy @printings[printing - 1].forme
-  for group in @lines[@printings[printing].start] { forme.add(group) }
-  forme.pick(@free).first_beyond(@free) else panic("a printing ends only when it's full")
+  start = @printings[printing].start
+  var end = start + 1
+  while not division.can_divide_above(@keepers, @pages, end) { end += 1 }
+  @lack_with(@printings[printing - 1].forme, start, end)
+    else panic("a printing ends only when it's full")
+}
+
+// A piece that runs out on this overfull page.
+pub fn Plan.lack_on(self, page: Page) -> Piece {
+  @lack_with(Forme.new(), page.start, page.end) else panic("the page is overfull")
+}
+
+// A piece that runs out if the unflagged lines from `start` up to `end` are added to the forme.
+fn Plan.lack_with(self, take forme: Forme, start: Size, end: Size) -> Piece? {
+  for line in start..end {
+    if @flags[line] is not none { continue }
+    for group in @lines[line] { forme.add(group) }
+  }
+
+  forme.pick(@free).first_beyond(@free)
+}
+
+pub fn Plan.page_starting_at(self, line: Size) -> Page? {
+  page = try @pages.get(line)
+  if page.start == line { page } else { none }
+}
+
+pub fn Plan.count_overfull(self) -> Size {
+  @pages.chunks_by(page => page.number).filter(lines => lines[0].is_overfull).size
 }
 
 // The joined groups that come before this line in its printing.

@@ -61,7 +61,9 @@ fn autosave(edit state: App) {
 }
 
 fn header(state: App) {
-  ui.row(gap: 2, padding: (1, 0), () => {
+  // The count of overfull pages needs the room.
+  gap = if state.job.plan.count_overfull() > 0 { 1 } else { 2 }
+  ui.row(gap: gap, padding: (1, 0), () => {
     ui.row(() => {
       ui.label("Tab: ", style: styles.muted)
       for screen in Screen.all {
@@ -80,5 +82,7 @@ fn header(state: App) {
 fn summary(made: Plan) {
   flagged = made.flagged_lines().size
   if flagged > 0 { ui.label("{flagged} flagged", style: styles.alarm) }
+  overfull = made.count_overfull()
+  if overfull > 0 { ui.label("{overfull} overfull", style: styles.warning) }
   ui.label(made.printings.size.with_noun("printing", "printings"), style: styles.strong)
 }

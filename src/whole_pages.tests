@@ -1,0 +1,132 @@
+// Pages, from the keys that are pressed to the picking lists and the screens.
+import system { FakeDisk }
+import ./bench { Bench, escape }
+import ./samples { shop_of }
+import ./paging
+
+with Fs, Disk, FileInfo, FileControl = FakeDisk.new()
+
+const ask_depth = "\x04"
+const toggle_break = "\x0c"
+const cut = "\x18"
+const redo = "\x19"
+const undo = "\x1a"
+const backspace = "\x7f"
+
+// The shop owns four a's. The text has a / between its lines.
+fn typed(text: Str, depth: Str) -> Bench {
+  var bench = Bench.new(shop_of([("Caslon", "aaaa")]), (80, 30))
+  bench.press(text.replace("/", "\r"))
+  bench.set_depth(depth)
+  bench
+}
+
+fn Bench.set_depth(edit self, entry: Str) { @press_on_line(1, "{ask_depth}{entry}\r") }
+
+// The rows that the Copy screen has between lines, each with the number of the line below it.
+fn Bench.rules(edit self) -> List<Text> {
+  @press_on_line(1, "")
+  var found = List<Text>(), line = 1
+  for row in @frame.text().lines()[1..] {
+    if row.starts_with("╭") { break }
+    if row.starts_with("─") or row.starts_with("╌") {
+      found.push("{line}: {row.replace("─", "").replace("╌", "").trim()}")
+    } else {
+      line += 1
+    }
+  }
+
+  found
+}
+
+test "a break starts a page, and can be undone, redone and taken off" {
+  var bench = typed("a/a/a/a/a/a/a", "3")
+  before = bench.rules()
+  expect before == [
+    "1: Page 1",
+    "4: Printing 2 starts here, for want of 'a' in Caslon on page 2",
+    "4: Page 2",
+    "7: Page 3",
+  ]
+
+  expect bench.shows("First shortage: 'a' in Caslon, on line 5.")
+  expect bench.shows("ctrl+d depth") and bench.shows("ctrl+l break")
+  for (on, off) in [(toggle_break, undo), (redo, toggle_break)] {
+    bench.press_on_line(2, on)
+    expect bench.rules() == [
+      "1: Page 1",
+      "2: Page 2 (break)",
+      "5: Printing 2 starts here, for want of 'a' in Caslon on page 3",
+      "5: Page 3",
+    ]
+
+    bench.press_on_line(2, off)
+    expect bench.rules() == before
+  }
+}
+
+test "a depth that isn't from 1 to 999 is refused" {
+  var bench = typed("a", "3")
+  bench.set_depth(each("0", "1000", "x", "-1", "+2", "1.5", "1 2", "99999999999999999999"))
+  expect bench.shows("Not done: the depth is a number from 1 to 999") and bench.shows("(now 3)")
+  bench.press("\t{toggle_break}{escape}")
+  expect bench.state.job.editor.paging == paging.Paging { depth: 3 } and bench.shows("1  a")
+  expect not bench.shows("(now 3)")
+}
+
+test "the depth is saved, and an empty entry clears it" {
+  var bench = typed("a", "3")
+  (entry, depth) = each(("1", 1), (" 999 ", 999), ("", 0))
+  bench.set_depth(entry)
+  bench.wait(1s)
+  expect Bench.open("poster").state.job.editor.paging.depth == paging.Depth.of(depth)
+  bench.press(undo)
+  expect bench.state.job.editor.paging.depth == 3
+}
+
+test "an overfull page is marked and counted, and is the reason for the divisions around it" {
+  var bench = typed("a///aa/aa/a/a", "3")
+  expect bench.rules() == [
+    "1: Page 1",
+    "4: Printing 2 starts here, because page 2 is overfull",
+    "4: Page 2 is overfull, for want of 'a' in Caslon",
+    "6: Printing 3 starts here, for want of 'a' in Caslon on page 2",
+    "7: Printing 4 starts here, because page 2 is overfull",
+    "7: Page 3",
+  ]
+
+  expect bench.frame.text().lines()[0].ends_with("1 overfull 4 printings")
+  bench.count("a 6")
+  expect bench.rules().size == 4 and not bench.shows("overfull")
+}
+
+test "the piece that's blamed for a page is one that runs out, and not a flagged line's" {
+  var bench = Bench.new(shop_of([("Caslon", "aabb")]), (80, 30))
+  bench.press("b/z/a/z/a/bb/z/aa/a".replace("/", "\r"))
+  bench.set_depth("3")
+  expect bench.shows("Printing 2 starts here, for want of 'b' in Caslon on page 2")
+  expect bench.shows("Page 3 is overfull, for want of 'a' in Caslon")
+  expect bench.shows("3 flagged 1 overfull 4 printings")
+}
+
+test "a break follows its line as it's split, joined and cut" {
+  var bench = typed("a/a/a/a/a", "")
+  bench.press_on_line(3, toggle_break)
+  before = bench.rules()
+  expect before[1].starts_with("3: Printing 2") and before[2] == "3: Page 2 (break)"
+  bench.press_on_line(3, "\r")
+  expect bench.rules() == before and bench.shows("6  a") and not bench.shows("3  a")
+  bench.press_on_line(4, backspace)
+  expect bench.rules() == before and bench.shows("3  a") and not bench.shows("6  a")
+  bench.press_on_line(3, cut)
+  expect bench.rules() == ["1: Page 1", "3: Page 2 (break)"]
+}
+
+test "the tops of pages don't push the cursor off the screen" {
+  var bench = typed("", each("1", "2", "7"))
+  for line in 1..40 {
+    bench.press("aa")
+    expect bench.shows("{line}  aa")
+    bench.press("\r")
+  }
+}
