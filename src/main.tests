@@ -105,3 +105,19 @@ test "a printing stays kept after a quit, in the editor and in --print" {
   expect main() == 0 and Stdout.out.contains("Line 1, 2 pieces\nTied up already.\n")
   expect Stdout.out.contains("Lines 2 to 3, 4 pieces\nFirst put back")
 }
+
+test "--print goes by the depth and the breaks that were set before a quit" {
+  run_as_written()
+  (text, keys, code, rows) = each(
+    ("a\na\na\na\na\na\na", "\x043\r", 0, "\nPages 2 to 3\nLines 4 to 7, 4 pieces\n"),
+    ("a\na\na\na\na", "\x1b[B\x1b[B\x0c", 0, "\nPage 2\nLines 3 to 5, 3 pieces\n"),
+    ("aa\nb\naa\na", "\x042\r", 3, "\nPage 2\nLines 3 to 4, 3 pieces\n"),
+  )
+
+  write_shop("aaaa", text)
+  Stdin.after(1s, "{keys}\x10\x11")
+  expect main() == 0
+  Env.arguments = ["shop", "poster", "--print"]
+  expect main() == code and Stdout.out.contains(rows)
+  expect Stdout.out.ends_with(io.read_text("shop/jobs/poster/picking.txt"))
+}

@@ -32,9 +32,10 @@ pub fn sheet(
   printing = made.printings[at]
   var rows: List<Text> = [
     "{current.name}: picking list for printing {at + 1} of {made.printings.size}",
-    "{range_text(printing)}, {printing.picked.total().with_noun("piece", "pieces")}",
   ]
 
+  if pages_text(made, printing) is some(text) { rows += [text] + part_rows(made, printing) }
+  rows.push("{range_text(printing)}, {printing.picked.total().with_noun("piece", "pieces")}")
   if mark is some(shown) { rows.push(shown.row) }
   if at > 0 { rows.push("First put back the type of printing {at}.") }
   for face in printing.picked.faces() {
@@ -54,6 +55,20 @@ pub fn sheet(
 pub fn range_text(printing: Printing) -> Text {
   if printing.end == printing.start + 1 { return "Line {printing.end}" }
   "Lines {printing.start + 1} to {printing.end}"
+}
+
+// The pages that a printing has lines of, or none if the job has no pages.
+pub fn pages_text(made: Plan, printing: Printing) -> Text? {
+  (first, last) = (try made.pages.get(printing.start), made.pages[printing.end - 1])
+  if first == last { "Page {first.number}" } else { "Pages {first.number} to {last.number}" }
+}
+
+fn part_rows(made: Plan, printing: Printing) -> List<Text> {
+  var own = copy made.pages[printing.start..printing.end]
+  own.dedup()
+  own
+    .filter(page => page.start < printing.start or page.end > printing.end)
+    .map(page => "Only part of page {page.number}.")
 }
 
 // One typeface's counts, in columns.
@@ -91,6 +106,7 @@ fn manner_text(manner: Manner) -> Text {
 fn copy_rows(current: Job, lines: [(Size, Size)], printing: Printing) -> List<Text> {
   var rows = List<Text>(), face: Face? = none
   for line in printing.start..printing.end {
+    if current.plan.page_starting_at(line) is some(page) { rows.push("-- page {page.number} --") }
     (start, end) = lines[line]
     text = if current.plan.flags[line] is none {
       marked_up(current.editor.letters[start..end], edit face, current.shop.value, edit rows)

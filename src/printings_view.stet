@@ -18,6 +18,10 @@ pub fn show(edit state: App) {
           ui.label("{sign} {at + 1}. {picking.range_text(printings[at])}", width: :fill)
           if marks[at] is some(mark) { ui.label(mark.sign) }
         })
+
+        if picking.pages_text(state.job.plan.value, printings[at]) is some(text) {
+          ui.label("{" ".repeat("{at + 1}".size)}    {text}")
+        }
       })
 
       if marks.any(mark => mark is not none) {

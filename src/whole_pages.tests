@@ -3,6 +3,7 @@ import system { FakeDisk }
 import ./bench { Bench, escape }
 import ./samples { shop_of }
 import ./paging
+import ./picking
 
 with Fs, Disk, FileInfo, FileControl = FakeDisk.new()
 
@@ -37,6 +38,87 @@ fn Bench.rules(edit self) -> List<Text> {
   }
 
   found
+}
+
+// For each picking list, its rows between the title and the pieces.
+fn Bench.lists(self) -> List<Text> {
+  picking.pages(@state.job).split('\x0c').map(sheet => {
+    rows = sheet.cut_text("\n\n").0.lines()[1..].filter(row => not row.starts_with("First put"))
+    rows.map(row => if row.starts_with("Line") { row.cut(',').0 } else { row }).join(" / ")
+  })
+}
+
+test "each printing has whole pages, and says which" {
+  var bench = typed("a/a/a/a/a/a/a", "3")
+  expect bench.lists() == ["Page 1 / Lines 1 to 3", "Pages 2 to 3 / Lines 4 to 7"]
+  expect picking.pages(bench.state.job).cut('\x0c').1 == """
+    poster: picking list for printing 2 of 2
+    Pages 2 to 3
+    Lines 4 to 7, 4 pieces
+    First put back the type of printing 1.
+
+    Caslon
+      a   4
+
+    -- page 2 --
+    [Caslon]
+        4  a
+        5  a
+        6  a
+    -- page 3 --
+        7  a
+
+    """
+
+  bench.turn_to("Printings")
+  expect bench.frame.text().lines()[2..6].map(row => row[3..].cut_text("│").0.trim())
+    == ["1. Lines 1 to 3", "Page 1", "2. Lines 4 to 7", "Pages 2 to 3"]
+
+  bench.press_on_line(2, toggle_break)
+  expect bench.lists() == ["Pages 1 to 2 / Lines 1 to 4", "Page 3 / Lines 5 to 7"]
+  bench.press(undo)
+  bench.set_depth("")
+  expect bench.lists() == ["Lines 1 to 4", "Lines 5 to 7"] and not bench.shows("Page")
+  expect not picking.pages(bench.state.job).contains("page")
+}
+
+test "an overfull page has printings of its own, and each says that it's only a part" {
+  var bench = typed("a///aa/aa/a/a", "3")
+  part = "Page 2 / Only part of page 2."
+  var expected: List<Text> = [
+    "Page 1 / Lines 1 to 3",
+    "{part} / Lines 4 to 5",
+    "{part} / Line 6",
+    "Page 3 / Line 7",
+  ]
+  expect bench.lists() == expected
+  if each(true, false) {
+    bench.press_on_printing(2, "t")
+    expected[1].add(" / Tied up already.")
+  } else {
+    bench.count("a 6")
+    expected = ["Pages 1 to 2 / Lines 1 to 6", "Page 3 / Line 7"]
+  }
+
+  expect bench.lists() == expected
+}
+
+test "a flagged line counts towards the depth, and leaves its page whole" {
+  bench = typed("aa/b/aa/a", "2")
+  expect bench.lists() == ["Page 1 / Lines 1 to 2", "Page 2 / Lines 3 to 4"]
+  expect not bench.shows("overfull") and picking.pages(bench.state.job).contains("LEFT OUT: line 2")
+}
+
+test "a kept printing that no longer fits is divided between its pages" {
+  var bench = typed("a/a/a/a/a/a", "2")
+  bench.press_on_printing(1, "t")
+  bench.return_type("poster")
+  bench.count("a 3")
+  expect bench.lists() == [
+    "Page 1 / Lines 1 to 2 / Tied up already.",
+    "Page 2 / Lines 3 to 4 / Tied up already.",
+    "Page 3 / Lines 5 to 6",
+  ]
 }
 
 test "a break starts a page, and can be undone, redone and taken off" {
@@ -120,6 +202,7 @@ test "a break follows its line as it's split, joined and cut" {
   expect bench.rules() == before and bench.shows("3  a") and not bench.shows("6  a")
   bench.press_on_line(3, cut)
   expect bench.rules() == ["1: Page 1", "3: Page 2 (break)"]
+  expect bench.lists() == ["Pages 1 to 2 / Lines 1 to 4"]
 }
 
 test "the tops of pages don't push the cursor off the screen" {
