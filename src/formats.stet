@@ -4,7 +4,7 @@
 import json { Json }
 import ./keeping { Keeping, Latest, TiedLine }
 import ./letters { Letter }
-import ./paging { Depth, Paging }
+import ./paging { Depth, Paging, Position }
 import ./pieces { Face, Piece, Tally }
 import ./shop { Shop, Standing }
 
@@ -19,7 +19,7 @@ SavedShop is Json { is_saved = true }
 
 // A stretch of copy in one typeface.
 data Passage { typeface: Face, text: Text }
-data SavedLine { passages: List<Passage>, is_left_out: Bool }
+data SavedLine { passages: List<Passage>, is_left_out: Bool, position: Position? = none }
 
 // A kept printing. Lines count from 1, and `tied_up` has them as they were last tied up.
 data SavedKept { first_line: Size, last_line: Size, tied_up: List<SavedLine> }
@@ -114,7 +114,11 @@ pub fn job_to_json(job: Manuscript) -> Text {
     first_line: each.start + 1,
     last_line: each.end,
     tied_up: job.keeping.records[each.id].value.map(line => {
-      SavedLine { passages: passages_of(line.letters), is_left_out: line.is_left_out }
+      SavedLine {
+        passages: passages_of(line.letters),
+        is_left_out: line.is_left_out,
+        position: line.position,
+      }
     }),
   })
 
@@ -169,6 +173,7 @@ pub fn job_from_json(bytes: [u8]) -> Manuscript {
     record = each.tied_up.map(line => TiedLine {
       letters: letters_in(line.passages),
       is_left_out: line.is_left_out,
+      position: line.position,
     })
 
     loaded.keeping.restore(each.first_line - 1, each.last_line, record)

@@ -45,9 +45,9 @@ fn kept_job(record: [TiedLine]) -> Manuscript {
   made
 }
 
-test "kept printings read back as they were saved" (lines: List<(Text, Face, Bool)>) {
-  var made = kept_job(lines.map(((text, face, is_left_out)) => {
-    TiedLine { letters: letters.from_text(text, face), is_left_out }
+test "kept printings read back as they were saved" (lines: List<(Text, Face, Bool, Position?)>) {
+  var made = kept_job(lines.map(((text, face, is_left_out, position)) => {
+    TiedLine { letters: letters.from_text(text, face), is_left_out, position }
   }))
 
   made.keeping.latest = Latest { number: 7, id: made.keeping.keepers[each(0..4)] }
@@ -78,6 +78,14 @@ test "a depth or a break that no key could have given is refused" {
 test "a job from before printings were kept opens with none, and with no pages" {
   expect job_from_json(`{"passages": [{"typeface": 1, "text": "aa\n"}]}`)
     == Manuscript { letters: letters.from_text("aa\n", 1) }
+}
+
+test "a kept printing from before there were pages opens with no positions" {
+  passages = `"passages": [{"typeface": 1, "text": "aa"}]`
+  kept = `{"first_line": 1, "last_line": 1, "tied_up": [{$, "is_left_out": false}]}`
+  opened = job_from_json("\{{passages}, \"kept\": [{kept.replace("$", passages)}]}")
+  expect opened.keeping.records[0].value
+    == [TiedLine { letters: opened.letters, is_left_out: false }]
 }
 
 test "kept lines that overlap, or that the copy doesn't have, are refused" {

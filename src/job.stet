@@ -145,6 +145,7 @@ fn Job.lines_now(self) -> List<TiedLine> {
     now.push(TiedLine {
       letters: @editor.letters[start..end],
       is_left_out: @plan.flags[line] is not none,
+      position: @plan.pages.get(line).map(page => page.position_of(line)),
     })
   }
 

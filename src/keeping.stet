@@ -1,12 +1,13 @@
 // Which lines of a job are in kept printings, and what those were when they were tied up. It knows
 // nothing of the shop's type.
 import ./letters { Letter }
+import ./paging { Position }
 
 // Tells one kept printing from another. Unlike a printing's number, it never changes.
 pub type KeptId = Size
 
-// A line as a picking list has it.
-pub data TiedLine { letters: List<Letter>, is_left_out: Bool }
+// A line as a picking list has it. It has no position in a job with no pages.
+pub data TiedLine { letters: List<Letter>, is_left_out: Bool, position: Position? = none }
 
 // The job's last tie-up: the number by which the shop knows it, and the kept printing that it made.
 // That's none if it was gone when the job was last closed.
@@ -144,7 +145,9 @@ fn shares(
 
 fn is_unchanged(record: [TiedLine], now: [TiedLine]) -> Bool {
   record.size == now.size and every at, then in record {
-    then.letters == now[at].letters and (now[at].is_left_out or not then.is_left_out)
+    then.letters == now[at].letters
+      and then.position == now[at].position
+      and (now[at].is_left_out or not then.is_left_out)
   }
 }
 

@@ -10,6 +10,13 @@ pub data Paging { depth: Depth? = none, breaks: List<Size> = [] }
 // lines than the free type can set at once.
 pub data Page { number: Size, start: Size, end: Size, is_overfull: Bool }
 
+// A line's page, and its place on that page. Both count from 1.
+pub data Position { page: Size, place: Size }
+
+pub fn Page.position_of(self, line: Size) -> Position {
+  Position { page: @number, place: line - @start + 1 }
+}
+
 pub fn Paging.has_pages(self) -> Bool { @depth is not none or not @breaks.is_empty() }
 
 pub fn Paging.toggle_break(edit self, line: Size) {

@@ -1,7 +1,9 @@
 // Pages, from the keys that are pressed to the picking lists and the screens.
+import random
 import system { FakeDisk }
 import ./bench { Bench, escape }
 import ./samples { shop_of }
+import ./job { Mark }
 import ./paging
 import ./picking
 
@@ -211,5 +213,62 @@ test "the tops of pages don't push the cursor off the screen" {
     bench.press("aa")
     expect bench.shows("{line}  aa")
     bench.press("\r")
+  }
+}
+
+test "a kept printing has changed while a line above has moved its lines on their pages" {
+  var bench = typed("a/a/a/a/a/a/a", "3")
+  bench.press_on_printing(2, "t")
+  bench.press_on_line(1, "a\r")
+  expect bench.lists() == [
+    "Pages 1 to 2 / Only part of page 2. / Lines 1 to 4",
+    "Pages 2 to 3 / Only part of page 2. / Lines 5 to 8 / Tied up already, but changed since.",
+  ]
+
+  expect bench.rules().has("5: Printing 2 starts here, because it's kept")
+  bench.press_on_line(1, cut)
+  bench.wait(1s)
+  for lists in [bench.lists(), Bench.open("poster").lists()] {
+    expect lists == ["Page 1 / Lines 1 to 3", "Pages 2 to 3 / Lines 4 to 7 / Tied up already."]
+  }
+}
+
+test "a change of paging marks a kept printing only if one of its own lines is placed otherwise" {
+  // Lines 3 and 4 are kept, and are page 2 if there are pages.
+  (depth, line, keys, mark) = each(
+    ("2", 1, "{ask_depth}\r", Mark.changed),
+    ("", 1, "{ask_depth}999\r", Mark.changed),
+    ("", 5, toggle_break, Mark.changed),
+    ("2", 2, toggle_break, Mark.changed),
+    ("2", 4, toggle_break, Mark.changed),
+    ("2", 1, "\r\r", Mark.changed),
+    ("2", 3, toggle_break, Mark.kept),
+    ("2", 6, toggle_break, Mark.kept),
+    ("", 1, "\r", Mark.kept),
+  )
+
+  var bench = typed("aa/aa/aa/aa/aa/aa", depth)
+  bench.press_on_printing(2, "t")
+  bench.press_on_line(line, keys)
+  expect bench.state.job.marks().filter_map(each => each) == [mark]
+  bench.press_on_printing(1 + (bench.state.job.marks().find(mark) else panic("it's kept")), "t")
+  expect bench.state.job.marks().filter_map(each => each) == [Mark.kept]
+}
+
+test "no depth or break moves a line into or out of a kept printing, or divides one that fits" (
+  seed: Int,
+) {
+  var rng = random.new(seed)
+  texts = List.filled_by(9, _ => "a".repeat(rng.below(4)))
+  var bench = typed(texts.join("/"), ["", "2", "3"][rng.below(3)])
+  at = rng.below(bench.state.job.plan.printings.size)
+  tied = copy bench.state.job.plan.printings[at]
+  if tied.picked.total() == 0 { return }
+  bench.press_on_printing(at + 1, "t")
+  for _ in 0..6 {
+    keys = [toggle_break, "{ask_depth}{1 + rng.below(5)}\r", "{ask_depth}\r", "{undo}{redo}"]
+    bench.press_on_line(1 + rng.below(9), keys[rng.below(keys.size)])
+    kept = bench.lists().filter(list => list.contains("Tied up"))
+    expect kept.size == 1 and kept[0].contains("{picking.range_text(tied)} / ")
   }
 }
