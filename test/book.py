@@ -1,7 +1,7 @@
 #!/usr/bin/env python3
 """Runs a book of 10,000 lines through the built program, and checks its picking lists by a count of
-its own. Then it types into that book, times the keys, and stops it in the middle of some. Last, it
-keeps the whole book as one printing."""
+its own, without pages and with them. Then it types into that book, times the keys, and stops it in
+the middle of some. Last, it keeps the whole book as one printing, and then gives it pages."""
 import collections, fcntl, json, os, pty, random, re, select, struct, subprocess, termios, time
 
 PROGRAM = os.environ["PROGRAM"]
@@ -17,9 +17,38 @@ os.makedirs("shop/jobs/book")
 with open("shop/shop.json", "w") as file:
     menu = {"job": "menu", "printing": 1, "typefaces": [{"typeface": 1, "pieces": tied}]}
     json.dump({"typefaces": [{"number": 1, "name": "Caslon", "pieces": owned}], "standing": [menu]}, file)
-with open("shop/jobs/book/copy.json", "w") as file:
-    json.dump({"passages": [{"typeface": 1, "text": "\n".join(lines) + "\n"}]}, file)
 
+
+def write_book(**paging):
+    with open("shop/jobs/book/copy.json", "w") as file:
+        json.dump({"passages": [{"typeface": 1, "text": "\n".join(lines) + "\n"}], **paging}, file)
+
+
+# On a page of this book only the e's can run out, and no joined piece has one.
+def fits(first, last):
+    return "".join(lines[first - 1 : last]).count("e") <= owned["e"] - tied["e"]
+
+
+breaks = set(rng.sample(range(2, len(lines) + 1), 100))
+write_book(depth=50, breaks=sorted(breaks))
+tops = [1]
+for line in range(2, len(lines) + 1):
+    if line in breaks or line - tops[-1] == 50:
+        tops.append(line)
+tops.append(len(lines) + 1)
+
+started = time.monotonic()
+printed = subprocess.run([PROGRAM, "shop", "book", "--print"], capture_output=True, check=True).stdout.decode()
+print(f"{len(tops) - 1} pages in {time.monotonic() - started:.2f} s")
+marked = re.findall(r"^-- page (\d+) --\n(?:\[Caslon\]\n)? *(\d+) ", printed, re.M)
+assert [(int(number), int(top)) for number, top in marked] == list(enumerate(tops[:-1], 1))
+overfull = {number for number in range(1, len(tops)) if not fits(tops[number - 1], tops[number] - 1)}
+assert 0 < len(overfull) < len(tops) - 1
+assert {int(number) for number in re.findall(r"^Only part of page (\d+)", printed, re.M)} == overfull
+for first, last in re.findall(r"^Pages (\d+) to (\d+)$", printed, re.M):
+    assert overfull.isdisjoint(range(int(first), int(last) + 1))
+
+write_book()
 started = time.monotonic()
 printed = subprocess.run([PROGRAM, "shop", "book", "--print"], capture_output=True, check=True)
 pages = printed.stdout.decode().split("\f")
@@ -117,3 +146,20 @@ started = time.monotonic()
 pages = subprocess.run([PROGRAM, "shop", "book", "--print"], capture_output=True).stdout.decode().split("\f")
 print(f"{len(pages)} parts of a kept printing in {time.monotonic() - started:.2f} s")
 assert len(pages) > 1000 and all(page.split("\n")[2] == "Tied up already." for page in pages)
+
+# Ctrl-L has to reach the editor, though a terminal's programs often take it to mean "redraw".
+count_each(1_000_000)
+terminal, editor = open_book()
+try:
+    wait_for(b"1 printing")
+    os.write(terminal, b"\x04999\r\x0c")
+    wait_for(b"(break)")
+    os.write(terminal, b"\x11")
+    wait_for(b"\x1b[?1049l")
+    assert editor.wait(30) == 0
+finally:
+    editor.kill()
+
+printed = subprocess.run([PROGRAM, "shop", "book", "--print"], capture_output=True).stdout.decode()
+rows = printed.split("\n")
+assert "\f" not in printed and (rows[1], rows[3]) == ("Pages 1 to 11", "Tied up already, but changed since.")
