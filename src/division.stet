@@ -38,18 +38,18 @@ pub spec fn may_fall_at(keepers: [KeptId?], pages: [Page], line: Int) -> Bool {
     or every page in pages { page.is_overfull or not (page.start < line < page.end) }
 }
 
-// Unless these lines are kept, they're all on one page if any is on an overfull one.
-pub spec fn parts_overfull(keepers: [KeptId?], pages: [Page], start: Int, end: Int) -> Bool {
-  keepers.get(start) is some(some(_)) or every line, page in pages {
-    if start <= line < end and page.is_overfull { page.start <= start and end <= page.end }
-  }
+// These lines are all in one kept printing. Or else none is kept, and they're all on one page if
+// any is on an overfull one.
+pub spec fn may_share(keepers: [KeptId?], pages: [Page], start: Int, end: Int) -> Bool {
+  is_unmixed(keepers, start, end)
+    and (keepers.get(start) is some(some(_)) or every line, page in pages {
+      if start <= line < end and page.is_overfull { page.start <= start and end <= page.end }
+    })
 }
 
 // Given enough type, the lines in this range could be a printing.
 pub spec fn is_allowed(keepers: [KeptId?], pages: [Page], start: Int, end: Int) -> Bool {
-  is_unmixed(keepers, start, end)
-    and parts_overfull(keepers, pages, start, end)
-    and may_fall_at(keepers, pages, end)
+  may_share(keepers, pages, start, end) and may_fall_at(keepers, pages, end)
 }
 
 // Every printing follows the rules for kept printings and for pages.
@@ -71,6 +71,13 @@ pub spec fn is_full(
   }
 }
 
+// Each line has its page, unless there are none, and those that aren't overfull can be set.
+pub spec fn are_pages_of(pages: [Page], lines: [Line], free: Tally) -> Bool {
+  (pages.size == 0 or pages.size == lines.size)
+    and paging.is_by_line(pages)
+    and every page in pages { page.is_overfull or fits(lines, page.start, page.end, free) }
+}
+
 // Whether a kept printing starts or ends between this line and the one above.
 pub fn is_edge(keepers: [KeptId?], line: Size) -> Bool {
   line > 0 and keepers.get(line) != keepers.get(line - 1)
@@ -89,6 +96,10 @@ pub fn can_divide_above(keepers: [KeptId?], pages: [Page], line: Size) -> Bool {
   page.start == line or page.is_overfull or is_edge(keepers, line)
 }
 
+fn must_divide_above(keepers: [KeptId?], pages: [Page], line: Size) -> Bool {
+  is_edge(keepers, line) or overfull_beside(keepers, pages, line) is not none
+}
+
 // Fills each printing as far as it will go, and then goes back to the last place where it may end.
 // That's the best that can be done, because fewer lines are never harder to set. `pages` has the
 // page of each line, if there are any.
@@ -99,8 +110,7 @@ pub fn divide(
   pages: [Page] = [],
 ) -> List<Size> {
   proved require every line in lines { can_set(line, free) }
-  proved require (pages.size == 0 or pages.size == lines.size) and paging.is_by_line(pages)
-  proved require every page in pages { page.is_overfull or fits(lines, page.start, page.end, free) }
+  proved require are_pages_of(pages, lines, free)
 
   claim is_division(result, lines, free) and respects(result, keepers, pages)
   claim every printing in 0..result.size - 1 {
@@ -118,8 +128,10 @@ pub fn divide(
   for at, line in lines {
     invariant forme.groups == groups_in(lines[start_of(ends, ends.size)..at])
     invariant can_set(forme.groups, free)
-    invariant at == 0 or start_of(ends, ends.size) < at
-    invariant respects(ends, keepers, pages) and is_unmixed(keepers, start_of(ends, ends.size), at)
+    invariant start_of(ends, ends.size) <= last_chance and last_chance < max(at, 1)
+    invariant is_last_chance(keepers, pages, last_chance, at)
+    invariant may_share(keepers, pages, start_of(ends, ends.size), at)
+    invariant respects(ends, keepers, pages)
     invariant every printing, end in ends {
       fits(lines, start_of(ends, printing), end, free)
         and is_full(lines, start_of(ends, printing), end, free, keepers, pages)
@@ -127,9 +139,11 @@ pub fn divide(
 
     spec start = start_of(ends, ends.size)
     proof joined(lines, start, at, at + 1)
+    proof what_the_next_line_allows(keepers, pages, start, at)
     if can_divide_above(keepers, pages, at) { last_chance = at }
-    must_divide = is_edge(keepers, at) or overfull_beside(keepers, pages, at) is not none
-    if must_divide or forme.add_until_short(line, free) is not none {
+    proof the_rest_fits(lines, last_chance, at, free, keepers, pages)
+    if must_divide_above(keepers, pages, at) or forme.add_until_short(line, free) is not none {
+      proof going_back_is_full(lines, start, last_chance, at, free, keepers, pages)
       ends.push(last_chance)
       forme = Forme.of(lines[last_chance..at + 1].flat_map(each => each))
     }
@@ -151,6 +165,74 @@ pub fn divide(
   }
 
   ends
+}
+
+// A division may fall above this line, and above none of those after it, up to `end`.
+spec fn is_last_chance(keepers: [KeptId?], pages: [Page], line: Int, end: Int) -> Bool {
+  may_fall_at(keepers, pages, line)
+    and every later in line + 1..end { not may_fall_at(keepers, pages, later) }
+}
+
+// Looking at one line and the one above it is enough to follow the rules.
+proof fn what_the_next_line_allows(keepers: [KeptId?], pages: [Page], start: Int, at: Size) {
+  require paging.is_by_line(pages), pages.size == 0 or at < pages.size
+  require 0 <= start < max(at, 1), may_share(keepers, pages, start, at)
+
+  claim can_divide_above(keepers, pages, at) == may_fall_at(keepers, pages, at)
+  claim must_divide_above(keepers, pages, at) == not may_share(keepers, pages, start, at + 1)
+  claim if must_divide_above(keepers, pages, at) { can_divide_above(keepers, pages, at) }
+}
+
+// What comes after the last chance to divide is one line, or is all on a page that can be set.
+proof fn the_rest_fits(
+  lines: [Line],
+  chance: Int,
+  at: Int,
+  free: Tally,
+  keepers: [KeptId?],
+  pages: [Page],
+) {
+  require 0 <= chance <= at < lines.size, can_set(lines[at], free)
+  require are_pages_of(pages, lines, free), is_last_chance(keepers, pages, chance, at + 1)
+
+  claim fits(lines, chance, at + 1, free)
+
+  if chance < at {
+    prove not may_fall_at(keepers, pages, at)
+    page = pages[at]
+    prove may_fall_at(keepers, pages, page.start)
+    fewer_lines_fit(lines, page.start, chance, at + 1, page.end, free)
+  }
+}
+
+// A printing that can't take the line at `at` is full once it has gone back to its last chance.
+proof fn going_back_is_full(
+  lines: [Line],
+  start: Int,
+  chance: Int,
+  at: Int,
+  free: Tally,
+  keepers: [KeptId?],
+  pages: [Page],
+) {
+  require 0 <= start < chance <= at < lines.size, paging.is_by_line(pages)
+  require fits(lines, start, at, free), may_share(keepers, pages, start, at)
+  require is_last_chance(keepers, pages, chance, at + 1)
+  require chance == at or may_share(keepers, pages, start, at + 1)
+  require not (may_share(keepers, pages, start, at + 1) and fits(lines, start, at + 1, free))
+
+  claim fits(lines, start, chance, free) and is_allowed(keepers, pages, start, chance)
+  claim is_full(lines, start, chance, free, keepers, pages)
+  claim may_share(keepers, pages, chance, at + 1)
+
+  fewer_lines_fit(lines, start, start, chance, at, free)
+  prove every further in at + 1..=lines.size {
+    if fits(lines, start, further, free) { fits(lines, start, at + 1, free) }
+  } by {
+    if fits(lines, start, further, free) {
+      fewer_lines_fit(lines, start, start, at + 1, further, free)
+    }
+  }
 }
 
 pub proof fn joined(lines: [Line], start: Int, middle: Int, end: Int) {

@@ -55,6 +55,8 @@ fn plan_for(typed: [Letter], keepers: [KeptId?], layout: Paging, current: Shop, 
   claim every page in result.pages {
     to_set = rows.printable(lines_of(typed), result.free)
     page.is_overfull == not can_lay(together(to_set[page.start..page.end]), result.free)
+  } by {
+    rows.laying_lines_is_fitting(lines_of(typed), page.start, page.end, result.free)
   }
 
   // Whatever type the shop has, and whatever the pages, a kept printing shares its lines with no

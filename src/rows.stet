@@ -113,6 +113,16 @@ proof fn printable_is_settable(lines: [List<Letter>], start: Int, end: Int, stoc
   lines_keep_their_groups(printable(lines, stock)[start..end])
 }
 
+pub proof fn laying_lines_is_fitting(lines: [List<Letter>], start: Int, end: Int, stock: Tally) {
+  require 0 <= start <= end <= lines.size
+
+  claim can_lay(together(printable(lines, stock)[start..end]), stock)
+    == division.fits(settable(grouped(lines), stock), start, end, stock)
+
+  printable_is_settable(lines, start, end, stock)
+  laying_is_setting(together(printable(lines, stock)[start..end]), stock)
+}
+
 pub proof fn a_laid_division_is_one(ends: [Size], lines: [List<Letter>], stock: Tally) {
   require can_divide_at(ends, printable(lines, stock), stock)
 
@@ -121,8 +131,7 @@ pub proof fn a_laid_division_is_one(ends: [Size], lines: [List<Letter>], stock: 
   prove every printing, end in ends {
     division.fits(settable(grouped(lines), stock), start_of(ends, printing), end, stock)
   } by {
-    printable_is_settable(lines, start_of(ends, printing), end, stock)
-    laying_is_setting(together(printable(lines, stock)[start_of(ends, printing)..end]), stock)
+    laying_lines_is_fitting(lines, start_of(ends, printing), end, stock)
   }
 }
 
