@@ -57,6 +57,28 @@ pub spec fn respects(ends: [Size], keepers: [KeptId?], pages: [Page]) -> Bool {
   every printing, end in ends { is_allowed(keepers, pages, start_of(ends, printing), end) }
 }
 
+// One kept printing has these lines, and neither the line above them nor the one below.
+spec fn is_kept_printing(keepers: [KeptId?], start: Int, end: Int) -> Bool {
+  keepers.get(start) is some(some(_))
+    and is_unmixed(keepers, start, end)
+    and keepers.get(start - 1) != keepers.get(start)
+    and keepers.get(end) != keepers.get(start)
+}
+
+// A division above this line is inside no kept printing that can be set whole.
+pub spec fn divides_none_that_fits(
+  lines: [Line],
+  line: Int,
+  free: Tally,
+  keepers: [KeptId?],
+) -> Bool {
+  every start in 0..line {
+    every end in line + 1..=lines.size {
+      not (is_kept_printing(keepers, start, end) and fits(lines, start, end, free))
+    }
+  }
+}
+
 // No printing that starts here, follows the rules and can be set goes on past this end.
 pub spec fn is_full(
   lines: [Line],
@@ -231,6 +253,31 @@ proof fn going_back_is_full(
   } by {
     if fits(lines, start, further, free) {
       fewer_lines_fit(lines, start, start, at + 1, further, free)
+    }
+  }
+}
+
+pub proof fn a_full_printing_takes_what_is_kept(
+  lines: [Line],
+  start: Int,
+  end: Int,
+  free: Tally,
+  keepers: [KeptId?],
+  pages: [Page],
+) {
+  require 0 <= start, is_unmixed(keepers, start, end)
+  require end == lines.size or is_full(lines, start, end, free, keepers, pages)
+
+  claim divides_none_that_fits(lines, end, free, keepers)
+
+  prove every from in 0..end {
+    every to in end + 1..=lines.size {
+      not (is_kept_printing(keepers, from, to) and fits(lines, from, to, free))
+    }
+  } by {
+    if is_kept_printing(keepers, from, to) and fits(lines, from, to, free) {
+      prove from <= start and is_allowed(keepers, pages, start, to)
+      fewer_lines_fit(lines, from, start, to, to, free)
     }
   }
 }

@@ -103,6 +103,30 @@ pub fn Plan.new(
     )
   }
 
+  // No page goes through the press twice if it can be set whole, unless a kept printing parts it.
+  claim every printing in result.printings {
+    every page in result.pages {
+      if page.start < printing.end < page.end
+          and keepers.get(printing.end) == keepers.get(printing.end - 1) {
+        not division.fits(settable(lines, free), page.start, page.end, free)
+      }
+    }
+  }
+
+  // Whatever the pages, a kept printing that fits isn't divided.
+  claim every printing in result.printings {
+    division.divides_none_that_fits(settable(lines, free), printing.end, free, keepers)
+  } by {
+    division.a_full_printing_takes_what_is_kept(
+      settable(lines, free),
+      printing.start,
+      printing.end,
+      free,
+      keepers,
+      result.pages,
+    )
+  }
+
   // Without pages, a division is only made at a kept printing's edge, or because the next line
   // won't fit.
   claim every printing in result.printings[..result.printings.size - 1] {
