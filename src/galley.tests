@@ -46,6 +46,49 @@ test "wherever it's scrolled to, the copy is marked as the picking lists set it"
   }
 }
 
+// Whether the unflagged lines in this range call for more of the piece that the row names than is
+// free.
+fn is_wanting(sample: DrawnJob, row: Str, start: Size, end: Size) -> Bool {
+  var together = List<Letter>()
+  for line in start..end {
+    if sample.job.plan.flags[line] is not none { continue }
+    together += sample.lines[line] + letters.from_text(" ", 1)
+  }
+
+  current = sample.job.shop.value
+  Job.new("card", together, current).plan.pick_alone(0).counts.any((piece, count) => {
+    count > sample.free.get(piece) and row.contains("for want of {current.piece_name(piece)} ")
+  })
+}
+
+test "wherever it's scrolled to, the rows about pages and divisions are true" (seed: Int) {
+  var sample = DrawnJob.new(seed)
+  sample.job.change(text => text.set_depth(paging.Depth(2 + seed.floor_mod(3))))
+  made = sample.job.plan.value
+  for top in 0..made.lines.size {
+    var frame = Frame.new((90, 40)), line = top
+    draw(edit frame, sample.job, Scroll { line: top })
+    rows = frame.text().lines().filter(row => not row.is_blank())
+    expect rows.size == rows_for(made, top, made.lines.size - 1)
+    for row in rows {
+      page = made.pages[line]
+      if row.starts_with("─") {
+        expect row.contains(" Page {page.number} ") and page.start == line
+        expect is_wanting(sample, row, page.start, page.end) == page.is_overfull
+      } else if row.contains("because page") {
+        expect made.pages[line - 1..=line].any(each => {
+          each.is_overfull and row.contains("page {each.number} is overfull")
+        })
+      } else if row.starts_with("╌") {
+        start = made.printings[made.printing_at(line - 1)].start
+        expect is_wanting(sample, row, start, if page.is_overfull { line + 1 } else { page.end })
+      } else {
+        line += 1
+      }
+    }
+  }
+}
+
 test "a line is shown whole, or else ends in a sign that it goes on" (choices: List<u8>) {
   labels = choices.first_items(8).map(at => ["a", "語", "◌\u{301}"][at % 3]).join("")
   typed = letters.from_text("{labels.replace("◌", "")}\n", 1)
