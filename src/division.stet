@@ -151,7 +151,11 @@ pub fn divide(
     invariant forme.groups == groups_in(lines[start_of(ends, ends.size)..at])
     invariant can_set(forme.groups, free)
     invariant start_of(ends, ends.size) <= last_chance and last_chance < max(at, 1)
+
+    // The printing so far could end at `last_chance`, and nowhere later.
     invariant is_last_chance(keepers, pages, last_chance, at)
+
+    // Nothing in it has called for a division.
     invariant may_share(keepers, pages, start_of(ends, ends.size), at)
     invariant respects(ends, keepers, pages)
     invariant every printing, end in ends {
@@ -276,7 +280,6 @@ pub proof fn a_full_printing_takes_what_is_kept(
     }
   } by {
     if is_kept_printing(keepers, from, to) and fits(lines, from, to, free) {
-      prove from <= start and is_allowed(keepers, pages, start, to)
       fewer_lines_fit(lines, from, start, to, to, free)
     }
   }
