@@ -86,7 +86,7 @@
 - A typeface can be renamed but not removed. Jobs name it by its number in shop.json.
 - The copy is saved within half a second of a change, or as soon as the key then being handled is
   done, and on the way out. If that last save fails, the copy is printed on the terminal, without
-  its typefaces, and goes to no second file.
+  its typefaces, depth or breaks, and goes to no second file.
 - A whole book needn't be one job. At 10,000 lines a held key outruns the editor, and keys that it
   hasn't reached 5 seconds after a signal are lost.
 - A job is open in one editor at a time, which saves over any change made to its file meanwhile.

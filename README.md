@@ -7,7 +7,7 @@ prints a picking list for each.
     stet build
     cp -r sample-shop tmp/shop
     tmp/main tmp/shop fair            # edit the job "fair"
-    tmp/main tmp/shop fair --print    # print its picking lists, a page for each
+    tmp/main tmp/shop fair --print    # print its picking lists, a sheet for each
 
 The first operand is the shop's folder and the second is a job's name. Each is made if it's new. In
 a new shop, go to the Cases screen first, add a typeface and count its pieces.
@@ -27,6 +27,22 @@ a new shop, go to the Cases screen first, add a typeface and count its pieces.
 The first shortage is yellow, with ▶ beside its line. A line that can't be set even alone has ✗, and
 is red where it runs out. Letters that one joined piece sets (ff, fi, fl, ffi or ffl) are underlined.
 
+## Pages
+Give a job a *depth*, the lines to a page, or put a *break* on a line, and it's printed in whole
+pages. A page starts at line 1, at each break, and after one has reached the depth. A job with
+neither has no pages, and is divided wherever the type runs out.
+
+    ─────── Page 1 is overfull, for want of 'e' in Caslon 12 pt ────────────────────
+         1  THE PRINTERS FAIR
+            …
+    ╌╌╌╌╌╌╌ Printing 3 starts here, because page 1 is overfull ╌╌╌╌╌╌╌╌╌╌╌╌╌╌╌╌╌╌╌╌╌
+    ─────── Page 2 (break) ─────────────────────────────────────────────────────────
+        10  Coffee and waffles in the yard.
+
+A page is divided only at a kept printing's edge, or if it's *overfull*: its unflagged lines can't
+all be set at once. Outside kept printings, an overfull page has its printings to itself. The top
+row counts such pages. Each picking list gives its pages, and says if it has only part of one.
+
 ## Kept printings
 A printing that you tie up is *kept*: whatever happens to the free type, it takes no other
 printing's lines and gives up none of its own, until you let it go. If it no longer fits, it's
@@ -35,7 +51,7 @@ divided within its own lines. You can still edit them.
 | In the list of printings | On the picking list | Meaning |
 |-|-|-|
 | ● | Tied up already. | It's kept |
-| ≠ | Tied up already, but changed since. | Its text or typefaces differ, or a line that was left out can now be set |
+| ≠ | Tied up already, but changed since. | Its text or typefaces differ, a line has moved on its page or to another, the job has gained or lost its pages, or a line that was left out can now be set |
 | ■ | | Its type is standing |
 
 ## Keys
@@ -47,6 +63,8 @@ divided within its own lines. You can still edit them.
 | Copy | Arrows, Home, End, PgUp, PgDn | Move, and with Shift select. Ctrl-Home and Ctrl-End go to the ends |
 | | Ctrl-T | Choose a typeface for the selection, or else the passage, or for what you type next |
 | | Ctrl-N | Go to the next marked shortage |
+| | Ctrl-D | Set the depth, from 1 to 999 lines to a page, or enter nothing for none |
+| | Ctrl-L | Put a break on the cursor's line, or take it off |
 | | Ctrl-A, Ctrl-X, Ctrl-V | Select all, cut the selection or the line, and put back what was cut |
 | | Ctrl-Z, Ctrl-Y | Undo and redo |
 | Printings | t | Tie up the selected printing's type, so that other jobs can't count on it, and keep its lines |
@@ -67,9 +85,14 @@ Of the plan:
 - It has every line and letter of the present copy, and goes by the shop as it was last read.
 - No printing calls for more of any piece than the shop owns, less what other jobs have tied up.
 - The printings take the lines whole and in order, and none mixes a kept printing's lines with
-  others. No division of the unflagged lines that does the same, and can be set, has fewer.
-- Taking in a change to the shop leaves every kept printing with the lines that it had. One is
-  divided only where its next line won't fit.
+  others. A page that can be set whole is divided only at a kept printing's edge, and outside kept
+  printings an overfull page shares no printing with another.
+- No division of the unflagged lines that does the same, and can be set, has fewer printings. Each
+  printing takes as many lines as it can.
+- The pages are those that the depth and the breaks give, and one is overfull exactly when its
+  unflagged lines can't be set at once.
+- Taking in a change to the shop, setting the depth, or putting a break on or off leaves every kept
+  printing with the lines that it had. One that fits is never divided.
 - A line is flagged exactly when it can't be set alone. The first shortage is at the first letter,
   or group such as ffi or fffl, that can't be set along with all those before it.
 - A printing's pieces set its unflagged lines with none left over, and joined pieces are used while
@@ -77,9 +100,10 @@ Of the plan:
 - The counts behind a list's "Set 'ffi': …" rows cover every group, and use up just those pieces.
 
 These proofs stop at the plan. Putting it on paper and on the screen is only tested. On generated
-jobs, a test follows each printed page as a compositor would, and checks that this uses up the
-listed pieces, that what a flagged line is "short of" is exact, and that the screen's underlines,
-signs and divisions agree wherever it's scrolled to.
+jobs without pages, a test follows each picking list as a compositor would, and checks that this
+uses up the listed pieces, that what a flagged line is "short of" is exact, and that the screen's
+underlines, signs and divisions agree wherever it's scrolled to. With pages, a test checks the
+reasons that the screen gives for divisions and overfull pages.
 
 Of the shop and the files:
 - A shop never has more of a piece standing than it owns, even if its file was edited by hand.
@@ -87,7 +111,8 @@ Of the shop and the files:
 - A change to the shop reads and writes its file in one locked turn, and is reported as done only
   if that succeeded.
 - No copy is saved until a job has been locked, and its file has been read or found missing. A job
-  opens with the copy that was read, and a shop counts as new only if its file is missing.
+  opens with the copy, depth and breaks that were read, and a shop counts as new only if its file
+  is missing.
 - A tie-up that's refused keeps nothing. One is reported as done only after the job has been saved
   with that printing's lines kept.
 - Ctrl-P writes the picking lists only after reading the shop again.
@@ -104,10 +129,11 @@ leave these to tests:
 - That the right text goes to the right file or to the terminal and reads back the same, that a job
   stays locked, and that the timers save the copy and read the shop.
 
-How kept printings follow edits and undos is only tested. So are their marks, which one is standing,
-letting one go, and that a tie-up keeps no lines but its own. Generated runs of tie-ups, counts and
-returns are compared with a slow model.
+How kept printings and breaks follow edits and undos is only tested. So are the kept printings'
+marks, which one is standing, letting one go, and that a tie-up keeps no lines but its own.
+Generated runs of tie-ups, counts and returns are compared with a slow model, and so is dividing by
+pages.
 
 Editing, the keys and making one piece of a letter and its accents are only tested, and nothing is
-proved never to panic. The whole job is planned again at each edit, which takes 50 to 100 ms for
+proved never to panic. The whole job is planned again at each edit, which takes 50 to 120 ms for
 10,000 lines.
