@@ -1,10 +1,12 @@
 # Notes
 
 ## Open questions
-- **May an overfull page share a printing inside a kept printing that no longer fits?** We took it
-  that it may, since it's only held apart "outside kept printings". That can save a printing.
-- **Does cutting the job's last line remove its break?** We took it that it doesn't, since that cut
-  only empties the line. So an empty last page is left, until Backspace or Ctrl-L removes it.
+- **What if there aren't the figures for a page's number?** We took it that a number that can't be
+  set along with its page's last line is left out, since rules 1, 2 and 4 forbid overdrawing the type
+  or dropping that line. The Copy screen and the picking list say so, and `--print` exits with 3.
+- **Do the numbers count towards the first shortage?** We took it that they do, each after its page's
+  last line, so it may fall in a number. Otherwise a job that's divided for want of a figure would
+  say "Enough letters in the case."
 
 ## Rules that must always hold
 1. No printing calls for more of any piece than the shop owns, less what other jobs have tied up.
@@ -23,6 +25,9 @@
     printings, an overfull page shares no printing with another page.
 11. No change to the depth or the breaks moves a line into or out of a kept printing, or divides one
     that fits.
+12. Turning the page numbers on or off never changes the copy, or which lines are on which page.
+13. No page's number is set by two printings. Only the one that has the page's last line sets it.
+14. With the numbers off, or with no pages, a job is divided and listed by its lines alone.
 
 ## Other rules
 - A typeface is one design in one size, so an italic or another size is another typeface.
@@ -47,12 +52,16 @@
   kept printing or an overfull page that has only blank or flagged lines.
 - Blank and flagged lines count towards the depth, which starts again at each break. A break on line
   1 gives a job pages, even with no depth.
-- A page is overfull by all of its unflagged lines, whichever printings have them. A printing has
-  only part of a page if another has any of its lines, even a blank one.
+- A page is overfull by all of its unflagged lines, whichever printings have them, and its number,
+  unless that's left out. A printing has only part of a page if another has any of its lines, even a
+  blank one.
+- Inside a kept printing that no longer fits, an overfull page may share a printing with another.
+- A number that's left out forces no division. Under a flagged line, it's left out only if it can't
+  be set alone. Ctrl-N stops at the end of the line above a number that's marked as short.
 - A picking list's rows about pages come between its title and its count of pieces.
 - A depth is written in digits, and spaces around it are ignored. Setting the one that the job
   already has leaves nothing to undo.
-- On a screen of fewer than 40 columns, the help leaves out Ctrl-D and Ctrl-L.
+- On a screen of fewer than 40 columns, the help leaves out Ctrl-D, Ctrl-L and Ctrl-F.
 - A break stays on the upper half of a split line. If its line is cut, erased or joined to the one
   above, it passes to the next line, if any, and two on one line become one. Breaks aren't pasted,
   but the first of the lines that replace others takes the first one's break.
@@ -68,6 +77,8 @@
 - A kept printing has changed if its text or typefaces differ from when it was last tied up, even in
   a space or a blank line, or if a line left out then can now be set. It has also changed if a line
   is on another page or at another place on it, or if the job has gained or lost its pages.
+- It has changed, too, if it has gained or lost a number, or has one in another typeface. As with a
+  line, a number that's left out is still the printing's, and it's a change once it can be set.
 - Each part of a kept printing has the whole's mark. Tying up a part keeps it by itself, and leaves
   the lines before it and those after it as two kept printings, with that mark. If it came from a
   change outside their own lines, it stays until they're tied up again.
@@ -86,7 +97,7 @@
 - A typeface can be renamed but not removed. Jobs name it by its number in shop.json.
 - The copy is saved within half a second of a change, or as soon as the key then being handled is
   done, and on the way out. If that last save fails, the copy is printed on the terminal, without
-  its typefaces, depth or breaks, and goes to no second file.
+  its typefaces, depth, breaks or numbers, and goes to no second file.
 - A whole book needn't be one job. At 10,000 lines a held key outruns the editor, and keys that it
   hasn't reached 5 seconds after a signal are lost.
 - A job is open in one editor at a time, which saves over any change made to its file meanwhile.
