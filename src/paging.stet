@@ -1,13 +1,15 @@
 // How a job's lines fall into pages, by its depth and its breaks.
+import ./pieces { Face }
 
 // The lines to a page.
 pub type Depth = Int where 1 <= it <= 999
 
-// `breaks` has the lines that have one, in order. They count from 0.
-pub data Paging { depth: Depth? = none, breaks: List<Size> = [] }
+// `breaks` has the lines that have one, in order. They count from 0. `number_face` is the typeface
+// of the page numbers, or none if they're off. It's remembered while the job has no pages.
+pub data Paging { depth: Depth? = none, breaks: List<Size> = [], number_face: Face? = none }
 
-// The lines from `start` up to `end`. Pages are numbered from 1. An overfull one has more unflagged
-// lines than the free type can set at once.
+// The lines from `start` up to `end`. Pages are numbered from 1. A page is overfull if the free
+// type can't set its unflagged lines at once, along with its number unless that's left out.
 pub data Page { number: Size, start: Size, end: Size, is_overfull: Bool }
 
 // A line's page, and its place on that page. Both count from 1.

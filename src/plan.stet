@@ -1,7 +1,8 @@
 // All that follows from a job's copy, its paging, its kept printings and the free type: the flagged
-// lines, the first shortage, the pages, and the printings with their pieces.
+// lines, the first shortage, the pages and their numbers, and the printings with their pieces.
 import ./division { Line, groups_in }
 import ./keeping { KeptId }
+import ./numbering { Number }
 import ./paging { Page, Paging }
 import ./pieces { Piece, Tally }
 import ./setting { Forme, can_set }
@@ -9,7 +10,7 @@ import ./setting { Forme, can_set }
 // A group of the copy. Both numbers count from 0.
 pub data Place { line: Size, group: Size }
 
-// The lines from `start` up to `end`, less any that are flagged.
+// The lines from `start` up to `end`, less any that are flagged, and the numbers under them.
 pub data Printing { start: Size, end: Size, forme: Forme, picked: Tally }
 
 pub type Plan {
@@ -22,6 +23,8 @@ pub type Plan {
   pub readonly first_shortage: Place?,
   // The page of each line. It's empty if the job has no pages.
   pub readonly pages: List<Page>,
+  // For each line, the page number that's under it.
+  pub readonly numbers: List<Number?>,
   pub readonly printings: List<Printing>,
 }
 
@@ -151,7 +154,9 @@ pub fn Plan.new(
   }
 
   proof setting.nothing_can_be_set(free)
-  pages = pages_of(to_set, free, layout)
+  unmarked = pages_of(lines.size, layout)
+  numbers = numbering.add_to(edit to_set, unmarked, layout.number_face, free)
+  pages = mark_overfull(unmarked, to_set, free)
   ends = division.divide(to_set, free, keepers, pages)
   var printings = List<Printing>()
   for at, end in ends {
@@ -167,25 +172,39 @@ pub fn Plan.new(
     flags,
     first_shortage: first_shortage(lines, free),
     pages,
+    numbers,
     printings,
   }
 }
 
-fn pages_of(lines: [Line], free: Tally, layout: Paging) -> List<Page> {
-  claim is_paged(result, lines.size, layout)
+// None of these is marked as overfull yet, since that depends on its number.
+fn pages_of(lines: Size, layout: Paging) -> List<Page> {
+  claim is_paged(result, lines, layout)
+
+  if not layout.has_pages() { return [] }
+  var pages = List<Page>()
+  while pages.size < lines {
+    (start, end) = (pages.size, layout.page_end(pages.size, lines))
+    number = (pages.last()?.number else 0) + 1
+    pages.grow_to(end, Page { number, start, end, is_overfull: false })
+  }
+
+  pages
+}
+
+fn mark_overfull(pages: [Page], lines: [Line], free: Tally) -> List<Page> {
   claim every page in result {
     page.is_overfull == not division.fits(lines, page.start, page.end, free)
   }
 
-  if not layout.has_pages() { return [] }
-  var pages = List<Page>()
-  while pages.size < lines.size {
-    (start, end) = (pages.size, layout.page_end(pages.size, lines.size))
-    is_overfull = first_shortage(lines[start..end], free) is not none
-    pages.grow_to(end, Page { number: (pages.last()?.number else 0) + 1, start, end, is_overfull })
+  var marked = List<Page>()
+  while marked.size < pages.size {
+    page = pages[marked.size]
+    is_overfull = first_shortage(lines[page.start..page.end], free) is not none
+    marked.grow_to(page.end, Page { ..page, is_overfull })
   }
 
-  pages
+  marked
 }
 
 fn printing_of(lines: [Line], start: Size, end: Size, free: Tally) -> Printing {
@@ -273,9 +292,14 @@ pub fn Plan.lack_on(self, page: Page) -> Piece {
   @lack_with(Forme.new(), page.start, page.end) else panic("the page is overfull")
 }
 
-// A piece that runs out if the unflagged lines from `start` up to `end` are added to the forme.
+// A piece that runs out if the unflagged lines from `start` up to `end` are added to the forme,
+// with the numbers that aren't left out.
 fn Plan.lack_with(self, take forme: Forme, start: Size, end: Size) -> Piece? {
   for line in start..end {
+    if @numbers[line] is some(number) and not number.is_left_out {
+      for figure in number.figures() { forme.add(figure) }
+    }
+
     if @flags[line] is not none { continue }
     for group in @lines[line] { forme.add(group) }
   }

@@ -67,8 +67,39 @@ test "an overfull page shares a printing with another only inside a kept one" {
   expect ends_of(text, Paging { depth: 3 }, [0, 0, 0, 0, 0, 0, 0]) == [4, 7]
 }
 
-// A line of a's, in a slow model that tries every division against the rules for pages. `wanted` is
-// 0 for a flagged line.
+fn numbered(text: Str, depth: paging.Depth, case: Str) -> Plan {
+  Plan.new(lines_of(text), case_of(case), layout: Paging { depth, number_face: 1 })
+}
+
+fn picks(plan: Plan) -> List<Tally> { plan.printings.map(printing => printing.picked) }
+
+test "a number's figures go to the printing that has its page's last line" {
+  expect picks(numbered("a///aa/aa/a/a", 3, "aaaa123"))
+    == ["a1", "aaaa", "a2", "a3"].map(text => case_of(text))
+}
+
+test "a job is divided when the figures for its numbers run out" {
+  plan = numbered("/".repeat(11), 1, "01123456789")
+  expect ranges(plan) == [(0, 10), (10, 11), (11, 12)]
+  expect picks(plan) == ["12345678910", "11", "12"].map(text => case_of(text))
+  expect plan.cause_of(1).sort == '1' and plan.cause_of(2).sort == '1'
+}
+
+test "a page that fits only without its number is overfull" {
+  plan = numbered("1/a/a", 2, "aa12")
+  expect plan.count_overfull() == 1 and plan.lack_on(plan.pages[0]).sort == '1'
+  expect picks(plan) == ["1", "a1", "a2"].map(text => case_of(text))
+}
+
+test "a number that can't be set with its line is left out, and the line is still set" {
+  plan = numbered("1/z/a", 1, "a12")
+  expect plan.numbers.map(number => number?.is_left_out) == [true, false, true]
+  expect plan.flagged_lines() == [1] and plan.count_overfull() == 0
+  expect picks(plan) == [case_of("12a")]
+}
+
+// A line of one sort, in a slow model that tries every division against the rules for pages.
+// `wanted` has nothing for a flagged line, and includes the figures of a number under it.
 data PagedLine { wanted: Int, page: Int, keeper: KeptId? }
 
 fn is_overfull(lines: [PagedLine], page: Int) -> Bool {
@@ -125,6 +156,35 @@ test "of the divisions that follow the rules for pages, it's the shortest that f
     if layout == Paging {} { continue }
     best = all_divisions(lines, 0).min_by(ends => ends.size)
     expect ends_of(texts.join("/"), layout, lines.map(line => line.keeper)) == best
+  }
+}
+
+test "with numbers, it's the shortest division that has the figures for them too" (seed: Int) {
+  var rng = random.new(seed)
+  for _ in 0..10 {
+    (depth, size) = (paging.Depth(1 + rng.below(3)), 1 + rng.below(12))
+    var texts = List<Text>(), lines = List<PagedLine>(), keeper: KeptId? = none
+    for line in 0..size {
+      if rng.below(5) == 0 {
+        keeper = if rng.below(2) == 0 { line } else { none }
+      }
+
+      (ones, page) = (rng.below(6), line / depth + 1)
+      var wanted = if ones > 4 { 0 } else { ones }
+      in_number = if (line + 1) % depth == 0 or line + 1 == size { "{page}".count("1") } else { 0 }
+      if wanted + in_number <= 4 { wanted += in_number }
+      texts.push("1".repeat(ones))
+      lines.push(PagedLine { wanted, page, keeper })
+    }
+
+    // Only the 1's can run out.
+    (free, keepers) = (case_of("01111223456789"), lines.map(line => line.keeper))
+    plan = Plan.new(lines_of(texts.join("/")), free, keepers, Paging { depth, number_face: 1 })
+    expect plan.printings.map(each => each.end) == all_divisions(lines, 0).min_by(ends => ends.size)
+    for printing in plan.printings {
+      expect printing.picked.get(Piece { face: 1, sort: '1' })
+        == lines[printing.start..printing.end].sum(line => line.wanted)
+    }
   }
 }
 
