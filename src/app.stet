@@ -135,6 +135,19 @@ pub fn App.enter_depth(edit self) {
 
 fn depth_in(entry: Str) -> Depth? { Depth.of(try entry.trim().parse_digits(10)) }
 
+pub fn App.toggle_numbers(edit self) {
+  if not @job.editor.paging.has_pages() {
+    @notice = :refused("the job has no pages to number, so give it a depth or a break first")
+    return
+  }
+
+  @job.change(text => text.toggle_numbers())
+
+  // The foot of a page may be far off the screen.
+  now = @job.editor.paging.number_face.map(face => "on, in {@job.shop.face_name(face)}") else "off"
+  @notice = :done("The page numbers are {now}.")
+}
+
 fn App.is_shop_new(self) -> Bool { @job.shop.faces.is_empty() }
 
 // Takes in what other editors have done to the shop.

@@ -32,12 +32,19 @@ pub fn show(edit state: App) {
   if ui.is_pressed(:char('n'), mods: :ctrl, help: "shortage") { go_to_shortage(edit state) }
   if ui.is_pressed(:char('z'), mods: :ctrl, help: "undo") { state.job.change(text => text.undo()) }
 
-  (depth_help, break_help) = if is_wide { ("depth", "break") } else { ("", "") }
+  (depth_help, break_help, numbers_help) = if is_wide {
+    ("depth", "break", "numbers")
+  } else {
+    ("", "", "")
+  }
+
   if ui.is_pressed(:char('d'), mods: :ctrl, help: depth_help) { state.depth_entry = "" }
   if state.depth_entry is not none { depth_dialog(edit state) }
   if ui.is_pressed(:char('l'), mods: :ctrl, help: break_help) {
     state.job.change(text => text.toggle_break())
   }
+
+  if ui.is_pressed(:char('f'), mods: :ctrl, help: numbers_help) { state.toggle_numbers() }
 }
 
 fn copy_area(edit state: App) {

@@ -220,6 +220,15 @@ pub fn Editor.toggle_break(edit self) {
   @set_paging(layout)
 }
 
+// Turns the page numbers off, or on in the typeface that would be typed in.
+pub fn Editor.toggle_numbers(edit self) {
+  claim @letters == old @letters and @keeping.keepers == (old @keeping).keepers
+  claim @paging.depth == (old @paging).depth and @paging.breaks == (old @paging).breaks
+
+  number_face: Face? = if @paging.number_face is none { @face() } else { none }
+  @set_paging(Paging { ..@paging, number_face })
+}
+
 // No letter changes, so the selection and the pen stay.
 fn Editor.set_paging(edit self, layout: Paging) {
   (anchor, pen) = (@anchor, @pen)

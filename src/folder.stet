@@ -1,7 +1,7 @@
 // The folder in which a shop keeps its files:
 //
 //     shop.json                the type that it owns, and what's standing
-//     jobs/NAME/copy.json      a job's copy, its depth and breaks, and its kept printings
+//     jobs/NAME/copy.json      a job's copy, its paging and its kept printings
 //     jobs/NAME/picking.txt    its picking lists, as they were last printed
 import io
 import ./formats { Manuscript }

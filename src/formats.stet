@@ -34,6 +34,8 @@ data SavedJob {
   depth: Depth? = none,
   // The lines that have a break, counting from 1.
   breaks: List<Size> = [],
+  // The typeface of the page numbers, if they're on.
+  number_typeface: Face? = none,
 }
 
 SavedJob is Json { is_saved = true }
@@ -134,6 +136,7 @@ pub fn job_to_json(job: Manuscript) -> Text {
     last_tie_up,
     depth: job.paging.depth,
     breaks,
+    number_typeface: job.paging.number_face,
   }
 
   json.pretty(json.encode(saved)) + "\n"
@@ -149,7 +152,7 @@ pub fn job_from_json(bytes: [u8]) -> Manuscript {
   saved = json.decode_saved<SavedJob>(bytes) catch e { fail Invalid { reason: "{e}" } }
   var loaded = Manuscript {
     letters: letters_in(saved.passages),
-    paging: Paging { depth: saved.depth },
+    paging: Paging { depth: saved.depth, number_face: saved.number_typeface },
   }
 
   lines = letters.lines(loaded.letters).size

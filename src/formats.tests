@@ -54,9 +54,13 @@ test "kept printings read back as they were saved" (lines: List<(Text, Face, Boo
   expect job_from_json(job_to_json(made)) == made
 }
 
-test "the depth and the breaks read back as they were saved" (depth: Depth?) {
+test "the paging reads back as it was saved" (depth: Depth?, number_face: Face?) {
   breaks: List<Size> = [0, 2, 4]
-  made = Manuscript { ..kept_job([]), paging: Paging { depth, breaks: breaks[..each(0..4)] } }
+  made = Manuscript {
+    ..kept_job([]),
+    paging: Paging { depth, breaks: breaks[..each(0..4)], number_face },
+  }
+
   expect job_from_json(job_to_json(made)) == made
 }
 
@@ -78,6 +82,10 @@ test "a depth or a break that no key could have given is refused" {
 test "a job from before printings were kept opens with none, and with no pages" {
   expect job_from_json(`{"passages": [{"typeface": 1, "text": "aa\n"}]}`)
     == Manuscript { letters: letters.from_text("aa\n", 1) }
+}
+
+test "a job from before pages were numbered opens with the numbers off" {
+  expect job_from_json(`{"passages": [], "depth": 3}`).paging == Paging { depth: 3 }
 }
 
 test "a kept printing from before there were pages opens with no positions" {

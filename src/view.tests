@@ -16,7 +16,7 @@ test "on every screen, the copy is saved within half a second" {
 
 const typing = "a|f|i|n|r|t|u|y| |1|語|\u{301}|a 1|aa\rfi\r|\r|\x7f|\x1b[3~"
 const moving = "\t|\x1b[Z|\x1b|\x1b[A|\x1b[B|\x1b[C|\x1b[D|\x1b[1;2A|\x1b[1;2C|\x1b[5~|\x1b[6~"
-const shortcuts = "\x01|\x04|\x041\r|\x042\r|\x0c|\x0e|\x10|\x12|\x14|\x16|\x18|\x19|\x1a"
+const shortcuts = "\x01|\x04|\x041\r|\x042\r|\x06|\x0c|\x0e|\x10|\x12|\x14|\x16|\x18|\x19|\x1a"
 const keys: List<Text> = "{typing}|{moving}|{shortcuts}".split('|').map(key => Text(key))
 
 type Presses = List<u8> where it.size <= 40

@@ -1,0 +1,75 @@
+// Page numbers, from the keys that are pressed to the picking lists and the screens.
+import system { FakeDisk }
+import ./bench { Bench, down }
+import ./picking
+import ./samples { case_of, shop_of }
+
+with Fs, Disk, FileInfo, FileControl = FakeDisk.new()
+
+const ask_depth = "\x04"
+const toggle_numbers = "\x06"
+const choose_face = "\x14"
+const redo = "\x19"
+const undo = "\x1a"
+
+// Each typeface has four a's and nine of every figure. The text has a / between its lines.
+fn typed(text: Str, depth: Int) -> Bench {
+  case = "aaaa{"0123456789".repeat(9)}"
+  var bench = Bench.new(shop_of([("Roman", case), ("Italic", case)]), (80, 30))
+  bench.press("{text.replace("/", "\r")}{ask_depth}{depth}\r")
+  bench
+}
+
+fn numbered(text: Str, depth: Int) -> Bench {
+  var bench = typed(text, depth)
+  bench.press(toggle_numbers)
+  bench
+}
+
+// Each picking list's lines and count of pieces.
+fn Bench.lists(self) -> List<Text> {
+  picking.pages(@state.job).lines().filter(row => row.starts_with("Line")).map(row => Text(row))
+}
+
+test "Ctrl-F turns the numbers on and off, and that's saved, undone and redone" {
+  var bench = typed("a/a/a/a/a/a/a", 3)
+  before = picking.pages(bench.state.job)
+  expect bench.shows("ctrl+f numbers")
+  for (on, off) in [(toggle_numbers, undo), (redo, toggle_numbers)] {
+    bench.press(on)
+    bench.wait(1s)
+    expect bench.lists() == ["Lines 1 to 3, 4 pieces", "Lines 4 to 7, 6 pieces"]
+    expect Bench.open("poster").lists() == bench.lists()
+    bench.press(off)
+    expect bench.lists() == ["Lines 1 to 3, 3 pieces", "Lines 4 to 7, 4 pieces"]
+    expect picking.pages(bench.state.job) == before
+  }
+}
+
+test "a number of two figures takes both from the case" {
+  bench = numbered("a{"/".repeat(11)}", 1)
+  expect bench.lists() == ["Lines 1 to 12, 16 pieces"]
+  expect bench.state.job.plan.printings[0].picked == case_of("a111112234567890")
+  expect bench.shows("a 3  0 8  1 4  2 7  3 8")
+}
+
+test "the numbers take the typeface that was chosen for what's typed next, and leave it chosen" {
+  var bench = typed("a", 1)
+  bench.press("{choose_face}{down}n{toggle_numbers}")
+  expect bench.shows("The page numbers are on, in Italic.") and bench.state.job.editor.face() == 2
+  bench.press_on_line(1, toggle_numbers)
+  expect bench.shows("The page numbers are off.")
+  bench.press(toggle_numbers)
+  expect bench.state.job.editor.paging.number_face == 1
+  bench.press("{undo}{undo}")
+  expect bench.state.job.editor.paging.number_face == 2
+}
+
+test "with no pages there are no numbers and Ctrl-F is refused, but they come back" {
+  var bench = numbered("a/a/a/a/a/a/a", 3)
+  bench.press("{ask_depth}\r{toggle_numbers}")
+  expect bench.shows("Not done: the job has no pages")
+  expect bench.lists() == ["Lines 1 to 4, 4 pieces", "Lines 5 to 7, 3 pieces"]
+  bench.press("{ask_depth}4\r")
+  expect bench.lists() == ["Lines 1 to 4, 5 pieces", "Lines 5 to 7, 4 pieces"]
+}
