@@ -155,7 +155,7 @@ fn go_to_shortage(edit state: App) {
 fn status(current: Job) {
   (made, line) = (current.plan.value, current.cursor_line())
   if made.flags[line] is not none {
-    lack = picking.lack_text(made, line, current.shop.value)
+    lack = picking.lack_text(made.pick_alone(line), made.free, current.shop.value)
     ui.label(" Line {line + 1} can't be set even alone: {lack}.", style: styles.alarm)
   } else if made.first_shortage is some(place) {
     piece = current.shop.piece_name(made.lack_at(place))

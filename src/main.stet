@@ -99,8 +99,15 @@ fn print_job(shop: Folder, job: Str) -> u8 {
   }
 
   flagged = opened.plan.flagged_lines().size
-  if flagged == 0 { return 0 }
-  report(3, "left out {flagged.with_noun("line", "lines")} that can't be set")
+  numbers = opened.plan.numbers.count(each => each is some(number) and number.is_left_out)
+  var left_out = List<Text>()
+  if flagged > 0 { left_out.push(flagged.with_noun("line", "lines")) }
+  if numbers > 0 {
+    left_out.push(numbers.with_noun("page number", "page numbers"))
+  }
+
+  if left_out.is_empty() { return 0 }
+  report(3, "left out {left_out.join(" and ")} that can't be set")
 }
 
 fn report(code: u8, message: Str) -> u8 {

@@ -121,3 +121,20 @@ test "--print goes by the depth and the breaks that were set before a quit" {
   expect main() == code and Stdout.out.contains(rows)
   expect Stdout.out.ends_with(io.read_text("shop/jobs/poster/picking.txt"))
 }
+
+test "--print has the page numbers, and its exit code says whether anything was left out" {
+  run_as_written()
+  (text, depth, code, rows, message) = each(
+    ("a\na\na\na\na\na\na", 3, 0, "    7  a\n-- number 3 in Caslon --\n", ""),
+    ("aa\nb\naa\na", 2, 3, "    4  a\n-- number 2 in Caslon --\n", "left out 1 line that"),
+    ("1", 1, 3, "-- number 1 (left out) --\n", "left out 1 page number that"),
+    ("b\n\n\n\na", 1, 3, "-- number 5 (left out) --\n", "1 line and 2 page numbers that"),
+  )
+
+  write_shop("aaaa123", text)
+  Stdin.after(1s, "\x04{depth}\r\x06\x11")
+  expect main() == 0
+  Env.arguments = ["shop", "poster", "--print"]
+  expect main() == code and Stdout.out.contains(rows)
+  expect has_logged(message) == (code == 3)
+}

@@ -31,6 +31,14 @@ fn Bench.lists(self) -> List<Text> {
   picking.pages(@state.job).lines().filter(row => row.starts_with("Line")).map(row => Text(row))
 }
 
+// Each picking list's copy, with a / between its rows.
+fn Bench.copies(self) -> List<Text> {
+  picking.pages(@state.job).split('\x0c').map(sheet => {
+    rows = sheet.split_text("\n\n").last() else panic("a list ends with its copy")
+    rows.lines().map(row => row.trim()).join("/")
+  })
+}
+
 test "Ctrl-F turns the numbers on and off, and that's saved, undone and redone" {
   var bench = typed("a/a/a/a/a/a/a", 3)
   before = picking.pages(bench.state.job)
@@ -72,4 +80,75 @@ test "with no pages there are no numbers and Ctrl-F is refused, but they come ba
   expect bench.lists() == ["Lines 1 to 4, 4 pieces", "Lines 5 to 7, 3 pieces"]
   bench.press("{ask_depth}4\r")
   expect bench.lists() == ["Lines 1 to 4, 5 pieces", "Lines 5 to 7, 4 pieces"]
+  expect bench.copies()[0].ends_with("4  a/-- number 1 in Roman --")
+  expect bench.copies()[1].ends_with("7  a/-- number 2 in Roman --")
+}
+
+test "on a picking list, a number follows its page's last line" {
+  expect numbered("a/a/a/a/a/a/a", 3).copies() == [
+    "-- page 1 --/[Roman]/1  a/2  a/3  a/-- number 1 in Roman --",
+    "-- page 2 --/[Roman]/4  a/5  a/6  a/-- number 2 in Roman --"
+      + "/-- page 3 --/7  a/-- number 3 in Roman --",
+  ]
+}
+
+test "of the printings of an overfull page, only the last sets its number" {
+  bench = numbered("a///aa/aa/a/a", 3)
+  expect bench.lists()
+    == ["Lines 1 to 3, 2 pieces", "Lines 4 to 5, 4 pieces", "Line 6, 2 pieces", "Line 7, 2 pieces"]
+  expect bench.copies() == [
+    "-- page 1 --/[Roman]/1  a/2/3/-- number 1 in Roman --",
+    "-- page 2 --/[Roman]/4  aa/5  aa",
+    "[Roman]/6  a/-- number 2 in Roman --",
+    "-- page 3 --/[Roman]/7  a/-- number 3 in Roman --",
+  ]
+}
+
+test "the numbers are all in the typeface at the cursor, whatever their pages are in" {
+  var bench = typed("a1//a", 2)
+  bench.press_on_line(2, "{choose_face}{down}na")
+  bench.press_on_line(2, "\x1b[F{toggle_numbers}")
+  expect picking.pages(bench.state.job) == """
+    poster: picking list for printing 1 of 1
+    Pages 1 to 2
+    Lines 1 to 3, 6 pieces
+
+    Roman
+      a   2 | 1   1
+
+    Italic
+      a   1 | 1   1 | 2   1
+
+    -- page 1 --
+    [Roman]
+        1  a1
+    [Italic]
+        2  a
+    -- number 1 in Italic --
+    -- page 2 --
+    [Roman]
+        3  a
+    -- number 2 in Italic --
+
+    """
+}
+
+test "a number is set even if the line above it is left out" {
+  bench = numbered("aa/b/aa/a", 2)
+  expect bench.lists() == ["Lines 1 to 2, 3 pieces", "Lines 3 to 4, 4 pieces"]
+  expect bench.copies()[0].ends_with("2  (left out)/-- number 1 in Roman --")
+}
+
+test "a picking list says what a number that's left out is short of" {
+  (text, count, list) = each(
+    ("a", "1 0", "Line 1, 1 piece"),
+    ("b", "1 0", "Line 1, 0 pieces"),
+    ("11", "1 2", "Line 1, 2 pieces"),
+  )
+
+  var bench = numbered(text, 1)
+  bench.count(count)
+  expect bench.lists() == [list] and bench.copies()[0].ends_with("/-- number 1 (left out) --")
+  expect picking.pages(bench.state.job)
+    .contains("LEFT OUT: number 1 can't be set under line 1.\n  It's short of 1 '1' in Roman.\n")
 }

@@ -3,6 +3,7 @@ import unicode
 import ./job { Job, Mark }
 import ./letters { Letter }
 import ./manners { Manner }
+import ./numbering { Number }
 import ./pieces { Face, Piece, Tally }
 import ./plan { Plan, Printing }
 import ./shop { Shop }
@@ -43,13 +44,24 @@ pub fn sheet(
     rows += count_rows(printing.picked, face, columns) + join_rows(printing, made.free, face)
   }
 
-  for line in printing.start..printing.end {
-    if made.flags[line] is none { continue }
-    rows += ["", "LEFT OUT: line {line + 1} can't be set even alone."]
-    rows.push("  It's {lack_text(made, line, current.shop.value)}.")
-  }
+  for line in printing.start..printing.end { rows += left_out_rows(made, line, current.shop.value) }
 
   rows + [""] + copy_rows(current, lines, printing)
+}
+
+fn left_out_rows(made: Plan, line: Size, current: Shop) -> List<Text> {
+  var rows = List<Text>()
+  if made.flags[line] is not none {
+    rows += ["", "LEFT OUT: line {line + 1} can't be set even alone."]
+    rows.push("  It's {lack_text(made.pick_alone(line), made.free, current)}.")
+  }
+
+  if made.numbers[line] is some(number) and number.is_left_out {
+    rows += ["", "LEFT OUT: number {number.page} can't be set under line {line + 1}."]
+    rows.push("  It's {lack_text(made.pick_with_number(line, number), made.free, current)}.")
+  }
+
+  rows
 }
 
 pub fn range_text(printing: Printing) -> Text {
@@ -115,9 +127,17 @@ fn copy_rows(current: Job, lines: [(Size, Size)], printing: Printing) -> List<Te
     }
 
     rows.push("{"{line + 1}".pad_start(5)}  {text}".trim_end())
+    if current.plan.numbers[line] is some(number) {
+      rows.push("-- {number_text(number, current.shop.value)} --")
+    }
   }
 
   rows
+}
+
+pub fn number_text(number: Number, current: Shop) -> Text {
+  if number.is_left_out { return "number {number.page} (left out)" }
+  "number {number.page} in {current.face_name(number.face)}"
 }
 
 // A typeface that begins the line is named in a row above it.
@@ -136,13 +156,12 @@ fn marked_up(line: [Letter], edit face: Face?, current: Shop, edit rows: List<Te
   text
 }
 
-// Says what a flagged line lacks, as in "short of 2 'e', 1 '&' in Caslon".
-pub fn lack_text(made: Plan, line: Size, current: Shop) -> Text {
-  wanted = made.pick_alone(line)
+// Says which of the wanted pieces aren't free, as in "short of 2 'e', 1 '&' in Caslon".
+pub fn lack_text(wanted: Tally, free: Tally, current: Shop) -> Text {
   var parts = List<Text>()
   for face in wanted.faces() {
     lacking = wanted.in_face(face).filter_map(((sort, count)) => {
-      lack = count - made.free.get(Piece { face, sort })
+      lack = count - free.get(Piece { face, sort })
       if lack > 0 { "{lack} '{pieces.label(sort)}'" } else { none }
     })
 

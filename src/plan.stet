@@ -269,6 +269,13 @@ pub fn Plan.pick_alone(self, line: Size) -> Tally {
   Forme.of(@lines[line]).pick(@free)
 }
 
+// The pieces that it would take to set the number under this line, and the line unless it's
+// flagged.
+pub fn Plan.pick_with_number(self, line: Size, number: Number) -> Tally {
+  above: Line = if @flags[line] is none { @lines[line] } else { [] }
+  Forme.of(above + number.figures()).pick(@free)
+}
+
 // The kept printing that the printing at this position is, or is a part of.
 pub fn Plan.keeper_of(self, printing: Size) -> KeptId? {
   try @keepers.get(@printings[printing].start)
