@@ -1,11 +1,14 @@
-// Draws the copy, marked with its typefaces, joined letters, shortages, pages and divisions.
+// Draws the copy, marked with its typefaces, joined letters, shortages, pages, numbers and
+// divisions.
 import unicode
 import extra/tui { Frame, Style }
 import ./division
 import ./job { Job }
 import ./letters { Letter }
 import ./manners { Manner }
+import ./numbering { Number }
 import ./paging { Page }
+import ./picking
 import ./pieces { Tally }
 import ./plan { Plan }
 import ./styles
@@ -35,6 +38,7 @@ fn rows_for(made: Plan, first: Size, last: Size) -> Int {
     + 1
     + divisions
     + page_tops(made, first, last)
+    + made.numbers[first..=last].count(number => number is not none)
     + if has_division_above(made, first) { 1 } else { 0 }
 }
 
@@ -80,6 +84,10 @@ pub fn draw(edit frame: Frame, current: Job, scroll: Scroll) {
     }
 
     row += 1
+    if made.numbers[line] is some(number) {
+      draw_number(edit frame, row, current, line, number)
+      row += 1
+    }
   }
 }
 
@@ -113,6 +121,17 @@ fn draw_page_top(edit frame: Frame, row: Int, current: Job, page: Page) {
   if page.is_overfull {
     piece = current.shop.piece_name(current.plan.lack_on(page))
     frame.append("is overfull, for want of {piece} ", styles.warning)
+  }
+}
+
+fn draw_number(edit frame: Frame, row: Int, current: Job, line: Size, number: Number) {
+  (made, shop) = (current.plan.value, current.shop.value)
+  style = Style { ..styles.of_face(number.face), dim: true }
+  frame.put(gutter, row, "-- {picking.number_text(number, shop)} --", style)
+  if number.is_left_out {
+    lack = picking.lack_text(made.pick_with_number(line, number), made.free, shop)
+    frame.append(" {lack}", styles.alarm)
+    frame.put(0, row, "✗", styles.alarm)
   }
 }
 

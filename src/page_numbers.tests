@@ -152,3 +152,35 @@ test "a picking list says what a number that's left out is short of" {
   expect picking.pages(bench.state.job)
     .contains("LEFT OUT: number 1 can't be set under line 1.\n  It's short of 1 '1' in Roman.\n")
 }
+
+// The Copy screen's rows of copy, without those about pages and divisions.
+fn Bench.galley(self) -> List<Text> {
+  rows = @frame.text().cut_text("╭").0.lines()[1..].map(row => Text(row.trim_end()))
+  rows.filter(row => not (row.is_empty() or row.starts_with("─") or row.starts_with("╌")))
+}
+
+test "the Copy screen shows a number under its line, where the cursor passes over it" {
+  var bench = numbered("a//", 2)
+  bench.press_on_line(2, "{down}aa")
+  expect bench.galley() == [
+    "     1  a",
+    "     2",
+    "        -- number 1 in Roman --",
+    "     3  aa",
+    "        -- number 2 in Roman --",
+  ]
+
+  bench.count("2 0")
+  bench.turn_to("Copy")
+  expect bench.galley()[4] == "✗       -- number 2 (left out) -- short of 1 '2' in Roman"
+}
+
+test "the numbers don't push the cursor off the screen, and the one under it is in view" {
+  var bench = numbered("", each(1, 2, 7))
+  for line in 1..30 {
+    bench.press("aa")
+    rows = bench.galley()
+    expect rows[rows.size - 2].ends_with(" {line}  aa") and rows[rows.size - 1].contains("number")
+    bench.press("\r")
+  }
+}
