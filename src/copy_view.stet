@@ -144,6 +144,10 @@ fn go_to_shortage(edit state: App) {
         offsets.push(start + letters.groups(typed[start..end])[at].start)
       }
     }
+
+    // The cursor can't go into a number, so it stops just before.
+    is_left_out = made.numbers[line] is some(number) and number.is_left_out
+    if is_left_out or made.is_first_shortage_under(line) { offsets.push(end) }
   }
 
   cursor = state.job.editor.cursor
@@ -159,7 +163,8 @@ fn status(current: Job) {
     ui.label(" Line {line + 1} can't be set even alone: {lack}.", style: styles.alarm)
   } else if made.first_shortage is some(place) {
     piece = current.shop.piece_name(made.lack_at(place))
-    ui.label(" First shortage: {piece}, on line {place.line + 1}.", style: styles.warning)
+    spot = made.number_at(place).map(number => "in number {number.page}, under") else "on"
+    ui.label(" First shortage: {piece}, {spot} line {place.line + 1}.", style: styles.warning)
   } else {
     ui.label(" Enough letters in the case.", style: styles.good)
   }

@@ -126,12 +126,15 @@ fn draw_page_top(edit frame: Frame, row: Int, current: Job, page: Page) {
 
 fn draw_number(edit frame: Frame, row: Int, current: Job, line: Size, number: Number) {
   (made, shop) = (current.plan.value, current.shop.value)
-  style = Style { ..styles.of_face(number.face), dim: true }
+  var style = Style { ..styles.of_face(number.face), dim: true }
+  if made.is_first_shortage_under(line) { style = styles.warning }
   frame.put(gutter, row, "-- {picking.number_text(number, shop)} --", style)
   if number.is_left_out {
     lack = picking.lack_text(made.pick_with_number(line, number), made.free, shop)
     frame.append(" {lack}", styles.alarm)
     frame.put(0, row, "✗", styles.alarm)
+  } else if made.is_first_shortage_under(line) {
+    frame.put(0, row, "▶", styles.warning)
   }
 }
 

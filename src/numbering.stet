@@ -42,3 +42,8 @@ fn number_under(line: [Piece], at: Size, pages: [Page], chosen: Face?, free: Tal
   is_left_out = setting.first_shortage(line + figures(page.number, face), free) is not none
   Number { page: page.number, face, is_left_out }
 }
+
+// The lines with the figures of all their numbers, even those that are left out.
+pub fn with_all(lines: [Line], numbers: [Number?]) -> List<Line> {
+  List.filled_by(lines.size, at => lines[at] + (numbers[at]?.figures() else []))
+}

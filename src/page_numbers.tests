@@ -1,4 +1,5 @@
 // Page numbers, from the keys that are pressed to the picking lists and the screens.
+import random
 import system { FakeDisk }
 import ./bench { Bench, down }
 import ./picking
@@ -183,4 +184,83 @@ test "the numbers don't push the cursor off the screen, and the one under it is 
     expect rows[rows.size - 2].ends_with(" {line}  aa") and rows[rows.size - 1].contains("number")
     bench.press("\r")
   }
+}
+
+test "the first shortage counts the numbers above it" {
+  var bench = typed("a/111111111", 1)
+  expect bench.shows("Enough letters")
+  bench.press(toggle_numbers)
+  expect bench.shows("First shortage: '1' in Roman, on line 2.") and bench.shows("2 printings")
+}
+
+test "the first shortage may be in a number, and Ctrl-N goes there and to one that's left out" {
+  var bench = numbered("2/a/a/a", 1)
+  bench.count("2 1 4 0")
+  bench.press_on_line(1, "")
+  expect bench.shows("First shortage: '2' in Roman, in number 2, under line 2.")
+  expect bench.shows("Printing 2 starts here, for want of '2' in Roman on page 2")
+  expect bench.galley()[2..4] == ["     2  a", "▶       -- number 2 in Roman --"]
+  for expected in [3, 7, 3] {
+    bench.press("\x0e")
+    expect bench.state.job.editor.cursor == expected
+  }
+}
+
+// What a compositor sets for this row of a picking list's copy.
+fn set_for(row: Str) -> Str {
+  match row.words().list() {
+    ["--", "number", figures, "in", "Roman", "--"] => figures
+    [_, text] => text
+    else => ""
+  }
+}
+
+test "the lists have just the pieces for their rows, and each number once, unless it can't be set" (
+  seed: Int,
+) {
+  var rng = random.new(seed)
+  case = "a0123456789".char_list().map(sort => "{sort}".repeat(rng.below(4))).join("")
+  texts = List.filled_by(1 + rng.below(12), _ => ["", "a", "1", "a1", "12", "2a2"][rng.below(6)])
+  (depth, free) = (1 + rng.below(3), case_of(case))
+  var bench = Bench.new(shop_of([("Roman", case)]), (80, 60))
+  bench.press("\x1b[200~{texts.join("\r")}\x1b[201~{ask_depth}{depth}\r{toggle_numbers}")
+
+  copies = bench.copies()
+  for at, printing in bench.state.job.plan.printings {
+    expect printing.picked == case_of(copies[at].split('/').map(set_for).join(""))
+    expect printing.picked.first_beyond(free) is none
+  }
+
+  var undivided = ""
+  for at, text in texts {
+    undivided.add(text)
+    if (at + 1) % depth != 0 and at + 1 != texts.size { continue }
+    page = at / depth + 1
+    undivided.add("{page}")
+    above = if case_of(text).first_beyond(free) is none { text } else { "" }
+    is_set = case_of("{above}{page}").first_beyond(free) is none
+    for shown in [copies.join("/"), bench.frame.text()] {
+      expect shown.count("-- number {page} ") == 1
+      expect shown.contains("-- number {page} in Roman --") == is_set
+    }
+  }
+
+  for end in 0..=undivided.size {
+    piece = case_of(undivided[..end]).first_beyond(free) else continue
+    made = bench.state.job.plan.value
+    expect made.first_shortage.map(place => made.lack_at(place)) == piece
+
+    // The cursor is on the last line, which has a message of its own if it's flagged.
+    expect bench.shows(
+      if case_of(texts[texts.size - 1]).first_beyond(free) is none {
+        "First shortage: '{piece.sort}' in Roman"
+      } else {
+        "Line {texts.size} can't be set even alone"
+      }
+    )
+
+    return
+  }
+
+  expect bench.shows("Enough letters") and copies.size == 1
 }

@@ -7,7 +7,8 @@ import ./paging { Page, Paging }
 import ./pieces { Piece, Tally }
 import ./setting { Forme, can_set }
 
-// A group of the copy. Both numbers count from 0.
+// A group of the copy. Both numbers count from 0. After a line's own groups come the figures of the
+// page number under it.
 pub data Place { line: Size, group: Size }
 
 // The lines from `start` up to `end`, less any that are flagged, and the numbers under them.
@@ -165,16 +166,13 @@ pub fn Plan.new(
     printings.push(printing_of(to_set, if at == 0 { 0 } else { ends[at - 1] }, end, free))
   }
 
-  Plan {
-    lines,
-    free,
-    keepers,
-    flags,
-    first_shortage: first_shortage(lines, free),
-    pages,
-    numbers,
-    printings,
+  short_at = if layout.number_face is none {
+    first_shortage(lines, free)
+  } else {
+    first_shortage(numbering.with_all(lines, numbers), free)
   }
+
+  Plan { lines, free, keepers, flags, first_shortage: short_at, pages, numbers, printings }
 }
 
 // None of these is marked as overfull yet, since that depends on its number.
@@ -248,11 +246,24 @@ pub fn Plan.printing_at(self, line: Size) -> Size {
 
 pub fn Plan.first_shortage_in(self, line: Size) -> Size? {
   place = try @first_shortage
-  if place.line == line { place.group } else { none }
+  if place.line == line and @number_at(place) is none { place.group } else { none }
+}
+
+// Whether the first shortage is in the number under this line.
+pub fn Plan.is_first_shortage_under(self, line: Size) -> Bool {
+  @first_shortage is some(place) and place.line == line and @number_at(place) is not none
+}
+
+pub fn Plan.number_at(self, place: Place) -> Number? {
+  if place.group < @lines[place.line].size { none } else { @numbers[place.line] }
 }
 
 // The piece that runs out at the first shortage. In a group such as ffi, that's one of its letters.
 pub fn Plan.lack_at(self, place: Place) -> Piece {
+  if @number_at(place) is some(number) {
+    return number.figures()[place.group - @lines[place.line].size]
+  }
+
   group = @lines[place.line][place.group]
   if not pieces.can_join(group.sort) { return group }
 
