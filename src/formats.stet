@@ -4,6 +4,7 @@
 import json { Json }
 import ./keeping { Keeping, Latest, TiedLine }
 import ./letters { Letter }
+import ./numbering { Number }
 import ./paging { Depth, Paging, Position }
 import ./pieces { Face, Piece, Tally }
 import ./shop { Shop, Standing }
@@ -19,7 +20,13 @@ SavedShop is Json { is_saved = true }
 
 // A stretch of copy in one typeface.
 data Passage { typeface: Face, text: Text }
-data SavedLine { passages: List<Passage>, is_left_out: Bool, position: Position? = none }
+
+data SavedLine {
+  passages: List<Passage>,
+  is_left_out: Bool,
+  position: Position? = none,
+  number: Number? = none,
+}
 
 // A kept printing. Lines count from 1, and `tied_up` has them as they were last tied up.
 data SavedKept { first_line: Size, last_line: Size, tied_up: List<SavedLine> }
@@ -120,6 +127,7 @@ pub fn job_to_json(job: Manuscript) -> Text {
         passages: passages_of(line.letters),
         is_left_out: line.is_left_out,
         position: line.position,
+        number: line.number,
       }
     }),
   })
@@ -177,6 +185,7 @@ pub fn job_from_json(bytes: [u8]) -> Manuscript {
       letters: letters_in(line.passages),
       is_left_out: line.is_left_out,
       position: line.position,
+      number: line.number,
     })
 
     loaded.keeping.restore(each.first_line - 1, each.last_line, record)

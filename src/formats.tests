@@ -45,9 +45,11 @@ fn kept_job(record: [TiedLine]) -> Manuscript {
   made
 }
 
-test "kept printings read back as they were saved" (lines: List<(Text, Face, Bool, Position?)>) {
-  var made = kept_job(lines.map(((text, face, is_left_out, position)) => {
-    TiedLine { letters: letters.from_text(text, face), is_left_out, position }
+test "kept printings read back as they were saved" (
+  lines: List<(Text, Face, Bool, Position?, Number?)>,
+) {
+  var made = kept_job(lines.map(((text, face, is_left_out, position, number)) => {
+    TiedLine { letters: letters.from_text(text, face), is_left_out, position, number }
   }))
 
   made.keeping.latest = Latest { number: 7, id: made.keeping.keepers[each(0..4)] }

@@ -148,6 +148,7 @@ fn Job.lines_now(self) -> List<TiedLine> {
       letters: @editor.letters[start..end],
       is_left_out: @plan.flags[line] is not none,
       position: @plan.pages.get(line).map(page => page.position_of(line)),
+      number: @plan.numbers[line],
     })
   }
 

@@ -1,13 +1,20 @@
 // Which lines of a job are in kept printings, and what those were when they were tied up. It knows
 // nothing of the shop's type.
 import ./letters { Letter }
+import ./numbering { Number }
 import ./paging { Position }
 
 // Tells one kept printing from another. Unlike a printing's number, it never changes.
 pub type KeptId = Size
 
-// A line as a picking list has it. It has no position in a job with no pages.
-pub data TiedLine { letters: List<Letter>, is_left_out: Bool, position: Position? = none }
+// A line as a picking list has it, with the page number under it. It has no position in a job with
+// no pages.
+pub data TiedLine {
+  letters: List<Letter>,
+  is_left_out: Bool,
+  position: Position? = none,
+  number: Number? = none,
+}
 
 // The job's last tie-up: the number by which the shop knows it, and the kept printing that it made.
 // That's none if it was gone when the job was last closed.
@@ -148,7 +155,14 @@ fn is_unchanged(record: [TiedLine], now: [TiedLine]) -> Bool {
     then.letters == now[at].letters
       and then.position == now[at].position
       and (now[at].is_left_out or not then.is_left_out)
+      and is_number_unchanged(then.number, now[at].number)
   }
+}
+
+// As with a line, it's a change if one that was left out can now be set, but not the other way.
+fn is_number_unchanged(recorded: Number?, current: Number?) -> Bool {
+  (some(then), some(now)) = (recorded, current) else return recorded == current
+  then.face == now.face and (now.is_left_out or not then.is_left_out)
 }
 
 // The kept printings that have changed since they were last tied up.

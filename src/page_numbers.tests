@@ -2,6 +2,7 @@
 import random
 import system { FakeDisk }
 import ./bench { Bench, down }
+import ./job { Mark }
 import ./picking
 import ./samples { case_of, shop_of }
 
@@ -263,4 +264,66 @@ test "the lists have just the pieces for their rows, and each number once, unles
   }
 
   expect bench.shows("Enough letters") and copies.size == 1
+}
+
+// The marks of the kept printings, which are the same when the job is opened again.
+fn Bench.marks(edit self) -> List<Mark> {
+  @wait(1s)
+  expect Bench.open("poster").state.job.marks() == @state.job.marks()
+  @state.job.marks().filter_map(mark => mark)
+}
+
+test "a kept printing has changed while it has a number that wasn't tied up" {
+  var bench = typed("a/a/a/a/a/a/a", 3)
+  bench.press_on_printing(1, "t")
+  for mark in [Mark.changed, Mark.kept, Mark.changed] {
+    bench.press_on_line(1, "{toggle_numbers}\t")
+    expect bench.shows(mark.row) and bench.marks() == [mark]
+    expect bench.state.job.standing()?.pieces == case_of("aaa")
+  }
+
+  bench.press_on_printing(1, "t")
+  expect bench.shows("Tied up already.") and bench.marks() == [Mark.kept]
+  expect bench.state.job.standing()?.pieces == case_of("aaa1")
+}
+
+test "a kept printing has changed if it has lost a number, or has one in another typeface" {
+  (keys, mark) = each(
+    (toggle_numbers.repeat(1), Mark.changed),
+    (toggle_numbers.repeat(2), Mark.kept),
+    ("{toggle_numbers}{choose_face}{down}n{toggle_numbers}", Mark.changed),
+  )
+
+  var bench = numbered("a/a/a/a/a/a/a", 3)
+  bench.press_on_printing(1, "t")
+  bench.press_on_line(1, keys)
+  expect bench.marks() == [mark]
+}
+
+test "a kept printing with no number changes only when it comes to have its page's last line" {
+  var bench = typed("aaaa/a", 3)
+  bench.press_on_printing(1, "t")
+  bench.press_on_line(1, toggle_numbers)
+  expect bench.marks() == [Mark.kept]
+  bench.press("{ask_depth}1\r")
+  expect bench.marks() == [Mark.changed]
+}
+
+test "a number that can no longer be set is no change, but one that now can be is" {
+  var bench = numbered("a", 1)
+  bench.press_on_printing(1, "t")
+  bench.return_type("poster")
+  bench.count("1 0")
+  expect bench.marks() == [Mark.kept]
+  bench.press_on_printing(1, "t")
+  bench.count("1 1")
+  expect bench.marks() == [Mark.changed]
+}
+
+test "a kept printing that doesn't fit with its numbers is divided within its own lines" {
+  var bench = typed("aaaa/111111111/a", 1)
+  bench.press_on_printing(1, "t")
+  bench.press_on_line(1, toggle_numbers)
+  expect bench.lists() == ["Line 1, 5 pieces", "Line 2, 10 pieces", "Line 3, 2 pieces"]
+  expect bench.marks() == [Mark.changed, Mark.changed]
 }
