@@ -1,7 +1,8 @@
 #!/usr/bin/env python3
 """Runs a book of 10,000 lines through the built program, and checks its picking lists by a count of
 its own, without pages and with them. Then it types into that book, times the keys, and stops it in
-the middle of some. Last, it keeps the whole book as one printing, and then gives it pages."""
+the middle of some. It keeps the whole book as one printing, and then gives it pages. Last, it numbers
+a page for each line."""
 import collections, fcntl, json, os, pty, random, re, select, struct, subprocess, termios, time
 
 PROGRAM = os.environ["PROGRAM"]
@@ -163,3 +164,32 @@ finally:
 printed = subprocess.run([PROGRAM, "shop", "book", "--print"], capture_output=True).stdout.decode()
 rows = printed.split("\n")
 assert "\f" not in printed and (rows[1], rows[3]) == ("Pages 1 to 11", "Tied up already, but changed since.")
+
+# With a line to a page there are 10,000 numbers, and it's only their figures that run out.
+write_book()
+with open("shop/shop.json", "w") as file:
+    case = dict.fromkeys(owned, 1_000_000) | dict.fromkeys("0123456789", 3)
+    json.dump({"typefaces": [{"number": 1, "name": "Caslon", "pieces": case}]}, file)
+
+terminal, editor = open_book()
+try:
+    wait_for(b"1 printing")
+    os.write(terminal, b"\x041\r\x06\x11")
+    wait_for(b"\x1b[?1049l")
+    assert editor.wait(30) == 0
+finally:
+    editor.kill()
+
+started = time.monotonic()
+printed = subprocess.run([PROGRAM, "shop", "book", "--print"], capture_output=True)
+print(f"{len(lines)} numbers in {time.monotonic() - started:.2f} s")
+assert printed.returncode == 3 and b"left out 10 page numbers" in printed.stderr
+numbers = []
+for page in printed.stdout.decode().split("\f"):
+    own = re.findall(r"^ *(\d+)  .*\n-- number \1 in Caslon --$", page, re.M)
+    counts = page.split("\nCaslon\n")[1].split("  Set ")[0].split("\n\n")[0]
+    cells = [cell.split() for cell in re.split(r"[|\n]", counts)]
+    figures = {sort: int(count) for sort, count in cells if sort.isdigit()}
+    assert figures == collections.Counter("".join(own)) and all(count <= 3 for count in figures.values()), page
+    numbers += map(int, own)
+assert numbers == [number for number in range(1, 10_000) if number % 1111 != 0]
