@@ -3,6 +3,7 @@ import ./division
 import ./editor { Editor }
 import ./keeping { Keeping, KeptId, TiedLine }
 import ./letters { Letter, lines_of }
+import ./numbering
 import ./paging { Paging }
 import ./pieces { Piece }
 import ./plan { Plan }
@@ -32,31 +33,52 @@ fn plan_for(typed: [Letter], keepers: [KeptId?], layout: Paging, current: Shop, 
     rows.laying_is_setting(line, result.free)
   }
 
-  // A shortage is marked exactly when no such row prints all of the lines.
-  claim (result.first_shortage is none) == can_lay(together(lines_of(typed)), result.free) by {
-    rows.lines_keep_their_groups(lines_of(typed))
-
-    // So the lines can be laid together exactly when their groups can be set.
-    rows.laying_is_setting(together(lines_of(typed)), result.free)
+  // While the numbers are on, each page has its own under its last line. It's left out exactly when
+  // no such row prints it along with that line, or by itself if the line is flagged.
+  spec unflagged = rows.printable(lines_of(typed), result.free)
+  claim result.numbers.size == lines_of(typed).size
+  claim numbering.are_numbers_of(result.numbers, result.pages, layout.number_face)
+  claim every at, number in result.numbers {
+    text = rows.with_figures(unflagged[at], numbering.figures_in(number))
+    number is none or number?.is_left_out == not can_lay(text, result.free)
+  } by {
+    rows.printable_is_settable(lines_of(typed), result.numbers, result.free)
+    rows.a_number_adds_its_figures(unflagged[at], number)
+    rows.laying_is_setting(
+      rows.with_figures(unflagged[at], numbering.figures_in(number)),
+      result.free,
+    )
   }
 
-  // A printing's pieces can be laid to print its unflagged lines, with none left over.
+  // A shortage is marked exactly when no such row prints all of the lines and numbers.
+  spec wanted = rows.fully_numbered(lines_of(typed), result.numbers)
+  claim (result.first_shortage is none) == can_lay(together(wanted), result.free) by {
+    rows.numbers_add_their_figures(lines_of(typed), result.numbers)
+    rows.lines_keep_their_groups(wanted)
+
+    // So the lines can be laid together exactly when their groups can be set.
+    rows.laying_is_setting(together(wanted), result.free)
+  }
+
+  // A printing's pieces can be laid to print its unflagged lines, and the numbers under its lines
+  // that aren't left out, with none left over.
+  spec to_set = rows.numbered(unflagged, result.numbers)
   claim every printing in result.printings {
-    to_set = rows.printable(lines_of(typed), result.free)
     printing.start <= printing.end <= to_set.size
       and rows.uses_up(together(to_set[printing.start..printing.end]), printing.picked)
   } by {
-    rows.a_sound_printing_is_used_up(printing, lines_of(typed), result.free)
+    rows.printable_is_settable(lines_of(typed), result.numbers, result.free)
+    rows.a_sound_printing_is_used_up(printing, to_set, result.free)
   }
 
   // The pages are those of the depth and the breaks, and one is overfull exactly when no row of the
-  // free pieces prints its unflagged lines.
+  // free pieces prints its unflagged lines, with its number unless that's left out.
   claim plan.is_paged(result.pages, lines_of(typed).size, layout)
   claim every page in result.pages {
-    to_set = rows.printable(lines_of(typed), result.free)
     page.is_overfull == not can_lay(together(to_set[page.start..page.end]), result.free)
   } by {
-    rows.laying_lines_is_fitting(lines_of(typed), page.start, page.end, result.free)
+    rows.printable_is_settable(lines_of(typed), result.numbers, result.free)
+    rows.laying_lines_is_fitting(to_set, page.start, page.end, result.free)
   }
 
   // Whatever type the shop has, and whatever the pages, a kept printing shares its lines with no
@@ -68,12 +90,13 @@ fn plan_for(typed: [Letter], keepers: [KeptId?], layout: Paging, current: Shop, 
 
   // However the pieces are laid, no division that follows those rules has fewer.
   claim every ends: List<Size> {
-    if rows.can_divide_at(ends, rows.printable(lines_of(typed), result.free), result.free)
+    if rows.can_divide_at(ends, to_set, result.free)
         and division.respects(ends, keepers, result.pages) {
       result.printings.size <= ends.size
     }
   } by {
-    rows.a_laid_division_is_one(ends, lines_of(typed), result.free)
+    rows.printable_is_settable(lines_of(typed), result.numbers, result.free)
+    rows.a_laid_division_is_one(ends, to_set, result.free)
   }
 
   // No printing sends the compositor for a piece that the shop lacks, or that another job is using.

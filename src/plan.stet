@@ -73,15 +73,25 @@ pub fn Plan.new(
     }
   }
 
-  claim (result.first_shortage is none) == can_set(groups_in(lines), free)
-  claim if result.first_shortage is some(place) { runs_short_at(lines, place, free) }
+  claim numbering.are_numbers_of(result.numbers, result.pages, layout.number_face)
+  claim numbering.leaves_out_what_it_must(result.numbers, settable(lines, free), free)
+
+  // All that the job asks for, and what its printings set. With no numbers, that's just its lines.
+  spec wanted = numbering.fully_numbered(lines, result.numbers)
+  spec printed = numbering.numbered(settable(lines, free), result.numbers)
+  claim if layout.number_face is none or result.pages.size == 0 {
+    wanted == lines and printed == settable(lines, free)
+  }
+
+  claim (result.first_shortage is none) == can_set(groups_in(wanted), free)
+  claim if result.first_shortage is some(place) { runs_short_at(wanted, place, free) }
 
   claim is_paged(result.pages, lines.size, layout)
   claim every page in result.pages {
-    page.is_overfull == not division.fits(settable(lines, free), page.start, page.end, free)
+    page.is_overfull == not division.fits(printed, page.start, page.end, free)
   }
 
-  claim every printing in result.printings { is_sound(printing, settable(lines, free), free) }
+  claim every printing in result.printings { is_sound(printing, printed, free) }
   claim every printing in result.printings { identical(printing.picked, printing.forme.pick(free)) }
 
   // The printings follow one another from the first line to the last.
@@ -97,14 +107,7 @@ pub fn Plan.new(
 
   // Each printing takes as many lines as it can.
   claim every printing in result.printings[..result.printings.size - 1] {
-    division.is_full(
-      settable(lines, free),
-      printing.start,
-      printing.end,
-      free,
-      keepers,
-      result.pages,
-    )
+    division.is_full(printed, printing.start, printing.end, free, keepers, result.pages)
   }
 
   // No page goes through the press twice if it can be set whole, unless a kept printing parts it.
@@ -112,22 +115,17 @@ pub fn Plan.new(
     every page in result.pages {
       if page.start < printing.end < page.end
           and keepers.get(printing.end) == keepers.get(printing.end - 1) {
-        not division.fits(settable(lines, free), page.start, page.end, free)
+        not division.fits(printed, page.start, page.end, free)
       }
     }
   }
 
   // Whatever the pages, a kept printing that fits isn't divided.
   claim every printing in result.printings {
-    division.divides_none_that_fits(settable(lines, free), printing.end, free, keepers)
+    division.divides_none_that_fits(printed, printing.end, free, keepers)
   } by {
     division.a_full_printing_takes_what_is_kept(
-      settable(lines, free),
-      printing.start,
-      printing.end,
-      free,
-      keepers,
-      result.pages,
+      printed, printing.start, printing.end, free, keepers, result.pages,
     )
   }
 
@@ -136,11 +134,11 @@ pub fn Plan.new(
   claim every printing in result.printings[..result.printings.size - 1] {
     result.pages.size > 0
       or keepers.get(printing.end) != keepers.get(printing.start)
-      or not division.fits(settable(lines, free), printing.start, printing.end + 1, free)
+      or not division.fits(printed, printing.start, printing.end + 1, free)
   }
 
   claim every other: List<Size> {
-    if division.is_division(other, settable(lines, free), free)
+    if division.is_division(other, printed, free)
         and division.respects(other, keepers, result.pages) {
       result.printings.size <= other.size
     }
@@ -191,6 +189,10 @@ fn pages_of(lines: Size, layout: Paging) -> List<Page> {
 }
 
 fn mark_overfull(pages: [Page], lines: [Line], free: Tally) -> List<Page> {
+  proved require paging.is_by_line(pages)
+
+  claim result.size == pages.size and paging.is_by_line(result)
+  claim every at, page in result { page == Page { ..pages[at], is_overfull: page.is_overfull } }
   claim every page in result {
     page.is_overfull == not division.fits(lines, page.start, page.end, free)
   }

@@ -7,6 +7,7 @@ part proofs/counts, proofs/from_row, proofs/to_row
 import ./division { groups_in, start_of }
 import ./joins { Counts, Way, has_a_way, is_within }
 import ./letters { Letter, first_group, groups_of, letters_of }
+import ./numbering { Number, figures_in, set_for }
 import ./pieces { Face, Piece, Tally, ff, fffi, fffl, ffi, ffl, fi, fl }
 import ./plan { settable }
 import ./setting { can_set, family, family_in, is_in_family }
@@ -48,6 +49,25 @@ pub spec fn together(lines: [List<Letter>]) -> [Letter] { lines.flat_map(line =>
 // The lines with nothing in those that can't be laid.
 pub spec fn printable(lines: [List<Letter>], stock: Tally) -> [List<Letter>] {
   lines.map(line => if can_lay(line, stock) { line } else { [] })
+}
+
+// The line, and then the figures that are under it.
+pub spec fn with_figures(line: [Letter], figures: [Piece]) -> [Letter] {
+  line + [space] + printed(figures)
+}
+
+// The lines, each with the number that's set under it.
+pub spec fn numbered(lines: [List<Letter>], numbers: [Number?]) -> [List<Letter>] {
+  require numbers.size == lines.size
+
+  range_list(0, lines.size).map(at => with_figures(lines[at], set_for(numbers[at])))
+}
+
+// The same, with the numbers that are left out too.
+pub spec fn fully_numbered(lines: [List<Letter>], numbers: [Number?]) -> [List<Letter>] {
+  require numbers.size == lines.size
+
+  range_list(0, lines.size).map(at => with_figures(lines[at], figures_in(numbers[at])))
 }
 
 // Printings that end here take every line in order, and each can be laid.
@@ -98,38 +118,74 @@ pub proof fn lines_keep_their_groups(lines: [List<Letter>]) {
   }
 }
 
-proof fn printable_is_settable(lines: [List<Letter>], start: Int, end: Int, stock: Tally) {
-  require 0 <= start <= end <= lines.size
+proof fn figures_never_join(figures: [Piece]) {
+  require every piece in figures { '0' <= piece.sort <= '9' }
 
-  claim groups_of(together(printable(lines, stock)[start..end]))
-    == groups_in(settable(grouped(lines), stock)[start..end])
+  claim groups_of(printed(figures)) == figures
+
+  if figures.size > 0 {
+    prove printed(figures) == letters_of(figures[0]) + printed(figures[1..])
+    prove first_group(printed(figures)) == figures[0]
+    figures_never_join(figures[1..])
+  }
+}
+
+pub proof fn a_number_adds_its_figures(line: [Letter], number: Number?) {
+  claim groups_of(with_figures(line, figures_in(number))) == groups_of(line) + figures_in(number)
+  claim groups_of(with_figures(line, set_for(number))) == groups_of(line) + set_for(number)
+
+  figures_never_join(figures_in(number))
+  a_space_parts_groups(line, printed(figures_in(number)))
+  a_space_parts_groups(line, [])
+}
+
+pub proof fn numbers_add_their_figures(lines: [List<Letter>], numbers: [Number?]) {
+  require numbers.size == lines.size
+
+  claim grouped(numbered(lines, numbers)) == numbering.numbered(grouped(lines), numbers)
+  claim grouped(fully_numbered(lines, numbers)) == numbering.fully_numbered(grouped(lines), numbers)
+
+  prove every at, line in lines {
+    groups_of(numbered(lines, numbers)[at]) == groups_of(line) + set_for(numbers[at])
+      and groups_of(fully_numbered(lines, numbers)[at]) == groups_of(line) + figures_in(numbers[at])
+  } by {
+    a_number_adds_its_figures(line, numbers[at])
+  }
+}
+
+pub proof fn printable_is_settable(lines: [List<Letter>], numbers: [Number?], stock: Tally) {
+  require numbers.size == lines.size
+
+  claim grouped(printable(lines, stock)) == settable(grouped(lines), stock)
+  claim grouped(numbered(printable(lines, stock), numbers))
+    == numbering.numbered(settable(grouped(lines), stock), numbers)
 
   prove every line in lines { can_lay(line, stock) == can_set(groups_of(line), stock) } by {
     laying_is_setting(line, stock)
   }
 
-  prove grouped(printable(lines, stock)[start..end]) == settable(grouped(lines), stock)[start..end]
+  prove grouped(printable(lines, stock)) == settable(grouped(lines), stock)
 
-  lines_keep_their_groups(printable(lines, stock)[start..end])
+  numbers_add_their_figures(printable(lines, stock), numbers)
 }
 
 pub proof fn laying_lines_is_fitting(lines: [List<Letter>], start: Int, end: Int, stock: Tally) {
   require 0 <= start <= end <= lines.size
 
-  claim can_lay(together(printable(lines, stock)[start..end]), stock)
-    == division.fits(settable(grouped(lines), stock), start, end, stock)
+  claim can_lay(together(lines[start..end]), stock)
+    == division.fits(grouped(lines), start, end, stock)
 
-  printable_is_settable(lines, start, end, stock)
-  laying_is_setting(together(printable(lines, stock)[start..end]), stock)
+  lines_keep_their_groups(lines[start..end])
+  laying_is_setting(together(lines[start..end]), stock)
 }
 
 pub proof fn a_laid_division_is_one(ends: [Size], lines: [List<Letter>], stock: Tally) {
-  require can_divide_at(ends, printable(lines, stock), stock)
+  require can_divide_at(ends, lines, stock)
 
-  claim division.is_division(ends, settable(grouped(lines), stock), stock)
+  claim division.is_division(ends, grouped(lines), stock)
 
   prove every printing, end in ends {
-    division.fits(settable(grouped(lines), stock), start_of(ends, printing), end, stock)
+    division.fits(grouped(lines), start_of(ends, printing), end, stock)
   } by {
     laying_lines_is_fitting(lines, start_of(ends, printing), end, stock)
   }
@@ -167,11 +223,11 @@ pub proof fn a_sound_printing_is_used_up(
   lines: [List<Letter>],
   free: Tally,
 ) {
-  require plan.is_sound(printing, settable(grouped(lines), free), free)
+  require plan.is_sound(printing, grouped(lines), free)
 
-  spec text = together(printable(lines, free)[printing.start..printing.end])
+  spec text = together(lines[printing.start..printing.end])
   claim uses_up(text, printing.picked)
 
-  printable_is_settable(lines, printing.start, printing.end, free)
+  lines_keep_their_groups(lines[printing.start..printing.end])
   what_is_picked_is_used_up(text, printing.picked, free)
 }
