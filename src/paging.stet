@@ -72,3 +72,13 @@ pub spec fn is_by_line(pages: [Page]) -> Bool {
       and page.number == if page.start == 0 { 1 } else { pages[page.start - 1].number + 1 }
   }
 }
+
+pub proof fn later_pages_have_higher_numbers(pages: [Page], line: Int, later: Int) {
+  require is_by_line(pages), 0 <= line < pages.size, pages[line].end <= later < pages.size
+  decreases later
+
+  claim pages[line].number < pages[later].number
+
+  above = pages[later].start - 1
+  if above >= pages[line].end { later_pages_have_higher_numbers(pages, line, above) }
+}

@@ -57,6 +57,17 @@ pub spec fn is_paged(pages: [Page], lines: Int, layout: Paging) -> Bool {
     and every page in pages { layout.spans(page.start, page.end, lines) }
 }
 
+// Only the depth and the breaks decide which page a line is on.
+pub proof fn numbers_move_no_line(on: [Page], off: [Page], lines: Int, layout: Paging, line: Int) {
+  require is_paged(on, lines, layout), is_paged(off, lines, Paging { ..layout, number_face: none })
+  require 0 <= line < on.size
+  decreases line
+
+  claim on.size == off.size and off[line] == Page { ..on[line], is_overfull: off[line].is_overfull }
+
+  if line > 0 { numbers_move_no_line(on, off, lines, layout, line - 1) }
+}
+
 pub fn Plan.new(
   lines: [Line],
   free: Tally,
@@ -117,6 +128,17 @@ pub fn Plan.new(
           and keepers.get(printing.end) == keepers.get(printing.end - 1) {
         not division.fits(printed, page.start, page.end, free)
       }
+    }
+  }
+
+  // No page's number is under two lines, so no two printings set it.
+  claim every line, number in result.numbers {
+    every later in line + 1..result.numbers.size {
+      number is none or number?.page != result.numbers[later]?.page
+    }
+  } by {
+    if number is not none {
+      paging.later_pages_have_higher_numbers(result.pages, line, later)
     }
   }
 
