@@ -44,6 +44,8 @@ fn plan_for(typed: [Letter], keepers: [KeptId?], layout: Paging, current: Shop, 
   } by {
     rows.printable_is_settable(lines_of(typed), result.numbers, result.free)
     rows.a_number_adds_its_figures(unflagged[at], number)
+
+    // So the two can be laid exactly when their groups can be set.
     rows.laying_is_setting(
       rows.with_figures(unflagged[at], numbering.figures_in(number)),
       result.free,

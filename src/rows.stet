@@ -125,7 +125,6 @@ proof fn figures_never_join(figures: [Piece]) {
 
   if figures.size > 0 {
     prove printed(figures) == letters_of(figures[0]) + printed(figures[1..])
-    prove first_group(printed(figures)) == figures[0]
     figures_never_join(figures[1..])
   }
 }
