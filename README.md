@@ -43,6 +43,19 @@ A page is divided only at a kept printing's edge, or if it's *overfull*: its unf
 all be set at once. Outside kept printings, an overfull page has its printings to itself. The top
 row counts such pages. Each picking list gives its pages, and says if it has only part of one.
 
+## Page numbers
+Ctrl-F puts a number at the foot of each page, in the typeface that you'd then be typing in. A job
+with no pages has none, but if they were on, they come back with its pages.
+
+         9  and take home a card.
+            -- number 1 in Caslon 12 pt --
+    ─────── Page 2 ─────────────────────────────────────────────────────────────────
+
+A number isn't a line of the copy. The printing that has its page's last line sets it, and its
+figures count like any other pieces: they can run short, divide the job or make a page overfull. If
+it can't be set along with that line, it's left out. Then it has ✗, and it and the picking list say
+what it's short of.
+
 ## Kept printings
 A printing that you tie up is *kept*: whatever happens to the free type, it takes no other
 printing's lines and gives up none of its own, until you let it go. If it no longer fits, it's
@@ -51,7 +64,7 @@ divided within its own lines. You can still edit them.
 | In the list of printings | On the picking list | Meaning |
 |-|-|-|
 | ● | Tied up already. | It's kept |
-| ≠ | Tied up already, but changed since. | Its text or typefaces differ, a line has moved on its page or to another, the job has gained or lost its pages, or a line that was left out can now be set |
+| ≠ | Tied up already, but changed since. | Its text or typefaces differ, a line has moved on its page or to another, the job has gained or lost its pages, it has gained or lost a number or has one in another typeface, or a line or number that was left out can now be set |
 | ■ | | Its type is standing |
 
 ## Keys
@@ -65,6 +78,7 @@ divided within its own lines. You can still edit them.
 | | Ctrl-N | Go to the next marked shortage |
 | | Ctrl-D | Set the depth, from 1 to 999 lines to a page, or enter nothing for none |
 | | Ctrl-L | Put a break on the cursor's line, or take it off |
+| | Ctrl-F | Turn the page numbers on or off, if the job has pages |
 | | Ctrl-A, Ctrl-X, Ctrl-V | Select all, cut the selection or the line, and put back what was cut |
 | | Ctrl-Z, Ctrl-Y | Undo and redo |
 | Printings | t | Tie up the selected printing's type, so that other jobs can't count on it, and keep its lines |
@@ -76,10 +90,11 @@ divided within its own lines. You can still edit them.
 While a dialog is open, only its own keys work, and Esc closes it.
 
 Several people can work in one shop at once, each on a different job. `--print` exits with 3 if it
-left out a flagged line, as it does for the sample.
+left out a flagged line, as it does for the sample, or a page's number.
 
 ## What's proved
 Here "can be set" means that some row of the free pieces prints the text, joined in any way at all.
+A page or a printing includes the numbers under its lines, except those that are left out.
 
 Of the plan:
 - It has every line and letter of the present copy, and goes by the shop as it was last read.
@@ -90,20 +105,25 @@ Of the plan:
 - No division of the unflagged lines that does the same, and can be set, has fewer printings. Each
   printing takes as many lines as it can.
 - The pages are those that the depth and the breaks give, and one is overfull exactly when its
-  unflagged lines can't be set at once.
-- Taking in a change to the shop, setting the depth, or putting a break on or off leaves every kept
-  printing with the lines that it had. One that fits is never divided.
+  unflagged lines and its number can't be set at once.
+- While the numbers are on, each page's is under its last line and no other, so no two printings set
+  it. It's left out exactly when it can't be set with that line, or alone if the line is flagged.
+- Turning the numbers on or off changes no letter, and moves no line to another page. With them off,
+  the plan follows these rules for its lines alone.
+- Taking in a change to the shop, setting the depth, or turning a break or the numbers on or off
+  leaves every kept printing with the lines that it had. One that fits is never divided.
 - A line is flagged exactly when it can't be set alone. The first shortage is at the first letter,
-  or group such as ffi or fffl, that can't be set along with all those before it.
-- A printing's pieces set its unflagged lines with none left over, and joined pieces are used while
-  they last.
+  group such as ffi or fffl, or figure of a number that can't be set along with all those before it.
+- A printing's pieces set its unflagged lines and its numbers with none left over, and joined pieces
+  are used while they last.
 - The counts behind a list's "Set 'ffi': …" rows cover every group, and use up just those pieces.
 
 These proofs stop at the plan. Putting it on paper and on the screen is only tested. On generated
 jobs without pages, a test follows each picking list as a compositor would, and checks that this
 uses up the listed pieces, that what a flagged line is "short of" is exact, and that the screen's
 underlines, signs and divisions agree wherever it's scrolled to. With pages, a test checks the
-reasons that the screen gives for divisions and overfull pages.
+reasons that the screen gives for divisions and overfull pages. With numbers, one checks that a
+printing's pieces are just those for its list's rows, and that each number is listed and shown once.
 
 Of the shop and the files:
 - A shop never has more of a piece standing than it owns, even if its file was edited by hand.
@@ -111,8 +131,8 @@ Of the shop and the files:
 - A change to the shop reads and writes its file in one locked turn, and is reported as done only
   if that succeeded.
 - No copy is saved until a job has been locked, and its file has been read or found missing. A job
-  opens with the copy, depth and breaks that were read, and a shop counts as new only if its file
-  is missing.
+  opens with the copy, depth, breaks and numbering that were read, and a shop counts as new only if
+  its file is missing.
 - A tie-up that's refused keeps nothing. One is reported as done only after the job has been saved
   with that printing's lines kept.
 - Ctrl-P writes the picking lists only after reading the shop again.
@@ -135,5 +155,5 @@ Generated runs of tie-ups, counts and returns are compared with a slow model, an
 pages.
 
 Editing, the keys and making one piece of a letter and its accents are only tested, and nothing is
-proved never to panic. The whole job is planned again at each edit, which takes 50 to 120 ms for
-10,000 lines.
+proved never to panic. The whole job is planned again at each edit, which takes 50 to 170 ms for
+10,000 lines, or 230 ms if each has a page number.
