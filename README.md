@@ -93,25 +93,27 @@ Several people can work in one shop at once, each on a different job. `--print` 
 left out a flagged line, as it does for the sample, or a page's number.
 
 ## What's proved
-Here "can be set" means that some row of the free pieces prints the text, joined in any way at all.
-A page or a printing includes the numbers under its lines, except those that are left out.
+The *free* type is what the shop owns, less what other jobs have tied up. It includes this job's own
+standing type. Text "can be set" if the free type is enough for it, with its letters joined in any
+way at all. A page or a printing includes the numbers under its lines, except those that are left out.
 
-Of the plan:
-- It has every line and letter of the present copy, and goes by the shop as it was last read.
-- No printing calls for more of any piece than the shop owns, less what other jobs have tied up.
+Of the *plan*, which is the job's pages, printings, pieces and shortages:
+- It has every line and letter of the present copy, and goes by the editor's present counts of the
+  shop's type. Keeping those counts up to date is only tested.
+- No printing calls for more of any piece than is free.
 - The printings take the lines whole and in order, and none mixes a kept printing's lines with
   others. A page that can be set whole is divided only at a kept printing's edge, and outside kept
   printings an overfull page shares no printing with another.
-- No division of the unflagged lines that does the same, and can be set, has fewer printings. Each
-  printing takes as many lines as it can.
+- The unflagged lines can't be set in fewer printings without breaking those rules. Each printing
+  takes as many lines as it can.
 - The pages are those that the depth and the breaks give, and one is overfull exactly when its
   unflagged lines and its number can't be set at once.
 - While the numbers are on, each page's is under its last line and no other, so no two printings set
   it. It's left out exactly when it can't be set with that line, or alone if the line is flagged.
 - Turning the numbers on or off changes no letter, and moves no line to another page. With them off,
   the plan follows these rules for its lines alone.
-- Taking in a change to the shop, setting the depth, or turning a break or the numbers on or off
-  leaves every kept printing with the lines that it had. One that fits is never divided.
+- A kept printing has the same lines after a change to the shop's type, the depth, a break or the
+  numbers. One that can be set whole is never divided.
 - A line is flagged exactly when it can't be set alone. The first shortage is at the first letter,
   group such as ffi or fffl, or figure of a number that can't be set along with all those before it.
 - A printing's pieces set its unflagged lines and its numbers with none left over, and joined pieces
@@ -130,29 +132,32 @@ Of the shop and the files:
 - Files are written only to change the shop, to lock a job, or to save its copy or its lists.
 - A change to the shop reads and writes its file in one locked turn, and is reported as done only
   if that succeeded.
-- No copy is saved until a job has been locked, and its file has been read or found missing. A job
-  opens with the copy, depth, breaks and numbering that were read, and a shop counts as new only if
-  its file is missing.
-- A tie-up that's refused keeps nothing. One is reported as done only after the job has been saved
-  with that printing's lines kept.
+- No copy is saved until the editor has locked a job and looked for its file. The job opens with the
+  copy, depth, breaks and numbering that were read.
+- A tie-up that's refused keeps no lines. One is reported as done only after the shop has been saved,
+  and the job too, with that printing's lines kept.
 - Ctrl-P writes the picking lists only after reading the shop again.
 - Changed copy counts as saved only once a save of it has succeeded, and any failed save is made
   again at the next try. When the screen closes, the editor saves or else prints.
 
-Those last six say which calls are made. They trust the standard library's locks and saves, and
-leave these to tests:
+Those last six prove that the steps are taken, but little about what's read or written. They trust
+the standard library's locks and saves, and leave these to tests:
+- That a tie-up takes just its printing's pieces, and that a count or a return is the one you asked
+  for.
+- That a damaged or unreadable file is refused, and is never taken for a new one and saved over.
 - That editors who act at once never get the same type, or undo each other's changes. A tie-up is
   raced against another, a count and a return, with each paused at every file operation. Three
   tie-ups are run in many orders, and with every single simulated fault, such as a kill, a power
   cut or a failing disk. Those editors draw nothing. With their screens, the gate tries a few orders,
   some of the faults, and a stall that makes the others give up and try again.
-- That the right text goes to the right file or to the terminal and reads back the same, that a job
-  stays locked, and that the timers save the copy and read the shop.
+- That the right text goes to the right file or to the terminal and reads back the same, and that
+  the timers save the copy and read the shop.
+- That a job stays locked while it's open. It doesn't if its folder is replaced (see REVIEWS.md).
 
-How kept printings and breaks follow edits and undos is only tested. So are the kept printings'
-marks, which one is standing, letting one go, and that a tie-up keeps no lines but its own.
-Generated runs of tie-ups, counts and returns are compared with a slow model, and so is dividing by
-pages.
+How kept printings and breaks follow edits and undos is only tested, and a paste can misplace them
+(see REVIEWS.md). Also only tested are the kept printings' marks, which one is standing, letting one
+go, and that a tie-up keeps no lines but its own. Generated runs of tie-ups, counts and returns are
+compared with a slow model, and so is dividing by pages.
 
 Editing, the keys and making one piece of a letter and its accents are only tested, and nothing is
 proved never to panic. The whole job is planned again at each edit, which takes 50 to 170 ms for
