@@ -56,3 +56,80 @@ Each of these was seen, and follows from README.md or NOTES.md, but could hurt.
   of typeface would be, and a line that reads `(left out)` looks like one that is.
 - **If the last save fails, only the bare text is printed.** If the job's folder has been removed,
   the editor doesn't make it again, so the typefaces, pages and kept printings are lost.
+
+## 2027-01-08, a second review, at b86ea73
+The code hasn't changed since the review above, so its two bugs are still open.
+
+### What was tried
+All of it was on the built program, in places where the first review didn't look.
+- 7,000 random runs of edits, undos, tie-ups, returns, counts and letting go, each made twice: in
+  one sitting, and with a restart in the middle. The lists were the same, and none said "Tied up
+  already." over text that had never been tied up. Bug 4 was found by hand.
+- Keys typed while the editor is busy, 3,000 resizes among keys and dialogs, typing on screens down
+  to 3 rows, saving while a dialog is open, and Ctrl-P on each screen.
+- Pasting every character up to U+1FAFF but U+3400 to U+D7A3 (mostly Han and Hangul), bytes that
+  aren't UTF-8, counts from a spreadsheet, and a paste that the terminal doesn't mark as one.
+- Cutting or retyping a line at the edge of a page, a kept printing or the job. Restoring an older
+  shop.json, and returning another job's type between printing the lists and tying up.
+- A shop of 8 typefaces with 7,000 sorts each, and a specimen book in 400 typefaces. No run of a few
+  keys took over 2 s. After 20,000 edits in one sitting, a key took under 3 ms.
+
+### Bugs
+1. **Esc is lost while the editor is busy, so what's typed next is lost too, and can tie up type.**
+   - Input: the shop has `a-z 400`, and the job is 10,000 lines of `the quick brown fox jumps over a
+     lazy dog office waffle fine`. On the Printings screen press `t`, Down and Esc, and type `but`,
+     with 150 ms between keys.
+   - Right: printing 1 is standing, and `but` is at the start of the copy, as happens with 1,000
+     lines. README.md says that Esc goes back to the copy, and NOTES.md that typed copy isn't lost
+     (rule 7). It lets keys lag at this size, but has them lost only after a signal.
+   - Seen: the Printings screen stays, and `but` never reaches the copy. Its `t` ties up printing 2
+     in place of printing 1. So printing 1's type no longer counts as standing, and lines 67 to 132
+     are kept though nobody set them.
+   - Without the Down, the word was lost in 3 tries of 3 with keys 200 ms apart, and at 5,000 lines
+     with keys 100 ms apart. It never was at 3,000 lines, or with keys 300 ms apart.
+2. **Cutting the job's last line and putting it back adds a line, and can add a page.**
+   - Input: the shop has `a 4 0-9 9`. Type six lines of `a`, with no Enter after the last. Set the
+     depth to 3, press Ctrl-F, and tie up printing 2. On line 6, with nothing selected, press Ctrl-X
+     and Ctrl-V.
+   - Right: six lines on two pages, and "Tied up already." README.md says that Ctrl-V puts back what
+     was cut, and NOTES.md that this cut only empties the line, so it took no line end.
+   - Seen: there's an empty line 7, which is page 3. Printing 2 calls for a '3' to number that blank
+     page, and says "Tied up already, but changed since."
+   - It's worse if that line starts a page or a kept printing. Take three lines of `aa` with a break
+     on line 3, tie up printing 2, and do the same on line 3. The break and the keeping go to a new
+     empty line 4, and line 3 gets a list with no "Tied up already.", so it could be printed twice.
+3. **Some accented letters that Unicode has one character for can't be counted as a piece.**
+   - Input: on the Cases screen enter the one character U+09DF (Bengali yya) and ` 5`, and type that
+     character in the copy. U+095B (Hindi za) and U+FB2E (Yiddish pasekh alef) do the same.
+   - Right: the count is saved and the line takes 1 piece, as with `é`. NOTES.md says that any
+     character but a space is a piece of its own, and that a letter and its accent make one piece
+     if Unicode has one.
+   - Seen: the count is refused with "no one piece prints", and so is a whole shop.json that has
+     U+09DF. The line is flagged as short of the bare letter and a loose accent. If those are
+     counted, the list calls for the two of them. A paste takes about 80 such characters apart.
+4. **After a restart, a kept printing can be let go while its type is standing.** This is rare.
+   - Input: the shop has `a 2 b 1 c 1 x 1`, and the lines are `aa`, `aab` and `aac`. Tie up printing
+     1 and then 2. Select from the start of line 1 to the end of line 2, paste a line end and `x`,
+     and press Delete. Cut line 1, which leaves `xaac`, and tie that up. Press Ctrl-Z three times,
+     quit, open the job again, and press `u` on printing 3, which is `aac`.
+   - Right: it's refused, as it is without the restart. NOTES.md says that letting go is refused
+     while the type is standing, even if the lines have changed since.
+   - Seen: "Let it go." The list for `aac` loses its mark, while the shop still has its type
+     standing.
+
+### For the owner to decide
+Each of these was seen, and README.md and NOTES.md allow it or don't say, but it could hurt.
+- **Whole lines that are put back as they were can leave or join a kept printing.** Take 4 a's and
+  four lines of `aa`, with printing 1 tied up. Ctrl-X and Ctrl-V on line 1 leave it unkept, with a
+  list that has no mark. Selecting line 2 with Shift-Down and retyping it does the same to line 2,
+  and pulls a break on line 3 up to it. Ctrl-A and a paste of the same copy drop that break, and
+  mark all four lines "Tied up already, but changed since."
+- **Lists on paper go out of date unannounced.** With 4 a's, 2 of them standing in another job,
+  Ctrl-P gives three lines of `aa` a sheet each. If that type is then returned, `t` on printing 1
+  keeps lines 1 and 2, though the sheet in hand has only line 1. Later lists give line 2 as tied up.
+- **Restoring an older shop.json can change a job's typeface.** The next typeface that's added takes
+  the number of one that was lost. A job in Italic was then listed in Gill 48, as "Tied up already."
+- **Ctrl-C quits at once, even with a selection.** README.md doesn't give it, and Ctrl-X and Ctrl-V
+  suggest that it copies. The copy is saved, but what was cut and the undo history are gone.
+- **If the terminal doesn't mark pastes, a tab in one changes the screen.** `item`, Tab, `cost`,
+  Enter, `nut` left only `item` in the copy, and tied it up. A bare line feed is dropped.
