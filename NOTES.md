@@ -1,12 +1,7 @@
 # Notes
 
 ## Open questions
-- **What if there aren't the figures for a page's number?** We took it that a number that can't be
-  set along with its page's last line is left out, since rules 1, 2 and 4 forbid overdrawing the
-  type or dropping that line. The screen and the picking list say so, and `--print` exits with 3.
-- **Do the numbers count towards the first shortage?** We took it that they do, each after its
-  page's last line, so it may fall in a number. Otherwise a job that's divided for want of a figure
-  would say "Enough letters in the case."
+None.
 
 ## Rules that must always hold
 1. No printing calls for more of any piece than the shop owns, less what other jobs have tied up.
@@ -57,6 +52,8 @@
   blank one.
 - Inside a kept printing that no longer fits, an overfull page may share a printing with another.
 - A kept printing fits only if its numbers do too, so gaining one can divide it within its lines.
+- A number that can't be set along with its page's last line is left out. Numbers count towards the
+  first shortage, each after its page's last line, so it may fall in one.
 - A number that's left out forces no division. Under a flagged line, it's left out only if it can't
   be set alone. Ctrl-N stops at the end of the line above a number that's marked as short.
 - A picking list's rows about pages come between its title and its count of pieces.
