@@ -1,0 +1,81 @@
+// Cutting and pasting, from the keys that are pressed to the picking lists and the screens.
+import system { FakeDisk }
+import ./bench { Bench }
+import ./letters
+import ./picking
+import ./samples { shop_of }
+
+with Fs, Disk, FileInfo, FileControl = FakeDisk.new()
+
+const select_all = "\x01"
+const ask_depth = "\x04"
+const toggle_numbers = "\x06"
+const toggle_break = "\x0c"
+const paste = "\x16"
+const cut = "\x18"
+const redo = "\x19"
+const undo = "\x1a"
+const line_end = "\x1b[F"
+const shift_down = "\x1b[1;2B"
+const shift_end = "\x1b[1;2F"
+
+// The shop has four a's, nine b's and nine of every figure. The text has a / between its lines.
+fn typed(text: Str) -> Bench {
+  var bench = Bench.new(shop_of([("Caslon", "aaaa{"b0123456789".repeat(9)}")]))
+  bench.press(text.replace("/", "\r"))
+  bench
+}
+
+// The copy, with a / between its lines, and a ^ before each that has a break.
+fn Bench.lines(self) -> Text {
+  text = @state.job.editor
+  var lines = letters.to_text(text.letters).lines().map(line => Text(line))
+  for line in text.paging.breaks { lines[line].insert(0, "^") }
+  lines.join("/")
+}
+
+// The rows of the picking lists that give their lines and their marks.
+fn Bench.lists(self) -> List<Text> {
+  picking.pages(@state.job)
+    .lines()
+    .filter(row => row.starts_with("Line") or row.starts_with("Tied up"))
+    .map(row => Text(row))
+}
+
+test "any line, or the whole job, is put back with its break and its kept printing" {
+  var bench = typed("aa/aa/aa{toggle_break}/aa")
+  bench.press_on_printing(1, "t")
+  for (line, selecting) in [(1, ""), (2, ""), (3, ""), (4, ""), (1, select_all)] {
+    bench.press_on_line(line, "{selecting}{cut}{paste}\t")
+    bench.wait(1s)
+    var reopened = Bench.open("poster")
+    reopened.turn_to("Printings")
+    for seen in [bench, reopened] {
+      expect seen.lines() == "aa/aa/^aa/aa" and seen.shows("■ 1. Lines 1 to 2")
+      expect seen.lists()
+        == ["Lines 1 to 2, 4 pieces", "Tied up already.", "Lines 3 to 4, 4 pieces"]
+    }
+  }
+}
+
+test "a kept printing is put back whole, and both steps are undone and redone" {
+  var bench = typed("aa/aa/ab/abb/abbb")
+  bench.press_on_printing(2, "t")
+  bench.press_on_line(3, "{shift_down}{shift_down}{shift_end}")
+  for (first, second) in [(cut, paste), (undo, undo), (redo, redo)] {
+    bench.press(first)
+    expect bench.lines() == "aa/aa/"
+    bench.press(second)
+    expect bench.lists() == ["Lines 1 to 2, 4 pieces", "Lines 3 to 5, 9 pieces", "Tied up already."]
+  }
+}
+
+test "putting the last line back adds no page, and another Ctrl-V adds a copy of it" {
+  var bench = typed("a/a/a/a/a/a{ask_depth}3\r{toggle_numbers}")
+  bench.press_on_printing(2, "t")
+  bench.press_on_line(6, "{each("", line_end)}{cut}{paste}")
+  expect bench.lines() == "a/a/a/a/a/a" and bench.state.job.plan.pages.last()?.number == 2
+  expect bench.lists() == ["Lines 1 to 3, 4 pieces", "Lines 4 to 6, 4 pieces", "Tied up already."]
+  bench.press(paste)
+  expect bench.lines() == "a/a/a/a/a/a/a"
+}
