@@ -179,6 +179,17 @@ pub fn Editor.paste(edit self) {
   @replace(start, end, @clipboard)
 }
 
+// Cutting anything and putting it straight back changes nothing in the job. This never runs. It's
+// here because a claim can't make edits itself.
+pub fn is_unchanged_by_putting_back(before: Editor) -> Bool {
+  claim result
+
+  var after = before
+  after.cut()
+  after.paste()
+  (after.letters, after.keeping, after.paging) == (before.letters, before.keeping, before.paging)
+}
+
 // The lines around the cursor, as far as a blank one on each side. A blank line is its own passage.
 fn Editor.passage(self) -> (Size, Size) {
   var start = @line_start(@cursor), end = @line_end(@cursor) + 1

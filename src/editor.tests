@@ -612,3 +612,41 @@ test "breaks stay in order on real lines, and are undone and redone with any edi
   for _ in 0..count { editor.redo() }
   expect editor.paging == after
 }
+
+// All that's saved of the job. The marks follow from it.
+fn Editor.job(self) -> (List<Letter>, Keeping, Paging) { (@letters, @keeping, @paging) }
+
+// A job with two typefaces, accents, empty lines, breaks and kept printings.
+fn drawn(edit rng: random.Rng) -> Editor {
+  var editor = kept_at(1)
+  for _ in 0..rng.below(60) {
+    editor.type_in(1 + rng.below(2))
+    editor.take_any_step(edit rng)
+  }
+
+  editor
+}
+
+test "cutting anything and putting it straight back changes nothing" (seed: Int) {
+  var rng = random.new(seed), editor = drawn(edit rng)
+  before = editor.job()
+  for at in 0..editor.letters.size {
+    for anchor in [at, rng.below(editor.letters.size)] {
+      editor.move(:to(anchor))
+      editor.move(:to(at), selects: true)
+      editor.cut()
+      between = editor.job()
+      editor.paste()
+      expect editor.job() == before
+
+      // An empty last line has nothing to cut, and so leaves nothing to undo.
+      if between == before { continue }
+      for step in [Step.undo, Step.redo] {
+        editor.perform(step)
+        expect editor.job() == between
+        editor.perform(step)
+        expect editor.job() == before
+      }
+    }
+  }
+}
