@@ -1,7 +1,9 @@
 # Notes
 
 ## Open questions
-None.
+- **Is a cut still put straight back after a change that was undone, or over a selection?** We took
+  it that it isn't. An undo or a redo counts as a change, and Ctrl-V replaces a selection even if
+  the cursor is where the cut left it.
 
 ## Rules that must always hold
 1. No printing calls for more of any piece than the shop owns, less what other jobs have tied up.
@@ -23,6 +25,8 @@ None.
 12. Turning the page numbers on or off never changes the copy, or which lines are on which page.
 13. No page's number is set by two printings. Only the one that has the page's last line sets it.
 14. With the numbers off, or with no pages, a job is divided and listed by its lines alone.
+15. Cutting anything and putting it straight back changes no letter, typeface, break, kept printing
+    or mark.
 
 ## Other rules
 - A typeface is one design in one size, so an italic or another size is another typeface.
@@ -86,6 +90,9 @@ None.
 - Whole lines that are cut, pasted, or selected and erased leave the line below where it was. Pasted
   ones go where the first that they replace was. If they replace none, they're kept only if they
   land between two lines of one kept printing. Cutting the job's last line only empties it.
+- The rules for pastes don't apply to a cut that's put straight back. That leaves the cursor after
+  what was cut, or at the start of the job's last line if that was cut with nothing selected.
+  Cutting an empty last line and putting it back leaves nothing to undo.
 - Undoing an edit undoes what it did to kept printings, unless its lines have been tied up since.
   Then they stay in that printing, as both halves of an undone join do. A split that's undone goes
   to the later tie-up, if that has any of the letters that remain.

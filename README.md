@@ -87,6 +87,10 @@ divided within its own lines. You can still edit them.
 | | `a-z 20 A-Z 6 e 45 fi 6`, Enter | Set how many of these pieces the shop owns |
 | Standing | r | Return the selected job's type to the cases |
 
+Ctrl-V puts a cut *straight back* if the cursor is where the cut left it, with nothing selected, and
+you haven't since changed the job, tied up or let go. The job is then as it was, with its breaks and
+kept printings. Any other Ctrl-V pastes a copy of the text, in its typefaces.
+
 While a dialog is open, only its own keys work, and Esc closes it.
 
 Several people can work in one shop at once, each on a different job. `--print` exits with 3 if it
@@ -154,11 +158,14 @@ the standard library's locks and saves, and leave these to tests:
   the timers save the copy and read the shop.
 - That a job stays locked while it's open. It doesn't if its folder is replaced (see REVIEWS.md).
 
-How kept printings and breaks follow edits and undos is only tested, and a paste can misplace them
-(see REVIEWS.md). Also only tested are the kept printings' marks, which one is standing, letting one
+Of editing: Ctrl-X followed at once by Ctrl-V changes no letter, typeface, break or kept printing.
+Undoing the two, or doing anything between them, is only tested.
+
+How kept printings and breaks follow other edits and undos is only tested, and a paste can misplace
+them (see REVIEWS.md). Also only tested are the kept printings' marks, which one is standing, letting one
 go, and that a tie-up keeps no lines but its own. Generated runs of tie-ups, counts and returns are
 compared with a slow model, and so is dividing by pages.
 
-Editing, the keys and making one piece of a letter and its accents are only tested, and nothing is
-proved never to panic. The whole job is planned again at each edit, which takes 50 to 170 ms for
+Other editing, the keys and making one piece of a letter and its accents are only tested, and nothing
+is proved never to panic. The whole job is planned again at each edit, which takes 50 to 170 ms for
 10,000 lines, or 230 ms if each has a page number.

@@ -17,6 +17,10 @@ data Change {
   paging: Paging,
 }
 
+// Where a cut left the cursor, and the change that gives back the job as it was before. That's none
+// for an empty last line, from which a cut takes nothing.
+data Cut { cursor: Size, putting_back: Frozen<Change>? }
+
 pub type Editor {
   // Every line ends in a line break, so that even an empty one has a typeface. The letters are
   // always composed.
@@ -32,6 +36,8 @@ pub type Editor {
   goal_column: Size? = none,
   is_in_word: Bool = false,
   clipboard: List<Letter> = [],
+  // The cut that filled the clipboard, until the job changes or a printing is tied up or let go.
+  fresh_cut: Cut? = none,
   undo_steps: List<Frozen<Change>> = [],
   redo_steps: List<Frozen<Change>> = [],
 }
@@ -169,11 +175,23 @@ fn Editor.erase(edit self, start: Size, end: Size) {
 pub fn Editor.cut(edit self) {
   (start, end) = @selection() else (@line_start(@cursor), @line_end(@cursor) + 1)
   @clipboard = copy @letters[start..end]
+
+  // The cursor comes back after what was cut, or before the last line, where a copy would go.
+  cursor = if end < @letters.size { end } else { start }
+  steps = @undo_steps.size
   @replace(start, min(end, @letters.size - 1), [])
+  putting_back = @undo_steps.get(steps).map(step => Frozen.of(Change { ..step.value, cursor }))
+  @fresh_cut = Cut { cursor: @cursor, putting_back }
 }
 
-// Puts back what was cut, in the typefaces that it had.
+// Pastes what was cut, in the typefaces that it had. If it's put straight back, its breaks and its
+// kept printings come back too.
 pub fn Editor.paste(edit self) {
+  if @fresh_cut.take() is some(cut) and cut.cursor == @cursor and @selection() is none {
+    if cut.putting_back is some(change) { @record(change.value) }
+    return
+  }
+
   if @clipboard.is_empty() { return }
   (start, end) = @selection() else (@cursor, @cursor)
   @replace(start, end, @clipboard)
@@ -250,6 +268,7 @@ fn Editor.set_paging(edit self, layout: Paging) {
 // A tie-up is never undone, so it's written into each step that can be undone or redone.
 pub fn Editor.keep(edit self, number: Size, start: Size, end: Size, now: [TiedLine]) {
   tied = @keeping.keep(number, start, end, now)
+  @fresh_cut = none
   write_into(edit @undo_steps, tied, is_undo: true)
   write_into(edit @redo_steps, tied, is_undo: false)
 }
@@ -264,6 +283,7 @@ fn write_into(edit steps: [Frozen<Change>], tied: TieUp, is_undo: Bool) {
 // No undo or redo brings back a printing that's let go.
 pub fn Editor.let_go(edit self, id: KeptId) {
   @keeping.let_go(id)
+  @fresh_cut = none
   take_out_of(edit @undo_steps, id)
   take_out_of(edit @redo_steps, id)
 }
@@ -344,5 +364,8 @@ fn Editor.apply(edit self, change: Change) -> Change {
   @letters.extend(change.letters)
   @letters.append(rest)
   (@cursor, @anchor, @pen, @goal_column, @is_in_word) = (change.cursor, none, none, none, false)
+
+  // A step that's its own inverse changed nothing, as when a passage is given the typeface it has.
+  if inverse != (Change { ..change, cursor: inverse.cursor }) { @fresh_cut = none }
   inverse
 }

@@ -571,6 +571,7 @@ test "the last line is only emptied by a cut, and keeps its break" {
 test "a break isn't pasted, and stays at the top of lines that are pasted over its own" {
   var editor = with_breaks("^a/b/^c/^d/e")
   editor.cut()
+  editor.set_depth(9)  // Or else the line would be put straight back, with its break.
   editor.paste()
   expect editor.broken() == "a/^b/^c/^d/e"
   editor.go_to_line(3)

@@ -1,6 +1,6 @@
 // Cutting and pasting, from the keys that are pressed to the picking lists and the screens.
 import system { FakeDisk }
-import ./bench { Bench }
+import ./bench { Bench, down, up }
 import ./letters
 import ./picking
 import ./samples { shop_of }
@@ -11,11 +11,13 @@ const select_all = "\x01"
 const ask_depth = "\x04"
 const toggle_numbers = "\x06"
 const toggle_break = "\x0c"
+const choose_face = "\x14"
 const paste = "\x16"
 const cut = "\x18"
 const redo = "\x19"
 const undo = "\x1a"
 const line_end = "\x1b[F"
+const shift_up = "\x1b[1;2A"
 const shift_down = "\x1b[1;2B"
 const shift_end = "\x1b[1;2F"
 
@@ -78,4 +80,55 @@ test "putting the last line back adds no page, and another Ctrl-V adds a copy of
   expect bench.lists() == ["Lines 1 to 3, 4 pieces", "Lines 4 to 6, 4 pieces", "Tied up already."]
   bench.press(paste)
   expect bench.lines() == "a/a/a/a/a/a/a"
+}
+
+// The job was "^b/aa/aa/aa", and its last line is kept, though no longer standing.
+fn first_line_cut() -> Bench {
+  var bench = typed("b{toggle_break}/aa/aa/aa")
+  bench.press_on_printing(2, "t")
+  bench.return_type("poster")
+  bench.press_on_line(1, cut)
+  bench
+}
+
+test "a cut is still put straight back after what leaves the job as it is" {
+  var bench = first_line_cut()
+  match each("move", "save", "count", "refusal", "same typeface") {
+    "move" => bench.press("{down}{up}")
+    "save" => bench.wait(2s)
+    "count" => bench.count("b 1")
+    "refusal" => bench.press_on_printing(1, "u")
+    else => bench.press("{choose_face}\r")
+  }
+
+  bench.press_on_line(1, paste)
+  expect bench.lines() == "^b/aa/aa/aa"
+}
+
+test "after a change, a tie-up or letting go, Ctrl-V is a plain paste and takes none of that back" {
+  var bench = first_line_cut()
+  match each("edit", "tie up", "let go") {
+    "edit" => bench.press(each("{ask_depth}9\r", "b{undo}", "{undo}{redo}"))
+    "tie up" => bench.press_on_printing(1, "t")
+    else => bench.press_on_printing(2, "u")
+  }
+
+  before = copy bench.state.job.editor
+  bench.press_on_line(1, paste)
+  expect bench.lines() == "b/^aa/aa/aa"
+    and bench.state.job.editor.paging.depth == before.paging.depth
+  expect bench.state.job.plan.keepers[1..] == before.keeping.keepers
+}
+
+test "Ctrl-V replaces a selection, even one that ends where the cut left the cursor" {
+  var bench = first_line_cut()
+  bench.press("{down}{shift_up}{paste}")
+  expect bench.lines() == "^b/aa/aa"
+}
+
+test "an empty last line is put back as it was, and another Ctrl-V adds a copy of it" {
+  var bench = typed("a/{cut}{paste}")
+  expect bench.lines() == "a/"
+  bench.press(paste)
+  expect bench.lines() == "a//"
 }
