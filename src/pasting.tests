@@ -132,3 +132,11 @@ test "an empty last line is put back as it was, and another Ctrl-V adds a copy o
   bench.press(paste)
   expect bench.lines() == "a//"
 }
+
+test "a break stays on the first of the lines that are pasted on its empty line" {
+  (pasted, last_line) = each(("b/bb/bbb", 5), ("b/bb/bbb/", 6))
+  bench = typed("a/a/{toggle_break}\x1b[200~{pasted}\x1b[201~")
+  page = bench.state.job.plan.pages[2]
+  expect bench.lines() == "a/a/^{pasted}"
+  expect (page.number, page.start + 1, page.end) == (2, 3, last_line)
+}
