@@ -651,3 +651,23 @@ test "cutting anything and putting it straight back changes nothing" (seed: Int)
     }
   }
 }
+
+test "text that's pasted on an empty line goes in as if it were typed" (seed: Int) {
+  var rng = random.new(seed), editor = drawn(edit rng)
+  text = List.filled_by(1 + rng.below(6), _ => ["b", " ", "\n", "\n"][rng.below(4)]).join("")
+  for (start, end) in letters.lines(editor.letters) {
+    if start < end { continue }
+    editor.move(:to(start))
+    var by_keys = copy editor, from_terminal = copy editor
+    var from_cut = Editor {
+      ..editor,
+      clipboard: letters.from_text(text, editor.face()),
+      fresh_cut: none,
+    }
+
+    for char in text.chars { by_keys.insert("{char}") }
+    from_terminal.insert(text)
+    from_cut.paste()
+    expect from_terminal.job() == by_keys.job() and from_cut.job() == by_keys.job()
+  }
+}
