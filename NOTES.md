@@ -90,6 +90,9 @@
 - Whole lines that are cut, pasted, or selected and erased leave the line below where it was. Pasted
   ones go where the first that they replace was. If they replace none, they're kept only if they
   land between two lines of one kept printing. Cutting the job's last line only empties it.
+- But text that's pasted on an empty line, with nothing selected, goes in as if typed, even if it
+  ends in a line end. The break stays on its first line, and all its lines are in the empty line's
+  kept printing, if any. It's still undone in one step.
 - The rules for pastes don't apply to a cut that's put straight back. That leaves the cursor after
   what was cut, or at the start of the job's last line if that was cut with nothing selected.
   Cutting an empty last line and putting it back leaves nothing to undo.

@@ -161,10 +161,10 @@ the standard library's locks and saves, and leave these to tests:
 Of editing: Ctrl-X followed at once by Ctrl-V changes no letter, typeface, break or kept printing.
 Undoing the two, or doing anything between them, is only tested.
 
-How kept printings and breaks follow other edits and undos is only tested, and a paste can misplace
-them (see REVIEWS.md). Also only tested are the kept printings' marks, which one is standing, letting one
-go, and that a tie-up keeps no lines but its own. Generated runs of tie-ups, counts and returns are
-compared with a slow model, and so is dividing by pages.
+How kept printings and breaks follow other edits and undos is only tested. So are the kept
+printings' marks, which one is standing, letting one go, and that a tie-up keeps no lines but its
+own. Generated runs of tie-ups, counts and returns are compared with a slow model, and so is
+dividing by pages. Generated pastes on empty lines are compared with typing.
 
 Other editing, the keys and making one piece of a letter and its accents are only tested, and nothing
 is proved never to panic. The whole job is planned again at each edit, which takes 50 to 170 ms for

@@ -325,8 +325,9 @@ fn Editor.replacement(self, start: Size, end: Size, typed: [Letter], is_one_key:
   Change { start: first, end: last, letters: whole, cursor, lines, paging: layout }
 }
 
-// Enter splits a line, even at its start. Otherwise whole lines come and go, and leave the line
-// below them as it was. That includes an empty line that's joined to the one below.
+// Enter splits a line, even at its start, and so does a paste on an empty line. Otherwise whole
+// lines come and go, and leave the line below them as it was. That includes an empty line that's
+// joined to the one below.
 fn Editor.line_change(
   self,
   start: Size,
@@ -339,7 +340,11 @@ fn Editor.line_change(
   breaks = letters.count_breaks(typed)
   (leaves_head, leaves_tail) = (start > @line_start(start), end < @line_end(end))
   is_whole = end == @line_start(end) and (not leaves_head or typed.last()?.char == '\n')
-  if is_whole and not is_one_key { return @keeping.replacement(first, last, breaks) }
+  is_on_empty_line = start == end and not leaves_head and not leaves_tail
+  if is_whole and not is_one_key and not is_on_empty_line {
+    return @keeping.replacement(first, last, breaks)
+  }
+
   LineChange { ..@keeping.replacement(first, last + 1, breaks + 1), leaves_head, leaves_tail }
 }
 

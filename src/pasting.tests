@@ -140,3 +140,11 @@ test "a break stays on the first of the lines that are pasted on its empty line"
   expect bench.lines() == "a/a/^{pasted}"
   expect (page.number, page.start + 1, page.end) == (2, 3, last_line)
 }
+
+test "lines that are pasted on a kept printing's empty first line are all in it" {
+  var bench = typed("/aa/aa/ab")
+  bench.press_on_printing(1, "t")
+  bench.press_on_line(4, cut)
+  bench.press_on_line(1, paste)
+  expect bench.lines() == "ab//aa/aa/" and bench.state.job.editor.keeping.lines_of(0) == (0, 4)
+}
