@@ -138,3 +138,13 @@ test "--print has the page numbers, and its exit code says whether anything was 
   expect main() == code and Stdout.out.contains(rows)
   expect has_logged(message) == (code == 3)
 }
+
+test "--print says to put back the job's own standing type, as Ctrl-P does" {
+  run_as_written()
+  write_shop("aaaa", "aa\n".repeat(7))
+  Stdin.after(1s, "\t\x1b[Bt\x10\x11")
+  expect main() == 0
+  Env.arguments = ["shop", "poster", "--print"]
+  expect main() == 0 and Stdout.out.contains("First put back the type of printings 2 and 3.")
+  expect Stdout.out.ends_with(io.read_text("shop/jobs/poster/picking.txt"))
+}
