@@ -1,8 +1,10 @@
 // What a job's picking lists say of the type that the job itself has standing.
 import io
+import random
 import system { FakeDisk }
 import ./bench { Bench }
-import ./samples { shop_of }
+import ./samples { case_of, shop_of }
+import ./shop { Standing }
 
 with Fs, Disk, FileInfo, FileControl = FakeDisk.new()
 
@@ -62,4 +64,46 @@ test "every list warns of standing type that's no longer any printing's" {
 
   expect not bench.shows("■")
   expect io.read_text("shop/jobs/poster/picking.txt").contains("changed since.\n{warning}\nFirst")
+}
+
+fn Bench.take_any_step(edit self, edit rng: random.Rng) {
+  printing = 1 + rng.below(@state.job.plan.printings.size)
+  line = 1 + rng.below(@state.job.plan.lines.size)
+  match rng.below(8) {
+    0 => @return_type(["card", "poster"][rng.below(2)])
+    1 => @count("a {rng.below(8)}")
+    2 => @press_on_printing(printing, "u")
+    3 | 4 => @press_on_printing(printing, "t")
+    else => @press_on_line(line, ["a", "b", "aa\r", "\x7f", "\x18", "\x1a"][rng.below(6)])
+  }
+}
+
+test "whatever is done, no list but the standing printing's is silent about the standing type" (
+  seed: Int,
+) {
+  // If this type is the job's own, it has no record of the tie-up.
+  var rng = random.new(seed), current = shop_of([("Caslon", "aaaab")])
+  current.tie_up(Standing {
+    job: ["card", "poster"][rng.below(2)],
+    printing: 4,
+    pieces: case_of("aa"),
+  })
+
+  var bench = Bench.new(current)
+  bench.press("aa{"\raa".repeat(6)}")
+  for _ in 0..8 {
+    bench.take_any_step(edit rng)
+    has_standing = bench.state.folder.read_shop().standing.any(each => each.job == "poster")
+    orders = bench.orders()
+    numbers = List.filled_by(orders.size, at => at + 1)
+    marked = copy numbers.first_where(number => bench.shows("■ {number}. "))
+    for own in numbers {
+      order = orders[own - 1]
+      named = order.words().filter_map(word => word.trim_suffix(".").to_int())
+      expect named
+        == numbers.filter(other => marked != own and (marked == other or other == own - 1))
+      expect order.starts_with(warning) == (has_standing and marked is none)
+      expect not has_standing or marked == own or not order.is_empty()
+    }
+  }
 }
