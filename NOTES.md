@@ -27,6 +27,7 @@
 14. With the numbers off, or with no pages, a job is divided and listed by its lines alone.
 15. Cutting anything and putting it straight back changes no letter, typeface, break, kept printing
     or mark.
+16. No list but the standing printing's calls for standing type without saying to put it back.
 
 ## Other rules
 - A typeface is one design in one size, so an italic or another size is another typeface.

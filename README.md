@@ -67,6 +67,11 @@ divided within its own lines. You can still edit them.
 | ≠ | Tied up already, but changed since. | Its text or typefaces differ, a line has moved on its page or to another, the job has gained or lost its pages, it has gained or lost a number or has one in another typeface, or a line or number that was left out can now be set |
 | ■ | | Its type is standing |
 
+A picking list says what to put back first: the printing before its own and the one with ■, as in
+"First put back the type of printings 2 and 3." The list for the printing with ■ has no such row. If
+the job has type standing but no printing has ■, every list also says "This job has type standing.
+Put it back first."
+
 ## Keys
 | Where | Key | What it does |
 |-|-|-|
@@ -130,6 +135,7 @@ uses up the listed pieces, that what a flagged line is "short of" is exact, and 
 underlines, signs and divisions agree wherever it's scrolled to. With pages, a test checks the
 reasons that the screen gives for divisions and overfull pages. With numbers, one checks that a
 printing's pieces are just those for its list's rows, and that each number is listed and shown once.
+Another checks what each list says to put back, after generated tie-ups, returns, counts and edits.
 
 Of the shop and the files:
 - A shop never has more of a piece standing than it owns, even if its file was edited by hand.

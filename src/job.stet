@@ -210,6 +210,18 @@ pub fn Job.standing_printing(self) -> Size? {
   if @plan.printings.get(own.printing - 1)?.picked == own.pieces { own.printing - 1 } else { none }
 }
 
+// The printing that has all of the standing lines, if it still calls for just what's standing.
+pub fn Job.standing_as_picked(self) -> Size? {
+  at = try @standing_printing()
+  printing = @plan.printings[at]
+  if @plan.keeper_of(at) is some(id)
+      and @editor.keeping.lines_of(id) != (printing.start, printing.end) {
+    return none
+  }
+
+  if @standing()?.pieces == printing.picked { at } else { none }
+}
+
 // The number that a standing printing now has, if it's this job's, or else the one that it had.
 pub fn Job.number_of(self, standing: Standing) -> Size {
   if standing.job == @name and @standing_printing() is some(at) {

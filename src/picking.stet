@@ -12,21 +12,23 @@ const paper_columns = 72
 
 // Every picking list of the job, each on a page of its own.
 pub fn pages(current: Job) -> Text {
-  lines = letters.lines(current.editor.letters)
+  (lines, standing) = (letters.lines(current.editor.letters), current.standing_as_picked())
   var found = List<Text>()
   for at, mark in current.marks() {
-    found.push(sheet(current, lines, at, mark, paper_columns).join("\n") + "\n")
+    found.push(sheet(current, lines, at, mark, standing, paper_columns).join("\n") + "\n")
   }
 
   found.join("\x0c")
 }
 
-// The rows of one printing's picking list. `lines` says where the copy's lines are.
+// The rows of one printing's picking list. `lines` says where the copy's lines are, and `standing`
+// is the printing that's standing as it was picked.
 pub fn sheet(
   current: Job,
   lines: [(Size, Size)],
   at: Size,
   mark: Mark?,
+  standing: Size?,
   columns: Int,
 ) -> List<Text> {
   made = current.plan.value
@@ -38,7 +40,11 @@ pub fn sheet(
   if pages_text(made, printing) is some(text) { rows += [text] + part_rows(made, printing) }
   rows.push("{range_text(printing)}, {printing.picked.total().with_noun("piece", "pieces")}")
   if mark is some(shown) { rows.push(shown.row) }
-  if at > 0 { rows.push("First put back the type of printing {at}.") }
+  if standing is none and current.standing() is not none {
+    rows.push("This job has type standing. Put it back first.")
+  }
+
+  if to_put_back(at, standing) is some(text) { rows.push("First put back the type of {text}.") }
   for face in printing.picked.faces() {
     rows += ["", current.shop.face_name(face)]
     rows += count_rows(printing.picked, face, columns) + join_rows(printing, made.free, face)
@@ -47,6 +53,19 @@ pub fn sheet(
   for line in printing.start..printing.end { rows += left_out_rows(made, line, current.shop.value) }
 
   rows + [""] + copy_rows(current, lines, printing)
+}
+
+// Names the printings whose type may be out of the cases when the one at `at` is picked.
+fn to_put_back(at: Size, standing: Size?) -> Text? {
+  if standing == at { return none }
+  var numbers = List<Size>()
+  if at > 0 { numbers.push(at) }
+  if standing is some(other) { numbers.push_unique(other + 1) }
+  match numbers.sorted() {
+    [only] => "printing {only}"
+    [first, second] => "printings {first} and {second}"
+    else => none
+  }
 }
 
 fn left_out_rows(made: Plan, line: Size, current: Shop) -> List<Text> {

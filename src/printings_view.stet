@@ -8,7 +8,7 @@ import ./picking
 import ./styles
 
 pub fn show(edit state: App) {
-  (marks, standing) = (state.job.marks(), as_picked(state.job))
+  (marks, standing) = (state.job.marks(), state.job.standing_as_picked())
   ui.row(height: :fill, () => {
     ui.panel("Printings", width: :fixed(26), () => {
       printings = state.job.plan.printings
@@ -33,7 +33,7 @@ pub fn show(edit state: App) {
       "Picking list (PgUp, PgDn)",
       width: :fill,
       padding: (1, 0),
-      () => sheet(state, marks[state.printing_row]),
+      () => sheet(state, marks[state.printing_row], standing),
     )
   })
 
@@ -45,21 +45,9 @@ pub fn show(edit state: App) {
   if ui.is_pressed(:char('u'), help: "let it go") { state.let_go(state.printing_row) }
 }
 
-// The printing that has all of the standing lines, if it still calls for just what's standing.
-fn as_picked(current: Job) -> Size? {
-  (made, at) = (current.plan.value, try current.standing_printing())
-  printing = made.printings[at]
-  if made.keeper_of(at) is some(id)
-      and current.editor.keeping.lines_of(id) != (printing.start, printing.end) {
-    return none
-  }
-
-  if current.standing()?.pieces == printing.picked { at } else { none }
-}
-
 fn standing_status(current: Job) {
   number = current.number_of(current.standing() else return)
-  if as_picked(current) is some(at) {
+  if current.standing_as_picked() is some(at) {
     hint = if current.plan.keeper_of(at) is none { " Press t to keep its lines." } else { "" }
     ui.label(" ■ Printing {number} is standing.{hint}")
   } else {
@@ -70,13 +58,14 @@ fn standing_status(current: Job) {
   }
 }
 
-fn sheet(state: App, mark: Mark?) {
+fn sheet(state: App, mark: Mark?, standing: Size?) {
   pager.show("sheet {state.printing_row}", columns => {
     picking.sheet(
       state.job,
       letters.lines(state.job.editor.letters),
       state.printing_row,
       mark,
+      standing,
       columns,
     )
   })
