@@ -200,3 +200,21 @@ test "a tie-up that reached the shop's file isn't reported as not done" with sce
     expect shows(editor, "Tied up already.")
   })
 }
+
+test "Esc is a key of its own when a word arrives along with it" with scenarios {
+  scenarios.run(main.main, autostart: false, () => {
+    write_file("shop/shop.json", formats.shop_to_json(shop_of([("Caslon", "aaaabb")])))
+    write_file("shop/jobs/poster/copy.json", `{"passages": [{"typeface": 1, "text": "a"}]}`)
+    editor = open_job("poster")
+    editor.type_text("\t\x1bbut")
+    _ = tasks.sleep(1s)
+    expect standing_jobs().is_empty() and shows(editor, "1  buta")
+    saved = read_file("shop/jobs/poster/copy.json") else panic("the job is gone")
+    expect formats.job_from_json(saved).keeping.stretches().is_empty()
+
+    editor.type_text("\x04")
+    expect becomes_true(1s, () => shows(editor, "Depth:"))
+    editor.type_text("\x1bb")
+    expect becomes_true(1s, () => shows(editor, "1  butba") and not shows(editor, "Depth:"))
+  })
+}
