@@ -4,6 +4,9 @@
 - **Is a cut still put straight back after a change that was undone, or over a selection?** We took
   it that it isn't. An undo or a redo counts as a change, and Ctrl-V replaces a selection even if
   the cursor is where the cut left it.
+- **What spells another key after Esc?** We took it that anything does which begins as a terminal's
+  keys or reports do, even if the editor knows no such key. So Esc can still be lost before "Once"
+  or "[sic]", if they arrive together. Otherwise an unknown key would type its code into the copy.
 
 ## Rules that must always hold
 1. No printing calls for more of any piece than the shop owns, less what other jobs have tied up.
@@ -65,6 +68,7 @@
 - A depth is written in digits, and spaces around it are ignored. Setting the one that the job
   already has leaves nothing to undo.
 - On a screen of fewer than 40 columns, the help leaves out Ctrl-D, Ctrl-L and Ctrl-F.
+- There are no Alt keys. A terminal sends Alt and a letter as Esc and that letter, and both count.
 - A break stays on the upper half of a split line. If its line is cut, erased or joined to the one
   above, it passes to the next line, if any, and two on one line become one. Breaks aren't pasted,
   but the first of the lines that replace others takes the first one's break.

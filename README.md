@@ -98,6 +98,11 @@ kept printings. Any other Ctrl-V pastes a copy of the text, in its typefaces.
 
 While a dialog is open, only its own keys work, and Esc closes it.
 
+Esc counts as its own key, however soon the next follows, with one limit. Where Esc and what follows
+spell another key, such as an arrow, they may be read as that. Such keys begin with Esc and `[` or a
+capital `O`, so if the editor is busy, let it catch up before you type one of those after Esc. The
+same goes for what begins a terminal's own reports, such as `P1`, `]1` or `_G`.
+
 Several people can work in one shop at once, each on a different job. `--print` exits with 3 if it
 left out a flagged line, as it does for the sample, or a page's number.
 

@@ -37,7 +37,7 @@ pub fn Bench.render(edit self) {
 }
 
 pub fn Bench.press(edit self, keys: Str) {
-  @session.send_keys(keys)
+  @session.send_keys(keys, uses_alt: false)
   @render()
 }
 

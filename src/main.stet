@@ -60,7 +60,9 @@ fn edit_job(shop: Folder, job: Str) -> u8 {
 
   _lock = shop.lock_job(job)
   var state = App.open(shop, job)
-  options = ui.Options { uses_mouse: false }
+
+  // With Alt keys, an Esc would be lost in any key that arrived along with it.
+  options = ui.Options { uses_mouse: false, uses_alt: false }
   shown = terminal.full_screen(time_to_stop, screen => with ScreenIo = screen.io() {
     ui.run(edit state, options, (edit draft, edit provider) => with ui.View = edit provider {
       view.show(edit draft)

@@ -1,5 +1,5 @@
 import system { FakeDisk }
-import ./bench { Bench }
+import ./bench { Bench, escape }
 import ./letters
 import ./pieces { fi }
 import ./samples { case_of, shop_of }
@@ -18,6 +18,16 @@ const typing = "a|f|i|n|r|t|u|y| |1|語|\u{301}|a 1|aa\rfi\r|\r|\x7f|\x1b[3~"
 const moving = "\t|\x1b[Z|\x1b|\x1b[A|\x1b[B|\x1b[C|\x1b[D|\x1b[1;2A|\x1b[1;2C|\x1b[5~|\x1b[6~"
 const shortcuts = "\x01|\x04|\x041\r|\x042\r|\x06|\x0c|\x0e|\x10|\x12|\x14|\x16|\x18|\x19|\x1a"
 const keys: List<Text> = "{typing}|{moving}|{shortcuts}".split('|').map(key => Text(key))
+
+test "on every screen and in every dialog, Esc does the same however soon the next key follows" {
+  var slow = Bench.new(shop_of([("Caslon", "aa")])), quick = Bench.open("poster")
+  place = each("", "\x04", "\x14", "\t", "\t\t", "\t\t\x0e", "\t\t\t", "\t\t\tr")
+  next = each(keys)
+  slow.press("a\tt\t\t\t{place}{escape}")
+  slow.press(next)
+  quick.press("a\tt\t\t\t{place}{escape}{next}")
+  expect quick.frame.text() == slow.frame.text()
+}
 
 type Presses = List<u8> where it.size <= 40
 type Side = Int where 0 <= it <= 90
