@@ -1,8 +1,10 @@
 // These tests run several copies of the real main on one simulated disk.
+import io
 import tasks
 import extra/tui
 import server/scenarios {
-  HostProcess, becomes_true, read_file, run_command, set_disk_fault, start_command, write_file,
+  HostProcess, becomes_true, main_host, read_file, run_command, set_disk_fault, start_command,
+  write_file,
 }
 import ./formats
 import ./letters
@@ -216,5 +218,30 @@ test "Esc is a key of its own when a word arrives along with it" with scenarios 
     expect becomes_true(1s, () => shows(editor, "Depth:"))
     editor.type_text("\x1bb")
     expect becomes_true(1s, () => shows(editor, "1  butba") and not shows(editor, "Depth:"))
+  })
+}
+
+fn expect_already_open(name: Str) {
+  second = start_command("shop {name}", has_terminal: true)
+  expect second.wait_for_exit(2s) == 1
+  expect second.stderr().contains("{name} is already open in another editor")
+}
+
+test "a second editor is kept out of a job whose folder was replaced by a backup" with scenarios {
+  scenarios.run(main.main, autostart: false, () => {
+    for folder in ["shop/jobs/poster", "backup"] {
+      write_file("{folder}/copy.json", `{"passages": [{"typeface": 1, "text": "aa"}]}`)
+    }
+
+    write_file("shop/shop.json", formats.shop_to_json(shop_of([("Caslon", "aab")])))
+    first = open_job("poster")
+    main_host().run_function(() => {
+      io.remove_tree("shop/jobs/poster")
+      io.rename("backup", "shop/jobs/poster")
+    })
+
+    expect_already_open("poster")
+    first.type_text("b\x11")
+    expect first.wait_for_exit(1m) == 0 and shows(open_job("poster"), "1  baa")
   })
 }
