@@ -245,3 +245,47 @@ test "a second editor is kept out of a job whose folder was replaced by a backup
     expect first.wait_for_exit(1m) == 0 and shows(open_job("poster"), "1  baa")
   })
 }
+
+type Mishap = removed | emptied | moved_aside | moved_back | copy_replaced
+type Mishaps = List<Mishap> where it.size <= 4
+
+fn Mishap.befall_poster(self) {
+  own: Path = "shop/jobs/poster"
+  aside: Path = "shop/jobs/aside"
+  match self {
+    :removed => io.remove_tree(own)
+    :emptied => {
+      io.remove_tree(own)
+      io.make_folders(own)
+    }
+    :moved_aside => move_over(own, aside)
+    :moved_back => move_over(aside, own)
+    :copy_replaced => if io.exists(own) { io.save("{own}/copy.json", `{"passages": []}`) }
+  }
+}
+
+fn move_over(from: Path, to: Path) {
+  if not io.exists(from) { return }
+  io.remove_tree(to)
+  io.rename(from, to)
+}
+
+test "whatever happens to its folder, a job is locked for just as long as it's open" (
+  mishaps: Mishaps,
+) with scenarios {
+  scenarios.run(main.main, autostart: false, () => {
+    first = open_job("poster")
+    for mishap in mishaps {
+      main_host().run_function(() => mishap.befall_poster())
+      before = main_host().run_function(() => io.list_names("shop/jobs"))
+      expect_already_open("poster")
+
+      // A folder that it left would be in the way of the backup.
+      expect main_host().run_function(() => io.list_names("shop/jobs")) == before
+    }
+
+    first.signal(:kill)
+    expect first.wait_for_exit(1s) is not none
+    _ = open_job("poster")
+  })
+}
