@@ -103,8 +103,12 @@ spell another key, such as an arrow, they may be read as that. Such keys begin w
 capital `O`, so if the editor is busy, let it catch up before you type one of those after Esc. The
 same goes for what begins a terminal's own reports, such as `P1`, `]1` or `_G`.
 
-Several people can work in one shop at once, each on a different job. `--print` exits with 3 if it
-left out a flagged line, as it does for the sample, or a page's number.
+Several people can work in one shop at once, each on a different job. A second editor on an open job
+is refused, even if the job's folder has been replaced or removed. Replacing a folder above the
+job's, such as `jobs` or the shop's, isn't covered. Nor is opening the replacement through a link
+with another name, or removing the hidden `.lock-…` folders in `jobs` while an editor is open.
+
+`--print` exits with 3 if it left out a flagged line, as it does for the sample, or a page's number.
 
 ## What's proved
 The *free* type is what the shop owns, less what other jobs have tied up. It includes this job's own
@@ -167,7 +171,7 @@ the standard library's locks and saves, and leave these to tests:
   some of the faults, and a stall that makes the others give up and try again.
 - That the right text goes to the right file or to the terminal and reads back the same, and that
   the timers save the copy and read the shop.
-- That a job stays locked while it's open. It doesn't if its folder is replaced (see REVIEWS.md).
+- That a job stays locked while it's open, even if its folder is replaced, moved or removed.
 
 Of editing: Ctrl-X followed at once by Ctrl-V changes no letter, typeface, break or kept printing.
 Undoing the two, or doing anything between them, is only tested.

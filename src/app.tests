@@ -289,3 +289,11 @@ test "whatever happens to its folder, a job is locked for just as long as it's o
     _ = open_job("poster")
   })
 }
+
+test "an open job's folder is still locked under another name" with scenarios {
+  scenarios.run(main.main, autostart: false, () => {
+    _ = open_job("poster")
+    main_host().run_function(() => io.rename("shop/jobs/poster", "shop/jobs/bill"))
+    expect_already_open("bill")
+  })
+}

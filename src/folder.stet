@@ -3,7 +3,10 @@
 //     shop.json                the type that it owns, and what's standing
 //     jobs/NAME/copy.json      a job's copy, its paging and its kept printings
 //     jobs/NAME/picking.txt    its picking lists, as they were last printed
+//     jobs/.lock-HASH/         an empty folder for each job's name, locked while that job is open
+import codec
 import io
+import sha256
 import ./formats { Manuscript }
 import ./shop { Shop }
 
@@ -100,11 +103,17 @@ pub fn Folder.save_picking_lists(self, job: Str, pages: Str) -> Text {
   "{path.display()}"
 }
 
-// Keeps a second editor out of the job, since each would save over the other's copy.
-pub fn Folder.lock_job(self, job: Str) -> io.Lock {
+// Keeps a second editor out of the job, since each would save over the other's copy. The lock on
+// its name holds if its folder is replaced or removed, and the lock on its folder holds if that's
+// renamed or reached through a link.
+pub fn Folder.lock_job(self, job: Str) -> (io.Lock, io.Lock) {
+  // A job's name may be as long as a folder's can be, which leaves no room for a prefix.
+  name_folder: Path = "{@path}/jobs/.lock-{codec.hex(sha256.sha256(job))}"
   {
+    io.make_folders(name_folder)
+    name_lock = io.lock("{name_folder}/", 0s)
     io.make_folders("{@path}/jobs/{job}")
-    io.lock("{@path}/jobs/{job}/", 0s)
+    (name_lock, io.lock("{@path}/jobs/{job}/", 0s))
   } catch e {
     if e.reason is :busy {
       fail Problem { message: "{job} is already open in another editor" }

@@ -148,3 +148,11 @@ test "--print says to put back the job's own standing type, as Ctrl-P does" {
   expect main() == 0 and Stdout.out.contains("First put back the type of printings 2 and 3.")
   expect Stdout.out.ends_with(io.read_text("shop/jobs/poster/picking.txt"))
 }
+
+test "a job whose name is as long as a folder's can be is locked and saved" {
+  run_as_written()
+  name = "j".repeat(255)
+  Env.arguments = ["shop", name]
+  Stdin.after(1s, "ink\x11")
+  expect main() == 0 and io.exists("shop/jobs/{name}/copy.json")
+}
