@@ -2,7 +2,7 @@
 import io
 import random
 import system { FakeDisk }
-import ./bench { Bench }
+import ./bench { Bench, down }
 import ./samples { case_of, shop_of }
 import ./shop { Standing }
 
@@ -24,11 +24,11 @@ fn is_about_putting_back(row: Str) -> Bool { row.contains("put back") or row.con
 // What each list that Ctrl-P prints says to put back, with a / between its rows. The Printings
 // screen has to say the same.
 fn Bench.orders(edit self) -> List<Text> {
-  @press(print)
+  @press_on_printing(1, print)
   var orders = List<Text>()
   for at, sheet in io.read_text("shop/jobs/poster/picking.txt").split('\x0c').list() {
     printed = sheet.lines().filter(row => is_about_putting_back(row)).join("/")
-    @press_on_printing(at + 1, "")
+    if at > 0 { @press(down) }
     screen = @frame.text()
     shown =
       screen.split_text("│").map(cell => cell.trim()).filter(row => is_about_putting_back(row))
