@@ -181,6 +181,6 @@ printings' marks, which one is standing, letting one go, and that a tie-up keeps
 own. Generated runs of tie-ups, counts and returns are compared with a slow model, and so is
 dividing by pages. Generated pastes on empty lines are compared with typing.
 
-Other editing, the keys and making one piece of a letter and its accents are only tested, and nothing
-is proved never to panic. The whole job is planned again at each edit, which takes 50 to 170 ms for
-10,000 lines, or 230 ms if each has a page number.
+Other editing, the keys and making one piece of a letter and its accents are only tested, and
+nothing is proved never to panic. The whole job is planned again at each edit, which takes 50 to
+170 ms for 10,000 lines, or 230 ms if each has a page number.

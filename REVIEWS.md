@@ -1,4 +1,6 @@
 # Reviews
+Of the bugs below, only the second review's 3 and 4 are still open. Of the gaps, a list now says to
+put back the job's own standing type, and a cut that's put straight back changes nothing.
 
 ## 2027-01-08, at f684f39
 
