@@ -1,13 +1,5 @@
 # Notes
 
-## Open questions
-- **Is a cut still put straight back after a change that was undone, or over a selection?** We took
-  it that it isn't. An undo or a redo counts as a change, and Ctrl-V replaces a selection even if
-  the cursor is where the cut left it.
-- **What spells another key after Esc?** We took it that anything does which begins as a terminal's
-  keys or reports do, even if the editor knows no such key. So Esc can still be lost before "Once"
-  or "[sic]", if they arrive together. Otherwise an unknown key would type its code into the copy.
-
 ## Rules that must always hold
 1. No printing calls for more of any piece than the shop owns, less what other jobs have tied up.
 2. Every line is in exactly one printing, whole and in order, unless it's flagged.
@@ -69,6 +61,8 @@
   already has leaves nothing to undo.
 - On a screen of fewer than 40 columns, the help leaves out Ctrl-D, Ctrl-L and Ctrl-F.
 - There are no Alt keys. A terminal sends Alt and a letter as Esc and that letter, and both count.
+- After Esc, whatever begins as a terminal's keys or reports do is read as one, even if the editor
+  knows no such key. Otherwise an unknown key would type its code into the copy.
 - A break stays on the upper half of a split line. If its line is cut, erased or joined to the one
   above, it passes to the next line, if any, and two on one line become one. Breaks aren't pasted,
   but the first of the lines that replace others takes the first one's break.
@@ -101,6 +95,8 @@
 - The rules for pastes don't apply to a cut that's put straight back. That leaves the cursor after
   what was cut, or at the start of the job's last line if that was cut with nothing selected.
   Cutting an empty last line and putting it back leaves nothing to undo.
+- An undo or a redo counts as a change, so Ctrl-V after one is a plain paste. So is Ctrl-V over a
+  selection, even if the cursor is where the cut left it.
 - Undoing an edit undoes what it did to kept printings, unless its lines have been tied up since.
   Then they stay in that printing, as both halves of an undone join do. A split that's undone goes
   to the later tie-up, if that has any of the letters that remain.
