@@ -7,6 +7,7 @@ import server/scenarios {
   write_file,
 }
 import ./formats
+import ./keyboard { ask_depth, backspace, escape, print, quit, select_all, undo }
 import ./letters
 import ./main
 import ./samples { shop_of }
@@ -49,7 +50,7 @@ fn expect_two_get_it(editors: [HostProcess]) {
   }
 
   expect editors.count(editor => shows(editor, "Tied up the type")) == 2
-  for editor in editors { editor.type_text("\x11") }
+  for editor in editors { editor.type_text(quit) }
   for editor in editors { expect editor.wait_for_exit(1m) == 0 }
   expect standing_jobs().size == 2
 }
@@ -144,13 +145,13 @@ test "copy that's erased during a failed save, and then brought back, is saved a
     _ = tasks.sleep(1s)
 
     set_disk_fault(:error_after(good_syncs))
-    editor.type_text("\x01\x7f")
+    editor.type_text("{select_all}{backspace}")
     expect becomes_true(1m, () => shows(editor, "Not saved"))
-    editor.type_text("\x1a")
+    editor.type_text(undo)
     expect becomes_true(1m, () => shows(editor, "1  ink"))
 
     set_disk_fault(:ok)
-    editor.type_text("\x11")
+    editor.type_text(quit)
     expect editor.wait_for_exit(1m) == 0 and saved_copy() == "ink\n"
   })
 }
@@ -161,7 +162,7 @@ test "copy is saved while later keys are still being handled" with scenarios {
   scenarios.run(main.main, autostart: false, () => {
     editor = open_job("poster")
     set_disk_fault(:slow(50ms))
-    editor.type_text("ink{"\x10".repeat(100)}")
+    editor.type_text("ink{print.repeat(100)}")
     _ = tasks.sleep(2s)
     editor.signal(:kill)
     expect editor.wait_for_exit(1s) is not none and saved_copy() == "ink\n"
@@ -177,7 +178,7 @@ test "however it's stopped in a backlog of keys, what it took in a second ago is
     write_file("shop/shop.json", formats.shop_to_json(shop_of([("Caslon", "@".repeat(60))])))
     editor = open_job("poster")
     set_disk_fault(:slow(50ms))
-    editor.type_text("@{"\t".repeat(screens)}\x10{"\t".repeat(4 - screens)}".repeat(60))
+    editor.type_text("@{"\t".repeat(screens)}{print}{"\t".repeat(4 - screens)}".repeat(60))
     _ = tasks.sleep(time)
     taken_in = (read_file("shop/jobs/poster/picking.txt") else "").count("@")
 
@@ -208,15 +209,15 @@ test "Esc is a key of its own when a word arrives along with it" with scenarios 
     write_file("shop/shop.json", formats.shop_to_json(shop_of([("Caslon", "aaaabb")])))
     write_file("shop/jobs/poster/copy.json", `{"passages": [{"typeface": 1, "text": "a"}]}`)
     editor = open_job("poster")
-    editor.type_text("\t\x1bbut")
+    editor.type_text("\t{escape}but")
     _ = tasks.sleep(1s)
     expect standing_jobs().is_empty() and shows(editor, "1  buta")
     saved = read_file("shop/jobs/poster/copy.json") else panic("the job is gone")
     expect formats.job_from_json(saved).keeping.stretches().is_empty()
 
-    editor.type_text("\x04")
+    editor.type_text(ask_depth)
     expect becomes_true(1s, () => shows(editor, "Depth:"))
-    editor.type_text("\x1bb")
+    editor.type_text("{escape}b")
     expect becomes_true(1s, () => shows(editor, "1  butba") and not shows(editor, "Depth:"))
   })
 }
@@ -241,7 +242,7 @@ test "a second editor is kept out of a job whose folder was replaced by a backup
     })
 
     expect_already_open("poster")
-    first.type_text("b\x11")
+    first.type_text("b{quit}")
     expect first.wait_for_exit(1m) == 0 and shows(open_job("poster"), "1  baa")
   })
 }

@@ -5,14 +5,9 @@ import extra/tui { Frame }
 import ./app { App }
 import ./folder { Folder }
 import ./formats
+import ./keyboard { ctrl_home, down, up }
 import ./shop { Shop }
 import ./view
-
-pub const up = "\x1b[A"
-pub const down = "\x1b[B"
-pub const left = "\x1b[D"
-pub const shift_left = "\x1b[1;2D"
-pub const escape = "\x1b"
 
 pub data Bench { state: App, session: ui.Session, frame: Frame }
 
@@ -76,5 +71,5 @@ pub fn Bench.count(edit self, entry: Str) {
 
 pub fn Bench.press_on_line(edit self, number: Int, keys: Str) {
   @turn_to("Copy")
-  @press("\x1b[1;5H{down.repeat(number - 1)}{keys}")
+  @press("{ctrl_home}{down.repeat(number - 1)}{keys}")
 }

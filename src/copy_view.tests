@@ -1,6 +1,10 @@
 import system { FakeDisk }
-import ./bench { Bench, down, escape, left, shift_left, up }
+import ./bench { Bench }
 import ./drawn { DrawnJob }
+import ./keyboard {
+  backspace, choose_face, ctrl_end, ctrl_home, cut, down, escape, left, line_end, next_shortage,
+  paste, quit, redo, shift_left, terminal_paste, undo, up,
+}
 import ./pieces
 import ./samples { shop_of }
 
@@ -14,17 +18,17 @@ test "keys type, move, select and undo" {
   expect bench.copy_text() == "abb\ncc\n" and bench.shows("1  abb") and bench.shows("2  cc")
   bench.press("{shift_left}{shift_left}")
   expect ui.highlighted_text(bench.frame).contains("ab")
-  bench.press("\x18\x1b[1;5F\x16")
+  bench.press("{cut}{ctrl_end}{paste}")
   expect bench.copy_text() == "b\nccab\n"
-  bench.press("\x01\x7f")
+  bench.press("{keyboard.select_all}{backspace}")
   expect bench.copy_text() == "\n"
-  bench.press("\x1a\x1a\x19")
+  bench.press("{undo}{undo}{redo}")
   expect bench.copy_text() == "b\nccab\n"
 }
 
 test "a paste is typed as it is, and none of it is taken for a key" {
   var bench = Bench.new(shop_of([("Caslon", "")]))
-  bench.press("\x1b[200~a\tb\rc\x11\x1b[201~")
+  bench.press(terminal_paste("a\tb\rc{quit}"))
   expect bench.copy_text() == "a b\nc\n" and not bench.session.has_quit()
 }
 
@@ -32,7 +36,7 @@ test "the copy scrolls to keep the cursor in view" {
   var bench = Bench.new(shop_of([("Caslon", "ab")]))
   bench.press("a{"\r".repeat(50)}{" ".repeat(100)}b")
   expect bench.shows("51 ") and bench.shows(" b") and not bench.shows("1  a")
-  bench.press("\x1b[1;5H")
+  bench.press(ctrl_home)
   expect bench.shows("1  a")
 }
 
@@ -48,7 +52,7 @@ test "the first shortage is marked as it's typed, and a division is proposed" {
   expect bench.shows("First shortage: 'a' in Caslon, on line 2.") and bench.shows("2 printings")
   expect bench.shows("Printing 2 starts here, for want of 'a' in Caslon")
   expect bench.shows("▶    2  caabb") and bench.marked(:yellow) == ["a"]
-  bench.press("\x0e")
+  bench.press(next_shortage)
   expect bench.state.job.editor.cursor == 5
 }
 
@@ -66,7 +70,7 @@ test "Ctrl-N goes round the shortages" {
   var bench = Bench.new(shop_of([("Caslon", "a")]))
   bench.press("a\ra\r z\r")
   for expected in [2, 5, 2] {
-    bench.press("\x0e")
+    bench.press(next_shortage)
     expect bench.state.job.editor.cursor == expected
   }
 }
@@ -98,7 +102,7 @@ test "divisions don't push the cursor off the screen" {
 
 test "a passage that's given another typeface draws on that case" {
   var bench = Bench.new(shop_of([("Caslon", "ab"), ("Gill", "aab")]))
-  bench.press("ab\r\rab\x14")
+  bench.press("ab\r\rab{choose_face}")
   expect bench.shows("Typeface for this passage") and bench.shows("2 printings")
   bench.press("{down}\r")
   expect bench.shows("Gill: left after printing 1") and bench.shows("a 1  b 0")
@@ -107,9 +111,9 @@ test "a passage that's given another typeface draws on that case" {
 
 test "a typeface can go to a selection, or to what's typed next, or nowhere" {
   var bench = Bench.new(shop_of([("Caslon", "ab"), ("Gill", "ab")]))
-  bench.press("ab{shift_left}\x14")
+  bench.press("ab{shift_left}{choose_face}")
   expect bench.shows("Typeface for the selection")
-  bench.press("{down}\r\x1b[F\x14{up}na\x14x{down}{escape}")
+  bench.press("{down}\r{line_end}{choose_face}{up}na{choose_face}x{down}{escape}")
   expect bench.state.job.editor.letters.map(letter => letter.face) == [1, 2, 1, 1]
   expect bench.copy_text() == "aba\n" and not bench.shows("Typeface for")
 }
@@ -131,7 +135,7 @@ test "the first shortage names a piece of which the copy up to there needs more"
   // The cursor goes to a new line, since a flagged one has a message of its own.
   var bench = Bench.open("card")
   bench.state.job = sample.job
-  bench.press("\x1b[1;5F\r")
+  bench.press("{ctrl_end}\r")
   expect needed.counts.any((piece, count) => {
     count > sample.free.get(piece)
       and bench.shows("First shortage: {sample.job.shop.piece_name(piece)}, on")

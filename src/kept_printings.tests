@@ -1,16 +1,14 @@
 // Kept printings, from the keys that are pressed to the picking lists and the screens.
 import random
 import system { FakeDisk }
-import ./bench { Bench, down, up }
+import ./bench { Bench }
 import ./folder { Folder }
+import ./keyboard { backspace, choose_face, cut, delete, down, line_end, redo, undo }
 import ./picking
 import ./samples { case_of, shop_of }
 import ./shop { Standing }
 
 with Fs, Disk, FileInfo, FileControl = FakeDisk.new()
-
-const line_end = "\x1b[F"
-const backspace = "\x7f"
 
 // The shop owns four a's, and the job "card" has these standing.
 fn typed(text: Str, card: Str = "") -> Bench {
@@ -91,7 +89,7 @@ test "another typeface is a change, but a line that can no longer be set isn't" 
   bench.return_type("poster")
   bench.count("a 0")
   expect bench.shows("1 flagged") and bench.lists() == ["Line 1 kept"]
-  bench.press_on_line(1, "\x14{down}\r")
+  bench.press_on_line(1, "{choose_face}{down}\r")
   expect bench.lists() == ["Line 1 changed"]
 }
 
@@ -155,7 +153,7 @@ test "the parts that hold a change lose its mark if it's taken back" {
   var bench = in_parts()
   bench.press_on_line(3, " ")
   bench.press_on_printing(1, "t")
-  bench.press_on_line(3, "\x1b[3~")
+  bench.press_on_line(3, delete)
   expect bench.lists() == ["Line 1 kept", "Line 2 kept", "Line 3 kept", "Line 4 kept"]
 }
 
@@ -207,7 +205,7 @@ test "a standing line that's joined to the one above is warned of, and an undo b
   bench.press_on_line(3, "{backspace}\t")
   expect bench.lists() == ["Line 1", "Line 2", "Lines 3 to 4"]
   expect bench.shows("the plan has changed") and not bench.shows("■")
-  bench.press_on_line(1, "\x1a")
+  bench.press_on_line(1, undo)
   expect bench.lists() == ["Lines 1 to 2", "Line 3 kept", "Lines 4 to 5"]
   bench.expect_standing(2)
 }
@@ -224,7 +222,7 @@ test "erasing the empty line above a kept printing leaves it standing" {
 test "a printing isn't taken for the standing one just by its number and pieces" {
   var bench = typed("aa\raa\raa", card: "aa")
   bench.press_on_printing(1, "t")
-  bench.press_on_line(1, each("\x18\t", "aa\r\t"))
+  bench.press_on_line(1, each("{cut}\t", "aa\r\t"))
   expect bench.shows("the plan has changed") and not bench.shows("■")
   bench.wait(1s)
   var reopened = Bench.open("poster")
@@ -264,9 +262,9 @@ test "no part of a standing printing can be let go, though it has changed" {
 
 test "letting a part go lets all its parts go, and no undo or redo brings them back" {
   var bench = in_parts()
-  bench.press_on_line(2, "\x18\r\x1a")
+  bench.press_on_line(2, "{cut}\r{undo}")
   bench.press_on_printing(each(1..4), "u")
-  for keys in ["", "\x19", "\x1a\x1a"] {
+  for keys in ["", redo, "{undo}{undo}"] {
     bench.press_on_line(1, keys)
     expect bench.state.job.marks().all(mark => mark is none)
   }

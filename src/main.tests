@@ -3,6 +3,7 @@ import sockets { FakeSignals }
 import system { FakeDisk, FakeEnv, FakeLog, FakeStdin, FakeStdout }
 import unix { FakeTerminal }
 import ./formats { Manuscript }
+import ./keyboard { ask_depth, down, interrupt, print, quit, toggle_break, toggle_numbers }
 import ./samples { shop_of }
 
 with Env = FakeEnv { vars: Map(), arguments: ["shop", "poster"] },
@@ -21,15 +22,15 @@ fn has_logged(text: Str) -> Bool { Log.lines.any(line => line.contains(text)) }
 
 test "the copy is saved at a quit, and is there the next time" {
   run_as_written()  // If a key were lost, the program would rightly keep running.
-  Stdin.after(1s, "ink\x11")
+  Stdin.after(1s, "ink{quit}")
   expect main() == 0 and Terminal.mode is :normal and saved_copy() == "ink\n"
-  Stdin.after(1s, "p\x11")
+  Stdin.after(1s, "p{quit}")
   expect main() == 0 and saved_copy() == "pink\n"
 }
 
 test "the copy is saved at Ctrl-C" {
   run_as_written()
-  Stdin.after(1s, "ink\x03")
+  Stdin.after(1s, "ink{interrupt}")
   expect main() == 130 and saved_copy() == "ink\n"
 }
 
@@ -45,7 +46,7 @@ test "copy that can't be saved is printed at the end" {
   run_as_written()
   Fs.free_bytes = 0
   Stdin.after(1s, "ink\rpot")
-  Stdin.after(3s, "\x11")
+  Stdin.after(3s, quit)
   expect main() == 1 and has_logged("printed above")
   expect Stdout.out.contains("Not saved") and Stdout.out.contains("ink\npot\n")
 }
@@ -61,7 +62,7 @@ test "a file that can't be opened isn't taken for a new one" {
   run_as_written()
   write_shop("ink", "ink")
   Fs.denied = [each("shop/shop.json", "shop/jobs/poster/copy.json")]
-  Stdin.after(1s, "\x11")
+  Stdin.after(1s, quit)
   expect main() == 1 and has_logged("can't read the")
 }
 
@@ -97,9 +98,9 @@ test "--print needs no terminal, and its exit code says whether a line was left 
 test "a printing stays kept after a quit, in the editor and in --print" {
   run_as_written()
   write_shop("aa", "aa\naa\naa")
-  Stdin.after(1s, "\tt\ta 4\r\try\x11")
+  Stdin.after(1s, "\tt\ta 4\r\try{quit}")
   expect main() == 0
-  Stdin.after(1s, "\x1b[B \x11")
+  Stdin.after(1s, "{down} {quit}")
   expect main() == 0
   Env.arguments = ["shop", "poster", "--print"]
   expect main() == 0 and Stdout.out.contains("Line 1, 2 pieces\nTied up already.\n")
@@ -109,13 +110,13 @@ test "a printing stays kept after a quit, in the editor and in --print" {
 test "--print goes by the depth and the breaks that were set before a quit" {
   run_as_written()
   (text, keys, code, rows) = each(
-    ("a\na\na\na\na\na\na", "\x043\r", 0, "\nPages 2 to 3\nLines 4 to 7, 4 pieces\n"),
-    ("a\na\na\na\na", "\x1b[B\x1b[B\x0c", 0, "\nPage 2\nLines 3 to 5, 3 pieces\n"),
-    ("aa\nb\naa\na", "\x042\r", 3, "\nPage 2\nLines 3 to 4, 3 pieces\n"),
+    ("a\na\na\na\na\na\na", "{ask_depth}3\r", 0, "\nPages 2 to 3\nLines 4 to 7, 4 pieces\n"),
+    ("a\na\na\na\na", "{down}{down}{toggle_break}", 0, "\nPage 2\nLines 3 to 5, 3 pieces\n"),
+    ("aa\nb\naa\na", "{ask_depth}2\r", 3, "\nPage 2\nLines 3 to 4, 3 pieces\n"),
   )
 
   write_shop("aaaa", text)
-  Stdin.after(1s, "{keys}\x10\x11")
+  Stdin.after(1s, "{keys}{print}{quit}")
   expect main() == 0
   Env.arguments = ["shop", "poster", "--print"]
   expect main() == code and Stdout.out.contains(rows)
@@ -132,7 +133,7 @@ test "--print has the page numbers, and its exit code says whether anything was 
   )
 
   write_shop("aaaa123", text)
-  Stdin.after(1s, "\x04{depth}\r\x06\x11")
+  Stdin.after(1s, "{ask_depth}{depth}\r{toggle_numbers}{quit}")
   expect main() == 0
   Env.arguments = ["shop", "poster", "--print"]
   expect main() == code and Stdout.out.contains(rows)
@@ -142,7 +143,7 @@ test "--print has the page numbers, and its exit code says whether anything was 
 test "--print says to put back the job's own standing type, as Ctrl-P does" {
   run_as_written()
   write_shop("aaaa", "aa\n".repeat(7))
-  Stdin.after(1s, "\t\x1b[Bt\x10\x11")
+  Stdin.after(1s, "\t{down}t{print}{quit}")
   expect main() == 0
   Env.arguments = ["shop", "poster", "--print"]
   expect main() == 0 and Stdout.out.contains("First put back the type of printings 2 and 3.")
@@ -153,6 +154,6 @@ test "a job whose name is as long as a folder's can be is locked and saved" {
   run_as_written()
   name = "j".repeat(255)
   Env.arguments = ["shop", name]
-  Stdin.after(1s, "ink\x11")
+  Stdin.after(1s, "ink{quit}")
   expect main() == 0 and io.exists("shop/jobs/{name}/copy.json")
 }

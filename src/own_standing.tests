@@ -2,14 +2,13 @@
 import io
 import random
 import system { FakeDisk }
-import ./bench { Bench, down }
+import ./bench { Bench }
+import ./keyboard { backspace, cut, down, line_end, print, undo }
 import ./samples { case_of, shop_of }
 import ./shop { Standing }
 
 with Fs, Disk, FileInfo, FileControl = FakeDisk.new()
 
-const line_end = "\x1b[F"
-const print = "\x10"
 const warning = "This job has type standing. Put it back first."
 
 // Seven lines of "aa", in four printings.
@@ -74,7 +73,7 @@ fn Bench.take_any_step(edit self, edit rng: random.Rng) {
     1 => @count("a {rng.below(8)}")
     2 => @press_on_printing(printing, "u")
     3 | 4 => @press_on_printing(printing, "t")
-    else => @press_on_line(line, ["a", "b", "aa\r", "\x7f", "\x18", "\x1a"][rng.below(6)])
+    else => @press_on_line(line, ["a", "b", "aa\r", backspace, cut, undo][rng.below(6)])
   }
 }
 

@@ -1,18 +1,15 @@
 // Page numbers, from the keys that are pressed to the picking lists and the screens.
 import random
 import system { FakeDisk }
-import ./bench { Bench, down }
+import ./bench { Bench }
 import ./job { Mark }
+import ./keyboard {
+  ask_depth, choose_face, down, line_end, next_shortage, redo, terminal_paste, toggle_numbers, undo,
+}
 import ./picking
 import ./samples { case_of, shop_of }
 
 with Fs, Disk, FileInfo, FileControl = FakeDisk.new()
-
-const ask_depth = "\x04"
-const toggle_numbers = "\x06"
-const choose_face = "\x14"
-const redo = "\x19"
-const undo = "\x1a"
 
 // Each typeface has four a's and nine of every figure. The text has a / between its lines.
 fn typed(text: Str, depth: Int) -> Bench {
@@ -109,7 +106,7 @@ test "of the printings of an overfull page, only the last sets its number" {
 test "the numbers are all in the typeface at the cursor, whatever their pages are in" {
   var bench = typed("a1//a", 2)
   bench.press_on_line(2, "{choose_face}{down}na")
-  bench.press_on_line(2, "\x1b[F{toggle_numbers}")
+  bench.press_on_line(2, "{line_end}{toggle_numbers}")
   expect picking.pages(bench.state.job) == """
     poster: picking list for printing 1 of 1
     Pages 1 to 2
@@ -202,7 +199,7 @@ test "the first shortage may be in a number, and Ctrl-N goes there and to one th
   expect bench.shows("Printing 2 starts here, for want of '2' in Roman on page 2")
   expect bench.galley()[2..4] == ["     2  a", "▶       -- number 2 in Roman --"]
   for expected in [3, 7, 3] {
-    bench.press("\x0e")
+    bench.press(next_shortage)
     expect bench.state.job.editor.cursor == expected
   }
 }
@@ -224,7 +221,7 @@ test "the lists have just the pieces for their rows, and each number once, unles
   texts = List.filled_by(1 + rng.below(12), _ => ["", "a", "1", "a1", "12", "2a2"][rng.below(6)])
   (depth, free) = (1 + rng.below(3), case_of(case))
   var bench = Bench.new(shop_of([("Roman", case)]), (80, 60))
-  bench.press("\x1b[200~{texts.join("\r")}\x1b[201~{ask_depth}{depth}\r{toggle_numbers}")
+  bench.press("{terminal_paste(texts.join("\r"))}{ask_depth}{depth}\r{toggle_numbers}")
 
   copies = bench.copies()
   for at, printing in bench.state.job.plan.printings {

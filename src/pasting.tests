@@ -1,25 +1,15 @@
 // Cutting and pasting, from the keys that are pressed to the picking lists and the screens.
 import system { FakeDisk }
-import ./bench { Bench, down, up }
+import ./bench { Bench }
+import ./keyboard {
+  ask_depth, choose_face, cut, down, line_end, paste, redo, select_all, shift_down, shift_end,
+  shift_up, terminal_paste, toggle_break, toggle_numbers, undo, up,
+}
 import ./letters
 import ./picking
 import ./samples { shop_of }
 
 with Fs, Disk, FileInfo, FileControl = FakeDisk.new()
-
-const select_all = "\x01"
-const ask_depth = "\x04"
-const toggle_numbers = "\x06"
-const toggle_break = "\x0c"
-const choose_face = "\x14"
-const paste = "\x16"
-const cut = "\x18"
-const redo = "\x19"
-const undo = "\x1a"
-const line_end = "\x1b[F"
-const shift_up = "\x1b[1;2A"
-const shift_down = "\x1b[1;2B"
-const shift_end = "\x1b[1;2F"
 
 // The shop has four a's, nine b's and nine of every figure. The text has a / between its lines.
 fn typed(text: Str) -> Bench {
@@ -135,7 +125,7 @@ test "an empty last line is put back as it was, and another Ctrl-V adds a copy o
 
 test "a break stays on the first of the lines that are pasted on its empty line" {
   (pasted, last_line) = each(("b/bb/bbb", 5), ("b/bb/bbb/", 6))
-  bench = typed("a/a/{toggle_break}\x1b[200~{pasted}\x1b[201~")
+  bench = typed("a/a/{toggle_break}{terminal_paste(pasted)}")
   page = bench.state.job.plan.pages[2]
   expect bench.lines() == "a/a/^{pasted}"
   expect (page.number, page.start + 1, page.end) == (2, 3, last_line)

@@ -1,6 +1,7 @@
 import io
 import system { FakeDisk }
-import ./bench { Bench, escape, up }
+import ./bench { Bench }
+import ./keyboard { escape, page_down, print, up }
 import ./samples { shop_of }
 
 with Fs, Disk, FileInfo, FileControl = FakeDisk.new()
@@ -21,17 +22,17 @@ test "a long picking list scrolls" {
   var bench = Bench.new(shop_of([("Caslon", "ab")]))
   bench.press("a{"\r".repeat(25)}b\t")
   expect not bench.shows("26  b")
-  bench.press("\x1b[6~")
+  bench.press(page_down)
   expect bench.shows("26  b")
 }
 
 test "Ctrl-P prints every picking list to a file, or says why it can't" {
   var bench = Bench.new(shop_of([("Caslon", "a")]))
-  bench.press("a\ra\x10")
+  bench.press("a\ra{print}")
   expect bench.shows("Printed 2 picking lists to shop/jobs/poster/picking.txt")
   expect io.read_text("shop/jobs/poster/picking.txt") == picking.pages(bench.state.job)
   Fs.free_bytes = 0
-  bench.press("\x10")
+  bench.press(print)
   expect bench.shows("Not done: can't write the picking lists")
   bench.press("a")
   expect not bench.shows("Not done")

@@ -1,8 +1,9 @@
 import io
 import system { FakeDisk }
-import ./bench { Bench, down }
+import ./bench { Bench }
 import ./folder { Folder }
 import ./formats
+import ./keyboard { backspace, ctrl_end, ctrl_home, down, new_face, print, rename_face, shift_tab }
 import ./samples { case_of, shop_of }
 
 with Fs, Disk, FileInfo, FileControl = FakeDisk.new()
@@ -27,11 +28,11 @@ test "type that one job ties up divides another, until it's returned" {
 
 test "the next printing takes the place of the last, and a change to the copy is pointed out" {
   var poster = Bench.new(shop_of([("Caslon", "aab")]))
-  poster.press("aa\rab\x1b[1;5H\tt{down}t")
+  poster.press("aa\rab{ctrl_home}\tt{down}t")
   expect poster.shows("Tied up the type of printing 2, in place of printing 1.")
     and poster.shows("■ 2.")
   expect saved_standing() == [Standing { job: "poster", printing: 2, pieces: case_of("ab") }]
-  poster.press("\x1b[Z\x1b[1;5F\x7f\t")
+  poster.press("{shift_tab}{ctrl_end}{backspace}\t")
   expect poster.shows("the plan has changed") and not poster.shows("■")
 }
 
@@ -47,7 +48,7 @@ test "every screen follows a job that ties up more type for the same printing" {
   menu.press("a\tt")
   poster.wait(1s)
   expect poster.shows("1 printing")
-  menu.press("\x1b[Za\tt")
+  menu.press("{shift_tab}a\tt")
   poster.wait(1s)
   expect poster.shows("2 printings")
 }
@@ -61,14 +62,14 @@ test "a plan that's out of date ties up nothing, and isn't printed" {
   poster.press("t")
   expect poster.shows("Not done: there's no longer enough 'a' in Caslon")
     and poster.shows("2 printings")
-  card.press("\x10")
+  card.press(print)
   expect card.shows("Printed 2 picking lists")
   expect saved_standing().map(each => each.job) == ["menu"]
 }
 
 test "type that was tied up after the question was asked isn't returned" {
   var poster = Bench.new(shop_of([("Caslon", "aab")])), menu = Bench.open("menu")
-  menu.press("aa\rab\x1b[1;5H\tt")
+  menu.press("aa\rab{ctrl_home}\tt")
   poster.wait(1s)
   poster.press("\t\t\tr")
   menu.press("{down}t")
@@ -82,20 +83,20 @@ test "while the shop can't be read, it isn't changed and nothing is printed" {
   poster.press("a\tt")
   expect poster.shows("The counts may be old")
     and io.read_text("shop/shop.json") == "half of an edit"
-  poster.press("\x10")
+  poster.press(print)
   expect poster.shows("nothing is printed") and not io.exists("shop/jobs/poster/picking.txt")
 
   io.save("shop/shop.json", formats.shop_to_json(shop_of([("Caslon", "a")])))
-  poster.press("\x10")
+  poster.press(print)
   expect poster.shows("Printed 1 picking list") and not poster.shows("The counts may be old")
 }
 
 test "a shop whose file has gone isn't taken for a new one" {
   var poster = Bench.new(shop_of([("Caslon", "a")]))
-  poster.press("a\x10")
+  poster.press("a{print}")
   printed = io.read_text("shop/jobs/poster/picking.txt")
   io.remove("shop/shop.json")
-  poster.press("\x10")
+  poster.press(print)
   expect io.read_text("shop/jobs/poster/picking.txt") == printed
   expect poster.shows("The counts may be old")
 }
@@ -114,7 +115,9 @@ test "however the shop becomes unreadable, the plan stays and no key writes a fi
 
   files = copy Fs.files
   poster.wait(each(0s, 1s))
-  poster.press(each("\x10", "\tt", "\t\ta 5\r", "\t\t\x0eGill\r", "\t\t\x12s\r", "\t\t\try"))
+  poster.press(
+    each(print, "\tt", "\t\ta 5\r", "\t\t{new_face}Gill\r", "\t\t{rename_face}s\r", "\t\t\try")
+  )
   expect poster.state.job.shop.value == current and Fs.files == files
   expect poster.shows("Not done") and poster.shows("The counts may be old")
 }

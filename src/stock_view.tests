@@ -1,5 +1,6 @@
 import system { FakeDisk }
-import ./bench { Bench, up }
+import ./bench { Bench }
+import ./keyboard { up }
 import ./pieces { fi }
 import ./samples { case_of, shop_of }
 import ./shop { Standing }

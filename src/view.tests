@@ -1,5 +1,10 @@
 import system { FakeDisk }
-import ./bench { Bench, escape }
+import ./bench { Bench }
+import ./keyboard {
+  ask_depth, backspace, choose_face, cut, delete, down, escape, left, new_face, next_shortage,
+  page_down, page_up, paste, print, redo, rename_face, right, select_all, shift_right, shift_tab,
+  shift_up, toggle_break, toggle_numbers, undo, up,
+}
 import ./letters
 import ./pieces { fi }
 import ./samples { case_of, shop_of }
@@ -14,14 +19,19 @@ test "on every screen, the copy is saved within half a second" {
   expect bench.state.folder.read_copy("poster")?.letters == letters.from_text("ink\n", 1)
 }
 
-const typing = "a|f|i|n|r|t|u|y| |1|語|\u{301}|a 1|aa\rfi\r|\r|\x7f|\x1b[3~"
-const moving = "\t|\x1b[Z|\x1b|\x1b[A|\x1b[B|\x1b[C|\x1b[D|\x1b[1;2A|\x1b[1;2C|\x1b[5~|\x1b[6~"
-const shortcuts = "\x01|\x04|\x041\r|\x042\r|\x06|\x0c|\x0e|\x10|\x12|\x14|\x16|\x18|\x19|\x1a"
-const keys: List<Text> = "{typing}|{moving}|{shortcuts}".split('|').map(key => Text(key))
+const typing = "a|f|i|n|r|t|u|y| |1|語|\u{301}|a 1|aa\rfi\r|\r|{backspace}|{delete}"
+const switching = "\t|{shift_tab}|{escape}"
+const moving = "{up}|{down}|{right}|{left}|{shift_up}|{shift_right}|{page_up}|{page_down}"
+const editing = "{select_all}|{choose_face}|{paste}|{cut}|{redo}|{undo}"
+const paging = "{ask_depth}|{ask_depth}1\r|{ask_depth}2\r|{toggle_numbers}|{toggle_break}"
+const others = "{next_shortage}|{print}|{rename_face}"
+
+const keys: List<Text> =
+  "{typing}|{switching}|{moving}|{editing}|{paging}|{others}".split('|').map(key => Text(key))
 
 test "on every screen and in every dialog, Esc does the same however soon the next key follows" {
   var slow = Bench.new(shop_of([("Caslon", "aa")])), quick = Bench.open("poster")
-  place = each("", "\x04", "\x14", "\t", "\t\t", "\t\t\x0e", "\t\t\t", "\t\t\tr")
+  place = each("", ask_depth, choose_face, "\t", "\t\t", "\t\t{new_face}", "\t\t\t", "\t\t\tr")
   next = each(keys)
   slow.press("a\tt\t\t\t{place}{escape}")
   slow.press(next)
@@ -64,11 +74,11 @@ test "no number that a shop's file can hold breaks a screen or an action" {
 
   var bench = Bench.new(current)
   for step in [
-    "a fffi\rfi\x0e\x10\x14",
+    "a fffi\rfi{next_shortage}{print}{choose_face}",
     "\r\t",
     "t\t",
-    "a 1\r\x0eGill\r",
-    "\x0eBodoni\r",
+    "a 1\r{new_face}Gill\r",
+    "{new_face}Bodoni\r",
     "\tr",
     "y",
   ] {

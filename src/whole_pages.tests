@@ -1,20 +1,14 @@
 // Pages, from the keys that are pressed to the picking lists and the screens.
 import random
 import system { FakeDisk }
-import ./bench { Bench, escape }
+import ./bench { Bench }
+import ./keyboard { ask_depth, backspace, cut, escape, redo, toggle_break, undo }
 import ./samples { shop_of }
 import ./job { Mark }
 import ./paging
 import ./picking
 
 with Fs, Disk, FileInfo, FileControl = FakeDisk.new()
-
-const ask_depth = "\x04"
-const toggle_break = "\x0c"
-const cut = "\x18"
-const redo = "\x19"
-const undo = "\x1a"
-const backspace = "\x7f"
 
 // The shop owns four a's. The text has a / between its lines.
 fn typed(text: Str, depth: Str) -> Bench {

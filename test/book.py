@@ -8,6 +8,7 @@ import collections, fcntl, json, os, pty, random, re, select, struct, subprocess
 PROGRAM = os.environ["PROGRAM"]
 WORDS = "the quick brown fox jumps over a lazy dog office waffle fine fly off stone press ink".split()
 JOINED = ["ff", "fi", "fl", "ffi", "ffl"]
+CTRL_END, ASK_DEPTH, TOGGLE_NUMBERS, TOGGLE_BREAK, QUIT = b"\x1b[1;5F", b"\x04", b"\x06", b"\x0c", b"\x11"
 
 rng = random.Random(1)
 lines = [" ".join(rng.choices(WORDS, k=12)) for _ in range(10_000)]
@@ -98,10 +99,10 @@ terminal, editor = open_book()
 try:
     wait_for(b"First shortage")
     started = time.monotonic()
-    os.write(terminal, b"\x1b[1;5F\r" + b"a" * 19 + b"Z")
+    os.write(terminal, CTRL_END + b"\r" + b"a" * 19 + b"Z")
     wait_for(b"flagged")
     print(f"{(time.monotonic() - started) / 22 * 1000:.0f} ms a key")
-    os.write(terminal, b"\x11")
+    os.write(terminal, QUIT)
     wait_for(b"\x1b[?1049l")
     assert editor.wait(30) == 0
 finally:
@@ -153,9 +154,9 @@ count_each(1_000_000)
 terminal, editor = open_book()
 try:
     wait_for(b"1 printing")
-    os.write(terminal, b"\x04999\r\x0c")
+    os.write(terminal, ASK_DEPTH + b"999\r" + TOGGLE_BREAK)
     wait_for(b"(break)")
-    os.write(terminal, b"\x11")
+    os.write(terminal, QUIT)
     wait_for(b"\x1b[?1049l")
     assert editor.wait(30) == 0
 finally:
@@ -174,7 +175,7 @@ with open("shop/shop.json", "w") as file:
 terminal, editor = open_book()
 try:
     wait_for(b"1 printing")
-    os.write(terminal, b"\x041\r\x06\x11")
+    os.write(terminal, ASK_DEPTH + b"1\r" + TOGGLE_NUMBERS + QUIT)
     wait_for(b"\x1b[?1049l")
     assert editor.wait(30) == 0
 finally:
