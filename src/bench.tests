@@ -5,7 +5,8 @@ import extra/tui { Frame }
 import ./app { App }
 import ./folder { Folder }
 import ./formats
-import ./keyboard { ctrl_home, down, up }
+import ./keyboard { ask_depth, ctrl_home, down, up }
+import ./samples { four_a_shop }
 import ./shop { Shop }
 import ./view
 
@@ -16,6 +17,14 @@ pub fn Bench.new(current: Shop, size: (Int, Int) = (80, 24)) -> Bench {
   io.make_folders("shop")
   io.save("shop/shop.json", formats.shop_to_json(current))
   Bench.open("poster", size)
+}
+
+// The same, with these keys pressed and then this depth set. A / in the keys is Enter.
+pub fn Bench.typed(keys: Str, current: Shop = four_a_shop(), depth: Int? = none) -> Bench {
+  var bench = Bench.new(current)
+  bench.press(keys.replace("/", "\r"))
+  if depth is some(lines) { bench.press("{ask_depth}{lines}\r") }
+  bench
 }
 
 pub fn Bench.open(job: Str, size: (Int, Int) = (80, 24)) -> Bench {

@@ -5,21 +5,16 @@ import ./bench { Bench }
 import ./folder { Folder }
 import ./keyboard { backspace, choose_face, cut, delete, down, line_end, redo, undo }
 import ./picking
-import ./samples { case_of, shop_of }
-import ./shop { Standing }
+import ./samples { case_of, four_a_shop, shop_of }
+import ./shop { Shop, Standing }
 
 with Fs, Disk, FileInfo, FileControl = FakeDisk.new()
 
-// The shop owns four a's, and the job "card" has these standing.
-fn typed(text: Str, card: Str = "") -> Bench {
-  var current = shop_of([("Caslon", "aaaa")])
-  if not card.is_empty() {
-    current.tie_up(Standing { job: "card", printing: 1, pieces: case_of(card) })
-  }
-
-  var bench = Bench.new(current)
-  bench.press(text)
-  bench
+// The shop owns four a's, and the job "card" has two of them standing.
+fn shared_shop() -> Shop {
+  var current = four_a_shop()
+  current.tie_up(Standing { job: "card", printing: 1, pieces: case_of("aa") })
+  current
 }
 
 // The lines of each picking list, and a word for the row under its count of pieces.
@@ -49,7 +44,7 @@ fn Bench.expect_standing(edit self, number: Int) {
 }
 
 test "no line is missed when another job's type is returned after a tie-up" {
-  var bench = typed("aa\raa\raa", card: "aa")
+  var bench = Bench.typed("aa/aa/aa", shared_shop())
   bench.press_on_printing(1, "t")
   bench.return_type("card")
   expect bench.lists() == ["Line 1 kept", "Lines 2 to 3"]
@@ -57,7 +52,7 @@ test "no line is missed when another job's type is returned after a tie-up" {
 }
 
 test "the copy says which divisions are there because of a kept printing" {
-  var bench = typed("aa\raa\raa\raa\raa", card: "aa")
+  var bench = Bench.typed("aa/aa/aa/aa/aa", shared_shop())
   bench.press_on_printing(2, "t")
   bench.return_type("card")
   bench.turn_to("Copy")
@@ -72,7 +67,7 @@ fn Bench.has_sign(self, text: Str, sign: Str) -> Bool {
 }
 
 test "a kept printing is marked as changed for as long as its text differs" {
-  var bench = typed("aa\raa\raa", card: "aa")
+  var bench = Bench.typed("aa/aa/aa", shared_shop())
   bench.press_on_printing(1, "t")
   for job in ["card", "poster"] { bench.return_type(job) }
   bench.press_on_line(1, "{line_end}a\t")
@@ -94,7 +89,7 @@ test "another typeface is a change, but a line that can no longer be set isn't" 
 }
 
 test "a line that was left out and can now be set is a change, until the next tie-up" {
-  var bench = typed("aa\rb\raa\raa")
+  var bench = Bench.typed("aa/b/aa/aa")
   bench.press_on_printing(1, "t")
   expect bench.lists() == ["Lines 1 to 3 kept", "Line 4"]
   bench.count("b 1")
@@ -104,7 +99,7 @@ test "a line that was left out and can now be set is a change, until the next ti
 }
 
 test "what's kept is the printing that was shown, even if the shop has just changed" {
-  var bench = typed("aa\rb\raa", card: "aa"), card = Bench.open("card")
+  var bench = Bench.typed("aa/b/aa", shared_shop()), card = Bench.open("card")
   card.return_type("card")
   card.count("b 1")
   bench.press_on_printing(1, "t")
@@ -112,7 +107,7 @@ test "what's kept is the printing that was shown, even if the shop has just chan
 }
 
 test "a kept printing is divided only while it doesn't fit" {
-  var bench = typed("aa\raa\raa")
+  var bench = Bench.typed("aa/aa/aa")
   bench.press_on_printing(1, "t")
   bench.return_type("poster")
   bench.count("a 2")
@@ -125,7 +120,7 @@ test "a kept printing is divided only while it doesn't fit" {
 
 // One kept printing of four lines, in four parts.
 fn in_parts() -> Bench {
-  var bench = typed("a\r a\r  a\r   a\tt")
+  var bench = Bench.typed("a/ a/  a/   a\tt")
   bench.return_type("poster")
   bench.count("a 1")
   bench
@@ -158,14 +153,14 @@ test "the parts that hold a change lose its mark if it's taken back" {
 }
 
 test "a tie-up that's refused, or that didn't reach the shop, keeps nothing" {
-  var bench = typed("aa\raa\raa"), card = Bench.open("card")
+  var bench = Bench.typed("aa/aa/aa"), card = Bench.open("card")
   if each(true, false) { card.press("a\tt") } else { Fs.free_bytes = 0 }
   bench.press_on_printing(1, "t")
   expect not bench.shows("Tied up") and bench.state.job.marks().all(mark => mark is none)
 }
 
 test "a tie-up isn't done until the job is saved, and that's tried again" {
-  var bench = typed("aa")
+  var bench = Bench.typed("aa")
   Fs.denied = ["shop/jobs/poster/copy.json"]
   bench.press("\tt")
   expect bench.shows("May not be saved") and not bench.shows("Tied up the type")
@@ -176,7 +171,7 @@ test "a tie-up isn't done until the job is saved, and that's tried again" {
 
 // Of five lines, the third is kept and standing. It was tied up as printing 3.
 fn third_line_standing() -> Bench {
-  var bench = typed("aa\raa\raa\raa\raa", card: "aa")
+  var bench = Bench.typed("aa/aa/aa/aa/aa", shared_shop())
   bench.press_on_printing(3, "t")
   bench.return_type("card")
   bench
@@ -211,7 +206,7 @@ test "a standing line that's joined to the one above is warned of, and an undo b
 }
 
 test "erasing the empty line above a kept printing leaves it standing" {
-  var bench = typed("aa\raa\r\raa\raa")
+  var bench = Bench.typed("aa/aa//aa/aa")
   for number in [1, 2] { bench.press_on_printing(number, "t") }
   expect bench.lists() == ["Lines 1 to 3 kept", "Lines 4 to 5 kept"]
   bench.press_on_line(4, backspace)
@@ -220,7 +215,7 @@ test "erasing the empty line above a kept printing leaves it standing" {
 }
 
 test "a printing isn't taken for the standing one just by its number and pieces" {
-  var bench = typed("aa\raa\raa", card: "aa")
+  var bench = Bench.typed("aa/aa/aa", shared_shop())
   bench.press_on_printing(1, "t")
   bench.press_on_line(1, each("{cut}\t", "aa\r\t"))
   expect bench.shows("the plan has changed") and not bench.shows("■")
@@ -242,7 +237,7 @@ test "type that's standing with no record in the job is marked by its number, an
 }
 
 test "a kept printing can be let go once its type is returned" {
-  var bench = typed("aa\raa\raa", card: "aa")
+  var bench = Bench.typed("aa/aa/aa", shared_shop())
   bench.press_on_printing(1, "t")
   bench.return_type("card")
   bench.press_on_printing(each(1, 2), "u")
@@ -253,7 +248,7 @@ test "a kept printing can be let go once its type is returned" {
 }
 
 test "no part of a standing printing can be let go, though it has changed" {
-  var bench = typed("aa\tt")
+  var bench = Bench.typed("aa\tt")
   bench.press_on_line(1, "aaa\r")
   bench.press_on_printing(each(1, 2), "u")
   expect bench.shows("Not done: its type is standing")
@@ -332,7 +327,7 @@ test "whatever happens to the type, lines that were tied up together share with 
 ) {
   var rng = random.new(seed), lines = List<ModelLine>()
   for _ in 0..=rng.below(7) { lines.push(ModelLine { wanted: rng.below(4) }) }
-  var bench = typed(lines.map(line => "a".repeat(line.wanted)).join("\r"), card: "aa")
+  var bench = Bench.typed(lines.map(line => "a".repeat(line.wanted)).join("/"), shared_shop())
   bench.wait(1s)
   var latest: Int? = none
   for step in 0..10 {

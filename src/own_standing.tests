@@ -13,9 +13,7 @@ const warning = "This job has type standing. Put it back first."
 
 // Seven lines of "aa", in four printings.
 fn four_printings() -> Bench {
-  var bench = Bench.new(shop_of([("Caslon", "aaaa{"b".repeat(9)}")]))
-  bench.press("aa{"\raa".repeat(6)}")
-  bench
+  Bench.typed("aa{"/aa".repeat(6)}", shop_of([("Caslon", "aaaa{"b".repeat(9)}")]))
 }
 
 fn is_about_putting_back(row: Str) -> Bool { row.contains("put back") or row.contains("it back") }
@@ -88,8 +86,7 @@ test "whatever is done, no list but the standing printing's is silent about the 
     pieces: case_of("aa"),
   })
 
-  var bench = Bench.new(current)
-  bench.press("aa{"\raa".repeat(6)}")
+  var bench = Bench.typed("aa{"/aa".repeat(6)}", current)
   for _ in 0..8 {
     bench.take_any_step(edit rng)
     has_standing = bench.state.folder.read_shop().standing.any(each => each.job == "poster")

@@ -8,19 +8,18 @@ import ./keyboard {
 }
 import ./picking
 import ./samples { case_of, shop_of }
+import ./shop { Shop }
 
 with Fs, Disk, FileInfo, FileControl = FakeDisk.new()
 
-// Each typeface has four a's and nine of every figure. The text has a / between its lines.
-fn typed(text: Str, depth: Int) -> Bench {
+// Each typeface has four a's and nine of every figure.
+fn shop_with_figures() -> Shop {
   case = "aaaa{"0123456789".repeat(9)}"
-  var bench = Bench.new(shop_of([("Roman", case), ("Italic", case)]), (80, 30))
-  bench.press("{text.replace("/", "\r")}{ask_depth}{depth}\r")
-  bench
+  shop_of([("Roman", case), ("Italic", case)])
 }
 
 fn numbered(text: Str, depth: Int) -> Bench {
-  var bench = typed(text, depth)
+  var bench = Bench.typed(text, shop_with_figures(), depth)
   bench.press(toggle_numbers)
   bench
 }
@@ -39,7 +38,7 @@ fn Bench.copies(self) -> List<Text> {
 }
 
 test "Ctrl-F turns the numbers on and off, and that's saved, undone and redone" {
-  var bench = typed("a/a/a/a/a/a/a", 3)
+  var bench = Bench.typed("a/a/a/a/a/a/a", shop_with_figures(), depth: 3)
   before = picking.pages(bench.state.job)
   expect bench.shows("ctrl+f numbers")
   for (on, off) in [(toggle_numbers, undo), (redo, toggle_numbers)] {
@@ -61,7 +60,7 @@ test "a number of two figures takes both from the case" {
 }
 
 test "the numbers take the typeface that was chosen for what's typed next, and leave it chosen" {
-  var bench = typed("a", 1)
+  var bench = Bench.typed("a", shop_with_figures(), depth: 1)
   bench.press("{choose_face}{down}n{toggle_numbers}")
   expect bench.shows("The page numbers are on, in Italic.") and bench.state.job.editor.face() == 2
   bench.press_on_line(1, toggle_numbers)
@@ -104,7 +103,7 @@ test "of the printings of an overfull page, only the last sets its number" {
 }
 
 test "the numbers are all in the typeface at the cursor, whatever their pages are in" {
-  var bench = typed("a1//a", 2)
+  var bench = Bench.typed("a1//a", shop_with_figures(), depth: 2)
   bench.press_on_line(2, "{choose_face}{down}na")
   bench.press_on_line(2, "{line_end}{toggle_numbers}")
   expect picking.pages(bench.state.job) == """
@@ -185,7 +184,7 @@ test "the numbers don't push the cursor off the screen, and the one under it is 
 }
 
 test "the first shortage counts the numbers above it" {
-  var bench = typed("a/111111111", 1)
+  var bench = Bench.typed("a/111111111", shop_with_figures(), depth: 1)
   expect bench.shows("Enough letters")
   bench.press(toggle_numbers)
   expect bench.shows("First shortage: '1' in Roman, on line 2.") and bench.shows("2 printings")
@@ -271,7 +270,7 @@ fn Bench.marks(edit self) -> List<Mark> {
 }
 
 test "a kept printing has changed while it has a number that wasn't tied up" {
-  var bench = typed("a/a/a/a/a/a/a", 3)
+  var bench = Bench.typed("a/a/a/a/a/a/a", shop_with_figures(), depth: 3)
   bench.press_on_printing(1, "t")
   for mark in [Mark.changed, Mark.kept, Mark.changed] {
     bench.press_on_line(1, "{toggle_numbers}\t")
@@ -298,7 +297,7 @@ test "a kept printing has changed if it has lost a number, or has one in another
 }
 
 test "a kept printing with no number changes only when it comes to have its page's last line" {
-  var bench = typed("aaaa/a", 3)
+  var bench = Bench.typed("aaaa/a", shop_with_figures(), depth: 3)
   bench.press_on_printing(1, "t")
   bench.press_on_line(1, toggle_numbers)
   expect bench.marks() == [Mark.kept]
@@ -318,7 +317,7 @@ test "a number that can no longer be set is no change, but one that now can be i
 }
 
 test "a kept printing that doesn't fit with its numbers is divided within its own lines" {
-  var bench = typed("aaaa/111111111/a", 1)
+  var bench = Bench.typed("aaaa/111111111/a", shop_with_figures(), depth: 1)
   bench.press_on_printing(1, "t")
   bench.press_on_line(1, toggle_numbers)
   expect bench.lists() == ["Line 1, 5 pieces", "Line 2, 10 pieces", "Line 3, 2 pieces"]

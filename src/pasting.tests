@@ -8,15 +8,12 @@ import ./keyboard {
 import ./letters
 import ./picking
 import ./samples { shop_of }
+import ./shop { Shop }
 
 with Fs, Disk, FileInfo, FileControl = FakeDisk.new()
 
-// The shop has four a's, nine b's and nine of every figure. The text has a / between its lines.
-fn typed(text: Str) -> Bench {
-  var bench = Bench.new(shop_of([("Caslon", "aaaa{"b0123456789".repeat(9)}")]))
-  bench.press(text.replace("/", "\r"))
-  bench
-}
+// It has four a's, nine b's and nine of every figure.
+fn stocked_shop() -> Shop { shop_of([("Caslon", "aaaa{"b0123456789".repeat(9)}")]) }
 
 // The copy, with a / between its lines, and a ^ before each that has a break.
 fn Bench.lines(self) -> Text {
@@ -35,7 +32,7 @@ fn Bench.lists(self) -> List<Text> {
 }
 
 test "any line, or the whole job, is put back with its break and its kept printing" {
-  var bench = typed("aa/aa/aa{toggle_break}/aa")
+  var bench = Bench.typed("aa/aa/aa{toggle_break}/aa", stocked_shop())
   bench.press_on_printing(1, "t")
   for (line, selecting) in [(1, ""), (2, ""), (3, ""), (4, ""), (1, select_all)] {
     bench.press_on_line(line, "{selecting}{cut}{paste}\t")
@@ -51,7 +48,7 @@ test "any line, or the whole job, is put back with its break and its kept printi
 }
 
 test "a kept printing is put back whole, and both steps are undone and redone" {
-  var bench = typed("aa/aa/ab/abb/abbb")
+  var bench = Bench.typed("aa/aa/ab/abb/abbb", stocked_shop())
   bench.press_on_printing(2, "t")
   bench.press_on_line(3, "{shift_down}{shift_down}{shift_end}")
   for (first, second) in [(cut, paste), (undo, undo), (redo, redo)] {
@@ -63,7 +60,7 @@ test "a kept printing is put back whole, and both steps are undone and redone" {
 }
 
 test "putting the last line back adds no page, and another Ctrl-V adds a copy of it" {
-  var bench = typed("a/a/a/a/a/a{ask_depth}3\r{toggle_numbers}")
+  var bench = Bench.typed("a/a/a/a/a/a{ask_depth}3/{toggle_numbers}", stocked_shop())
   bench.press_on_printing(2, "t")
   bench.press_on_line(6, "{each("", line_end)}{cut}{paste}")
   expect bench.lines() == "a/a/a/a/a/a" and bench.state.job.plan.pages.last()?.number == 2
@@ -74,7 +71,7 @@ test "putting the last line back adds no page, and another Ctrl-V adds a copy of
 
 // The job was "^b/aa/aa/aa", and its last line is kept, though no longer standing.
 fn first_line_cut() -> Bench {
-  var bench = typed("b{toggle_break}/aa/aa/aa")
+  var bench = Bench.typed("b{toggle_break}/aa/aa/aa", stocked_shop())
   bench.press_on_printing(2, "t")
   bench.return_type("poster")
   bench.press_on_line(1, cut)
@@ -117,7 +114,7 @@ test "Ctrl-V replaces a selection, even one that ends where the cut left the cur
 }
 
 test "an empty last line is put back as it was, and another Ctrl-V adds a copy of it" {
-  var bench = typed("a/{cut}{paste}")
+  var bench = Bench.typed("a/{cut}{paste}", stocked_shop())
   expect bench.lines() == "a/"
   bench.press(paste)
   expect bench.lines() == "a//"
@@ -125,14 +122,14 @@ test "an empty last line is put back as it was, and another Ctrl-V adds a copy o
 
 test "a break stays on the first of the lines that are pasted on its empty line" {
   (pasted, last_line) = each(("b/bb/bbb", 5), ("b/bb/bbb/", 6))
-  bench = typed("a/a/{toggle_break}{terminal_paste(pasted)}")
+  bench = Bench.typed("a/a/{toggle_break}{terminal_paste(pasted)}", stocked_shop())
   page = bench.state.job.plan.pages[2]
   expect bench.lines() == "a/a/^{pasted}"
   expect (page.number, page.start + 1, page.end) == (2, 3, last_line)
 }
 
 test "lines that are pasted on a kept printing's empty first line are all in it" {
-  var bench = typed("/aa/aa/ab")
+  var bench = Bench.typed("/aa/aa/ab", stocked_shop())
   bench.press_on_printing(1, "t")
   bench.press_on_line(4, cut)
   bench.press_on_line(1, paste)

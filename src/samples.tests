@@ -25,3 +25,5 @@ pub fn shop_of(cases: [(Str, Str)]) -> Shop {
 
   made
 }
+
+pub fn four_a_shop() -> Shop { shop_of([("Caslon", "aaaa")]) }

@@ -10,14 +10,6 @@ import ./picking
 
 with Fs, Disk, FileInfo, FileControl = FakeDisk.new()
 
-// The shop owns four a's. The text has a / between its lines.
-fn typed(text: Str, depth: Str) -> Bench {
-  var bench = Bench.new(shop_of([("Caslon", "aaaa")]), (80, 30))
-  bench.press(text.replace("/", "\r"))
-  bench.set_depth(depth)
-  bench
-}
-
 fn Bench.set_depth(edit self, entry: Str) { @press_on_line(1, "{ask_depth}{entry}\r") }
 
 // The rows that the Copy screen has between lines, each with the number of the line below it.
@@ -45,7 +37,7 @@ fn Bench.lists(self) -> List<Text> {
 }
 
 test "each printing has whole pages, and says which" {
-  var bench = typed("a/a/a/a/a/a/a", "3")
+  var bench = Bench.typed("a/a/a/a/a/a/a", depth: 3)
   expect bench.lists() == ["Page 1 / Lines 1 to 3", "Pages 2 to 3 / Lines 4 to 7"]
   expect picking.pages(bench.state.job).cut('\x0c').1 == """
     poster: picking list for printing 2 of 2
@@ -79,7 +71,7 @@ test "each printing has whole pages, and says which" {
 }
 
 test "an overfull page has printings of its own, and each says that it's only a part" {
-  var bench = typed("a///aa/aa/a/a", "3")
+  var bench = Bench.typed("a///aa/aa/a/a", depth: 3)
   part = "Page 2 / Only part of page 2."
   var expected: List<Text> = [
     "Page 1 / Lines 1 to 3",
@@ -100,13 +92,13 @@ test "an overfull page has printings of its own, and each says that it's only a 
 }
 
 test "a flagged line counts towards the depth, and leaves its page whole" {
-  bench = typed("aa/b/aa/a", "2")
+  bench = Bench.typed("aa/b/aa/a", depth: 2)
   expect bench.lists() == ["Page 1 / Lines 1 to 2", "Page 2 / Lines 3 to 4"]
   expect not bench.shows("overfull") and picking.pages(bench.state.job).contains("LEFT OUT: line 2")
 }
 
 test "a kept printing that no longer fits is divided between its pages" {
-  var bench = typed("a/a/a/a/a/a", "2")
+  var bench = Bench.typed("a/a/a/a/a/a", depth: 2)
   bench.press_on_printing(1, "t")
   bench.return_type("poster")
   bench.count("a 3")
@@ -118,7 +110,7 @@ test "a kept printing that no longer fits is divided between its pages" {
 }
 
 test "a break starts a page, and can be undone, redone and taken off" {
-  var bench = typed("a/a/a/a/a/a/a", "3")
+  var bench = Bench.typed("a/a/a/a/a/a/a", depth: 3)
   before = bench.rules()
   expect before == [
     "1: Page 1",
@@ -144,7 +136,7 @@ test "a break starts a page, and can be undone, redone and taken off" {
 }
 
 test "a depth that isn't from 1 to 999 is refused" {
-  var bench = typed("a", "3")
+  var bench = Bench.typed("a", depth: 3)
   bench.set_depth(each("0", "1000", "x", "-1", "+2", "1.5", "1 2", "99999999999999999999"))
   expect bench.shows("Not done: the depth is a number from 1 to 999") and bench.shows("(now 3)")
   bench.press("\t{toggle_break}{escape}")
@@ -153,7 +145,7 @@ test "a depth that isn't from 1 to 999 is refused" {
 }
 
 test "the depth is saved, and an empty entry clears it" {
-  var bench = typed("a", "3")
+  var bench = Bench.typed("a", depth: 3)
   (entry, depth) = each(("1", 1), (" 999 ", 999), ("", 0))
   bench.set_depth(entry)
   bench.wait(1s)
@@ -163,7 +155,7 @@ test "the depth is saved, and an empty entry clears it" {
 }
 
 test "an overfull page is marked and counted, and is the reason for the divisions around it" {
-  var bench = typed("a///aa/aa/a/a", "3")
+  var bench = Bench.typed("a///aa/aa/a/a", depth: 3)
   expect bench.rules() == [
     "1: Page 1",
     "4: Printing 2 starts here, because page 2 is overfull",
@@ -179,16 +171,14 @@ test "an overfull page is marked and counted, and is the reason for the division
 }
 
 test "the piece that's blamed for a page is one that runs out, and not a flagged line's" {
-  var bench = Bench.new(shop_of([("Caslon", "aabb")]), (80, 30))
-  bench.press("b/z/a/z/a/bb/z/aa/a".replace("/", "\r"))
-  bench.set_depth("3")
+  var bench = Bench.typed("b/z/a/z/a/bb/z/aa/a", shop_of([("Caslon", "aabb")]), depth: 3)
   expect bench.shows("Printing 2 starts here, for want of 'b' in Caslon on page 2")
   expect bench.shows("Page 3 is overfull, for want of 'a' in Caslon")
   expect bench.shows("3 flagged 1 overfull 4 printings")
 }
 
 test "a break follows its line as it's split, joined and cut" {
-  var bench = typed("a/a/a/a/a", "")
+  var bench = Bench.typed("a/a/a/a/a")
   bench.press_on_line(3, toggle_break)
   before = bench.rules()
   expect before[1].starts_with("3: Printing 2") and before[2] == "3: Page 2 (break)"
@@ -202,7 +192,7 @@ test "a break follows its line as it's split, joined and cut" {
 }
 
 test "the tops of pages don't push the cursor off the screen" {
-  var bench = typed("", each("1", "2", "7"))
+  var bench = Bench.typed("", depth: each(1, 2, 7))
   for line in 1..40 {
     bench.press("aa")
     expect bench.shows("{line}  aa")
@@ -211,7 +201,7 @@ test "the tops of pages don't push the cursor off the screen" {
 }
 
 test "a kept printing has changed while a line above has moved its lines on their pages" {
-  var bench = typed("a/a/a/a/a/a/a", "3")
+  var bench = Bench.typed("a/a/a/a/a/a/a", depth: 3)
   bench.press_on_printing(2, "t")
   bench.press_on_line(1, "a\r")
   expect bench.lists() == [
@@ -241,7 +231,8 @@ test "a change of paging marks a kept printing only if one of its own lines is p
     ("", 1, "\r", Mark.kept),
   )
 
-  var bench = typed("aa/aa/aa/aa/aa/aa", depth)
+  var bench = Bench.typed("aa/aa/aa/aa/aa/aa")
+  bench.set_depth(depth)
   bench.press_on_printing(2, "t")
   bench.press_on_line(line, keys)
   expect bench.state.job.marks().filter_map(each => each) == [mark]
@@ -254,7 +245,8 @@ test "no depth or break moves a line into or out of a kept printing, or divides 
 ) {
   var rng = random.new(seed)
   texts = List.filled_by(9, _ => "a".repeat(rng.below(4)))
-  var bench = typed(texts.join("/"), ["", "2", "3"][rng.below(3)])
+  var bench = Bench.typed(texts.join("/"))
+  bench.set_depth(["", "2", "3"][rng.below(3)])
   at = rng.below(bench.state.job.plan.printings.size)
   tied = copy bench.state.job.plan.printings[at]
   if tied.picked.total() == 0 { return }
