@@ -6,6 +6,7 @@ import ./app { App }
 import ./folder { Folder }
 import ./formats
 import ./keyboard { ask_depth, ctrl_home, down, up }
+import ./picking
 import ./samples { four_a_shop }
 import ./shop { Shop }
 import ./view
@@ -51,6 +52,18 @@ pub fn Bench.wait(edit self, time: Duration) {
 }
 
 pub fn Bench.shows(self, text: Str) -> Bool { @frame.text().contains(text) }
+
+// For each picking list, the rows under its title, with a / between them. That leaves out those on
+// what to put back, which src/own_standing.tests checks.
+pub fn Bench.lists(self) -> List<Text> {
+  picking.pages(@state.job).split('\x0c').map(list => {
+    list.cut_text("\n\n").0.lines()[1..].filter(row => not is_about_putting_back(row)).join(" / ")
+  })
+}
+
+pub fn is_about_putting_back(row: Str) -> Bool {
+  row.contains("put back") or row.contains("it back")
+}
 
 // The runs of text on the screen that have such a style.
 pub fn Bench.styled(self, test_style: fn(tui.Style) -> Bool) -> List<Text> {

@@ -1,5 +1,6 @@
 import random
 import unicode
+import ./samples { marked_copy }
 
 fn typed(text: Str) -> Editor {
   var editor = Editor.new([], 1)
@@ -505,7 +506,7 @@ test "after any edits, letters that are tied up stay so for as long as undoing l
   expect editor.keeping.keepers == after
 }
 
-// The lines of the text, of which those that begin with ^ have a break.
+// The text is in the form that `marked_copy` gives.
 fn with_breaks(text: Str) -> Editor {
   var editor = Editor.new(letters.from_text("{text.replace("^", "").replace("/", "\n")}\n", 1), 1)
   for at, line in reverse text.split('/').list() {
@@ -516,21 +517,14 @@ fn with_breaks(text: Str) -> Editor {
   editor
 }
 
-// The copy, written as `with_breaks` takes it.
-fn Editor.broken(self) -> Text {
-  var lines = @text().lines().map(line => Text(line))
-  for line in @paging.breaks { lines[line].insert(0, "^") }
-  lines.join("/")
-}
-
 test "a break moves with its line, and stays on the upper half of a split one" {
   (at, expected) = each((1, "a//^bb/c"), (2, "a/^/bb/c"), (3, "a/^b/b/c"), (4, "a/^bb//c"))
   var editor = with_breaks("a/^bb/c")
   editor.move(:to(at))
   editor.insert("\n")
-  expect editor.broken() == expected
+  expect marked_copy(editor) == expected
   editor.erase_back()
-  expect editor.broken() == "a/^bb/c"
+  expect marked_copy(editor) == "a/^bb/c"
 }
 
 test "a break passes to the next line when its own is joined to one that isn't empty" {
@@ -547,7 +541,7 @@ test "a break passes to the next line when its own is joined to one that isn't e
 
   var editor = with_breaks(before)
   editor.join_below()
-  expect editor.broken() == after
+  expect marked_copy(editor) == after
 }
 
 test "a break passes to the next line when its own is cut or erased" {
@@ -558,14 +552,14 @@ test "a break passes to the next line when its own is cut or erased" {
   editor.move(:to(from))
   editor.move(:to(to), selects: true)
   if each(true, false) { editor.cut() } else { editor.erase_back() }
-  expect editor.broken() == expected
+  expect marked_copy(editor) == expected
 }
 
 test "the last line is only emptied by a cut, and keeps its break" {
   var editor = with_breaks("a/^b")
   editor.go_to_line(2)
   editor.cut()
-  expect editor.broken() == "a/^"
+  expect marked_copy(editor) == "a/^"
 }
 
 test "a break isn't pasted, and stays at the top of lines that are pasted over its own" {
@@ -573,11 +567,11 @@ test "a break isn't pasted, and stays at the top of lines that are pasted over i
   editor.cut()
   editor.set_depth(9)  // Or else the line would be put straight back, with its break.
   editor.paste()
-  expect editor.broken() == "a/^b/^c/^d/e"
+  expect marked_copy(editor) == "a/^b/^c/^d/e"
   editor.go_to_line(3)
   editor.go_to_line(5, selects: true)
   editor.insert("x\ny\nz\n")
-  expect editor.broken() == "a/^b/^x/y/z/^e"
+  expect marked_copy(editor) == "a/^b/^x/y/z/^e"
 }
 
 test "the depth and a break are each undone by themselves, and leave the pen and the selection" {
@@ -590,7 +584,7 @@ test "the depth and a break are each undone by themselves, and leave the pen and
   expect editor.faces() == "12" and editor.selection() == (1, 2)
   for (text, depth) in [("ab", Depth.of(3)), ("a", Depth.of(3)), ("a", Depth.of(0))] {
     editor.undo()
-    expect editor.broken() == text and editor.paging.depth == depth
+    expect marked_copy(editor) == text and editor.paging.depth == depth
   }
 }
 

@@ -17,20 +17,6 @@ fn shared_shop() -> Shop {
   current
 }
 
-// The lines of each picking list, and a word for the row under its count of pieces.
-fn Bench.lists(self) -> List<Text> {
-  picking.pages(@state.job).split('\x0c').map(page => {
-    rows = page.lines()
-    "{rows[1].cut(',').0}{word_for(rows[2])}"
-  })
-}
-
-table word_for(row: Str) -> Str {
-  "Tied up already."                    => " kept"
-  "Tied up already, but changed since." => " changed"
-  else                                  => ""
-}
-
 // Just this printing has the sign for standing, and will when the job is opened again.
 fn Bench.expect_standing(edit self, number: Int) {
   @wait(1s)
@@ -47,7 +33,7 @@ test "no line is missed when another job's type is returned after a tie-up" {
   var bench = Bench.typed("aa/aa/aa", shared_shop())
   bench.press_on_printing(1, "t")
   bench.return_type("card")
-  expect bench.lists() == ["Line 1 kept", "Lines 2 to 3"]
+  expect bench.lists() == ["Line 1, 2 pieces / Tied up already.", "Lines 2 to 3, 4 pieces"]
   bench.expect_standing(1)
 }
 
@@ -71,7 +57,9 @@ test "a kept printing is marked as changed for as long as its text differs" {
   bench.press_on_printing(1, "t")
   for job in ["card", "poster"] { bench.return_type(job) }
   bench.press_on_line(1, "{line_end}a\t")
-  expect bench.lists() == ["Line 1 changed", "Lines 2 to 3"] and bench.has_sign("1. Line 1", "≠")
+  expect bench.lists()
+      == ["Line 1, 3 pieces / Tied up already, but changed since.", "Lines 2 to 3, 4 pieces"]
+    and bench.has_sign("1. Line 1", "≠")
   expect bench.shows("a   3") and bench.shows("Tied up already, but changed since.")
   bench.press_on_line(1, "{line_end}{backspace}\t")
   expect bench.shows("Tied up already.") and bench.has_sign("1. Line 1", "●")
@@ -83,19 +71,21 @@ test "another typeface is a change, but a line that can no longer be set isn't" 
   bench.press("a\tt")
   bench.return_type("poster")
   bench.count("a 0")
-  expect bench.shows("1 flagged") and bench.lists() == ["Line 1 kept"]
+  expect bench.shows("1 flagged") and bench.lists() == ["Line 1, 0 pieces / Tied up already."]
   bench.press_on_line(1, "{choose_face}{down}\r")
-  expect bench.lists() == ["Line 1 changed"]
+  expect bench.lists() == ["Line 1, 1 piece / Tied up already, but changed since."]
 }
 
 test "a line that was left out and can now be set is a change, until the next tie-up" {
   var bench = Bench.typed("aa/b/aa/aa")
   bench.press_on_printing(1, "t")
-  expect bench.lists() == ["Lines 1 to 3 kept", "Line 4"]
+  expect bench.lists() == ["Lines 1 to 3, 4 pieces / Tied up already.", "Line 4, 2 pieces"]
   bench.count("b 1")
-  expect bench.lists() == ["Lines 1 to 3 changed", "Line 4"]
+  expect bench.lists()
+    == ["Lines 1 to 3, 5 pieces / Tied up already, but changed since.", "Line 4, 2 pieces"]
   bench.press_on_printing(1, "t")
-  expect bench.lists() == ["Lines 1 to 3 kept", "Line 4"] and bench.shows("a   4 | b   1")
+  expect bench.lists() == ["Lines 1 to 3, 5 pieces / Tied up already.", "Line 4, 2 pieces"]
+    and bench.shows("a   4 | b   1")
 }
 
 test "what's kept is the printing that was shown, even if the shop has just changed" {
@@ -103,7 +93,8 @@ test "what's kept is the printing that was shown, even if the shop has just chan
   card.return_type("card")
   card.count("b 1")
   bench.press_on_printing(1, "t")
-  expect bench.lists() == ["Lines 1 to 2 changed", "Line 3"]
+  expect bench.lists()
+    == ["Lines 1 to 2, 3 pieces / Tied up already, but changed since.", "Line 3, 2 pieces"]
 }
 
 test "a kept printing is divided only while it doesn't fit" {
@@ -111,11 +102,15 @@ test "a kept printing is divided only while it doesn't fit" {
   bench.press_on_printing(1, "t")
   bench.return_type("poster")
   bench.count("a 2")
-  expect bench.lists() == ["Line 1 kept", "Line 2 kept", "Line 3"]
+  expect bench.lists() == [
+    "Line 1, 2 pieces / Tied up already.",
+    "Line 2, 2 pieces / Tied up already.",
+    "Line 3, 2 pieces",
+  ]
   bench.turn_to("Copy")
   expect bench.shows("Printing 2 starts here, for want of 'a'")
   bench.count("a 6")
-  expect bench.lists() == ["Lines 1 to 2 kept", "Line 3"]
+  expect bench.lists() == ["Lines 1 to 2, 4 pieces / Tied up already.", "Line 3, 2 pieces"]
 }
 
 // One kept printing of four lines, in four parts.
@@ -130,17 +125,21 @@ test "a part that's tied up is kept by itself, and the others stay kept" {
   var bench = in_parts()
   bench.press_on_printing(2, "t")
   bench.count("a 4")
-  expect bench.lists() == ["Line 1 kept", "Line 2 kept", "Lines 3 to 4 kept"]
+  expect bench.lists() == [
+    "Line 1, 1 piece / Tied up already.",
+    "Line 2, 1 piece / Tied up already.",
+    "Lines 3 to 4, 2 pieces / Tied up already.",
+  ]
 }
 
 test "wherever the change is, the parts that aren't tied up again keep their mark" {
   var bench = in_parts()
   bench.press_on_line(each(1..5), each(" ", "a\r"))
-  expect bench.lists().all(list => list.ends_with("changed"))
+  expect bench.lists().all(list => list.ends_with("changed since."))
   number = each(1..5)
   bench.press_on_printing(number, "t")
   for at, list in bench.lists() {
-    expect list.ends_with(if at + 1 == number { "kept" } else { "changed" })
+    expect list.ends_with(if at + 1 == number { "Tied up already." } else { "changed since." })
   }
 }
 
@@ -149,7 +148,12 @@ test "the parts that hold a change lose its mark if it's taken back" {
   bench.press_on_line(3, " ")
   bench.press_on_printing(1, "t")
   bench.press_on_line(3, delete)
-  expect bench.lists() == ["Line 1 kept", "Line 2 kept", "Line 3 kept", "Line 4 kept"]
+  expect bench.lists() == [
+    "Line 1, 1 piece / Tied up already.",
+    "Line 2, 1 piece / Tied up already.",
+    "Line 3, 1 piece / Tied up already.",
+    "Line 4, 1 piece / Tied up already.",
+  ]
 }
 
 test "a tie-up that's refused, or that didn't reach the shop, keeps nothing" {
@@ -166,7 +170,7 @@ test "a tie-up isn't done until the job is saved, and that's tried again" {
   expect bench.shows("May not be saved") and not bench.shows("Tied up the type")
   Fs.denied = []
   bench.wait(1s)
-  expect Bench.open("poster").lists() == ["Line 1 kept"]
+  expect Bench.open("poster").lists() == ["Line 1, 2 pieces / Tied up already."]
 }
 
 // Of five lines, the third is kept and standing. It was tied up as printing 3.
@@ -179,10 +183,16 @@ fn third_line_standing() -> Bench {
 
 test "the standing lines keep their sign as their number changes" {
   var bench = third_line_standing()
-  expect bench.lists() == ["Lines 1 to 2", "Line 3 kept", "Lines 4 to 5"]
+  expect bench.lists()
+    == ["Lines 1 to 2, 4 pieces", "Line 3, 2 pieces / Tied up already.", "Lines 4 to 5, 4 pieces"]
   bench.expect_standing(2)
   bench.press_on_line(1, "aa\r")
-  expect bench.lists() == ["Lines 1 to 2", "Line 3", "Line 4 kept", "Lines 5 to 6"]
+  expect bench.lists() == [
+    "Lines 1 to 2, 4 pieces",
+    "Line 3, 2 pieces",
+    "Line 4, 2 pieces / Tied up already.",
+    "Lines 5 to 6, 4 pieces",
+  ]
   bench.expect_standing(3)
 }
 
@@ -191,26 +201,35 @@ test "every message gives the standing printing its present number" {
   expect bench.shows("poster, printing 2")
   bench.press_on_printing(3, "t")
   expect bench.shows("Tied up the type of printing 3, in place of printing 2.")
-  expect bench.lists() == ["Lines 1 to 2", "Line 3 kept", "Lines 4 to 5 kept"]
+  expect bench.lists() == [
+    "Lines 1 to 2, 4 pieces",
+    "Line 3, 2 pieces / Tied up already.",
+    "Lines 4 to 5, 4 pieces / Tied up already.",
+  ]
   bench.expect_standing(3)
 }
 
 test "a standing line that's joined to the one above is warned of, and an undo brings it back" {
   var bench = third_line_standing()
   bench.press_on_line(3, "{backspace}\t")
-  expect bench.lists() == ["Line 1", "Line 2", "Lines 3 to 4"]
+  expect bench.lists() == ["Line 1, 2 pieces", "Line 2, 4 pieces", "Lines 3 to 4, 4 pieces"]
   expect bench.shows("the plan has changed") and not bench.shows("■")
   bench.press_on_line(1, undo)
-  expect bench.lists() == ["Lines 1 to 2", "Line 3 kept", "Lines 4 to 5"]
+  expect bench.lists()
+    == ["Lines 1 to 2, 4 pieces", "Line 3, 2 pieces / Tied up already.", "Lines 4 to 5, 4 pieces"]
   bench.expect_standing(2)
 }
 
 test "erasing the empty line above a kept printing leaves it standing" {
   var bench = Bench.typed("aa/aa//aa/aa")
   for number in [1, 2] { bench.press_on_printing(number, "t") }
-  expect bench.lists() == ["Lines 1 to 3 kept", "Lines 4 to 5 kept"]
+  expect bench.lists()
+    == ["Lines 1 to 3, 4 pieces / Tied up already.", "Lines 4 to 5, 4 pieces / Tied up already."]
   bench.press_on_line(4, backspace)
-  expect bench.lists() == ["Lines 1 to 2 changed", "Lines 3 to 4 kept"]
+  expect bench.lists() == [
+    "Lines 1 to 2, 4 pieces / Tied up already, but changed since.",
+    "Lines 3 to 4, 4 pieces / Tied up already.",
+  ]
   bench.expect_standing(2)
 }
 
@@ -231,9 +250,11 @@ test "type that's standing with no record in the job is marked by its number, an
   var bench = Bench.new(current)
   bench.press("aa\raa")
   bench.expect_standing(2)
-  expect bench.lists() == ["Line 1", "Line 2"] and bench.shows("Press t to keep its lines.")
+  expect bench.lists() == ["Line 1, 2 pieces", "Line 2, 2 pieces"]
+    and bench.shows("Press t to keep its lines.")
   bench.press("t")
-  expect bench.lists() == ["Line 1", "Line 2 kept"] and not bench.shows("Press t")
+  expect bench.lists() == ["Line 1, 2 pieces", "Line 2, 2 pieces / Tied up already."]
+    and not bench.shows("Press t")
 }
 
 test "a kept printing can be let go once its type is returned" {
@@ -241,10 +262,12 @@ test "a kept printing can be let go once its type is returned" {
   bench.press_on_printing(1, "t")
   bench.return_type("card")
   bench.press_on_printing(each(1, 2), "u")
-  expect bench.shows("Not done") and bench.lists() == ["Line 1 kept", "Lines 2 to 3"]
+  expect bench.shows("Not done")
+    and bench.lists() == ["Line 1, 2 pieces / Tied up already.", "Lines 2 to 3, 4 pieces"]
   bench.return_type("poster")
   bench.press_on_printing(1, "u")
-  expect bench.shows("Let it go") and bench.lists() == ["Lines 1 to 2", "Line 3"]
+  expect bench.shows("Let it go")
+    and bench.lists() == ["Lines 1 to 2, 4 pieces", "Line 3, 2 pieces"]
 }
 
 test "no part of a standing printing can be let go, though it has changed" {
@@ -252,7 +275,10 @@ test "no part of a standing printing can be let go, though it has changed" {
   bench.press_on_line(1, "aaa\r")
   bench.press_on_printing(each(1, 2), "u")
   expect bench.shows("Not done: its type is standing")
-  expect bench.lists() == ["Line 1 changed", "Line 2 changed"]
+  expect bench.lists() == [
+    "Line 1, 3 pieces / Tied up already, but changed since.",
+    "Line 2, 2 pieces / Tied up already, but changed since.",
+  ]
 }
 
 test "letting a part go lets all its parts go, and no undo or redo brings them back" {
@@ -277,12 +303,16 @@ fn ModelLine.has_changed(self, free: Int) -> Bool {
   @stays_changed or (@was_left_out and @wanted <= free)
 }
 
-fn model_word(lines: [ModelLine], at: Size, free: Int) -> Str {
+fn model_pieces(lines: [ModelLine], free: Int) -> Int {
+  lines.sum(line => if line.wanted <= free { line.wanted } else { 0 })
+}
+
+fn model_mark(lines: [ModelLine], at: Size, free: Int) -> Str {
   tie_up = lines[at].tie_up else return ""
   if lines.any(line => line.tie_up == tie_up and line.has_changed(free)) {
-    " changed"
+    " / Tied up already, but changed since."
   } else {
-    " kept"
+    " / Tied up already."
   }
 }
 
@@ -305,8 +335,7 @@ fn model_tie_up(edit lines: [ModelLine], start: Size, end: Size, free: Int, step
 }
 
 fn can_print(lines: [ModelLine], free: Int) -> Bool {
-  lines.all(line => line.tie_up == lines[0].tie_up)
-    and lines.sum(line => if line.wanted <= free { line.wanted } else { 0 }) <= free
+  lines.all(line => line.tie_up == lines[0].tie_up) and model_pieces(lines, free) <= free
 }
 
 fn fewest(lines: [ModelLine], free: Int) -> Int {
@@ -361,7 +390,8 @@ test "whatever happens to the type, lines that were tied up together share with 
     expect bench.lists().size == fewest(lines, free)
     expect Bench.open("poster").lists() == bench.lists()
     expect bench.lists() == made.printings.map(printing => {
-      picking.range_text(printing) + model_word(lines, printing.start, free)
+      pieces = model_pieces(lines[printing.start..printing.end], free).with_noun("piece", "pieces")
+      "{picking.range_text(printing)}, {pieces}{model_mark(lines, printing.start, free)}"
     })
   }
 }

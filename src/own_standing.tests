@@ -2,7 +2,7 @@
 import io
 import random
 import system { FakeDisk }
-import ./bench { Bench }
+import ./bench { Bench, is_about_putting_back }
 import ./keyboard { backspace, cut, down, line_end, print, undo }
 import ./samples { case_of, shop_of }
 import ./shop { Standing }
@@ -15,8 +15,6 @@ const warning = "This job has type standing. Put it back first."
 fn four_printings() -> Bench {
   Bench.typed("aa{"/aa".repeat(6)}", shop_of([("Caslon", "aaaa{"b".repeat(9)}")]))
 }
-
-fn is_about_putting_back(row: Str) -> Bool { row.contains("put back") or row.contains("it back") }
 
 // What each list that Ctrl-P prints says to put back, with a / between its rows. The Printings
 // screen has to say the same.

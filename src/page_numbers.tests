@@ -24,11 +24,6 @@ fn numbered(text: Str, depth: Int) -> Bench {
   bench
 }
 
-// Each picking list's lines and count of pieces.
-fn Bench.lists(self) -> List<Text> {
-  picking.pages(@state.job).lines().filter(row => row.starts_with("Line")).map(row => Text(row))
-}
-
 // Each picking list's copy, with a / between its rows.
 fn Bench.copies(self) -> List<Text> {
   picking.pages(@state.job).split('\x0c').map(sheet => {
@@ -44,17 +39,19 @@ test "Ctrl-F turns the numbers on and off, and that's saved, undone and redone" 
   for (on, off) in [(toggle_numbers, undo), (redo, toggle_numbers)] {
     bench.press(on)
     bench.wait(1s)
-    expect bench.lists() == ["Lines 1 to 3, 4 pieces", "Lines 4 to 7, 6 pieces"]
+    expect bench.lists()
+      == ["Page 1 / Lines 1 to 3, 4 pieces", "Pages 2 to 3 / Lines 4 to 7, 6 pieces"]
     expect Bench.open("poster").lists() == bench.lists()
     bench.press(off)
-    expect bench.lists() == ["Lines 1 to 3, 3 pieces", "Lines 4 to 7, 4 pieces"]
+    expect bench.lists()
+      == ["Page 1 / Lines 1 to 3, 3 pieces", "Pages 2 to 3 / Lines 4 to 7, 4 pieces"]
     expect picking.pages(bench.state.job) == before
   }
 }
 
 test "a number of two figures takes both from the case" {
   bench = numbered("a{"/".repeat(11)}", 1)
-  expect bench.lists() == ["Lines 1 to 12, 16 pieces"]
+  expect bench.lists() == ["Pages 1 to 12 / Lines 1 to 12, 16 pieces"]
   expect bench.state.job.plan.printings[0].picked == case_of("a111112234567890")
   expect bench.shows("a 3  0 8  1 4  2 7  3 8")
 }
@@ -77,7 +74,7 @@ test "with no pages there are no numbers and Ctrl-F is refused, but they come ba
   expect bench.shows("Not done: the job has no pages")
   expect bench.lists() == ["Lines 1 to 4, 4 pieces", "Lines 5 to 7, 3 pieces"]
   bench.press("{ask_depth}4\r")
-  expect bench.lists() == ["Lines 1 to 4, 5 pieces", "Lines 5 to 7, 4 pieces"]
+  expect bench.lists() == ["Page 1 / Lines 1 to 4, 5 pieces", "Page 2 / Lines 5 to 7, 4 pieces"]
   expect bench.copies()[0].ends_with("4  a/-- number 1 in Roman --")
   expect bench.copies()[1].ends_with("7  a/-- number 2 in Roman --")
 }
@@ -92,8 +89,12 @@ test "on a picking list, a number follows its page's last line" {
 
 test "of the printings of an overfull page, only the last sets its number" {
   bench = numbered("a///aa/aa/a/a", 3)
-  expect bench.lists()
-    == ["Lines 1 to 3, 2 pieces", "Lines 4 to 5, 4 pieces", "Line 6, 2 pieces", "Line 7, 2 pieces"]
+  expect bench.lists() == [
+    "Page 1 / Lines 1 to 3, 2 pieces",
+    "Page 2 / Only part of page 2. / Lines 4 to 5, 4 pieces",
+    "Page 2 / Only part of page 2. / Line 6, 2 pieces",
+    "Page 3 / Line 7, 2 pieces",
+  ]
   expect bench.copies() == [
     "-- page 1 --/[Roman]/1  a/2/3/-- number 1 in Roman --",
     "-- page 2 --/[Roman]/4  aa/5  aa",
@@ -133,7 +134,7 @@ test "the numbers are all in the typeface at the cursor, whatever their pages ar
 
 test "a number is set even if the line above it is left out" {
   bench = numbered("aa/b/aa/a", 2)
-  expect bench.lists() == ["Lines 1 to 2, 3 pieces", "Lines 3 to 4, 4 pieces"]
+  expect bench.lists() == ["Page 1 / Lines 1 to 2, 3 pieces", "Page 2 / Lines 3 to 4, 4 pieces"]
   expect bench.copies()[0].ends_with("2  (left out)/-- number 1 in Roman --")
 }
 
@@ -146,7 +147,8 @@ test "a picking list says what a number that's left out is short of" {
 
   var bench = numbered(text, 1)
   bench.count(count)
-  expect bench.lists() == [list] and bench.copies()[0].ends_with("/-- number 1 (left out) --")
+  expect bench.lists() == ["Page 1 / {list}"]
+    and bench.copies()[0].ends_with("/-- number 1 (left out) --")
   expect picking.pages(bench.state.job)
     .contains("LEFT OUT: number 1 can't be set under line 1.\n  It's short of 1 '1' in Roman.\n")
 }
@@ -320,6 +322,10 @@ test "a kept printing that doesn't fit with its numbers is divided within its ow
   var bench = Bench.typed("aaaa/111111111/a", shop_with_figures(), depth: 1)
   bench.press_on_printing(1, "t")
   bench.press_on_line(1, toggle_numbers)
-  expect bench.lists() == ["Line 1, 5 pieces", "Line 2, 10 pieces", "Line 3, 2 pieces"]
+  expect bench.lists() == [
+    "Page 1 / Line 1, 5 pieces / Tied up already, but changed since.",
+    "Page 2 / Line 2, 10 pieces / Tied up already, but changed since.",
+    "Page 3 / Line 3, 2 pieces",
+  ]
   expect bench.marks() == [Mark.changed, Mark.changed]
 }

@@ -1,4 +1,6 @@
 // Short ways for tests to write copy and cases.
+import ./editor { Editor }
+import ./letters
 import ./pieces { Face, Piece, Tally }
 import ./shop { Shop }
 
@@ -27,3 +29,10 @@ pub fn shop_of(cases: [(Str, Str)]) -> Shop {
 }
 
 pub fn four_a_shop() -> Shop { shop_of([("Caslon", "aaaa")]) }
+
+// The copy, with a / between its lines, and a ^ before each that has a break.
+pub fn marked_copy(text: Editor) -> Text {
+  var lines = letters.to_text(text.letters).lines().map(line => Text(line))
+  for line in text.paging.breaks { lines[line].insert(0, "^") }
+  lines.join("/")
+}

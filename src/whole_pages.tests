@@ -28,17 +28,14 @@ fn Bench.rules(edit self) -> List<Text> {
   found
 }
 
-// For each picking list, its rows between the title and the pieces.
-fn Bench.lists(self) -> List<Text> {
-  picking.pages(@state.job).split('\x0c').map(sheet => {
-    rows = sheet.cut_text("\n\n").0.lines()[1..].filter(row => not row.starts_with("First put"))
-    rows.map(row => if row.starts_with("Line") { row.cut(',').0 } else { row }).join(" / ")
-  })
+fn Bench.warns_of_standing_type(self) -> Bool {
+  picking.pages(@state.job).contains("This job has type standing.")
 }
 
 test "each printing has whole pages, and says which" {
   var bench = Bench.typed("a/a/a/a/a/a/a", depth: 3)
-  expect bench.lists() == ["Page 1 / Lines 1 to 3", "Pages 2 to 3 / Lines 4 to 7"]
+  expect bench.lists()
+    == ["Page 1 / Lines 1 to 3, 3 pieces", "Pages 2 to 3 / Lines 4 to 7, 4 pieces"]
   expect picking.pages(bench.state.job).cut('\x0c').1 == """
     poster: picking list for printing 2 of 2
     Pages 2 to 3
@@ -63,10 +60,12 @@ test "each printing has whole pages, and says which" {
     == ["1. Lines 1 to 3", "Page 1", "2. Lines 4 to 7", "Pages 2 to 3"]
 
   bench.press_on_line(2, toggle_break)
-  expect bench.lists() == ["Pages 1 to 2 / Lines 1 to 4", "Page 3 / Lines 5 to 7"]
+  expect bench.lists()
+    == ["Pages 1 to 2 / Lines 1 to 4, 4 pieces", "Page 3 / Lines 5 to 7, 3 pieces"]
   bench.press(undo)
   bench.set_depth("")
-  expect bench.lists() == ["Lines 1 to 4", "Lines 5 to 7"] and not bench.shows("Page")
+  expect bench.lists() == ["Lines 1 to 4, 4 pieces", "Lines 5 to 7, 3 pieces"]
+    and not bench.shows("Page")
   expect not picking.pages(bench.state.job).contains("page")
 }
 
@@ -74,10 +73,10 @@ test "an overfull page has printings of its own, and each says that it's only a 
   var bench = Bench.typed("a///aa/aa/a/a", depth: 3)
   part = "Page 2 / Only part of page 2."
   var expected: List<Text> = [
-    "Page 1 / Lines 1 to 3",
-    "{part} / Lines 4 to 5",
-    "{part} / Line 6",
-    "Page 3 / Line 7",
+    "Page 1 / Lines 1 to 3, 1 piece",
+    "{part} / Lines 4 to 5, 4 pieces",
+    "{part} / Line 6, 1 piece",
+    "Page 3 / Line 7, 1 piece",
   ]
   expect bench.lists() == expected
   if each(true, false) {
@@ -85,15 +84,15 @@ test "an overfull page has printings of its own, and each says that it's only a 
     expected[1].add(" / Tied up already.")
   } else {
     bench.count("a 6")
-    expected = ["Pages 1 to 2 / Lines 1 to 6", "Page 3 / Line 7"]
+    expected = ["Pages 1 to 2 / Lines 1 to 6, 6 pieces", "Page 3 / Line 7, 1 piece"]
   }
 
-  expect bench.lists() == expected
+  expect bench.lists() == expected and not bench.warns_of_standing_type()
 }
 
 test "a flagged line counts towards the depth, and leaves its page whole" {
   bench = Bench.typed("aa/b/aa/a", depth: 2)
-  expect bench.lists() == ["Page 1 / Lines 1 to 2", "Page 2 / Lines 3 to 4"]
+  expect bench.lists() == ["Page 1 / Lines 1 to 2, 2 pieces", "Page 2 / Lines 3 to 4, 3 pieces"]
   expect not bench.shows("overfull") and picking.pages(bench.state.job).contains("LEFT OUT: line 2")
 }
 
@@ -103,10 +102,12 @@ test "a kept printing that no longer fits is divided between its pages" {
   bench.return_type("poster")
   bench.count("a 3")
   expect bench.lists() == [
-    "Page 1 / Lines 1 to 2 / Tied up already.",
-    "Page 2 / Lines 3 to 4 / Tied up already.",
-    "Page 3 / Lines 5 to 6",
+    "Page 1 / Lines 1 to 2, 2 pieces / Tied up already.",
+    "Page 2 / Lines 3 to 4, 2 pieces / Tied up already.",
+    "Page 3 / Lines 5 to 6, 2 pieces",
   ]
+
+  expect not bench.warns_of_standing_type()
 }
 
 test "a break starts a page, and can be undone, redone and taken off" {
@@ -188,7 +189,7 @@ test "a break follows its line as it's split, joined and cut" {
   expect bench.rules() == before and bench.shows("3  a") and not bench.shows("6  a")
   bench.press_on_line(3, cut)
   expect bench.rules() == ["1: Page 1", "3: Page 2 (break)"]
-  expect bench.lists() == ["Pages 1 to 2 / Lines 1 to 4"]
+  expect bench.lists() == ["Pages 1 to 2 / Lines 1 to 4, 4 pieces"]
 }
 
 test "the tops of pages don't push the cursor off the screen" {
@@ -205,15 +206,20 @@ test "a kept printing has changed while a line above has moved its lines on thei
   bench.press_on_printing(2, "t")
   bench.press_on_line(1, "a\r")
   expect bench.lists() == [
-    "Pages 1 to 2 / Only part of page 2. / Lines 1 to 4",
-    "Pages 2 to 3 / Only part of page 2. / Lines 5 to 8 / Tied up already, but changed since.",
+    "Pages 1 to 2 / Only part of page 2. / Lines 1 to 4, 4 pieces",
+    "Pages 2 to 3 / Only part of page 2. / Lines 5 to 8, 4 pieces / Tied up already, but changed since.",
   ]
 
   expect bench.rules().has("5: Printing 2 starts here, because it's kept")
+  expect not bench.warns_of_standing_type()
   bench.press_on_line(1, cut)
   bench.wait(1s)
-  for lists in [bench.lists(), Bench.open("poster").lists()] {
-    expect lists == ["Page 1 / Lines 1 to 3", "Pages 2 to 3 / Lines 4 to 7 / Tied up already."]
+  for seen in [bench, Bench.open("poster")] {
+    expect not seen.warns_of_standing_type()
+    expect seen.lists() == [
+      "Page 1 / Lines 1 to 3, 3 pieces",
+      "Pages 2 to 3 / Lines 4 to 7, 4 pieces / Tied up already.",
+    ]
   }
 }
 
@@ -255,6 +261,6 @@ test "no depth or break moves a line into or out of a kept printing, or divides 
     keys = [toggle_break, "{ask_depth}{1 + rng.below(5)}\r", "{ask_depth}\r", "{undo}{redo}"]
     bench.press_on_line(1 + rng.below(9), keys[rng.below(keys.size)])
     kept = bench.lists().filter(list => list.contains("Tied up"))
-    expect kept.size == 1 and kept[0].contains("{picking.range_text(tied)} / ")
+    expect kept.size == 1 and kept[0].contains("{picking.range_text(tied)}, ")
   }
 }
