@@ -1,4 +1,5 @@
-// These tests run several copies of the real main on one simulated disk.
+// Locks, crashes, failing disks and backlogs of keys. These tests run the real main, often several
+// times at once, on one simulated disk.
 import io
 import tasks
 import extra/tui
