@@ -4,8 +4,9 @@ import extra/term_ui as ui
 import extra/tui { Frame }
 import ./app { App }
 import ./folder { Folder }
-import ./formats
+import ./formats { Manuscript }
 import ./keyboard { ask_depth, ctrl_home, down, up }
+import ./letters
 import ./picking
 import ./samples { four_a_shop }
 import ./shop { Shop }
@@ -26,6 +27,13 @@ pub fn Bench.typed(keys: Str, current: Shop = four_a_shop(), depth: Int? = none)
   bench.press(keys.replace("/", "\r"))
   if depth is some(lines) { bench.press("{ask_depth}{lines}\r") }
   bench
+}
+
+// Saves the shop and this copy, in typeface 1, and opens that job. It has nothing to undo.
+pub fn Bench.saved(text: Str, current: Shop = four_a_shop(), size: (Int, Int) = (80, 24)) -> Bench {
+  io.make_folders("shop/jobs/poster")
+  Folder { path: "shop" }.save_copy("poster", Manuscript { letters: letters.from_text(text, 1) })
+  Bench.new(current, size)
 }
 
 pub fn Bench.open(job: Str, size: (Int, Int) = (80, 24)) -> Bench {

@@ -2,11 +2,13 @@ import system { FakeDisk }
 import ./bench { Bench }
 import ./drawn { DrawnJob }
 import ./keyboard {
-  backspace, choose_face, ctrl_end, ctrl_home, cut, down, escape, left, line_end, next_shortage,
-  paste, quit, redo, shift_left, terminal_paste, undo, up,
+  backspace, choose_face, ctrl_end, ctrl_h, ctrl_home, cut, down, escape, left, line_end,
+  next_shortage, page_down, page_up, paste, quit, redo, shift_left, terminal_paste, toggle_break,
+  undo, up,
 }
 import ./pieces
 import ./samples { shop_of }
+import ./shop { Shop }
 
 with Fs, Disk, FileInfo, FileControl = FakeDisk.new()
 
@@ -24,6 +26,28 @@ test "keys type, move, select and undo" {
   expect bench.copy_text() == "\n"
   bench.press("{undo}{undo}{redo}")
   expect bench.copy_text() == "b\nccab\n"
+}
+
+test "Ctrl-H erases, as Backspace does" {
+  var bench = Bench.saved("ab", shop_of([("Caslon", "aaaabbbbbbbbb")]))
+  bench.press("{line_end}{ctrl_h}")
+  expect bench.copy_text() == "a\n"
+}
+
+test "PgDn and PgUp move by one line less than the screen shows, and keep the column" {
+  var bench = Bench.saved("a\n".repeat(60), shop_of([("Caslon", "a".repeat(99))]))
+  bench.press("{page_down}b")
+  expect bench.copy_text() == "{"a\n".repeat(16)}ba\n{"a\n".repeat(43)}"
+  bench.press("{page_up}b")
+  expect bench.copy_text() == "ab\n{"a\n".repeat(15)}ba\n{"a\n".repeat(43)}"
+}
+
+test "below 40 columns the help leaves out the keys for pages, which still work" {
+  columns = each(39, 40)
+  var bench = Bench.saved("a", shop_of([("Caslon", "aaaabbbbbbbbb")]), (columns, 24))
+  for key in ["ctrl+d", "ctrl+l", "ctrl+f"] { expect bench.shows(key) == (columns == 40) }
+  bench.press(toggle_break)
+  expect bench.shows("Page 1 (break)")
 }
 
 test "a paste is typed as it is, and none of it is taken for a key" {
@@ -116,6 +140,17 @@ test "a typeface can go to a selection, or to what's typed next, or nowhere" {
   bench.press("{down}\r{line_end}{choose_face}{up}na{choose_face}x{down}{escape}")
   expect bench.state.job.editor.letters.map(letter => letter.face) == [1, 2, 1, 1]
   expect bench.copy_text() == "aba\n" and not bench.shows("Typeface for")
+}
+
+test "in a shop with no typefaces, the dialog for choosing one can only be closed" {
+  var bench = Bench.new(Shop.new())
+  for keys in ["a{choose_face}", "\r"] {
+    bench.press(keys)
+    expect bench.shows("The shop has no typefaces yet.")
+  }
+
+  bench.press(escape)
+  expect not bench.shows("no typefaces yet") and bench.copy_text() == "a\n"
 }
 
 test "a shortage in letters that could join names the letter that runs out" {

@@ -95,6 +95,14 @@ test "--print needs no terminal, and its exit code says whether a line was left 
   expect main() == 3 and has_logged("left out 1 line that can't be set")
 }
 
+test "--print leaves out a line whose typeface the shop doesn't have" {
+  run_as_written()
+  write_shop("aaaabbbbbbbbb", "")
+  io.save("shop/jobs/poster/copy.json", `{"passages": [{"typeface": 2, "text": "a"}]}`)
+  Env.arguments = ["shop", "poster", "--print"]
+  expect main() == 3 and Stdout.out.contains("It's short of 1 'a' in unnamed typeface 2.")
+}
+
 test "a printing stays kept after a quit, in the editor and in --print" {
   run_as_written()
   write_shop("aa", "aa\naa\naa")

@@ -1,5 +1,6 @@
 // Locks, crashes, failing disks and backlogs of keys. These tests run the real main, often several
 // times at once, on one simulated disk.
+import file_details
 import io
 import tasks
 import extra/tui
@@ -297,5 +298,13 @@ test "an open job's folder is still locked under another name" with scenarios {
     _ = open_job("poster")
     main_host().run_function(() => io.rename("shop/jobs/poster", "shop/jobs/bill"))
     expect_already_open("bill")
+  })
+}
+
+test "an open job's folder is still locked through a link" with scenarios {
+  scenarios.run(main.main, autostart: false, () => {
+    _ = open_job("j")
+    main_host().run_function(() => file_details.make_symlink("j", "shop/jobs/link"))
+    expect_already_open("link")
   })
 }

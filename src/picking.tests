@@ -44,6 +44,12 @@ test "each printing has a page, with its pieces and its copy" {
     """
 }
 
+test "small letters are listed first, and then joined ones, capitals, figures and signs" {
+  current = shop_of([("Caslon", "ab{fi}B1&")])
+  listed = pages(Job.new("card", letters.from_text("&1Bfiba", 1), current))
+  expect listed.lines().has("  a   1 | b   1 | fi  1 | B   1 | 1   1 | &   1")
+}
+
 test "the list says how each long group is split" {
   current = shop_of([("Caslon", "fffii{ff}{fi}{ffi}")])
   listed = pages(Job.new("card", letters.from_text("ffi ffi ffi ffi", 1), current))

@@ -37,3 +37,12 @@ test "Ctrl-P prints every picking list to a file, or says why it can't" {
   bench.press("a")
   expect not bench.shows("Not done")
 }
+
+test "a printing with no pieces can't be tied up, and so can't be let go" {
+  var bench = Bench.saved("b")
+  bench.press("\tt")
+  expect bench.shows("Not done: this printing has no type to tie up")
+  bench.press("u")
+  expect bench.shows("Not done: this printing isn't kept")
+  expect bench.state.folder.read_shop().standing == [] and bench.state.job.marks() == [none]
+}
