@@ -324,7 +324,7 @@ pub fn App.print_picking_lists(edit self) {
     return
   }
 
-  file = @folder.save_picking_lists(@job.name, picking.pages(@job)) catch e {
+  file = @folder.save_picking_lists(@job.name, picking.lists_text(@job)) catch e {
     @notice = :refused(e.message)
     return
   }

@@ -64,7 +64,7 @@ pub fn Bench.shows(self, text: Str) -> Bool { @frame.text().contains(text) }
 // For each picking list, the rows under its title, with a / between them. That leaves out those on
 // what to put back, which src/own_standing.tests checks.
 pub fn Bench.lists(self) -> List<Text> {
-  picking.pages(@state.job).split('\x0c').map(list => {
+  picking.lists_text(@state.job).split('\x0c').map(list => {
     list.cut_text("\n\n").0.lines()[1..].filter(row => not is_about_putting_back(row)).join(" / ")
   })
 }

@@ -1,7 +1,7 @@
 // The screen on which the shop's typefaces are listed, and their pieces counted.
 import extra/term_ui as ui
 import ./app { App, Naming }
-import ./pager
+import ./scroller
 import ./picking
 import ./pieces { Face, Piece, Tally }
 import ./shop { Shop }
@@ -19,7 +19,7 @@ pub fn show(edit state: App) {
 
     ui.panel("Pieces (PgUp, PgDn)", width: :fill, padding: (1, 0), () => {
       if faces.get(state.face_row) is some(face) {
-        pager.show("case {face}", columns => case_rows(current.value, face, columns))
+        scroller.show("case {face}", columns => case_rows(current.value, face, columns))
       } else {
         ui.text("The shop has no type yet. Press Ctrl-N to add a typeface.")
       }

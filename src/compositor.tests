@@ -1,8 +1,8 @@
-// Plays a compositor who has only a printed page of a drawn job, and does just what it says.
+// Plays a compositor who has only a picking list of a drawn job, and does just what it says.
 import ./drawn { face_names }
 import ./pieces { Face, Piece, Tally }
 
-// The pieces that the page lists, those that were laid in each line, and what each line that's left
+// The pieces on the list, those that were laid in each line, and what each line that's left
 // out is short of. Lines count from 0.
 pub data Work {
   listed: Tally,
@@ -15,9 +15,9 @@ type Orders = Map<(Face, Text), List<List<Text>>>
 
 const longest_first: List<Text> = ["fffi", "fffl", "ffi", "ffl", "ff", "fi", "fl"]
 
-pub fn follow(page: Str) -> Work {
+pub fn follow(list: Str) -> Work {
   var work = Work { listed: Tally.new() }, orders: Orders = Map(), face: Face = 0
-  paragraphs = page.split_text("\n\n").list()
+  paragraphs = list.split_text("\n\n").list()
   for paragraph in paragraphs[1..paragraphs.size - 1] {
     rows = paragraph.lines()
     if rows[0].strip_prefix("LEFT OUT: line ") is some(rest) {
@@ -82,7 +82,7 @@ fn read_order(order: Str, face: Face, edit orders: Orders) {
   }
 }
 
-// A group for which the page has no order is set in one piece.
+// A group for which the list has no order is set in one piece.
 fn set_line(text: Str, edit face: Face, edit orders: Orders) -> List<Piece> {
   var laid = List<Piece>(), rest = text.trim_start()
   if rest == "(left out)" { return [] }

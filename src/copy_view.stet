@@ -51,11 +51,11 @@ fn copy_area(edit state: App) {
   ui.with_size((columns, rows) => {
     state.scroll = state.scroll.showing_cursor(state.job, columns, rows)
     ui.canvas((edit frame) => galley.draw(edit frame, state.job, state.scroll))
-    ui.on_event(event => handle(edit state, event, page: max(rows - 1, 1)))
+    ui.on_event(event => handle(edit state, event, screenful: max(rows - 1, 1)))
   })
 }
 
-fn handle(edit state: App, event: Event, page: Size) -> Bool {
+fn handle(edit state: App, event: Event, screenful: Size) -> Bool {
   match event {
     :paste(pasted) => state.job.change(text => text.insert(pasted))
     :key(:char(char), :plain) => state.job.change(text => text.insert("{char}"))
@@ -67,7 +67,7 @@ fn handle(edit state: App, event: Event, page: Size) -> Bool {
     :key(:char('y'), :ctrl) => state.job.change(text => text.redo())
     :key(:char('a'), :ctrl) => state.job.change(text => select_all(edit text))
     :key(key, mods) => {
-      motion = motion_for(key, mods, page) else return false
+      motion = motion_for(key, mods, screenful) else return false
       state.job.change(text => text.move(motion, selects: mods.has_shift))
     }
     else => return false
@@ -76,14 +76,14 @@ fn handle(edit state: App, event: Event, page: Size) -> Bool {
   true
 }
 
-fn motion_for(key: tui.Key, mods: tui.Mods, page: Size) -> Motion? {
+fn motion_for(key: tui.Key, mods: tui.Mods, screenful: Size) -> Motion? {
   match key {
     :left => :left
     :right => :right
     :up => :up(1)
     :down => :down(1)
-    :page_up => :up(page)
-    :page_down => :down(page)
+    :page_up => :up(screenful)
+    :page_down => :down(screenful)
     :home => if mods.has_ctrl { :to(0) } else { :line_start }
     :end => if mods.has_ctrl { :to(Size.largest()) } else { :line_end }
     else => none

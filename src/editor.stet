@@ -22,7 +22,7 @@ data Change {
 data Cut { cursor: Size, putting_back: Frozen<Change>? }
 
 pub type Editor {
-  // Every line ends in a line break, so that even an empty one has a typeface. The letters are
+  // Every line has a line end, so that even an empty one has a typeface. The letters are
   // always composed.
   pub readonly letters: List<Letter>,
   pub readonly keeping: Keeping,
@@ -55,7 +55,7 @@ pub fn Editor.new(
   }
 
   var opened = Editor { letters: typed, keeping: kept, paging: layout }
-  opened.keeping.grow_to(letters.count_breaks(opened.letters))
+  opened.keeping.grow_to(letters.count_line_ends(opened.letters))
   opened
 }
 
@@ -70,7 +70,7 @@ pub fn Editor.line_start(self, at: Size) -> Size {
 fn Editor.line_end(self, at: Size) -> Size {
   at
     + (@letters[at..].find_where(letter => letter.char == '\n')
-      else panic("every line has a break"))
+      else panic("every line has a line end"))
 }
 
 pub fn Editor.selection(self) -> (Size, Size)? {
@@ -145,7 +145,7 @@ pub fn Editor.insert(edit self, text: Str) {
     _ = @undo_steps.pop()
     @undo_steps[@undo_steps.size - 1].edit_value(step => {
       step.end += 1
-      step.lines.end += letters.count_breaks(typed)
+      step.lines.end += letters.count_line_ends(typed)
     })
   }
 
@@ -162,7 +162,7 @@ pub fn Editor.erase_forward(edit self) {
   @erase(start, end)
 }
 
-// What's typed next takes the typeface of what was erased. A line break's can't be seen, so erasing
+// What's typed next takes the typeface of what was erased. A line end's can't be seen, so erasing
 // one keeps the pen, unless there's a letter to follow.
 fn Editor.erase(edit self, start: Size, end: Size) {
   if start == end { return }
@@ -225,7 +225,7 @@ fn Editor.is_blank_line(self, at: Size) -> Bool {
 pub fn Editor.assign(edit self, face: Face) {
   var (start, end) = @selection() else @passage()
 
-  // The last break can't be selected, so it goes with its line.
+  // The last line end can't be selected, so it goes with its line.
   if end == @letters.size - 1 and start <= @line_start(end) { end += 1 }
   assigned = @letters[start..end].map(letter => Letter { ..letter, face })
   @record(Change { start, end, letters: assigned, cursor: @cursor, paging: @paging })
@@ -245,7 +245,7 @@ pub fn Editor.toggle_break(edit self) {
   claim @letters == old @letters and @keeping.keepers == (old @keeping).keepers
 
   var layout = copy @paging
-  layout.toggle_break(letters.count_breaks(@letters[..@cursor]))
+  layout.toggle_break(letters.count_line_ends(@letters[..@cursor]))
   @set_paging(layout)
 }
 
@@ -335,17 +335,17 @@ fn Editor.line_change(
   typed: [Letter],
   is_one_key: Bool,
 ) -> LineChange {
-  first = letters.count_breaks(@letters[..start])
-  last = first + letters.count_breaks(@letters[start..end])
-  breaks = letters.count_breaks(typed)
+  first = letters.count_line_ends(@letters[..start])
+  last = first + letters.count_line_ends(@letters[start..end])
+  added = letters.count_line_ends(typed)
   (leaves_head, leaves_tail) = (start > @line_start(start), end < @line_end(end))
   is_whole = end == @line_start(end) and (not leaves_head or typed.last()?.char == '\n')
   is_on_empty_line = start == end and not leaves_head and not leaves_tail
   if is_whole and not is_one_key and not is_on_empty_line {
-    return @keeping.replacement(first, last, breaks)
+    return @keeping.replacement(first, last, added)
   }
 
-  LineChange { ..@keeping.replacement(first, last + 1, breaks + 1), leaves_head, leaves_tail }
+  LineChange { ..@keeping.replacement(first, last + 1, added + 1), leaves_head, leaves_tail }
 }
 
 fn Editor.record(edit self, change: Change) {

@@ -498,7 +498,7 @@ test "after any edits, letters that are tied up stay so for as long as undoing l
     editor.undo()
     expect editor.keeping.keepers.size == letters.lines(editor.letters).size
     for at in tied {
-      expect editor.keeping.keepers[letters.count_breaks(editor.letters[..at])] == after[line]
+      expect editor.keeping.keepers[letters.count_line_ends(editor.letters[..at])] == after[line]
     }
   }
 

@@ -94,9 +94,9 @@ pub fn Folder.save_copy(self, job: Str, typed: Manuscript) {
 }
 
 // Returns the name of the file.
-pub fn Folder.save_picking_lists(self, job: Str, pages: Str) -> Text {
+pub fn Folder.save_picking_lists(self, job: Str, lists: Str) -> Text {
   path: Path = "{@path}/jobs/{job}/picking.txt"
-  io.save(path, pages) catch e {
+  io.save(path, lists) catch e {
     fail Problem { message: "can't write the picking lists: {e.unquoted()}" }
   }
 

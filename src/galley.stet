@@ -147,7 +147,7 @@ fn draw_gutter(edit frame: Frame, row: Int, made: Plan, line: Size) {
   }
 }
 
-// Returns a style for each letter of the line, and for its line break. `joins` counts the joined
+// Returns a style for each letter of the line, and for its line end. `joins` counts the joined
 // groups so far in the printing, since the first ones get the joined pieces.
 fn styles_of(current: Job, line: Size, start: Size, end: Size, edit joins: Tally) -> List<Style> {
   (made, typed) = (current.plan.value, current.editor.letters[start..=end])

@@ -24,8 +24,8 @@ test "wherever it's scrolled to, the copy is marked as the picking lists set it"
   sample = DrawnJob.new(seed)
   current = sample.job
   var expected = List<(Int, Text)>()
-  for at, page in picking.pages(current).split('\x0c').list() {
-    work = compositor.follow(page)
+  for at, list in picking.lists_text(current).split('\x0c').list() {
+    work = compositor.follow(list)
     if at > 0 {
       expected.push((work.lines.keys()[0], "Printing{at + 1}startshere"))
     }

@@ -232,4 +232,4 @@ pub fn Job.number_of(self, standing: Standing) -> Size {
 }
 
 // The cursor's line, from 0.
-pub fn Job.cursor_line(self) -> Size { letters.count_breaks(@editor.letters[..@editor.cursor]) }
+pub fn Job.cursor_line(self) -> Size { letters.count_line_ends(@editor.letters[..@editor.cursor]) }

@@ -391,7 +391,7 @@ test "whatever happens to the type, lines that were tied up together share with 
     expect Bench.open("poster").lists() == bench.lists()
     expect bench.lists() == made.printings.map(printing => {
       pieces = model_pieces(lines[printing.start..printing.end], free).with_noun("piece", "pieces")
-      "{picking.range_text(printing)}, {pieces}{model_mark(lines, printing.start, free)}"
+      "{picking.line_range_text(printing)}, {pieces}{model_mark(lines, printing.start, free)}"
     })
   }
 }

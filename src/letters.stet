@@ -2,7 +2,7 @@
 import unicode
 import ./pieces { Face, Piece, ff, fffi, fffl, ffi, ffl, fi, fl }
 
-// A character of the copy, which may be a space or a line break. It's never a joined one.
+// A character of the copy, which may be a space or a line end. It's never a joined one.
 pub data Letter { char: Char, face: Face } where not pieces.can_join(char)
 
 // Reads typed or pasted text. Tabs become spaces, joined letters are taken apart, and whatever
@@ -46,7 +46,7 @@ pub fn composed(letters: [Letter]) -> List<Letter> {
   respelled
 }
 
-// The lines of the copy, without their breaks. The last break doesn't begin another line.
+// The lines of the copy, without their line ends. The last of those doesn't begin another line.
 pub spec fn lines_of(letters: [Letter]) -> [List<Letter>] {
   claim result.flat_map(line => line) == letters.filter(letter => letter.char != '\n')
 
@@ -55,9 +55,9 @@ pub spec fn lines_of(letters: [Letter]) -> [List<Letter>] {
   [letters[..end]] + lines_of(letters[end + 1..])
 }
 
-pub fn count_breaks(letters: [Letter]) -> Size { letters.count(letter => letter.char == '\n') }
+pub fn count_line_ends(letters: [Letter]) -> Size { letters.count(letter => letter.char == '\n') }
 
-// The start and end of each line, without its break.
+// Where each line starts and ends, leaving out its line end.
 pub fn lines(letters: [Letter]) -> List<(Size, Size)> {
   claim result.size == lines_of(letters).size
   claim every at, (start, end) in result {

@@ -26,7 +26,7 @@ test "a group knows where its letters are" {
     == [(0, 1), (2, 3), (5, 1)]
 }
 
-test "a last line counts whether or not it has a break" {
+test "a last line counts whether or not it has a line end" {
   expect lines(from_text(each("ab\n\nc", "ab\n\nc\n"), 0)) == [(0, 2), (3, 3), (4, 5)]
   expect lines([]) == []
 }

@@ -96,7 +96,7 @@ fn save_or_print(edit state: App) {
 fn print_job(shop: Folder, job: Str) -> u8 {
   typed = shop.read_copy(job) else fail Problem { message: "the shop has no job called {job}" }
   opened = Job.new(job, typed.letters, shop.read_shop(), typed.keeping, typed.paging)
-  io.write_stdout(picking.pages(opened)) catch e {
+  io.write_stdout(picking.lists_text(opened)) catch e {
     fail Problem { message: "the picking lists were lost: {e}" }
   }
 

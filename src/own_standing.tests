@@ -21,8 +21,8 @@ fn four_printings() -> Bench {
 fn Bench.orders(edit self) -> List<Text> {
   @press_on_printing(1, print)
   var orders = List<Text>()
-  for at, sheet in io.read_text("shop/jobs/poster/picking.txt").split('\x0c').list() {
-    printed = sheet.lines().filter(row => is_about_putting_back(row)).join("/")
+  for at, list in io.read_text("shop/jobs/poster/picking.txt").split('\x0c').list() {
+    printed = list.lines().filter(row => is_about_putting_back(row)).join("/")
     if at > 0 { @press(down) }
     screen = @frame.text()
     shown =

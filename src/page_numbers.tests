@@ -26,15 +26,15 @@ fn numbered(text: Str, depth: Int) -> Bench {
 
 // Each picking list's copy, with a / between its rows.
 fn Bench.copies(self) -> List<Text> {
-  picking.pages(@state.job).split('\x0c').map(sheet => {
-    rows = sheet.split_text("\n\n").last() else panic("a list ends with its copy")
+  picking.lists_text(@state.job).split('\x0c').map(list => {
+    rows = list.split_text("\n\n").last() else panic("a list ends with its copy")
     rows.lines().map(row => row.trim()).join("/")
   })
 }
 
 test "Ctrl-F turns the numbers on and off, and that's saved, undone and redone" {
   var bench = Bench.typed("a/a/a/a/a/a/a", shop_with_figures(), depth: 3)
-  before = picking.pages(bench.state.job)
+  before = picking.lists_text(bench.state.job)
   expect bench.shows("ctrl+f numbers")
   for (on, off) in [(toggle_numbers, undo), (redo, toggle_numbers)] {
     bench.press(on)
@@ -45,7 +45,7 @@ test "Ctrl-F turns the numbers on and off, and that's saved, undone and redone" 
     bench.press(off)
     expect bench.lists()
       == ["Page 1 / Lines 1 to 3, 3 pieces", "Pages 2 to 3 / Lines 4 to 7, 4 pieces"]
-    expect picking.pages(bench.state.job) == before
+    expect picking.lists_text(bench.state.job) == before
   }
 }
 
@@ -107,7 +107,7 @@ test "the numbers are all in the typeface at the cursor, whatever their pages ar
   var bench = Bench.typed("a1//a", shop_with_figures(), depth: 2)
   bench.press_on_line(2, "{choose_face}{down}na")
   bench.press_on_line(2, "{line_end}{toggle_numbers}")
-  expect picking.pages(bench.state.job) == """
+  expect picking.lists_text(bench.state.job) == """
     poster: picking list for printing 1 of 1
     Pages 1 to 2
     Lines 1 to 3, 6 pieces
@@ -149,7 +149,7 @@ test "a picking list says what a number that's left out is short of" {
   bench.count(count)
   expect bench.lists() == ["Page 1 / {list}"]
     and bench.copies()[0].ends_with("/-- number 1 (left out) --")
-  expect picking.pages(bench.state.job)
+  expect picking.lists_text(bench.state.job)
     .contains("LEFT OUT: number 1 can't be set under line 1.\n  It's short of 1 '1' in Roman.\n")
 }
 

@@ -10,12 +10,12 @@ import ./shop { Shop }
 
 const paper_columns = 72
 
-// Every picking list of the job, each on a page of its own.
-pub fn pages(current: Job) -> Text {
+// Every picking list of the job, with a form feed between each and the next.
+pub fn lists_text(current: Job) -> Text {
   (lines, standing) = (letters.lines(current.editor.letters), current.standing_as_picked())
   var found = List<Text>()
   for at, mark in current.marks() {
-    found.push(sheet(current, lines, at, mark, standing, paper_columns).join("\n") + "\n")
+    found.push(list_rows(current, lines, at, mark, standing, paper_columns).join("\n") + "\n")
   }
 
   found.join("\x0c")
@@ -23,7 +23,7 @@ pub fn pages(current: Job) -> Text {
 
 // The rows of one printing's picking list. `lines` says where the copy's lines are, and `standing`
 // is the printing that's standing as it was picked.
-pub fn sheet(
+pub fn list_rows(
   current: Job,
   lines: [(Size, Size)],
   at: Size,
@@ -37,8 +37,8 @@ pub fn sheet(
     "{current.name}: picking list for printing {at + 1} of {made.printings.size}",
   ]
 
-  if pages_text(made, printing) is some(text) { rows += [text] + part_rows(made, printing) }
-  rows.push("{range_text(printing)}, {printing.picked.total().with_noun("piece", "pieces")}")
+  if page_range_text(made, printing) is some(text) { rows += [text] + part_rows(made, printing) }
+  rows.push("{line_range_text(printing)}, {printing.picked.total().with_noun("piece", "pieces")}")
   if mark is some(shown) { rows.push(shown.row) }
   if standing is none and current.standing() is not none {
     rows.push("This job has type standing. Put it back first.")
@@ -83,13 +83,13 @@ fn left_out_rows(made: Plan, line: Size, current: Shop) -> List<Text> {
   rows
 }
 
-pub fn range_text(printing: Printing) -> Text {
+pub fn line_range_text(printing: Printing) -> Text {
   if printing.end == printing.start + 1 { return "Line {printing.end}" }
   "Lines {printing.start + 1} to {printing.end}"
 }
 
 // The pages that a printing has lines of, or none if the job has no pages.
-pub fn pages_text(made: Plan, printing: Printing) -> Text? {
+pub fn page_range_text(made: Plan, printing: Printing) -> Text? {
   (first, last) = (try made.pages.get(printing.start), made.pages[printing.end - 1])
   if first == last { "Page {first.number}" } else { "Pages {first.number} to {last.number}" }
 }

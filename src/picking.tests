@@ -5,10 +5,10 @@ import ./samples { case_of, shop_of }
 import ./setting
 import ./shop { Standing }
 
-test "each printing has a page, with its pieces and its copy" {
+test "each printing has a list, with its pieces and its copy" {
   current = shop_of([("Caslon", "aaffiinn{fi}"), ("Gill", "AN")])
   typed = letters.from_text("AN\n", 2) + letters.from_text("fin a fin\n\nzaaa\nan ", 1)
-  expect pages(Job.new("card", typed + letters.from_text("A", 2), current)) == """
+  expect lists_text(Job.new("card", typed + letters.from_text("A", 2), current)) == """
     card: picking list for printing 1 of 2
     Lines 1 to 4, 8 pieces
 
@@ -46,13 +46,13 @@ test "each printing has a page, with its pieces and its copy" {
 
 test "small letters are listed first, and then joined ones, capitals, figures and signs" {
   current = shop_of([("Caslon", "ab{fi}B1&")])
-  listed = pages(Job.new("card", letters.from_text("&1Bfiba", 1), current))
+  listed = lists_text(Job.new("card", letters.from_text("&1Bfiba", 1), current))
   expect listed.lines().has("  a   1 | b   1 | fi  1 | B   1 | 1   1 | &   1")
 }
 
 test "the list says how each long group is split" {
   current = shop_of([("Caslon", "fffii{ff}{fi}{ffi}")])
-  listed = pages(Job.new("card", letters.from_text("ffi ffi ffi ffi", 1), current))
+  listed = lists_text(Job.new("card", letters.from_text("ffi ffi ffi ffi", 1), current))
   expect listed.contains("f   3 | i   2 | ff  1 | fi  1 | ffi 1")
   expect listed.contains(
     "Set 'ffi': 1 joined, then 1 as ff + i, then 1 as f + fi, then 1 in single letters."
@@ -61,14 +61,14 @@ test "the list says how each long group is split" {
 
 test "an ffl is split into the pieces that are listed" {
   current = shop_of([("Caslon", "ffl{ff}{fl}{fl}{ffl}")])
-  listed = pages(Job.new("card", letters.from_text("ffl ffl ffl ffl", 1), current))
+  listed = lists_text(Job.new("card", letters.from_text("ffl ffl ffl ffl", 1), current))
   expect listed.contains("f   2 | l   1 | ff  1 | fl  2 | ffl 1")
   expect listed.contains("Set 'ffl': 1 joined, then 1 as ff + l, then 2 as f + fl.")
 }
 
 fn oxygen_bottle(joined: Str) -> Text {
   current = shop_of([("Caslon", "Sauerstoasche{joined}")])
-  pages(Job.new("label", letters.from_text("Sauerstoffflasche", 1), current))
+  lists_text(Job.new("label", letters.from_text("Sauerstoffflasche", 1), current))
 }
 
 test "three f's are set with whichever pieces there are" {
@@ -79,9 +79,9 @@ test "three f's are set with whichever pieces there are" {
   expect oxygen_bottle("{ffl}").contains("It's short of 1 'f' in Caslon.")
 }
 
-test "following a page sets its lines with just the pieces that it lists" (seed: Int) {
+test "following a list sets its lines with just the pieces on it" (seed: Int) {
   sample = DrawnJob.new(seed)
-  printed = pages(sample.job).split('\x0c').list()
+  printed = lists_text(sample.job).split('\x0c').list()
   expect printed.size == sample.job.plan.printings.size
   for at, printing in sample.job.plan.printings {
     work = compositor.follow(printed[at])
@@ -104,7 +104,7 @@ test "following a page sets its lines with just the pieces that it lists" (seed:
 test "a line is short of the type that another job has standing" {
   var current = shop_of([("Caslon", "aaab")])
   current.tie_up(Standing { job: "menu", printing: 1, pieces: case_of("aab") })
-  listed = pages(Job.new("card", letters.from_text("aaab", 1), current))
+  listed = lists_text(Job.new("card", letters.from_text("aaab", 1), current))
   expect listed.contains("It's short of 2 'a', 1 'b' in Caslon.")
 }
 
@@ -112,8 +112,8 @@ test "what a line is short of would let it be set, and no less would" (seed: Int
   sample = DrawnJob.new(seed)
   made = sample.job.plan.value
   var left_out = List<Int>()
-  for page in pages(sample.job).split('\x0c') {
-    for line, lack in compositor.follow(page).lacks {
+  for list in lists_text(sample.job).split('\x0c') {
+    for line, lack in compositor.follow(list).lacks {
       left_out.push(line)
       var enough = copy sample.free
       for piece, count in lack.counts { enough.set(piece, enough.get(piece) + count) }

@@ -3,7 +3,7 @@ import extra/term_ui as ui
 import ./app { App }
 import ./job { Job, Mark }
 import ./letters
-import ./pager
+import ./scroller
 import ./picking
 import ./styles
 
@@ -15,11 +15,11 @@ pub fn show(edit state: App) {
       state.printing_row = ui.list("printings", printings.size, state.printing_row, at => {
         sign = if standing == at { "■" } else { " " }
         ui.row(() => {
-          ui.label("{sign} {at + 1}. {picking.range_text(printings[at])}", width: :fill)
+          ui.label("{sign} {at + 1}. {picking.line_range_text(printings[at])}", width: :fill)
           if marks[at] is some(mark) { ui.label(mark.sign) }
         })
 
-        if picking.pages_text(state.job.plan.value, printings[at]) is some(text) {
+        if picking.page_range_text(state.job.plan.value, printings[at]) is some(text) {
           ui.label("{" ".repeat("{at + 1}".size)}    {text}")
         }
       })
@@ -33,7 +33,7 @@ pub fn show(edit state: App) {
       "Picking list (PgUp, PgDn)",
       width: :fill,
       padding: (1, 0),
-      () => sheet(state, marks[state.printing_row], standing),
+      () => picking_list(state, marks[state.printing_row], standing),
     )
   })
 
@@ -58,9 +58,9 @@ fn standing_status(current: Job) {
   }
 }
 
-fn sheet(state: App, mark: Mark?, standing: Size?) {
-  pager.show("sheet {state.printing_row}", columns => {
-    picking.sheet(
+fn picking_list(state: App, mark: Mark?, standing: Size?) {
+  scroller.show("list {state.printing_row}", columns => {
+    picking.list_rows(
       state.job,
       letters.lines(state.job.editor.letters),
       state.printing_row,

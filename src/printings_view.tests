@@ -30,7 +30,7 @@ test "Ctrl-P prints every picking list to a file, or says why it can't" {
   var bench = Bench.new(shop_of([("Caslon", "a")]))
   bench.press("a\ra{print}")
   expect bench.shows("Printed 2 picking lists to shop/jobs/poster/picking.txt")
-  expect io.read_text("shop/jobs/poster/picking.txt") == picking.pages(bench.state.job)
+  expect io.read_text("shop/jobs/poster/picking.txt") == picking.lists_text(bench.state.job)
   Fs.free_bytes = 0
   bench.press(print)
   expect bench.shows("Not done: can't write the picking lists")

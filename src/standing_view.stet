@@ -1,7 +1,7 @@
 // The screen that lists the type that each job has tied up.
 import extra/term_ui as ui
 import ./app { App }
-import ./pager
+import ./scroller
 import ./picking
 import ./shop { Shop, Standing }
 
@@ -32,7 +32,7 @@ pub fn show(edit state: App) {
 }
 
 fn details(standing: Standing, number: Size, current: Shop) {
-  pager.show("pieces {standing.job}", columns => {
+  scroller.show("pieces {standing.job}", columns => {
     var rows: List<Text> = ["{standing.job}, printing {number}"]
     for face in standing.pieces.faces() {
       rows += ["", current.face_name(face)] + picking.count_rows(standing.pieces, face, columns)

@@ -29,14 +29,14 @@ fn Bench.rules(edit self) -> List<Text> {
 }
 
 fn Bench.warns_of_standing_type(self) -> Bool {
-  picking.pages(@state.job).contains("This job has type standing.")
+  picking.lists_text(@state.job).contains("This job has type standing.")
 }
 
 test "each printing has whole pages, and says which" {
   var bench = Bench.typed("a/a/a/a/a/a/a", depth: 3)
   expect bench.lists()
     == ["Page 1 / Lines 1 to 3, 3 pieces", "Pages 2 to 3 / Lines 4 to 7, 4 pieces"]
-  expect picking.pages(bench.state.job).cut('\x0c').1 == """
+  expect picking.lists_text(bench.state.job).cut('\x0c').1 == """
     poster: picking list for printing 2 of 2
     Pages 2 to 3
     Lines 4 to 7, 4 pieces
@@ -66,7 +66,7 @@ test "each printing has whole pages, and says which" {
   bench.set_depth("")
   expect bench.lists() == ["Lines 1 to 4, 4 pieces", "Lines 5 to 7, 3 pieces"]
     and not bench.shows("Page")
-  expect not picking.pages(bench.state.job).contains("page")
+  expect not picking.lists_text(bench.state.job).contains("page")
 }
 
 test "an overfull page has printings of its own, and each says that it's only a part" {
@@ -93,7 +93,8 @@ test "an overfull page has printings of its own, and each says that it's only a 
 test "a flagged line counts towards the depth, and leaves its page whole" {
   bench = Bench.typed("aa/b/aa/a", depth: 2)
   expect bench.lists() == ["Page 1 / Lines 1 to 2, 2 pieces", "Page 2 / Lines 3 to 4, 3 pieces"]
-  expect not bench.shows("overfull") and picking.pages(bench.state.job).contains("LEFT OUT: line 2")
+  expect not bench.shows("overfull")
+    and picking.lists_text(bench.state.job).contains("LEFT OUT: line 2")
 }
 
 test "a kept printing that no longer fits is divided between its pages" {
@@ -261,6 +262,6 @@ test "no depth or break moves a line into or out of a kept printing, or divides 
     keys = [toggle_break, "{ask_depth}{1 + rng.below(5)}\r", "{ask_depth}\r", "{undo}{redo}"]
     bench.press_on_line(1 + rng.below(9), keys[rng.below(keys.size)])
     kept = bench.lists().filter(list => list.contains("Tied up"))
-    expect kept.size == 1 and kept[0].contains("{picking.range_text(tied)}, ")
+    expect kept.size == 1 and kept[0].contains("{picking.line_range_text(tied)}, ")
   }
 }

@@ -53,22 +53,22 @@ for first, last in re.findall(r"^Pages (\d+) to (\d+)$", printed, re.M):
 write_book()
 started = time.monotonic()
 printed = subprocess.run([PROGRAM, "shop", "book", "--print"], capture_output=True, check=True)
-pages = printed.stdout.decode().split("\f")
-print(f"{len(pages)} picking lists in {time.monotonic() - started:.2f} s")
+lists = printed.stdout.decode().split("\f")
+print(f"{len(lists)} picking lists in {time.monotonic() - started:.2f} s")
 
 next_line = 1
-for page in pages:
-    first, last = re.search(r"^Lines? (\d+)(?: to (\d+))?,", page, re.M).groups()
+for listed in lists:
+    first, last = re.search(r"^Lines? (\d+)(?: to (\d+))?,", listed, re.M).groups()
     first, last = int(first), int(last or first)
-    assert first == next_line, page
+    assert first == next_line, listed
     next_line = last + 1
 
-    counts = page.split("\nCaslon\n")[1].split("  Set ")[0].split("\n\n")[0]
+    counts = listed.split("\nCaslon\n")[1].split("  Set ")[0].split("\n\n")[0]
     letters = collections.Counter()
     for sort, count in re.findall(r"([a-z]+) +(\d+)", counts):
-        assert int(count) <= owned[sort] - tied.get(sort, 0), page
+        assert int(count) <= owned[sort] - tied.get(sort, 0), listed
         letters.update(sort * int(count))
-    assert letters == collections.Counter("".join(lines[first - 1 : last]).replace(" ", "")), page
+    assert letters == collections.Counter("".join(lines[first - 1 : last]).replace(" ", "")), listed
 assert next_line == len(lines) + 1
 
 
@@ -145,9 +145,9 @@ finally:
 
 count_each(40)
 started = time.monotonic()
-pages = subprocess.run([PROGRAM, "shop", "book", "--print"], capture_output=True).stdout.decode().split("\f")
-print(f"{len(pages)} parts of a kept printing in {time.monotonic() - started:.2f} s")
-assert len(pages) > 1000 and all(page.split("\n")[2] == "Tied up already." for page in pages)
+lists = subprocess.run([PROGRAM, "shop", "book", "--print"], capture_output=True).stdout.decode().split("\f")
+print(f"{len(lists)} parts of a kept printing in {time.monotonic() - started:.2f} s")
+assert len(lists) > 1000 and all(listed.split("\n")[2] == "Tied up already." for listed in lists)
 
 # Ctrl-L has to reach the editor, though a terminal's programs often take it to mean "redraw".
 count_each(1_000_000)
@@ -186,11 +186,11 @@ printed = subprocess.run([PROGRAM, "shop", "book", "--print"], capture_output=Tr
 print(f"{len(lines)} numbers in {time.monotonic() - started:.2f} s")
 assert printed.returncode == 3 and b"left out 10 page numbers" in printed.stderr
 numbers = []
-for page in printed.stdout.decode().split("\f"):
-    own = re.findall(r"^ *(\d+)  .*\n-- number \1 in Caslon --$", page, re.M)
-    counts = page.split("\nCaslon\n")[1].split("  Set ")[0].split("\n\n")[0]
+for listed in printed.stdout.decode().split("\f"):
+    own = re.findall(r"^ *(\d+)  .*\n-- number \1 in Caslon --$", listed, re.M)
+    counts = listed.split("\nCaslon\n")[1].split("  Set ")[0].split("\n\n")[0]
     cells = [cell.split() for cell in re.split(r"[|\n]", counts)]
     figures = {sort: int(count) for sort, count in cells if sort.isdigit()}
-    assert figures == collections.Counter("".join(own)) and all(count <= 3 for count in figures.values()), page
+    assert figures == collections.Counter("".join(own)) and all(count <= 3 for count in figures.values()), listed
     numbers += map(int, own)
 assert numbers == [number for number in range(1, 10_000) if number % 1111 != 0]
