@@ -251,9 +251,9 @@ pub fn App.tie_up(edit self, printing: Size) {
     return
   }
 
-  standing = Standing { job: @job.name, printing: printing + 1, pieces: picked }
+  standing = Standing { job: @job.name, ordinal: printing + 1, pieces: picked }
   before = if @job.standing() is some(own) {
-    ", in place of printing {@job.number_of(own)}"
+    ", in place of printing {@job.ordinal_of(own)}"
   } else {
     ""
   }

@@ -82,9 +82,9 @@ pub fn Bench.turn_to(edit self, title: Str) {
   while @state.screen.title != title { @press("\t") }
 }
 
-pub fn Bench.press_on_printing(edit self, number: Int, key: Str) {
+pub fn Bench.press_on_printing(edit self, ordinal: Int, key: Str) {
   @turn_to("Printings")
-  @press("{up.repeat(@state.printing_row)}{down.repeat(number - 1)}{key}")
+  @press("{up.repeat(@state.printing_row)}{down.repeat(ordinal - 1)}{key}")
 }
 
 pub fn Bench.return_type(edit self, job: Str) {
@@ -99,7 +99,7 @@ pub fn Bench.count(edit self, entry: Str) {
   @press("{entry}\r")
 }
 
-pub fn Bench.press_on_line(edit self, number: Int, keys: Str) {
+pub fn Bench.press_on_line(edit self, line: Int, keys: Str) {
   @turn_to("Copy")
-  @press("{ctrl_home}{down.repeat(number - 1)}{keys}")
+  @press("{ctrl_home}{down.repeat(line - 1)}{keys}")
 }

@@ -34,7 +34,7 @@ test "a name that's taken is refused" {
 
 test "an entry is taken whole or not at all" {
   var current = shop_of([("Caslon", "aaa")])
-  current.tie_up(Standing { job: "menu", printing: 1, pieces: case_of("aa") })
+  current.tie_up(Standing { job: "menu", ordinal: 1, pieces: case_of("aa") })
   var bench = Bench.new(current)
   bench.press("\t\tb 5 a 1\r")
   expect bench.shows("more 'a' in Caslon than that is standing") and saved_shop() == current

@@ -29,8 +29,8 @@ pub fn DrawnJob.new(seed: Int) -> DrawnJob {
     }
   }
 
-  current.tie_up(Standing { job: "menu", printing: 1, pieces: others })
-  current.tie_up(Standing { job: "card", printing: 1, pieces: own })
+  current.tie_up(Standing { job: "menu", ordinal: 1, pieces: others })
+  current.tie_up(Standing { job: "card", ordinal: 1, pieces: own })
 
   var lines = List<List<Letter>>()
   for _ in 0..=rng.below(12) { lines.push(draw_line(edit rng)) }

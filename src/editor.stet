@@ -47,14 +47,14 @@ pub fn Editor.new(
   saved: [Letter],
   face: Face,
   kept: Keeping = Keeping.new(),
-  layout: Paging = Paging {},
+  paging: Paging = Paging {},
 ) -> Editor {
   var typed = letters.composed(saved)
   if typed.last()?.char != '\n' {
     typed.push(Letter { char: '\n', face: typed.last()?.face else face })
   }
 
-  var opened = Editor { letters: typed, keeping: kept, paging: layout }
+  var opened = Editor { letters: typed, keeping: kept, paging }
   opened.keeping.grow_to(letters.count_line_ends(opened.letters))
   opened
 }
@@ -244,9 +244,9 @@ pub fn Editor.set_depth(edit self, depth: Depth?) {
 pub fn Editor.toggle_break(edit self) {
   claim @letters == old @letters and @keeping.keepers == (old @keeping).keepers
 
-  var layout = copy @paging
-  layout.toggle_break(letters.count_line_ends(@letters[..@cursor]))
-  @set_paging(layout)
+  var paging = copy @paging
+  paging.toggle_break(letters.count_line_ends(@letters[..@cursor]))
+  @set_paging(paging)
 }
 
 // Turns the page numbers off, or on in the typeface that would be typed in.
@@ -259,15 +259,15 @@ pub fn Editor.toggle_numbers(edit self) {
 }
 
 // No letter changes, so the selection and the pen stay.
-fn Editor.set_paging(edit self, layout: Paging) {
+fn Editor.set_paging(edit self, paging: Paging) {
   (anchor, pen) = (@anchor, @pen)
-  @record(Change { cursor: @cursor, paging: layout })
+  @record(Change { cursor: @cursor, paging })
   (@anchor, @pen) = (anchor, pen)
 }
 
 // A tie-up is never undone, so it's written into each step that can be undone or redone.
-pub fn Editor.keep(edit self, number: Size, start: Size, end: Size, now: [TiedLine]) {
-  tied = @keeping.keep(number, start, end, now)
+pub fn Editor.keep(edit self, ordinal: Size, start: Size, end: Size, now: [TiedLine]) {
+  tied = @keeping.keep(ordinal, start, end, now)
   @fresh_cut = none
   write_into(edit @undo_steps, tied, is_undo: true)
   write_into(edit @redo_steps, tied, is_undo: false)
@@ -312,17 +312,17 @@ fn Editor.replace(edit self, start: Size, end: Size, typed: [Letter]) {
 // If this brings a letter and its accent together, the change takes in the rest of their line.
 fn Editor.replacement(self, start: Size, end: Size, typed: [Letter], is_one_key: Bool) -> Change {
   lines = @line_change(start, end, typed, is_one_key)
-  layout = @paging.after_edit(lines.start, lines.end, lines.keepers.size, @keeping.keepers.size)
+  paging = @paging.after_edit(lines.start, lines.end, lines.keepers.size, @keeping.keepers.size)
   (first, last) = (@line_start(start), @line_end(end))
   front = @letters[first..start] + typed
   spliced = front + @letters[end..last]
   whole = letters.composed(spliced)
   if whole == spliced {
-    return Change { start, end, letters: typed, cursor: start + typed.size, lines, paging: layout }
+    return Change { start, end, letters: typed, cursor: start + typed.size, lines, paging }
   }
 
   cursor = first + min(letters.composed(front).size, whole.size)
-  Change { start: first, end: last, letters: whole, cursor, lines, paging: layout }
+  Change { start: first, end: last, letters: whole, cursor, lines, paging }
 }
 
 // Enter splits a line, even at its start, and so does a paste on an empty line. Otherwise whole

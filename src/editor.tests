@@ -275,8 +275,8 @@ fn Editor.keepers(self) -> Text {
     .join("")
 }
 
-fn Editor.go_to_line(edit self, number: Size, selects: Bool = false) {
-  @move(:to(letters.lines(@letters)[number - 1].0), selects)
+fn Editor.go_to_line(edit self, line: Size, selects: Bool = false) {
+  @move(:to(letters.lines(@letters)[line - 1].0), selects)
 }
 
 fn Editor.tie_up(edit self, start: Size, end: Size) {

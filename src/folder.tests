@@ -43,9 +43,7 @@ fn act() -> u8 {
   }
 }
 
-fn standing(job: Str, text: Str) -> Standing {
-  Standing { job, printing: 1, pieces: case_of(text) }
-}
+fn standing(job: Str, text: Str) -> Standing { Standing { job, ordinal: 1, pieces: case_of(text) } }
 
 // Of its seven a's, five are free.
 fn write_shop() {

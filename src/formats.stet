@@ -31,7 +31,7 @@ data SavedLine {
 // A kept printing. Lines count from 1, and `tied_up` has them as they were last tied up.
 data SavedKept { first_line: Size, last_line: Size, tied_up: List<SavedLine> }
 
-// `printing` is the number that the shop was given. It has no first line if its lines are gone.
+// `printing` is the ordinal that the shop was given. It has no first line if its lines are gone.
 data SavedTieUp { printing: Size, first_line: Size? = none }
 
 data SavedJob {
@@ -63,7 +63,7 @@ pub fn shop_to_json(current: Shop) -> Text {
 
   standing = current.standing.map(each => SavedStanding {
     job: each.job,
-    printing: each.printing,
+    printing: each.ordinal,
     typefaces: each.pieces.faces().map(face => {
       SavedPieces { typeface: face, pieces: sorts_of(each.pieces, face) }
     }),
@@ -102,7 +102,7 @@ pub fn shop_from_json(bytes: [u8]) -> Shop {
 
     var tied = Tally.new()
     for face in each.typefaces { add_sorts(edit tied, face.typeface, face.pieces) }
-    loaded.tie_up(Standing { job: each.job, printing: each.printing, pieces: tied }) catch e {
+    loaded.tie_up(Standing { job: each.job, ordinal: each.printing, pieces: tied }) catch e {
       fail Invalid { reason: "more {loaded.piece_name(e.piece)} is standing than the shop owns" }
     }
   }
@@ -134,7 +134,7 @@ pub fn job_to_json(job: Manuscript) -> Text {
 
   last_tie_up = job.keeping.latest.map(latest => {
     own = job.keeping.stretches().first_where(each => each.id == latest.id)
-    SavedTieUp { printing: latest.number, first_line: own.map(each => each.start + 1) }
+    SavedTieUp { printing: latest.ordinal, first_line: own.map(each => each.start + 1) }
   })
 
   breaks: List<Size> = job.paging.breaks.map(line => line + 1)
@@ -193,7 +193,7 @@ pub fn job_from_json(bytes: [u8]) -> Manuscript {
 
   if saved.last_tie_up is some(last) {
     own = loaded.keeping.stretches().first_where(each => each.start + 1 == last.first_line)
-    loaded.keeping.latest = Latest { number: last.printing, id: own?.id }
+    loaded.keeping.latest = Latest { ordinal: last.printing, id: own?.id }
   }
 
   loaded

@@ -4,7 +4,7 @@ import ./samples { case_of, shop_of }
 
 fn busy_shop() -> Shop {
   var made = shop_of([("Caslon", "aaé{fi}{ffi}\"1"), ("Gill", ""), ("Bodoni", "b")])
-  made.tie_up(Standing { job: "menu", printing: 2, pieces: case_of("a{fi}") })
+  made.tie_up(Standing { job: "menu", ordinal: 2, pieces: case_of("a{fi}") })
   made
 }
 
@@ -52,7 +52,7 @@ test "kept printings read back as they were saved" (
     TiedLine { letters: letters.from_text(text, face), is_left_out, position, number }
   }))
 
-  made.keeping.latest = Latest { number: 7, id: made.keeping.keepers[each(0..4)] }
+  made.keeping.latest = Latest { ordinal: 7, id: made.keeping.keepers[each(0..4)] }
   expect job_from_json(job_to_json(made)) == made
 }
 

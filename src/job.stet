@@ -22,7 +22,7 @@ pub type Job {
     plan_for(@editor.letters, @editor.keeping.keepers, @editor.paging, @shop.value, @name),
   )
 
-fn plan_for(typed: [Letter], keepers: [KeptId?], layout: Paging, current: Shop, name: Str) -> Plan {
+fn plan_for(typed: [Letter], keepers: [KeptId?], paging: Paging, current: Shop, name: Str) -> Plan {
   // The plan has every line that was typed, with every letter of it.
   claim result.lines == rows.grouped(lines_of(typed))
 
@@ -37,7 +37,7 @@ fn plan_for(typed: [Letter], keepers: [KeptId?], layout: Paging, current: Shop, 
   // no such row prints it along with that line, or by itself if the line is flagged.
   spec unflagged = rows.printable(lines_of(typed), result.free)
   claim result.numbers.size == lines_of(typed).size
-  claim numbering.are_numbers_of(result.numbers, result.pages, layout.number_face)
+  claim numbering.are_numbers_of(result.numbers, result.pages, paging.number_face)
   claim every at, number in result.numbers {
     text = rows.with_figures(unflagged[at], numbering.figures_in(number))
     number is none or number?.is_left_out == not can_lay(text, result.free)
@@ -75,7 +75,7 @@ fn plan_for(typed: [Letter], keepers: [KeptId?], layout: Paging, current: Shop, 
 
   // The pages are those of the depth and the breaks, and one is overfull exactly when no row of the
   // free pieces prints its unflagged lines, with its number unless that's left out.
-  claim plan.is_paged(result.pages, lines_of(typed).size, layout)
+  claim plan.is_paged(result.pages, lines_of(typed).size, paging)
   claim every page in result.pages {
     page.is_overfull == not can_lay(together(to_set[page.start..page.end]), result.free)
   } by {
@@ -118,7 +118,7 @@ fn plan_for(typed: [Letter], keepers: [KeptId?], layout: Paging, current: Shop, 
   lines = letters.lines(typed)
     .map(((start, end)) => { letters.groups(typed[start..end]).map(group => group.piece) })
 
-  Plan.new(lines, current.free_for(name), keepers, layout)
+  Plan.new(lines, current.free_for(name), keepers, paging)
 }
 
 pub fn Job.new(
@@ -126,14 +126,14 @@ pub fn Job.new(
   typed: [Letter],
   current: Shop,
   kept: Keeping = Keeping.new(),
-  layout: Paging = Paging {},
+  paging: Paging = Paging {},
 ) -> Job {
   claim result.name == name and identical(result.shop.value, current)
   claim letters.composed(typed).is_prefix_of(result.editor.letters)
   claim result.editor.letters.size <= letters.composed(typed).size + 1
-  claim kept.keepers.is_prefix_of(result.editor.keeping.keepers) and result.editor.paging == layout
+  claim kept.keepers.is_prefix_of(result.editor.keeping.keepers) and result.editor.paging == paging
 
-  opened = Editor.new(typed, current.faces.keys().first() else shop.first_face, kept, layout)
+  opened = Editor.new(typed, current.faces.keys().first() else shop.first_face, kept, paging)
   made = plan_for(opened.letters, opened.keeping.keepers, opened.paging, current, name)
   Job { name, editor: opened, shop: Frozen.of(current), plan: Frozen.of(made) }
 }
@@ -160,7 +160,7 @@ pub fn Job.set_shop(edit self, current: Shop) {
   @shop = Frozen.of(current)
 }
 
-// Keeps the printing at this position, as the plan now has it.
+// Keeps the printing at this index, as the plan now has it.
 pub fn Job.keep(edit self, printing: Size) {
   (start, end, now) = (@plan.printings[printing].start, @plan.printings[printing].end, @lines_now())
   @change(text => text.keep(printing + 1, start, end, now))
@@ -198,16 +198,16 @@ pub fn Job.marks(self) -> List<Mark?> {
 // What this job has tied up.
 pub fn Job.standing(self) -> Standing? { @shop.standing.first_where(each => each.job == @name) }
 
-// The position of the first printing that has the standing lines. If the job has no record of that
-// tie-up, as in one from before printings were kept, this goes by its number and its pieces.
+// The index of the first printing that has the standing lines. If the job has no record of that
+// tie-up, as in one from before printings were kept, this goes by its ordinal and its pieces.
 pub fn Job.standing_printing(self) -> Size? {
   own = try @standing()
-  if @editor.keeping.latest is some(latest) and latest.number == own.printing {
+  if @editor.keeping.latest is some(latest) and latest.ordinal == own.ordinal {
     (start, _) = try @editor.keeping.lines_of(try latest.id)
     return @plan.printing_at(start)
   }
 
-  if @plan.printings.get(own.printing - 1)?.picked == own.pieces { own.printing - 1 } else { none }
+  if @plan.printings.get(own.ordinal - 1)?.picked == own.pieces { own.ordinal - 1 } else { none }
 }
 
 // The printing that has all of the standing lines, if it still calls for just what's standing.
@@ -222,13 +222,9 @@ pub fn Job.standing_as_picked(self) -> Size? {
   if @standing()?.pieces == printing.picked { at } else { none }
 }
 
-// The number that a standing printing now has, if it's this job's, or else the one that it had.
-pub fn Job.number_of(self, standing: Standing) -> Size {
-  if standing.job == @name and @standing_printing() is some(at) {
-    at + 1
-  } else {
-    standing.printing
-  }
+// The ordinal that a standing printing now has, if it's this job's, or else the one that it had.
+pub fn Job.ordinal_of(self, standing: Standing) -> Size {
+  if standing.job == @name and @standing_printing() is some(at) { at + 1 } else { standing.ordinal }
 }
 
 // The cursor's line, from 0.

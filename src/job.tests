@@ -14,10 +14,10 @@ test "the plan follows the copy as it's typed" {
 test "the plan leaves out what other jobs have tied up, but not the job's own" {
   var current = shop_of([("Caslon", "aaa")])
   var job = Job.new("poster", letters.from_text("a\na\na", 1), current)
-  current.tie_up(Standing { job: "poster", printing: 1, pieces: case_of("a") })
+  current.tie_up(Standing { job: "poster", ordinal: 1, pieces: case_of("a") })
   job.set_shop(current)
   expect job.plan.printings.size == 1
-  current.tie_up(Standing { job: "menu", printing: 1, pieces: case_of("aa") })
+  current.tie_up(Standing { job: "menu", ordinal: 1, pieces: case_of("aa") })
   job.set_shop(current)
   expect job.plan.printings.size == 3
 }

@@ -4,7 +4,7 @@ import ./letters { Letter }
 import ./numbering { Number }
 import ./paging { Position }
 
-// Tells one kept printing from another. Unlike a printing's number, it never changes.
+// Tells one kept printing from another. Unlike a printing's ordinal, it never changes.
 pub type KeptId = Size
 
 // A line as a picking list has it, with the page number under it. It has no position in a job with
@@ -16,9 +16,9 @@ pub data TiedLine {
   number: Number? = none,
 }
 
-// The job's last tie-up: the number by which the shop knows it, and the kept printing that it made.
-// That's none if it was gone when the job was last closed.
-pub data Latest { number: Size, id: KeptId? }
+// The job's last tie-up: the ordinal by which the shop knows it, and the kept printing that it
+// made. That's none if it was gone when the job was last closed.
+pub data Latest { ordinal: Size, id: KeptId? }
 
 pub type Keeping {
   // For each line, the kept printing that has it. The lines of each are together, unless an undo
@@ -96,9 +96,9 @@ pub spec fn Keeping.has_all(self, start: Int, end: Int) -> Bool {
   }
 }
 
-// Keeps printing `number`, with the lines from `start` up to `end`. `now` has all of the job's
-// lines.
-pub fn Keeping.keep(edit self, number: Size, start: Size, end: Size, now: [TiedLine]) -> TieUp {
+// Keeps the lines from `start` up to `end`, as the printing with this ordinal. `now` has all of the
+// job's lines.
+pub fn Keeping.keep(edit self, ordinal: Size, start: Size, end: Size, now: [TiedLine]) -> TieUp {
   require start < end <= @keepers.size
 
   claim @has_all(start, end)
@@ -114,7 +114,7 @@ pub fn Keeping.keep(edit self, number: Size, start: Size, end: Size, now: [TiedL
 
   @records[tied.id] = Frozen.of(copy now[start..end])
   tied.give_keepers(edit @keepers, first_line: 0)
-  @latest = Latest { number, id: tied.id }
+  @latest = Latest { ordinal, id: tied.id }
   tied
 }
 

@@ -13,18 +13,18 @@ with Fs, Disk, FileInfo, FileControl = FakeDisk.new()
 // The shop owns four a's, and the job "card" has two of them standing.
 fn shared_shop() -> Shop {
   var current = four_a_shop()
-  current.tie_up(Standing { job: "card", printing: 1, pieces: case_of("aa") })
+  current.tie_up(Standing { job: "card", ordinal: 1, pieces: case_of("aa") })
   current
 }
 
 // Just this printing has the sign for standing, and will when the job is opened again.
-fn Bench.expect_standing(edit self, number: Int) {
+fn Bench.expect_standing(edit self, ordinal: Int) {
   @wait(1s)
   var reopened = Bench.open("poster")
   @turn_to("Printings")
   reopened.turn_to("Printings")
   for text in [@frame.text(), reopened.frame.text()] {
-    expect text.contains("■ {number}. ") and text.contains("■ Printing {number} is standing.")
+    expect text.contains("■ {ordinal}. ") and text.contains("■ Printing {ordinal} is standing.")
     expect text.count("■") == 2
   }
 }
@@ -136,10 +136,10 @@ test "wherever the change is, the parts that aren't tied up again keep their mar
   var bench = in_parts()
   bench.press_on_line(each(1..5), each(" ", "a\r"))
   expect bench.lists().all(list => list.ends_with("changed since."))
-  number = each(1..5)
-  bench.press_on_printing(number, "t")
+  ordinal = each(1..5)
+  bench.press_on_printing(ordinal, "t")
   for at, list in bench.lists() {
-    expect list.ends_with(if at + 1 == number { "Tied up already." } else { "changed since." })
+    expect list.ends_with(if at + 1 == ordinal { "Tied up already." } else { "changed since." })
   }
 }
 
@@ -181,7 +181,7 @@ fn third_line_standing() -> Bench {
   bench
 }
 
-test "the standing lines keep their sign as their number changes" {
+test "the standing lines keep their sign as their ordinal changes" {
   var bench = third_line_standing()
   expect bench.lists()
     == ["Lines 1 to 2, 4 pieces", "Line 3, 2 pieces / Tied up already.", "Lines 4 to 5, 4 pieces"]
@@ -196,7 +196,7 @@ test "the standing lines keep their sign as their number changes" {
   bench.expect_standing(3)
 }
 
-test "every message gives the standing printing its present number" {
+test "every message gives the standing printing its present ordinal" {
   var bench = third_line_standing()
   expect bench.shows("poster, printing 2")
   bench.press_on_printing(3, "t")
@@ -222,7 +222,7 @@ test "a standing line that's joined to the one above is warned of, and an undo b
 
 test "erasing the empty line above a kept printing leaves it standing" {
   var bench = Bench.typed("aa/aa//aa/aa")
-  for number in [1, 2] { bench.press_on_printing(number, "t") }
+  for ordinal in [1, 2] { bench.press_on_printing(ordinal, "t") }
   expect bench.lists()
     == ["Lines 1 to 3, 4 pieces / Tied up already.", "Lines 4 to 5, 4 pieces / Tied up already."]
   bench.press_on_line(4, backspace)
@@ -233,7 +233,7 @@ test "erasing the empty line above a kept printing leaves it standing" {
   bench.expect_standing(2)
 }
 
-test "a printing isn't taken for the standing one just by its number and pieces" {
+test "a printing isn't taken for the standing one just by its ordinal and pieces" {
   var bench = Bench.typed("aa/aa/aa", shared_shop())
   bench.press_on_printing(1, "t")
   bench.press_on_line(1, each("{cut}\t", "aa\r\t"))
@@ -244,9 +244,9 @@ test "a printing isn't taken for the standing one just by its number and pieces"
   expect reopened.shows("the plan has changed") and not reopened.shows("■")
 }
 
-test "type that's standing with no record in the job is marked by its number, and can be kept" {
+test "type that's standing with no record in the job is marked by its ordinal, and can be kept" {
   var current = shop_of([("Caslon", "aa")])
-  current.tie_up(Standing { job: "poster", printing: 2, pieces: case_of("aa") })
+  current.tie_up(Standing { job: "poster", ordinal: 2, pieces: case_of("aa") })
   var bench = Bench.new(current)
   bench.press("aa\raa")
   bench.expect_standing(2)

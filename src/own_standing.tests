@@ -80,7 +80,7 @@ test "whatever is done, no list but the standing printing's is silent about the 
   var rng = random.new(seed), current = shop_of([("Caslon", "aaaab")])
   current.tie_up(Standing {
     job: ["card", "poster"][rng.below(2)],
-    printing: 4,
+    ordinal: 4,
     pieces: case_of("aa"),
   })
 
@@ -89,13 +89,13 @@ test "whatever is done, no list but the standing printing's is silent about the 
     bench.take_any_step(edit rng)
     has_standing = bench.state.folder.read_shop().standing.any(each => each.job == "poster")
     orders = bench.orders()
-    numbers = List.filled_by(orders.size, at => at + 1)
-    marked = copy numbers.first_where(number => bench.shows("■ {number}. "))
-    for own in numbers {
+    ordinals = List.filled_by(orders.size, at => at + 1)
+    marked = copy ordinals.first_where(ordinal => bench.shows("■ {ordinal}. "))
+    for own in ordinals {
       order = orders[own - 1]
       named = order.words().filter_map(word => word.trim_suffix(".").to_int())
       expect named
-        == numbers.filter(other => marked != own and (marked == other or other == own - 1))
+        == ordinals.filter(other => marked != own and (marked == other or other == own - 1))
       expect order.starts_with(warning) == (has_standing and marked is none)
       expect not has_standing or marked == own or not order.is_empty()
     }

@@ -58,10 +58,10 @@ pub fn list_rows(
 // Names the printings whose type may be out of the cases when the one at `at` is picked.
 fn to_put_back(at: Size, standing: Size?) -> Text? {
   if standing == at { return none }
-  var numbers = List<Size>()
-  if at > 0 { numbers.push(at) }
-  if standing is some(other) { numbers.push_unique(other + 1) }
-  match numbers.sorted() {
+  var ordinals = List<Size>()
+  if at > 0 { ordinals.push(at) }
+  if standing is some(other) { ordinals.push_unique(other + 1) }
+  match ordinals.sorted() {
     [only] => "printing {only}"
     [first, second] => "printings {first} and {second}"
     else => none

@@ -103,7 +103,7 @@ test "following a list sets its lines with just the pieces on it" (seed: Int) {
 
 test "a line is short of the type that another job has standing" {
   var current = shop_of([("Caslon", "aaab")])
-  current.tie_up(Standing { job: "menu", printing: 1, pieces: case_of("aab") })
+  current.tie_up(Standing { job: "menu", ordinal: 1, pieces: case_of("aab") })
   listed = lists_text(Job.new("card", letters.from_text("aaab", 1), current))
   expect listed.contains("It's short of 2 'a', 1 'b' in Caslon.")
 }

@@ -3,11 +3,11 @@
 import ./division { Line, groups_in }
 import ./keeping { KeptId }
 import ./numbering { Number }
-import ./paging { Page, Paging }
+import ./paging { Page, Paging, is_by_line, later_pages_have_higher_numbers }
 import ./pieces { Piece, Tally }
 import ./setting { Forme, can_set }
 
-// A group of the copy. Both numbers count from 0. After a line's own groups come the figures of the
+// A group of the copy. Both indexes count from 0. After a line's own groups come the figures of the
 // page number under it.
 pub data Place { line: Size, group: Size }
 
@@ -51,28 +51,28 @@ pub spec fn is_sound(printing: Printing, lines: [Line], free: Tally) -> Bool {
 }
 
 // The lines are on the pages that the depth and the breaks give, if there are any.
-pub spec fn is_paged(pages: [Page], lines: Int, layout: Paging) -> Bool {
-  pages.size == (if layout.depth is none and layout.breaks.size == 0 { 0 } else { lines })
-    and paging.is_by_line(pages)
-    and every page in pages { layout.spans(page.start, page.end, lines) }
+pub spec fn is_paged(pages: [Page], lines: Int, paging: Paging) -> Bool {
+  pages.size == (if paging.depth is none and paging.breaks.size == 0 { 0 } else { lines })
+    and is_by_line(pages)
+    and every page in pages { paging.spans(page.start, page.end, lines) }
 }
 
 // Only the depth and the breaks decide which page a line is on.
-pub proof fn numbers_move_no_line(on: [Page], off: [Page], lines: Int, layout: Paging, line: Int) {
-  require is_paged(on, lines, layout), is_paged(off, lines, Paging { ..layout, number_face: none })
+pub proof fn numbers_move_no_line(on: [Page], off: [Page], lines: Int, paging: Paging, line: Int) {
+  require is_paged(on, lines, paging), is_paged(off, lines, Paging { ..paging, number_face: none })
   require 0 <= line < on.size
   decreases line
 
   claim on.size == off.size and off[line] == Page { ..on[line], is_overfull: off[line].is_overfull }
 
-  if line > 0 { numbers_move_no_line(on, off, lines, layout, line - 1) }
+  if line > 0 { numbers_move_no_line(on, off, lines, paging, line - 1) }
 }
 
 pub fn Plan.new(
   lines: [Line],
   free: Tally,
   keepers: [KeptId?] = [],
-  layout: Paging = Paging {},
+  paging: Paging = Paging {},
 ) -> Plan {
   claim result.lines == lines and identical(result.free, free) and result.keepers == keepers
 
@@ -84,20 +84,20 @@ pub fn Plan.new(
     }
   }
 
-  claim numbering.are_numbers_of(result.numbers, result.pages, layout.number_face)
+  claim numbering.are_numbers_of(result.numbers, result.pages, paging.number_face)
   claim numbering.leaves_out_what_it_must(result.numbers, settable(lines, free), free)
 
   // All that the job asks for, and what its printings set. With no numbers, that's just its lines.
   spec wanted = numbering.fully_numbered(lines, result.numbers)
   spec printed = numbering.numbered(settable(lines, free), result.numbers)
-  claim if layout.number_face is none or result.pages.size == 0 {
+  claim if paging.number_face is none or result.pages.size == 0 {
     wanted == lines and printed == settable(lines, free)
   }
 
   claim (result.first_shortage is none) == can_set(groups_in(wanted), free)
   claim if result.first_shortage is some(place) { runs_short_at(wanted, place, free) }
 
-  claim is_paged(result.pages, lines.size, layout)
+  claim is_paged(result.pages, lines.size, paging)
   claim every page in result.pages {
     page.is_overfull == not division.fits(printed, page.start, page.end, free)
   }
@@ -137,9 +137,7 @@ pub fn Plan.new(
       number is none or number?.page != result.numbers[later]?.page
     }
   } by {
-    if number is not none {
-      paging.later_pages_have_higher_numbers(result.pages, line, later)
-    }
+    if number is not none { later_pages_have_higher_numbers(result.pages, line, later) }
   }
 
   // Whatever the pages, a kept printing that fits isn't divided.
@@ -175,8 +173,8 @@ pub fn Plan.new(
   }
 
   proof setting.nothing_can_be_set(free)
-  unmarked = pages_of(lines.size, layout)
-  numbers = numbering.add_to(edit to_set, unmarked, layout.number_face, free)
+  unmarked = pages_of(lines.size, paging)
+  numbers = numbering.add_to(edit to_set, unmarked, paging.number_face, free)
   pages = mark_overfull(unmarked, to_set, free)
   ends = division.divide(to_set, free, keepers, pages)
   var printings = List<Printing>()
@@ -186,7 +184,7 @@ pub fn Plan.new(
     printings.push(printing_of(to_set, if at == 0 { 0 } else { ends[at - 1] }, end, free))
   }
 
-  short_at = if layout.number_face is none {
+  short_at = if paging.number_face is none {
     first_shortage(lines, free)
   } else {
     first_shortage(numbering.with_all(lines, numbers), free)
@@ -196,13 +194,13 @@ pub fn Plan.new(
 }
 
 // None of these is marked as overfull yet, since that depends on its number.
-fn pages_of(lines: Size, layout: Paging) -> List<Page> {
-  claim is_paged(result, lines, layout)
+fn pages_of(lines: Size, paging: Paging) -> List<Page> {
+  claim is_paged(result, lines, paging)
 
-  if not layout.has_pages() { return [] }
+  if not paging.has_pages() { return [] }
   var pages = List<Page>()
   while pages.size < lines {
-    (start, end) = (pages.size, layout.page_end(pages.size, lines))
+    (start, end) = (pages.size, paging.page_end(pages.size, lines))
     number = (pages.last()?.number else 0) + 1
     pages.grow_to(end, Page { number, start, end, is_overfull: false })
   }
@@ -211,9 +209,9 @@ fn pages_of(lines: Size, layout: Paging) -> List<Page> {
 }
 
 fn mark_overfull(pages: [Page], lines: [Line], free: Tally) -> List<Page> {
-  proved require paging.is_by_line(pages)
+  proved require is_by_line(pages)
 
-  claim result.size == pages.size and paging.is_by_line(result)
+  claim result.size == pages.size and is_by_line(result)
   claim every at, page in result { page == Page { ..pages[at], is_overfull: page.is_overfull } }
   claim every page in result {
     page.is_overfull == not division.fits(lines, page.start, page.end, free)
@@ -261,7 +259,7 @@ fn first_shortage(lines: [Line], free: Tally) -> Place? {
   none
 }
 
-// The position of the printing that has this line.
+// The index of the printing that has this line.
 pub fn Plan.printing_at(self, line: Size) -> Size {
   require line < @lines.size
 
@@ -311,7 +309,7 @@ pub fn Plan.pick_with_number(self, line: Size, number: Number) -> Tally {
   Forme.of(above + number.figures()).pick(@free)
 }
 
-// The kept printing that the printing at this position is, or is a part of.
+// The kept printing that the printing at this index is, or is a part of.
 pub fn Plan.keeper_of(self, printing: Size) -> KeptId? {
   try @keepers.get(@printings[printing].start)
 }

@@ -1,5 +1,6 @@
 import random
 import ./letters
+import ./paging { Depth }
 import ./samples { case_of, lines_of }
 
 fn ranges(plan: Plan) -> List<(Size, Size)> {
@@ -31,8 +32,8 @@ test "with empty cases, every line but a blank one is flagged" {
 }
 
 // Each page's number and first line, with a ! if it's overfull.
-fn page_tops(text: Str, layout: Paging) -> List<Text> {
-  var pages = copy Plan.new(lines_of(text), case_of("aaaa"), layout: layout).pages
+fn page_tops(text: Str, paging: Paging) -> List<Text> {
+  var pages = copy Plan.new(lines_of(text), case_of("aaaa"), paging: paging).pages
   pages.dedup()
   pages.map(page => "{page.number}:{page.start + 1}{if page.is_overfull { "!" } else { "" }}")
 }
@@ -51,8 +52,8 @@ test "a page is overfull if its unflagged lines can't be set at once" {
   expect page_tops("aa/b/aaaaa/aa", Paging { breaks: [0] }) == ["1:1"]
 }
 
-fn ends_of(text: Str, layout: Paging, keepers: [KeptId?] = []) -> List<Size> {
-  Plan.new(lines_of(text), case_of("aaaa"), keepers, layout).printings.map(each => each.end)
+fn ends_of(text: Str, paging: Paging, keepers: [KeptId?] = []) -> List<Size> {
+  Plan.new(lines_of(text), case_of("aaaa"), keepers, paging).printings.map(each => each.end)
 }
 
 test "a page that can be set whole isn't divided, except at a kept printing's edge" {
@@ -67,8 +68,8 @@ test "an overfull page shares a printing with another only inside a kept one" {
   expect ends_of(text, Paging { depth: 3 }, [0, 0, 0, 0, 0, 0, 0]) == [4, 7]
 }
 
-fn numbered(text: Str, depth: paging.Depth, case: Str) -> Plan {
-  Plan.new(lines_of(text), case_of(case), layout: Paging { depth, number_face: 1 })
+fn numbered(text: Str, depth: Depth, case: Str) -> Plan {
+  Plan.new(lines_of(text), case_of(case), paging: Paging { depth, number_face: 1 })
 }
 
 fn picks(plan: Plan) -> List<Tally> { plan.printings.map(printing => printing.picked) }
@@ -135,11 +136,11 @@ test "of the divisions that follow the rules for pages, it's the shortest that f
 ) {
   var rng = random.new(seed)
   for _ in 0..20 {
-    var layout = Paging { depth: paging.Depth.of(rng.below(6)) }, texts = List<Text>()
+    var paging = Paging { depth: Depth.of(rng.below(6)) }, texts = List<Text>()
     var lines = List<PagedLine>(), page = 0, on_page = 0, keeper: KeptId? = none
     for line in 0..=rng.below(10) {
-      if rng.below(6) == 0 { layout.breaks.push(line) }
-      if line == 0 or layout.breaks.has(line) or layout.depth == on_page {
+      if rng.below(6) == 0 { paging.breaks.push(line) }
+      if line == 0 or paging.breaks.has(line) or paging.depth == on_page {
         (page, on_page) = (page + 1, 0)
       }
 
@@ -153,16 +154,16 @@ test "of the divisions that follow the rules for pages, it's the shortest that f
       on_page += 1
     }
 
-    if layout == Paging {} { continue }
+    if paging == Paging {} { continue }
     best = all_divisions(lines, 0).min_by(ends => ends.size)
-    expect ends_of(texts.join("/"), layout, lines.map(line => line.keeper)) == best
+    expect ends_of(texts.join("/"), paging, lines.map(line => line.keeper)) == best
   }
 }
 
 test "with numbers, it's the shortest division that has the figures for them too" (seed: Int) {
   var rng = random.new(seed)
   for _ in 0..10 {
-    (depth, size) = (paging.Depth(1 + rng.below(3)), 1 + rng.below(12))
+    (depth, size) = (Depth(1 + rng.below(3)), 1 + rng.below(12))
     var texts = List<Text>(), lines = List<PagedLine>(), keeper: KeptId? = none
     for line in 0..size {
       if rng.below(5) == 0 {

@@ -46,13 +46,13 @@ pub fn show(edit state: App) {
 }
 
 fn standing_status(current: Job) {
-  number = current.number_of(current.standing() else return)
+  ordinal = current.ordinal_of(current.standing() else return)
   if current.standing_as_picked() is some(at) {
     hint = if current.plan.keeper_of(at) is none { " Press t to keep its lines." } else { "" }
-    ui.label(" ■ Printing {number} is standing.{hint}")
+    ui.label(" ■ Printing {ordinal} is standing.{hint}")
   } else {
     ui.label(
-      " Printing {number} is standing, but the plan has changed since it was picked.",
+      " Printing {ordinal} is standing, but the plan has changed since it was picked.",
       style: styles.warning,
     )
   }

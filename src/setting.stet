@@ -115,7 +115,7 @@ fn Forme.has_enough_of(self, free: Tally, piece: Piece) -> Bool {
 }
 
 // Adds the groups in order, and stops after the first one for which the type runs out. Returns its
-// position, or none if they all fit.
+// index, or none if they all fit.
 pub fn Forme.add_until_short(edit self, groups: [Piece], free: Tally) -> Size? {
   proved require can_set(@groups, free)
 
@@ -149,7 +149,7 @@ pub fn Forme.add_until_short(edit self, groups: [Piece], free: Tally) -> Size? {
   none
 }
 
-// Returns the position of the first group that can't be set along with all those before it.
+// Returns the index of the first group that can't be set along with all those before it.
 pub fn first_shortage(groups: [Piece], free: Tally) -> Size? {
   claim (result is none) == can_set(groups, free)
   claim if result is some(at) {

@@ -2,8 +2,9 @@
 import unicode
 import ./pieces { Face, Piece, Tally }
 
-// A printing whose type is out of the cases. `printing` is its number in the job, from 1.
-pub data Standing { job: Text, printing: Size, pieces: Tally }
+// A printing whose type is out of the cases. Its ordinal is the 2 in "printing 2", and counts
+// from 1.
+pub data Standing { job: Text, ordinal: Size, pieces: Tally }
 
 pub type Shop {
   pub readonly faces: Map<Face, Text> = Map(),

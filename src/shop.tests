@@ -1,8 +1,6 @@
 import ./samples { case_of, shop_of }
 
-fn standing(job: Str, text: Str) -> Standing {
-  Standing { job, printing: 1, pieces: case_of(text) }
-}
+fn standing(job: Str, text: Str) -> Standing { Standing { job, ordinal: 1, pieces: case_of(text) } }
 
 const a = Piece { face: 1, sort: 'a' }
 

@@ -16,7 +16,7 @@ pub fn show(edit state: App) {
 
     ui.panel("Type tied up (PgUp, PgDn)", width: :fill, padding: (1, 0), () => {
       if current.standing.get(state.standing_row) is some(standing) {
-        details(standing, state.job.number_of(standing), current.value)
+        details(standing, state.job.ordinal_of(standing), current.value)
       } else {
         ui.text("All of the type is in the cases. To tie some up, press t on the Printings screen.")
       }
@@ -31,9 +31,9 @@ pub fn show(edit state: App) {
   if copy state.releasing is some(standing) { release_dialog(edit state, standing) }
 }
 
-fn details(standing: Standing, number: Size, current: Shop) {
+fn details(standing: Standing, ordinal: Size, current: Shop) {
   scroller.show("pieces {standing.job}", columns => {
-    var rows: List<Text> = ["{standing.job}, printing {number}"]
+    var rows: List<Text> = ["{standing.job}, printing {ordinal}"]
     for face in standing.pieces.faces() {
       rows += ["", current.face_name(face)] + picking.count_rows(standing.pieces, face, columns)
     }

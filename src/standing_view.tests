@@ -31,7 +31,7 @@ test "the next printing takes the place of the last, and a change to the copy is
   poster.press("aa\rab{ctrl_home}\tt{down}t")
   expect poster.shows("Tied up the type of printing 2, in place of printing 1.")
     and poster.shows("■ 2.")
-  expect saved_standing() == [Standing { job: "poster", printing: 2, pieces: case_of("ab") }]
+  expect saved_standing() == [Standing { job: "poster", ordinal: 2, pieces: case_of("ab") }]
   poster.press("{shift_tab}{ctrl_end}{backspace}\t")
   expect poster.shows("the plan has changed") and not poster.shows("■")
 }
@@ -103,7 +103,7 @@ test "a shop whose file has gone isn't taken for a new one" {
 
 test "however the shop becomes unreadable, the plan stays and no key writes a file" {
   var current = shop_of([("Caslon", "aa")])
-  current.tie_up(Standing { job: "menu", printing: 1, pieces: case_of("a") })
+  current.tie_up(Standing { job: "menu", ordinal: 1, pieces: case_of("a") })
   var poster = Bench.new(current)
   poster.press("a")
   poster.wait(1s)

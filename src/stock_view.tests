@@ -28,7 +28,7 @@ test "each printing starts from a full case" {
 
 test "type that another job has tied up isn't there, and a lack shows below 0" {
   var current = shop_of([("Caslon", "aaa")])
-  current.tie_up(Standing { job: "menu", printing: 1, pieces: case_of("aa") })
+  current.tie_up(Standing { job: "menu", ordinal: 1, pieces: case_of("aa") })
   var bench = Bench.new(current)
   bench.press("aaz")
   expect bench.shows("left after line 1 alone") and bench.shows("a -1  z -1")

@@ -49,7 +49,7 @@ test "no keys on a screen of any size break it, or plan for type that's tied up"
   rows: Side,
 ) {
   var current = shop_of([("Caslon", "aaafint{fi}"), ("Gill", "a語")])
-  current.tie_up(Standing { job: "menu", printing: 1, pieces: case_of("an") })
+  current.tie_up(Standing { job: "menu", ordinal: 1, pieces: case_of("an") })
   var bench = Bench.new(current, (columns, rows))
   for press in presses {
     bench.press(keys[press % keys.size])
@@ -70,7 +70,7 @@ test "no number that a shop's file can hold breaks a screen or an action" {
   var current = Shop.new()
   current.name_face(face, "Caslon")
   for piece in samples.groups_of("afi{fi}", face) { current.set_owned(piece, count) }
-  current.tie_up(Standing { job: each("menu", "poster"), printing, pieces: current.owned })
+  current.tie_up(Standing { job: each("menu", "poster"), ordinal: printing, pieces: current.owned })
 
   var bench = Bench.new(current)
   for step in [
