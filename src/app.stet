@@ -1,10 +1,10 @@
 // The state of the interface, and the actions that reach the shop's files.
 import ./counting
 import ./folder { Doubt, Folder, Problem }
-import ./formats { Manuscript }
 import ./galley { Scroll }
 import ./job { Job }
 import ./letters
+import ./manuscript { Manuscript }
 import ./paging { Depth }
 import ./picking
 import ./pieces { Face, Piece }
@@ -56,28 +56,22 @@ pub fn App.open(from: Folder, name: Str) -> App {
 
   claim if succeeds {
     any Folder.read_copy(_, _) returned found {
-      held = found else Manuscript {}
-      letters.composed(held.letters).is_prefix_of(result.job.editor.letters)
-        and held.keeping.keepers.is_prefix_of(result.job.editor.keeping.keepers)
-        and held.paging == result.job.editor.paging
+      (held, shown) = (found else Manuscript {}, result.job.editor.manuscript)
+      letters.composed(held.letters).is_prefix_of(shown.letters)
+        and held.keeping.keepers.is_prefix_of(shown.keeping.keepers)
+        and held.paging == shown.paging
     }
   }
 
-  typed = from.read_copy(name) else Manuscript {}
-  opened = Job.new(name, typed.letters, from.read_shop(), typed.keeping, typed.paging)
-  saved = Frozen.of(manuscript(opened))
+  opened = Job.new(name, from.read_copy(name) else Manuscript {}, from.read_shop())
+  saved = Frozen.of(opened.editor.manuscript)
   App { folder: from, job: opened, saved, last_save_check: Clock.monotonic() }
-}
-
-fn manuscript(current: Job) -> Manuscript {
-  text = current.editor
-  Manuscript { letters: text.letters, keeping: text.keeping, paging: text.paging }
 }
 
 // Saves the copy if it has changed. Typing goes on after a failure, so call this again.
 pub fn App.save(edit self) {
   // The copy counts as saved only if it was just written, or was the last to be tried and written.
-  spec typed = manuscript(old @job)
+  spec typed = (old @job).editor.manuscript
   claim identical(@job, old @job)
   claim if @save_problem is none {
     @saved.value == typed
@@ -92,12 +86,12 @@ pub fn App.save(edit self) {
   }
 
   // A save that failed may still have replaced the file.
-  if @save_problem is none and manuscript(@job) == @saved.value { return }
+  if @save_problem is none and @job.editor.manuscript == @saved.value { return }
   @write_copy()
 }
 
 fn App.write_copy(edit self) {
-  typed = manuscript(@job)
+  typed = @job.editor.manuscript
   @save_problem = none
   @folder.save_copy(@job.name, typed) catch e {
     @save_problem = e.message
@@ -136,7 +130,7 @@ pub fn App.enter_depth(edit self) {
 fn depth_in(entry: Str) -> Depth? { Depth.of(try entry.trim().parse_digits(10)) }
 
 pub fn App.toggle_numbers(edit self) {
-  if not @job.editor.paging.has_pages() {
+  if not @job.editor.manuscript.paging.has_pages() {
     @notice = :refused("the job has no pages to number, so give it a depth or a break first")
     return
   }
@@ -144,7 +138,8 @@ pub fn App.toggle_numbers(edit self) {
   @job.change(text => text.toggle_numbers())
 
   // The foot of a page may be far off the screen.
-  now = @job.editor.paging.number_face.map(face => "on, in {@job.shop.face_name(face)}") else "off"
+  now = @job.editor.manuscript.paging.number_face.map(face => "on, in {@job.shop.face_name(face)}")
+    else "off"
   @notice = :done("The page numbers are {now}.")
 }
 
@@ -239,11 +234,13 @@ pub fn App.tie_up(edit self, printing: Size) {
   claim if @notice is some(:done(_)) {
     Folder.change_shop returned _
       and any Folder.save_copy(_, name, written) returned _ {
-        name == @job.name and written == manuscript(@job)
+        name == @job.name and written == @job.editor.manuscript
       }
   }
 
-  claim if @notice is some(:done(_)) { @job.editor.keeping.has_all(shown.start, shown.end) }
+  claim if @notice is some(:done(_)) {
+    @job.editor.manuscript.keeping.has_all(shown.start, shown.end)
+  }
 
   picked = copy @job.plan.printings[printing].picked
   if picked.total() == 0 {

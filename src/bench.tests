@@ -4,11 +4,10 @@ import extra/term_ui as ui
 import extra/tui { Frame }
 import ./app { App }
 import ./folder { Folder }
-import ./formats { Manuscript }
+import ./formats
 import ./keyboard { ask_depth, ctrl_home, down, up }
-import ./letters
 import ./picking
-import ./samples { four_a_shop }
+import ./samples { four_a_shop, manuscript_of }
 import ./shop { Shop }
 import ./view
 
@@ -32,7 +31,7 @@ pub fn Bench.typed(keys: Str, current: Shop = four_a_shop(), depth: Int? = none)
 // Saves the shop and this copy, in typeface 1, and opens that job. It has nothing to undo.
 pub fn Bench.saved(text: Str, current: Shop = four_a_shop(), size: (Int, Int) = (80, 24)) -> Bench {
   io.make_folders("shop/jobs/poster")
-  Folder { path: "shop" }.save_copy("poster", Manuscript { letters: letters.from_text(text, 1) })
+  Folder { path: "shop" }.save_copy("poster", manuscript_of(text))
   Bench.new(current, size)
 }
 

@@ -92,7 +92,7 @@ fn motion_for(key: tui.Key, mods: tui.Mods, screenful: Size) -> Motion? {
 
 fn select_all(edit text: Editor) {
   text.move(:to(0))
-  text.move(:to(text.letters.size), selects: true)
+  text.move(:to(text.manuscript.letters.size), selects: true)
 }
 
 fn face_dialog(edit state: App, row: Size) {
@@ -123,7 +123,7 @@ fn face_dialog(edit state: App, row: Size) {
 }
 
 fn depth_dialog(edit state: App) {
-  now = state.job.editor.paging.depth.map(depth => "{depth}") else "none"
+  now = state.job.editor.manuscript.paging.depth.map(depth => "{depth}") else "none"
   ui.dialog("depth", "Depth: the lines to a page (now {now})", gap: 1, () => {
     edit entry = state.depth_entry else return
     hint = "1 to 999, or nothing for none"
@@ -135,7 +135,7 @@ fn depth_dialog(edit state: App) {
 
 // Goes to the next place where the type runs out, or round to the first.
 fn go_to_shortage(edit state: App) {
-  (typed, made) = (state.job.editor.letters, state.job.plan.value)
+  (typed, made) = (state.job.editor.manuscript.letters, state.job.plan.value)
   lines = letters.lines(typed)
   var offsets = List<Size>()
   for line, (start, end) in lines {

@@ -6,13 +6,14 @@ import ./keyboard {
   next_shortage, page_down, page_up, paste, quit, redo, shift_left, terminal_paste, toggle_break,
   undo, up,
 }
+import ./manuscript { Manuscript }
 import ./pieces
 import ./samples { shop_of }
 import ./shop { Shop }
 
 with Fs, Disk, FileInfo, FileControl = FakeDisk.new()
 
-fn Bench.copy_text(self) -> Text { letters.to_text(@state.job.editor.letters) }
+fn Bench.copy_text(self) -> Text { letters.to_text(@state.job.editor.manuscript.letters) }
 
 test "keys type, move, select and undo" {
   var bench = Bench.new(shop_of([("Caslon", "abcabc")]))
@@ -138,7 +139,7 @@ test "a typeface can go to a selection, or to what's typed next, or nowhere" {
   bench.press("ab{shift_left}{choose_face}")
   expect bench.shows("Typeface for the selection")
   bench.press("{down}\r{line_end}{choose_face}{up}na{choose_face}x{down}{escape}")
-  expect bench.state.job.editor.letters.map(letter => letter.face) == [1, 2, 1, 1]
+  expect bench.state.job.editor.manuscript.letters.map(letter => letter.face) == [1, 2, 1, 1]
   expect bench.copy_text() == "aba\n" and not bench.shows("Typeface for")
 }
 
@@ -165,7 +166,7 @@ test "the first shortage names a piece of which the copy up to there needs more"
   group = letters.groups(sample.lines[place.line])[place.group]
   so_far = sample.lines[..place.line].flat_map(line => line + letters.from_text(" ", 1))
     + sample.lines[place.line][..group.start + group.size]
-  needed = Job.new("card", so_far, sample.job.shop.value).plan.pick_alone(0)
+  needed = Job.new("card", Manuscript { letters: so_far }, sample.job.shop.value).plan.pick_alone(0)
 
   // The cursor goes to a new line, since a flagged one has a message of its own.
   var bench = Bench.open("card")

@@ -2,6 +2,7 @@
 import random
 import ./job { Job }
 import ./letters { Letter }
+import ./manuscript { Manuscript }
 import ./pieces { Piece, Tally, ff, ffi, ffl, fi, fl }
 import ./shop { Shop, Standing }
 
@@ -35,7 +36,7 @@ pub fn DrawnJob.new(seed: Int) -> DrawnJob {
   var lines = List<List<Letter>>()
   for _ in 0..=rng.below(12) { lines.push(draw_line(edit rng)) }
   typed = lines.flat_map(line => line + letters.from_text("\n", 1))
-  DrawnJob { job: Job.new("card", typed, current), lines, free }
+  DrawnJob { job: Job.new("card", Manuscript { letters: typed }, current), lines, free }
 }
 
 fn draw_line(edit rng: random.Rng) -> List<Letter> {

@@ -1,6 +1,7 @@
-// The copy that's being typed, with its kept printings, paging, cursor, selection and undo history.
-import ./keeping { Keeping, KeptId, LineChange, TieUp, TiedLine }
+// The manuscript that's being typed, with its cursor, selection and undo history.
+import ./keeping { KeptId, LineChange, TieUp, TiedLine }
 import ./letters { Letter }
+import ./manuscript { Manuscript }
 import ./paging { Depth, Paging }
 import ./pieces { Face }
 
@@ -22,11 +23,7 @@ data Change {
 data Cut { cursor: Size, putting_back: Frozen<Change>? }
 
 pub type Editor {
-  // Every line has a line end, so that even an empty one has a typeface. The letters are
-  // always composed.
-  pub readonly letters: List<Letter>,
-  pub readonly keeping: Keeping,
-  pub readonly paging: Paging,
+  pub readonly manuscript: Manuscript,
   pub readonly cursor: Size = 0,
   // The other end of the selection.
   anchor: Size? = none,
@@ -43,34 +40,8 @@ pub type Editor {
 }
 
 // `face` is for a job that has no letters yet.
-pub fn Editor.new(
-  saved: [Letter],
-  face: Face,
-  kept: Keeping = Keeping.new(),
-  paging: Paging = Paging {},
-) -> Editor {
-  var typed = letters.composed(saved)
-  if typed.last()?.char != '\n' {
-    typed.push(Letter { char: '\n', face: typed.last()?.face else face })
-  }
-
-  var opened = Editor { letters: typed, keeping: kept, paging }
-  opened.keeping.grow_to(letters.count_line_ends(opened.letters))
-  opened
-}
-
-pub fn Editor.line_start(self, at: Size) -> Size {
-  if @letters[..at].find_last_where(letter => letter.char == '\n') is some(end) {
-    end + 1
-  } else {
-    0
-  }
-}
-
-fn Editor.line_end(self, at: Size) -> Size {
-  at
-    + (@letters[at..].find_where(letter => letter.char == '\n')
-      else panic("every line has a line end"))
+pub fn Editor.new(saved: Manuscript, face: Face) -> Editor {
+  Editor { manuscript: saved.opened(face) }
 }
 
 pub fn Editor.selection(self) -> (Size, Size)? {
@@ -81,22 +52,22 @@ pub fn Editor.selection(self) -> (Size, Size)? {
 // The typeface of the next letter that's typed.
 pub fn Editor.face(self) -> Face {
   if @pen is some(face) { return face }
-  if @selection() is some((start, _)) { return @letters[start].face }
-  is_line_start = @cursor == 0 or @letters[@cursor - 1].char == '\n'
-  @letters[if is_line_start { @cursor } else { @cursor - 1 }].face
+  if @selection() is some((start, _)) { return @manuscript.letters[start].face }
+  is_line_start = @cursor == 0 or @manuscript.letters[@cursor - 1].char == '\n'
+  @manuscript.letters[if is_line_start { @cursor } else { @cursor - 1 }].face
 }
 
 pub fn Editor.move(edit self, motion: Motion, selects: Bool = false) {
-  column = @goal_column else (@cursor - @line_start(@cursor))
-  last = @letters.size - 1
+  column = @goal_column else (@cursor - @manuscript.line_start(@cursor))
+  last = @manuscript.letters.size - 1
   @anchor = if selects { @anchor else @cursor } else { none }
   @cursor = match motion {
     :left => max(@cursor - 1, 0)
     :right => min(@cursor + 1, last)
-    :up(rows) => @in_column(@line_above(rows), column)
-    :down(rows) => @in_column(@line_below(rows), column)
-    :line_start => @line_start(@cursor)
-    :line_end => @line_end(@cursor)
+    :up(rows) => @in_column(@manuscript.line_above(@cursor, rows), column)
+    :down(rows) => @in_column(@manuscript.line_below(@cursor, rows), column)
+    :line_start => @manuscript.line_start(@cursor)
+    :line_end => @manuscript.line_end(@cursor)
     :to(at) => min(at, last)
   }
 
@@ -104,29 +75,8 @@ pub fn Editor.move(edit self, motion: Motion, selects: Bool = false) {
   (@pen, @is_in_word) = (none, false)
 }
 
-fn Editor.line_above(self, rows: Size) -> Size {
-  var start = @line_start(@cursor)
-  for _ in 0..rows {
-    if start == 0 { break }
-    start = @line_start(start - 1)
-  }
-
-  start
-}
-
-fn Editor.line_below(self, rows: Size) -> Size {
-  var start = @line_start(@cursor)
-  for _ in 0..rows {
-    next = @line_end(start) + 1
-    if next == @letters.size { break }
-    start = next
-  }
-
-  start
-}
-
 fn Editor.in_column(self, start: Size, column: Size) -> Size {
-  min(start + column, @line_end(start))
+  min(start + column, @manuscript.line_end(start))
 }
 
 // Types or pastes this text, in place of the selection if there is one.
@@ -158,7 +108,7 @@ pub fn Editor.erase_back(edit self) {
 }
 
 pub fn Editor.erase_forward(edit self) {
-  (start, end) = @selection() else (@cursor, min(@cursor + 1, @letters.size - 1))
+  (start, end) = @selection() else (@cursor, min(@cursor + 1, @manuscript.letters.size - 1))
   @erase(start, end)
 }
 
@@ -166,20 +116,25 @@ pub fn Editor.erase_forward(edit self) {
 // one keeps the pen, unless there's a letter to follow.
 fn Editor.erase(edit self, start: Size, end: Size) {
   if start == end { return }
-  (erased, pen) = (@letters[start], @pen)
+  (erased, pen) = (@manuscript.letters[start], @pen)
   @replace(start, end, [])
-  if erased.char != '\n' { @pen = erased.face } else if start == @line_start(start) { @pen = pen }
+  if erased.char != '\n' {
+    @pen = erased.face
+  } else if start == @manuscript.line_start(start) {
+    @pen = pen
+  }
 }
 
 // Cuts the selection, or else the cursor's line.
 pub fn Editor.cut(edit self) {
-  (start, end) = @selection() else (@line_start(@cursor), @line_end(@cursor) + 1)
-  @clipboard = copy @letters[start..end]
+  (start, end) =
+    @selection() else (@manuscript.line_start(@cursor), @manuscript.line_end(@cursor) + 1)
+  @clipboard = copy @manuscript.letters[start..end]
 
   // The cursor comes back after what was cut, or before the last line, where a copy would go.
-  cursor = if end < @letters.size { end } else { start }
+  cursor = if end < @manuscript.letters.size { end } else { start }
   steps = @undo_steps.size
-  @replace(start, min(end, @letters.size - 1), [])
+  @replace(start, min(end, @manuscript.letters.size - 1), [])
   putting_back = @undo_steps.get(steps).map(step => Frozen.of(Change { ..step.value, cursor }))
   @fresh_cut = Cut { cursor: @cursor, putting_back }
 }
@@ -205,57 +160,45 @@ pub fn is_unchanged_by_putting_back(before: Editor) -> Bool {
   var after = before
   after.cut()
   after.paste()
-  (after.letters, after.keeping, after.paging) == (before.letters, before.keeping, before.paging)
-}
-
-// The lines around the cursor, as far as a blank one on each side. A blank line is its own passage.
-fn Editor.passage(self) -> (Size, Size) {
-  var start = @line_start(@cursor), end = @line_end(@cursor) + 1
-  if @is_blank_line(start) { return (start, end) }
-  while start > 0 and not @is_blank_line(start - 1) { start = @line_start(start - 1) }
-  while end < @letters.size and not @is_blank_line(end) { end = @line_end(end) + 1 }
-  (start, end)
-}
-
-fn Editor.is_blank_line(self, at: Size) -> Bool {
-  @letters[@line_start(at)..@line_end(at)].all(letter => letter.char.is_space())
+  after.manuscript == before.manuscript
 }
 
 // Assigns a typeface to the selection, or else to the cursor's passage.
 pub fn Editor.assign(edit self, face: Face) {
-  var (start, end) = @selection() else @passage()
+  var (start, end) = @selection() else @manuscript.passage(@cursor)
 
   // The last line end can't be selected, so it goes with its line.
-  if end == @letters.size - 1 and start <= @line_start(end) { end += 1 }
-  assigned = @letters[start..end].map(letter => Letter { ..letter, face })
-  @record(Change { start, end, letters: assigned, cursor: @cursor, paging: @paging })
+  if end == @manuscript.letters.size - 1 and start <= @manuscript.line_start(end) { end += 1 }
+  assigned = @manuscript.letters[start..end].map(letter => Letter { ..letter, face })
+  @record(Change { start, end, letters: assigned, cursor: @cursor, paging: @manuscript.paging })
 }
 
 // Chooses the typeface for what's typed next, and leaves the copy as it is.
 pub fn Editor.type_in(edit self, face: Face) { @pen = face }
 
 pub fn Editor.set_depth(edit self, depth: Depth?) {
-  claim @letters == old @letters and @keeping.keepers == (old @keeping).keepers
+  claim @manuscript == Manuscript { ..old @manuscript, paging: @manuscript.paging }
 
-  if depth != @paging.depth { @set_paging(Paging { ..@paging, depth }) }
+  if depth != @manuscript.paging.depth { @set_paging(Paging { ..@manuscript.paging, depth }) }
 }
 
 // Puts a break on the cursor's line, or takes it off.
 pub fn Editor.toggle_break(edit self) {
-  claim @letters == old @letters and @keeping.keepers == (old @keeping).keepers
+  claim @manuscript == Manuscript { ..old @manuscript, paging: @manuscript.paging }
 
-  var paging = copy @paging
-  paging.toggle_break(letters.count_line_ends(@letters[..@cursor]))
+  var paging = copy @manuscript.paging
+  paging.toggle_break(@manuscript.line_at(@cursor))
   @set_paging(paging)
 }
 
 // Turns the page numbers off, or on in the typeface that would be typed in.
 pub fn Editor.toggle_numbers(edit self) {
-  claim @letters == old @letters and @keeping.keepers == (old @keeping).keepers
-  claim @paging.depth == (old @paging).depth and @paging.breaks == (old @paging).breaks
+  claim @manuscript == Manuscript { ..old @manuscript, paging: @manuscript.paging }
+  claim @manuscript.paging
+    == Paging { ..(old @manuscript).paging, number_face: @manuscript.paging.number_face }
 
-  number_face: Face? = if @paging.number_face is none { @face() } else { none }
-  @set_paging(Paging { ..@paging, number_face })
+  number_face: Face? = if @manuscript.paging.number_face is none { @face() } else { none }
+  @set_paging(Paging { ..@manuscript.paging, number_face })
 }
 
 // No letter changes, so the selection and the pen stay.
@@ -267,7 +210,7 @@ fn Editor.set_paging(edit self, paging: Paging) {
 
 // A tie-up is never undone, so it's written into each step that can be undone or redone.
 pub fn Editor.keep(edit self, ordinal: Size, start: Size, end: Size, now: [TiedLine]) {
-  tied = @keeping.keep(ordinal, start, end, now)
+  tied = @manuscript.keeping.keep(ordinal, start, end, now)
   @fresh_cut = none
   write_into(edit @undo_steps, tied, is_undo: true)
   write_into(edit @redo_steps, tied, is_undo: false)
@@ -282,7 +225,7 @@ fn write_into(edit steps: [Frozen<Change>], tied: TieUp, is_undo: Bool) {
 
 // No undo or redo brings back a printing that's let go.
 pub fn Editor.let_go(edit self, id: KeptId) {
-  @keeping.let_go(id)
+  @manuscript.keeping.let_go(id)
   @fresh_cut = none
   take_out_of(edit @undo_steps, id)
   take_out_of(edit @redo_steps, id)
@@ -312,10 +255,12 @@ fn Editor.replace(edit self, start: Size, end: Size, typed: [Letter]) {
 // If this brings a letter and its accent together, the change takes in the rest of their line.
 fn Editor.replacement(self, start: Size, end: Size, typed: [Letter], is_one_key: Bool) -> Change {
   lines = @line_change(start, end, typed, is_one_key)
-  paging = @paging.after_edit(lines.start, lines.end, lines.keepers.size, @keeping.keepers.size)
-  (first, last) = (@line_start(start), @line_end(end))
-  front = @letters[first..start] + typed
-  spliced = front + @letters[end..last]
+  paging = @manuscript.paging.after_edit(
+    lines.start, lines.end, lines.keepers.size, @manuscript.keeping.keepers.size,
+  )
+  (first, last) = (@manuscript.line_start(start), @manuscript.line_end(end))
+  front = @manuscript.letters[first..start] + typed
+  spliced = front + @manuscript.letters[end..last]
   whole = letters.composed(spliced)
   if whole == spliced {
     return Change { start, end, letters: typed, cursor: start + typed.size, lines, paging }
@@ -335,17 +280,22 @@ fn Editor.line_change(
   typed: [Letter],
   is_one_key: Bool,
 ) -> LineChange {
-  first = letters.count_line_ends(@letters[..start])
-  last = first + letters.count_line_ends(@letters[start..end])
+  first = @manuscript.line_at(start)
+  last = first + letters.count_line_ends(@manuscript.letters[start..end])
   added = letters.count_line_ends(typed)
-  (leaves_head, leaves_tail) = (start > @line_start(start), end < @line_end(end))
-  is_whole = end == @line_start(end) and (not leaves_head or typed.last()?.char == '\n')
+  (leaves_head, leaves_tail) =
+    (start > @manuscript.line_start(start), end < @manuscript.line_end(end))
+  is_whole = end == @manuscript.line_start(end) and (not leaves_head or typed.last()?.char == '\n')
   is_on_empty_line = start == end and not leaves_head and not leaves_tail
   if is_whole and not is_one_key and not is_on_empty_line {
-    return @keeping.replacement(first, last, added)
+    return @manuscript.keeping.replacement(first, last, added)
   }
 
-  LineChange { ..@keeping.replacement(first, last + 1, added + 1), leaves_head, leaves_tail }
+  LineChange {
+    ..@manuscript.keeping.replacement(first, last + 1, added + 1),
+    leaves_head,
+    leaves_tail,
+  }
 }
 
 fn Editor.record(edit self, change: Change) {
@@ -358,16 +308,16 @@ fn Editor.apply(edit self, change: Change) -> Change {
   inverse = Change {
     start: change.start,
     end: change.start + change.letters.size,
-    letters: @letters[change.start..change.end],
+    letters: @manuscript.letters[change.start..change.end],
     cursor: @cursor,
-    lines: @keeping.apply(change.lines),
-    paging: replace(edit @paging, change.paging),
+    lines: @manuscript.keeping.apply(change.lines),
+    paging: replace(edit @manuscript.paging, change.paging),
   }
 
-  rest = @letters.split_off(change.end)
-  @letters.truncate(change.start)
-  @letters.extend(change.letters)
-  @letters.append(rest)
+  rest = @manuscript.letters.split_off(change.end)
+  @manuscript.letters.truncate(change.start)
+  @manuscript.letters.extend(change.letters)
+  @manuscript.letters.append(rest)
   (@cursor, @anchor, @pen, @goal_column, @is_in_word) = (change.cursor, none, none, none, false)
 
   // A step that's its own inverse changed nothing, as when a passage is given the typeface it has.

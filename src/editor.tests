@@ -1,22 +1,22 @@
 import random
 import unicode
-import ./samples { marked_copy }
+import ./samples { manuscript_of, marked_copy }
 
 fn typed(text: Str) -> Editor {
-  var editor = Editor.new([], 1)
+  var editor = Editor.new(Manuscript {}, 1)
   for char in text.chars { editor.insert("{char}") }
   editor
 }
 
 // The copy, with | at the cursor.
 fn Editor.shown(self) -> Text {
-  "{letters.to_text(@letters[..@cursor])}|{letters.to_text(@letters[@cursor..@letters.size - 1])}"
+  "{letters.to_text(@manuscript.letters[..@cursor])}|{letters.to_text(@manuscript.letters[@cursor..@manuscript.letters.size - 1])}"
 }
 
 // The copy, with each letter's typeface in its place.
 fn Editor.faces(self) -> Text {
-  letters.lines(@letters)
-    .map(((start, end)) => @letters[start..end].map(each => "{each.face}").join(""))
+  letters.lines(@manuscript.letters)
+    .map(((start, end)) => @manuscript.letters[start..end].map(each => "{each.face}").join(""))
     .join("\n")
 }
 
@@ -132,18 +132,19 @@ fn Editor.perform(edit self, step: Step) {
 }
 
 test "any edits can all be undone, and redone" (start: Text, steps: List<Step>) {
-  var editor = Editor.new(letters.from_text(start, 1), 1)
-  before = copy editor.letters
+  var editor = Editor.new(manuscript_of(start), 1)
+  before = copy editor.manuscript.letters
   for step in steps {
     editor.perform(step)
-    expect editor.cursor < editor.letters.size and editor.letters.last()?.char == '\n'
+    expect editor.cursor < editor.manuscript.letters.size
+      and editor.manuscript.letters.last()?.char == '\n'
   }
 
-  (after, count) = (copy editor.letters, editor.undo_steps.size)
+  (after, count) = (copy editor.manuscript.letters, editor.undo_steps.size)
   for _ in 0..count { editor.undo() }
-  expect editor.letters == before
+  expect editor.manuscript.letters == before
   for _ in 0..count { editor.redo() }
-  expect editor.letters == after
+  expect editor.manuscript.letters == after
 }
 
 // A Vietnamese keyboard has a key for ê, and sends the dot below after it.
@@ -152,7 +153,7 @@ test "a second accent makes one piece too" {
 }
 
 test "an accent that comes from a job's file makes one piece with its letter" {
-  expect Editor.new(letters.from_text("cafe\u{301}", 1), 1).shown() == "|caf\u{e9}"
+  expect Editor.new(manuscript_of("cafe\u{301}"), 1).shown() == "|caf\u{e9}"
 }
 
 test "an accent joins its letter once what's between them is erased" {
@@ -170,18 +171,19 @@ const parts: List<Char> =
 
 fn text_of(choices: [u8]) -> Text { choices.map(at => "{parts[at % parts.size]}").join("") }
 
-fn Editor.text(self) -> Text { letters.to_text(@letters) }
+fn Editor.text(self) -> Text { letters.to_text(@manuscript.letters) }
 
 // The shop's pieces are named in NFC, so copy in any other spelling would never find them.
 test "after any edits, the copy is spelled as the shop spells its pieces" (
   start: List<u8>,
   steps: List<Step>,
 ) {
-  var editor = Editor.new(letters.from_text(text_of(start), 1), 1)
+  var editor = Editor.new(manuscript_of(text_of(start)), 1)
   expect editor.text() == unicode.nfc(editor.text())
   for step in steps {
     editor.perform(step)
-    expect editor.text() == unicode.nfc(editor.text()) and editor.cursor < editor.letters.size
+    expect editor.text() == unicode.nfc(editor.text())
+      and editor.cursor < editor.manuscript.letters.size
   }
 }
 
@@ -200,7 +202,7 @@ test "wherever text is pasted, no letter or accent is lost" (
   pasted: List<u8>,
 ) {
   var editor = typed(text_of(start))
-  editor.move(:to(at % editor.letters.size))
+  editor.move(:to(at % editor.manuscript.letters.size))
   expected = editor.shown().replace("|", text_of(pasted).replace("\u{200b}", ""))
   editor.insert(text_of(pasted))
   expect editor.text() == unicode.nfc("{expected}\n")
@@ -258,7 +260,7 @@ test "once the whole copy is given a typeface, typing anywhere is in it" (
 ) {
   var editor = edited(steps)
   editor.move(:to(0))
-  editor.move(:to(editor.letters.size), selects: true)
+  editor.move(:to(editor.manuscript.letters.size), selects: true)
   editor.assign(face)
   editor.move(motion)
   expect editor.face() == face
@@ -266,8 +268,8 @@ test "once the whole copy is given a typeface, typing anywhere is in it" (
 
 // A digit for each line's kept printing, or a dot if it's in none.
 fn Editor.keepers(self) -> Text {
-  ids = Set.of(@keeping.keepers.filter_map(keeper => keeper)).keys()
-  @keeping.keepers
+  ids = Set.of(@manuscript.keeping.keepers.filter_map(keeper => keeper)).keys()
+  @manuscript.keeping.keepers
     .map(keeper => match keeper {
       some(id) => "{1 + (ids.find(id) else panic("it was listed"))}"
       none => "."
@@ -276,18 +278,18 @@ fn Editor.keepers(self) -> Text {
 }
 
 fn Editor.go_to_line(edit self, line: Size, selects: Bool = false) {
-  @move(:to(letters.lines(@letters)[line - 1].0), selects)
+  @move(:to(letters.lines(@manuscript.letters)[line - 1].0), selects)
 }
 
 fn Editor.tie_up(edit self, start: Size, end: Size) {
-  now = letters.lines(@letters)
-    .map(((from, to)) => TiedLine { letters: @letters[from..to], is_left_out: false })
+  now = letters.lines(@manuscript.letters)
+    .map(((from, to)) => TiedLine { letters: @manuscript.letters[from..to], is_left_out: false })
   @keep(1, start, end, now)
 }
 
 // Lines 2 to 3 are kept, and so is line 4. The cursor is at the start of this line.
 fn kept_at(line: Size) -> Editor {
-  var editor = Editor.new(letters.from_text("aa\nbb\ncc\ndd\nee", 1), 1)
+  var editor = Editor.new(manuscript_of("aa\nbb\ncc\ndd\nee"), 1)
   editor.tie_up(1, 3)
   editor.tie_up(3, 4)
   editor.go_to_line(line)
@@ -364,8 +366,8 @@ test "a typeface that's given to several printings moves no line" {
 
 // Every line has its place, and no kept printing is in two pieces.
 fn Editor.expect_sound_keeping(self) {
-  expect @keeping.keepers.size == letters.lines(@letters).size
-  runs = @keeping.keepers.chunks_by(keeper => keeper).filter_map(run => run[0])
+  expect @manuscript.keeping.keepers.size == letters.lines(@manuscript.letters).size
+  runs = @manuscript.keeping.keepers.chunks_by(keeper => keeper).filter_map(run => run[0])
   expect Set.of(runs).size == runs.size
 }
 
@@ -376,11 +378,11 @@ test "undoing any edits undoes what they did to kept printings" (steps: List<Ste
     editor.expect_sound_keeping()
   }
 
-  (after, count) = (copy editor.keeping.keepers, editor.undo_steps.size)
+  (after, count) = (copy editor.manuscript.keeping.keepers, editor.undo_steps.size)
   for _ in 0..count { editor.undo() }
-  expect editor.keeping.keepers == kept_at(1).keeping.keepers
+  expect editor.manuscript.keeping.keepers == kept_at(1).manuscript.keeping.keepers
   for _ in 0..count { editor.redo() }
-  expect editor.keeping.keepers == after
+  expect editor.manuscript.keeping.keepers == after
 }
 
 test "undoing a join that was then tied up leaves both halves in that printing" {
@@ -410,16 +412,16 @@ test "a line that was cut from a kept printing comes back behind a part that was
 }
 
 test "a tie-up stays with its line as the lines typed above it are undone" {
-  var editor = Editor.new(letters.from_text("aa", 1), 1)
+  var editor = Editor.new(manuscript_of("aa"), 1)
   for char in each("\n", "b\n", "b c\nd\n\n").chars { editor.insert("{char}") }
-  lines = editor.keeping.keepers.size
+  lines = editor.manuscript.keeping.keepers.size
   editor.tie_up(lines - 1, lines)
   for _ in 0..9 { editor.undo() }
   expect editor.text() == "aa\n" and editor.keepers() == "1"
 }
 
 test "undoing a line that was tied up doesn't pass the tie-up to its neighbor" {
-  var editor = Editor.new(letters.from_text("aa", 1), 1)
+  var editor = Editor.new(manuscript_of("aa"), 1)
   (at, keys, line) = each((0, "aa\n", 0), (2, "\naa", 1))
   editor.move(:to(at))
   for char in keys.chars { editor.insert("{char}") }
@@ -451,13 +453,13 @@ test "an undo may bring a kept printing back between the lines of another" {
 }
 
 fn Editor.take_any_step(edit self, edit rng: random.Rng) {
-  line = rng.below(@keeping.keepers.size)
+  line = rng.below(@manuscript.keeping.keepers.size)
   match rng.below(8) {
     0 => {
-      room = @keeping.keepers[line..].chunks_by(keeper => keeper).list()[0].size
+      room = @manuscript.keeping.keepers[line..].chunks_by(keeper => keeper).list()[0].size
       @tie_up(line, line + 1 + rng.below(room))
     }
-    1 | 2 => @move(:to(rng.below(@letters.size)), selects: rng.below(3) == 0)
+    1 | 2 => @move(:to(rng.below(@manuscript.letters.size)), selects: rng.below(3) == 0)
     3 | 4 => @perform(:insert(Key.all[rng.below(Key.all.size)]))
     else => {
       steps: [Step; 8] = [
@@ -480,12 +482,12 @@ test "after any edits, letters that are tied up stay so for as long as undoing l
 ) {
   var editor = kept_at(1), rng = random.new(seed)
   for _ in 0..60 { editor.take_any_step(edit rng) }
-  line = rng.below(editor.keeping.keepers.size)
+  line = rng.below(editor.manuscript.keeping.keepers.size)
   editor.tie_up(line, line + 1)
-  (start, end) = letters.lines(editor.letters)[line]
+  (start, end) = letters.lines(editor.manuscript.letters)[line]
   var tied = List.filled_by(end - start, at => start + at)
 
-  (after, count) = (copy editor.keeping.keepers, editor.undo_steps.size)
+  (after, count) = (copy editor.manuscript.keeping.keepers, editor.undo_steps.size)
   for _ in 0..count {
     step = copy editor.undo_steps[editor.undo_steps.size - 1].value
     tied.retain(at => at < step.start or at >= step.end)
@@ -496,19 +498,19 @@ test "after any edits, letters that are tied up stay so for as long as undoing l
     })
 
     editor.undo()
-    expect editor.keeping.keepers.size == letters.lines(editor.letters).size
+    expect editor.manuscript.keeping.keepers.size == letters.lines(editor.manuscript.letters).size
     for at in tied {
-      expect editor.keeping.keepers[letters.count_line_ends(editor.letters[..at])] == after[line]
+      expect editor.manuscript.keeping.keepers[editor.manuscript.line_at(at)] == after[line]
     }
   }
 
   for _ in 0..count { editor.redo() }
-  expect editor.keeping.keepers == after
+  expect editor.manuscript.keeping.keepers == after
 }
 
 // The text is in the form that `marked_copy` gives.
 fn with_breaks(text: Str) -> Editor {
-  var editor = Editor.new(letters.from_text("{text.replace("^", "").replace("/", "\n")}\n", 1), 1)
+  var editor = Editor.new(manuscript_of("{text.replace("^", "").replace("/", "\n")}\n"), 1)
   for at, line in reverse text.split('/').list() {
     editor.go_to_line(at + 1)
     if line.starts_with("^") { editor.toggle_break() }
@@ -522,9 +524,9 @@ test "a break moves with its line, and stays on the upper half of a split one" {
   var editor = with_breaks("a/^bb/c")
   editor.move(:to(at))
   editor.insert("\n")
-  expect marked_copy(editor) == expected
+  expect marked_copy(editor.manuscript) == expected
   editor.erase_back()
-  expect marked_copy(editor) == "a/^bb/c"
+  expect marked_copy(editor.manuscript) == "a/^bb/c"
 }
 
 test "a break passes to the next line when its own is joined to one that isn't empty" {
@@ -541,7 +543,7 @@ test "a break passes to the next line when its own is joined to one that isn't e
 
   var editor = with_breaks(before)
   editor.join_below()
-  expect marked_copy(editor) == after
+  expect marked_copy(editor.manuscript) == after
 }
 
 test "a break passes to the next line when its own is cut or erased" {
@@ -552,14 +554,14 @@ test "a break passes to the next line when its own is cut or erased" {
   editor.move(:to(from))
   editor.move(:to(to), selects: true)
   if each(true, false) { editor.cut() } else { editor.erase_back() }
-  expect marked_copy(editor) == expected
+  expect marked_copy(editor.manuscript) == expected
 }
 
 test "the last line is only emptied by a cut, and keeps its break" {
   var editor = with_breaks("a/^b")
   editor.go_to_line(2)
   editor.cut()
-  expect marked_copy(editor) == "a/^"
+  expect marked_copy(editor.manuscript) == "a/^"
 }
 
 test "a break isn't pasted, and stays at the top of lines that are pasted over its own" {
@@ -567,11 +569,11 @@ test "a break isn't pasted, and stays at the top of lines that are pasted over i
   editor.cut()
   editor.set_depth(9)  // Or else the line would be put straight back, with its break.
   editor.paste()
-  expect marked_copy(editor) == "a/^b/^c/^d/e"
+  expect marked_copy(editor.manuscript) == "a/^b/^c/^d/e"
   editor.go_to_line(3)
   editor.go_to_line(5, selects: true)
   editor.insert("x\ny\nz\n")
-  expect marked_copy(editor) == "a/^b/^x/y/z/^e"
+  expect marked_copy(editor.manuscript) == "a/^b/^x/y/z/^e"
 }
 
 test "the depth and a break are each undone by themselves, and leave the pen and the selection" {
@@ -584,7 +586,7 @@ test "the depth and a break are each undone by themselves, and leave the pen and
   expect editor.faces() == "12" and editor.selection() == (1, 2)
   for (text, depth) in [("ab", Depth.of(3)), ("a", Depth.of(3)), ("a", Depth.of(0))] {
     editor.undo()
-    expect marked_copy(editor) == text and editor.paging.depth == depth
+    expect marked_copy(editor.manuscript) == text and editor.manuscript.paging.depth == depth
   }
 }
 
@@ -592,24 +594,21 @@ test "breaks stay in order on real lines, and are undone and redone with any edi
   steps: List<Step>,
 ) {
   var editor = with_breaks("a/^b//^/c/^d")
-  before = copy editor.paging
+  before = copy editor.manuscript.paging
   editor.undo_steps.clear()
   for step in steps {
     editor.perform(step)
-    breaks = editor.paging.breaks
+    breaks = editor.manuscript.paging.breaks
     expect breaks == Set.of(breaks).keys().sorted()
-    expect breaks.all(line => line < letters.lines(editor.letters).size)
+    expect breaks.all(line => line < letters.lines(editor.manuscript.letters).size)
   }
 
-  (after, count) = (copy editor.paging, editor.undo_steps.size)
+  (after, count) = (copy editor.manuscript.paging, editor.undo_steps.size)
   for _ in 0..count { editor.undo() }
-  expect editor.paging == before
+  expect editor.manuscript.paging == before
   for _ in 0..count { editor.redo() }
-  expect editor.paging == after
+  expect editor.manuscript.paging == after
 }
-
-// All that's saved of the job. The marks follow from it.
-fn Editor.job(self) -> (List<Letter>, Keeping, Paging) { (@letters, @keeping, @paging) }
 
 // A job with two typefaces, accents, empty lines, breaks and kept printings.
 fn drawn(edit rng: random.Rng) -> Editor {
@@ -624,23 +623,23 @@ fn drawn(edit rng: random.Rng) -> Editor {
 
 test "cutting anything and putting it straight back changes nothing" (seed: Int) {
   var rng = random.new(seed), editor = drawn(edit rng)
-  before = editor.job()
-  for at in 0..editor.letters.size {
-    for anchor in [at, rng.below(editor.letters.size)] {
+  before = copy editor.manuscript
+  for at in 0..editor.manuscript.letters.size {
+    for anchor in [at, rng.below(editor.manuscript.letters.size)] {
       editor.move(:to(anchor))
       editor.move(:to(at), selects: true)
       editor.cut()
-      between = editor.job()
+      between = copy editor.manuscript
       editor.paste()
-      expect editor.job() == before
+      expect editor.manuscript == before
 
       // An empty last line has nothing to cut, and so leaves nothing to undo.
       if between == before { continue }
       for step in [Step.undo, Step.redo] {
         editor.perform(step)
-        expect editor.job() == between
+        expect editor.manuscript == between
         editor.perform(step)
-        expect editor.job() == before
+        expect editor.manuscript == before
       }
     }
   }
@@ -649,7 +648,7 @@ test "cutting anything and putting it straight back changes nothing" (seed: Int)
 test "text that's pasted on an empty line goes in as if it were typed" (seed: Int) {
   var rng = random.new(seed), editor = drawn(edit rng)
   text = List.filled_by(1 + rng.below(6), _ => ["b", " ", "\n", "\n"][rng.below(4)]).join("")
-  for (start, end) in letters.lines(editor.letters) {
+  for (start, end) in letters.lines(editor.manuscript.letters) {
     if start < end { continue }
     editor.move(:to(start))
     var by_keys = copy editor, from_terminal = copy editor
@@ -662,6 +661,7 @@ test "text that's pasted on an empty line goes in as if it were typed" (seed: In
     for char in text.chars { by_keys.insert("{char}") }
     from_terminal.insert(text)
     from_cut.paste()
-    expect from_terminal.job() == by_keys.job() and from_cut.job() == by_keys.job()
+    expect from_terminal.manuscript == by_keys.manuscript
+      and from_cut.manuscript == by_keys.manuscript
   }
 }

@@ -7,7 +7,8 @@
 import codec
 import io
 import sha256
-import ./formats { Manuscript }
+import ./formats
+import ./manuscript { Manuscript }
 import ./shop { Shop }
 
 pub data Folder { path: Path }

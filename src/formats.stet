@@ -2,8 +2,9 @@
 //
 // A file may have been edited by hand, so a shop is entered again through its own methods.
 import json { Json }
-import ./keeping { Keeping, Latest, TiedLine }
+import ./keeping { Latest, TiedLine }
 import ./letters { Letter }
+import ./manuscript { Manuscript }
 import ./numbering { Number }
 import ./paging { Depth, Paging, Position }
 import ./pieces { Face, Piece, Tally }
@@ -46,13 +47,6 @@ data SavedJob {
 }
 
 SavedJob is Json { is_saved = true }
-
-// What a job's file holds. Kept printings and breaks go by line, so they're saved with the copy.
-pub data Manuscript {
-  letters: List<Letter> = [],
-  keeping: Keeping = Keeping.new(),
-  paging: Paging = Paging {},
-}
 
 pub data Invalid { reason: Text }
 

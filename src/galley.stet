@@ -56,12 +56,12 @@ fn width(letter: Letter) -> Int { max(unicode.char_width(letter.char), 1) }
 
 fn cursor_column(current: Job) -> Size {
   text = current.editor
-  text.letters[text.line_start(text.cursor)..text.cursor].sum(width)
+  text.manuscript.letters[text.manuscript.line_start(text.cursor)..text.cursor].sum(width)
 }
 
 pub fn draw(edit frame: Frame, current: Job, scroll: Scroll) {
   (made, cursor_line) = (current.plan.value, current.cursor_line())
-  lines = letters.lines(current.editor.letters)
+  lines = letters.lines(current.editor.manuscript.letters)
   var row = 0, joins = made.joins_before(scroll.line)
   for line in scroll.line..lines.size {
     if row >= frame.rows { break }
@@ -77,7 +77,7 @@ pub fn draw(edit frame: Frame, current: Job, scroll: Scroll) {
 
     (start, end) = lines[line]
     marks = styles_of(current, line, start, end, edit joins)
-    draw_letters(edit frame, row, current.editor.letters[start..=end], marks, scroll)
+    draw_letters(edit frame, row, current.editor.manuscript.letters[start..=end], marks, scroll)
     draw_gutter(edit frame, row, made, line)
     if line == cursor_line {
       frame.cursor = (gutter + cursor_column(current) - scroll.column, row)
@@ -117,7 +117,10 @@ fn reason_for(current: Job, printing: Size) -> Text {
 fn draw_page_top(edit frame: Frame, row: Int, current: Job, page: Page) {
   frame.put(0, row, "─".repeat(frame.columns), styles.muted)
   frame.put(gutter - 1, row, " Page {page.number} ", styles.strong)
-  if current.editor.paging.breaks.has(page.start) { frame.append("(break) ", styles.strong) }
+  if current.editor.manuscript.paging.breaks.has(page.start) {
+    frame.append("(break) ", styles.strong)
+  }
+
   if page.is_overfull {
     piece = current.shop.piece_name(current.plan.lack_on(page))
     frame.append("is overfull, for want of {piece} ", styles.warning)
@@ -150,7 +153,7 @@ fn draw_gutter(edit frame: Frame, row: Int, made: Plan, line: Size) {
 // Returns a style for each letter of the line, and for its line end. `joins` counts the joined
 // groups so far in the printing, since the first ones get the joined pieces.
 fn styles_of(current: Job, line: Size, start: Size, end: Size, edit joins: Tally) -> List<Style> {
-  (made, typed) = (current.plan.value, current.editor.letters[start..=end])
+  (made, typed) = (current.plan.value, current.editor.manuscript.letters[start..=end])
   is_flagged = made.flags[line] is not none
   var marks = typed.map(letter => Style { ..styles.of_face(letter.face), dim: is_flagged })
   for at, group in letters.groups(typed) {

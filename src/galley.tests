@@ -1,5 +1,6 @@
 import ./compositor
 import ./drawn { DrawnJob }
+import ./manuscript { Manuscript }
 import ./picking
 import ./pieces { Piece }
 
@@ -56,9 +57,11 @@ fn is_wanting(sample: DrawnJob, row: Str, start: Size, end: Size) -> Bool {
   }
 
   current = sample.job.shop.value
-  Job.new("card", together, current).plan.pick_alone(0).counts.any((piece, count) => {
-    count > sample.free.get(piece) and row.contains("for want of {current.piece_name(piece)} ")
-  })
+  Job.new("card", Manuscript { letters: together }, current).plan
+    .pick_alone(0).counts
+    .any((piece, count) => {
+      count > sample.free.get(piece) and row.contains("for want of {current.piece_name(piece)} ")
+    })
 }
 
 test "wherever it's scrolled to, the rows about pages and divisions are true" (seed: Int) {

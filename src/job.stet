@@ -1,10 +1,11 @@
-// A job that's open: its copy, the shop that it draws on, and the plan that follows from the two.
+// A job that's open: its manuscript, the shop that it draws on, and the plan that follows from the
+// two.
 import ./division
 import ./editor { Editor }
-import ./keeping { Keeping, KeptId, TiedLine }
-import ./letters { Letter, lines_of }
+import ./keeping { TiedLine }
+import ./letters { lines_of }
+import ./manuscript { Manuscript }
 import ./numbering
-import ./paging { Paging }
 import ./pieces { Piece }
 import ./plan { Plan }
 import ./rows { can_lay, together }
@@ -17,32 +18,29 @@ pub type Job {
   pub readonly plan: Frozen<Plan>,
 }
   // The plan is never out of date.
-  claim identical(
-    @plan.value,
-    plan_for(@editor.letters, @editor.keeping.keepers, @editor.paging, @shop.value, @name),
-  )
+  claim identical(@plan.value, plan_for(@editor.manuscript, @shop.value, @name))
 
-fn plan_for(typed: [Letter], keepers: [KeptId?], paging: Paging, current: Shop, name: Str) -> Plan {
+fn plan_for(manuscript: Manuscript, current: Shop, name: Str) -> Plan {
+  spec typed = lines_of(manuscript.letters)
+
   // The plan has every line that was typed, with every letter of it.
-  claim result.lines == rows.grouped(lines_of(typed))
+  claim result.lines == rows.grouped(typed)
 
   // A line is flagged exactly when no row of the free pieces prints it.
-  claim every at, line in lines_of(typed) {
-    (result.flags[at] is none) == can_lay(line, result.free)
-  } by {
+  claim every at, line in typed { (result.flags[at] is none) == can_lay(line, result.free) } by {
     rows.laying_is_setting(line, result.free)
   }
 
   // While the numbers are on, each page has its own under its last line. It's left out exactly when
   // no such row prints it along with that line, or by itself if the line is flagged.
-  spec unflagged = rows.printable(lines_of(typed), result.free)
-  claim result.numbers.size == lines_of(typed).size
-  claim numbering.are_numbers_of(result.numbers, result.pages, paging.number_face)
+  spec unflagged = rows.printable(typed, result.free)
+  claim result.numbers.size == typed.size
+  claim numbering.are_numbers_of(result.numbers, result.pages, manuscript.paging.number_face)
   claim every at, number in result.numbers {
     text = rows.with_figures(unflagged[at], numbering.figures_in(number))
     number is none or number?.is_left_out == not can_lay(text, result.free)
   } by {
-    rows.printable_is_settable(lines_of(typed), result.numbers, result.free)
+    rows.printable_is_settable(typed, result.numbers, result.free)
     rows.a_number_adds_its_figures(unflagged[at], number)
 
     // So the two can be laid exactly when their groups can be set.
@@ -53,9 +51,9 @@ fn plan_for(typed: [Letter], keepers: [KeptId?], paging: Paging, current: Shop, 
   }
 
   // A shortage is marked exactly when no such row prints all of the lines and numbers.
-  spec wanted = rows.fully_numbered(lines_of(typed), result.numbers)
+  spec wanted = rows.fully_numbered(typed, result.numbers)
   claim (result.first_shortage is none) == can_lay(together(wanted), result.free) by {
-    rows.numbers_add_their_figures(lines_of(typed), result.numbers)
+    rows.numbers_add_their_figures(typed, result.numbers)
     rows.lines_keep_their_groups(wanted)
 
     // So the lines can be laid together exactly when their groups can be set.
@@ -69,22 +67,23 @@ fn plan_for(typed: [Letter], keepers: [KeptId?], paging: Paging, current: Shop, 
     printing.start <= printing.end <= to_set.size
       and rows.uses_up(together(to_set[printing.start..printing.end]), printing.picked)
   } by {
-    rows.printable_is_settable(lines_of(typed), result.numbers, result.free)
+    rows.printable_is_settable(typed, result.numbers, result.free)
     rows.a_sound_printing_is_used_up(printing, to_set, result.free)
   }
 
   // The pages are those of the depth and the breaks, and one is overfull exactly when no row of the
   // free pieces prints its unflagged lines, with its number unless that's left out.
-  claim plan.is_paged(result.pages, lines_of(typed).size, paging)
+  claim plan.is_paged(result.pages, typed.size, manuscript.paging)
   claim every page in result.pages {
     page.is_overfull == not can_lay(together(to_set[page.start..page.end]), result.free)
   } by {
-    rows.printable_is_settable(lines_of(typed), result.numbers, result.free)
+    rows.printable_is_settable(typed, result.numbers, result.free)
     rows.laying_lines_is_fitting(to_set, page.start, page.end, result.free)
   }
 
   // Whatever type the shop has, and whatever the pages, a kept printing shares its lines with no
   // other. No page is divided but as the rules allow.
+  spec keepers = manuscript.keeping.keepers
   claim result.keepers == keepers
   claim every printing in result.printings {
     division.is_allowed(keepers, result.pages, printing.start, printing.end)
@@ -97,7 +96,7 @@ fn plan_for(typed: [Letter], keepers: [KeptId?], paging: Paging, current: Shop, 
       result.printings.size <= ends.size
     }
   } by {
-    rows.printable_is_settable(lines_of(typed), result.numbers, result.free)
+    rows.printable_is_settable(typed, result.numbers, result.free)
     rows.a_laid_division_is_one(ends, to_set, result.free)
   }
 
@@ -115,38 +114,32 @@ fn plan_for(typed: [Letter], keepers: [KeptId?], paging: Paging, current: Shop, 
       == current.owned.get(piece) - shop.tied_up(shop.other_than(current.standing, name), piece)
   }
 
-  lines = letters.lines(typed)
-    .map(((start, end)) => { letters.groups(typed[start..end]).map(group => group.piece) })
+  lines = letters.lines(manuscript.letters).map(((start, end)) => {
+    letters.groups(manuscript.letters[start..end]).map(group => group.piece)
+  })
 
-  Plan.new(lines, current.free_for(name), keepers, paging)
+  Plan.new(lines, current.free_for(name), manuscript.keeping.keepers, manuscript.paging)
 }
 
-pub fn Job.new(
-  name: Str,
-  typed: [Letter],
-  current: Shop,
-  kept: Keeping = Keeping.new(),
-  paging: Paging = Paging {},
-) -> Job {
+pub fn Job.new(name: Str, saved: Manuscript, current: Shop) -> Job {
   claim result.name == name and identical(result.shop.value, current)
-  claim letters.composed(typed).is_prefix_of(result.editor.letters)
-  claim result.editor.letters.size <= letters.composed(typed).size + 1
-  claim kept.keepers.is_prefix_of(result.editor.keeping.keepers) and result.editor.paging == paging
 
-  opened = Editor.new(typed, current.faces.keys().first() else shop.first_face, kept, paging)
-  made = plan_for(opened.letters, opened.keeping.keepers, opened.paging, current, name)
-  Job { name, editor: opened, shop: Frozen.of(current), plan: Frozen.of(made) }
+  // Opening adds at most a line end, and lines that aren't kept.
+  spec opened = result.editor.manuscript
+  claim letters.composed(saved.letters).is_prefix_of(opened.letters)
+  claim opened.letters.size <= letters.composed(saved.letters).size + 1
+  claim saved.keeping.keepers.is_prefix_of(opened.keeping.keepers) and opened.paging == saved.paging
+
+  editor = Editor.new(saved, current.faces.keys().first() else shop.first_face)
+  made = plan_for(editor.manuscript, current, name)
+  Job { name, editor, shop: Frozen.of(current), plan: Frozen.of(made) }
 }
 
 pub fn Job.change(edit self, action: fn(edit Editor)) {
   var changed = copy @editor
   action(edit changed)
-  if changed.letters != @editor.letters
-      or changed.keeping.keepers != @editor.keeping.keepers
-      or changed.paging != @editor.paging {
-    @plan = Frozen.of(
-      plan_for(changed.letters, changed.keeping.keepers, changed.paging, @shop.value, @name)
-    )
+  if changed.manuscript != @editor.manuscript {
+    @plan = Frozen.of(plan_for(changed.manuscript, @shop.value, @name))
   }
 
   @editor = changed
@@ -155,8 +148,7 @@ pub fn Job.change(edit self, action: fn(edit Editor)) {
 pub fn Job.set_shop(edit self, current: Shop) {
   claim identical(@shop.value, current) and identical(@editor, old @editor)
 
-  @plan =
-    Frozen.of(plan_for(@editor.letters, @editor.keeping.keepers, @editor.paging, current, @name))
+  @plan = Frozen.of(plan_for(@editor.manuscript, current, @name))
   @shop = Frozen.of(current)
 }
 
@@ -168,9 +160,9 @@ pub fn Job.keep(edit self, printing: Size) {
 
 fn Job.lines_now(self) -> List<TiedLine> {
   var now = List<TiedLine>()
-  for line, (start, end) in letters.lines(@editor.letters) {
+  for line, (start, end) in letters.lines(@editor.manuscript.letters) {
     now.push(TiedLine {
-      letters: @editor.letters[start..end],
+      letters: @editor.manuscript.letters[start..end],
       is_left_out: @plan.flags[line] is not none,
       position: @plan.pages.get(line).map(page => page.position_of(line)),
       number: @plan.numbers[line],
@@ -189,7 +181,7 @@ pub table Mark | sign: Str | row: Str {
 // The mark of each printing, or none if it isn't kept. A part has the mark of the whole.
 pub fn Job.marks(self) -> List<Mark?> {
   if @plan.keepers.all(keeper => keeper is none) { return List.filled(@plan.printings.size, none) }
-  changed = @editor.keeping.changed(@lines_now())
+  changed = @editor.manuscript.keeping.changed(@lines_now())
   List.filled_by(@plan.printings.size, printing => {
     @plan.keeper_of(printing).map(id => if changed.has(id) { Mark.changed } else { Mark.kept })
   })
@@ -202,8 +194,8 @@ pub fn Job.standing(self) -> Standing? { @shop.standing.first_where(each => each
 // tie-up, as in one from before printings were kept, this goes by its ordinal and its pieces.
 pub fn Job.standing_printing(self) -> Size? {
   own = try @standing()
-  if @editor.keeping.latest is some(latest) and latest.ordinal == own.ordinal {
-    (start, _) = try @editor.keeping.lines_of(try latest.id)
+  if @editor.manuscript.keeping.latest is some(latest) and latest.ordinal == own.ordinal {
+    (start, _) = try @editor.manuscript.keeping.lines_of(try latest.id)
     return @plan.printing_at(start)
   }
 
@@ -215,7 +207,7 @@ pub fn Job.standing_as_picked(self) -> Size? {
   at = try @standing_printing()
   printing = @plan.printings[at]
   if @plan.keeper_of(at) is some(id)
-      and @editor.keeping.lines_of(id) != (printing.start, printing.end) {
+      and @editor.manuscript.keeping.lines_of(id) != (printing.start, printing.end) {
     return none
   }
 
@@ -228,4 +220,4 @@ pub fn Job.ordinal_of(self, standing: Standing) -> Size {
 }
 
 // The cursor's line, from 0.
-pub fn Job.cursor_line(self) -> Size { letters.count_line_ends(@editor.letters[..@editor.cursor]) }
+pub fn Job.cursor_line(self) -> Size { @editor.manuscript.line_at(@editor.cursor) }

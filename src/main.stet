@@ -89,13 +89,13 @@ fn save_or_print(edit state: App) {
 
   state.save()
   problem = state.save_problem else return
-  Console.print(letters.to_text(state.job.editor.letters))
+  Console.print(letters.to_text(state.job.editor.manuscript.letters))
   fail Problem { message: "{problem}, so it's printed above" }
 }
 
 fn print_job(shop: Folder, job: Str) -> u8 {
-  typed = shop.read_copy(job) else fail Problem { message: "the shop has no job called {job}" }
-  opened = Job.new(job, typed.letters, shop.read_shop(), typed.keeping, typed.paging)
+  saved = shop.read_copy(job) else fail Problem { message: "the shop has no job called {job}" }
+  opened = Job.new(job, saved, shop.read_shop())
   io.write_stdout(picking.lists_text(opened)) catch e {
     fail Problem { message: "the picking lists were lost: {e}" }
   }

@@ -2,9 +2,9 @@
 import sockets { FakeSignals }
 import system { FakeDisk, FakeEnv, FakeLog, FakeStdin, FakeStdout }
 import unix { FakeTerminal }
-import ./formats { Manuscript }
+import ./formats
 import ./keyboard { ask_depth, down, interrupt, print, quit, toggle_break, toggle_numbers }
-import ./samples { shop_of }
+import ./samples { manuscript_of, shop_of }
 
 with Env = FakeEnv { vars: Map(), arguments: ["shop", "poster"] },
   Fs, Disk, FileInfo, FileControl = FakeDisk.new(),
@@ -79,9 +79,7 @@ test "it says so if there's no terminal" {
 fn write_shop(case: Str, text: Str) {
   io.make_folders("shop/jobs/poster")
   io.save("shop/shop.json", formats.shop_to_json(shop_of([("Caslon", case)])))
-  io.save("shop/jobs/poster/copy.json", formats.job_to_json(Manuscript {
-    letters: letters.from_text(text, 1),
-  }))
+  io.save("shop/jobs/poster/copy.json", formats.job_to_json(manuscript_of(text)))
 }
 
 test "--print needs no terminal, and its exit code says whether a line was left out" {

@@ -63,9 +63,9 @@ test "the numbers take the typeface that was chosen for what's typed next, and l
   bench.press_on_line(1, toggle_numbers)
   expect bench.shows("The page numbers are off.")
   bench.press(toggle_numbers)
-  expect bench.state.job.editor.paging.number_face == 1
+  expect bench.state.job.editor.manuscript.paging.number_face == 1
   bench.press("{undo}{undo}")
-  expect bench.state.job.editor.paging.number_face == 2
+  expect bench.state.job.editor.manuscript.paging.number_face == 2
 }
 
 test "with no pages there are no numbers and Ctrl-F is refused, but they come back" {

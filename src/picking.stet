@@ -12,7 +12,8 @@ const paper_columns = 72
 
 // Every picking list of the job, with a form feed between each and the next.
 pub fn lists_text(current: Job) -> Text {
-  (lines, standing) = (letters.lines(current.editor.letters), current.standing_as_picked())
+  (lines, standing) =
+    (letters.lines(current.editor.manuscript.letters), current.standing_as_picked())
   var found = List<Text>()
   for at, mark in current.marks() {
     found.push(list_rows(current, lines, at, mark, standing, paper_columns).join("\n") + "\n")
@@ -140,7 +141,12 @@ fn copy_rows(current: Job, lines: [(Size, Size)], printing: Printing) -> List<Te
     if current.plan.page_starting_at(line) is some(page) { rows.push("-- page {page.number} --") }
     (start, end) = lines[line]
     text = if current.plan.flags[line] is none {
-      marked_up(current.editor.letters[start..end], edit face, current.shop.value, edit rows)
+      marked_up(
+        current.editor.manuscript.letters[start..end],
+        edit face,
+        current.shop.value,
+        edit rows,
+      )
     } else {
       "(left out)"
     }

@@ -1,14 +1,17 @@
 import ./compositor
 import ./drawn { DrawnJob }
+import ./manuscript { Manuscript }
 import ./pieces { ff, ffi, ffl, fi, fl }
-import ./samples { case_of, shop_of }
+import ./samples { case_of, manuscript_of, shop_of }
 import ./setting
 import ./shop { Standing }
 
 test "each printing has a list, with its pieces and its copy" {
   current = shop_of([("Caslon", "aaffiinn{fi}"), ("Gill", "AN")])
   typed = letters.from_text("AN\n", 2) + letters.from_text("fin a fin\n\nzaaa\nan ", 1)
-  expect lists_text(Job.new("card", typed + letters.from_text("A", 2), current)) == """
+  expect lists_text(
+    Job.new("card", Manuscript { letters: typed + letters.from_text("A", 2) }, current)
+  ) == """
     card: picking list for printing 1 of 2
     Lines 1 to 4, 8 pieces
 
@@ -46,13 +49,13 @@ test "each printing has a list, with its pieces and its copy" {
 
 test "small letters are listed first, and then joined ones, capitals, figures and signs" {
   current = shop_of([("Caslon", "ab{fi}B1&")])
-  listed = lists_text(Job.new("card", letters.from_text("&1Bfiba", 1), current))
+  listed = lists_text(Job.new("card", manuscript_of("&1Bfiba"), current))
   expect listed.lines().has("  a   1 | b   1 | fi  1 | B   1 | 1   1 | &   1")
 }
 
 test "the list says how each long group is split" {
   current = shop_of([("Caslon", "fffii{ff}{fi}{ffi}")])
-  listed = lists_text(Job.new("card", letters.from_text("ffi ffi ffi ffi", 1), current))
+  listed = lists_text(Job.new("card", manuscript_of("ffi ffi ffi ffi"), current))
   expect listed.contains("f   3 | i   2 | ff  1 | fi  1 | ffi 1")
   expect listed.contains(
     "Set 'ffi': 1 joined, then 1 as ff + i, then 1 as f + fi, then 1 in single letters."
@@ -61,14 +64,14 @@ test "the list says how each long group is split" {
 
 test "an ffl is split into the pieces that are listed" {
   current = shop_of([("Caslon", "ffl{ff}{fl}{fl}{ffl}")])
-  listed = lists_text(Job.new("card", letters.from_text("ffl ffl ffl ffl", 1), current))
+  listed = lists_text(Job.new("card", manuscript_of("ffl ffl ffl ffl"), current))
   expect listed.contains("f   2 | l   1 | ff  1 | fl  2 | ffl 1")
   expect listed.contains("Set 'ffl': 1 joined, then 1 as ff + l, then 2 as f + fl.")
 }
 
 fn oxygen_bottle(joined: Str) -> Text {
   current = shop_of([("Caslon", "Sauerstoasche{joined}")])
-  lists_text(Job.new("label", letters.from_text("Sauerstoffflasche", 1), current))
+  lists_text(Job.new("label", manuscript_of("Sauerstoffflasche"), current))
 }
 
 test "three f's are set with whichever pieces there are" {
@@ -104,7 +107,7 @@ test "following a list sets its lines with just the pieces on it" (seed: Int) {
 test "a line is short of the type that another job has standing" {
   var current = shop_of([("Caslon", "aaab")])
   current.tie_up(Standing { job: "menu", ordinal: 1, pieces: case_of("aab") })
-  listed = lists_text(Job.new("card", letters.from_text("aaab", 1), current))
+  listed = lists_text(Job.new("card", manuscript_of("aaab"), current))
   expect listed.contains("It's short of 2 'a', 1 'b' in Caslon.")
 }
 

@@ -62,7 +62,7 @@ fn picking_list(state: App, mark: Mark?, standing: Size?) {
   scroller.show("list {state.printing_row}", columns => {
     picking.list_rows(
       state.job,
-      letters.lines(state.job.editor.letters),
+      letters.lines(state.job.editor.manuscript.letters),
       state.printing_row,
       mark,
       standing,

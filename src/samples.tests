@@ -1,6 +1,6 @@
 // Short ways for tests to write copy and cases.
-import ./editor { Editor }
 import ./letters
+import ./manuscript { Manuscript }
 import ./pieces { Face, Piece, Tally }
 import ./shop { Shop }
 
@@ -30,9 +30,11 @@ pub fn shop_of(cases: [(Str, Str)]) -> Shop {
 
 pub fn four_a_shop() -> Shop { shop_of([("Caslon", "aaaa")]) }
 
+pub fn manuscript_of(text: Str) -> Manuscript { Manuscript { letters: letters.from_text(text, 1) } }
+
 // The copy, with a / between its lines, and a ^ before each that has a break.
-pub fn marked_copy(text: Editor) -> Text {
-  var lines = letters.to_text(text.letters).lines().map(line => Text(line))
-  for line in text.paging.breaks { lines[line].insert(0, "^") }
+pub fn marked_copy(manuscript: Manuscript) -> Text {
+  var lines = letters.to_text(manuscript.letters).lines().map(line => Text(line))
+  for line in manuscript.paging.breaks { lines[line].insert(0, "^") }
   lines.join("/")
 }

@@ -84,7 +84,7 @@ fn draw_cell(edit frame: Frame, column: Int, row: Int, cell: Cell, width: Int, s
 
 fn piece_before_cursor(current: Job) -> Piece? {
   text = current.editor
-  before = text.letters[text.line_start(text.cursor)..text.cursor]
+  before = text.manuscript.letters[text.manuscript.line_start(text.cursor)..text.cursor]
   group = try letters.groups(before).last()
   if group.start + group.size == before.size { group.piece } else { none }
 }

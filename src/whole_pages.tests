@@ -142,7 +142,8 @@ test "a depth that isn't from 1 to 999 is refused" {
   bench.set_depth(each("0", "1000", "x", "-1", "+2", "1.5", "1 2", "99999999999999999999"))
   expect bench.shows("Not done: the depth is a number from 1 to 999") and bench.shows("(now 3)")
   bench.press("\t{toggle_break}{escape}")
-  expect bench.state.job.editor.paging == paging.Paging { depth: 3 } and bench.shows("1  a")
+  expect bench.state.job.editor.manuscript.paging == paging.Paging { depth: 3 }
+    and bench.shows("1  a")
   expect not bench.shows("(now 3)")
 }
 
@@ -151,9 +152,9 @@ test "the depth is saved, and an empty entry clears it" {
   (entry, depth) = each(("1", 1), (" 999 ", 999), ("", 0))
   bench.set_depth(entry)
   bench.wait(1s)
-  expect Bench.open("poster").state.job.editor.paging.depth == paging.Depth.of(depth)
+  expect Bench.open("poster").state.job.editor.manuscript.paging.depth == paging.Depth.of(depth)
   bench.press(undo)
-  expect bench.state.job.editor.paging.depth == 3
+  expect bench.state.job.editor.manuscript.paging.depth == 3
 }
 
 test "an overfull page is marked and counted, and is the reason for the divisions around it" {
