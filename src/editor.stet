@@ -1,22 +1,11 @@
 // The manuscript that's being typed, with its cursor, selection and undo history.
-import ./keeping { KeptId, LineChange, TieUp, TiedLine }
+import ./keeping { KeptId, TieUp, TiedLine }
 import ./letters { Letter }
-import ./manuscript { Manuscript }
+import ./manuscript { Change, Manuscript }
 import ./paging { Depth, Paging }
 import ./pieces { Face }
 
 pub type Motion = left | right | up(Size) | down(Size) | line_start | line_end | to(Size)
-
-// Puts `letters` in place of those from `start` up to `end`, and then the cursor at `cursor`.
-// `lines` is what that does to the kept printings, and `paging` is the job's afterwards.
-data Change {
-  start: Size = 0,
-  end: Size = 0,
-  letters: List<Letter> = [],
-  cursor: Size,
-  lines: LineChange = LineChange {},
-  paging: Paging,
-}
 
 // Where a cut left the cursor, and the change that gives back the job as it was before. That's none
 // for an empty last line, from which a cut takes nothing.
@@ -53,8 +42,7 @@ pub fn Editor.selection(self) -> (Size, Size)? {
 pub fn Editor.face(self) -> Face {
   if @pen is some(face) { return face }
   if @selection() is some((start, _)) { return @manuscript.letters[start].face }
-  is_line_start = @cursor == 0 or @manuscript.letters[@cursor - 1].char == '\n'
-  @manuscript.letters[if is_line_start { @cursor } else { @cursor - 1 }].face
+  @manuscript.letters[if @manuscript.is_line_start(@cursor) { @cursor } else { @cursor - 1 }].face
 }
 
 pub fn Editor.move(edit self, motion: Motion, selects: Bool = false) {
@@ -85,7 +73,11 @@ pub fn Editor.insert(edit self, text: Str) {
   typed = letters.from_text(text, face)
   if typed.is_empty() { return }
   (start, end) = @selection() else (@cursor, @cursor)
-  change = @replacement(start, end, typed, is_one_key: start == end and typed.size == 1)
+  change = if start == end and typed.size == 1 {
+    @manuscript.keystroke(start, typed[0])
+  } else {
+    @manuscript.replacement(start, end, typed)
+  }
 
   // A word and the space after it are undone together.
   continues_word = @is_in_word and change.start == change.end and change.letters.size == 1
@@ -120,7 +112,7 @@ fn Editor.erase(edit self, start: Size, end: Size) {
   @replace(start, end, [])
   if erased.char != '\n' {
     @pen = erased.face
-  } else if start == @manuscript.line_start(start) {
+  } else if @manuscript.is_line_start(start) {
     @pen = pen
   }
 }
@@ -249,53 +241,7 @@ pub fn Editor.redo(edit self) {
 
 fn Editor.replace(edit self, start: Size, end: Size, typed: [Letter]) {
   if start == end and typed.is_empty() { return }
-  @record(@replacement(start, end, typed, is_one_key: false))
-}
-
-// If this brings a letter and its accent together, the change takes in the rest of their line.
-fn Editor.replacement(self, start: Size, end: Size, typed: [Letter], is_one_key: Bool) -> Change {
-  lines = @line_change(start, end, typed, is_one_key)
-  paging = @manuscript.paging.after_edit(
-    lines.start, lines.end, lines.keepers.size, @manuscript.keeping.keepers.size,
-  )
-  (first, last) = (@manuscript.line_start(start), @manuscript.line_end(end))
-  front = @manuscript.letters[first..start] + typed
-  spliced = front + @manuscript.letters[end..last]
-  whole = letters.composed(spliced)
-  if whole == spliced {
-    return Change { start, end, letters: typed, cursor: start + typed.size, lines, paging }
-  }
-
-  cursor = first + min(letters.composed(front).size, whole.size)
-  Change { start: first, end: last, letters: whole, cursor, lines, paging }
-}
-
-// Enter splits a line, even at its start, and so does a paste on an empty line. Otherwise whole
-// lines come and go, and leave the line below them as it was. That includes an empty line that's
-// joined to the one below.
-fn Editor.line_change(
-  self,
-  start: Size,
-  end: Size,
-  typed: [Letter],
-  is_one_key: Bool,
-) -> LineChange {
-  first = @manuscript.line_at(start)
-  last = first + letters.count_line_ends(@manuscript.letters[start..end])
-  added = letters.count_line_ends(typed)
-  (leaves_head, leaves_tail) =
-    (start > @manuscript.line_start(start), end < @manuscript.line_end(end))
-  is_whole = end == @manuscript.line_start(end) and (not leaves_head or typed.last()?.char == '\n')
-  is_on_empty_line = start == end and not leaves_head and not leaves_tail
-  if is_whole and not is_one_key and not is_on_empty_line {
-    return @manuscript.keeping.replacement(first, last, added)
-  }
-
-  LineChange {
-    ..@manuscript.keeping.replacement(first, last + 1, added + 1),
-    leaves_head,
-    leaves_tail,
-  }
+  @record(@manuscript.replacement(start, end, typed))
 }
 
 fn Editor.record(edit self, change: Change) {
@@ -305,19 +251,8 @@ fn Editor.record(edit self, change: Change) {
 
 // Returns the change that undoes this one.
 fn Editor.apply(edit self, change: Change) -> Change {
-  inverse = Change {
-    start: change.start,
-    end: change.start + change.letters.size,
-    letters: @manuscript.letters[change.start..change.end],
-    cursor: @cursor,
-    lines: @manuscript.keeping.apply(change.lines),
-    paging: replace(edit @manuscript.paging, change.paging),
-  }
-
-  rest = @manuscript.letters.split_off(change.end)
-  @manuscript.letters.truncate(change.start)
-  @manuscript.letters.extend(change.letters)
-  @manuscript.letters.append(rest)
+  inverse = @manuscript.inverse_of(change, @cursor)
+  @manuscript.apply(change)
   (@cursor, @anchor, @pen, @goal_column, @is_in_word) = (change.cursor, none, none, none, false)
 
   // A step that's its own inverse changed nothing, as when a passage is given the typeface it has.

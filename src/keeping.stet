@@ -76,11 +76,14 @@ pub fn Keeping.replacement(self, start: Size, end: Size, lines: Size) -> LineCha
   LineChange { start, end, keepers: List.filled(lines, keeper) }
 }
 
-// Returns the change that undoes this one.
-pub fn Keeping.apply(edit self, change: LineChange) -> LineChange {
-  replaced = copy @keepers[change.start..change.end]
+// The change that will undo this one once it's applied.
+pub fn Keeping.inverse_of(self, change: LineChange) -> LineChange {
+  keepers = copy @keepers[change.start..change.end]
+  LineChange { ..change, end: change.start + change.keepers.size, keepers }
+}
+
+pub fn Keeping.apply(edit self, change: LineChange) {
   @keepers = @keepers[..change.start] + change.keepers + @keepers[change.end..]
-  LineChange { ..change, end: change.start + change.keepers.size, keepers: replaced }
 }
 
 // Where this kept printing starts and ends, or none if it has no lines left.

@@ -1,5 +1,5 @@
-// A job's content, as it's edited, planned and saved.
-import ./keeping { Keeping }
+// A job's content, as it's planned and saved, and the changes that edit it.
+import ./keeping { Keeping, LineChange }
 import ./letters { Letter }
 import ./paging { Paging }
 import ./pieces { Face }
@@ -26,6 +26,10 @@ pub fn Manuscript.opened(self, face: Face) -> Manuscript {
 
 // The line that has the letter at this index, from 0.
 pub fn Manuscript.line_at(self, at: Size) -> Size { letters.count_line_ends(@letters[..at]) }
+
+pub fn Manuscript.is_line_start(self, at: Size) -> Bool { at == 0 or @is_line_end(at - 1) }
+
+fn Manuscript.is_line_end(self, at: Size) -> Bool { @letters[at].char == '\n' }
 
 pub fn Manuscript.line_start(self, at: Size) -> Size {
   end = @letters[..at].find_last_where(letter => letter.char == '\n') else return 0
@@ -72,4 +76,104 @@ pub fn Manuscript.passage(self, at: Size) -> (Size, Size) {
 
 fn Manuscript.is_blank_line(self, at: Size) -> Bool {
   @letters[@line_start(at)..@line_end(at)].all(letter => letter.char.is_space())
+}
+
+// Puts `letters` in place of those from `start` up to `end`, and then the cursor at `cursor`.
+// `lines` is what that does to the kept printings, and `paging` is the job's afterwards.
+pub data Change {
+  start: Size = 0,
+  end: Size = 0,
+  letters: List<Letter> = [],
+  cursor: Size,
+  lines: LineChange = LineChange {},
+  paging: Paging,
+}
+
+// The change for one key. That always works within its line, so Enter splits one even at its start.
+pub fn Manuscript.keystroke(self, at: Size, letter: Letter) -> Change {
+  @change_for(at, at, [letter], @within_lines(at, at, [letter]))
+}
+
+// The change for any other edit, which puts `typed` in place of the letters from `start` up to
+// `end`.
+pub fn Manuscript.replacement(self, start: Size, end: Size, typed: [Letter]) -> Change {
+  lines = if @leaves_line_below(start, end, typed) {
+    @whole_lines(start, end, typed)
+  } else {
+    @within_lines(start, end, typed)
+  }
+
+  @change_for(start, end, typed, lines)
+}
+
+// Whether the line at `end` is below the edit, and so keeps its break and its kept printing.
+fn Manuscript.leaves_line_below(self, start: Size, end: Size, typed: [Letter]) -> Bool {
+  // A paste at the start of a line goes above it. An empty line is filled instead.
+  if start == end { return @is_line_start(end) and not @is_line_end(end) }
+
+  // What's left of the first line mustn't run on into the one below.
+  @is_line_start(end) and (@is_line_start(start) or typed.last()?.char == '\n')
+}
+
+// Lines come and go above the one at `end`. That includes an empty line that's joined to it.
+fn Manuscript.whole_lines(self, start: Size, end: Size, typed: [Letter]) -> LineChange {
+  (first, last) = @lines_at(start, end)
+  @keeping.replacement(first, last, letters.count_line_ends(typed))
+}
+
+// The lines from the one at `start` to the one at `end` are joined, and split where `typed` says.
+fn Manuscript.within_lines(self, start: Size, end: Size, typed: [Letter]) -> LineChange {
+  (first, last) = @lines_at(start, end)
+  LineChange {
+    ..@keeping.replacement(first, last + 1, letters.count_line_ends(typed) + 1),
+    leaves_head: not @is_line_start(start),
+    leaves_tail: not @is_line_end(end),
+  }
+}
+
+fn Manuscript.lines_at(self, start: Size, end: Size) -> (Size, Size) {
+  first = @line_at(start)
+  (first, first + letters.count_line_ends(@letters[start..end]))
+}
+
+// If this brings a letter and its accent together, the change takes in the rest of their line.
+fn Manuscript.change_for(
+  self,
+  start: Size,
+  end: Size,
+  typed: [Letter],
+  take lines: LineChange,
+) -> Change {
+  paging = @paging.after_edit(lines.start, lines.end, lines.keepers.size, @keeping.keepers.size)
+  (first, last) = (@line_start(start), @line_end(end))
+  front = @letters[first..start] + typed
+  spliced = front + @letters[end..last]
+  whole = letters.composed(spliced)
+  if whole == spliced {
+    return Change { start, end, letters: typed, cursor: start + typed.size, lines, paging }
+  }
+
+  cursor = first + min(letters.composed(front).size, whole.size)
+  Change { start: first, end: last, letters: whole, cursor, lines, paging }
+}
+
+// The change that will undo this one once it's applied, and leave the cursor here.
+pub fn Manuscript.inverse_of(self, change: Change, cursor: Size) -> Change {
+  Change {
+    start: change.start,
+    end: change.start + change.letters.size,
+    letters: @letters[change.start..change.end],
+    cursor,
+    lines: @keeping.inverse_of(change.lines),
+    paging: @paging,
+  }
+}
+
+pub fn Manuscript.apply(edit self, change: Change) {
+  rest = @letters.split_off(change.end)
+  @letters.truncate(change.start)
+  @letters.extend(change.letters)
+  @letters.append(rest)
+  @keeping.apply(change.lines)
+  @paging = change.paging
 }
