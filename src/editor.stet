@@ -8,7 +8,7 @@ import ./pieces { Face }
 pub type Motion = left | right | up(Size) | down(Size) | line_start | line_end | to(Size)
 
 // Where a cut left the cursor, and the change that gives back the job as it was before. That's none
-// for an empty last line, from which a cut takes nothing.
+// if the cut took nothing.
 data Cut { cursor: Size, putting_back: Frozen<Change>? }
 
 pub type Editor {
@@ -20,6 +20,7 @@ pub type Editor {
   pen: Face? = none,
   // The column to return to after going up or down through a short line.
   goal_column: Size? = none,
+  // Whether the last thing done was to type a letter, which the next may follow in one undo step.
   is_in_word: Bool = false,
   clipboard: List<Letter> = [],
   // The cut that filled the clipboard, until the job changes or a printing is tied up or let go.
@@ -80,18 +81,19 @@ pub fn Editor.insert(edit self, text: Str) {
   }
 
   // A word and the space after it are undone together.
-  continues_word = @is_in_word and change.start == change.end and change.letters.size == 1
-  is_in_word = typed.size == 1 and not typed[0].char.is_space()
-  @record(change)
-  if continues_word {
-    _ = @undo_steps.pop()
-    @undo_steps[@undo_steps.size - 1].edit_value(step => {
-      step.end += 1
-      step.lines.end += letters.count_line_ends(typed)
-    })
-  }
+  if @is_in_word and change.only_adds_a_letter() { @add_to_word(change) } else { @record(change) }
+  @pen = face
+  @is_in_word = typed.size == 1 and not typed[0].char.is_space()
+}
 
-  (@pen, @is_in_word) = (face, is_in_word)
+// The last undo step takes back the word so far, and is widened to take this letter too.
+fn Editor.add_to_word(edit self, change: Change) {
+  @undo_steps[@undo_steps.size - 1].edit_value(step => {
+    step.end += change.letters.size
+    step.lines.end += letters.count_line_ends(change.letters)
+  })
+
+  @apply(change)
 }
 
 pub fn Editor.erase_back(edit self) {
@@ -109,7 +111,7 @@ pub fn Editor.erase_forward(edit self) {
 fn Editor.erase(edit self, start: Size, end: Size) {
   if start == end { return }
   (erased, pen) = (@manuscript.letters[start], @pen)
-  @replace(start, end, [])
+  @record(@manuscript.replacement(start, end, []))
   if erased.char != '\n' {
     @pen = erased.face
   } else if @manuscript.is_line_start(start) {
@@ -123,12 +125,18 @@ pub fn Editor.cut(edit self) {
     @selection() else (@manuscript.line_start(@cursor), @manuscript.line_end(@cursor) + 1)
   @clipboard = copy @manuscript.letters[start..end]
 
+  // The job's last line end always stays, so an empty last line has nothing to cut.
+  last = @manuscript.letters.size - 1
+  if start == last {
+    @fresh_cut = Cut { cursor: @cursor, putting_back: none }
+    return
+  }
+
   // The cursor comes back after what was cut, or before the last line, where a copy would go.
-  cursor = if end < @manuscript.letters.size { end } else { start }
-  steps = @undo_steps.size
-  @replace(start, min(end, @manuscript.letters.size - 1), [])
-  putting_back = @undo_steps.get(steps).map(step => Frozen.of(Change { ..step.value, cursor }))
-  @fresh_cut = Cut { cursor: @cursor, putting_back }
+  change = @manuscript.replacement(start, min(end, last), [])
+  putting_back = @manuscript.inverse_of(change, cursor: if end <= last { end } else { start })
+  @record(change)
+  @fresh_cut = Cut { cursor: @cursor, putting_back: Frozen.of(putting_back) }
 }
 
 // Pastes what was cut, in the typefaces that it had. If it's put straight back, its breaks and its
@@ -141,7 +149,7 @@ pub fn Editor.paste(edit self) {
 
   if @clipboard.is_empty() { return }
   (start, end) = @selection() else (@cursor, @cursor)
-  @replace(start, end, @clipboard)
+  @record(@manuscript.replacement(start, end, @clipboard))
 }
 
 // Cutting anything and putting it straight back changes nothing in the job. This never runs. It's
@@ -231,31 +239,30 @@ fn take_out_of(edit steps: [Frozen<Change>], id: KeptId) {
 
 pub fn Editor.undo(edit self) {
   step = @undo_steps.pop() else return
-  @redo_steps.push(Frozen.of(@apply(step.value)))
+  @redo_steps.push(@step_back_from(step.value))
+  @apply(step.value)
 }
 
 pub fn Editor.redo(edit self) {
   step = @redo_steps.pop() else return
-  @undo_steps.push(Frozen.of(@apply(step.value)))
+  @undo_steps.push(@step_back_from(step.value))
+  @apply(step.value)
 }
 
-fn Editor.replace(edit self, start: Size, end: Size, typed: [Letter]) {
-  if start == end and typed.is_empty() { return }
-  @record(@manuscript.replacement(start, end, typed))
-}
-
+// Makes a change as a new step to undo.
 fn Editor.record(edit self, change: Change) {
-  @undo_steps.push(Frozen.of(@apply(change)))
+  @undo_steps.push(@step_back_from(change))
   @redo_steps.clear()
+  @apply(change)
 }
 
-// Returns the change that undoes this one.
-fn Editor.apply(edit self, change: Change) -> Change {
-  inverse = @manuscript.inverse_of(change, @cursor)
+// The step that will bring back the job and the cursor as they are now.
+fn Editor.step_back_from(self, change: Change) -> Frozen<Change> {
+  Frozen.of(@manuscript.inverse_of(change, @cursor))
+}
+
+fn Editor.apply(edit self, change: Change) {
+  if @manuscript.is_altered_by(change) { @fresh_cut = none }
   @manuscript.apply(change)
   (@cursor, @anchor, @pen, @goal_column, @is_in_word) = (change.cursor, none, none, none, false)
-
-  // A step that's its own inverse changed nothing, as when a passage is given the typeface it has.
-  if inverse != (Change { ..change, cursor: inverse.cursor }) { @fresh_cut = none }
-  inverse
 }

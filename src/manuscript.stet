@@ -89,6 +89,8 @@ pub data Change {
   paging: Paging,
 }
 
+pub fn Change.only_adds_a_letter(self) -> Bool { @start == @end and @letters.size == 1 }
+
 // The change for one key. That always works within its line, so Enter splits one even at its start.
 pub fn Manuscript.keystroke(self, at: Size, letter: Letter) -> Change {
   @change_for(at, at, [letter], @within_lines(at, at, [letter]))
@@ -155,6 +157,13 @@ fn Manuscript.change_for(
 
   cursor = first + min(letters.composed(front).size, whole.size)
   Change { start: first, end: last, letters: whole, cursor, lines, paging }
+}
+
+// A change may alter nothing, as when a passage is given the typeface that it has.
+pub fn Manuscript.is_altered_by(self, change: Change) -> Bool {
+  @letters[change.start..change.end] != change.letters
+    or @keeping.keepers[change.lines.start..change.lines.end] != change.lines.keepers
+    or @paging != change.paging
 }
 
 // The change that will undo this one once it's applied, and leave the cursor here.
