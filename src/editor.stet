@@ -1,4 +1,6 @@
 // The manuscript that's being typed, with its cursor, selection and undo history.
+part proofs/putting_back
+
 import ./keeping { KeptId, TieUp, TiedLine }
 import ./letters { Letter }
 import ./manuscript { Change, Manuscript }
@@ -150,17 +152,6 @@ pub fn Editor.paste(edit self) {
   if @clipboard.is_empty() { return }
   (start, end) = @selection() else (@cursor, @cursor)
   @record(@manuscript.replacement(start, end, @clipboard))
-}
-
-// Cutting anything and putting it straight back changes nothing in the job. This never runs. It's
-// here because a claim can't make edits itself.
-pub fn is_unchanged_by_putting_back(before: Editor) -> Bool {
-  claim result
-
-  var after = before
-  after.cut()
-  after.paste()
-  after.manuscript == before.manuscript
 }
 
 // Assigns a typeface to the selection, or else to the cursor's passage.
