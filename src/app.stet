@@ -249,8 +249,8 @@ pub fn App.tie_up(edit self, printing: Size) {
   }
 
   standing = Standing { job: @job.name, ordinal: printing + 1, pieces: picked }
-  before = if @job.standing() is some(own) {
-    ", in place of printing {@job.ordinal_of(own)}"
+  before = if @job.own_standing() is some(own) {
+    ", in place of printing {own.ordinal()}"
   } else {
     ""
   }
@@ -284,7 +284,7 @@ pub fn App.let_go(edit self, printing: Size) {
     return
   }
 
-  if @job.standing_printing() is some(at) and @job.plan.keeper_of(at) == id {
+  if @job.own_standing() is some(:as_picked(at) | :changed(at)) and @job.plan.keeper_of(at) == id {
     @notice = :refused("its type is standing, so return that first")
     return
   }

@@ -1,9 +1,9 @@
 // The screen on which the shop's typefaces are listed, and their pieces counted.
 import extra/term_ui as ui
 import ./app { App, Naming }
-import ./scroller
 import ./picking
 import ./pieces { Face, Piece, Tally }
+import ./scroller
 import ./shop { Shop }
 import ./styles
 

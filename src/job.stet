@@ -187,36 +187,48 @@ pub fn Job.marks(self) -> List<Mark?> {
   })
 }
 
-// What this job has tied up.
-pub fn Job.standing(self) -> Standing? { @shop.standing.first_where(each => each.job == @name) }
+// What has become of the printing whose type this job has standing.
+pub type OwnStanding =
+  // The printing at this index has all of its lines, and calls for just what's standing. It has ■.
+  | as_picked(at: Size)
+  // Its lines begin in the printing at this index, which has other pieces now, or is only a part.
+  | changed(at: Size)
+  // No printing is known to have its lines. It was tied up with this ordinal.
+  | untraced(ordinal: Size)
+
+// The ordinal that it has now, or else the one that it had.
+pub fn OwnStanding.ordinal(self) -> Size {
+  match self {
+    :as_picked(at) | :changed(at) => at + 1
+    :untraced(ordinal) => ordinal
+  }
+}
+
+// Returns none if this job has no type standing.
+pub fn Job.own_standing(self) -> OwnStanding? {
+  standing = try @shop.standing_of(@name)
+  at = @trace_lines(standing) else return :untraced(standing.ordinal)
+  is_as_picked = @plan.printings[at].picked == standing.pieces and not @is_part_of_kept(at)
+  if is_as_picked { :as_picked(at) } else { :changed(at) }
+}
 
 // The index of the first printing that has the standing lines. If the job has no record of that
 // tie-up, as in one from before printings were kept, this goes by its ordinal and its pieces.
-pub fn Job.standing_printing(self) -> Size? {
-  own = try @standing()
-  if @editor.manuscript.keeping.latest is some(latest) and latest.ordinal == own.ordinal {
-    (start, _) = try @editor.manuscript.keeping.lines_of(try latest.id)
+fn Job.trace_lines(self, standing: Standing) -> Size? {
+  keeping = @editor.manuscript.keeping
+  if keeping.latest is some(latest) and latest.ordinal == standing.ordinal {
+    (start, _) = try keeping.lines_of(try latest.id)
     return @plan.printing_at(start)
   }
 
-  if @plan.printings.get(own.ordinal - 1)?.picked == own.pieces { own.ordinal - 1 } else { none }
+  at = standing.ordinal - 1
+  if @plan.printings.get(at)?.picked == standing.pieces { at } else { none }
 }
 
-// The printing that has all of the standing lines, if it still calls for just what's standing.
-pub fn Job.standing_as_picked(self) -> Size? {
-  at = try @standing_printing()
-  printing = @plan.printings[at]
-  if @plan.keeper_of(at) is some(id)
-      and @editor.manuscript.keeping.lines_of(id) != (printing.start, printing.end) {
-    return none
-  }
-
-  if @standing()?.pieces == printing.picked { at } else { none }
-}
-
-// The ordinal that a standing printing now has, if it's this job's, or else the one that it had.
-pub fn Job.ordinal_of(self, standing: Standing) -> Size {
-  if standing.job == @name and @standing_printing() is some(at) { at + 1 } else { standing.ordinal }
+// Whether the printing at this index has only some of a kept printing's lines.
+fn Job.is_part_of_kept(self, at: Size) -> Bool {
+  id = @plan.keeper_of(at) else return false
+  @editor.manuscript.keeping.lines_of(id) != (@plan.printings[at].start, @plan.printings[at].end)
 }
 
 // The cursor's line, from 0.

@@ -367,7 +367,7 @@ test "whatever happens to the type, lines that were tied up together share with 
       1 => bench.count("a {rng.below(10)}")
       2 => {
         tie_up = copy lines[chosen.start].tie_up
-        is_standing = tie_up == latest and bench.state.job.standing() is not none
+        is_standing = tie_up == latest and bench.state.job.shop.standing_of("poster") is not none
         bench.press_on_printing(at + 1, "u")
         expect bench.shows("Not done") == (tie_up is none or is_standing)
         for edit line in lines {

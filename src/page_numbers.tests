@@ -277,12 +277,12 @@ test "a kept printing has changed while it has a number that wasn't tied up" {
   for mark in [Mark.changed, Mark.kept, Mark.changed] {
     bench.press_on_line(1, "{toggle_numbers}\t")
     expect bench.shows(mark.row) and bench.marks() == [mark]
-    expect bench.state.job.standing()?.pieces == case_of("aaa")
+    expect bench.state.job.shop.standing_of("poster")?.pieces == case_of("aaa")
   }
 
   bench.press_on_printing(1, "t")
   expect bench.shows("Tied up already.") and bench.marks() == [Mark.kept]
-  expect bench.state.job.standing()?.pieces == case_of("aaa1")
+  expect bench.state.job.shop.standing_of("poster")?.pieces == case_of("aaa1")
 }
 
 test "a kept printing has changed if it has lost a number, or has one in another typeface" {

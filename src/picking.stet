@@ -1,6 +1,6 @@
 // Puts a plan into words, as a picking list for each printing.
 import unicode
-import ./job { Job, Mark }
+import ./job { Job, Mark, OwnStanding }
 import ./letters { Letter }
 import ./manners { Manner }
 import ./numbering { Number }
@@ -10,63 +10,70 @@ import ./shop { Shop }
 
 const paper_columns = 72
 
-// Every picking list of the job, with a form feed between each and the next.
-pub fn lists_text(current: Job) -> Text {
-  (lines, standing) =
-    (letters.lines(current.editor.manuscript.letters), current.standing_as_picked())
-  var found = List<Text>()
-  for at, mark in current.marks() {
-    found.push(list_rows(current, lines, at, mark, standing, paper_columns).join("\n") + "\n")
-  }
-
-  found.join("\x0c")
+// A job's picking lists. This holds what's worked out once for them all.
+pub type Lists {
+  job: read Job,
+  // Where each line of the copy starts and ends.
+  lines: List<(Size, Size)>,
+  pub readonly marks: List<Mark?>,
+  pub readonly standing: OwnStanding?,
 }
 
-// The rows of one printing's picking list. `lines` says where the copy's lines are, and `standing`
-// is the printing that's standing as it was picked.
-pub fn list_rows(
-  current: Job,
-  lines: [(Size, Size)],
-  at: Size,
-  mark: Mark?,
-  standing: Size?,
-  columns: Int,
-) -> List<Text> {
-  made = current.plan.value
+pub fn Lists.new(job: Job) -> Lists {
+  lines = letters.lines(job.editor.manuscript.letters)
+  Lists { job, lines, marks: job.marks(), standing: job.own_standing() }
+}
+
+// Every picking list of the job, with a form feed between each and the next.
+pub fn lists_text(current: Job) -> Text {
+  lists = Lists.new(current)
+  List
+    .filled_by(current.plan.printings.size, at => lists.rows(at, paper_columns).join("\n") + "\n")
+    .join("\x0c")
+}
+
+// The rows of the list for the printing at this index.
+pub fn Lists.rows(self, at: Size, columns: Int) -> List<Text> {
+  (made, shop) = (@job.plan.value, @job.shop.value)
   printing = made.printings[at]
   var rows: List<Text> = [
-    "{current.name}: picking list for printing {at + 1} of {made.printings.size}",
+    "{@job.name}: picking list for printing {at + 1} of {made.printings.size}",
   ]
 
   if page_range_text(made, printing) is some(text) { rows += [text] + part_rows(made, printing) }
   rows.push("{line_range_text(printing)}, {printing.picked.total().with_noun("piece", "pieces")}")
-  if mark is some(shown) { rows.push(shown.row) }
-  if standing is none and current.standing() is not none {
-    rows.push("This job has type standing. Put it back first.")
-  }
-
-  if to_put_back(at, standing) is some(text) { rows.push("First put back the type of {text}.") }
+  if @marks[at] is some(mark) { rows.push(mark.row) }
+  rows += put_back_rows(at + 1, @standing)
   for face in printing.picked.faces() {
-    rows += ["", current.shop.face_name(face)]
+    rows += ["", shop.face_name(face)]
     rows += count_rows(printing.picked, face, columns) + join_rows(printing, made.free, face)
   }
 
-  for line in printing.start..printing.end { rows += left_out_rows(made, line, current.shop.value) }
+  for line in printing.start..printing.end { rows += left_out_rows(made, line, shop) }
 
-  rows + [""] + copy_rows(current, lines, printing)
+  rows + [""] + copy_rows(@job, @lines, printing)
 }
 
-// Names the printings whose type may be out of the cases when the one at `at` is picked.
-fn to_put_back(at: Size, standing: Size?) -> Text? {
-  if standing == at { return none }
-  var ordinals = List<Size>()
-  if at > 0 { ordinals.push(at) }
-  if standing is some(other) { ordinals.push_unique(other + 1) }
-  match ordinals.sorted() {
-    [only] => "printing {only}"
-    [first, second] => "printings {first} and {second}"
-    else => none
+// Says which type may be out of the cases when the printing with this ordinal is picked: that of
+// the printing before it, and whatever the job has standing.
+fn put_back_rows(ordinal: Size, standing: OwnStanding?) -> List<Text> {
+  var rows = List<Text>(), others = List<Size>()
+  if ordinal > 1 { others.push(ordinal - 1) }
+  if standing is some(own) {
+    match own {
+      :as_picked(_) if own.ordinal() == ordinal => return []
+      :as_picked(_) => others.push_unique(own.ordinal())
+      :changed(_) | :untraced(_) => rows.push("This job has type standing. Put it back first.")
+    }
   }
+
+  match others.sorted() {
+    [only] => rows.push("First put back the type of printing {only}.")
+    [first, second] => rows.push("First put back the type of printings {first} and {second}.")
+    else => {}
+  }
+
+  rows
 }
 
 fn left_out_rows(made: Plan, line: Size, current: Shop) -> List<Text> {

@@ -1,22 +1,22 @@
 // The screen that lists the printings, beside the picking list of the one that's selected.
 import extra/term_ui as ui
 import ./app { App }
-import ./job { Job, Mark }
-import ./letters
+import ./job { Mark, OwnStanding }
+import ./picking { Lists }
+import ./plan { Plan }
 import ./scroller
-import ./picking
 import ./styles
 
 pub fn show(edit state: App) {
-  (marks, standing) = (state.job.marks(), state.job.standing_as_picked())
+  lists = Lists.new(state.job)
   ui.row(height: :fill, () => {
     ui.panel("Printings", width: :fixed(26), () => {
       printings = state.job.plan.printings
       state.printing_row = ui.list("printings", printings.size, state.printing_row, at => {
-        sign = if standing == at { "■" } else { " " }
+        sign = if lists.standing == OwnStanding.as_picked(at) { "■" } else { " " }
         ui.row(() => {
           ui.label("{sign} {at + 1}. {picking.line_range_text(printings[at])}", width: :fill)
-          if marks[at] is some(mark) { ui.label(mark.sign) }
+          if lists.marks[at] is some(mark) { ui.label(mark.sign) }
         })
 
         if picking.page_range_text(state.job.plan.value, printings[at]) is some(text) {
@@ -24,20 +24,17 @@ pub fn show(edit state: App) {
         }
       })
 
-      if marks.any(mark => mark is not none) {
+      if lists.marks.any(mark => mark is not none) {
         ui.label(Mark.all.map(mark => "{mark.sign} {mark.name}").join("  "), style: styles.muted)
       }
     })
 
-    ui.panel(
-      "Picking list (PgUp, PgDn)",
-      width: :fill,
-      padding: (1, 0),
-      () => picking_list(state, marks[state.printing_row], standing),
-    )
+    ui.panel("Picking list (PgUp, PgDn)", width: :fill, padding: (1, 0), () => {
+      scroller.show("list {state.printing_row}", columns => lists.rows(state.printing_row, columns))
+    })
   })
 
-  standing_status(state.job)
+  if lists.standing is some(own) { standing_status(own, state.job.plan.value) }
   if ui.is_pressed(:char('t'), help: "tie up this printing's type") {
     state.tie_up(state.printing_row)
   }
@@ -45,28 +42,15 @@ pub fn show(edit state: App) {
   if ui.is_pressed(:char('u'), help: "let it go") { state.let_go(state.printing_row) }
 }
 
-fn standing_status(current: Job) {
-  ordinal = current.ordinal_of(current.standing() else return)
-  if current.standing_as_picked() is some(at) {
-    hint = if current.plan.keeper_of(at) is none { " Press t to keep its lines." } else { "" }
-    ui.label(" ■ Printing {ordinal} is standing.{hint}")
-  } else {
-    ui.label(
-      " Printing {ordinal} is standing, but the plan has changed since it was picked.",
+fn standing_status(own: OwnStanding, made: Plan) {
+  match own {
+    :as_picked(at) => {
+      hint = if made.keeper_of(at) is none { " Press t to keep its lines." } else { "" }
+      ui.label(" ■ Printing {own.ordinal()} is standing.{hint}")
+    }
+    :changed(_) | :untraced(_) => ui.label(
+      " Printing {own.ordinal()} is standing, but the plan has changed since it was picked.",
       style: styles.warning,
     )
   }
-}
-
-fn picking_list(state: App, mark: Mark?, standing: Size?) {
-  scroller.show("list {state.printing_row}", columns => {
-    picking.list_rows(
-      state.job,
-      letters.lines(state.job.editor.manuscript.letters),
-      state.printing_row,
-      mark,
-      standing,
-      columns,
-    )
-  })
 }

@@ -74,6 +74,10 @@ pub fn Shop.set_owned(edit self, piece: Piece, count: Size) {
   @owned.set(piece, count)
 }
 
+pub fn Shop.standing_of(self, job: Str) -> Standing? {
+  @standing.first_where(each => each.job == job)
+}
+
 // What the job can draw on. Its own standing type is included, since its next printing reuses that.
 pub fn Shop.free_for(self, job: Str) -> Tally {
   claim every piece: Piece {

@@ -1,8 +1,9 @@
 // The screen that lists the type that each job has tied up.
 import extra/term_ui as ui
 import ./app { App }
-import ./scroller
+import ./job { Job }
 import ./picking
+import ./scroller
 import ./shop { Shop, Standing }
 
 pub fn show(edit state: App) {
@@ -16,7 +17,7 @@ pub fn show(edit state: App) {
 
     ui.panel("Type tied up (PgUp, PgDn)", width: :fill, padding: (1, 0), () => {
       if current.standing.get(state.standing_row) is some(standing) {
-        details(standing, state.job.ordinal_of(standing), current.value)
+        details(standing, ordinal_shown(standing, state.job), current.value)
       } else {
         ui.text("All of the type is in the cases. To tie some up, press t on the Printings screen.")
       }
@@ -29,6 +30,12 @@ pub fn show(edit state: App) {
   }
 
   if copy state.releasing is some(standing) { release_dialog(edit state, standing) }
+}
+
+// The shop knows only the ordinal that a printing had. The open job knows its own present one.
+fn ordinal_shown(standing: Standing, current: Job) -> Size {
+  if standing.job == current.name and current.own_standing() is some(own) { return own.ordinal() }
+  standing.ordinal
 }
 
 fn details(standing: Standing, ordinal: Size, current: Shop) {
