@@ -2,7 +2,7 @@
 import ./counting
 import ./folder { Doubt, Folder, Problem }
 import ./galley { Scroll }
-import ./job { Job }
+import ./job { Job, Snapshot }
 import ./letters
 import ./manuscript { Manuscript }
 import ./paging { Depth }
@@ -162,25 +162,29 @@ pub fn App.refresh_shop(edit self) {
   if current != @job.shop.value { @job.set_shop(current) }
 }
 
-// Returns whether the change was saved, and leaves a notice either way.
-fn App.change_shop(edit self, done: Str, change: readonly fn(edit Shop) fails Problem) -> Bool {
-  claim if @notice is some(:done(_)) { Folder.change_shop returned _ }
+// How a change to the shop went. One that's in doubt may be in the shop's file or not.
+type Outcome = saved | refused | in_doubt
 
+// Leaves a notice for the screen too, which says `done` if the change is saved.
+fn App.change_shop(edit self, done: Str, change: readonly fn(edit Shop) fails Problem) -> Outcome {
+  claim if result is :saved or @notice is some(:done(_)) { Folder.change_shop returned _ }
+
+  var outcome = Outcome.saved
   @notice = :done(done)
   @folder.change_shop(@is_shop_new(), change) catch e {
-    @notice = match e {
-      Problem(problem) => :refused(problem.message)
-      Doubt(doubt) => :in_doubt(doubt.message)
+    match e {
+      Problem(problem) => (outcome, @notice) = (:refused, :refused(problem.message))
+      Doubt(doubt) => (outcome, @notice) = (:in_doubt, :in_doubt(doubt.message))
     }
   }
 
   @refresh_shop()
-  @notice is some(:done(_))
+  outcome
 }
 
 pub fn App.enter_name(edit self) {
   naming = copy @naming else return
-  is_saved = @change_shop("The typeface is saved.", (edit current) => {
+  outcome = @change_shop("The typeface is saved.", (edit current) => {
     {
       if naming.face is some(face) {
         current.name_face(face, naming.name)
@@ -195,7 +199,7 @@ pub fn App.enter_name(edit self) {
     }
   })
 
-  if not is_saved { return }
+  if outcome is not :saved { return }
   if naming.face is none { @face_row = max(@job.shop.faces.size - 1, 0) }
   @naming = none
 }
@@ -208,7 +212,7 @@ pub fn App.enter_counts(edit self, face: Face) {
   }
 
   if counts.is_empty() { return }
-  is_saved = @change_shop("{counts.size.with_noun("count", "counts")} saved.", (edit current) => {
+  outcome = @change_shop("{counts.size.with_noun("count", "counts")} saved.", (edit current) => {
     if not current.faces.has(face) { fail Problem { message: "that typeface is gone" } }
     for sort, count in counts {
       current.set_owned(Piece { face, sort }, count) catch e {
@@ -217,7 +221,7 @@ pub fn App.enter_counts(edit self, face: Face) {
     }
   })
 
-  if is_saved { @count_entry.clear() }
+  if outcome is :saved { @count_entry.clear() }
 }
 
 // Another job may have taken some of the type since the plan was made, and then this is refused.
@@ -242,37 +246,41 @@ pub fn App.tie_up(edit self, printing: Size) {
     @job.editor.manuscript.keeping.has_all(shown.start, shown.end)
   }
 
-  picked = copy @job.plan.printings[printing].picked
-  if picked.total() == 0 {
+  if @job.plan.printings[printing].picked.total() == 0 {
     @notice = :refused("this printing has no type to tie up")
     return
   }
 
-  standing = Standing { job: @job.name, ordinal: printing + 1, pieces: picked }
-  before = if @job.own_standing() is some(own) {
-    ", in place of printing {own.ordinal()}"
-  } else {
-    ""
-  }
-
   // Changing the shop reads it again, which may divide the job in another way than was shown.
-  var tied = copy @job
-  tied.keep(printing)
-  is_done = @change_shop("Tied up the type of printing {printing + 1}{before}.", (edit current) => {
+  snapshot = @job.snapshot_of(printing)
+  outcome = @tie_up_type(snapshot.standing)
+  if @may_be_standing(snapshot.standing, outcome) { @keep_lines(snapshot, outcome) }
+}
+
+fn App.tie_up_type(edit self, standing: Standing) -> Outcome {
+  replaced = @job.own_standing().map(own => ", in place of printing {own.ordinal()}") else ""
+  @change_shop("Tied up the type of printing {standing.ordinal}{replaced}.", (edit current) => {
     current.tie_up(standing) catch e {
       fail Problem { message: "there's no longer enough {current.piece_name(e.piece)}" }
     }
   })
+}
 
-  // A tie-up that's in doubt keeps its lines too, unless the shop is seen not to have it.
-  may_stand = @shop_problem is not none or @job.shop.standing.has(standing)
-  if not is_done and not (@notice is some(:in_doubt(_)) and may_stand) { return }
-  tied.set_shop(@job.shop.value)
-  @job = tied
+// A tie-up that's in doubt counts as made, unless the shop has since been seen not to have it.
+fn App.may_be_standing(self, standing: Standing, outcome: Outcome) -> Bool {
+  match outcome {
+    :saved => true
+    :refused => false
+    :in_doubt => @shop_problem is not none or @job.shop.standing.has(standing)
+  }
+}
+
+fn App.keep_lines(edit self, snapshot: Snapshot, outcome: Outcome) {
+  @job.keep(snapshot)
 
   // Even a file that already has this is written again, since it may never have been synced.
   @write_copy()
-  if is_done and @save_problem is not none {
+  if outcome is :saved and @save_problem is not none {
     @notice = :in_doubt("the type is standing, but the job may forget that its lines are kept")
   }
 }

@@ -152,10 +152,19 @@ pub fn Job.set_shop(edit self, current: Shop) {
   @shop = Frozen.of(current)
 }
 
-// Keeps the printing at this index, as the plan now has it.
-pub fn Job.keep(edit self, printing: Size) {
-  (start, end, now) = (@plan.printings[printing].start, @plan.printings[printing].end, @lines_now())
-  @change(text => text.keep(printing + 1, start, end, now))
+// A printing as it was shown for tying up, whatever the plan has become since. It has the lines
+// from `start` up to `end`, and `lines` has all of the job's.
+pub data Snapshot { standing: Standing, start: Size, end: Size, lines: List<TiedLine> }
+
+pub fn Job.snapshot_of(self, at: Size) -> Snapshot {
+  printing = @plan.printings[at]
+  standing = Standing { job: @name, ordinal: at + 1, pieces: printing.picked }
+  Snapshot { standing, start: printing.start, end: printing.end, lines: @lines_now() }
+}
+
+// The copy mustn't have been edited since the snapshot.
+pub fn Job.keep(edit self, shown: Snapshot) {
+  @change(text => text.keep(shown.standing.ordinal, shown.start, shown.end, shown.lines))
 }
 
 fn Job.lines_now(self) -> List<TiedLine> {
