@@ -100,7 +100,7 @@ pub fn add_to(edit lines: [Line], pages: [Page], face: Face?, free: Tally) -> Li
 fn number_under(line: [Piece], at: Size, pages: [Page], chosen: Face?, free: Tally) -> Number? {
   (face, page) = (try chosen, try pages.get(at))
   if page.end != at + 1 { return none }
-  is_left_out = setting.first_shortage(line + figures(page.number, face), free) is not none
+  is_left_out = setting.first_short_group(line + figures(page.number, face), free) is not none
   Number { page: page.number, face, is_left_out }
 }
 

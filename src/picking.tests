@@ -120,12 +120,12 @@ test "what a line is short of would let it be set, and no less would" (seed: Int
       left_out.push(line)
       var enough = copy sample.free
       for piece, count in lack.counts { enough.set(piece, enough.get(piece) + count) }
-      expect setting.first_shortage(made.lines[line], enough) is none
+      expect setting.first_short_group(made.lines[line], enough) is none
 
       for piece, _ in lack.counts {
         var less = copy enough
         less.set(piece, enough.get(piece) - 1)
-        expect setting.first_shortage(made.lines[line], less) is not none
+        expect setting.first_short_group(made.lines[line], less) is not none
       }
     }
   }

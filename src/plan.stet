@@ -164,7 +164,7 @@ pub fn Plan.new(
     }
   }
 
-  flags = lines.map(line => setting.first_shortage(line, free))
+  flags = lines.map(line => setting.first_short_group(line, free))
   var to_set = List<Line>()
   for at, line in lines {
     invariant to_set == settable(lines[..at], free)
@@ -185,9 +185,9 @@ pub fn Plan.new(
   }
 
   short_at = if paging.number_face is none {
-    first_shortage(lines, free)
+    first_short_place(lines, free)
   } else {
-    first_shortage(numbering.with_all(lines, numbers), free)
+    first_short_place(numbering.with_all(lines, numbers), free)
   }
 
   Plan { lines, free, keepers, flags, first_shortage: short_at, pages, numbers, printings }
@@ -220,7 +220,7 @@ fn mark_overfull(pages: [Page], lines: [Line], free: Tally) -> List<Page> {
   var marked = List<Page>()
   while marked.size < pages.size {
     page = pages[marked.size]
-    is_overfull = first_shortage(lines[page.start..page.end], free) is not none
+    is_overfull = first_short_place(lines[page.start..page.end], free) is not none
     marked.grow_to(page.end, Page { ..page, is_overfull })
   }
 
@@ -237,7 +237,7 @@ fn printing_of(lines: [Line], start: Size, end: Size, free: Tally) -> Printing {
   Printing { start, end, picked: forme.pick(free), forme }
 }
 
-fn first_shortage(lines: [Line], free: Tally) -> Place? {
+fn first_short_place(lines: [Line], free: Tally) -> Place? {
   claim (result is none) == can_set(groups_in(lines), free)
   claim if result is some(place) { runs_short_at(lines, place, free) }
 

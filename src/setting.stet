@@ -150,7 +150,7 @@ pub fn Forme.add_until_short(edit self, groups: [Piece], free: Tally) -> Size? {
 }
 
 // Returns the index of the first group that can't be set along with all those before it.
-pub fn first_shortage(groups: [Piece], free: Tally) -> Size? {
+pub fn first_short_group(groups: [Piece], free: Tally) -> Size? {
   claim (result is none) == can_set(groups, free)
   claim if result is some(at) {
     at < groups.size and can_set(groups[..at], free) and not can_set(groups[..at + 1], free)
