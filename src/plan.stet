@@ -68,6 +68,8 @@ pub proof fn numbers_move_no_line(on: [Page], off: [Page], lines: Int, paging: P
   if line > 0 { numbers_move_no_line(on, off, lines, paging, line - 1) }
 }
 
+// Each step builds on those before it: the flags, the pages and their numbers, and the printings.
+// The claims come in that order, and end with the first shortage.
 pub fn Plan.new(
   lines: [Line],
   free: Tally,
@@ -76,6 +78,7 @@ pub fn Plan.new(
 ) -> Plan {
   claim result.lines == lines and identical(result.free, free) and result.keepers == keepers
 
+  // A line is flagged exactly when it can't be set alone, at the group where it runs short.
   claim result.flags.size == lines.size
   claim every at, line in lines { (result.flags[at] is none) == can_set(line, free) }
   claim every at, line in lines {
@@ -84,8 +87,19 @@ pub fn Plan.new(
     }
   }
 
+  // The pages are those of the depth and the breaks, and each has its number while those are on.
+  claim is_paged(result.pages, lines.size, paging)
   claim numbering.are_numbers_of(result.numbers, result.pages, paging.number_face)
   claim numbering.leaves_out_what_it_must(result.numbers, settable(lines, free), free)
+
+  // No page's number is under two lines, so no two printings set it.
+  claim every line, number in result.numbers {
+    every later in line + 1..result.numbers.size {
+      number is none or number?.page != result.numbers[later]?.page
+    }
+  } by {
+    if number is not none { later_pages_have_higher_numbers(result.pages, line, later) }
+  }
 
   // All that the job asks for, and what its printings set. With no numbers, that's just its lines.
   spec wanted = numbering.fully_numbered(lines, result.numbers)
@@ -94,16 +108,10 @@ pub fn Plan.new(
     wanted == lines and printed == settable(lines, free)
   }
 
-  claim (result.first_shortage is none) == can_set(groups_in(wanted), free)
-  claim if result.first_shortage is some(place) { runs_short_at(wanted, place, free) }
-
-  claim is_paged(result.pages, lines.size, paging)
+  // A page is overfull exactly when what's printed on it can't be set at once.
   claim every page in result.pages {
     page.is_overfull == not division.fits(printed, page.start, page.end, free)
   }
-
-  claim every printing in result.printings { is_sound(printing, printed, free) }
-  claim every printing in result.printings { identical(printing.picked, printing.forme.pick(free)) }
 
   // The printings follow one another from the first line to the last.
   claim result.printings.size > 0 and result.printings[0].start == 0
@@ -112,13 +120,25 @@ pub fn Plan.new(
     result.printings[at].start == result.printings[at - 1].end
   }
 
+  // Each has the pieces for its lines, and no more of any than is free.
+  claim every printing in result.printings { is_sound(printing, printed, free) }
+  claim every printing in result.printings { identical(printing.picked, printing.forme.pick(free)) }
+
+  // Each follows the rules for kept printings and for pages, and takes as many lines as it can.
   claim every printing in result.printings {
     division.is_allowed(keepers, result.pages, printing.start, printing.end)
   }
 
-  // Each printing takes as many lines as it can.
   claim every printing in result.printings[..result.printings.size - 1] {
     division.is_full(printed, printing.start, printing.end, free, keepers, result.pages)
+  }
+
+  // No division that follows those rules has fewer printings.
+  claim every other: List<Size> {
+    if division.is_division(other, printed, free)
+        and division.respects(other, keepers, result.pages) {
+      result.printings.size <= other.size
+    }
   }
 
   // No page goes through the press twice if it can be set whole, unless a kept printing parts it.
@@ -131,15 +151,6 @@ pub fn Plan.new(
     }
   }
 
-  // No page's number is under two lines, so no two printings set it.
-  claim every line, number in result.numbers {
-    every later in line + 1..result.numbers.size {
-      number is none or number?.page != result.numbers[later]?.page
-    }
-  } by {
-    if number is not none { later_pages_have_higher_numbers(result.pages, line, later) }
-  }
-
   // Whatever the pages, a kept printing that fits isn't divided.
   claim every printing in result.printings {
     division.divides_none_that_fits(printed, printing.end, free, keepers)
@@ -149,48 +160,29 @@ pub fn Plan.new(
     )
   }
 
-  // Without pages, a division is only made at a kept printing's edge, or because the next line
-  // won't fit.
-  claim every printing in result.printings[..result.printings.size - 1] {
-    result.pages.size > 0
-      or keepers.get(printing.end) != keepers.get(printing.start)
-      or not division.fits(printed, printing.start, printing.end + 1, free)
-  }
-
-  claim every other: List<Size> {
-    if division.is_division(other, printed, free)
-        and division.respects(other, keepers, result.pages) {
-      result.printings.size <= other.size
-    }
-  }
-
-  flags = lines.map(line => setting.first_short_group(line, free))
-  var to_set = List<Line>()
-  for at, line in lines {
-    invariant to_set == settable(lines[..at], free)
-
-    to_set.push(if flags[at] is none { line } else { [] })
-  }
+  // The first shortage is where the type runs out for all that the job asks for, if it does.
+  claim (result.first_shortage is none) == can_set(groups_in(wanted), free)
+  claim if result.first_shortage is some(place) { runs_short_at(wanted, place, free) }
 
   proof setting.nothing_can_be_set(free)
+  flags = lines.map(line => setting.first_short_group(line, free))
+  var to_set = without_flagged(lines, flags)
+  prove to_set == settable(lines, free)
+
   unmarked = pages_of(lines.size, paging)
   numbers = numbering.add_to(edit to_set, unmarked, paging.number_face, free)
   pages = mark_overfull(unmarked, to_set, free)
+
   ends = division.divide(to_set, free, keepers, pages)
-  var printings = List<Printing>()
-  for at, end in ends {
-    invariant printings.size == at
+  printings = printings_of(to_set, ends, free)
 
-    printings.push(printing_of(to_set, if at == 0 { 0 } else { ends[at - 1] }, end, free))
-  }
+  first_shortage = first_short_place_with(lines, numbers, free)
+  Plan { lines, free, keepers, flags, first_shortage, pages, numbers, printings }
+}
 
-  short_at = if paging.number_face is none {
-    first_short_place(lines, free)
-  } else {
-    first_short_place(numbering.with_all(lines, numbers), free)
-  }
-
-  Plan { lines, free, keepers, flags, first_shortage: short_at, pages, numbers, printings }
+// The lines, with nothing in those that are flagged.
+fn without_flagged(lines: [Line], flags: [Size?]) -> List<Line> {
+  List.filled_by(lines.size, at => if flags[at] is none { copy lines[at] } else { Line() })
 }
 
 // None of these is marked as overfull yet, since that depends on its number.
@@ -227,6 +219,19 @@ fn mark_overfull(pages: [Page], lines: [Line], free: Tally) -> List<Page> {
   marked
 }
 
+fn printings_of(lines: [Line], ends: [Size], free: Tally) -> List<Printing> {
+  proved require division.is_division(ends, lines, free)
+
+  var printings = List<Printing>()
+  for at, end in ends {
+    invariant printings.size == at
+
+    printings.push(printing_of(lines, if at == 0 { 0 } else { ends[at - 1] }, end, free))
+  }
+
+  printings
+}
+
 fn printing_of(lines: [Line], start: Size, end: Size, free: Tally) -> Printing {
   proved require division.fits(lines, start, end, free)
 
@@ -235,6 +240,20 @@ fn printing_of(lines: [Line], start: Size, end: Size, free: Tally) -> Printing {
 
   forme = Forme.of(lines[start..end].flat_map(line => line))
   Printing { start, end, picked: forme.pick(free), forme }
+}
+
+// Where the type first runs out for the lines and all of their numbers, even those that are left
+// out.
+fn first_short_place_with(lines: [Line], numbers: [Number?], free: Tally) -> Place? {
+  proved require numbers.size == lines.size
+
+  spec wanted = numbering.fully_numbered(lines, numbers)
+  claim (result is none) == can_set(groups_in(wanted), free)
+  claim if result is some(place) { runs_short_at(wanted, place, free) }
+
+  // Adding no numbers would give the same answer, but would copy every line at every key.
+  if numbers.all(number => number is none) { return first_short_place(lines, free) }
+  first_short_place(numbering.with_all(lines, numbers), free)
 }
 
 fn first_short_place(lines: [Line], free: Tally) -> Place? {
