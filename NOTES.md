@@ -74,8 +74,8 @@ README.md explains the words. Every rule here holds within the limits that it gi
   to the later tie-up, if that has any of the letters that remain.
 - On a screen of fewer than 40 columns, the help leaves out Ctrl-D, Ctrl-L and Ctrl-F.
 - There are no Alt keys. A terminal sends Alt and a letter as Esc and that letter, and both count.
-  But whatever begins as a terminal's keys or reports do is read as one, even if the editor knows no
-  such key, so that an unknown key doesn't type its code into the copy.
+  But an Esc that begins what looks like a terminal's key or report is read as part of it, even if
+  the editor knows no such key, so that an unknown key doesn't type its code into the copy.
 
 ### Standing type and kept printings
 - A job has one printing standing at most, and tying up another takes its place.
